@@ -1,0 +1,13 @@
+# Notes
+
+## Open questions about the spec
+- **Does "leaves the map" mean an edge that the map lacks, or a block that it lacks?** Both are taken to be meant, so any list of 32-bit block numbers is a path.
+- **How does a map say which blocks call and return?** The spec only names successors, but a return stack needs more. Each block is a jump, a call or a return, and a call names the block that it resumes at.
+
+## Rules that must always hold
+1. I get back the path that I put in, block for block, even where it was interrupted or left the map.
+2. Calls nested deeper than the return stack still come back right.
+3. A block with one successor costs me nothing, unless the path leaves the map.
+4. A regular loop costs me almost nothing, however long it runs.
+5. A stream that's damaged, cut short or read with the wrong map is refused. It never gives me a wrong step, and never crashes my program.
+6. I can write and read billions of steps a piece at a time, in memory that doesn't grow with the path, and decode many millions of them a second.
