@@ -1,0 +1,104 @@
+// Wraps a stream in checksummed frames, so that it can be written and read a piece at a time.
+// FORMAT.md has the layout.
+
+import crc
+import ./bad_stream { BadStream }
+
+must not panic
+
+const signature: [u8; 4] = ['S', 'R', 'P', 1]
+const header_size = 12
+const frame_head_size = 13
+const checksum_size = 4
+
+pub type Section = List<u8> where it.size < 1 << 16
+
+// The surprises in one stretch of a path.
+pub data Frame { steps: Size, turns: Section, detours: Section, is_last: Bool }
+
+pub type FrameWriter { output: List<u8>, checksum: u32 }
+
+pub fn FrameWriter.new(fingerprint: u64) -> FrameWriter {
+  output = concat([signature, fingerprint.le_bytes()])
+  FrameWriter { checksum: crc.crc32(0, output), output }
+}
+
+// Each checksum carries on from the one before, so a frame only fits in its own place.
+pub fn FrameWriter.put(edit self, frame: Frame) {
+  start = @output.size
+  @output.push(u8(frame.is_last))
+  @output.put_le16(u16(frame.turns.size))
+  @output.put_le16(u16(frame.detours.size))
+  @output.put_le64(u64(frame.steps))
+  @output.extend(frame.turns)
+  @output.extend(frame.detours)
+  @checksum = crc.crc32(@checksum, @output[start..])
+  @output.put_le32(@checksum)
+}
+
+pub fn FrameWriter.take_bytes(edit self) -> List<u8> { @output.take() }
+
+type Stage = header | frames | ended
+
+// The bytes before `start` have been read.
+pub type FrameReader {
+  fingerprint: u64,
+  input: List<u8> = [],
+  start: Size = 0,
+  stage: Stage = :header,
+  checksum: u32 = 0,
+} where start <= input.size
+
+pub fn FrameReader.new(fingerprint: u64) -> FrameReader { FrameReader { fingerprint } }
+
+pub fn FrameReader.push(edit self, bytes: [u8]) {
+  // Waiting until half has been read means that a byte is only moved once, on average.
+  if @start >= @input.size / 2 {
+    used = replace(edit @start, 0)
+    @input.remove_range(0, used)
+  }
+
+  @input.extend(bytes)
+}
+
+// Returns the next frame, or none if it hasn't all arrived or the last one has been read.
+pub fn FrameReader.next(edit self) -> Frame? fails BadStream {
+  if @stage is :header { @read_header() }
+  match @stage {
+    :header => none
+    :frames => @read_frame()
+    :ended => if @start < @input.size { fail :trailing_bytes } else { none }
+  }
+}
+
+pub fn FrameReader.has_ended(self) -> Bool { @stage is :ended }
+
+fn FrameReader.read_header(edit self) fails BadStream {
+  if not signature.starts_with(@input.first_items(signature.size)) { fail :not_a_stream }
+  header = @input.slice(0, header_size) else return
+  if header.load_le64(signature.size) != @fingerprint { fail :wrong_map }
+  @checksum = crc.crc32(0, header)
+  @start = header_size
+  @stage = :frames
+}
+
+fn FrameReader.read_frame(edit self) -> Frame? fails BadStream {
+  rest = @input[@start..]
+  if rest.size < frame_head_size { return none }
+  turns_end = frame_head_size + Int(rest.load_le16(1))
+  detours_end = turns_end + Int(rest.load_le16(3))
+  checksum = try rest.le32(detours_end)
+  if checksum != crc.crc32(@checksum, rest[..detours_end]) or rest[0] > 1 { fail :damaged }
+
+  frame = Frame {
+    steps: Size.of(rest.load_le64(5)) else fail :damaged,
+    turns: rest[frame_head_size..turns_end],
+    detours: rest[turns_end..detours_end],
+    is_last: rest[0] == 1,
+  }
+
+  @checksum = checksum
+  @start += detours_end + checksum_size
+  if frame.is_last { @stage = :ended }
+  frame
+}
