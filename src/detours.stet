@@ -1,0 +1,50 @@
+// Writes and reads detours, which are the steps that the map doesn't allow.
+//
+// They're kept apart from wrong guesses because they can follow any block. So the distance between
+// two detours counts steps, while the distance between two wrong guesses only counts guesses.
+
+import leb128
+import ./bad_stream { BadStream }
+
+must not panic
+
+// `at` is the number of steps in the frame before this one.
+pub data Detour { at: Size, target: u32 }
+
+pub type DetourWriter { bytes: List<u8> = [], pub readonly last_at: Size = 0, last_target: u32 = 0 }
+
+pub fn DetourWriter.new() -> DetourWriter { DetourWriter {} }
+
+pub fn DetourWriter.size(self) -> Size { @bytes.size }
+
+pub fn DetourWriter.put(edit self, detour: Detour) {
+  require detour.at >= @last_at
+
+  leb128.put(edit @bytes, u64(detour.at - @last_at))
+  leb128.put_zigzag(edit @bytes, Int(detour.target) - Int(@last_target))
+  @last_at = detour.at
+  @last_target = detour.target
+}
+
+pub fn DetourWriter.finish(take self) -> List<u8> { @bytes }
+
+pub type DetourReader {
+  bytes: List<u8>,
+  position: Int = 0,
+  last_at: Size = 0,
+  last_target: u32 = 0,
+}
+
+pub fn DetourReader.new(take bytes: List<u8>) -> DetourReader { DetourReader { bytes } }
+
+// Returns the next detour, or none after the last.
+pub fn DetourReader.next(edit self) -> Detour? fails BadStream {
+  if @position == @bytes.size { return none }
+  @last_at = Size.of(i128(@last_at) + @number()) else fail :damaged
+  @last_target = u32.of(i128(@last_target) + leb128.from_zigzag(@number())) else fail :damaged
+  Detour { at: @last_at, target: @last_target }
+}
+
+fn DetourReader.number(edit self) -> u64 fails BadStream {
+  leb128.read(@bytes, edit @position) else fail :damaged
+}

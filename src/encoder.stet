@@ -1,0 +1,97 @@
+// Walks the map along a path, and writes down where the path wasn't what it guessed.
+
+import ./code_map { BlockId, CodeMap, Fork, ListId, nowhere }
+import ./detours { Detour, DetourWriter }
+import ./frames { Frame, FrameWriter }
+import ./turns { Distance, TurnWriter }
+
+// A frame ends once its surprises take this many bytes, however many steps that is.
+const frame_size = 32 * 1024
+
+// What has been noted for the frame that's being written.
+type Draft {
+  steps: Size = 0,
+  // Since the last wrong guess.
+  right_guesses: Distance = 0,
+  turns: TurnWriter = TurnWriter.new(),
+  detours: DetourWriter = DetourWriter.new(),
+}
+
+pub type Encoder {
+  map: CodeMap,
+  block: BlockId = nowhere,
+  draft: Draft = Draft {},
+  output: FrameWriter,
+}
+
+// Starts a stream for one path through `map`.
+pub fn Encoder.new(take map: CodeMap) -> Encoder {
+  Encoder { output: FrameWriter.new(map.fingerprint), map }
+}
+
+// Adds the path's next steps. The stream doesn't depend on how the path is split between calls.
+pub fn Encoder.push(edit self, steps: [BlockId]) {
+  for next in steps {
+    if not @follow(next) {
+      @draft.detours.put(Detour { at: @draft.steps, target: next })
+    }
+
+    @block = next
+    @draft.steps += 1
+    if @draft.is_full() { @end_frame(false) }
+  }
+}
+
+// Returns the bytes that are ready to be saved, and forgets them. There are often none.
+pub fn Encoder.take_bytes(edit self) -> List<u8> { @output.take_bytes() }
+
+// Ends the stream, and returns all of its bytes that haven't been taken.
+pub fn Encoder.finish(take self) -> List<u8> {
+  @end_frame(true)
+  @output.take_bytes()
+}
+
+// Takes one step along the map. It returns false, and changes nothing, if the map has no such step.
+inline fn Encoder.follow(edit self, next: BlockId) -> Bool {
+  match @map.exit(@block) {
+    :dead_end => false
+    :straight(target) | :direct_call(target, _) | :fixed_return(target) => next == target
+    :fork(fork) => @follow_fork(fork, next)
+    :switch(list) | :indirect_call(list, _) | :open_return(list) => @follow_switch(list, next)
+  }
+}
+
+inline fn Encoder.follow_fork(edit self, fork: Fork, next: BlockId) -> Bool {
+  if next != fork.low and next != fork.high { return false }
+
+  // There's only one other way to go, so a wrong guess needs no correction.
+  @draft.note_guess(next == fork.low)
+  true
+}
+
+fn Encoder.follow_switch(edit self, list: ListId, next: BlockId) -> Bool {
+  choice = @map.find_target(list, next) else return false
+  @draft.note_guess(choice == 0)
+  if choice != 0 {
+    @draft.turns.put_choice(choice - 1, @map.targets(list).size - 1)
+  }
+
+  true
+}
+
+fn Encoder.end_frame(edit self, is_last: Bool) {
+  var draft = replace(edit @draft, Draft {})
+  draft.turns.put_distance(draft.right_guesses)
+  @output.put(Frame {
+    steps: draft.steps,
+    turns: draft.turns.finish(),
+    detours: draft.detours.finish(),
+    is_last,
+  })
+}
+
+inline fn Draft.note_guess(edit self, is_right: Bool) {
+  if is_right { @right_guesses += 1 } else { @turns.put_distance(replace(edit @right_guesses, 0)) }
+}
+
+inline fn Draft.is_full(self) -> Bool { @turns.bit_count() / 8 + @detours.size() >= frame_size }

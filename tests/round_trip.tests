@@ -1,0 +1,70 @@
+import surprises { Block, BlockId, CodeMap }
+import ./samples { Shapes, blocks_of, mixed_blocks, mixed_map, round_trip, wander }
+
+test "any list of numbers is a path" (shapes: Shapes, path: List<BlockId>) {
+  _ = round_trip(CodeMap.new(blocks_of(shapes)), path)
+}
+
+test "a path that mostly follows its map comes back" (shapes: Shapes, seed: Int) {
+  blocks = blocks_of(shapes)
+  _ = round_trip(CodeMap.new(blocks), wander(blocks, seed, 1000))
+}
+
+test "a path can be interrupted after any block, and end at any step" {
+  map = mixed_map()
+  for from in 0..mixed_blocks.size + 1 {
+    for to in 0..mixed_blocks.size + 1 { _ = round_trip(map, [0, BlockId(from), BlockId(to), 4]) }
+  }
+
+  path = wander(mixed_blocks, 1, 60)
+  for size in 0..=path.size { _ = round_trip(map, path[..size]) }
+}
+
+test "an empty map, and the largest block numbers" {
+  last = BlockId.max_value()
+  _ = round_trip(each(CodeMap.new([]), mixed_map()), [last, last, 0, last, last - 1, 0])
+}
+
+// Puts a chain of straight blocks in front of each block, keeping the blocks in order.
+fn stretched(blocks: [Block], length: u32) -> List<Block> {
+  var longer = List<Block>()
+  for block in blocks {
+    for _ in 1..length { longer.push(:jump([BlockId(longer.size + 1)])) }
+    longer.push(match block {
+      :jump(targets) => :jump(targets.map(id => id * length))
+      :call(targets, resume) => :call(targets.map(id => id * length), resume * length)
+      :return_to(targets) => :return_to(targets.map(id => id * length))
+    })
+  }
+
+  longer
+}
+
+test "blocks with one successor add nothing to a stream" (turns: List<Bool>, cases: [u8; 3]) {
+  blocks: List<Block> = [
+    :jump([1, 2]),
+    :call([3], 2),
+    :jump([0, 4, 5]),
+    :return_to([2]),
+    :jump([0]),
+    :jump([0]),
+  ]
+  var path: List<BlockId> = [0]
+  for i, is_call in turns {
+    if is_call { path.extend([1, 3]) }
+    path.push(2)
+    if cases[i % 3] % 3 > 0 { path.push(3 + cases[i % 3] % 3) }
+    path.push(0)
+  }
+
+  length = each(u32(2), 7, 100)
+  longer = path.flat_map(id => List.filled_by(length, i => id * length + u32(i)))
+  expect round_trip(CodeMap.new(stretched(blocks, length)), longer)
+    == round_trip(CodeMap.new(blocks), path)
+}
+
+test "a path with no choices costs the same however long it is" {
+  map = CodeMap.new([:jump([1]), :call([3], 2), :jump([0]), :return_to([2])])
+  lap: List<BlockId> = [0, 1, 3, 2]
+  expect round_trip(map, lap.repeat(20_000)) == round_trip(map, [0])
+}
