@@ -1,0 +1,4 @@
+test "runs of made-up programs come back step for step" {
+  recipe = Recipe { functions: 20, luck: each(0.0, 0.5), interrupt_gap: each(none, some(100)) }
+  expect run(recipe, 100_000).steps == 100_000
+}
