@@ -1,9 +1,10 @@
 // Walks the map by its own guesses, apart from where the stream says that they're wrong.
 
 import ./bad_stream { BadStream }
-import ./code_map { BlockId, CodeMap, nowhere }
+import ./code_map { BlockId, CodeMap, ListId, nowhere }
 import ./detours { Detour, DetourReader }
 import ./frames { Frame, FrameReader }
+import ./return_stack { ReturnStack }
 import ./turns { Choices, Distance, TurnReader }
 
 // The most steps that are returned at once. They fit in a processor's first cache.
@@ -21,7 +22,7 @@ type Script {
 }
 
 // A walk along the map, which carries on from one frame to the next.
-type Walk { block: BlockId = nowhere }
+type Walk { block: BlockId = nowhere, returns: ReturnStack = ReturnStack.new() }
 
 pub type Decoder {
   map: CodeMap,
@@ -99,26 +100,49 @@ fn Walk.follow(edit self, map: CodeMap, edit script: Script, edit steps: [BlockI
   for edit step in steps {
     @block = match map.exit(@block) {
       :dead_end => fail :damaged
-      :straight(target) | :direct_call(target, _) | :fixed_return(target) => target
+      :straight(target) => target
       :fork(fork) => if script.is_guess_right() {
         fork.low
       } else {
         _ = script.correction(1)
         fork.high
       }
-      :switch(list) | :indirect_call(list, _) | :open_return(list) => {
-        targets = map.targets(list)
-        if targets.is_empty() { fail :damaged }
-        if script.is_guess_right() {
-          targets[0]
-        } else {
-          targets[1 + script.correction(targets.size - 1)]
-        }
+      :switch(list) => follow_switch(map, edit script, list)
+      :direct_call(target, resume) => {
+        @returns.push(resume)
+        target
+      }
+      :indirect_call(list, resume) => {
+        @returns.push(resume)
+        follow_switch(map, edit script, list)
+      }
+      :fixed_return(target) => {
+        @returns.pop()
+        target
+      }
+      :open_return(list) => {
+        guess = @returns.guess()
+        @returns.pop()
+        if script.is_guess_right() { guess } else { correct_return(map.targets(list), edit script) }
       }
     }
 
     step = @block
   }
+}
+
+fn follow_switch(map: CodeMap, edit script: Script, list: ListId) -> BlockId fails BadStream {
+  targets = map.targets(list)
+  if script.is_guess_right() {
+    targets[0]
+  } else {
+    targets[1 + script.correction(targets.size - 1)]
+  }
+}
+
+fn correct_return(callers: [BlockId], edit script: Script) -> BlockId fails BadStream {
+  if callers.is_empty() { fail :damaged }
+  callers[script.correction(callers.size)]
 }
 
 fn Script.new(take frame: Frame) -> Script fails BadStream {

@@ -3,6 +3,7 @@
 import ./code_map { BlockId, CodeMap, Fork, ListId, nowhere }
 import ./detours { Detour, DetourWriter }
 import ./frames { Frame, FrameWriter }
+import ./return_stack { ReturnStack }
 import ./turns { Distance, TurnWriter }
 
 // A frame ends once its surprises take this many bytes, however many steps that is.
@@ -20,6 +21,7 @@ type Draft {
 pub type Encoder {
   map: CodeMap,
   block: BlockId = nowhere,
+  returns: ReturnStack = ReturnStack.new(),
   draft: Draft = Draft {},
   output: FrameWriter,
 }
@@ -54,11 +56,29 @@ pub fn Encoder.finish(take self) -> List<u8> {
 // Takes one step along the map. It returns false, and changes nothing, if the map has no such step.
 inline fn Encoder.follow(edit self, next: BlockId) -> Bool {
   match @map.exit(@block) {
-    :dead_end => false
-    :straight(target) | :direct_call(target, _) | :fixed_return(target) => next == target
-    :fork(fork) => @follow_fork(fork, next)
-    :switch(list) | :indirect_call(list, _) | :open_return(list) => @follow_switch(list, next)
+    :dead_end => return false
+    :straight(target) => if next != target { return false }
+    :fork(fork) => if not @follow_fork(fork, next) { return false }
+    :switch(list) => if not @follow_switch(list, next) { return false }
+    :direct_call(target, resume) => {
+      if next != target { return false }
+      @returns.push(resume)
+    }
+    :indirect_call(list, resume) => {
+      if not @follow_switch(list, next) { return false }
+      @returns.push(resume)
+    }
+    :fixed_return(target) => {
+      if next != target { return false }
+      @returns.pop()
+    }
+    :open_return(list) => {
+      if not @follow_return(list, next) { return false }
+      @returns.pop()
+    }
   }
+
+  true
 }
 
 inline fn Encoder.follow_fork(edit self, fork: Fork, next: BlockId) -> Bool {
@@ -74,6 +94,18 @@ fn Encoder.follow_switch(edit self, list: ListId, next: BlockId) -> Bool {
   @draft.note_guess(choice == 0)
   if choice != 0 {
     @draft.turns.put_choice(choice - 1, @map.targets(list).size - 1)
+  }
+
+  true
+}
+
+inline fn Encoder.follow_return(edit self, list: ListId, next: BlockId) -> Bool {
+  if next == @returns.guess() {
+    @draft.note_guess(true)
+  } else {
+    choice = @map.find_target(list, next) else return false
+    @draft.note_guess(false)
+    @draft.turns.put_choice(choice, @map.targets(list).size)
   }
 
   true

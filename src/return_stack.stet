@@ -1,0 +1,22 @@
+// Guesses where a return goes.
+
+must not panic
+
+pub const depth = 1024
+
+// A ring, so a call that's nested too deeply overwrites the oldest entry, and there's always a
+// guess. A stale one is corrected like any other wrong guess. In a plain recursion it's even right.
+pub type ReturnStack { entries: [u32; depth] = [0; depth], top: Int = 0 } where 0 <= top < depth
+
+pub fn ReturnStack.new() -> ReturnStack { ReturnStack {} }
+
+pub inline fn ReturnStack.guess(self) -> u32 { @entries[@top] }
+
+pub inline fn ReturnStack.push(edit self, resume: u32) {
+  claim @guess() == resume
+
+  @top = (@top + 1) % depth
+  @entries[@top] = resume
+}
+
+pub inline fn ReturnStack.pop(edit self) { @top = (@top + depth - 1) % depth }
