@@ -118,6 +118,7 @@ fn Program.add(edit self, take block: Block, habit: Habit = :first) -> BlockId {
 
 // Code is built backward. This and the next two add code that leads to `next`, and return its
 // start.
+// allow(may-not-terminate): each level of nesting has a smaller depth, and depth 0 nests nothing
 fn Program.add_statements(edit self, next: BlockId, depth: Int) -> BlockId {
   var start = next
   for _ in 0..@rng.between(1, 3) { start = @add_statement(start, depth) }

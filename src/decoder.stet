@@ -1,10 +1,10 @@
 // Walks the map by its own guesses, apart from where the stream says that they're wrong.
 
 import ./bad_stream { BadStream }
-import ./code_map { BlockId, CodeMap, ListId, nowhere }
+import ./code_map { BlockId, CodeMap, Fork, ListId, nowhere }
 import ./detours { Detour, DetourReader }
 import ./frames { Frame, FrameReader }
-import ./return_stack { ReturnStack }
+import ./predictor { Predictor }
 import ./turns { Choices, Distance, TurnReader }
 
 // The most steps that are returned at once. They fit in a processor's first cache.
@@ -22,12 +22,12 @@ type Script {
 }
 
 // A walk along the map, which carries on from one frame to the next.
-type Walk { block: BlockId = nowhere, returns: ReturnStack = ReturnStack.new() }
+type Walk { block: BlockId = nowhere, predictor: Predictor }
 
 pub type Decoder {
   map: CodeMap,
   input: FrameReader,
-  walk: Walk = Walk {},
+  walk: Walk,
   script: Script? = none,
   batch: List<BlockId> = List.filled(batch_size, BlockId(0)),
   failure: BadStream? = none,
@@ -35,7 +35,11 @@ pub type Decoder {
 
 // Starts to read a stream that was made with `map`.
 pub fn Decoder.new(take map: CodeMap) -> Decoder {
-  Decoder { input: FrameReader.new(map.fingerprint), map }
+  Decoder {
+    input: FrameReader.new(map.fingerprint),
+    walk: Walk { predictor: Predictor.new(map) },
+    map,
+  }
 }
 
 // Adds the stream's next bytes, which may be any number of them.
@@ -101,28 +105,23 @@ fn Walk.follow(edit self, map: CodeMap, edit script: Script, edit steps: [BlockI
     @block = match map.exit(@block) {
       :dead_end => fail :damaged
       :straight(target) => target
-      :fork(fork) => if script.is_guess_right() {
-        fork.low
-      } else {
-        _ = script.correction(1)
-        fork.high
-      }
-      :switch(list) => follow_switch(map, edit script, list)
+      :fork(fork) => @follow_fork(edit script, fork)
+      :switch(list) => @follow_switch(map, edit script, list)
       :direct_call(target, resume) => {
-        @returns.push(resume)
+        @predictor.returns.push(resume)
         target
       }
       :indirect_call(list, resume) => {
-        @returns.push(resume)
-        follow_switch(map, edit script, list)
+        @predictor.returns.push(resume)
+        @follow_switch(map, edit script, list)
       }
       :fixed_return(target) => {
-        @returns.pop()
+        @predictor.returns.pop()
         target
       }
       :open_return(list) => {
-        guess = @returns.guess()
-        @returns.pop()
+        guess = @predictor.returns.guess()
+        @predictor.returns.pop()
         if script.is_guess_right() { guess } else { correct_return(map.targets(list), edit script) }
       }
     }
@@ -131,13 +130,28 @@ fn Walk.follow(edit self, map: CodeMap, edit script: Script, edit steps: [BlockI
   }
 }
 
-fn follow_switch(map: CodeMap, edit script: Script, list: ListId) -> BlockId fails BadStream {
+inline fn Walk.follow_fork(edit self, edit script: Script, fork: Fork) -> BlockId fails BadStream {
+  is_high = @predictor.fork(fork.number, guess => {
+    if script.is_guess_right() { return guess }
+    _ = script.correction(1)
+    not guess
+  })
+
+  if is_high { fork.high } else { fork.low }
+}
+
+fn Walk.follow_switch(edit self, map: CodeMap, edit script: Script, list: ListId) -> BlockId
+    fails BadStream {
   targets = map.targets(list)
-  if script.is_guess_right() {
-    targets[0]
-  } else {
-    targets[1 + script.correction(targets.size - 1)]
-  }
+  choice = @predictor.switch(list, targets.size, guess => {
+    if script.is_guess_right() { return guess }
+
+    // The wrong guess is left out of the choices.
+    other = script.correction(targets.size - 1)
+    u32(other + Int(other >= guess))
+  })
+
+  targets[choice]
 }
 
 fn correct_return(callers: [BlockId], edit script: Script) -> BlockId fails BadStream {

@@ -3,7 +3,7 @@
 import ./code_map { BlockId, CodeMap, Fork, ListId, nowhere }
 import ./detours { Detour, DetourWriter }
 import ./frames { Frame, FrameWriter }
-import ./return_stack { ReturnStack }
+import ./predictor { Predictor }
 import ./turns { Distance, TurnWriter }
 
 // A frame ends once its surprises take this many bytes, however many steps that is.
@@ -21,14 +21,14 @@ type Draft {
 pub type Encoder {
   map: CodeMap,
   block: BlockId = nowhere,
-  returns: ReturnStack = ReturnStack.new(),
+  predictor: Predictor,
   draft: Draft = Draft {},
   output: FrameWriter,
 }
 
 // Starts a stream for one path through `map`.
 pub fn Encoder.new(take map: CodeMap) -> Encoder {
-  Encoder { output: FrameWriter.new(map.fingerprint), map }
+  Encoder { output: FrameWriter.new(map.fingerprint), predictor: Predictor.new(map), map }
 }
 
 // Adds the path's next steps. The stream doesn't depend on how the path is split between calls.
@@ -62,19 +62,19 @@ inline fn Encoder.follow(edit self, next: BlockId) -> Bool {
     :switch(list) => if not @follow_switch(list, next) { return false }
     :direct_call(target, resume) => {
       if next != target { return false }
-      @returns.push(resume)
+      @predictor.returns.push(resume)
     }
     :indirect_call(list, resume) => {
       if not @follow_switch(list, next) { return false }
-      @returns.push(resume)
+      @predictor.returns.push(resume)
     }
     :fixed_return(target) => {
       if next != target { return false }
-      @returns.pop()
+      @predictor.returns.pop()
     }
     :open_return(list) => {
       if not @follow_return(list, next) { return false }
-      @returns.pop()
+      @predictor.returns.pop()
     }
   }
 
@@ -84,23 +84,35 @@ inline fn Encoder.follow(edit self, next: BlockId) -> Bool {
 inline fn Encoder.follow_fork(edit self, fork: Fork, next: BlockId) -> Bool {
   if next != fork.low and next != fork.high { return false }
 
-  // There's only one other way to go, so a wrong guess needs no correction.
-  @draft.note_guess(next == fork.low)
+  is_high = next == fork.high
+  _ = @predictor.fork(fork.number, guess => {
+    // There's only one other way to go, so a wrong guess needs no correction.
+    @draft.note_guess(guess == is_high)
+    is_high
+  })
+
   true
 }
 
 fn Encoder.follow_switch(edit self, list: ListId, next: BlockId) -> Bool {
   choice = @map.find_target(list, next) else return false
-  @draft.note_guess(choice == 0)
-  if choice != 0 {
-    @draft.turns.put_choice(choice - 1, @map.targets(list).size - 1)
-  }
+  choices = @map.targets(list).size
+  _ = @predictor.switch(list, choices, guess => {
+    @draft.note_guess(guess == choice)
+
+    // The wrong guess is left out of the choices.
+    if guess != choice {
+      @draft.turns.put_choice(choice - Int(choice > guess), choices - 1)
+    }
+
+    u32(choice)
+  })
 
   true
 }
 
 inline fn Encoder.follow_return(edit self, list: ListId, next: BlockId) -> Bool {
-  if next == @returns.guess() {
+  if next == @predictor.returns.guess() {
     @draft.note_guess(true)
   } else {
     choice = @map.find_target(list, next) else return false

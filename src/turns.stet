@@ -20,13 +20,13 @@ pub type Distance = Int where 0 <= it < 1 << max_width
 // How many blocks a correction has to choose from.
 pub type Choices = Int where 1 <= it <= 1 << 32
 
-// Sixteen times the average width in bits of recent distances.
-type Scale = Int where 0 <= it < 16 * (max_width + 1)
+// The average width of recent distances, in 256ths of a bit.
+type Scale = Int where 0 <= it < 256 * max_width + 16
 
-const first_scale: Scale = 16 * 3
+const first_scale: Scale = 256 * 3
 
 fn next_scale(scale: Scale, distance: Distance) -> Scale {
-  scale - scale / 16 + u64(distance).bit_width()
+  scale - scale / 16 + 16 * u64(distance).bit_width()
 }
 
 pub type TurnWriter { bits: low_bits.Writer = low_bits.Writer.new(), scale: Scale = first_scale }
@@ -37,7 +37,7 @@ pub fn TurnWriter.new() -> TurnWriter { TurnWriter {} }
 pub fn TurnWriter.bit_count(self) -> Int { 8 * @bits.out.size + @bits.pending }
 
 pub fn TurnWriter.put_distance(edit self, distance: Distance) {
-  low_width = @scale / 16
+  low_width = @scale / 256
   high = distance >> low_width
   if high <= max_unary {
     @bits.unary(u32(high))
@@ -86,7 +86,7 @@ pub type TurnReader { bytes: List<u8>, position: Int = 0, scale: Scale = first_s
 pub fn TurnReader.new(take bytes: List<u8>) -> TurnReader { TurnReader { bytes } }
 
 pub fn TurnReader.distance(edit self) -> Distance fails BadStream {
-  low_width = @scale / 16
+  low_width = @scale / 256
   zeros = low_bits.peek_at(@bytes, @position).trailing_zeros()
   if zeros > max_unary + max_width { fail :damaged }
   @skip(zeros + 1)
