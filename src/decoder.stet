@@ -131,13 +131,13 @@ fn Walk.follow(edit self, map: CodeMap, edit script: Script, edit steps: [BlockI
 }
 
 inline fn Walk.follow_fork(edit self, edit script: Script, fork: Fork) -> BlockId fails BadStream {
-  is_high = @predictor.fork(fork.number, guess => {
+  choice = @predictor.fork(fork.number, guess => {
     if script.is_guess_right() { return guess }
     _ = script.correction(1)
-    not guess
+    guess ^ 1
   })
 
-  if is_high { fork.high } else { fork.low }
+  if choice == 1 { fork.high } else { fork.low }
 }
 
 fn Walk.follow_switch(edit self, map: CodeMap, edit script: Script, list: ListId) -> BlockId

@@ -84,11 +84,11 @@ inline fn Encoder.follow(edit self, next: BlockId) -> Bool {
 inline fn Encoder.follow_fork(edit self, fork: Fork, next: BlockId) -> Bool {
   if next != fork.low and next != fork.high { return false }
 
-  is_high = next == fork.high
+  choice = u32(next == fork.high)
   _ = @predictor.fork(fork.number, guess => {
     // There's only one other way to go, so a wrong guess needs no correction.
-    @draft.note_guess(guess == is_high)
-    is_high
+    @draft.note_guess(guess == choice)
+    choice
   })
 
   true

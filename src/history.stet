@@ -46,30 +46,36 @@ pub fn History.new() -> History {
   }
 }
 
-// Guesses whether a fork takes its higher successor. `settle` is given the guess and returns the
-// truth, which is learned and returned.
+// Guesses which way a fork goes, as 0 or 1. `settle` is given the guess and returns the truth,
+// which is learned and returned. Call `note_fork` afterward.
 pub inline fn History.fork<E>(
   edit self,
   number: u32,
   edit record: ForkRecord,
-  settle: fn(Bool) -> Bool fails E,
-) -> Bool fails E {
+  settle: fn(u32) -> u32 fails E,
+) -> u32 fails E {
   slots = @slots(number, record.outcomes)
   var sum = 2 * Int(record.bias)
   for slot in slots { sum += @weights[slot] }
 
-  is_high = settle(sum > 0)
+  choice = settle(u32(sum > 0))
+  is_high = choice == 1
   if (if is_high { sum } else { -sum }) <= margin {
     record.bias = nudged(record.bias, is_high)
     for slot in slots { @weights[slot] = nudged(@weights[slot], is_high) }
   }
 
-  record.outcomes = (record.outcomes <<% 1) | u16(is_high)
-  @outcomes = (@outcomes <<% 1) | u64(is_high)
-  is_high
+  choice
 }
 
-// Does the same for a switch, whose successors are numbered from 0 up to `choices`.
+// Adds a fork's outcome to the contexts, whoever guessed it.
+pub inline fn History.note_fork(edit self, edit record: ForkRecord, choice: u32) {
+  record.outcomes = (record.outcomes <<% 1) | u16(choice == 1)
+  @outcomes = (@outcomes <<% 1) | u64(choice)
+}
+
+// Guesses a switch, whose successors are numbered from 0 up to `choices`, and notes its outcome
+// too.
 pub inline fn History.switch<E>(
   edit self,
   number: u32,

@@ -3,30 +3,55 @@
 
 import ./code_map { CodeMap, ListId }
 import ./history { ForkRecord, History, SwitchRecord }
+import ./loop_counter { LoopCounter }
 import ./return_stack { ReturnStack }
+
+const max_lead = 7
+
+type Lead = u8 where it <= max_lead
+
+type Branch<Record> {
+  record: Record,
+  counter: LoopCounter = LoopCounter.new(),
+  // How far the history tables are ahead of the counter, in the guesses that they've disagreed on.
+  history_lead: Lead = 0,
+}
 
 pub type Predictor {
   pub returns: ReturnStack,
   history: History,
-  forks: List<ForkRecord>,
-  switches: List<SwitchRecord>,
+  forks: List<Branch<ForkRecord>>,
+  switches: List<Branch<SwitchRecord>>,
 }
 
 pub fn Predictor.new(map: CodeMap) -> Predictor {
   Predictor {
     returns: ReturnStack.new(),
     history: History.new(),
-    forks: List.filled(map.fork_count, ForkRecord.new()),
-    switches: List.filled(map.list_count(), SwitchRecord.new()),
+    forks: List.filled(map.fork_count, Branch { record: ForkRecord.new() }),
+    switches: List.filled(map.list_count(), Branch { record: SwitchRecord.new() }),
   }
 }
 
-// Guesses whether a fork takes its higher successor. `settle` is given the guess and returns the
-// truth, which is learned and returned. The encoder has the truth from the path, and the decoder
-// from the stream.
-pub inline fn Predictor.fork<E>(edit self, number: u32, settle: fn(Bool) -> Bool fails E) -> Bool
+// Guesses which way a fork goes, as 0 for its lower successor or 1 for its higher. `settle` is
+// given the guess and returns the truth, which is learned and returned. The encoder has the truth
+// from the path, and the decoder from the stream.
+pub inline fn Predictor.fork<E>(edit self, number: u32, settle: fn(u32) -> u32 fails E) -> u32
     fails E {
-  @history.fork(number, edit @forks[number], settle)
+  edit branch = @forks[number]
+  choice = if branch.counter.is_certain() {
+    settle(branch.counter.guess())
+  } else {
+    @history.fork(
+      number,
+      edit branch.record,
+      guess => arbitrate(guess, branch.counter, edit branch.history_lead, settle),
+    )
+  }
+
+  @history.note_fork(edit branch.record, choice)
+  branch.counter.learn(choice)
+  choice
 }
 
 // Does the same for a switch, whose successors are numbered from 0 up to `choices`.
@@ -36,5 +61,33 @@ pub inline fn Predictor.switch<E>(
   choices: Int,
   settle: fn(u32) -> u32 fails E,
 ) -> u32 fails E {
-  @history.switch(list, edit @switches[list], choices, settle)
+  edit branch = @switches[list]
+  choice = @history.switch(
+    list,
+    edit branch.record,
+    choices,
+    guess => arbitrate(guess, branch.counter, edit branch.history_lead, settle),
+  )
+  branch.counter.learn(choice)
+  choice
+}
+
+// Settles the history tables' guess, or the counter's if it has the better record.
+inline fn arbitrate<E>(
+  by_history: u32,
+  counter: LoopCounter,
+  edit history_lead: Lead,
+  settle: fn(u32) -> u32 fails E,
+) -> u32 fails E {
+  by_counter = counter.guess()
+  if not counter.is_trusted() or by_counter == by_history { return settle(by_history) }
+
+  choice = settle(if history_lead > max_lead / 2 { by_history } else { by_counter })
+  if choice == by_history {
+    history_lead = min(history_lead + 1, max_lead)
+  } else if choice == by_counter {
+    history_lead /= 2
+  }
+
+  choice
 }
