@@ -5,6 +5,7 @@ import ./code_map { CodeMap, ListId }
 import ./history { ForkRecord, History, SwitchRecord }
 import ./loop_counter { LoopCounter }
 import ./return_stack { ReturnStack }
+import ./trip_table { TripTable }
 
 const max_lead = 7
 
@@ -12,7 +13,7 @@ type Lead = u8 where it <= max_lead
 
 type Branch<Record> {
   record: Record,
-  counter: LoopCounter = LoopCounter.new(),
+  counter: LoopCounter,
   // How far the history tables are ahead of the counter, in the guesses that they've disagreed on.
   history_lead: Lead = 0,
 }
@@ -20,6 +21,7 @@ type Branch<Record> {
 pub type Predictor {
   pub returns: ReturnStack,
   history: History,
+  trips: TripTable,
   forks: List<Branch<ForkRecord>>,
   switches: List<Branch<SwitchRecord>>,
 }
@@ -28,8 +30,15 @@ pub fn Predictor.new(map: CodeMap) -> Predictor {
   Predictor {
     returns: ReturnStack.new(),
     history: History.new(),
-    forks: List.filled(map.fork_count, Branch { record: ForkRecord.new() }),
-    switches: List.filled(map.list_count(), Branch { record: SwitchRecord.new() }),
+    trips: TripTable.new(),
+    forks: List.filled_by(map.fork_count, n => Branch {
+      record: ForkRecord.new(),
+      counter: LoopCounter.new(2 * n),
+    }),
+    switches: List.filled_by(map.list_count(), n => Branch {
+      record: SwitchRecord.new(),
+      counter: LoopCounter.new(2 * n + 1),
+    }),
   }
 }
 
@@ -50,7 +59,7 @@ pub inline fn Predictor.fork<E>(edit self, number: u32, settle: fn(u32) -> u32 f
   }
 
   @history.note_fork(edit branch.record, choice)
-  branch.counter.learn(choice)
+  branch.counter.learn(choice, edit @trips)
   choice
 }
 
@@ -68,7 +77,7 @@ pub inline fn Predictor.switch<E>(
     choices,
     guess => arbitrate(guess, branch.counter, edit branch.history_lead, settle),
   )
-  branch.counter.learn(choice)
+  branch.counter.learn(choice, edit @trips)
   choice
 }
 

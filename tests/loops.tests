@@ -42,6 +42,17 @@ test "so does a loop whose count grows or shrinks steadily" {
   expect Loop {}.cost(List.filled_by(200, lap => first + stride * lap)) <= 30
 }
 
+test "a loop whose counts go round in a cycle stops costing anything" {
+  cycles: List<List<Int>> = [
+    [3, 100],
+    [16, 16, 100],
+    [64, 32, 16, 8, 4, 2, 1],
+    List.filled_by(20, i => i + 1),
+  ]
+  cycle = cycles[each(0..cycles.size)]
+  expect Loop {}.cost(cycle.repeat(200)) <= Loop {}.cost(cycle.repeat(20)) + 1
+}
+
 test "a loop that now and then ends early doesn't have to be learned again" {
   var rng = random.new(1)
   trips = List.filled_by(500, lap => if lap % 25 == 24 { rng.between(1, 99) } else { 100 })
