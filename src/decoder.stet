@@ -87,9 +87,17 @@ fn Walk.play(edit self, map: CodeMap, edit script: Script, edit steps: [BlockId]
     at = detour.at - start
     if at < filled { fail :damaged }
     @follow(map, edit script, edit steps[filled..at])
-    @block = detour.target
-    steps[at] = @block
-    filled = at + 1
+    filled = at
+    match detour.route {
+      :resume => @predictor.resume(edit @block)
+      :go_to(target) => {
+        @predictor.interrupt(map, @block)
+        @block = target
+        steps[at] = target
+        filled += 1
+      }
+    }
+
     script.next_detour = script.detours.next()
   }
 

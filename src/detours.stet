@@ -8,8 +8,11 @@ import ./bad_stream { BadStream }
 
 must not panic
 
+// A detour either goes to a block, or picks the path up where an earlier one interrupted it.
+pub type Route = go_to(u32) | resume
+
 // `at` is the number of steps in the frame before this one.
-pub data Detour { at: Size, target: u32 }
+pub data Detour { at: Size, route: Route }
 
 pub type DetourWriter { bytes: List<u8> = [], pub readonly last_at: Size = 0, last_target: u32 = 0 }
 
@@ -20,10 +23,12 @@ pub fn DetourWriter.size(self) -> Size { @bytes.size }
 pub fn DetourWriter.put(edit self, detour: Detour) {
   require detour.at >= @last_at
 
-  leb128.put(edit @bytes, u64(detour.at - @last_at))
-  leb128.put_zigzag(edit @bytes, Int(detour.target) - Int(@last_target))
+  leb128.put(edit @bytes, u64(2 * (detour.at - @last_at) + Int(detour.route is :resume)))
   @last_at = detour.at
-  @last_target = detour.target
+  if detour.route is :go_to(target) {
+    leb128.put_zigzag(edit @bytes, Int(target) - Int(@last_target))
+    @last_target = target
+  }
 }
 
 pub fn DetourWriter.finish(take self) -> List<u8> { @bytes }
@@ -40,9 +45,12 @@ pub fn DetourReader.new(take bytes: List<u8>) -> DetourReader { DetourReader { b
 // Returns the next detour, or none after the last.
 pub fn DetourReader.next(edit self) -> Detour? fails BadStream {
   if @position == @bytes.size { return none }
-  @last_at = Size.of(i128(@last_at) + @number()) else fail :damaged
+  code = @number()
+  @last_at = Size.of(i128(@last_at) + code / 2) else fail :damaged
+  if code % 2 == 1 { return Detour { at: @last_at, route: :resume } }
+
   @last_target = u32.of(i128(@last_target) + leb128.from_zigzag(@number())) else fail :damaged
-  Detour { at: @last_at, target: @last_target }
+  Detour { at: @last_at, route: :go_to(@last_target) }
 }
 
 fn DetourReader.number(edit self) -> u64 fails BadStream {

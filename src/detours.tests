@@ -11,8 +11,12 @@ fn detours_of(bytes: [u8]) -> List<Detour> {
 }
 
 test "each detour is written as its difference from the one before" {
-  detours = [Detour { at: 0, target: 5 }, Detour { at: 130, target: 4 }]
-  expect written(detours) == [0, 10, 0x82, 1, 1]
+  detours = [
+    Detour { at: 0, route: :go_to(5) },
+    Detour { at: 3, route: :resume },
+    Detour { at: 68, route: :go_to(4) },
+  ]
+  expect written(detours) == [0, 10, 7, 0x82, 1, 1]
 }
 
 test "detours are read back" (unsorted: List<Detour>) {

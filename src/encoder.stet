@@ -1,7 +1,7 @@
 // Walks the map along a path, and writes down where the path wasn't what it guessed.
 
 import ./code_map { BlockId, CodeMap, Fork, ListId, nowhere }
-import ./detours { Detour, DetourWriter }
+import ./detours { Detour, DetourWriter, Route }
 import ./frames { Frame, FrameWriter }
 import ./predictor { Predictor }
 import ./turns { Distance, TurnWriter }
@@ -34,9 +34,7 @@ pub fn Encoder.new(take map: CodeMap) -> Encoder {
 // Adds the path's next steps. The stream doesn't depend on how the path is split between calls.
 pub fn Encoder.push(edit self, steps: [BlockId]) {
   for next in steps {
-    if not @follow(next) {
-      @draft.detours.put(Detour { at: @draft.steps, target: next })
-    }
+    if not @follow(next) { @leave_map(next) }
 
     @block = next
     @draft.steps += 1
@@ -51,6 +49,20 @@ pub fn Encoder.take_bytes(edit self) -> List<u8> { @output.take_bytes() }
 pub fn Encoder.finish(take self) -> List<u8> {
   @end_frame(true)
   @output.take_bytes()
+}
+
+// If the step carries on from where the path was last interrupted, it's guessed from there as
+// usual. That way, the loop counters and the return stack don't miss it.
+fn Encoder.leave_map(edit self, next: BlockId) {
+  @predictor.resume(edit @block)
+  var route = Route.resume
+  if not @follow(next) {
+    @predictor.resume(edit @block)
+    @predictor.interrupt(@map, @block)
+    route = :go_to(next)
+  }
+
+  @draft.detours.put(Detour { at: @draft.steps, route })
 }
 
 // Takes one step along the map. It returns false, and changes nothing, if the map has no such step.

@@ -33,7 +33,7 @@ pub fn SwitchRecord.new() -> SwitchRecord { SwitchRecord {} }
 
 pub type History {
   // The newest is in the lowest bits. A fork's outcome takes one bit, and a switch's takes four.
-  outcomes: u64,
+  pub outcomes: u64,
   weights: Box<[Weight; context_count * table_size]>,
   candidates: Box<[Candidate; context_count * table_size]>,
 }

@@ -1,7 +1,7 @@
 // All that's learned along a path. Both ends call the same methods here in the same order, which is
 // what keeps their guesses alike.
 
-import ./code_map { CodeMap, ListId }
+import ./code_map { BlockId, CodeMap, ListId, nowhere }
 import ./history { ForkRecord, History, SwitchRecord }
 import ./loop_counter { LoopCounter }
 import ./return_stack { ReturnStack }
@@ -18,12 +18,16 @@ type Branch<Record> {
   history_lead: Lead = 0,
 }
 
+// Where a path was when it left the map, and what its branches had just done.
+type Bookmark { block: BlockId = nowhere, outcomes: u64 = 0 }
+
 pub type Predictor {
   pub returns: ReturnStack,
   history: History,
   trips: TripTable,
   forks: List<Branch<ForkRecord>>,
   switches: List<Branch<SwitchRecord>>,
+  bookmark: Bookmark = Bookmark {},
 }
 
 pub fn Predictor.new(map: CodeMap) -> Predictor {
@@ -79,6 +83,20 @@ pub inline fn Predictor.switch<E>(
   )
   branch.counter.learn(choice, edit @trips)
   choice
+}
+
+// Notes that the path is leaving the map from `block`, before that block's exit has been taken.
+// There's nothing to come back to at a dead end, so that leaves the last bookmark as it is.
+pub fn Predictor.interrupt(edit self, map: CodeMap, block: BlockId) {
+  if map.exit(block) is not :dead_end {
+    @bookmark = Bookmark { block, outcomes: replace(edit @history.outcomes, 0) }
+  }
+}
+
+// Changes places with the bookmark, so doing this twice does nothing.
+pub fn Predictor.resume(edit self, edit block: BlockId) {
+  swap(edit block, edit @bookmark.block)
+  swap(edit @history.outcomes, edit @bookmark.outcomes)
 }
 
 // Settles the history tables' guess, or the counter's if it has the better record.
