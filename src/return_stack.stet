@@ -15,8 +15,8 @@ pub inline fn ReturnStack.guess(self) -> u32 { @entries[@top] }
 pub inline fn ReturnStack.push(edit self, resume: u32) {
   claim @guess() == resume
 
-  @top = (@top + 1) % depth
+  @top = (@top + 1) & (depth - 1)
   @entries[@top] = resume
 }
 
-pub inline fn ReturnStack.pop(edit self) { @top = (@top + depth - 1) % depth }
+pub inline fn ReturnStack.pop(edit self) { @top = (@top + depth - 1) & (depth - 1) }
