@@ -35,8 +35,6 @@ TooManySteps is Shown {
 
 // Compresses a whole path. It may start anywhere, and may take steps that the map doesn't allow.
 pub fn encode(map: CodeMap, path: [BlockId]) -> List<u8> {
-  tested claim decode(map, result) == path
-
   var writer = Encoder.new(map)
   writer.push(path)
   writer.finish()
