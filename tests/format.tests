@@ -1,0 +1,50 @@
+// The stream's exact bytes. People keep streams, so these mustn't change unless the version does.
+
+import random
+import surprises { Block, BlockId, CodeMap }
+import /bench/made_up { Program, Recipe }
+import ./plain
+import ./samples { Shapes, blocks_of, mixed_blocks, wander }
+
+fn expect_plain(blocks: [Block], path: [BlockId]) {
+  map = CodeMap.new(blocks)
+  stream = plain.encode(blocks, path)
+  expect surprises.encode(map, path) == stream
+  expect surprises.decode(map, stream) == path
+}
+
+test "a stream, worked by hand" {
+  // The first guess is the lower successor, and so are the next two, of which the last is wrong.
+  // That's the distances 2 and 0, each a one and three low bits. The only detour is the start.
+  stream = surprises.encode(CodeMap.new([:jump([1]), :jump([1, 2]), :jump([])]), [0, 1, 1, 1, 2])
+  expect stream[12..25] == [1, 1, 0, 2, 0, 5, 0, 0, 0, 0, 0, 0, 0]
+  expect stream[25..stream.size - 4] == [0b000_1_010_1, 0, 0]
+}
+
+test "generated paths have the plain version's streams" (shapes: Shapes, seed: Int) {
+  blocks = blocks_of(shapes)
+  expect_plain(blocks, wander(blocks, seed, 400))
+}
+
+test "so do runs of made-up programs" {
+  var program = Program.new(Recipe { functions: 3, luck: 0.3, interrupt_gap: 500 }, each(0..4))
+  var path = List.filled(10_000, BlockId(0))
+  program.run(edit path)
+  expect_plain(program.blocks(), path)
+}
+
+test "so do loops of every kind" {
+  trips =
+    List.filled(30, 20) + List.filled_by(20, i => i) + [3, 40, 9].repeat(8) + [0, 0, 0, 5, 1, 1]
+  path = trips.flat_map(trip => List.filled(trip, BlockId(0)) + [1])
+  expect_plain([:jump([0, 1]), :jump([0, 1])], path)
+}
+
+test "so does a path that takes several frames" {
+  var rng = random.new(1)
+  pieces = List.filled_by(
+    4,
+    seed => wander(mixed_blocks, seed, 500) + List.filled_by(3000, _ => BlockId.wrap(rng.next())),
+  )
+  expect_plain(mixed_blocks, pieces.flatten())
+}
