@@ -25,6 +25,14 @@ test "an empty map, and the largest block numbers" {
   _ = round_trip(each(CodeMap.new([]), mixed_map()), [last, last, 0, last, last - 1, 0])
 }
 
+test "a switch, a call or a return can have more than 2^16 successors" {
+  all = List.filled_by(70_000, id => BlockId(id))
+  hub = each(Block.jump(all), Block.call(all, 1), Block.return_to(all))
+  map = CodeMap.new([hub] + List.filled(all.size - 1, Block.jump([0])))
+  lap: List<BlockId> = [0, 69_999, 0, 65_536, 0, 0, 1, 0, 65_535]
+  _ = round_trip(map, lap.repeat(20))
+}
+
 // Puts a chain of straight blocks in front of each block, keeping the blocks in order.
 fn stretched(blocks: [Block], length: u32) -> List<Block> {
   var longer = List<Block>()
