@@ -11,3 +11,11 @@
 4. A regular loop costs me almost nothing, however long it runs.
 5. A stream that's damaged, cut short or read with the wrong map is refused. It never gives me a wrong step, and never crashes my program.
 6. I can write and read billions of steps a piece at a time, in memory that doesn't grow with the path, and decode many millions of them a second.
+
+## Other rules
+- A map that leads to a block past its own end is refused, and a map has fewer than 2^32 blocks.
+- The order of a block's successors, and any repeats among them, make no difference.
+- A stream is the same however its path was split between calls.
+- Only the latest interruption is bookmarked. Coming back from an outer one is still exact, but costs a few bytes more.
+- Once a decoder has failed, it always fails. Finishing one with steps unread is a failure too.
+- The encoder panics after 2^51 right guesses in a row, which would take it months.
