@@ -1,0 +1,72 @@
+// What a path costs when a whole lap of it repeats. It should be paid for once.
+
+import surprises { BlockId, CodeMap, Encoder }
+import /bench/regular { cost, run }
+import ./samples { round_trip }
+
+fn loop_map() -> CodeMap { CodeMap.new(regular.blocks) }
+
+fn first_30_of_100() -> List<BlockId> { run(100, i => i < 30) }
+
+// Returns what it adds to the stream to go from 1,000 laps to 10,000.
+fn growth(lap: [BlockId]) -> Int { cost(loop_map(), lap, 10_000) - cost(loop_map(), lap, 1000) }
+
+test "an `if` on the first 30 of 100 passes is paid for once" {
+  lap = first_30_of_100()
+  expect lap.size == 232
+  expect growth(lap) <= 32
+}
+
+test "so is an `if` on every other pass of 73" {
+  lap = run(73, i => i % 2 == 0)
+  expect lap.size == 185
+  expect growth(lap) <= 32
+}
+
+test "so is an `if` on every third pass of 1,000" {
+  lap = run(1000, i => i % 3 == 0)
+  expect lap.size == 2336
+  expect growth(lap) <= 32
+}
+
+test "so is an `if` that compares the counters of two nested loops" {
+  lap = List.filled_by(25, j => run(25, i => i < j)).flatten()
+  expect lap.size == 1600
+  expect growth(lap) <= 32
+}
+
+test "so is a count that's the same five times, and then different once" {
+  lap = run(100, _ => true).repeat(5) + run(70, _ => true)
+  expect lap.size == 1722
+  expect growth(lap) <= 32
+}
+
+test "a lap that breaks the habit and one that's interrupted cost little, however they're split" {
+  (map, lap) = (loop_map(), first_30_of_100())
+  var interrupted = copy lap
+  interrupted.insert(50, 900)
+  path = [
+    lap.repeat(4999),
+    run(100, i => i < 31),
+    lap.repeat(1999),
+    interrupted,
+    lap.repeat(3000),
+  ].flatten()
+  expect round_trip(map, path) <= cost(map, lap, 10_000) + 200
+
+  stream = surprises.encode(map, path)
+  for piece_size in [1, 233, 100_000] {
+    var encoder = Encoder.new(map)
+    for piece in path.chunks(piece_size) { encoder.push(piece) }
+    expect encoder.finish() == stream
+  }
+}
+
+test "a path can end at any step of a lap" {
+  (map, lap) = (loop_map(), first_30_of_100())
+  var path = lap.repeat(1000)
+  for block in lap {
+    _ = round_trip(map, path)
+    path.push(block)
+  }
+}
