@@ -1,10 +1,9 @@
 // Sends a billion steps of a regular loop through the package, and checks each one.
 
-import surprises { CodeMap }
-import /bench/regular
+import /bench/regular { Sample, run }
 
 fn main() -> u8 {
-  bytes = regular.cost(CodeMap.new(regular.blocks), regular.run(100, i => i < 30), 4_310_344)
+  bytes = Sample { blocks: regular.blocks, lap: run(100, i => i < 30) }.cost(4_310_344)
   Console.print("{bytes} bytes")
   if bytes < 2000 { 0 } else { 1 }
 }

@@ -1,7 +1,7 @@
 // What a path costs when a whole lap of it repeats. It should be paid for once.
 
 import surprises { BlockId, CodeMap, Encoder }
-import /bench/regular { cost, run }
+import /bench/regular { Kind, Sample, draw, run }
 import ./samples { round_trip }
 
 fn loop_map() -> CodeMap { CodeMap.new(regular.blocks) }
@@ -9,9 +9,20 @@ fn loop_map() -> CodeMap { CodeMap.new(regular.blocks) }
 fn first_30_of_100() -> List<BlockId> { run(100, i => i < 30) }
 
 // Returns what it adds to the stream to go from 1,000 laps to 10,000.
-fn growth(lap: [BlockId]) -> Int { cost(loop_map(), lap, 10_000) - cost(loop_map(), lap, 1000) }
+fn growth(lap: [BlockId]) -> Int { Sample { blocks: regular.blocks, lap }.growth(1000) }
 
-test "an `if` on the first 30 of 100 passes is paid for once" {
+type Branches = Int where 1 <= it <= 500
+
+test "any lap is paid for once, whatever came before it" (
+  kind: Kind,
+  branches: Branches,
+  seed: Int,
+) {
+  set_time_limit(120s)
+  expect draw(kind, branches, seed).growth(1000) <= 32
+}
+
+test "so is an `if` on the first 30 of 100 passes" {
   lap = first_30_of_100()
   expect lap.size == 232
   expect growth(lap) <= 32
@@ -52,7 +63,7 @@ test "a lap that breaks the habit and one that's interrupted cost little, howeve
     interrupted,
     lap.repeat(3000),
   ].flatten()
-  expect round_trip(map, path) <= cost(map, lap, 10_000) + 200
+  expect round_trip(map, path) <= round_trip(map, lap.repeat(10_000)) + 200
 
   stream = surprises.encode(map, path)
   for piece_size in [1, 233, 100_000] {
