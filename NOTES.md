@@ -1,18 +1,20 @@
 # Notes
 
 ## Open questions about the spec
-- **Does "leaves the map" mean an edge that the map lacks, or a block that it lacks?** Both are taken to be meant, so any list of 32-bit block numbers is a path.
-- **How does a map say which blocks call and return?** The spec only names successors, but a return stack needs more. Each block is a jump, a call or a return, and a call names the block that it resumes at.
+None.
 
 ## Rules that must always hold
 1. I get back the path that I put in, block for block, even where it was interrupted or left the map.
 2. Calls nested deeper than the return stack still come back right.
 3. A block with one successor costs me nothing, unless the path leaves the map.
-4. A regular loop costs me almost nothing, however long it runs.
+4. A regular loop costs me almost nothing, however long it runs and however many times it's run. If its whole lap repeats exactly, and has up to 100,000 steps, going from 1,000 laps to 10,000 adds at most 32 bytes.
 5. A stream that's damaged, cut short or read with the wrong map is refused. It never gives me a wrong step, and never crashes my program.
 6. I can write and read billions of steps a piece at a time, in memory that doesn't grow with the path, and decode many millions of them a second.
+7. A path leaves the map by an edge that the map lacks, or by a block that it lacks, so any list of 32-bit block numbers is a path.
+8. The map says whether each block is a jump, a call or a return, and a call names the block that it resumes at.
 
 ## Other rules
+- A stream in another version of the format, such as version 1, is refused as `not_a_stream`.
 - A map that leads to a block past its own end is refused, and a map has fewer than 2^32 blocks.
 - The order of a block's successors, and any repeats among them, make no difference.
 - A stream is the same however its path was split between calls.

@@ -27,9 +27,9 @@ pub data Sample { blocks: List<Block>, before: List<BlockId> = [], lap: List<Blo
 
 // Draws a lap that has about this many branches. It may come after one of the same kind, which
 // may have been repeated too.
-pub fn draw(kind: Kind, branches: Int, seed: Int) -> Sample {
+pub fn draw(kind: Kind, branches: Int, seed: Int, max_successors: Int = 300) -> Sample {
   var rng = random.new(seed)
-  width = if rng.chance(0.5) { 2 } else { rng.between(3, 300) }
+  width = if rng.chance(0.5) { 2 } else { rng.between(3, max_successors) }
   everywhere = Block.jump(List.filled_by(width, id => BlockId(id)))
   earlier = draw_lap(kind, rng.between(1, 20_000), width, edit rng)
   Sample {

@@ -6,7 +6,7 @@ import ./bad_stream { BadStream }
 
 must not panic
 
-const signature: [u8; 4] = ['S', 'R', 'P', 1]
+const signature: [u8; 4] = ['S', 'R', 'P', 2]
 const header_size = 12
 const frame_head_size = 13
 const checksum_size = 4

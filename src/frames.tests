@@ -31,7 +31,7 @@ fn frames_of(stream: [u8], piece_size: Int = 1000) -> List<Frame> {
 
 test "the layout, worked by hand" {
   stream = written([Frame { steps: 258, turns: [9, 8], detours: [7], is_last: true }])
-  expect stream[..12] == ['S', 'R', 'P', 1, 1, 2, 3, 4, 5, 6, 7, 8]
+  expect stream[..12] == ['S', 'R', 'P', 2, 1, 2, 3, 4, 5, 6, 7, 8]
   expect stream[12..28] == [1, 2, 0, 1, 0, 2, 1, 0, 0, 0, 0, 0, 0, 9, 8, 7]
   expect stream[28..] == crc.crc32(0, stream[..28]).le_bytes()
 }

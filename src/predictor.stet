@@ -3,6 +3,7 @@
 
 import ./code_map { BlockId, CodeMap, ListId, nowhere }
 import ./history { ForkRecord, History, SwitchRecord }
+import ./laps { Laps }
 import ./loop_counter { LoopCounter }
 import ./return_stack { ReturnStack }
 import ./trip_table { TripTable }
@@ -25,6 +26,7 @@ pub type Predictor {
   pub returns: ReturnStack,
   history: History,
   trips: TripTable,
+  laps: Laps,
   forks: List<Branch<ForkRecord>>,
   switches: List<Branch<SwitchRecord>>,
   bookmark: Bookmark = Bookmark {},
@@ -35,6 +37,7 @@ pub fn Predictor.new(map: CodeMap) -> Predictor {
     returns: ReturnStack.new(),
     history: History.new(),
     trips: TripTable.new(),
+    laps: Laps.new(),
     forks: List.filled_by(map.fork_count, n => Branch {
       record: ForkRecord.new(),
       counter: LoopCounter.new(2 * n),
@@ -52,14 +55,19 @@ pub fn Predictor.new(map: CodeMap) -> Predictor {
 pub inline fn Predictor.fork<E>(edit self, number: u32, settle: fn(u32) -> u32 fails E) -> u32
     fails E {
   edit branch = @forks[number]
-  choice = if branch.counter.is_certain() {
-    settle(branch.counter.guess())
+  choice = if @laps.guess(2) is some(by_lap) {
+    @laps.watch(by_lap, settle)
+  } else if branch.counter.is_certain() {
+    @laps.watch(branch.counter.guess(), settle)
   } else {
-    @history.fork(
-      number,
-      edit branch.record,
-      guess => arbitrate(guess, branch.counter, edit branch.history_lead, settle),
-    )
+    @history.fork(number, edit branch.record, by_history => {
+      arbitrate(
+        by_history,
+        branch.counter,
+        edit branch.history_lead,
+        guess => @laps.watch(guess, settle),
+      )
+    })
   }
 
   @history.note_fork(edit branch.record, choice)
@@ -75,12 +83,15 @@ pub inline fn Predictor.switch<E>(
   settle: fn(u32) -> u32 fails E,
 ) -> u32 fails E {
   edit branch = @switches[list]
-  choice = @history.switch(
-    list,
-    edit branch.record,
-    choices,
-    guess => arbitrate(guess, branch.counter, edit branch.history_lead, settle),
-  )
+  choice = @history.switch(list, edit branch.record, choices, by_history => {
+    arbitrate(
+      by_history,
+      branch.counter,
+      edit branch.history_lead,
+      guess => @laps.watch(@laps.guess(choices) else guess, settle),
+    )
+  })
+
   branch.counter.learn(choice, edit @trips)
   choice
 }

@@ -1,8 +1,10 @@
 // The stream's exact bytes. People keep streams, so these mustn't change unless the version does.
 
+import codec
 import random
-import surprises { Block, BlockId, CodeMap }
+import surprises { BadStream, Block, BlockId, CodeMap }
 import /bench/made_up { Program, Recipe }
+import /bench/regular { Kind, draw }
 import ./plain
 import ./samples { Shapes, blocks_of, mixed_blocks, wander }
 
@@ -19,6 +21,13 @@ test "a stream, worked by hand" {
   stream = surprises.encode(CodeMap.new([:jump([1]), :jump([1, 2]), :jump([])]), [0, 1, 1, 1, 2])
   expect stream[12..25] == [1, 1, 0, 2, 0, 5, 0, 0, 0, 0, 0, 0, 0]
   expect stream[25..stream.size - 4] == [0b000_1_010_1, 0, 0]
+}
+
+test "that stream in version 1 is refused as another version" {
+  stream = codec.from_hex("5352500160dec149963583b80101000200050000000000000015000016b5fbc1")
+    else panic("it's hex")
+  map = CodeMap.new([:jump([1]), :jump([1, 2]), :jump([])])
+  expect surprises.decode(map, stream) fails BadStream.not_a_stream
 }
 
 test "generated paths have the plain version's streams" (shapes: Shapes, seed: Int) {
@@ -38,6 +47,37 @@ test "so do loops of every kind" {
     List.filled(30, 20) + List.filled_by(20, i => i) + [3, 40, 9].repeat(8) + [0, 0, 0, 5, 1, 1]
   path = trips.flat_map(trip => List.filled(trip, BlockId(0)) + [1])
   expect_plain([:jump([0, 1]), :jump([0, 1])], path)
+}
+
+test "so do laps that are followed, broken off and interrupted" (kind: Kind, seed: Int) {
+  var rng = random.new(seed)
+
+  // The plain version is slow on wide switches.
+  sample = draw(kind, rng.between(1, 300), seed, max_successors: 5)
+  var path = sample.lap.repeat(25)
+  for _ in 0..4 { path.insert(rng.below(path.size), BlockId(rng.below(6))) }
+  expect_plain(sample.blocks, path)
+}
+
+test "so does a lap for each length of search" {
+  set_time_limit(120s)
+  sample = draw(:triangle, each(300, 1500, 6000, 25_000, 100_000), 1)
+  expect_plain(sample.blocks, sample.lap.repeat(3))
+}
+
+test "so does a lap that's interrupted by a branch with fewer successors than it expects" {
+  handler = each(Block.jump([0, 1]), Block.jump([0, 1, 2]))
+  blocks: List<Block> = [
+    :jump([2, 3, 4, 5]),
+    handler,
+    :jump([0]),
+    :jump([0]),
+    :jump([0]),
+    :jump([0]),
+  ]
+  lap = [100, 100, 100, 100, 70].flat_map(size => List.filled(size, BlockId(5)) + [4])
+  path = lap.repeat(10).flat_map(arm => [0, arm].list())
+  expect_plain(blocks, path + [1, 1, 1] + path)
 }
 
 test "so does a path that takes several frames" {

@@ -1,6 +1,6 @@
 // What a path costs when a whole lap of it repeats. It should be paid for once.
 
-import surprises { BlockId, CodeMap, Encoder }
+import surprises { Block, BlockId, CodeMap, Encoder }
 import /bench/regular { Kind, Sample, draw, run }
 import ./samples { round_trip }
 
@@ -50,6 +50,33 @@ test "so is a count that's the same five times, and then different once" {
   lap = run(100, _ => true).repeat(5) + run(70, _ => true)
   expect lap.size == 1722
   expect growth(lap) <= 32
+}
+
+test "so is a lap that has shorter laps inside it" {
+  lap = first_30_of_100().repeat(each(3, 12, 50)) + run(73, i => i % 2 == 0).repeat(20)
+  expect Sample { blocks: regular.blocks, lap }.growth(30) <= 32
+}
+
+// Different stretches of this pattern have the same polynomial hash, whatever its multiplier is.
+test "so is an `if` on the parity of the counter's bits" {
+  lap = run(each(1000, 2048, 4096), i => u64(i).count_ones() % 2 == 1)
+  expect Sample { blocks: regular.blocks, lap }.growth(30) <= 32
+}
+
+test "so is a loop that makes calls" {
+  // The `if`'s body calls one of two functions, which return to block 3.
+  blocks: List<Block> = [
+    :jump([1]),
+    :jump([2, 3]),
+    :call([5, 6], 3),
+    :jump([1, 4]),
+    :jump([0]),
+    :return_to([]),
+    :return_to([3]),
+  ]
+  passes: List<List<BlockId>> =
+    List.filled_by(100, i => if i < 60 { [1, 2, BlockId(5 + i / 45), 3] } else { [1, 3] })
+  expect Sample { blocks, lap: [0] + passes.flatten() + [4] }.growth(1000) <= 32
 }
 
 test "a lap that breaks the habit and one that's interrupted cost little, however they're split" {

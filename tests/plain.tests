@@ -18,6 +18,9 @@ type Plain {
   weights: Map<(Int, u64), Int> = Map(),
   candidates: Map<(Int, u64), Candidate> = Map(),
   trips: Map<u32, Trip> = Map(),
+  choices: List<Int> = [],
+  searched_at: Map<Int, Int> = Map(),
+  lap: Int? = none,
   frame: Frame = Frame {},
 }
 
@@ -63,7 +66,7 @@ pub fn encode(blocks: [Block], path: [BlockId]) -> List<u8> {
   }
 
   frames.push(plain.frame.bytes(1))
-  var checked = concat(["SRP", [1], fingerprint(blocks).le_bytes()]), stream = copy checked
+  var checked = concat(["SRP", [2], fingerprint(blocks).le_bytes()]), stream = copy checked
   for frame in frames {
     checked.extend(frame)
     stream.extend(frame)
@@ -164,7 +167,13 @@ fn Plain.guess_and_learn(edit self, choice: Int, choices: Int) -> Int {
   counter = copy branch.counter
   by_counter = if counter.passes == counter.expected { counter.exit } else { counter.usual }
   var guess = by_counter
-  if not (forks and counter.evidence == 63) {
+  by_lap = if @lap is some(lap) and @choice_before(lap) < choices {
+    some(@choice_before(lap))
+  } else {
+    none
+  }
+
+  if not (forks and (counter.evidence == 63 or by_lap is not none)) {
     by_history = if forks {
       @weigh(edit branch, slots, choice)
     } else {
@@ -183,7 +192,31 @@ fn Plain.guess_and_learn(edit self, choice: Int, choices: Int) -> Int {
   @outcomes = (@outcomes <<% shift) ^ u64(choice)
   @count(edit branch.counter, u32(2 * number + Int(not forks)) *% 0x85eb_ca6b, choice)
   @branches[@block] = branch
+  guess = by_lap else guess
+  @choices.push(choice)
+  if guess != choice { @lap = @find_lap() }
   guess
+}
+
+fn Plain.choice_before(self, distance: Int) -> Int { @choices.get(@choices.size - distance) else 0 }
+
+// This tries every lap, so it also checks that the real encoder's hashes don't miss one.
+fn Plain.find_lap(edit self) -> Int? {
+  for stride in [320, 160, 80, 40, 20] {
+    reach = stride * stride
+    if @choices.size < (@searched_at.get(stride) else 0) + 2 * reach { continue }
+    @searched_at[stride] = @choices.size
+    for lap in 1..=reach {
+      var back = 1
+      while back <= reach + stride and @choice_before(back) == @choice_before(back + lap) {
+        back += 1
+      }
+
+      if back > reach + stride { return lap }
+    }
+  }
+
+  none
 }
 
 fn Plain.weigh(edit self, edit branch: Branch, slots: [(Int, u64)], choice: Int) -> Int {

@@ -118,8 +118,8 @@ test "a decoder that has failed doesn't carry on" {
   expect decoder.finish() fails :damaged
 }
 
-test "no forged frame crashes the decoder" (seed: Int, changes: List<(u16, u8)>) {
-  var stream = encode(mixed_map(), wander(mixed_blocks, seed, 200))
+fn expect_safe_forgery(original: [BlockId], changes: [(u16, u8)]) {
+  var stream = encode(mixed_map(), original)
   (start, end) = (25, stream.size - 4)  // These are the ends of its only frame's surprises.
   for (at, byte) in changes { stream[start + Int(at) % (end - start)] = byte }
   stream.store_le32(end, crc.crc32(0, stream[..end]))
@@ -129,5 +129,13 @@ test "no forged frame crashes the decoder" (seed: Int, changes: List<(u16, u8)>)
     return
   }
 
-  expect path.size == 200
+  expect path.size == original.size
+}
+
+test "no forged frame crashes the decoder" (seed: Int, changes: List<(u16, u8)>) {
+  expect_safe_forgery(wander(mixed_blocks, seed, 200), changes)
+}
+
+test "nor does a forged frame that has laps in it" (seed: Int, changes: List<(u16, u8)>) {
+  expect_safe_forgery(wander(mixed_blocks, seed, 700).repeat(12), changes)
 }

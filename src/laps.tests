@@ -1,0 +1,29 @@
+import random
+
+// Returns what has been learned from these choices. Only the last is guessed wrong.
+fn after(choices: [u32]) -> Laps {
+  var laps = Laps.new()
+  for i, choice in choices {
+    _ = laps.watch(choice + u32(i == choices.size - 1), _ => choice)
+  }
+
+  laps
+}
+
+fn coin_tosses(count: Size) -> List<u32> {
+  var rng = random.new(count)
+  List.filled_by(count, _ => u32(rng.below(2)))
+}
+
+test "a lap of any length up to 102,400 choices is found, and no longer one" {
+  size = each(1, 19, 20, 21, 400, 401, 1600, 1601, 25_601, 102_399, 102_400, 102_401)
+  laps = after(coin_tosses(size).repeat(300_000 / size + 1))
+  expect laps.lap == if size <= 102_400 { some(size) } else { none }
+}
+
+test "the shortest search needs a lap to have guessed the last 420 choices" {
+  matched = each(419, 420)
+  var choices = coin_tosses(100).repeat(10)
+  choices[choices.size - matched - 101] = 2
+  expect after(choices).lap == if matched == 420 { some(100) } else { none }
+}
