@@ -28,8 +28,9 @@ type Walk {
   stretches: List<Stretch>,
   predictor: Predictor,
   block: BlockId = nowhere,
-  // It has room for a whole stretch to be copied to its last place.
-  batch: List<BlockId> = List.filled(batch_size + max_stretch, BlockId(0)),
+  // It has room for a whole stretch to be copied to its last place. As an array, it needs no guards
+  // in the inner loop.
+  batch: [BlockId; batch_size + max_stretch] = [0; batch_size + max_stretch],
 }
 
 pub type Decoder {
@@ -113,11 +114,19 @@ fn Walk.play(edit self, edit script: Script, count: Size) fails BadStream {
 
 // Fills a part of the batch with steps that stay on the map. This is the decoder's inner loop.
 fn Walk.follow(edit self, edit script: Script, from: Size, to: Size) fails BadStream {
+  require to <= batch_size
+
   if from == to { return }
 
   var exit = @map.exit(@block), filled: Int = from
   while filled < to {
-    stretch = @take_exit(edit script, exit)
+    // Most exits are forks, and testing for one is quicker than the jump table of a match.
+    stretch = if exit is :fork(fork) {
+      @follow_fork(edit script, fork)
+    } else {
+      @take_exit(edit script, exit)
+    }
+
     @batch[filled..filled + max_stretch].copy_from(stretch.blocks)
     filled += stretch.size
     exit = stretch.exit

@@ -70,7 +70,7 @@ pub inline fn History.fork<E>(
 
 // Adds a fork's outcome to the contexts, whoever guessed it.
 pub inline fn History.note_fork(edit self, edit record: ForkRecord, choice: u32) {
-  record.outcomes = (record.outcomes <<% 1) | u16(choice == 1)
+  record.outcomes = (record.outcomes <<% 1) | u16.wrap(choice)
   @outcomes = (@outcomes <<% 1) | u64(choice)
 }
 
