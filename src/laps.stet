@@ -5,8 +5,6 @@
 // It keeps the latest choices of all forks and switches, and after a wrong guess it looks for a
 // distance at which they repeat. That lap is followed until the next wrong guess.
 
-import arrays
-
 // The longest search reads two of its laps and a stride, which have to fit in the ring.
 const ring_size = 1 << 18
 
@@ -23,7 +21,7 @@ fn Search.new(stride: Int) -> Search {
 
 // The short ones find a short lap without waiting for it to fill the longest one's reach. The
 // longest goes first, so that something that repeats inside a lap can't hide the lap itself.
-const searches = arrays.map([320, 160, 80, 40, 20], Search.new)
+const searches = [Search(320), Search(160), Search(80), Search(40), Search(20)]
 
 pub type Laps {
   // A ring with a running hash for each choice: the hash before it times `multiplier`, plus the
