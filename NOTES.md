@@ -7,7 +7,7 @@ None.
 1. I get back the path that I put in, block for block, even where it was interrupted or left the map.
 2. Calls nested deeper than the return stack still come back right.
 3. A block with one successor costs me nothing, unless the path leaves the map.
-4. A regular loop costs me almost nothing, however long it runs and however many times it's run. If its whole lap repeats exactly, and has up to 100,000 steps, going from 1,000 laps to 10,000 adds at most 32 bytes.
+4. A regular loop costs me almost nothing, however long it runs and however many times it's run. If its whole lap repeats exactly, stays on the map, fits the return stack and has up to 100,000 steps, going from 1,000 laps to 10,000 adds at most 32 bytes.
 5. A stream that's damaged, cut short or read with the wrong map is refused. It never gives me a wrong step, and never crashes my program.
 6. I can write and read billions of steps a piece at a time, in memory that doesn't grow with the path, and decode many millions of them a second.
 7. A path leaves the map by an edge that the map lacks, or by a block that it lacks, so any list of 32-bit block numbers is a path.
