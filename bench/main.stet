@@ -1,16 +1,8 @@
 // Times the package on runs of made-up programs, and checks every step that it decodes.
 // Its argument is how many millions of steps each run has.
 
-import ./made_up { Recipe }
+import ./made_up { recipes }
 import ./trial
-
-const recipes: List<(Text, Recipe)> = [
-  ("regular", Recipe { functions: 50, luck: 0.0 }),
-  ("interrupted", Recipe { functions: 50, luck: 0.0, interrupt_gap: 10_000 }),
-  ("some luck", Recipe { functions: 50, luck: 0.3 }),
-  ("all luck", Recipe { functions: 50, luck: 1.0 }),
-  ("large", Recipe { functions: 10_000, luck: 0.3 }),
-]
 
 fn main() -> u8 {
   millions = Env.args().first()?.to_int() else 0
