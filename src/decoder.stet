@@ -87,6 +87,7 @@ fn Decoder.fill_batch(edit self) -> Size fails BadStream {
 
 // Puts the script's next `count` steps in the batch.
 fn Walk.play(edit self, edit script: Script, count: Size) fails BadStream {
+  @predictor.laps.make_room(count)
   start = script.steps_done
   var filled = 0
   while script.next_detour is some(detour) and detour.at < start + count {

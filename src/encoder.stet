@@ -34,6 +34,7 @@ pub fn Encoder.new(take map: CodeMap) -> Encoder {
 // Adds the path's next steps. The stream doesn't depend on how the path is split between calls.
 pub fn Encoder.push(edit self, steps: [BlockId]) {
   for next in steps {
+    @predictor.laps.make_room(1)
     if not @follow(next) { @leave_map(next) }
 
     @block = next

@@ -26,7 +26,7 @@ pub type Predictor {
   pub returns: ReturnStack,
   history: History,
   trips: TripTable,
-  laps: Laps,
+  pub laps: Laps,
   forks: List<Branch<ForkRecord>>,
   switches: List<Branch<SwitchRecord>>,
   bookmark: Bookmark = Bookmark {},

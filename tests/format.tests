@@ -80,6 +80,14 @@ test "so does a lap that's interrupted by a branch with fewer successors than it
   expect_plain(blocks, path + [1, 1, 1] + path)
 }
 
+test "so does a lap through a switch whose choices don't fit in a byte" {
+  set_time_limit(120s)
+  hub = Block.jump(List.filled_by(300, id => BlockId(id + 1)))
+  arms = [1, 255, 256, 300].flat_map(arm => List.filled(30, BlockId(arm)))
+  path = (arms.repeat(9) + arms.reversed()).flat_map(arm => [0, arm].list())
+  expect_plain([hub] + List.filled(300, Block.jump([0])), path)
+}
+
 test "so does a path that takes several frames" {
   var rng = random.new(1)
   pieces = List.filled_by(

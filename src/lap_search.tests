@@ -1,0 +1,29 @@
+import random
+
+fn try_every_lap(search: Search, choices: [u32]) -> Size? {
+  latest = choices.last_items(search.span())
+  for lap in 1..=search.reach() {
+    if choices[..choices.size - lap].ends_with(latest) { return lap }
+  }
+
+  none
+}
+
+test "a search finds the lap that trying them all does, in logs that nearly repeat" (seed: Int) {
+  var rng = random.new(seed)
+  search = searches[rng.between(3, 4)]
+  (usual, odd) = [(0, 1), (1, 0), (254, 255), (255, 256), (300, 70_000)][rng.below(5)]
+  odds = 1 << rng.between(1, 9)
+  lap = List.filled_by(
+    rng.between(1, search.reach() + 60),
+    _ => u32(if rng.below(odds) == 0 { odd } else { usual }),
+  )
+
+  var choices = lap.repeat(3 * search.span() / lap.size + 1)
+  for _ in 0..rng.below(3) { choices[rng.below(choices.size)] = u32(odd) }
+
+  var log = List.filled(max_depth, u8(0)), wide = List.filled(max_depth, u32(0))
+  log.extend(choices.map(choice => u8(min(choice, escape))))
+  if max(usual, odd) < escape { wide.clear() } else { wide.extend(choices) }
+  expect search.shortest_lap(log, wide) == try_every_lap(search, choices)
+}
