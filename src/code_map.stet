@@ -46,6 +46,8 @@ pub type CodeMap {
   // Each of these is sorted, and has no repeats.
   lists: List<List<BlockId>> = [],
   internal readonly fork_count: Size = 0,
+  // The largest number of successors that a switch or an indirect call has.
+  internal readonly most_choices: Size = 0,
   // Tells maps apart, so that a stream isn't decoded with the wrong one.
   internal readonly fingerprint: u64 = 0,
 }
@@ -70,6 +72,9 @@ pub fn CodeMap.new(blocks: [Block]) -> CodeMap fails BadMap {
     for target in named { hash.add(target.le_bytes()) }
     exit = map.add_exit(block, targets)
     map.exits.push(exit)
+    if exit is :switch(_) | :indirect_call(_, _) {
+      map.most_choices = max(map.most_choices, targets.size)
+    }
   }
 
   map.fingerprint = hash.digest()

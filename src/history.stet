@@ -5,6 +5,8 @@
 // outcomes of all branches. Each context is hashed to a slot in a table of its own. Slots have no
 // tags, so branches may share one, which can only make a guess worse.
 
+import ./candidates { Candidate, Candidates }
+
 const slot_bits = 16
 const table_size = 1 << slot_bits
 const context_count = 3
@@ -16,12 +18,6 @@ type Weight = i8 where -64 <= it <= 63
 
 // Weights keep learning until they're right by more than this.
 const margin = 6
-
-// A switch is guessed by taking the candidate that has been right most steadily.
-type Candidate { choice: u32 = 0, confidence: Confidence = 0 }
-type Confidence = u8 where it <= max_confidence
-
-const max_confidence = 15
 
 // What's remembered about one branch.
 pub type ForkRecord { outcomes: u16 = 0, bias: Weight = 0 }
@@ -35,14 +31,15 @@ pub type History {
   // The newest is in the lowest bits. A fork's outcome takes one bit, and a switch's takes four.
   pub outcomes: u64,
   weights: Box<[Weight; context_count * table_size]>,
-  candidates: Box<[Candidate; context_count * table_size]>,
+  candidates: Candidates,
 }
 
-pub fn History.new() -> History {
+// `most_choices` is the largest number of successors that a switch has, or 0 if there are none.
+pub fn History.new(most_choices: Int) -> History {
   History {
     outcomes: 0,
     weights: Box.of([Weight(0); context_count * table_size]),
-    candidates: Box.of([Candidate {}; context_count * table_size]),
+    candidates: Candidates.new(context_count * table_size, most_choices),
   }
 }
 
@@ -74,8 +71,8 @@ pub inline fn History.note_fork(edit self, edit record: ForkRecord, choice: u32)
   @outcomes = (@outcomes <<% 1) | u64(choice)
 }
 
-// Guesses a switch, whose successors are numbered from 0 up to `choices`, and notes its outcome
-// too.
+// Guesses a switch, whose successors are numbered from 0 up to `choices`, by the candidate that has
+// been right most steadily. It notes its outcome too.
 pub inline fn History.switch<E>(
   edit self,
   number: u32,
@@ -85,15 +82,15 @@ pub inline fn History.switch<E>(
 ) -> u32 fails E {
   slots = @slots(number, record.outcomes)
   var best = record.usual
-  for slot in slots {
+  candidates = [@candidates.get(slots[0]), @candidates.get(slots[1]), @candidates.get(slots[2])]
+  for candidate in candidates {
     // A slot may have been filled by a switch that has more successors.
-    candidate = @candidates[slot]
     if candidate.confidence >= best.confidence and candidate.choice < choices { best = candidate }
   }
 
   choice = settle(best.choice)
-  record.usual.learn(choice)
-  for slot in slots { @candidates[slot].learn(choice) }
+  record.usual = record.usual.after(choice)
+  for i, slot in slots { @candidates.set(slot, candidates[i].after(choice)) }
 
   record.outcomes = (record.outcomes <<% 4) ^ u16.wrap(choice)
   @outcomes = (@outcomes <<% 4) ^ u64(choice)
@@ -113,14 +110,4 @@ inline fn hash(key: u64) -> Int { Int((key *% 0x9e37_79b9_7f4a_7c15) >> (64 - sl
 
 inline fn nudged(weight: Weight, is_up: Bool) -> Weight {
   Weight((Int(weight) + 2 * Int(is_up) - 1).clamp(-64, 63))
-}
-
-inline fn Candidate.learn(edit self, choice: u32) {
-  if choice == @choice {
-    @confidence = min(@confidence + 1, max_confidence)
-  } else if @confidence > 0 {
-    @confidence /= 2
-  } else {
-    @choice = choice
-  }
 }

@@ -35,7 +35,7 @@ pub type Predictor {
 pub fn Predictor.new(map: CodeMap) -> Predictor {
   Predictor {
     returns: ReturnStack.new(),
-    history: History.new(),
+    history: History.new(map.most_choices),
     trips: TripTable.new(),
     laps: Laps.new(),
     forks: List.filled_by(map.fork_count, n => Branch {

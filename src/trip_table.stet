@@ -6,30 +6,42 @@ must not panic
 
 const slot_bits = 14
 
-// A trip is confirmed once it has come twice running after the same ones.
-type Slot { key: u32 = 0, trip: u32 = 0, is_confirmed: Bool = false }
+// A trip is confirmed once it has come twice running after the same ones, which adds this to its
+// tag.
+const confirmed = 1
+
+// An empty slot has a tag of 0.
+type Slot { tag: u32 = 0, trip: u32 = 0 }
 
 pub type TripTable { slots: Box<[Slot; 1 << slot_bits]> }
 
-pub fn TripTable.new() -> TripTable { TripTable { slots: Box.of([Slot {}; 1 << slot_bits]) } }
+// The key 0 starts out with a trip of 0.
+pub fn TripTable.new() -> TripTable {
+  var trips = TripTable { slots: Box.of([Slot {}; 1 << slot_bits]) }
+  trips.slots[position(0)].tag = tag(0)
+  trips
+}
 
 pub inline fn TripTable.guess(self, key: u32) -> u32? {
   slot = @slots[position(key)]
-  if slot.key == key and slot.is_confirmed { slot.trip } else { none }
+  if slot.tag == tag(key) | confirmed { slot.trip } else { none }
 }
 
 // A trip that was expected anyway isn't given a slot, which leaves room for those that need one.
 pub inline fn TripTable.learn(edit self, key: u32, trip: u32, was_expected: Bool) {
   edit slot = @slots[position(key)]
-  if slot.key != key {
-    if not was_expected { slot = Slot { key, trip } }
+  if slot.tag | confirmed != tag(key) | confirmed {
+    if not was_expected { slot = Slot { tag: tag(key), trip } }
   } else if slot.trip == trip {
-    slot.is_confirmed = true
-  } else if slot.is_confirmed {
-    slot.is_confirmed = false
+    slot.tag = tag(key) | confirmed
+  } else if slot.tag != tag(key) {
+    slot.tag = tag(key)
   } else {
     slot.trip = trip
   }
 }
 
-inline fn position(key: u32) -> Int { Int((key *% 0x9e37_79b1) >> (32 - slot_bits)) }
+// No two keys have the same hash, and a key's position and tag hold all of that between them.
+inline fn hash(key: u32) -> u32 { key *% 0x9e37_79b1 }
+inline fn position(key: u32) -> Int { Int(hash(key) >> (32 - slot_bits)) }
+inline fn tag(key: u32) -> u32 { (hash(key) <<% 2) | 2 }
