@@ -1,6 +1,7 @@
-// A program's map, in the form that the encoder and the decoder walk.
+// A program's map, as callers give it.
 
 import xxh
+import ./graph { Graph }
 
 // A block's position in the list that its map was made from.
 pub type BlockId = u32
@@ -23,33 +24,11 @@ BadMap is Shown {
   }
 }
 
-// A two-way branch. Forks are numbered from 0, in the order of their blocks.
-pub data Fork { number: u32, low: BlockId, high: BlockId }
-
-// The position of a list of targets in `CodeMap.lists`.
-pub type ListId = u32
-
-// A Block, sorted by the kind of guess that it takes to leave it. A call's last part is the block
-// that it resumes at.
-pub type Exit =
-  | dead_end
-  | straight(BlockId)
-  | fork(Fork)
-  | switch(ListId)
-  | direct_call(BlockId, BlockId)
-  | indirect_call(ListId, BlockId)
-  | fixed_return(BlockId)
-  | open_return(ListId)
-
+// Copies of a map share its graph.
 pub type CodeMap {
-  exits: List<Exit> = [],
-  // Each of these is sorted, and has no repeats.
-  lists: List<List<BlockId>> = [],
-  internal readonly fork_count: Size = 0,
-  // The largest number of successors that a switch or an indirect call has.
-  internal readonly most_choices: Size = 0,
+  internal readonly graph: Frozen<Graph>,
   // Tells maps apart, so that a stream isn't decoded with the wrong one.
-  internal readonly fingerprint: u64 = 0,
+  internal readonly fingerprint: u64,
 }
 
 // The last number is kept out of every map, and stands for where a path is before its first step.
@@ -59,80 +38,45 @@ pub const nowhere: BlockId = u32.max_value()
 pub fn CodeMap.new(blocks: [Block]) -> CodeMap fails BadMap {
   require blocks.size <= nowhere
 
-  var map = CodeMap {}, hash = xxh.Xxh64.new()
+  var hash = xxh.Xxh64.new(), named = List<BlockId>(), unhashed = List<u8>()
   for id, block in blocks {
-    targets = distinct_targets(block)
-    named = if block is :call(_, resume) { targets + [resume] } else { targets }
+    list_successors(block, edit named)
+    if block is :call(_, resume) { named.push(resume) }
     if named.first_where(target => target >= blocks.size) is some(missing) {
       fail BadMap { block: u32(id), missing }
     }
 
-    hash.add([kind_code(block)])
-    hash.add(u64(named.size).le_bytes())
-    for target in named { hash.add(target.le_bytes()) }
-    exit = map.add_exit(block, targets)
-    map.exits.push(exit)
-    if exit is :switch(_) | :indirect_call(_, _) {
-      map.most_choices = max(map.most_choices, targets.size)
+    unhashed.push(kind_code(block))
+    unhashed.put_le64(u64(named.size))
+    for target in named { unhashed.put_le32(target) }
+
+    // The hash is quicker on a few thousand bytes at a time.
+    if unhashed.size >= 4096 {
+      hash.add(unhashed)
+      unhashed.clear()
     }
   }
 
-  map.fingerprint = hash.digest()
-  map
+  hash.add(unhashed)
+  CodeMap { graph: Frozen.of(Graph.new(blocks)), fingerprint: hash.digest() }
 }
 
 // Returns the number of blocks.
-pub fn CodeMap.size(self) -> Size { @exits.size }
+pub fn CodeMap.size(self) -> Size { @graph.kinds.size }
 
-// Nothing is known about a block that's outside the map, so it's a dead end.
-internal inline fn CodeMap.exit(self, block: BlockId) -> Exit { @exits.get(block) else :dead_end }
-
-internal inline fn CodeMap.targets(self, list: ListId) -> [BlockId] { @lists[list] }
-
-internal fn CodeMap.list_count(self) -> Size { @lists.size }
-
-// Returns the position of a block in one of the lists of targets.
-internal fn CodeMap.find_target(self, list: ListId, block: BlockId) -> Int? {
-  targets = @targets(list)
-  at = targets.partition_point(target => target < block)
-  if targets.get(at) == block { at } else { none }
-}
-
-fn CodeMap.add_exit(edit self, block: Block, take targets: List<BlockId>) -> Exit {
+// Replaces what's in `successors` with those of the block, sorted and without repeats.
+pub fn list_successors(block: Block, edit successors: List<BlockId>) {
+  successors.clear()
   match block {
-    :jump(_) => match targets {
-      [] => :dead_end
-      [only] => :straight(only)
-      [low, high] => {
-        @fork_count += 1
-        :fork(Fork { number: u32(@fork_count - 1), low, high })
-      }
-      else => :switch(@add_list(targets))
-    }
-    :call(_, resume) => match targets {
-      [] => :dead_end
-      [only] => :direct_call(only, resume)
-      else => :indirect_call(@add_list(targets), resume)
-    }
-    :return_to(_) => match targets {
-      [only] => :fixed_return(only)
-      else => :open_return(@add_list(targets))
+    :jump(listed) | :call(listed, _) | :return_to(listed) => for id in listed {
+      successors.push(id)
     }
   }
-}
 
-fn CodeMap.add_list(edit self, take targets: List<BlockId>) -> ListId {
-  @lists.push(targets)
-  u32(@lists.size - 1)
-}
-
-fn distinct_targets(block: Block) -> List<BlockId> {
-  var targets = match block {
-    :jump(listed) | :call(listed, _) | :return_to(listed) => listed.sorted()
+  if successors.size > 1 {
+    successors.sort()
+    successors.dedup()
   }
-
-  targets.dedup()
-  targets
 }
 
 table kind_code(block: Block) -> u8 {

@@ -1,12 +1,12 @@
 // Walks the map by its own guesses, apart from where the stream says that they're wrong.
 
 import ./bad_stream { BadStream }
-import ./code_map { BlockId, CodeMap, Exit, Fork, ListId, nowhere }
+import ./code_map { BlockId, CodeMap }
 import ./detours { Detour, DetourReader }
 import ./frames { Frame, FrameReader }
-import ./predictor { Predictor }
-import ./stretches { Stretch, max_stretch, stretches_of }
-import ./turns { Choices, Distance, TurnReader }
+import ./graph { Stretch, max_stretch }
+import ./turns { Distance, TurnReader }
+import ./walk { Glide, Walk }
 
 // The most steps that are returned at once. They fit in a processor's first cache.
 const batch_size = 4096
@@ -22,30 +22,20 @@ type Script {
   detours: DetourReader,
 }
 
-// A walk along the map, which carries on from one frame to the next.
-type Walk {
-  map: CodeMap,
-  stretches: List<Stretch>,
-  predictor: Predictor,
-  block: BlockId = nowhere,
-  // It has room for a whole stretch to be copied to its last place. As an array, it needs no guards
-  // in the inner loop.
-  batch: [BlockId; batch_size + max_stretch] = [0; batch_size + max_stretch],
-}
+// It has room for a whole row of steps to be copied to its last place.
+type Batch = [BlockId; batch_size + max_stretch]
 
 pub type Decoder {
   input: FrameReader,
   walk: Walk,
+  batch: Batch = [0; batch_size + max_stretch],
   script: Script? = none,
   failure: BadStream? = none,
 }
 
 // Starts to read a stream that was made with `map`.
 pub fn Decoder.new(take map: CodeMap) -> Decoder {
-  Decoder {
-    input: FrameReader.new(map.fingerprint),
-    walk: Walk { stretches: stretches_of(map), predictor: Predictor.new(map), map },
-  }
+  Decoder { input: FrameReader.new(map.fingerprint), walk: Walk.new(map.graph) }
 }
 
 // Adds the stream's next bytes, which may be any number of them.
@@ -60,7 +50,7 @@ pub fn Decoder.next(edit self) -> edit [BlockId]? fails BadStream {
     fail failure
   }
 
-  if count == 0 { none } else { @walk.batch[..count] }
+  if count == 0 { none } else { @batch[..count] }
 }
 
 // Fails unless the whole path has been read. Call it when the bytes run out, since nothing else
@@ -76,7 +66,7 @@ fn Decoder.fill_batch(edit self) -> Size fails BadStream {
   loop {
     if edit @script is some(script) {
       count = min(script.steps - script.steps_done, batch_size)
-      @walk.play(edit script, count)
+      script.play(edit @walk, edit @batch, count)
       if count > 0 { return count }
     }
 
@@ -85,115 +75,110 @@ fn Decoder.fill_batch(edit self) -> Size fails BadStream {
   }
 }
 
-// Puts the script's next `count` steps in the batch.
-fn Walk.play(edit self, edit script: Script, count: Size) fails BadStream {
-  @predictor.laps.make_room(count)
-  start = script.steps_done
+// Puts the next `count` steps in the batch.
+fn Script.play(edit self, edit walk: Walk, edit batch: Batch, count: Size) fails BadStream {
+  walk.predictor.laps.make_room(count)
   var filled = 0
-  while script.next_detour is some(detour) and detour.at < start + count {
-    at = detour.at - start
+  while @next_detour is some(detour) and detour.at < @steps_done + count {
+    at = detour.at - @steps_done
     if at < filled { fail :damaged }
-    @follow(edit script, filled, at)
+    @follow(edit walk, edit batch, filled, at)
     filled = at
     match detour.route {
-      :resume => @predictor.resume(edit @block)
+      :resume => walk.resume()
       :go_to(target) => {
-        @predictor.interrupt(@map, @block)
-        @block = target
-        @batch[at] = target
+        walk.interrupt()
+        walk.block = target
+        batch[at] = target
         filled += 1
       }
     }
 
-    script.next_detour = script.detours.next()
+    @next_detour = @detours.next()
   }
 
-  @follow(edit script, filled, count)
-  script.steps_done += count
-  if script.steps_done == script.steps and not script.is_used_up() { fail :damaged }
+  @follow(edit walk, edit batch, filled, count)
+  @steps_done += count
+  if @steps_done == @steps and not @is_used_up() { fail :damaged }
 }
 
-// Fills a part of the batch with steps that stay on the map. This is the decoder's inner loop.
-fn Walk.follow(edit self, edit script: Script, from: Size, to: Size) fails BadStream {
+// Fills a part of the batch with steps that stay on the map.
+simd fn Script.follow(edit self, edit walk: Walk, edit batch: Batch, from: Size, to: Size)
+    fails BadStream {
   require to <= batch_size
 
-  if from == to { return }
+  var at = from
+  while at < to and walk.graph.kind(walk.block) is :straight {
+    walk.block = walk.graph.links[walk.block]
+    batch[at] = walk.block
+    at += 1
+  }
 
-  var exit = @map.exit(@block), filled: Int = from
-  while filled < to {
-    // Most exits are forks, and testing for one is quicker than the jump table of a match.
-    stretch = if exit is :fork(fork) {
-      @follow_fork(edit script, fork)
-    } else {
-      @take_exit(edit script, exit)
+  if at >= to { return }
+  kind = walk.graph.kind(walk.block)
+  if kind is :dead_end { fail :damaged }
+
+  var glide = Glide { junction: walk.graph.links[walk.block], kind, at, guesses: @right_guesses }
+  while glide.at < to {
+    glide = walk.glide(glide, to, (place, row, size) => copy_steps(edit batch, place, row, size))
+    if glide.at >= to { break }
+
+    stretch = @correct(edit walk, glide)
+    _ = copy_steps(
+      edit batch,
+      glide.at,
+      walk.graph.steps[stretch.start..stretch.start + max_stretch],
+      stretch.size,
+    )
+    glide = Glide {
+      junction: stretch.end,
+      kind: stretch.end_kind,
+      at: glide.at + stretch.size,
+      guesses: @turns.distance(),
     }
-
-    @batch[filled..filled + max_stretch].copy_from(stretch.blocks)
-    filled += stretch.size
-    exit = stretch.exit
   }
 
   // The last stretch may go on past `to`. That's harmless, since nothing is learned inside one.
-  @block = @batch[to - 1]
+  walk.block = batch[to - 1]
+  @right_guesses = glide.guesses
 }
 
-// Returns the stretch that the exit leads to.
-inline fn Walk.take_exit(edit self, edit script: Script, exit: Exit) -> Stretch fails BadStream {
-  next = match exit {
-    :dead_end => fail :damaged
-    :straight(target) => target
-    :fork(fork) => return @follow_fork(edit script, fork)
-    :switch(list) => @follow_switch(edit script, list)
-    :direct_call(target, resume) => {
-      @predictor.returns.push(resume)
-      target
-    }
-    :indirect_call(list, resume) => {
-      @predictor.returns.push(resume)
-      @follow_switch(edit script, list)
-    }
-    :fixed_return(target) => {
-      @predictor.returns.pop()
-      target
-    }
-    :open_return(list) => {
-      guess = @predictor.returns.guess()
-      @predictor.returns.pop()
-      if script.is_guess_right() { guess } else { correct_return(@map.targets(list), edit script) }
-    }
+// Copying more than `size` steps is quicker than stopping there, and the rest are overwritten.
+inline fn copy_steps(edit batch: Batch, at: Size, row: [BlockId], size: Size) -> Bool {
+  half = max_stretch / 2
+  batch[at..at + half].copy_from(row[..half])
+  if size > half {
+    batch[at + half..at + max_stretch].copy_from(row[half..max_stretch])
   }
 
-  @stretches[next]
+  true
 }
 
-inline fn Walk.follow_fork(edit self, edit script: Script, fork: Fork) -> Stretch fails BadStream {
-  choice = @predictor.fork(fork.number, guess => {
-    if script.is_guess_right() { return guess }
-    _ = script.correction(1)
-    guess ^ 1
-  })
+// Leaves the junction that a glide has stopped at, by another way than the one that's guessed.
+inline fn Script.correct(edit self, edit walk: Walk, glide: Glide) -> Stretch fails BadStream {
+  edit junction = walk.junctions[glide.junction]
+  number = junction.number
+  if glide.kind is :fork {
+    // There's only one other way to go, so it needs no correction.
+    stretch = walk.predictor.fork(edit junction, _ => false)
+    walk.predictor.laps.note_miss()
+    return stretch
+  }
 
-  // A lookup in each arm keeps this a real branch, which the processor can run ahead of while the
-  // guess is still being worked out. That's a third faster than choosing the block first.
-  if choice == 1 { @stretches[fork.high] } else { @stretches[fork.low] }
-}
+  if glide.kind is :dead_end { fail :damaged }
+  choices = walk.graph.list(number).size
+  if glide.kind is :open_return {
+    if choices == 0 { fail :damaged }
+    walk.returns.pop()
+    return walk.graph.arm(number, @turns.choice(choices))
+  }
 
-fn Walk.follow_switch(edit self, edit script: Script, list: ListId) -> BlockId fails BadStream {
-  targets = @map.targets(list)
-  choice = @predictor.switch(list, targets.size, guess => {
-    if script.is_guess_right() { return guess }
-
-    // The wrong guess is left out of the choices.
-    other = script.correction(targets.size - 1)
-    u32(other + Int(other >= guess))
-  })
-
-  targets[choice]
-}
-
-fn correct_return(callers: [BlockId], edit script: Script) -> BlockId fails BadStream {
-  if callers.is_empty() { fail :damaged }
-  callers[script.correction(callers.size)]
+  // The wrong guess is left out of the choices.
+  other = @turns.choice(choices - 1)
+  choice = walk.predictor.switch(edit junction, choices, guess => u32(other + Int(other >= guess)))
+  walk.predictor.laps.note_miss()
+  if glide.kind is :indirect_call { walk.returns.push(glide.junction) }
+  walk.graph.arm(number, choice)
 }
 
 fn Script.new(take frame: Frame) -> Script fails BadStream {
@@ -201,19 +186,6 @@ fn Script.new(take frame: Frame) -> Script fails BadStream {
   right_guesses = turns.distance()
   next_detour = detours.next()
   Script { steps: frame.steps, right_guesses, turns, next_detour, detours }
-}
-
-// Moves past the next guess if it's right. If it's wrong, `correction` does that.
-inline fn Script.is_guess_right(edit self) -> Bool {
-  if @right_guesses == 0 { return false }
-  @right_guesses -= 1
-  true
-}
-
-fn Script.correction(edit self, choices: Choices) -> Int fails BadStream {
-  choice = @turns.choice(choices)
-  @right_guesses = @turns.distance()
-  choice
 }
 
 fn Script.is_used_up(self) -> Bool {

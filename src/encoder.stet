@@ -1,10 +1,13 @@
 // Walks the map along a path, and writes down where the path wasn't what it guessed.
 
-import ./code_map { BlockId, CodeMap, Fork, ListId, nowhere }
+import masks
+import ./code_map { BlockId, CodeMap }
 import ./detours { Detour, DetourWriter, Route }
 import ./frames { Frame, FrameWriter }
-import ./predictor { Predictor }
+import ./graph { JunctionId, Stretch, max_stretch }
+import ./laps { max_room }
 import ./turns { Distance, TurnWriter }
+import ./walk { Glide, Walk }
 
 // A frame ends once its surprises take this many bytes, however many steps that is.
 const frame_size = 32 * 1024
@@ -18,28 +21,18 @@ type Draft {
   detours: DetourWriter = DetourWriter.new(),
 }
 
-pub type Encoder {
-  map: CodeMap,
-  block: BlockId = nowhere,
-  predictor: Predictor,
-  draft: Draft = Draft {},
-  output: FrameWriter,
-}
+pub type Encoder { walk: Walk, draft: Draft = Draft {}, output: FrameWriter }
 
 // Starts a stream for one path through `map`.
 pub fn Encoder.new(take map: CodeMap) -> Encoder {
-  Encoder { output: FrameWriter.new(map.fingerprint), predictor: Predictor.new(map), map }
+  Encoder { output: FrameWriter.new(map.fingerprint), walk: Walk.new(map.graph) }
 }
 
 // Adds the path's next steps. The stream doesn't depend on how the path is split between calls.
 pub fn Encoder.push(edit self, steps: [BlockId]) {
-  for next in steps {
-    @predictor.laps.make_room(1)
-    if not @follow(next) { @leave_map(next) }
-
-    @block = next
-    @draft.steps += 1
-    if @draft.is_full() { @end_frame(false) }
+  for piece in steps.chunks(max_room) {
+    @walk.predictor.laps.make_room(piece.size)
+    @push_piece(piece)
   }
 }
 
@@ -52,14 +45,52 @@ pub fn Encoder.finish(take self) -> List<u8> {
   @output.take_bytes()
 }
 
+// Glides over the steps that are as it guesses, and takes the rest one at a time.
+simd fn Encoder.push_piece(edit self, steps: [BlockId]) {
+  // A glide reads a whole row of steps, so it has to stop short of the end.
+  limit = max(steps.size - max_stretch, 0)
+  var at: Size = 0
+  while at < steps.size {
+    kind = @walk.graph.kind(@walk.block)
+    if at < limit and kind is not :straight | :dead_end {
+      start = Glide { junction: @walk.graph.links[@walk.block], kind, at, guesses: steps.size }
+      end = @walk.glide(start, limit, (place, row, size) => has_steps(steps, place, row, size))
+      @draft.right_guesses += start.guesses - end.guesses
+      @draft.steps += end.at - at
+      if end.at > at { @walk.block = steps[end.at - 1] }
+      at = end.at
+    }
+
+    @step(steps[at])
+    at += 1
+  }
+}
+
+// Whether the steps at this place are the first `size` of the row.
+inline fn has_steps(steps: [BlockId], at: Size, row: [BlockId], size: Size) -> Bool {
+  real = steps[at..at + max_stretch]
+  differences = masks.bitmask_x16(k => real[k] != row[k])
+  differences.trailing_zeros() >= size
+}
+
+inline fn Encoder.step(edit self, next: BlockId) {
+  is_straight_on =
+    @walk.graph.kind(@walk.block) is :straight and @walk.graph.links[@walk.block] == next
+  if not is_straight_on and not @follow(next) { @leave_map(next) }
+
+  @walk.block = next
+  @draft.steps += 1
+  if not is_straight_on and @draft.is_full() { @end_frame(false) }
+}
+
 // If the step carries on from where the path was last interrupted, it's guessed from there as
 // usual. That way, the loop counters and the return stack don't miss it.
 fn Encoder.leave_map(edit self, next: BlockId) {
-  @predictor.resume(edit @block)
+  @walk.resume()
   var route = Route.resume
   if not @follow(next) {
-    @predictor.resume(edit @block)
-    @predictor.interrupt(@map, @block)
+    @walk.resume()
+    @walk.interrupt()
     route = :go_to(next)
   }
 
@@ -67,70 +98,70 @@ fn Encoder.leave_map(edit self, next: BlockId) {
 }
 
 // Takes one step along the map. It returns false, and changes nothing, if the map has no such step.
-inline fn Encoder.follow(edit self, next: BlockId) -> Bool {
-  match @map.exit(@block) {
-    :dead_end => return false
-    :straight(target) => if next != target { return false }
-    :fork(fork) => if not @follow_fork(fork, next) { return false }
-    :switch(list) => if not @follow_switch(list, next) { return false }
-    :direct_call(target, resume) => {
-      if next != target { return false }
-      @predictor.returns.push(resume)
-    }
-    :indirect_call(list, resume) => {
-      if not @follow_switch(list, next) { return false }
-      @predictor.returns.push(resume)
-    }
-    :fixed_return(target) => {
-      if next != target { return false }
-      @predictor.returns.pop()
-    }
-    :open_return(list) => {
-      if not @follow_return(list, next) { return false }
-      @predictor.returns.pop()
-    }
+fn Encoder.follow(edit self, next: BlockId) -> Bool {
+  link = @walk.graph.links.get(@walk.block) else return false
+  kind = @walk.graph.kind(@walk.block)
+  is_allowed = match kind {
+    :dead_end => false
+    :straight => next == link
+    :waypoint | :direct_call | :fixed_return =>
+      next == @walk.graph.first_step(@walk.junctions[link].first)
+    :fork => @follow_fork(link, next)
+    :switch | :indirect_call => @follow_switch(link, next)
+    :open_return => @follow_return(link, next)
+  }
+
+  if is_allowed and kind is :direct_call | :indirect_call { @walk.returns.push(link) }
+  if is_allowed and kind is :fixed_return | :open_return { @walk.returns.pop() }
+  is_allowed
+}
+
+inline fn Encoder.follow_fork(edit self, id: JunctionId, next: BlockId) -> Bool {
+  edit fork = @walk.junctions[id]
+  if next != @walk.graph.first_step(fork.first) and next != @walk.graph.first_step(fork.second) {
+    return false
+  }
+
+  var is_right = true
+  _ = @walk.predictor.fork(edit fork, guess => {
+    is_right = @walk.graph.first_step(guess) == next
+    is_right
+  })
+
+  // There's only one other way to go, so a wrong guess needs no correction.
+  @draft.note_guess(is_right)
+  if not is_right { @walk.predictor.laps.note_miss() }
+  true
+}
+
+fn Encoder.follow_switch(edit self, id: JunctionId, next: BlockId) -> Bool {
+  edit junction = @walk.junctions[id]
+  choice = @walk.graph.find_target(junction.number, next) else return false
+  choices = @walk.graph.list(junction.number).size
+  var guessed = 0
+  _ = @walk.predictor.switch(edit junction, choices, guess => {
+    guessed = guess
+    u32(choice)
+  })
+
+  @draft.note_guess(guessed == choice)
+  if guessed != choice {
+    // The wrong guess is left out of the choices.
+    @draft.turns.put_choice(choice - Int(choice > guessed), choices - 1)
+    @walk.predictor.laps.note_miss()
   }
 
   true
 }
 
-inline fn Encoder.follow_fork(edit self, fork: Fork, next: BlockId) -> Bool {
-  if next != fork.low and next != fork.high { return false }
-
-  choice = u32(next == fork.high)
-  _ = @predictor.fork(fork.number, guess => {
-    // There's only one other way to go, so a wrong guess needs no correction.
-    @draft.note_guess(guess == choice)
-    choice
-  })
-
-  true
-}
-
-fn Encoder.follow_switch(edit self, list: ListId, next: BlockId) -> Bool {
-  choice = @map.find_target(list, next) else return false
-  choices = @map.targets(list).size
-  _ = @predictor.switch(list, choices, guess => {
-    @draft.note_guess(guess == choice)
-
-    // The wrong guess is left out of the choices.
-    if guess != choice {
-      @draft.turns.put_choice(choice - Int(choice > guess), choices - 1)
-    }
-
-    u32(choice)
-  })
-
-  true
-}
-
-inline fn Encoder.follow_return(edit self, list: ListId, next: BlockId) -> Bool {
-  if next == @predictor.returns.guess() {
+fn Encoder.follow_return(edit self, id: JunctionId, next: BlockId) -> Bool {
+  if next == @walk.graph.first_step(@walk.return_guess()) {
     @draft.note_guess(true)
   } else {
-    choice = @map.find_target(list, next) else return false
+    number = @walk.junctions[id].number
+    choice = @walk.graph.find_target(number, next) else return false
     @draft.note_guess(false)
-    @draft.turns.put_choice(choice, @map.targets(list).size)
+    @draft.turns.put_choice(choice, @walk.graph.list(number).size)
   }
 
   true

@@ -19,13 +19,25 @@ type Weight = i8 where -64 <= it <= 63
 // Weights keep learning until they're right by more than this.
 const margin = 6
 
+const max_lead = 7
+
+type Lead = u8 where it <= max_lead
+
 // What's remembered about one branch.
-pub type ForkRecord { outcomes: u16 = 0, bias: Weight = 0 }
-pub type SwitchRecord { outcomes: u16 = 0, usual: Candidate = Candidate {} }
+pub type Record {
+  outcomes: u16 = 0,
+  bias: Weight = 0,
+  // How far the tables are ahead of its loop counter, in the guesses that they've disagreed on.
+  lead: Lead = 0,
+}
 
-pub fn ForkRecord.new() -> ForkRecord { ForkRecord {} }
+pub fn Record.new() -> Record { Record {} }
 
-pub fn SwitchRecord.new() -> SwitchRecord { SwitchRecord {} }
+// Whether the tables' guess stands when the loop counter has another.
+pub inline fn Record.is_ahead(self) -> Bool { @lead > max_lead / 2 }
+
+pub inline fn Record.win(edit self) { @lead = min(@lead + 1, max_lead) }
+pub inline fn Record.lose(edit self) { @lead /= 2 }
 
 pub type History {
   // The newest is in the lowest bits. A fork's outcome takes one bit, and a switch's takes four.
@@ -43,64 +55,73 @@ pub fn History.new(most_choices: Int) -> History {
   }
 }
 
-// Guesses which way a fork goes, as 0 or 1. `settle` is given the guess and returns the truth,
-// which is learned and returned. Call `note_fork` afterward.
-pub inline fn History.fork<E>(
-  edit self,
-  number: u32,
-  edit record: ForkRecord,
-  settle: fn(u32) -> u32 fails E,
-) -> u32 fails E {
-  slots = @slots(number, record.outcomes)
+// The tables' opinion of a fork, which is for its higher successor if `sum` is positive.
+pub type Weighing { slots: [Slot; context_count], pub readonly sum: Int }
+
+pub inline fn History.weigh(self, number: u32, record: Record) -> Weighing {
+  slots = @slots(number, record)
   var sum = 2 * Int(record.bias)
   for slot in slots { sum += @weights[slot] }
+  Weighing { slots, sum }
+}
 
-  choice = settle(u32(sum > 0))
-  is_high = choice == 1
-  if (if is_high { sum } else { -sum }) <= margin {
-    record.bias = nudged(record.bias, is_high)
-    for slot in slots { @weights[slot] = nudged(@weights[slot], is_high) }
+pub inline fn History.learn_fork(
+  edit self,
+  weighing: Weighing,
+  edit record: Record,
+  is_high: Bool,
+) {
+  sign = 2 * Int(is_high) - 1
+  if sign * weighing.sum <= margin {
+    record.bias = nudged(record.bias, sign)
+    for slot in weighing.slots { @weights[slot] = nudged(@weights[slot], sign) }
   }
-
-  choice
 }
 
 // Adds a fork's outcome to the contexts, whoever guessed it.
-pub inline fn History.note_fork(edit self, edit record: ForkRecord, choice: u32) {
-  record.outcomes = (record.outcomes <<% 1) | u16.wrap(choice)
-  @outcomes = (@outcomes <<% 1) | u64(choice)
+pub inline fn History.note_fork(edit self, edit record: Record, is_high: Bool) {
+  record.outcomes = (record.outcomes <<% 1) +% u16(is_high)
+  @outcomes = (@outcomes <<% 1) +% u64(is_high)
+}
+
+// The tables' opinion of a switch.
+pub type Vote {
+  slots: [Slot; context_count],
+  candidates: [Candidate; context_count],
+  pub readonly choice: u32,
 }
 
 // Guesses a switch, whose successors are numbered from 0 up to `choices`, by the candidate that has
-// been right most steadily. It notes its outcome too.
-pub inline fn History.switch<E>(
-  edit self,
+// been right most steadily. `own` is the one that it has whatever the context.
+pub inline fn History.vote(
+  self,
   number: u32,
-  edit record: SwitchRecord,
+  record: Record,
+  own: Candidate,
   choices: Int,
-  settle: fn(u32) -> u32 fails E,
-) -> u32 fails E {
-  slots = @slots(number, record.outcomes)
-  var best = record.usual
+) -> Vote {
+  slots = @slots(number, record)
   candidates = [@candidates.get(slots[0]), @candidates.get(slots[1]), @candidates.get(slots[2])]
+  var best = own
   for candidate in candidates {
     // A slot may have been filled by a switch that has more successors.
     if candidate.confidence >= best.confidence and candidate.choice < choices { best = candidate }
   }
 
-  choice = settle(best.choice)
-  record.usual = record.usual.after(choice)
-  for i, slot in slots { @candidates.set(slot, candidates[i].after(choice)) }
-
-  record.outcomes = (record.outcomes <<% 4) ^ u16.wrap(choice)
-  @outcomes = (@outcomes <<% 4) ^ u64(choice)
-  choice
+  Vote { slots, candidates, choice: best.choice }
 }
 
-inline fn History.slots(self, number: u32, own_outcomes: u16) -> [Slot; context_count] {
+// This adds its outcome to the contexts too.
+pub inline fn History.learn_switch(edit self, vote: Vote, edit record: Record, choice: u32) {
+  for i, slot in vote.slots { @candidates.set(slot, vote.candidates[i].after(choice)) }
+  record.outcomes = (record.outcomes <<% 4) ^ u16.wrap(choice)
+  @outcomes = (@outcomes <<% 4) ^ u64(choice)
+}
+
+inline fn History.slots(self, number: u32, record: Record) -> [Slot; context_count] {
   salt = u64(number) *% 0xd6e8_feb8_6659_fd93
   [
-    hash(salt +% u64(own_outcomes)),
+    hash(salt +% u64(record.outcomes)),
     hash(salt +% (@outcomes & 0xfff)) + table_size,
     hash(salt +% (@outcomes & 0xffff_ffff_ffff)) + 2 * table_size,
   ]
@@ -108,6 +129,6 @@ inline fn History.slots(self, number: u32, own_outcomes: u16) -> [Slot; context_
 
 inline fn hash(key: u64) -> Int { Int((key *% 0x9e37_79b9_7f4a_7c15) >> (64 - slot_bits)) }
 
-inline fn nudged(weight: Weight, is_up: Bool) -> Weight {
-  Weight((Int(weight) + 2 * Int(is_up) - 1).clamp(-64, 63))
+inline fn nudged(weight: Weight, sign: Int) -> Weight {
+  Weight((Int(weight) + sign).clamp(-64, 63))
 }

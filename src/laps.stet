@@ -59,15 +59,8 @@ pub inline fn Laps.guess(self, choices: Int) -> u32? {
   if before < choices { before } else { none }
 }
 
-// Settles the guess for a fork or a switch, whoever made it, and learns from the truth.
-pub inline fn Laps.watch<E>(edit self, guess: u32, settle: fn(u32) -> u32 fails E) -> u32 fails E {
-  choice = settle(guess)
-  @note(choice)
-  if choice != guess { @note_miss() }
-  choice
-}
-
-inline fn Laps.note(edit self, choice: u32) {
+// Notes the choice of a fork or a switch, whoever guessed it.
+pub inline fn Laps.note(edit self, choice: u32) {
   @log[@end] = u8(min(choice, escape))
   if choice >= escape { @note_wide(choice) }
   @end += 1
@@ -78,7 +71,8 @@ fn Laps.note_wide(edit self, choice: u32) {
   @wide[@end] = choice
 }
 
-inline fn Laps.note_miss(edit self) {
+// Call this after noting a choice that was guessed wrong.
+pub inline fn Laps.note_miss(edit self) {
   @lap = if @end < @first_due { 0 } else { @find_lap() else 0 }
 }
 

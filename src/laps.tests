@@ -3,11 +3,12 @@ import random
 // Returns what has been learned from these choices. Only the last is guessed wrong.
 fn after(choices: [u32]) -> Laps {
   var laps = Laps.new()
-  for i, choice in choices {
+  for choice in choices {
     laps.make_room(1)
-    _ = laps.watch(choice + u32(i == choices.size - 1), _ => choice)
+    laps.note(choice)
   }
 
+  laps.note_miss()
   laps
 }
 

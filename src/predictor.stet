@@ -1,130 +1,127 @@
-// All that's learned along a path. Both ends call the same methods here in the same order, which is
-// what keeps their guesses alike.
+// Guesses forks and switches. Both ends call the same methods here in the same order, which is what
+// keeps their guesses alike.
 
-import ./code_map { BlockId, CodeMap, ListId, nowhere }
-import ./history { ForkRecord, History, SwitchRecord }
+import ./candidates { Candidate }
+import ./graph { Exit, Graph, Stretch }
+import ./history { History, Record }
 import ./laps { Laps }
 import ./loop_counter { LoopCounter }
-import ./return_stack { ReturnStack }
 import ./trip_table { TripTable }
 
-const max_lead = 7
-
-type Lead = u8 where it <= max_lead
-
-type Branch<Record> {
-  record: Record,
-  counter: LoopCounter,
-  // How far the history tables are ahead of the counter, in the guesses that they've disagreed on.
-  history_lead: Lead = 0,
+// A junction's exit and what has been learned about it, in 64 bytes. A fork's stretches change
+// places as needed, so that the first is the usual one.
+pub data Junction {
+  first: Stretch,
+  second: Stretch,
+  number: u32,
+  record: Record = Record.new(),
+  counter: LoopCounter = LoopCounter.new(),
 }
 
-// Where a path was when it left the map, and what its branches had just done.
-type Bookmark { block: BlockId = nowhere, outcomes: u64 = 0 }
-
-pub type Predictor {
-  pub returns: ReturnStack,
-  history: History,
-  trips: TripTable,
-  pub laps: Laps,
-  forks: List<Branch<ForkRecord>>,
-  switches: List<Branch<SwitchRecord>>,
-  bookmark: Bookmark = Bookmark {},
+pub fn Junction.new(exit: Exit) -> Junction {
+  Junction { first: exit.first, second: exit.second, number: exit.number }
 }
 
-pub fn Predictor.new(map: CodeMap) -> Predictor {
+// What else has been learned about a switch. `usual` and `exit` are its loop counter's choices.
+pub data Switch { usual: u32 = 0, exit: u32 = 0, candidate: Candidate = Candidate {} }
+
+pub data Predictor { history: History, trips: TripTable, laps: Laps, switches: List<Switch> }
+
+pub fn Predictor.new(graph: Graph) -> Predictor {
   Predictor {
-    returns: ReturnStack.new(),
-    history: History.new(map.most_choices),
+    history: History.new(graph.most_choices),
     trips: TripTable.new(),
     laps: Laps.new(),
-    forks: List.filled_by(map.fork_count, n => Branch {
-      record: ForkRecord.new(),
-      counter: LoopCounter.new(2 * n),
-    }),
-    switches: List.filled_by(map.list_count(), n => Branch {
-      record: SwitchRecord.new(),
-      counter: LoopCounter.new(2 * n + 1),
-    }),
+    switches: List.filled(graph.list_count(), Switch {}),
   }
 }
 
-// Guesses which way a fork goes, as 0 for its lower successor or 1 for its higher. `settle` is
-// given the guess and returns the truth, which is learned and returned. The encoder has the truth
-// from the path, and the decoder from the stream.
-pub inline fn Predictor.fork<E>(edit self, number: u32, settle: fn(u32) -> u32 fails E) -> u32
-    fails E {
-  edit branch = @forks[number]
-  choice = if @laps.guess(2) is some(by_lap) {
-    @laps.watch(by_lap, settle)
-  } else if branch.counter.is_certain() {
-    @laps.watch(branch.counter.guess(), settle)
+// Guesses which way a fork goes. `is_right` is given the guess and says whether it is, which the
+// encoder knows from the path and the decoder from the stream. The truth is learned and returned.
+// If `is_right` fails, nothing has changed. After a wrong guess, call `laps.note_miss`.
+pub inline fn Predictor.fork<E>(
+  edit self,
+  edit fork: Junction,
+  is_right: fn(Stretch) -> Bool fails E,
+) -> Stretch fails E {
+  var is_exit = false
+  if @laps.guess(2) is some(by_lap) {
+    is_exit = settle(fork, by_lap != u32(fork.first.is_high), is_right)
+  } else if fork.counter.is_certain() {
+    is_exit = settle(fork, fork.counter.expects_exit(), is_right)
   } else {
-    @history.fork(number, edit branch.record, by_history => {
-      arbitrate(
-        by_history,
-        branch.counter,
-        edit branch.history_lead,
-        guess => @laps.watch(guess, settle),
-      )
-    })
+    weighing = @history.weigh(fork.number, fork.record)
+    by_history = (weighing.sum > 0) != fork.first.is_high
+    is_disputed = fork.counter.is_trusted() and fork.counter.expects_exit() != by_history
+    is_exit = settle(fork, by_history != (is_disputed and not fork.record.is_ahead()), is_right)
+    if is_disputed {
+      if is_exit == by_history { fork.record.win() } else { fork.record.lose() }
+    }
+
+    @history.learn_fork(weighing, edit fork.record, fork.first.is_high != is_exit)
   }
 
-  @history.note_fork(edit branch.record, choice)
-  branch.counter.learn(choice, edit @trips)
-  choice
+  if is_exit { @take_exit(edit fork) } else { @take_usual(edit fork) }
 }
 
-// Does the same for a switch, whose successors are numbered from 0 up to `choices`.
+// Returns whether the fork takes its exit.
+inline fn settle<E>(
+  fork: Junction,
+  guesses_exit: Bool,
+  is_right: fn(Stretch) -> Bool fails E,
+) -> Bool fails E {
+  if guesses_exit { is_right(fork.second) } else { not is_right(fork.first) }
+}
+
+inline fn Predictor.take_usual(edit self, edit fork: Junction) -> Stretch {
+  @note_fork(edit fork.record, fork.first.is_high)
+  fork.counter.add_passes(1)
+  fork.first
+}
+
+inline fn Predictor.take_exit(edit self, edit fork: Junction) -> Stretch {
+  @note_fork(edit fork.record, fork.second.is_high)
+  if fork.counter.turns_around() {
+    swap(edit fork.first, edit fork.second)
+    return fork.first
+  }
+
+  fork.counter.end_trip(fork.number *% 2, true, edit @trips)
+  fork.second
+}
+
+inline fn Predictor.note_fork(edit self, edit record: Record, is_high: Bool) {
+  @history.note_fork(edit record, is_high)
+  @laps.note(u32(is_high))
+}
+
+// Does the same for a switch, whose successors are numbered from 0 up to `choices`. `correct` is
+// given the guess, and returns the truth.
 pub inline fn Predictor.switch<E>(
   edit self,
-  list: ListId,
+  edit junction: Junction,
   choices: Int,
-  settle: fn(u32) -> u32 fails E,
+  correct: fn(u32) -> u32 fails E,
 ) -> u32 fails E {
-  edit branch = @switches[list]
-  choice = @history.switch(list, edit branch.record, choices, by_history => {
-    arbitrate(
-      by_history,
-      branch.counter,
-      edit branch.history_lead,
-      guess => @laps.watch(@laps.guess(choices) else guess, settle),
-    )
-  })
+  edit switch = @switches[junction.number]
+  vote = @history.vote(junction.number, junction.record, switch.candidate, choices)
+  by_counter = if junction.counter.expects_exit() { switch.exit } else { switch.usual }
+  is_disputed = junction.counter.is_trusted() and by_counter != vote.choice
+  guess = if is_disputed and not junction.record.is_ahead() { by_counter } else { vote.choice }
+  choice = correct(@laps.guess(choices) else guess)
 
-  branch.counter.learn(choice, edit @trips)
-  choice
-}
-
-// Notes that the path is leaving the map from `block`, before that block's exit has been taken.
-// There's nothing to come back to at a dead end, so that leaves the last bookmark as it is.
-pub fn Predictor.interrupt(edit self, map: CodeMap, block: BlockId) {
-  if map.exit(block) is not :dead_end {
-    @bookmark = Bookmark { block, outcomes: replace(edit @history.outcomes, 0) }
-  }
-}
-
-// Changes places with the bookmark, so doing this twice does nothing.
-pub fn Predictor.resume(edit self, edit block: BlockId) {
-  swap(edit block, edit @bookmark.block)
-  swap(edit @history.outcomes, edit @bookmark.outcomes)
-}
-
-// Settles the history tables' guess, or the counter's if it has the better record.
-inline fn arbitrate<E>(
-  by_history: u32,
-  counter: LoopCounter,
-  edit history_lead: Lead,
-  settle: fn(u32) -> u32 fails E,
-) -> u32 fails E {
-  by_counter = counter.guess()
-  if not counter.is_trusted() or by_counter == by_history { return settle(by_history) }
-
-  choice = settle(if history_lead > max_lead / 2 { by_history } else { by_counter })
-  if choice == by_history {
-    history_lead = min(history_lead + 1, max_lead)
-  } else if choice == by_counter {
-    history_lead /= 2
+  if is_disputed and choice == vote.choice { junction.record.win() }
+  if is_disputed and choice == by_counter { junction.record.lose() }
+  switch.candidate = switch.candidate.after(choice)
+  @history.learn_switch(vote, edit junction.record, choice)
+  @laps.note(choice)
+  if choice == switch.usual {
+    junction.counter.add_passes(1)
+  } else if junction.counter.turns_around() {
+    (switch.usual, switch.exit) = (choice, 0)
+  } else {
+    junction.counter.end_trip(junction.number *% 2 +% 1, choice == switch.exit, edit @trips)
+    switch.exit = choice
   }
 
   choice
