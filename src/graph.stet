@@ -34,6 +34,9 @@ pub data Stretch {
   end_kind: Kind = :dead_end,
   // Whether it starts at the higher of a fork's successors.
   is_high: Bool = false,
+  // A stretch that leads from a junction straight back to it is repeated to fill its row of
+  // `max_stretch`, and this many of those steps are whole passes. For any other, it's 0.
+  stride: StretchSize = 0,
 }
 
 // The ways out of a junction. A fork has both stretches, and a block with one successor the first.
@@ -154,10 +157,14 @@ fn Graph.add_exits(edit self, blocks: [Block]) {
     var exit = Exit {}
     match @kinds[id] {
       :straight | :dead_end => {}
-      :waypoint | :direct_call | :fixed_return => exit.first = @add_stretch(successors[0])
+      :direct_call | :fixed_return => exit.first = @add_stretch(successors[0])
+      :waypoint => {
+        exit.first = @add_stretch_from(BlockId(id), successors[0])
+        exit.first.size = max(exit.first.size, exit.first.stride)
+      }
       :fork => {
-        exit.first = @add_stretch(successors[0])
-        exit.second = Stretch { ..@add_stretch(successors[1]), is_high: true }
+        exit.first = @add_stretch_from(BlockId(id), successors[0])
+        exit.second = Stretch { ..@add_stretch_from(BlockId(id), successors[1]), is_high: true }
         exit.number = u32(forks)
         forks += 1
       }
@@ -184,6 +191,13 @@ fn Graph.add_list(edit self, successors: [BlockId], edit arms: Map<BlockId, u32>
   @targets.extend(successors)
   @list_starts.push(@targets.size)
   u32(@list_count() - 1)
+}
+
+fn Graph.add_stretch_from(edit self, junction: BlockId, first: BlockId) -> Stretch {
+  stretch = @add_stretch(first)
+  if stretch.end != @links[junction] { return stretch }
+  for at in stretch.size..max_stretch { @steps.push(@steps[stretch.start + at - stretch.size]) }
+  Stretch { ..stretch, stride: max_stretch / stretch.size * stretch.size }
 }
 
 fn Graph.add_stretch(edit self, first: BlockId) -> Stretch {

@@ -84,6 +84,15 @@ pub inline fn History.note_fork(edit self, edit record: Record, is_high: Bool) {
   @outcomes = (@outcomes <<% 1) +% u64(is_high)
 }
 
+// Does that for several outcomes that are all the same.
+pub inline fn History.note_run(edit self, edit record: Record, is_high: Bool, size: Int) {
+  require 0 <= size < 64
+
+  run = (u64(is_high) <<% size) -% u64(is_high)
+  record.outcomes = u16.wrap((u64(record.outcomes) <<% size) | run)
+  @outcomes = (@outcomes <<% size) | run
+}
+
 // The tables' opinion of a switch.
 pub type Vote {
   slots: [Slot; context_count],

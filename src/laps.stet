@@ -10,6 +10,10 @@ import ./lap_search { escape, max_depth, searches }
 // The most choices that can be noted between two calls of `make_room`.
 pub const max_room = 1 << 16
 
+// The most choices that `note_run` takes. It always stores a whole row.
+pub const max_run = 63
+const row_size = max_run + 1
+
 const log_size = max_depth + 2 * max_room
 
 pub type Laps {
@@ -35,7 +39,7 @@ pub fn Laps.new() -> Laps {
 pub inline fn Laps.make_room(edit self, choices: Size) {
   require choices <= max_room
 
-  if @end > log_size - choices { @drop_oldest() }
+  if @end > log_size - row_size - choices { @drop_oldest() }
 }
 
 fn Laps.drop_oldest(edit self) {
@@ -46,6 +50,8 @@ fn Laps.drop_oldest(edit self) {
   for edit due in @due { due -= dropped }
   @first_due -= dropped
 }
+
+pub inline fn Laps.is_following(self) -> Bool { @lap != 0 }
 
 // Returns the lap's guess for a branch whose successors are numbered from 0 up to `choices`.
 pub inline fn Laps.guess(self, choices: Int) -> u32? {
@@ -64,6 +70,14 @@ pub inline fn Laps.note(edit self, choice: u32) {
   @log[@end] = u8(min(choice, escape))
   if choice >= escape { @note_wide(choice) }
   @end += 1
+}
+
+// Notes several choices of a fork that are all the same.
+pub inline fn Laps.note_run(edit self, is_high: Bool, size: Int) {
+  require 0 <= size <= max_run
+
+  @log[@end..@end + row_size].copy_from([u8(is_high); row_size])
+  @end += size
 }
 
 fn Laps.note_wide(edit self, choice: u32) {

@@ -33,6 +33,9 @@ pub inline fn LoopCounter.is_certain(self) -> Bool { @evidence == max_evidence }
 
 pub inline fn LoopCounter.expects_exit(self) -> Bool { @passes == @expected_trip }
 
+// The number of passes that it expects before the exit.
+pub inline fn LoopCounter.passes_left(self) -> u32 { @expected_trip -% @passes }
+
 pub inline fn LoopCounter.add_passes(edit self, passes: u32) { @passes = @passes +% passes }
 
 // Several exits in a row suggest that the exit is really the usual successor. If this returns true,

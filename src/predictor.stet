@@ -4,7 +4,7 @@
 import ./candidates { Candidate }
 import ./graph { Exit, Graph, Stretch }
 import ./history { History, Record }
-import ./laps { Laps }
+import ./laps { Laps, max_run }
 import ./loop_counter { LoopCounter }
 import ./trip_table { TripTable }
 
@@ -62,6 +62,25 @@ pub inline fn Predictor.fork<E>(
   }
 
   if is_exit { @take_exit(edit fork) } else { @take_usual(edit fork) }
+}
+
+// Returns how many times running the fork would be guessed to go its usual way, if no other branch
+// came between. It may say fewer, and at most `max_run`.
+pub inline fn Predictor.sure_passes(self, fork: Junction) -> Int {
+  if fork.counter.is_certain() and not @laps.is_following() {
+    Int(min(fork.counter.passes_left(), max_run))
+  } else {
+    0
+  }
+}
+
+// Learns that up to that many of those guesses were right.
+pub inline fn Predictor.take_passes(edit self, edit fork: Junction, passes: Int) {
+  require 0 <= passes <= max_run
+
+  @history.note_run(edit fork.record, fork.first.is_high, passes)
+  @laps.note_run(fork.first.is_high, passes)
+  fork.counter.add_passes(u32(passes))
 }
 
 // Returns whether the fork takes its exit.

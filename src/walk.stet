@@ -62,6 +62,11 @@ pub inline fn Walk.glide(
 ) -> Glide {
   var glide = start
   while glide.at < limit {
+    if glide.kind is :fork and @junctions[glide.junction].first.stride != 0 {
+      @spin(edit glide, limit, lay)
+      if glide.at >= limit { break }
+    }
+
     at = glide.at
     stretch = @take_guess(glide.junction, glide.kind, edit glide.guesses, (steps, guess) => {
       if not lay(at, steps[guess.start..guess.start + max_stretch], guess.size) { fail Stop {} }
@@ -74,6 +79,29 @@ pub inline fn Walk.glide(
   }
 
   glide
+}
+
+// Makes many passes at once of a loop whose only junction is its fork.
+inline fn Walk.spin(
+  edit self,
+  edit glide: Glide,
+  limit: Size,
+  lay: fn(Size, [BlockId], Size) -> Bool,
+) {
+  edit fork = @junctions[glide.junction]
+  Stretch { start, size, stride, .. } = fork.first
+  row = @graph.steps[start..start + max_stretch]
+  var passes = min(@predictor.sure_passes(fork), glide.guesses)
+  if passes * size > limit - glide.at { passes = (limit - glide.at) / size }
+
+  end = glide.at + passes * size
+  var at = glide.at
+  while at < end and lay(at, row, min(stride, end - at)) { at += stride }
+  if at < end { passes = (at - glide.at) / size }
+
+  @predictor.take_passes(edit fork, passes)
+  glide.at += passes * size
+  glide.guesses -= passes
 }
 
 // Leaves a junction by the stretch that it guesses, unless `confirm` fails on that.

@@ -2,7 +2,7 @@
 
 import codec
 import random
-import surprises { BadStream, Block, BlockId, CodeMap }
+import surprises { BadStream, Block, BlockId, CodeMap, Encoder }
 import /bench/made_up { Program, Recipe }
 import /bench/regular { Kind, draw }
 import ./plain
@@ -13,6 +13,10 @@ fn expect_plain(blocks: [Block], path: [BlockId]) {
   stream = plain.encode(blocks, path)
   expect surprises.encode(map, path) == stream
   expect surprises.decode(map, stream) == path
+
+  var encoder = Encoder.new(map)
+  for piece in path.chunks(1 + path.size % 97) { encoder.push(piece) }
+  expect encoder.finish() == stream
 }
 
 test "a stream, worked by hand" {
@@ -47,6 +51,35 @@ test "so do loops of every kind" {
     List.filled(30, 20) + List.filled_by(20, i => i) + [3, 40, 9].repeat(8) + [0, 0, 0, 5, 1, 1]
   path = trips.flat_map(trip => List.filled(trip, BlockId(0)) + [1])
   expect_plain([:jump([0, 1]), :jump([0, 1])], path)
+}
+
+test "so do loops with no other branch, of any length, that are left early or late" (seed: Int) {
+  set_time_limit(120s)
+  var rng = random.new(seed)
+  (length, trip) = (rng.between(1, 18), 1 + rng.below(1 << rng.between(2, 7)))
+
+  // The loop's exit is the lower or the higher of its successors.
+  (first, exit) = if rng.chance(0.5) { (0, BlockId(length)) } else { (1, BlockId(0)) }
+  body = List.filled_by(length, i => BlockId(first + i))
+  var blocks = List.filled_by(length + 1, id => Block.jump([BlockId((id + 1) % (length + 1))]))
+  blocks[body[length - 1]] = :jump([body[0], exit])
+
+  // Trips that are all alike make the counter certain.
+  usual = List.filled(3 + 63 / u64(trip).bit_width(), trip + 1)
+  trips = usual + [rng.between(1, 2 * trip + 2)] + usual
+  var path = trips.flat_map(passes => body.repeat(passes) + [exit])
+  for _ in 0..2 {
+    path.insert(rng.below(path.size), BlockId(rng.below(length + 2)))
+  }
+
+  expect_plain(blocks, path)
+}
+
+test "so does a circle of blocks with one successor each" {
+  length = each(1, 2, 5, 16, 17, 40)
+  blocks = List.filled_by(length, id => Block.jump([BlockId((id + 1) % length)]))
+  circling = List.filled_by(4200, step => BlockId(step % length))
+  expect_plain(blocks, circling + circling[..77])
 }
 
 test "so do laps that are followed, broken off and interrupted" (kind: Kind, seed: Int) {
