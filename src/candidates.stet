@@ -1,6 +1,8 @@
 // The history tables' guesses for switches. Each slot has the choice that it expects, and how
 // steadily that has been right.
 
+import ./history { Slot, Slots, slot_count }
+
 pub data Candidate { choice: u32 = 0, confidence: Confidence = 0 }
 
 type Confidence = u8 where it <= max_confidence
@@ -16,27 +18,37 @@ pub inline fn Candidate.after(self, choice: u32) -> Candidate {
   }
 }
 
-// A slot's low 12 bits are its choice, unless a switch in the map has more successors than that
-// allows. Then the rest of the bits are at the same place in `high`, which is otherwise empty.
-pub type Candidates { slots: List<u16>, high: List<u32> }
-
 const low_bits = 12
 
-// `most_choices` is the largest number of successors that a switch has, or 0 if there are none.
-pub fn Candidates.new(size: Size, most_choices: Int) -> Candidates {
+// A slot's low 12 bits are its choice, unless a switch in the map has more successors than that
+// allows. Then the rest of the bits are at the same place in `high`, which is otherwise empty.
+pub type Candidates { slots: Box<[u16; slot_count]>, high: List<u32> }
+
+// `most_choices` is the largest number of successors that a switch has.
+pub fn Candidates.new(most_choices: Int) -> Candidates {
   Candidates {
-    slots: List.filled(if most_choices > 0 { size } else { 0 }, u16(0)),
-    high: List.filled(if most_choices > 1 << low_bits { size } else { 0 }, u32(0)),
+    slots: Box.of([u16(0); slot_count]),
+    high: List.filled(if most_choices > 1 << low_bits { slot_count } else { 0 }, u32(0)),
   }
 }
 
-pub inline fn Candidates.get(self, slot: Int) -> Candidate {
+pub inline fn Candidates.get(self, slot: Slot) -> Candidate {
   low = u32(@slots[slot] % (1 << low_bits))
   choice = if @high.is_empty() { low } else { low | (@high[slot] << low_bits) }
   Candidate { choice, confidence: u8(@slots[slot] >> low_bits) }
 }
 
-pub inline fn Candidates.set(edit self, slot: Int, candidate: Candidate) {
+pub inline fn Candidates.set(edit self, slot: Slot, candidate: Candidate) {
   @slots[slot] = (u16(candidate.confidence) << low_bits) | u16(candidate.choice % (1 << low_bits))
   if not @high.is_empty() { @high[slot] = candidate.choice >> low_bits }
+}
+
+// Returns the choice that these slots all have with full confidence, if choices fit in a slot.
+pub inline fn Candidates.unanimous(self, slots: Slots) -> u32? {
+  (a, b, c) = (@slots[slots[0]], @slots[slots[1]], @slots[slots[2]])
+  if (a ^ b) | (a ^ c) != 0 or a < max_confidence << low_bits or not @high.is_empty() {
+    return none
+  }
+
+  u32(a % (1 << low_bits))
 }

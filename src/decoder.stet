@@ -4,7 +4,7 @@ import ./bad_stream { BadStream }
 import ./code_map { BlockId, CodeMap }
 import ./detours { Detour, DetourReader }
 import ./frames { Frame, FrameReader }
-import ./graph { Stretch, max_stretch }
+import ./graph { Row, Stretch, max_stretch, row_size }
 import ./turns { Distance, TurnReader }
 import ./walk { Glide, Walk }
 
@@ -103,7 +103,7 @@ fn Script.play(edit self, edit walk: Walk, edit batch: Batch, count: Size) fails
 }
 
 // Fills a part of the batch with steps that stay on the map.
-simd fn Script.follow(edit self, edit walk: Walk, edit batch: Batch, from: Size, to: Size)
+fn Script.follow(edit self, edit walk: Walk, edit batch: Batch, from: Size, to: Size)
     fails BadStream {
   require to <= batch_size
 
@@ -120,16 +120,20 @@ simd fn Script.follow(edit self, edit walk: Walk, edit batch: Batch, from: Size,
 
   var glide = Glide { junction: walk.graph.links[walk.block], kind, at, guesses: @right_guesses }
   while glide.at < to {
-    glide = walk.glide(glide, to, (place, row, size) => copy_steps(edit batch, place, row, size))
+    if walk.predictor.laps.is_following() {
+      glide_on_lap(edit walk, edit glide, edit batch, to)
+    } else {
+      glide_off_lap(edit walk, edit glide, edit batch, to)
+    }
+
     if glide.at >= to { break }
 
     stretch = @correct(edit walk, glide)
-    _ = copy_steps(
-      edit batch,
-      glide.at,
-      walk.graph.steps[stretch.start..stretch.start + max_stretch],
-      stretch.size,
-    )
+    _ = copy_row(edit batch, glide.at, walk.graph.rows[stretch.row])
+    if stretch.size > row_size {
+      _ = copy_row(edit batch, glide.at + row_size, walk.graph.rows[stretch.row + 1])
+    }
+
     glide = Glide {
       junction: stretch.end,
       kind: stretch.end_kind,
@@ -143,14 +147,21 @@ simd fn Script.follow(edit self, edit walk: Walk, edit batch: Batch, from: Size,
   @right_guesses = glide.guesses
 }
 
-// Copying more than `size` steps is quicker than stopping there, and the rest are overwritten.
-inline fn copy_steps(edit batch: Batch, at: Size, row: [BlockId], size: Size) -> Bool {
-  half = max_stretch / 2
-  batch[at..at + half].copy_from(row[..half])
-  if size > half {
-    batch[at + half..at + max_stretch].copy_from(row[half..max_stretch])
-  }
+simd fn glide_on_lap(edit walk: Walk, edit glide: Glide, edit batch: Batch, to: Size) {
+  require to <= batch_size
 
+  walk.glide(edit glide, to, true, (at, row, _) => copy_row(edit batch, at, row))
+}
+
+simd fn glide_off_lap(edit walk: Walk, edit glide: Glide, edit batch: Batch, to: Size) {
+  require to <= batch_size
+
+  walk.glide(edit glide, to, false, (at, row, _) => copy_row(edit batch, at, row))
+}
+
+// Copying more than `size` steps is quicker than stopping there, and the rest are overwritten.
+inline fn copy_row(edit batch: Batch, at: Size, row: Row) -> Bool {
+  batch[at..at + row_size].copy_from(row)
   true
 }
 
@@ -158,9 +169,9 @@ inline fn copy_steps(edit batch: Batch, at: Size, row: [BlockId], size: Size) ->
 inline fn Script.correct(edit self, edit walk: Walk, glide: Glide) -> Stretch fails BadStream {
   edit junction = walk.junctions[glide.junction]
   number = junction.number
-  if glide.kind is :fork {
+  if glide.kind is :fork | :loop_fork {
     // There's only one other way to go, so it needs no correction.
-    stretch = walk.predictor.fork(edit junction, _ => false)
+    stretch = walk.predictor.fork(edit junction, true, _ => false)
     walk.predictor.laps.note_miss()
     return stretch
   }
@@ -175,7 +186,8 @@ inline fn Script.correct(edit self, edit walk: Walk, glide: Glide) -> Stretch fa
 
   // The wrong guess is left out of the choices.
   other = @turns.choice(choices - 1)
-  choice = walk.predictor.switch(edit junction, choices, guess => u32(other + Int(other >= guess)))
+  choice =
+    walk.predictor.switch(edit junction, true, (_, guess) => u32(other + Int(other >= guess)))
   walk.predictor.laps.note_miss()
   if glide.kind is :indirect_call { walk.returns.push(glide.junction) }
   walk.graph.arm(number, choice)

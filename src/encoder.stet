@@ -1,10 +1,9 @@
 // Walks the map along a path, and writes down where the path wasn't what it guessed.
 
-import masks
 import ./code_map { BlockId, CodeMap }
 import ./detours { Detour, DetourWriter, Route }
 import ./frames { Frame, FrameWriter }
-import ./graph { JunctionId, Stretch, max_stretch }
+import ./graph { JunctionId, Row, max_stretch, row_size }
 import ./laps { max_room }
 import ./turns { Distance, TurnWriter }
 import ./walk { Glide, Walk }
@@ -46,19 +45,22 @@ pub fn Encoder.finish(take self) -> List<u8> {
 }
 
 // Glides over the steps that are as it guesses, and takes the rest one at a time.
-simd fn Encoder.push_piece(edit self, steps: [BlockId]) {
-  // A glide reads a whole row of steps, so it has to stop short of the end.
-  limit = max(steps.size - max_stretch, 0)
+fn Encoder.push_piece(edit self, steps: [BlockId]) {
   var at: Size = 0
   while at < steps.size {
     kind = @walk.graph.kind(@walk.block)
-    if at < limit and kind is not :straight | :dead_end {
-      start = Glide { junction: @walk.graph.links[@walk.block], kind, at, guesses: steps.size }
-      end = @walk.glide(start, limit, (place, row, size) => has_steps(steps, place, row, size))
-      @draft.right_guesses += start.guesses - end.guesses
-      @draft.steps += end.at - at
-      if end.at > at { @walk.block = steps[end.at - 1] }
-      at = end.at
+    if at < glide_limit(steps) and kind is not :straight | :dead_end {
+      var glide = Glide { junction: @walk.graph.links[@walk.block], kind, at, guesses: steps.size }
+      if @walk.predictor.laps.is_following() {
+        glide_on_lap(edit @walk, edit glide, steps)
+      } else {
+        glide_off_lap(edit @walk, edit glide, steps)
+      }
+
+      @draft.right_guesses += steps.size - glide.guesses
+      @draft.steps += glide.at - at
+      if glide.at > at { @walk.block = steps[glide.at - 1] }
+      at = glide.at
     }
 
     @step(steps[at])
@@ -66,10 +68,35 @@ simd fn Encoder.push_piece(edit self, steps: [BlockId]) {
   }
 }
 
+// A glide reads a whole row of steps, so it has to stop short of the end.
+inline fn glide_limit(steps: [BlockId]) -> Size { max(steps.size - max_stretch, 0) }
+
+simd fn glide_on_lap(edit walk: Walk, edit glide: Glide, steps: [BlockId]) {
+  walk.glide(
+    edit glide,
+    glide_limit(steps),
+    true,
+    (at, row, size) => has_steps(steps, at, row, size),
+  )
+}
+
+simd fn glide_off_lap(edit walk: Walk, edit glide: Glide, steps: [BlockId]) {
+  walk.glide(
+    edit glide,
+    glide_limit(steps),
+    false,
+    (at, row, size) => has_steps(steps, at, row, size),
+  )
+}
+
 // Whether the steps at this place are the first `size` of the row.
-inline fn has_steps(steps: [BlockId], at: Size, row: [BlockId], size: Size) -> Bool {
-  real = steps[at..at + max_stretch]
-  differences = masks.bitmask_x16(k => real[k] != row[k])
+inline fn has_steps(steps: [BlockId], at: Size, row: Row, size: Size) -> Bool {
+  real = steps[at..at + row_size]
+  var differences = u32(0)
+  for k in 0..row_size {
+    differences |= if real[k] != row[k] { u32(1) << k } else { 0 }
+  }
+
   differences.trailing_zeros() >= size
 }
 
@@ -106,7 +133,7 @@ fn Encoder.follow(edit self, next: BlockId) -> Bool {
     :straight => next == link
     :waypoint | :direct_call | :fixed_return =>
       next == @walk.graph.first_step(@walk.junctions[link].first)
-    :fork => @follow_fork(link, next)
+    :fork | :loop_fork => @follow_fork(link, next)
     :switch | :indirect_call => @follow_switch(link, next)
     :open_return => @follow_return(link, next)
   }
@@ -123,7 +150,7 @@ inline fn Encoder.follow_fork(edit self, id: JunctionId, next: BlockId) -> Bool 
   }
 
   var is_right = true
-  _ = @walk.predictor.fork(edit fork, guess => {
+  _ = @walk.predictor.fork(edit fork, true, guess => {
     is_right = @walk.graph.first_step(guess) == next
     is_right
   })
@@ -139,7 +166,7 @@ fn Encoder.follow_switch(edit self, id: JunctionId, next: BlockId) -> Bool {
   choice = @walk.graph.find_target(junction.number, next) else return false
   choices = @walk.graph.list(junction.number).size
   var guessed = 0
-  _ = @walk.predictor.switch(edit junction, choices, guess => {
+  _ = @walk.predictor.switch(edit junction, true, (_, guess) => {
     guessed = guess
     u32(choice)
   })

@@ -3,13 +3,19 @@
 // A block that does more than go on to the next is a junction. The steps from one junction to the
 // next are a stretch, which the decoder copies and the encoder compares all at once.
 
-import ./code_map { Block, BlockId, list_successors }
+import ./code_map { Block, BlockId, list_successors, nowhere }
 
-pub const max_stretch = 16
+// Steps are kept in rows, which are each one vector. A stretch takes one or two.
+pub const row_size = 8
+pub const max_stretch = 2 * row_size
+
+pub type Row = [BlockId; row_size]
 
 // A block, by the kind of guess that it takes to leave it. All but `straight` are junctions.
 pub type Kind =
   | fork
+  // A fork with a stretch that leads straight back to it.
+  | loop_fork
   | straight
   // Has one successor too, but ends a stretch that would be too long or endless.
   | waypoint
@@ -26,16 +32,16 @@ pub type JunctionId = u32
 
 pub type StretchSize = u8 where it <= max_stretch
 
-// The blocks at `start` in `Graph.steps`, of which the last is the junction `end`.
+// The blocks from `row` on in `Graph.rows`, of which the last is the junction `end`.
 pub data Stretch {
-  start: Size = 0,
+  row: Size = 0,
   end: JunctionId = 0,
   size: StretchSize = 0,
   end_kind: Kind = :dead_end,
   // Whether it starts at the higher of a fork's successors.
   is_high: Bool = false,
-  // A stretch that leads from a junction straight back to it is repeated to fill its row of
-  // `max_stretch`, and this many of those steps are whole passes. For any other, it's 0.
+  // A stretch that leads from a junction straight back to it is repeated to fill two rows,
+  // and this many of those steps are whole passes. For any other, it's 0.
   stride: StretchSize = 0,
 }
 
@@ -54,14 +60,12 @@ pub type Graph {
   // A straight block's successor, or a junction's number.
   pub readonly links: List<u32>,
   pub readonly exits: List<Exit> = [],
-  // There are always `max_stretch` of these from a stretch's start, whatever its size.
-  pub readonly steps: List<BlockId> = [],
+  pub readonly rows: List<Row> = [],
   // The lists of successors, end to end. Each is sorted, and has no repeats.
   targets: List<BlockId> = [],
-  list_starts: List<Size> = [0],
-  // For each of the targets, the place in `arms` of the stretch that starts there.
-  target_arms: List<u32> = [],
-  arms: List<Stretch> = [],
+  pub readonly list_starts: List<Size> = [0],
+  // The stretch that starts at each of the targets.
+  pub readonly arms: List<Stretch> = [],
   // The largest number of successors that a switch or an indirect call has.
   pub readonly most_choices: Size = 0,
 }
@@ -79,22 +83,23 @@ pub fn Graph.new(blocks: [Block]) -> Graph {
 
   graph.place_waypoints()
   var junctions = 1
-  for id, kind in graph.kinds {
+  for id in 0..blocks.size {
+    kind = graph.kinds[id]
     if kind is :straight { continue }
+    if kind is :fork and graph.leads_back(id, blocks[id]) { graph.kinds[id] = :loop_fork }
     graph.links[id] = JunctionId(junctions)
     junctions += 1
   }
 
   graph.exits.reserve(junctions)
   graph.add_exits(blocks)
-  graph.steps.grow_by(max_stretch, 0)
   graph
 }
 
 // Nothing is known about a block that's outside the map, so it's a dead end.
 pub inline fn Graph.kind(self, block: BlockId) -> Kind { @kinds.get(block) else :dead_end }
 
-pub inline fn Graph.first_step(self, stretch: Stretch) -> BlockId { @steps[stretch.start] }
+pub inline fn Graph.first_step(self, stretch: Stretch) -> BlockId { @rows[stretch.row][0] }
 
 pub fn Graph.list_count(self) -> Int { @list_starts.size - 1 }
 
@@ -104,7 +109,7 @@ pub inline fn Graph.list(self, number: u32) -> [BlockId] {
 
 // Returns the stretch that starts at one of the blocks in a list.
 pub inline fn Graph.arm(self, number: u32, choice: Int) -> Stretch {
-  @arms[@target_arms[@list_starts[number] + choice]]
+  @arms[@list_starts[number] + choice]
 }
 
 // Returns the position of a block in one of the lists.
@@ -148,9 +153,19 @@ fn Graph.place_waypoints(edit self) {
   }
 }
 
+// Whether one of a fork's stretches ends at that fork.
+fn Graph.leads_back(self, id: Int, fork: Block) -> Bool {
+  :jump(successors) = fork else panic("a fork is a jump")
+  successors.any(first => {
+    var block = first
+    while @kinds[block] is :straight { block = @links[block] }
+    block == id
+  })
+}
+
 fn Graph.add_exits(edit self, blocks: [Block]) {
   @exits.push(Exit { second: if blocks.is_empty() { Stretch {} } else { @add_stretch(0) } })
-  var successors = List<BlockId>(), forks = 0, arms = Map<BlockId, u32>()
+  var successors = List<BlockId>(), forks = 0, arms = Map<BlockId, Stretch>()
   for id, block in blocks {
     if @kinds[id] is :straight { continue }
     list_successors(block, edit successors)
@@ -159,12 +174,12 @@ fn Graph.add_exits(edit self, blocks: [Block]) {
       :straight | :dead_end => {}
       :direct_call | :fixed_return => exit.first = @add_stretch(successors[0])
       :waypoint => {
-        exit.first = @add_stretch_from(BlockId(id), successors[0])
+        exit.first = @add_stretch(successors[0], from: BlockId(id))
         exit.first.size = max(exit.first.size, exit.first.stride)
       }
-      :fork => {
-        exit.first = @add_stretch_from(BlockId(id), successors[0])
-        exit.second = Stretch { ..@add_stretch_from(BlockId(id), successors[1]), is_high: true }
+      :fork | :loop_fork => {
+        exit.first = @add_stretch(successors[0], from: BlockId(id))
+        exit.second = Stretch { ..@add_stretch(successors[1], from: BlockId(id)), is_high: true }
         exit.number = u32(forks)
         forks += 1
       }
@@ -181,11 +196,10 @@ fn Graph.add_exits(edit self, blocks: [Block]) {
 }
 
 // Lists that have the same block share its stretch, by `arms`.
-fn Graph.add_list(edit self, successors: [BlockId], edit arms: Map<BlockId, u32>) -> u32 {
+fn Graph.add_list(edit self, successors: [BlockId], edit arms: Map<BlockId, Stretch>) -> u32 {
   for target in successors {
-    arm = arms.get_or_insert(target, u32(@arms.size))
-    if arm == @arms.size { @arms.push(@add_stretch(target)) }
-    @target_arms.push(arm)
+    arm = arms.get_or_insert_by(target, () => @add_stretch(target))
+    @arms.push(arm)
   }
 
   @targets.extend(successors)
@@ -193,26 +207,33 @@ fn Graph.add_list(edit self, successors: [BlockId], edit arms: Map<BlockId, u32>
   u32(@list_count() - 1)
 }
 
-fn Graph.add_stretch_from(edit self, junction: BlockId, first: BlockId) -> Stretch {
-  stretch = @add_stretch(first)
-  if stretch.end != @links[junction] { return stretch }
-  for at in stretch.size..max_stretch { @steps.push(@steps[stretch.start + at - stretch.size]) }
-  Stretch { ..stretch, stride: max_stretch / stretch.size * stretch.size }
-}
-
-fn Graph.add_stretch(edit self, first: BlockId) -> Stretch {
-  start = @steps.size
-  var block = first
-  while @kinds[block] is :straight {
-    @steps.push(block)
-    block = @links[block]
+// Adds the stretch that starts at `first`. It's repeated if it ends at the junction that it's
+// `from`.
+fn Graph.add_stretch(edit self, first: BlockId, from: BlockId = nowhere) -> Stretch {
+  var steps = [first; max_stretch], size = 1
+  while @kinds[steps[size - 1]] is :straight {
+    steps[size] = @links[steps[size - 1]]
+    size += 1
   }
 
-  @steps.push(block)
-  Stretch {
-    start,
-    end: @links[block],
-    size: StretchSize(@steps.size - start),
-    end_kind: @kinds[block],
+  last = steps[size - 1]
+  var stretch = Stretch {
+    row: @rows.size,
+    end: @links[last],
+    size: StretchSize(size),
+    end_kind: @kinds[last],
   }
+
+  if last == from {
+    for at in size..max_stretch { steps[at] = steps[at - size] }
+    stretch.stride = StretchSize(max_stretch / size * size)
+  }
+
+  for start in 0..max(stretch.size, stretch.stride) by row_size {
+    var row = [first; row_size]
+    row.copy_from(steps[start..start + row_size])
+    @rows.push(row)
+  }
+
+  stretch
 }

@@ -1,7 +1,7 @@
 import ./code_map
 
-fn Graph.blocks(self, stretch: Stretch) -> [BlockId] {
-  @steps[stretch.start..stretch.start + stretch.size]
+fn Graph.blocks(self, stretch: Stretch) -> List<BlockId> {
+  List.filled_by(stretch.size, at => @rows[stretch.row + at / row_size][at % row_size])
 }
 
 fn Graph.exit(self, block: BlockId) -> Exit { @exits[@links[block]] }
@@ -30,16 +30,16 @@ test "each block's exit depends on how many different successors it has" {
     :indirect_call,
     :fixed_return,
     :open_return,
-    :fork,
+    :loop_fork,
   ]
   expect graph.kind(10) == :dead_end and graph.kind(code_map.nowhere) == :dead_end
   expect graph.links[1] == 2
   expect [2, 9, 3, 6, 8].map(block => graph.exit(BlockId(block)).number) == [0, 1, 0, 1, 2]
   expect List.filled_by(graph.list_count(), n => graph.list(u32(n)).list())
     == [[0, 2, 4], [1, 2], []]
-  expect [2, 5, 7, 9].map(block => graph.blocks(graph.exit(BlockId(block)).first).list())
+  expect [2, 5, 7, 9].map(block => graph.blocks(graph.exit(BlockId(block)).first))
     == [[0], [1, 2], [6], [1, 2]]
-  expect [2, 5, 6, 9].map(block => graph.blocks(graph.exit(BlockId(block)).second).list())
+  expect [2, 5, 6, 9].map(block => graph.blocks(graph.exit(BlockId(block)).second))
     == [[3], [6], [7], [9]]
   expect graph.blocks(graph.arm(1, 0)) == [1, 2]
 }

@@ -11,7 +11,10 @@ const slot_bits = 16
 const table_size = 1 << slot_bits
 const context_count = 3
 
-type Slot = Int where 0 <= it < context_count * table_size
+pub const slot_count = context_count * table_size
+
+pub type Slot = Int where 0 <= it < slot_count
+pub type Slots = [Slot; context_count]
 
 // A fork is guessed by adding up weights, which are positive for its higher successor.
 type Weight = i8 where -64 <= it <= 63
@@ -42,27 +45,32 @@ pub inline fn Record.lose(edit self) { @lead /= 2 }
 pub type History {
   // The newest is in the lowest bits. A fork's outcome takes one bit, and a switch's takes four.
   pub outcomes: u64,
-  weights: Box<[Weight; context_count * table_size]>,
+  weights: Box<[Weight; slot_count]>,
   candidates: Candidates,
 }
 
-// `most_choices` is the largest number of successors that a switch has, or 0 if there are none.
+// `most_choices` is the largest number of successors that a switch has.
 pub fn History.new(most_choices: Int) -> History {
   History {
     outcomes: 0,
-    weights: Box.of([Weight(0); context_count * table_size]),
-    candidates: Candidates.new(context_count * table_size, most_choices),
+    weights: Box.of([Weight(0); slot_count]),
+    candidates: Candidates.new(most_choices),
   }
 }
 
 // The tables' opinion of a fork, which is for its higher successor if `sum` is positive.
-pub type Weighing { slots: [Slot; context_count], pub readonly sum: Int }
+pub type Weighing { slots: Slots, pub readonly sum: Int }
 
 pub inline fn History.weigh(self, number: u32, record: Record) -> Weighing {
   slots = @slots(number, record)
   var sum = 2 * Int(record.bias)
   for slot in slots { sum += @weights[slot] }
   Weighing { slots, sum }
+}
+
+// Whether it's for this successor, by so much that it would learn nothing from being right.
+pub inline fn Weighing.is_sure_of(self, is_high: Bool) -> Bool {
+  (2 * Int(is_high) - 1) * @sum > margin
 }
 
 pub inline fn History.learn_fork(
@@ -72,7 +80,7 @@ pub inline fn History.learn_fork(
   is_high: Bool,
 ) {
   sign = 2 * Int(is_high) - 1
-  if sign * weighing.sum <= margin {
+  if not weighing.is_sure_of(is_high) {
     record.bias = nudged(record.bias, sign)
     for slot in weighing.slots { @weights[slot] = nudged(@weights[slot], sign) }
   }
@@ -95,9 +103,10 @@ pub inline fn History.note_run(edit self, edit record: Record, is_high: Bool, si
 
 // The tables' opinion of a switch.
 pub type Vote {
-  slots: [Slot; context_count],
-  candidates: [Candidate; context_count],
+  slots: Slots,
   pub readonly choice: u32,
+  // Whether the candidates are all as sure of that choice as they can be.
+  is_unanimous: Bool,
 }
 
 // Guesses a switch, whose successors are numbered from 0 up to `choices`, by the candidate that has
@@ -110,24 +119,31 @@ pub inline fn History.vote(
   choices: Int,
 ) -> Vote {
   slots = @slots(number, record)
-  candidates = [@candidates.get(slots[0]), @candidates.get(slots[1]), @candidates.get(slots[2])]
+  if @candidates.unanimous(slots) is some(choice) and choice < choices {
+    return Vote { slots, choice, is_unanimous: true }
+  }
+
   var best = own
-  for candidate in candidates {
+  for slot in slots {
     // A slot may have been filled by a switch that has more successors.
+    candidate = @candidates.get(slot)
     if candidate.confidence >= best.confidence and candidate.choice < choices { best = candidate }
   }
 
-  Vote { slots, candidates, choice: best.choice }
+  Vote { slots, choice: best.choice, is_unanimous: false }
 }
 
 // This adds its outcome to the contexts too.
 pub inline fn History.learn_switch(edit self, vote: Vote, edit record: Record, choice: u32) {
-  for i, slot in vote.slots { @candidates.set(slot, vote.candidates[i].after(choice)) }
+  if not vote.is_unanimous or choice != vote.choice {
+    for slot in vote.slots { @candidates.set(slot, @candidates.get(slot).after(choice)) }
+  }
+
   record.outcomes = (record.outcomes <<% 4) ^ u16.wrap(choice)
   @outcomes = (@outcomes <<% 4) ^ u64(choice)
 }
 
-inline fn History.slots(self, number: u32, record: Record) -> [Slot; context_count] {
+inline fn History.slots(self, number: u32, record: Record) -> Slots {
   salt = u64(number) *% 0xd6e8_feb8_6659_fd93
   [
     hash(salt +% u64(record.outcomes)),

@@ -10,18 +10,22 @@ import ./lap_search { escape, max_depth, searches }
 // The most choices that can be noted between two calls of `make_room`.
 pub const max_room = 1 << 16
 
-// The most choices that `note_run` takes. It always stores a whole row.
+// The most choices that `note_run` takes. It always stores one more than that.
 pub const max_run = 63
-const row_size = max_run + 1
+const run_size = max_run + 1
 
 const log_size = max_depth + 2 * max_room
+
+// The log's end doesn't get past this, if room has been made.
+pub const last_end = log_size - run_size
 
 pub type Laps {
   // The latest choices, up to `end`. A path is taken to come after endless choices of 0.
   log: Box<[u8; log_size]> = Box.of([u8(0); log_size]),
-  end: Size = max_depth,
-  // Where the log has an `escape`, the choice is at the same place here. It's empty until then.
-  wide: List<u32> = [],
+  pub readonly end: Size = max_depth,
+  // Where the log has an `escape`, the choice is at the same place here. It's empty if no switch
+  // needs it.
+  wide: List<u32>,
   // What `end` has to reach before each search is made again, and the least of those.
   due: [Int; searches.size] = [0; searches.size],
   first_due: Int = 0,
@@ -29,8 +33,8 @@ pub type Laps {
   lap: Size = 0,
 }
 
-pub fn Laps.new() -> Laps {
-  var laps = Laps {}
+pub fn Laps.new(most_choices: Int) -> Laps {
+  var laps = Laps { wide: List.filled(if most_choices > escape { log_size } else { 0 }, u32(0)) }
   for i, search in searches { laps.due[i] = laps.end + search.rest() }
   laps
 }
@@ -39,7 +43,7 @@ pub fn Laps.new() -> Laps {
 pub inline fn Laps.make_room(edit self, choices: Size) {
   require choices <= max_room
 
-  if @end > log_size - row_size - choices { @drop_oldest() }
+  if @end > last_end - choices { @drop_oldest() }
 }
 
 fn Laps.drop_oldest(edit self) {
@@ -68,7 +72,7 @@ pub inline fn Laps.guess(self, choices: Int) -> u32? {
 // Notes the choice of a fork or a switch, whoever guessed it.
 pub inline fn Laps.note(edit self, choice: u32) {
   @log[@end] = u8(min(choice, escape))
-  if choice >= escape { @note_wide(choice) }
+  if choice >= escape { @wide[@end] = choice }
   @end += 1
 }
 
@@ -76,13 +80,8 @@ pub inline fn Laps.note(edit self, choice: u32) {
 pub inline fn Laps.note_run(edit self, is_high: Bool, size: Int) {
   require 0 <= size <= max_run
 
-  @log[@end..@end + row_size].copy_from([u8(is_high); row_size])
+  @log[@end..@end + run_size].copy_from([u8(is_high); run_size])
   @end += size
-}
-
-fn Laps.note_wide(edit self, choice: u32) {
-  @wide.grow_to(log_size, 0)
-  @wide[@end] = choice
 }
 
 // Call this after noting a choice that was guessed wrong.

@@ -2,7 +2,7 @@ import random
 
 // Returns what has been learned from these choices. Only the last is guessed wrong.
 fn after(choices: [u32]) -> Laps {
-  var laps = Laps.new()
+  var laps = Laps.new(3)
   for choice in choices {
     laps.make_room(1)
     laps.note(choice)

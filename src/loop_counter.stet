@@ -22,6 +22,8 @@ pub type LoopCounter {
   // A digest of the last three trips.
   recent_trips: u32 = 0,
   evidence: Evidence = 0,
+  // Whether it's certain, and its latest trips have been so alike that another teaches it nothing.
+  is_settled: Bool = false,
 }
 
 pub fn LoopCounter.new() -> LoopCounter { LoopCounter {} }
@@ -37,6 +39,14 @@ pub inline fn LoopCounter.expects_exit(self) -> Bool { @passes == @expected_trip
 pub inline fn LoopCounter.passes_left(self) -> u32 { @expected_trip -% @passes }
 
 pub inline fn LoopCounter.add_passes(edit self, passes: u32) { @passes = @passes +% passes }
+
+// Ends a trip quickly if nothing would be learned from it, and says whether it did.
+pub inline fn LoopCounter.repeats_trip(edit self, owner: u32, trips: TripTable) -> Bool {
+  if not @is_settled or @passes != @expected_trip { return false }
+  if not trips.is_content(salt(owner) ^ @recent_trips, @passes) { return false }
+  @passes = 0
+  true
+}
 
 // Several exits in a row suggest that the exit is really the usual successor. If this returns true,
 // the counter has started again with that as its first pass. If not, call `end_trip`.
@@ -63,12 +73,11 @@ pub inline fn LoopCounter.end_trip(
     @evidence /= 2
   }
 
-  salt = owner *% 0x85eb_ca6b
-  trips.learn(salt ^ @recent_trips, trip, trip == @expected_trip)
+  trips.learn(salt(owner) ^ @recent_trips, trip, trip == @expected_trip)
   @recent_trips = (@recent_trips <<% 11) +% trip
 
   stride = trip -% @last_trip
-  if trips.guess(salt ^ @recent_trips) is some(remembered) {
+  if trips.guess(salt(owner) ^ @recent_trips) is some(remembered) {
     @expected_trip = remembered
   } else if stride == @last_stride {
     @expected_trip = trip +% stride
@@ -77,4 +86,10 @@ pub inline fn LoopCounter.end_trip(
   }
 
   (@last_trip, @last_stride) = (trip, stride)
+  @is_settled = stride == 0
+    and @is_certain()
+    and @expected_trip == trip
+    and (@recent_trips <<% 11) +% trip == @recent_trips
 }
+
+inline fn salt(owner: u32) -> u32 { owner *% 0x85eb_ca6b }

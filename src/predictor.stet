@@ -22,8 +22,15 @@ pub fn Junction.new(exit: Exit) -> Junction {
   Junction { first: exit.first, second: exit.second, number: exit.number }
 }
 
-// What else has been learned about a switch. `usual` and `exit` are its loop counter's choices.
-pub data Switch { usual: u32 = 0, exit: u32 = 0, candidate: Candidate = Candidate {} }
+// A switch's part of `Graph.arms`, and what else has been learned about it. `usual` and `exit` are
+// its loop counter's choices.
+pub data Switch {
+  first_arm: Size,
+  choices: u32,
+  usual: u32 = 0,
+  exit: u32 = 0,
+  candidate: Candidate = Candidate {},
+}
 
 pub data Predictor { history: History, trips: TripTable, laps: Laps, switches: List<Switch> }
 
@@ -31,48 +38,78 @@ pub fn Predictor.new(graph: Graph) -> Predictor {
   Predictor {
     history: History.new(graph.most_choices),
     trips: TripTable.new(),
-    laps: Laps.new(),
-    switches: List.filled(graph.list_count(), Switch {}),
+    laps: Laps.new(graph.most_choices),
+    switches: List.filled_by(graph.list_count(), n => Switch {
+      first_arm: graph.list_starts[n],
+      choices: u32(graph.list(u32(n)).size),
+    }),
   }
 }
 
 // Guesses which way a fork goes. `is_right` is given the guess and says whether it is, which the
 // encoder knows from the path and the decoder from the stream. The truth is learned and returned.
 // If `is_right` fails, nothing has changed. After a wrong guess, call `laps.note_miss`.
+//
+// Passing false for `has_lap` is quicker, if no lap is being followed.
 pub inline fn Predictor.fork<E>(
   edit self,
   edit fork: Junction,
+  has_lap: Bool,
   is_right: fn(Stretch) -> Bool fails E,
 ) -> Stretch fails E {
+  if has_lap and @laps.guess(2) is some(by_lap) {
+    return @settle(edit fork, by_lap != u32(fork.first.is_high), is_right)
+  }
+
+  if fork.counter.is_certain() {
+    return @settle(edit fork, fork.counter.expects_exit(), is_right)
+  }
+
+  weighing = @history.weigh(fork.number, fork.record)
+  by_history = (weighing.sum > 0) != fork.first.is_high
   var is_exit = false
-  if @laps.guess(2) is some(by_lap) {
-    is_exit = settle(fork, by_lap != u32(fork.first.is_high), is_right)
-  } else if fork.counter.is_certain() {
-    is_exit = settle(fork, fork.counter.expects_exit(), is_right)
+  if fork.counter.is_trusted() and fork.counter.expects_exit() != by_history {
+    is_exit = takes_exit(fork, by_history == fork.record.is_ahead(), is_right)
+    if is_exit == by_history { fork.record.win() } else { fork.record.lose() }
   } else {
-    weighing = @history.weigh(fork.number, fork.record)
-    by_history = (weighing.sum > 0) != fork.first.is_high
-    is_disputed = fork.counter.is_trusted() and fork.counter.expects_exit() != by_history
-    is_exit = settle(fork, by_history != (is_disputed and not fork.record.is_ahead()), is_right)
-    if is_disputed {
-      if is_exit == by_history { fork.record.win() } else { fork.record.lose() }
-    }
-
-    @history.learn_fork(weighing, edit fork.record, fork.first.is_high != is_exit)
+    is_exit = takes_exit(fork, by_history, is_right)
   }
 
-  if is_exit { @take_exit(edit fork) } else { @take_usual(edit fork) }
-}
-
-// Returns how many times running the fork would be guessed to go its usual way, if no other branch
-// came between. It may say fewer, and at most `max_run`.
-pub inline fn Predictor.sure_passes(self, fork: Junction) -> Int {
-  if fork.counter.is_certain() and not @laps.is_following() {
-    Int(min(fork.counter.passes_left(), max_run))
+  if is_exit {
+    @history.learn_fork(weighing, edit fork.record, fork.second.is_high)
+    @take_exit(edit fork)
   } else {
-    0
+    @history.learn_fork(weighing, edit fork.record, fork.first.is_high)
+    @take_usual(edit fork)
   }
 }
+
+inline fn Predictor.settle<E>(
+  edit self,
+  edit fork: Junction,
+  guesses_exit: Bool,
+  is_right: fn(Stretch) -> Bool fails E,
+) -> Stretch fails E {
+  if takes_exit(fork, guesses_exit, is_right) {
+    @take_exit(edit fork)
+  } else {
+    @take_usual(edit fork)
+  }
+}
+
+inline fn takes_exit<E>(
+  fork: Junction,
+  guesses_exit: Bool,
+  is_right: fn(Stretch) -> Bool fails E,
+) -> Bool fails E {
+  if guesses_exit { is_right(fork.second) } else { not is_right(fork.first) }
+}
+
+// Whether it's sure of a loop that has no other junction, unless a lap overrules it.
+pub inline fn Junction.can_spin(self) -> Bool { @first.stride != 0 and @counter.is_certain() }
+
+// Returns how many times running it would then go its usual way, up to `max_run`.
+pub inline fn Junction.sure_passes(self) -> Int { Int(min(@counter.passes_left(), max_run)) }
 
 // Learns that up to that many of those guesses were right.
 pub inline fn Predictor.take_passes(edit self, edit fork: Junction, passes: Int) {
@@ -83,28 +120,30 @@ pub inline fn Predictor.take_passes(edit self, edit fork: Junction, passes: Int)
   fork.counter.add_passes(u32(passes))
 }
 
-// Returns whether the fork takes its exit.
-inline fn settle<E>(
-  fork: Junction,
-  guesses_exit: Bool,
-  is_right: fn(Stretch) -> Bool fails E,
-) -> Bool fails E {
-  if guesses_exit { is_right(fork.second) } else { not is_right(fork.first) }
+// Whether the fork would be guessed to go its usual way, and `take_usual` is all there is to learn
+// if it does. Most forks are like that. It may say false of one that is.
+pub inline fn Predictor.is_easy(self, fork: Junction, has_lap: Bool) -> Bool {
+  if has_lap { return @laps.guess(2) == u32(fork.first.is_high) }
+  not fork.counter.expects_exit()
+    and (fork.counter.is_certain()
+      or @history.weigh(fork.number, fork.record).is_sure_of(fork.first.is_high))
 }
 
-inline fn Predictor.take_usual(edit self, edit fork: Junction) -> Stretch {
+pub inline fn Predictor.take_usual(edit self, edit fork: Junction) -> Stretch {
   @note_fork(edit fork.record, fork.first.is_high)
   fork.counter.add_passes(1)
   fork.first
 }
 
-inline fn Predictor.take_exit(edit self, edit fork: Junction) -> Stretch {
+pub inline fn Predictor.take_exit(edit self, edit fork: Junction) -> Stretch {
   @note_fork(edit fork.record, fork.second.is_high)
+  if fork.counter.repeats_trip(fork.number *% 2, @trips) { return fork.second }
   if fork.counter.turns_around() {
     swap(edit fork.first, edit fork.second)
     return fork.first
   }
 
+  // With two successors, a trip that's as long as expected always has the expected exit.
   fork.counter.end_trip(fork.number *% 2, true, edit @trips)
   fork.second
 }
@@ -114,20 +153,21 @@ inline fn Predictor.note_fork(edit self, edit record: Record, is_high: Bool) {
   @laps.note(u32(is_high))
 }
 
-// Does the same for a switch, whose successors are numbered from 0 up to `choices`. `correct` is
-// given the guess, and returns the truth.
+// Does what `fork` does for a switch. `correct` is given the place of its first successor in
+// `Graph.arms` and the guess, which is counted from there. It returns the truth.
 pub inline fn Predictor.switch<E>(
   edit self,
   edit junction: Junction,
-  choices: Int,
-  correct: fn(u32) -> u32 fails E,
+  has_lap: Bool,
+  correct: fn(Size, u32) -> u32 fails E,
 ) -> u32 fails E {
   edit switch = @switches[junction.number]
-  vote = @history.vote(junction.number, junction.record, switch.candidate, choices)
+  vote = @history.vote(junction.number, junction.record, switch.candidate, switch.choices)
   by_counter = if junction.counter.expects_exit() { switch.exit } else { switch.usual }
   is_disputed = junction.counter.is_trusted() and by_counter != vote.choice
   guess = if is_disputed and not junction.record.is_ahead() { by_counter } else { vote.choice }
-  choice = correct(@laps.guess(choices) else guess)
+  choice =
+    correct(switch.first_arm, if has_lap { @laps.guess(switch.choices) else guess } else { guess })
 
   if is_disputed and choice == vote.choice { junction.record.win() }
   if is_disputed and choice == by_counter { junction.record.lose() }

@@ -27,6 +27,12 @@ pub inline fn TripTable.guess(self, key: u32) -> u32? {
   if slot.tag == tag(key) | confirmed { slot.trip } else { none }
 }
 
+// Whether it has no other guess than this trip, and would learn nothing if that was expected.
+pub inline fn TripTable.is_content(self, key: u32, trip: u32) -> Bool {
+  slot = @slots[position(key)]
+  slot.tag | confirmed != tag(key) | confirmed or (slot.tag != tag(key) and slot.trip == trip)
+}
+
 // A trip that was expected anyway isn't given a slot, which leaves room for those that need one.
 pub inline fn TripTable.learn(edit self, key: u32, trip: u32, was_expected: Bool) {
   edit slot = @slots[position(key)]

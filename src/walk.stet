@@ -1,7 +1,8 @@
 // A walk along the map, with all that has been learned on it.
 
 import ./code_map { BlockId, nowhere }
-import ./graph { Graph, JunctionId, Kind, Stretch, max_stretch }
+import ./graph { Graph, JunctionId, Kind, Row, Stretch, max_stretch, row_size }
+import ./laps { last_end }
 import ./predictor { Junction, Predictor }
 import ./return_stack { ReturnStack }
 
@@ -49,110 +50,128 @@ pub data Glide { junction: JunctionId, kind: Kind, at: Size, guesses: Int }
 type Stop {}
 
 // Goes from junction to junction by its own guesses, as long as they're right. This is the inner
-// loop of both ends.
+// loop of both ends. `has_lap` says whether a lap is being followed, and should be a constant.
 //
-// `lay` is given a place and the steps that would go there, which are the first so many of a row of
-// `max_stretch`. If it returns false, the glide stops at the junction before them. It also stops at
-// a dead end, when it needs a guess and has none left, or once it has come to `limit`.
+// `lay` is given a place, a row, and how many steps are left in the row's stretch. If it returns
+// false, the glide stops at the junction before that stretch. It also stops at a dead end, when it
+// needs a guess and has none left, or once it has come to `limit`.
 pub inline fn Walk.glide(
-  edit self,
-  start: Glide,
-  limit: Size,
-  lay: fn(Size, [BlockId], Size) -> Bool,
-) -> Glide {
-  var glide = start
-  while glide.at < limit {
-    if glide.kind is :fork and @junctions[glide.junction].first.stride != 0 {
-      @spin(edit glide, limit, lay)
-      if glide.at >= limit { break }
-    }
-
-    at = glide.at
-    stretch = @take_guess(glide.junction, glide.kind, edit glide.guesses, (steps, guess) => {
-      if not lay(at, steps[guess.start..guess.start + max_stretch], guess.size) { fail Stop {} }
-    }) catch _ {
-      break
-    }
-
-    (glide.junction, glide.kind) = (stretch.end, stretch.end_kind)
-    glide.at += stretch.size
-  }
-
-  glide
-}
-
-// Makes many passes at once of a loop whose only junction is its fork.
-inline fn Walk.spin(
   edit self,
   edit glide: Glide,
   limit: Size,
-  lay: fn(Size, [BlockId], Size) -> Bool,
+  has_lap: Bool,
+  lay: fn(Size, Row, Size) -> Bool,
 ) {
-  edit fork = @junctions[glide.junction]
-  Stretch { start, size, stride, .. } = fork.first
-  row = @graph.steps[start..start + max_stretch]
-  var passes = min(@predictor.sure_passes(fork), glide.guesses)
-  if passes * size > limit - glide.at { passes = (limit - glide.at) / size }
+  // The log of choices counts the guesses, apart from those of returns.
+  var stop = min(@predictor.laps.end + glide.guesses, last_end)
+  spare = glide.guesses - (stop - @predictor.laps.end)
+  var id = glide.junction, kind = glide.kind, at = glide.at
+  rows = @graph.rows[..]
+  arms = @graph.arms[..]
+  edit junctions = @junctions[..]
+  _ = {
+    while at < limit {
+      // Most junctions are easy forks, which keep to registers in a loop of their own.
+      while kind is :fork {
+        edit fork = junctions[id]
+        if @predictor.laps.end >= stop { fail Stop {} }
+        if not @predictor.is_easy(fork, has_lap) { break }
+        _ = confirm(rows, fork.first, at, lay)
+        stretch = @predictor.take_usual(edit fork)
+        (id, kind, at) = (stretch.end, stretch.end_kind, at + stretch.size)
+        if at >= limit { fail Stop {} }
+      }
 
-  end = glide.at + passes * size
-  var at = glide.at
-  while at < end and lay(at, row, min(stride, end - at)) { at += stride }
-  if at < end { passes = (at - glide.at) / size }
+      edit junction = junctions[id]
+      if not has_lap and kind is :loop_fork and junction.can_spin() {
+        at = spin(edit @predictor, edit junction, rows, at, limit, stop, lay)
+        if at >= limit or @predictor.laps.end >= stop { fail Stop {} }
+        if junction.counter.expects_exit() {
+          _ = confirm(rows, junction.second, at, lay)
+          stretch = @predictor.take_exit(edit junction)
+          (id, kind, at) = (stretch.end, stretch.end_kind, at + stretch.size)
+          continue
+        }
+      }
 
-  @predictor.take_passes(edit fork, passes)
-  glide.at += passes * size
-  glide.guesses -= passes
+      var stretch = Stretch {}
+      if kind is :fork | :loop_fork {
+        if @predictor.laps.end >= stop { fail Stop {} }
+        stretch = @predictor.fork(edit junction, has_lap, guess => confirm(rows, guess, at, lay))
+      } else if kind is :switch | :indirect_call {
+        if @predictor.laps.end >= stop { fail Stop {} }
+        _ = @predictor.switch(edit junction, has_lap, (first_arm, guess) => {
+          stretch = arms[first_arm + guess]
+          _ = confirm(rows, stretch, at, lay)
+          guess
+        })
+
+        if kind is :indirect_call { @returns.push(id) }
+      } else if kind is :open_return {
+        if @predictor.laps.end >= stop { fail Stop {} }
+        stretch = junctions[@returns.guess()].second
+        _ = confirm(rows, stretch, at, lay)
+        stop -= 1
+        @returns.pop()
+      } else {
+        if kind is :dead_end { fail Stop {} }
+        stretch = junction.first
+        _ = confirm(rows, stretch, at, lay)
+        if kind is :direct_call { @returns.push(id) }
+        if kind is :fixed_return { @returns.pop() }
+      }
+
+      (id, kind, at) = (stretch.end, stretch.end_kind, at + stretch.size)
+    }
+  } catch _ {}
+
+  glide = Glide { junction: id, kind, at, guesses: spare + stop - @predictor.laps.end }
 }
 
-// Leaves a junction by the stretch that it guesses, unless `confirm` fails on that.
-inline fn Walk.take_guess(
-  edit self,
-  id: JunctionId,
-  kind: Kind,
-  edit guesses: Int,
-  confirm: fn([BlockId], Stretch) fails Stop,
-) -> Stretch fails Stop {
-  edit junction = @junctions[id]
-
-  // Most junctions are forks, and testing for one is quicker than the jump table of a match.
-  if kind is :fork {
-    if guesses <= 0 { fail Stop {} }
-    stretch = @predictor.fork(edit junction, guess => {
-      confirm(@graph.steps, guess)
-      true
-    })
-
-    guesses -= 1
-    return stretch
+// Lays a stretch that has been guessed, and says that the guess is right unless it fails.
+inline fn confirm(rows: [Row], guess: Stretch, at: Size, lay: fn(Size, Row, Size) -> Bool) -> Bool
+    fails Stop {
+  if not lay(at, rows[guess.row], guess.size) { fail Stop {} }
+  if guess.size > row_size and not lay(at + row_size, rows[guess.row + 1], guess.size - row_size) {
+    fail Stop {}
   }
 
-  match kind {
-    :fork | :straight | :dead_end => fail Stop {}
-    :waypoint | :direct_call | :fixed_return => {
-      confirm(@graph.steps, junction.first)
-      if kind is :direct_call { @returns.push(id) }
-      if kind is :fixed_return { @returns.pop() }
-      junction.first
-    }
-    :switch | :indirect_call => {
-      if guesses <= 0 { fail Stop {} }
-      number = junction.number
-      choice = @predictor.switch(edit junction, @graph.list(number).size, guess => {
-        confirm(@graph.steps, @graph.arm(number, guess))
-        guess
-      })
+  true
+}
 
-      guesses -= 1
-      if kind is :indirect_call { @returns.push(id) }
-      @graph.arm(number, choice)
-    }
-    :open_return => {
-      if guesses <= 0 { fail Stop {} }
-      stretch = @return_guess()
-      confirm(@graph.steps, stretch)
-      guesses -= 1
-      @returns.pop()
-      stretch
-    }
+// Makes many passes at once of a loop whose only junction is its fork, and returns the place after
+// them.
+inline fn spin(
+  edit predictor: Predictor,
+  edit fork: Junction,
+  rows: [Row],
+  from: Size,
+  limit: Size,
+  stop: Int,
+  lay: fn(Size, Row, Size) -> Bool,
+) -> Size {
+  Stretch { row, size, stride, .. } = fork.first
+  (front, back) = (rows[row], rows[row + 1])
+  var passes = min(fork.sure_passes(), stop - predictor.laps.end), end = from + passes * size
+  if end > limit {
+    passes = (limit - from) / size
+    end = from + passes * size
   }
+
+  var at = from
+  while at + max_stretch <= end
+      and lay(at, front, row_size)
+      and lay(at + row_size, back, row_size) {
+    at += stride
+  }
+
+  rest = end - at
+  if not (rest < max_stretch
+      and lay(at, front, rest)
+      and lay(at + row_size, back, max(rest - row_size, 0))) {
+    (passes, end) = ((at - from) / size, at)
+  }
+
+  predictor.take_passes(edit fork, passes)
+  end
 }
