@@ -5,11 +5,15 @@ import ./code_map { BlockId, CodeMap }
 import ./detours { Detour, DetourReader }
 import ./frames { Frame, FrameReader }
 import ./graph { Row, Stretch, max_stretch, row_size }
+import ./repeats { Repeat }
 import ./turns { Distance, TurnReader }
 import ./walk { Glide, Walk }
 
 // The most steps that are returned at once. They fit in a processor's first cache.
 const batch_size = 4096
+
+// A rehearsal and the wait for it take about as long as walking this many laps.
+const min_rounds = 5
 
 // How far the decoder has got through a frame.
 type Script {
@@ -20,7 +24,11 @@ type Script {
   turns: TurnReader,
   next_detour: Detour?,
   detours: DetourReader,
+  echo: Echo? = none,
 }
+
+// Rounds that the walk has skipped, whose steps have yet to be given out.
+type Echo { repeat: Repeat, steps: Int, steps_done: Int = 0 }
 
 // It has room for a whole row of steps to be copied to its last place.
 type Batch = [BlockId; batch_size + max_stretch]
@@ -77,7 +85,6 @@ fn Decoder.fill_batch(edit self) -> Size fails BadStream {
 
 // Puts the next `count` steps in the batch.
 fn Script.play(edit self, edit walk: Walk, edit batch: Batch, count: Size) fails BadStream {
-  walk.predictor.laps.make_room(count)
   var filled = 0
   while @next_detour is some(detour) and detour.at < @steps_done + count {
     at = detour.at - @steps_done
@@ -107,7 +114,9 @@ fn Script.follow(edit self, edit walk: Walk, edit batch: Batch, from: Size, to: 
     fails BadStream {
   require to <= batch_size
 
-  var at = from
+  if @echo is none { @skip_rounds(edit walk, @steps_done + from) }
+  var at = from + @play_echo(edit batch[from..to])
+  walk.predictor.laps.make_room(batch_size)
   while at < to and walk.graph.kind(walk.block) is :straight {
     walk.block = walk.graph.links[walk.block]
     batch[at] = walk.block
@@ -145,6 +154,33 @@ fn Script.follow(edit self, edit walk: Walk, edit batch: Batch, from: Size, to: 
   // The last stretch may go on past `to`. That's harmless, since nothing is learned inside one.
   walk.block = batch[to - 1]
   @right_guesses = glide.guesses
+}
+
+// Skips as many rounds of the lap as come before the next surprise, if that's worth a rehearsal.
+fn Script.skip_rounds(edit self, edit walk: Walk, step: Size) {
+  calm_steps = min(@next_detour?.at else @steps, @steps) - step
+  if min(@right_guesses, calm_steps) < min_rounds * walk.predictor.laps.lap { return }
+  repeat = repeats.find(edit walk) else return
+  rounds = min(repeat.max_rounds, min(@right_guesses / repeat.guesses, calm_steps / repeat.size))
+  repeat.skip(edit walk, rounds)
+  @right_guesses -= rounds * repeat.guesses
+  @echo = Echo { steps: rounds * repeat.size, repeat }
+}
+
+// Returns how many steps it has put at the start of `steps`.
+fn Script.play_echo(edit self, edit steps: [BlockId]) -> Size {
+  edit echo = @echo else return 0
+  count = min(steps.size, echo.steps - echo.steps_done)
+  var at = 0
+  while at < count {
+    piece = echo.repeat.steps_after(echo.steps_done + at, count - at)
+    steps[at..at + piece.size].copy_from(piece)
+    at += piece.size
+  }
+
+  echo.steps_done += count
+  if echo.steps_done == echo.steps { @echo = none }
+  count
 }
 
 simd fn glide_on_lap(edit walk: Walk, edit glide: Glide, edit batch: Batch, to: Size) {

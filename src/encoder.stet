@@ -4,12 +4,15 @@ import ./code_map { BlockId, CodeMap }
 import ./detours { Detour, DetourWriter, Route }
 import ./frames { Frame, FrameWriter }
 import ./graph { JunctionId, Row, max_stretch, row_size }
-import ./laps { max_room }
+import ./repeats { Repeat }
 import ./turns { Distance, TurnWriter }
 import ./walk { Glide, Walk }
 
 // A frame ends once its surprises take this many bytes, however many steps that is.
 const frame_size = 32 * 1024
+
+// After each piece of this many steps, it looks for a lap that can be skipped.
+const piece_size = 8192
 
 // What has been noted for the frame that's being written.
 type Draft {
@@ -20,7 +23,10 @@ type Draft {
   detours: DetourWriter = DetourWriter.new(),
 }
 
-pub type Encoder { walk: Walk, draft: Draft = Draft {}, output: FrameWriter }
+// Steps that have only been compared with a repeat so far. The walk is still where they started.
+type Echo { repeat: Repeat, steps: Int = 0 }
+
+pub type Encoder { walk: Walk, draft: Draft = Draft {}, echo: Echo? = none, output: FrameWriter }
 
 // Starts a stream for one path through `map`.
 pub fn Encoder.new(take map: CodeMap) -> Encoder {
@@ -29,9 +35,17 @@ pub fn Encoder.new(take map: CodeMap) -> Encoder {
 
 // Adds the path's next steps. The stream doesn't depend on how the path is split between calls.
 pub fn Encoder.push(edit self, steps: [BlockId]) {
-  for piece in steps.chunks(max_room) {
-    @walk.predictor.laps.make_room(piece.size)
-    @push_piece(piece)
+  var rest = steps
+  while not rest.is_empty() {
+    if edit @echo is some(echo) {
+      rest = rest[echo.hear(rest)..]
+      if not rest.is_empty() { @end_echo() }
+    } else {
+      piece = rest.first_items(piece_size)
+      @push_piece(piece)
+      rest = rest[piece.size..]
+      if repeats.find(edit @walk) is some(repeat) { @echo = Echo { repeat } }
+    }
   }
 }
 
@@ -40,12 +54,43 @@ pub fn Encoder.take_bytes(edit self) -> List<u8> { @output.take_bytes() }
 
 // Ends the stream, and returns all of its bytes that haven't been taken.
 pub fn Encoder.finish(take self) -> List<u8> {
+  @end_echo()
   @end_frame(true)
   @output.take_bytes()
 }
 
+// Counts the first steps that go on with the repeat, and returns how many there are.
+simd fn Echo.hear(edit self, steps: [BlockId]) -> Size {
+  most = min(steps.size, @repeat.max_rounds * @repeat.size - @steps)
+  var at = 0
+  while at < most {
+    expected = @repeat.steps_after(@steps + at, most - at)
+    real = steps[at..at + expected.size]
+    if real != expected {
+      at += real.common_prefix(expected).size
+      break
+    }
+
+    at += real.size
+  }
+
+  @steps += at
+  at
+}
+
+// Brings the walk up to date, by skipping the whole rounds and then walking the rest.
+fn Encoder.end_echo(edit self) {
+  Echo { repeat, steps } = @echo.take() else return
+  rounds = steps / repeat.size
+  repeat.skip(edit @walk, rounds)
+  @draft.right_guesses += rounds * repeat.guesses
+  @draft.steps += rounds * repeat.size
+  for piece in repeat.steps_after(0, steps % repeat.size).chunks(piece_size) { @push_piece(piece) }
+}
+
 // Glides over the steps that are as it guesses, and takes the rest one at a time.
 fn Encoder.push_piece(edit self, steps: [BlockId]) {
+  @walk.predictor.laps.make_room(steps.size)
   var at: Size = 0
   while at < steps.size {
     kind = @walk.graph.kind(@walk.block)

@@ -42,11 +42,18 @@ pub inline fn Record.is_ahead(self) -> Bool { @lead > max_lead / 2 }
 pub inline fn Record.win(edit self) { @lead = min(@lead + 1, max_lead) }
 pub inline fn Record.lose(edit self) { @lead /= 2 }
 
+// Notes the latest `visits` outcomes that another record of this fork has, so many times over.
+pub fn Record.repeat(edit self, other: Record, visits: Int, times: Int) {
+  width = min(visits, 16)
+  latest = Int(other.outcomes) % (1 << width)
+  for _ in 0..min(times, 16) { @outcomes = u16.wrap((Int(@outcomes) << width) + latest) }
+}
+
 pub type History {
   // The newest is in the lowest bits. A fork's outcome takes one bit, and a switch's takes four.
   pub outcomes: u64,
   weights: Box<[Weight; slot_count]>,
-  candidates: Candidates,
+  pub candidates: Candidates,
 }
 
 // `most_choices` is the largest number of successors that a switch has.
@@ -143,7 +150,7 @@ pub inline fn History.learn_switch(edit self, vote: Vote, edit record: Record, c
   @outcomes = (@outcomes <<% 4) ^ u64(choice)
 }
 
-inline fn History.slots(self, number: u32, record: Record) -> Slots {
+pub inline fn History.slots(self, number: u32, record: Record) -> Slots {
   salt = u64(number) *% 0xd6e8_feb8_6659_fd93
   [
     hash(salt +% u64(record.outcomes)),

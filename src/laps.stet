@@ -8,16 +8,19 @@
 import ./lap_search { escape, max_depth, searches }
 
 // The most choices that can be noted between two calls of `make_room`.
-pub const max_room = 1 << 16
+pub const max_room = 120_000
 
 // The most choices that `note_run` takes. It always stores one more than that.
 pub const max_run = 63
 const run_size = max_run + 1
 
-const log_size = max_depth + 2 * max_room
+const log_size = max_depth + max_room + run_size
 
 // The log's end doesn't get past this, if room has been made.
 pub const last_end = log_size - run_size
+
+// A lap is followed for at least this many choices before it's rehearsed.
+const min_patience = 512
 
 pub type Laps {
   // The latest choices, up to `end`. A path is taken to come after endless choices of 0.
@@ -30,7 +33,10 @@ pub type Laps {
   due: [Int; searches.size] = [0; searches.size],
   first_due: Int = 0,
   // The number of choices in the lap that's being followed, or 0 if there's none.
-  lap: Size = 0,
+  pub readonly lap: Size = 0,
+  // What `end` has to reach before the lap is rehearsed, and how long it will then wait again.
+  rehearsal_due: Int = 0,
+  patience: Int = 0,
 }
 
 pub fn Laps.new(most_choices: Int) -> Laps {
@@ -51,8 +57,14 @@ fn Laps.drop_oldest(edit self) {
   @log.copy_items(dropped, 0, max_depth)
   if not @wide.is_empty() { @wide.copy_items(dropped, 0, max_depth) }
   @end = max_depth
-  for edit due in @due { due -= dropped }
-  @first_due -= dropped
+  @bring_forward(dropped)
+}
+
+// Counts these choices toward what's due, though `end` doesn't include them.
+fn Laps.bring_forward(edit self, choices: Int) {
+  for edit due in @due { due -= min(choices, due) }
+  @first_due -= min(choices, @first_due)
+  @rehearsal_due -= min(choices, @rehearsal_due)
 }
 
 pub inline fn Laps.is_following(self) -> Bool { @lap != 0 }
@@ -86,7 +98,11 @@ pub inline fn Laps.note_run(edit self, is_high: Bool, size: Int) {
 
 // Call this after noting a choice that was guessed wrong.
 pub inline fn Laps.note_miss(edit self) {
-  @lap = if @end < @first_due { 0 } else { @find_lap() else 0 }
+  @lap = 0
+  if @end >= @first_due and @find_lap() is some(lap) {
+    @lap = lap
+    @expect_repeat()
+  }
 }
 
 fn Laps.find_lap(edit self) -> Size? {
@@ -100,4 +116,43 @@ fn Laps.find_lap(edit self) -> Size? {
 
   @first_due = @due.min() else panic("there are searches")
   lap
+}
+
+fn Laps.expect_repeat(edit self) {
+  @patience = max(@lap, min_patience)
+  @rehearsal_due = @end + @patience
+}
+
+// If it's time to rehearse the lap, returns the most choices that the rehearsal may make. Each one
+// waits longer than the last, so those that come to nothing take little of the time.
+pub fn Laps.start_rehearsal(edit self) -> Size? {
+  if @lap == 0 or @end < @rehearsal_due { return none }
+  max_choices = min(@lap + @patience / 8, max_room)
+  @patience *= 3
+  @rehearsal_due = @end + @patience
+  max_choices
+}
+
+// Forgets the choices since the log had this end, which has to be since room was last made.
+pub fn Laps.rewind(edit self, end: Size) { @end = end }
+
+// Notes that the lap has been followed for this many more choices, which are whole laps.
+pub fn Laps.skip(edit self, choices: Int) {
+  // Only the latest of them can ever be searched.
+  kept = min(choices, max_depth.round_up(@lap))
+  @bring_forward(choices - kept)
+
+  // Each copy is of whole laps, so the next can be twice as long.
+  var done = 0
+  while done < kept {
+    size = min(kept - done, min(done + @lap, max_room / @lap * @lap))
+    @make_room(size)
+    @log.copy_items(@end - size, @end, size)
+    if not @wide.is_empty() { @wide.copy_items(@end - size, @end, size) }
+    @end += size
+    done += size
+  }
+
+  // That was worth a rehearsal, so another may be.
+  if choices >= @patience { @expect_repeat() }
 }

@@ -29,3 +29,34 @@ test "the shortest search needs a lap to have guessed the last 420 choices" {
   choices[choices.size - matched - 101] = 2
   expect after(choices).lap == if matched == 420 { 100 } else { 0 }
 }
+
+// Returns all the choices that a search may read.
+fn Laps.latest(self) -> List<u32> {
+  start = @end - max_depth
+  List.filled_by(max_depth, i => if @log[start + i] == escape {
+    @wide[start + i]
+  } else {
+    u32(@log[start + i])
+  })
+}
+
+test "skipping laps is the same as noting their choices" {
+  (size, laps) = each((1, 5), (7, 100), (400, 600), (102_400, 3))
+  lap = coin_tosses(size).map(toss => 300 * toss)
+  var skipped = Laps.new(301)
+  skipped.make_room(size)
+  for choice in lap { skipped.note(choice) }
+  skipped.lap = size
+
+  var noted = copy skipped
+  skipped.skip(laps * size)
+  for choice in lap.repeat(laps) {
+    noted.make_room(1)
+    noted.note(choice)
+  }
+
+  expect skipped.latest() == noted.latest()
+  for i in 0..searches.size {
+    expect max(skipped.due[i] - skipped.end, 0) == max(noted.due[i] - noted.end, 0)
+  }
+}

@@ -43,7 +43,7 @@ pub inline fn LoopCounter.add_passes(edit self, passes: u32) { @passes = @passes
 // Ends a trip quickly if nothing would be learned from it, and says whether it did.
 pub inline fn LoopCounter.repeats_trip(edit self, owner: u32, trips: TripTable) -> Bool {
   if not @is_settled or @passes != @expected_trip { return false }
-  if not trips.is_content(salt(owner) ^ @recent_trips, @passes) { return false }
+  if not trips.is_content(@key(owner), @passes) { return false }
   @passes = 0
   true
 }
@@ -73,11 +73,11 @@ pub inline fn LoopCounter.end_trip(
     @evidence /= 2
   }
 
-  trips.learn(salt(owner) ^ @recent_trips, trip, trip == @expected_trip)
+  trips.learn(@key(owner), trip, trip == @expected_trip)
   @recent_trips = (@recent_trips <<% 11) +% trip
 
   stride = trip -% @last_trip
-  if trips.guess(salt(owner) ^ @recent_trips) is some(remembered) {
+  if trips.guess(@key(owner)) is some(remembered) {
     @expected_trip = remembered
   } else if stride == @last_stride {
     @expected_trip = trip +% stride
@@ -92,4 +92,13 @@ pub inline fn LoopCounter.end_trip(
     and (@recent_trips <<% 11) +% trip == @recent_trips
 }
 
-inline fn salt(owner: u32) -> u32 { owner *% 0x85eb_ca6b }
+// The key in the TripTable that its trip will be learned under.
+pub inline fn LoopCounter.key(self, owner: u32) -> u32 { (owner *% 0x85eb_ca6b) ^ @recent_trips }
+
+// Compares it with what it was so many visits ago. Returns the passes that have been added, which
+// are all of those visits or none, or returns none if it has changed in any other way.
+pub fn LoopCounter.passes_since(self, before: LoopCounter, visits: Int) -> u32? {
+  if self == before { return 0 }
+  passes = try u32.of(before.passes + visits)
+  if self == (LoopCounter { ..before, passes }) { u32(visits) } else { none }
+}

@@ -22,6 +22,9 @@ pub fn Junction.new(exit: Exit) -> Junction {
   Junction { first: exit.first, second: exit.second, number: exit.number }
 }
 
+// Sets its loop counter apart from all others.
+pub inline fn Junction.owner(self, is_switch: Bool) -> u32 { @number *% 2 +% u32(is_switch) }
+
 // A switch's part of `Graph.arms`, and what else has been learned about it. `usual` and `exit` are
 // its loop counter's choices.
 pub data Switch {
@@ -137,14 +140,14 @@ pub inline fn Predictor.take_usual(edit self, edit fork: Junction) -> Stretch {
 
 pub inline fn Predictor.take_exit(edit self, edit fork: Junction) -> Stretch {
   @note_fork(edit fork.record, fork.second.is_high)
-  if fork.counter.repeats_trip(fork.number *% 2, @trips) { return fork.second }
+  if fork.counter.repeats_trip(fork.owner(false), @trips) { return fork.second }
   if fork.counter.turns_around() {
     swap(edit fork.first, edit fork.second)
     return fork.first
   }
 
   // With two successors, a trip that's as long as expected always has the expected exit.
-  fork.counter.end_trip(fork.number *% 2, true, edit @trips)
+  fork.counter.end_trip(fork.owner(false), true, edit @trips)
   fork.second
 }
 
@@ -179,7 +182,7 @@ pub inline fn Predictor.switch<E>(
   } else if junction.counter.turns_around() {
     (switch.usual, switch.exit) = (choice, 0)
   } else {
-    junction.counter.end_trip(junction.number *% 2 +% 1, choice == switch.exit, edit @trips)
+    junction.counter.end_trip(junction.owner(true), choice == switch.exit, edit @trips)
     switch.exit = choice
   }
 

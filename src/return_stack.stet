@@ -6,7 +6,8 @@ pub const depth = 1024
 
 // A ring, so a call that's nested too deeply overwrites the oldest entry, and there's always a
 // guess. A stale one is corrected like any other wrong guess. In a plain recursion it's even right.
-pub type ReturnStack { entries: [u32; depth] = [0; depth], top: Int = 0 } where 0 <= top < depth
+pub type ReturnStack { entries: [u32; depth] = [0; depth], pub readonly top: Int = 0 }
+  where 0 <= top < depth
 
 pub fn ReturnStack.new() -> ReturnStack { ReturnStack {} }
 

@@ -11,9 +11,11 @@ const slot_bits = 14
 const confirmed = 1
 
 // An empty slot has a tag of 0.
-type Slot { tag: u32 = 0, trip: u32 = 0 }
+pub type Slot { tag: u32 = 0, trip: u32 = 0 }
 
-pub type TripTable { slots: Box<[Slot; 1 << slot_bits]> }
+pub type Position = Int where 0 <= it < 1 << slot_bits
+
+pub type TripTable { pub slots: Box<[Slot; 1 << slot_bits]> }
 
 // The key 0 starts out with a trip of 0.
 pub fn TripTable.new() -> TripTable {
@@ -49,5 +51,5 @@ pub inline fn TripTable.learn(edit self, key: u32, trip: u32, was_expected: Bool
 
 // No two keys have the same hash, and a key's position and tag hold all of that between them.
 inline fn hash(key: u32) -> u32 { key *% 0x9e37_79b1 }
-inline fn position(key: u32) -> Int { Int(hash(key) >> (32 - slot_bits)) }
+pub inline fn position(key: u32) -> Position { Int(hash(key) >> (32 - slot_bits)) }
 inline fn tag(key: u32) -> u32 { (hash(key) <<% 2) | 2 }

@@ -6,7 +6,7 @@ import surprises { BadStream, Block, BlockId, CodeMap, Encoder }
 import /bench/made_up { Program, Recipe }
 import /bench/regular { Kind, draw }
 import ./plain
-import ./samples { Shapes, blocks_of, mixed_blocks, wander }
+import ./samples { Shapes, blocks_of, laps_of, mixed_blocks, wander }
 
 fn expect_plain(blocks: [Block], path: [BlockId]) {
   map = CodeMap.new(blocks)
@@ -90,6 +90,11 @@ test "so do laps that are followed, broken off and interrupted" (kind: Kind, see
   var path = sample.lap.repeat(25)
   for _ in 0..4 { path.insert(rng.below(path.size), BlockId(rng.below(6))) }
   expect_plain(sample.blocks, path)
+}
+
+test "so do laps with calls and switches, which go on for long enough to be skipped" {
+  set_time_limit(120s)
+  expect_plain(mixed_blocks, laps_of(each(0..4), 30_000))
 }
 
 test "so does a lap for each length of search" {

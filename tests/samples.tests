@@ -75,3 +75,40 @@ pub fn round_trip(map: CodeMap, path: [BlockId]) -> Size {
   expect surprises.decode(map, stream) == path
   stream.size
 }
+
+// Returns a lap of about `size` steps that stays on the mixed map, and leads back to its start.
+// Each branch has a favorite successor, which some never leave.
+fn mixed_lap(size: Int, edit rng: random.Rng) -> List<BlockId> {
+  habits = mixed_blocks.map(_ => (rng.below(4), [0.0, 0.05, 0.5][rng.below(3)]))
+  ways_home: List<BlockId> = [1, 2, 0, 6, 9, 0, 7]
+  var lap = List<BlockId>(), stack = List<BlockId>(), block = BlockId(0)
+  while lap.size < size or block != 0 {
+    lap.push(block)
+    if mixed_blocks[block] is :call(_, resume) { stack.push(resume) }
+    block = match mixed_blocks[block] {
+      :return_to(_) => stack.pop() else panic("every return has had its call")
+      :jump(targets) | :call(targets, _) => {
+        (favorite, noise) = habits[block]
+        way = if rng.chance(noise) { rng.below(4) } else { favorite }
+        if lap.size < size { targets[way % min(targets.size, 4)] } else { ways_home[block] }
+      }
+    }
+  }
+
+  lap
+}
+
+// Returns a path on the mixed map with about `size` steps, which repeats one lap and then another.
+// Laps are broken off anywhere, and some are interrupted.
+pub fn laps_of(seed: Int, size: Int) -> List<BlockId> {
+  var rng = random.new(seed), path = List<BlockId>()
+  laps = List.filled_by(2, _ => mixed_lap(1 << rng.between(1, 9), edit rng))
+  while path.size < size {
+    lap = laps[rng.below(2)]
+    path.extend(lap.repeat(rng.below(size / 2) / lap.size))
+    if rng.chance(0.5) { path.insert(rng.below(path.size + 1), 900) }
+    path.extend(lap[..rng.below(lap.size)])
+  }
+
+  path
+}

@@ -1,0 +1,46 @@
+// The encoder's short ways have to leave it just as it would be after a step at a time.
+
+import surprises
+import /bench/made_up { Program, Recipe }
+import /tests/samples { laps_of, mixed_map }
+
+// Returns how many of the steps it only compared with a repeat.
+fn expect_same_as_stepping(map: CodeMap, path: [BlockId], steps_at_a_time: Int) -> Int {
+  var quick = Encoder.new(map), slow = Encoder.new(map), echoed = 0
+  for piece in path.chunks(steps_at_a_time) {
+    quick.push(piece)
+    if quick.echo is some(echo) and echo.steps >= piece.size { echoed += piece.size }
+    slow.walk.predictor.laps.make_room(piece.size)
+    for next in piece { slow.step(next) }
+  }
+
+  quick.end_echo()
+  expect quick.walk.junctions == slow.walk.junctions and quick.walk.returns == slow.walk.returns
+  expect quick.walk.predictor.switches == slow.walk.predictor.switches
+  expect quick.walk.predictor.history == slow.walk.predictor.history
+  expect quick.walk.predictor.trips == slow.walk.predictor.trips
+
+  stream = slow.finish()
+  expect quick.finish() == stream
+  expect surprises.decode(map, stream) == path
+  echoed
+}
+
+test "skipping laps changes nothing" (seed: Int, size: u8) {
+  set_time_limit(120s)
+  _ = expect_same_as_stepping(mixed_map(), laps_of(seed, 30_000), 1 + 5 * Int(size))
+}
+
+test "those paths do have laps that are skipped" {
+  set_time_limit(120s)
+  paths = List.filled_by(6, seed => laps_of(seed, 200_000))
+  echoed = paths.sum(path => expect_same_as_stepping(mixed_map(), path, 1000))
+  expect echoed > 100_000
+}
+
+test "nor do the short ways through a made-up program" {
+  var program = Program.new(Recipe { functions: 4, luck: each(0.0, 0.3) }, each(0..4))
+  var path = List.filled(100_000, BlockId(0))
+  program.run(edit path)
+  _ = expect_same_as_stepping(CodeMap.new(program.blocks()), path, 4000)
+}
