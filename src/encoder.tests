@@ -2,6 +2,7 @@
 
 import surprises
 import /bench/made_up { Program, Recipe }
+import /bench/regular
 import /tests/samples { laps_of, mixed_map }
 
 // Returns how many of the steps it only compared with a repeat.
@@ -31,14 +32,20 @@ test "skipping laps changes nothing" (seed: Int, size: u8) {
   _ = expect_same_as_stepping(mixed_map(), laps_of(seed, 30_000), 1 + 5 * Int(size))
 }
 
-test "those paths do have laps that are skipped" {
+test "most of such a path is skipped" {
   set_time_limit(120s)
   paths = List.filled_by(6, seed => laps_of(seed, 200_000))
   echoed = paths.sum(path => expect_same_as_stepping(mixed_map(), path, 1000))
-  expect echoed > 100_000
+  expect echoed > paths.sum(path => path.size) / 2
 }
 
-test "nor do the short ways through a made-up program" {
+test "so is a loop that's never guessed wrong, though it has no lap" {
+  passes = each(6, 60_000)
+  path = regular.run(passes, i => i % 3 == 0).repeat(120_000 / passes)
+  expect expect_same_as_stepping(CodeMap.new(regular.blocks), path, 1000) > path.size / 2
+}
+
+test "the short ways through a made-up program change nothing" {
   var program = Program.new(Recipe { functions: 4, luck: each(0.0, 0.3) }, each(0..4))
   var path = List.filled(100_000, BlockId(0))
   program.run(edit path)

@@ -17,7 +17,7 @@ pub type Slot = Int where 0 <= it < slot_count
 pub type Slots = [Slot; context_count]
 
 // A fork is guessed by adding up weights, which are positive for its higher successor.
-type Weight = i8 where -64 <= it <= 63
+pub type Weight = i8 where -64 <= it <= 63
 
 // Weights keep learning until they're right by more than this.
 const margin = 6
@@ -52,7 +52,7 @@ pub fn Record.repeat(edit self, other: Record, visits: Int, times: Int) {
 pub type History {
   // The newest is in the lowest bits. A fork's outcome takes one bit, and a switch's takes four.
   pub outcomes: u64,
-  weights: Box<[Weight; slot_count]>,
+  pub weights: Box<[Weight; slot_count]>,
   pub candidates: Candidates,
 }
 

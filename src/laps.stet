@@ -19,8 +19,9 @@ const log_size = max_depth + max_room + run_size
 // The log's end doesn't get past this, if room has been made.
 pub const last_end = log_size - run_size
 
-// A lap is followed for at least this many choices before it's rehearsed.
-const min_patience = 512
+// How many choices have to be guessed right before a first rehearsal, with a lap and without one.
+const lap_patience = 512
+const calm_patience = 4096
 
 pub type Laps {
   // The latest choices, up to `end`. A path is taken to come after endless choices of 0.
@@ -34,9 +35,9 @@ pub type Laps {
   first_due: Int = 0,
   // The number of choices in the lap that's being followed, or 0 if there's none.
   pub readonly lap: Size = 0,
-  // What `end` has to reach before the lap is rehearsed, and how long it will then wait again.
-  rehearsal_due: Int = 0,
-  patience: Int = 0,
+  // What `end` has to reach before the next rehearsal, and how many choices that waited for.
+  rehearsal_due: Int = max_depth + calm_patience,
+  patience: Int = calm_patience,
 }
 
 pub fn Laps.new(most_choices: Int) -> Laps {
@@ -98,11 +99,8 @@ pub inline fn Laps.note_run(edit self, is_high: Bool, size: Int) {
 
 // Call this after noting a choice that was guessed wrong.
 pub inline fn Laps.note_miss(edit self) {
-  @lap = 0
-  if @end >= @first_due and @find_lap() is some(lap) {
-    @lap = lap
-    @expect_repeat()
-  }
+  @lap = if @end < @first_due { 0 } else { @find_lap() else 0 }
+  @expect_repeat()
 }
 
 fn Laps.find_lap(edit self) -> Size? {
@@ -118,34 +116,55 @@ fn Laps.find_lap(edit self) -> Size? {
   lap
 }
 
-fn Laps.expect_repeat(edit self) {
-  @patience = max(@lap, min_patience)
+inline fn Laps.expect_repeat(edit self) {
+  @patience = if @lap == 0 { calm_patience } else { max(@lap, lap_patience) }
   @rehearsal_due = @end + @patience
 }
 
-// If it's time to rehearse the lap, returns the most choices that the rehearsal may make. Each one
-// waits longer than the last, so those that come to nothing take little of the time.
-pub fn Laps.start_rehearsal(edit self) -> Size? {
-  if @lap == 0 or @end < @rehearsal_due { return none }
-  max_choices = min(@lap + @patience / 8, max_room)
+// What a rehearsal is to try: choices that repeat with this period, up to this many of them.
+pub data Plan { period: Size, max_choices: Size }
+
+// Returns a plan if it's time for a rehearsal. Each one waits longer than the last, so those that
+// come to nothing take little of the time.
+pub fn Laps.plan_rehearsal(edit self) -> Plan? {
+  if @end < @rehearsal_due { return none }
+  waited = @patience
   @patience *= 3
   @rehearsal_due = @end + @patience
-  max_choices
+
+  // A path that's never guessed wrong has no lap, but may repeat all the same.
+  search = searches.first_where(search => search.rest() <= max(waited, calm_patience))
+    else panic("the shortest search rests for less than that")
+  period = if @lap != 0 { @lap } else { try search.shortest_lap(@log[..@end], @wide) }
+  Plan { period, max_choices: min(period + waited / 8, max_room) }
+}
+
+// Whether each of the latest `size` choices is the one from a period before it.
+pub fn Laps.has_repeated(self, period: Size, size: Size) -> Bool {
+  start = @end - size
+  for at in start..@end {
+    if @log[at] != @log[at - period] { return false }
+    if @log[at] == escape and @wide[at] != @wide[at - period] { return false }
+  }
+
+  true
 }
 
 // Forgets the choices since the log had this end, which has to be since room was last made.
 pub fn Laps.rewind(edit self, end: Size) { @end = end }
 
-// Notes that the lap has been followed for this many more choices, which are whole laps.
-pub fn Laps.skip(edit self, choices: Int) {
+// Notes that the latest `period` choices have been made again and again, for this many in all.
+pub fn Laps.skip(edit self, period: Size, choices: Int) {
+  require 0 < period <= max_room, choices % period == 0
+
   // Only the latest of them can ever be searched.
-  kept = min(choices, max_depth.round_up(@lap))
+  kept = min(choices, max_depth.round_up(period))
   @bring_forward(choices - kept)
 
-  // Each copy is of whole laps, so the next can be twice as long.
+  // Each copy is of whole periods, so the next can be twice as long.
   var done = 0
   while done < kept {
-    size = min(kept - done, min(done + @lap, max_room / @lap * @lap))
+    size = min(kept - done, min(done + period, max_room / period * period))
     @make_room(size)
     @log.copy_items(@end - size, @end, size)
     if not @wide.is_empty() { @wide.copy_items(@end - size, @end, size) }

@@ -46,10 +46,9 @@ test "skipping laps is the same as noting their choices" {
   var skipped = Laps.new(301)
   skipped.make_room(size)
   for choice in lap { skipped.note(choice) }
-  skipped.lap = size
 
   var noted = copy skipped
-  skipped.skip(laps * size)
+  skipped.skip(size, laps * size)
   for choice in lap.repeat(laps) {
     noted.make_room(1)
     noted.note(choice)

@@ -1,14 +1,15 @@
 // Skips over laps that teach the predictor nothing new.
 //
-// Once a lap has been followed for a while, each round of it usually leaves the tables as it found
-// them. A rehearsal finds that out by walking one round ahead and putting everything back. The ends
-// then only copy or compare that round's steps, and the walk is moved on by many rounds at once.
-// None of this shows in the stream.
+// Once a path has been repeating for a while, each round of it usually leaves the tables as it
+// found them. A rehearsal finds that out by walking one round ahead and putting everything back.
+// The ends then only copy or compare that round's steps, and the walk is moved on by many rounds at
+// once. None of this shows in the stream.
 
 import ./candidates { Candidate }
 import ./code_map { BlockId }
 import ./graph { JunctionId, Kind }
-import ./history { Record }
+import ./history { Record, Weight }
+import ./laps { Plan }
 import ./predictor { Junction, Predictor, Switch }
 import ./trip_table
 import ./walk { Glide, Walk }
@@ -27,8 +28,10 @@ pub type Repeat {
   pub readonly size: Int,
   pub readonly guesses: Int,
   choices: Int,
+  // The distance at which its choices repeat.
+  period: Size,
   branches: List<Branch>,
-  // A switch's counter may change its mind after this many.
+  // A loop counter may change its mind after this many.
   pub readonly max_rounds: Int,
 } where size > 0, guesses > 0
 
@@ -51,24 +54,24 @@ pub fn Repeat.skip(self, edit walk: Walk, rounds: Int) {
     if branch.record_after is some(after) { junction.record.repeat(after, branch.visits, rounds) }
   }
 
-  walk.predictor.laps.skip(rounds * @choices)
+  walk.predictor.laps.skip(@period, rounds * @choices)
 }
 
 // Returns the round that the walk would keep repeating if all its guesses were right. It leaves the
 // walk as it was, and returns none at once unless a rehearsal is due.
 pub fn find(edit walk: Walk) -> Repeat? {
-  max_choices = try walk.predictor.laps.start_rehearsal()
-  walk.predictor.laps.make_room(max_choices)
+  plan = try walk.predictor.laps.plan_rehearsal()
+  walk.predictor.laps.make_room(plan.max_choices)
   var rehearsal = Rehearsal { places: List.filled(walk.junctions.size, u32(0)) }
   (outcomes, returns, log_end) =
     (walk.predictor.history.outcomes, copy walk.returns, walk.predictor.laps.end)
 
   var repeat: Repeat? = none
-  if rehearsal.walk_round(edit walk, max_choices)
+  if rehearsal.walk_round(edit walk, plan)
       and walk.predictor.history.outcomes == outcomes
       and walk.returns == returns
       and rehearsal.tables_are_same(walk) {
-    repeat = rehearsal.repeat(walk, walk.predictor.laps.end - log_end)
+    repeat = rehearsal.repeat(walk, plan.period, walk.predictor.laps.end - log_end)
   }
 
   rehearsal.restore(edit walk)
@@ -85,13 +88,15 @@ type Rehearsal {
   // For each junction that's in `branches`, one more than its place there.
   places: List<u32>,
   trips: Map<trip_table.Position, trip_table.Slot> = Map(),
+  weights: Map<history.Slot, Weight> = Map(),
   candidates: Map<history.Slot, Candidate> = Map(),
 }
 
 type Visited { id: JunctionId, junction: Junction, switch: Switch?, visits: Int = 0 }
 
-// Follows the lap until it's back where it started after whole laps, and says whether it got there.
-fn Rehearsal.walk_round(edit self, edit walk: Walk, max_choices: Int) -> Bool {
+// Follows its guesses until it's back where it started after whole periods, and says whether it got
+// there.
+fn Rehearsal.walk_round(edit self, edit walk: Walk, plan: Plan) -> Bool {
   var block = walk.block
   while walk.graph.kind(block) is :straight {
     block = walk.graph.links[block]
@@ -103,8 +108,9 @@ fn Rehearsal.walk_round(edit self, edit walk: Walk, max_choices: Int) -> Bool {
   (start, depth, log_start) = (walk.graph.links[block], walk.returns.top, walk.predictor.laps.end)
   lead_in = @steps.size
   var glide = Glide { junction: start, kind, at: lead_in, guesses: max_steps }
-  while glide.at <= max_steps and walk.predictor.laps.end - log_start < max_choices {
-    if not @prepare(walk, glide.junction, glide.kind) { return false }
+  while glide.at <= max_steps and walk.predictor.laps.end - log_start < plan.max_choices {
+    if glide.kind is :dead_end { return false }
+    @prepare(walk, glide.junction, glide.kind)
     walk.glide(edit glide, glide.at + 1, true, (at, row, size) => {
       @steps.extend(row)
       @steps.truncate(at + size)
@@ -115,39 +121,51 @@ fn Rehearsal.walk_round(edit self, edit walk: Walk, max_choices: Int) -> Bool {
     if glide.junction == start
         and walk.returns.top == depth
         and choices > 0
-        and choices % walk.predictor.laps.lap == 0 {
+        and choices % plan.period == 0 {
       // The round has to end at the walk's block, which may be short of that junction.
       @steps.truncate(glide.at - lead_in)
       @guesses = max_steps - glide.guesses
-      return @steps.last() == walk.block
+      return @steps.last() == walk.block and walk.predictor.laps.has_repeated(plan.period, choices)
     }
   }
 
   false
 }
 
-// Saves all that leaving a junction may change. It returns false if the lap can't go on from there.
-inline fn Rehearsal.prepare(edit self, walk: Walk, id: JunctionId, kind: Kind) -> Bool {
+// Saves all that leaving a junction may change.
+inline fn Rehearsal.prepare(edit self, walk: Walk, id: JunctionId, kind: Kind) {
+  (junction, predictor) = (walk.junctions[id], walk.predictor)
   if kind is :fork | :loop_fork {
-    junction = walk.junctions[id]
-    choice = walk.predictor.laps.guess(2) else return false
     if @places[id] == 0 { @save_branch(id, junction, none) }
-    if choice != u32(junction.first.is_high) { @save_trip(walk.predictor, junction, false) }
-  } else if kind is :switch | :indirect_call {
-    junction = walk.junctions[id]
-    switch = walk.predictor.switches[junction.number]
-    if walk.predictor.laps.guess(switch.choices) is none { return false }
-    if @places[id] == 0 { @save_branch(id, junction, switch) }
-    @save_trip(walk.predictor, junction, true)
-    for slot in walk.predictor.history.slots(junction.number, junction.record) {
-      _ = @candidates.get_or_insert(slot, walk.predictor.history.candidates.get(slot))
+    if not predictor.is_easy(junction, predictor.laps.is_following()) {
+      @save_fork(predictor, junction)
     }
+  } else if kind is :switch | :indirect_call {
+    if @places[id] == 0 {
+      @save_branch(id, junction, predictor.switches[junction.number])
+    }
+
+    @save_switch(predictor, junction)
   } else {
-    return kind is not :dead_end
+    return
   }
 
   @branches[@places[id] - 1].visits += 1
-  true
+}
+
+fn Rehearsal.save_fork(edit self, predictor: Predictor, fork: Junction) {
+  @save_trip(predictor, fork, false)
+  if fork.counter.is_certain() or predictor.laps.guess(2) is not none { return }
+  for slot in predictor.history.slots(fork.number, fork.record) {
+    _ = @weights.get_or_insert(slot, predictor.history.weights[slot])
+  }
+}
+
+fn Rehearsal.save_switch(edit self, predictor: Predictor, switch: Junction) {
+  @save_trip(predictor, switch, true)
+  for slot in predictor.history.slots(switch.number, switch.record) {
+    _ = @candidates.get_or_insert(slot, predictor.history.candidates.get(slot))
+  }
 }
 
 fn Rehearsal.save_branch(edit self, id: JunctionId, junction: Junction, switch: Switch?) {
@@ -162,37 +180,38 @@ fn Rehearsal.save_trip(edit self, predictor: Predictor, junction: Junction, is_s
 
 fn Rehearsal.tables_are_same(self, walk: Walk) -> Bool {
   @trips.all((position, slot) => walk.predictor.trips.slots[position] == slot)
+    and @weights.all((slot, weight) => walk.predictor.history.weights[slot] == weight)
     and @candidates.all(
       (slot, candidate) => walk.predictor.history.candidates.get(slot) == candidate
     )
 }
 
 // Returns none if the round has changed a branch by more than a Branch can say.
-fn Rehearsal.repeat(edit self, walk: Walk, choices: Int) -> Repeat? {
+fn Rehearsal.repeat(edit self, walk: Walk, period: Size, choices: Int) -> Repeat? {
   size = @steps.size
   var branches = List<Branch>(), max_rounds = Int.max_value() / size
   for visited in @branches {
     (before, after) = (visited.junction, walk.junctions[visited.id])
     passes = try after.counter.passes_since(before.counter, visited.visits)
-    if visited.switch is some(switch) {
-      if switch != walk.predictor.switches[after.number] or before.record != after.record {
-        return none
-      }
-
-      if passes > 0 {
-        max_rounds = min(max_rounds, Int(before.counter.passes_left() / passes))
-      }
-    } else if before.first != after.first {
+    if before.first != after.first { return none }
+    if visited.switch is some(switch) and switch != walk.predictor.switches[after.number] {
       return none
     }
 
-    record_after = if visited.switch is none { some(after.record) } else { none }
+    // A fork that a lap guesses is never asked for its outcomes or its count.
+    is_asked = visited.switch is not none or not walk.predictor.laps.is_following()
+    if is_asked and before.record != after.record { return none }
+    if is_asked and passes > 0 {
+      max_rounds = min(max_rounds, Int(before.counter.passes_left() / passes))
+    }
+
+    record_after = if is_asked { none } else { some(after.record) }
     branches.push(Branch { id: visited.id, visits: visited.visits, passes, record_after })
   }
 
   var steps = @steps.take()
   if size < min_steps { steps = steps.repeat(min_steps.ceil_div(size)) }
-  Repeat { steps, size, guesses: @guesses, choices, branches, max_rounds }
+  Repeat { steps, size, guesses: @guesses, choices, period, branches, max_rounds }
 }
 
 fn Rehearsal.restore(self, edit walk: Walk) {
@@ -202,5 +221,6 @@ fn Rehearsal.restore(self, edit walk: Walk) {
   }
 
   for position, slot in @trips { walk.predictor.trips.slots[position] = slot }
+  for slot, weight in @weights { walk.predictor.history.weights[slot] = weight }
   for slot, candidate in @candidates { walk.predictor.history.candidates.set(slot, candidate) }
 }
