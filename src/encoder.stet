@@ -110,6 +110,7 @@ fn Encoder.push_piece(edit self, steps: [BlockId]) {
 
     @step(steps[at])
     at += 1
+    at += @go_straight_on(steps[at..])
   }
 }
 
@@ -145,14 +146,26 @@ inline fn has_steps(steps: [BlockId], at: Size, row: Row, size: Size) -> Bool {
   differences.trailing_zeros() >= size
 }
 
-inline fn Encoder.step(edit self, next: BlockId) {
-  is_straight_on =
-    @walk.graph.kind(@walk.block) is :straight and @walk.graph.links[@walk.block] == next
-  if not is_straight_on and not @follow(next) { @leave_map(next) }
+// Takes the first steps that leave straight blocks as the map says, and returns how many it took.
+inline fn Encoder.go_straight_on(edit self, steps: [BlockId]) -> Size {
+  var block = @walk.block, count = 0
+  for next in steps {
+    if @walk.graph.kind(block) is not :straight or @walk.graph.links[block] != next { break }
+    block = next
+    count += 1
+  }
 
+  @walk.block = block
+  @draft.steps += count
+  count
+}
+
+// Takes any step, however surprising it is.
+inline fn Encoder.step(edit self, next: BlockId) {
+  if not @follow(next) { @leave_map(next) }
   @walk.block = next
   @draft.steps += 1
-  if not is_straight_on and @draft.is_full() { @end_frame(false) }
+  if @draft.is_full() { @end_frame(false) }
 }
 
 // If the step carries on from where the path was last interrupted, it's guessed from there as

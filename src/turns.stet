@@ -36,8 +36,23 @@ pub fn TurnWriter.new() -> TurnWriter { TurnWriter {} }
 // Returns the number of bits that have been written.
 pub fn TurnWriter.bit_count(self) -> Int { 8 * @bits.out.size + @bits.pending }
 
-pub fn TurnWriter.put_distance(edit self, distance: Distance) {
+pub inline fn TurnWriter.put_distance(edit self, distance: Distance) {
   low_width = @scale / 256
+  high = distance >> low_width
+  @scale = next_scale(@scale, distance)
+
+  // Most codes are short enough to write in one go.
+  if high <= max_unary and low_width < 32 - max_unary {
+    low = distance & ((1 << low_width) - 1)
+    @bits.put((2 * low + 1) << high, high + 1 + low_width)
+  } else {
+    @put_long_distance(distance, low_width)
+  }
+}
+
+fn TurnWriter.put_long_distance(edit self, distance: Distance, low_width: Int) {
+  require 0 <= low_width <= max_width
+
   high = distance >> low_width
   if high <= max_unary {
     @bits.unary(u32(high))
@@ -49,7 +64,6 @@ pub fn TurnWriter.put_distance(edit self, distance: Distance) {
   }
 
   @put_bits(distance, low_width)
-  @scale = next_scale(@scale, distance)
 }
 
 // Writes one of `choices` numbers in a truncated binary code, which takes no bits if there's one.
@@ -57,12 +71,11 @@ pub fn TurnWriter.put_choice(edit self, choice: Int, choices: Choices) {
   require 0 <= choice < choices
 
   (width, short_codes) = choice_code(choices)
-  if choice < short_codes {
-    @put_bits(choice, width)
-  } else {
-    @put_bits((choice + short_codes) / 2, width)
-    @put_bits((choice + short_codes) % 2, 1)
-  }
+  long_code = (choice + short_codes) / 2 + (((choice + short_codes) % 2) << width)
+  @put_bits(
+    if choice < short_codes { choice } else { long_code },
+    width + Int(choice >= short_codes),
+  )
 }
 
 pub fn TurnWriter.finish(take self) -> List<u8> { @bits.finish() }
@@ -85,7 +98,20 @@ pub type TurnReader { bytes: List<u8>, position: Int = 0, scale: Scale = first_s
 
 pub fn TurnReader.new(take bytes: List<u8>) -> TurnReader { TurnReader { bytes } }
 
-pub fn TurnReader.distance(edit self) -> Distance fails BadStream {
+pub inline fn TurnReader.distance(edit self) -> Distance fails BadStream {
+  low_width = @scale / 256
+  word = low_bits.peek_at(@bytes, @position)
+  high = word.trailing_zeros()
+  if high > max_unary or low_width > 32 { return @long_distance() }
+
+  // Most codes are all in that word.
+  @skip(high + 1 + low_width)
+  distance = (high << low_width) + Int((word >> (high + 1)) & ((u64(1) << low_width) - 1))
+  @scale = next_scale(@scale, distance)
+  distance
+}
+
+fn TurnReader.long_distance(edit self) -> Distance fails BadStream {
   low_width = @scale / 256
   zeros = low_bits.peek_at(@bytes, @position).trailing_zeros()
   if zeros > max_unary + max_width { fail :damaged }
@@ -108,8 +134,11 @@ pub fn TurnReader.choice(edit self, choices: Choices) -> Int fails BadStream {
   claim if succeeds { 0 <= result < choices }
 
   (width, short_codes) = choice_code(choices)
-  code = @bits(width)
-  if code < short_codes { code } else { 2 * code + @bits(1) - short_codes }
+  word = low_bits.peek_at(@bytes, @position)
+  code = Int(word & ((u64(1) << width) - 1))
+  long_choice = 2 * code + Int((word >> width) & 1) - short_codes
+  @skip(width + Int(code >= short_codes))
+  if code < short_codes { code } else { long_choice }
 }
 
 // Whether all that's left is the padding in the last byte.
