@@ -143,7 +143,7 @@ inline fn has_steps(steps: [BlockId], at: Size, row: Row, size: Size) -> Bool {
     differences |= if real[k] != row[k] { u32(1) << k } else { 0 }
   }
 
-  differences.trailing_zeros() >= size
+  differences == 0 or differences.trailing_zeros() >= size
 }
 
 // Takes the first steps that leave straight blocks as the map says, and returns how many it took.

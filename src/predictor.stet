@@ -111,9 +111,6 @@ inline fn takes_exit<E>(
 // Whether it's sure of a loop that has no other junction, unless a lap overrules it.
 pub inline fn Junction.can_spin(self) -> Bool { @first.stride != 0 and @counter.is_certain() }
 
-// Returns how many times running it would then go its usual way, up to `max_run`.
-pub inline fn Junction.sure_passes(self) -> Int { Int(min(@counter.passes_left(), max_run)) }
-
 // Learns that up to that many of those guesses were right.
 pub inline fn Predictor.take_passes(edit self, edit fork: Junction, passes: Int) {
   require 0 <= passes <= max_run

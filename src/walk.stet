@@ -1,8 +1,8 @@
 // A walk along the map, with all that has been learned on it.
 
 import ./code_map { BlockId, nowhere }
-import ./graph { Graph, JunctionId, Kind, Row, Stretch, max_stretch, row_size }
-import ./laps { last_end }
+import ./graph { Graph, JunctionId, Kind, Row, Stretch, row_size }
+import ./laps { last_end, max_run }
 import ./predictor { Junction, Predictor }
 import ./return_stack { ReturnStack }
 
@@ -151,25 +151,22 @@ inline fn spin(
   lay: fn(Size, Row, Size) -> Bool,
 ) -> Size {
   Stretch { row, size, stride, .. } = fork.first
-  (front, back) = (rows[row], rows[row + 1])
-  var passes = min(fork.sure_passes(), stop - predictor.laps.end), end = from + passes * size
-  if end > limit {
-    passes = (limit - from) / size
+  front = rows[row]
+  back = rows[row + 1]
+  var passes = Int(fork.counter.passes_left()), end = from + passes * size
+  if passes > max_run or end > limit or predictor.laps.end + passes > stop {
+    passes = min(min(passes, max_run), min(stop - predictor.laps.end, (limit - from) / size))
     end = from + passes * size
   }
 
   var at = from
-  while at + max_stretch <= end
-      and lay(at, front, row_size)
-      and lay(at + row_size, back, row_size) {
-    at += stride
-  }
+  while at < end {
+    if not (lay(at, front, end - at) and lay(at + row_size, back, max(end - at - row_size, 0))) {
+      (passes, end) = ((at - from) / size, at)
+      break
+    }
 
-  rest = end - at
-  if not (rest < max_stretch
-      and lay(at, front, rest)
-      and lay(at + row_size, back, max(rest - row_size, 0))) {
-    (passes, end) = ((at - from) / size, at)
+    at += stride
   }
 
   predictor.take_passes(edit fork, passes)
