@@ -24,9 +24,9 @@ BadMap is Shown {
   }
 }
 
-// Copies of a map share its graph.
+// It has no Frozen, so that a caller can make one a constant.
 pub type CodeMap {
-  internal readonly graph: Frozen<Graph>,
+  internal graph: Graph,
   // Tells maps apart, so that a stream isn't decoded with the wrong one.
   internal readonly fingerprint: u64,
 }
@@ -58,7 +58,7 @@ pub fn CodeMap.new(blocks: [Block]) -> CodeMap fails BadMap {
   }
 
   hash.add(unhashed)
-  CodeMap { graph: Frozen.of(Graph.new(blocks)), fingerprint: hash.digest() }
+  CodeMap { graph: Graph.new(blocks), fingerprint: hash.digest() }
 }
 
 // Returns the number of blocks.

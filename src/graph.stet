@@ -59,7 +59,7 @@ pub type Graph {
   pub readonly kinds: List<Kind>,
   // A straight block's successor, or a junction's number.
   pub readonly links: List<u32>,
-  pub readonly exits: List<Exit> = [],
+  exits: List<Exit> = [],
   pub readonly rows: List<Row> = [],
   // The lists of successors, end to end. Each is sorted, and has no repeats.
   targets: List<BlockId> = [],
@@ -95,6 +95,9 @@ pub fn Graph.new(blocks: [Block]) -> Graph {
   graph.add_exits(blocks)
   graph
 }
+
+// Hands over each junction's exit, to a walk that keeps them beside what it learns.
+pub fn Graph.take_exits(edit self) -> List<Exit> { @exits.take() }
 
 // Nothing is known about a block that's outside the map, so it's a dead end.
 pub inline fn Graph.kind(self, block: BlockId) -> Kind { @kinds.get(block) else :dead_end }

@@ -10,7 +10,7 @@ import ./return_stack { ReturnStack }
 type Bookmark { block: BlockId = nowhere, outcomes: u64 = 0 }
 
 pub type Walk {
-  pub readonly graph: Frozen<Graph>,
+  pub readonly graph: Graph,
   pub block: BlockId = nowhere,
   pub junctions: List<Junction>,
   pub predictor: Predictor,
@@ -19,12 +19,9 @@ pub type Walk {
   bookmark: Bookmark = Bookmark {},
 }
 
-pub fn Walk.new(take graph: Frozen<Graph>) -> Walk {
-  Walk {
-    junctions: graph.exits.map(exit => Junction.new(exit)),
-    predictor: Predictor.new(graph),
-    graph,
-  }
+pub fn Walk.new(take graph: Graph) -> Walk {
+  junctions = graph.take_exits().map(exit => Junction.new(exit))
+  Walk { junctions, predictor: Predictor.new(graph), graph }
 }
 
 // Notes that the path is leaving the map from its block, before that block's exit has been taken.

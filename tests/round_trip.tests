@@ -76,3 +76,9 @@ test "a path with no choices costs the same however long it is" {
   lap: List<BlockId> = [0, 1, 3, 2]
   expect round_trip(map, lap.repeat(20_000)) == round_trip(map, [0])
 }
+
+const constant_map: CodeMap = CodeMap.new([:jump([0, 1]), :jump([])]) catch _ {
+  panic("it's whole")
+}
+
+test "a map can be a constant" { _ = round_trip(constant_map, [0, 0, 1]) }
