@@ -89,7 +89,7 @@ fn Script.play(edit self, edit walk: Walk, edit batch: Batch, count: Size) fails
   while @next_detour is some(detour) and detour.at < @steps_done + count {
     at = detour.at - @steps_done
     if at < filled { fail :damaged }
-    @follow(edit walk, edit batch, filled, at)
+    if at > filled { @follow(edit walk, edit batch, filled, at) }
     filled = at
     match detour.route {
       :resume => walk.resume()
@@ -114,7 +114,10 @@ fn Script.follow(edit self, edit walk: Walk, edit batch: Batch, from: Size, to: 
     fails BadStream {
   require to <= batch_size
 
-  if @echo is none { @skip_rounds(edit walk, @steps_done + from) }
+  if @echo is none and walk.predictor.laps.is_rehearsal_due() {
+    @skip_rounds(edit walk, @steps_done + from)
+  }
+
   var at = from + @play_echo(edit batch[from..to])
   walk.predictor.laps.make_room(batch_size)
   while at < to and walk.graph.kind(walk.block) is :straight {
@@ -160,7 +163,7 @@ fn Script.follow(edit self, edit walk: Walk, edit batch: Batch, from: Size, to: 
 fn Script.skip_rounds(edit self, edit walk: Walk, step: Size) {
   calm_steps = min(@next_detour?.at else @steps, @steps) - step
   if min(@right_guesses, calm_steps) < min_rounds * walk.predictor.laps.lap { return }
-  repeat = repeats.find(edit walk) else return
+  repeat = repeats.rehearse(edit walk) else return
   rounds = min(repeat.max_rounds, min(@right_guesses / repeat.guesses, calm_steps / repeat.size))
   repeat.skip(edit walk, rounds)
   @right_guesses -= rounds * repeat.guesses

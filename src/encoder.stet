@@ -44,7 +44,9 @@ pub fn Encoder.push(edit self, steps: [BlockId]) {
       piece = rest.first_items(piece_size)
       @push_piece(piece)
       rest = rest[piece.size..]
-      if repeats.find(edit @walk) is some(repeat) { @echo = Echo { repeat } }
+      if @walk.predictor.laps.is_rehearsal_due() and repeats.rehearse(edit @walk) is some(repeat) {
+        @echo = Echo { repeat }
+      }
     }
   }
 }
@@ -89,29 +91,43 @@ fn Encoder.end_echo(edit self) {
 }
 
 // Glides over the steps that are as it guesses, and takes the rest one at a time.
-fn Encoder.push_piece(edit self, steps: [BlockId]) {
+inline fn Encoder.push_piece(edit self, steps: [BlockId]) {
   @walk.predictor.laps.make_room(steps.size)
-  var at: Size = 0
-  while at < steps.size {
-    kind = @walk.graph.kind(@walk.block)
-    if at < glide_limit(steps) and kind is not :straight | :dead_end {
-      var glide = Glide { junction: @walk.graph.links[@walk.block], kind, at, guesses: steps.size }
-      if @walk.predictor.laps.is_following() {
-        glide_on_lap(edit @walk, edit glide, steps)
-      } else {
-        glide_off_lap(edit @walk, edit glide, steps)
-      }
 
-      @draft.right_guesses += steps.size - glide.guesses
-      @draft.steps += glide.at - at
-      if glide.at > at { @walk.block = steps[glide.at - 1] }
-      at = glide.at
+  // Where one surprise follows another, it doesn't pay to start a glide until there's a gap.
+  var at: Size = 0, is_rough = false
+  while at < steps.size {
+    if at < glide_limit(steps) and not is_rough {
+      end = @glide(steps, at)
+      (at, is_rough) = (end, end == at)
     }
 
-    @step(steps[at])
+    is_surprise = @step(steps[at])
+    is_rough = is_rough and is_surprise
     at += 1
-    at += @go_straight_on(steps[at..])
+    if at < steps.size and @walk.graph.kind(@walk.block) is :straight {
+      at += @go_straight_on(steps[at..])
+    }
   }
+}
+
+// Takes the steps from `at` that are as it guesses, if it's at a junction. Returns where it
+// stopped.
+inline fn Encoder.glide(edit self, steps: [BlockId], at: Size) -> Size {
+  kind = @walk.graph.kind(@walk.block)
+  if kind is :straight | :dead_end { return at }
+
+  var glide = Glide { junction: @walk.graph.links[@walk.block], kind, at, guesses: steps.size }
+  if @walk.predictor.laps.is_following() {
+    glide_on_lap(edit @walk, edit glide, steps)
+  } else {
+    glide_off_lap(edit @walk, edit glide, steps)
+  }
+
+  @draft.right_guesses += steps.size - glide.guesses
+  @draft.steps += glide.at - at
+  if glide.at > at { @walk.block = steps[glide.at - 1] }
+  glide.at
 }
 
 // A glide reads a whole row of steps, so it has to stop short of the end.
@@ -160,17 +176,22 @@ inline fn Encoder.go_straight_on(edit self, steps: [BlockId]) -> Size {
   count
 }
 
-// Takes any step, however surprising it is.
-inline fn Encoder.step(edit self, next: BlockId) {
-  if not @follow(next) { @leave_map(next) }
+// Takes any step, and says whether it was a surprise.
+inline fn Encoder.step(edit self, next: BlockId) -> Bool {
+  bits = @draft.turns.bit_count()
+  is_on_map = @follow(next)
+  if not is_on_map { @leave_map(next) }
   @walk.block = next
   @draft.steps += 1
+  if is_on_map and @draft.turns.bit_count() == bits { return false }
+
   if @draft.is_full() { @end_frame(false) }
+  true
 }
 
 // If the step carries on from where the path was last interrupted, it's guessed from there as
 // usual. That way, the loop counters and the return stack don't miss it.
-fn Encoder.leave_map(edit self, next: BlockId) {
+inline fn Encoder.leave_map(edit self, next: BlockId) {
   @walk.resume()
   var route = Route.resume
   if not @follow(next) {
@@ -183,7 +204,7 @@ fn Encoder.leave_map(edit self, next: BlockId) {
 }
 
 // Takes one step along the map. It returns false, and changes nothing, if the map has no such step.
-fn Encoder.follow(edit self, next: BlockId) -> Bool {
+inline fn Encoder.follow(edit self, next: BlockId) -> Bool {
   link = @walk.graph.links.get(@walk.block) else return false
   kind = @walk.graph.kind(@walk.block)
   is_allowed = match kind {
@@ -201,7 +222,7 @@ fn Encoder.follow(edit self, next: BlockId) -> Bool {
   is_allowed
 }
 
-inline fn Encoder.follow_fork(edit self, id: JunctionId, next: BlockId) -> Bool {
+fn Encoder.follow_fork(edit self, id: JunctionId, next: BlockId) -> Bool {
   edit fork = @walk.junctions[id]
   if next != @walk.graph.first_step(fork.first) and next != @walk.graph.first_step(fork.second) {
     return false

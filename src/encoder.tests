@@ -12,7 +12,7 @@ fn expect_same_as_stepping(map: CodeMap, path: [BlockId], steps_at_a_time: Int) 
     quick.push(piece)
     if quick.echo is some(echo) and echo.steps >= piece.size { echoed += piece.size }
     slow.walk.predictor.laps.make_room(piece.size)
-    for next in piece { slow.step(next) }
+    for next in piece { _ = slow.step(next) }
   }
 
   quick.end_echo()

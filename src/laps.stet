@@ -124,10 +124,11 @@ inline fn Laps.expect_repeat(edit self) {
 // What a rehearsal is to try: choices that repeat with this period, up to this many of them.
 pub data Plan { period: Size, max_choices: Size }
 
-// Returns a plan if it's time for a rehearsal. Each one waits longer than the last, so those that
-// come to nothing take little of the time.
+pub inline fn Laps.is_rehearsal_due(self) -> Bool { @end >= @rehearsal_due }
+
+// Returns none if the latest choices don't repeat. Each rehearsal waits longer than the last, so
+// those that come to nothing take little of the time.
 pub fn Laps.plan_rehearsal(edit self) -> Plan? {
-  if @end < @rehearsal_due { return none }
   waited = @patience
   @patience *= 3
   @rehearsal_due = @end + @patience

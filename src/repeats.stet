@@ -57,9 +57,9 @@ pub fn Repeat.skip(self, edit walk: Walk, rounds: Int) {
   walk.predictor.laps.skip(@period, rounds * @choices)
 }
 
-// Returns the round that the walk would keep repeating if all its guesses were right. It leaves the
-// walk as it was, and returns none at once unless a rehearsal is due.
-pub fn find(edit walk: Walk) -> Repeat? {
+// Returns the round that the walk would keep repeating if all its guesses were right, and leaves
+// the walk as it was. Call it when `Laps.is_rehearsal_due`.
+pub fn rehearse(edit walk: Walk) -> Repeat? {
   plan = try walk.predictor.laps.plan_rehearsal()
   walk.predictor.laps.make_room(plan.max_choices)
   var rehearsal = Rehearsal { places: List.filled(walk.junctions.size, u32(0)) }
