@@ -67,27 +67,20 @@ pub inline fn LoopCounter.end_trip(
 
   // A long trip is harder to match by luck than a short one. One odd trip doesn't undo a long
   // record.
-  if trip == @expected_trip and is_same_exit {
-    @evidence = min(@evidence + u8(trip.bit_width()), max_evidence)
-  } else {
-    @evidence /= 2
-  }
+  (raised, lowered) = (min(@evidence + u8(trip.bit_width()), max_evidence), @evidence / 2)
+  @evidence = if (trip == @expected_trip) & is_same_exit { raised } else { lowered }
 
   trips.learn(@key(owner), trip, trip == @expected_trip)
   @recent_trips = (@recent_trips <<% 11) +% trip
 
   stride = trip -% @last_trip
-  if trips.guess(@key(owner)) is some(remembered) {
-    @expected_trip = remembered
-  } else if stride == @last_stride {
-    @expected_trip = trip +% stride
-  } else if not @is_trusted() {
-    @expected_trip = trip
-  }
-
+  (kept, strided) = (@expected_trip, trip +% stride)
+  unsteady = if @is_trusted() { kept } else { trip }
+  @expected_trip =
+    trips.guess_or(@key(owner), if stride == @last_stride { strided } else { unsteady })
   (@last_trip, @last_stride) = (trip, stride)
-  @is_settled = stride == 0
-    and @is_certain()
+  @is_settled = @is_certain()
+    and stride == 0
     and @expected_trip == trip
     and (@recent_trips <<% 11) +% trip == @recent_trips
 }

@@ -24,9 +24,9 @@ pub fn TripTable.new() -> TripTable {
   trips
 }
 
-pub inline fn TripTable.guess(self, key: u32) -> u32? {
+pub inline fn TripTable.guess_or(self, key: u32, other: u32) -> u32 {
   slot = @slots[position(key)]
-  if slot.tag == tag(key) | confirmed { slot.trip } else { none }
+  if slot.tag == tag(key) | confirmed { slot.trip } else { other }
 }
 
 // Whether it has no other guess than this trip, and would learn nothing if that was expected.
@@ -36,17 +36,17 @@ pub inline fn TripTable.is_content(self, key: u32, trip: u32) -> Bool {
 }
 
 // A trip that was expected anyway isn't given a slot, which leaves room for those that need one.
+// Trips that go by chance would defeat the processor's own guesses, so this has no branches.
 pub inline fn TripTable.learn(edit self, key: u32, trip: u32, was_expected: Bool) {
   edit slot = @slots[position(key)]
-  if slot.tag | confirmed != tag(key) | confirmed {
-    if not was_expected { slot = Slot { tag: tag(key), trip } }
-  } else if slot.trip == trip {
-    slot.tag = tag(key) | confirmed
-  } else if slot.tag != tag(key) {
-    slot.tag = tag(key)
-  } else {
-    slot.trip = trip
-  }
+  (old_tag, old_trip) = (slot.tag, slot.trip)
+  is_own = old_tag | confirmed == tag(key) | confirmed
+  is_left_alone = (not is_own) & was_expected
+
+  // A confirmed trip that's wrong only loses its confirmation.
+  new_tag = tag(key) | u32(is_own & (old_trip == trip))
+  slot.tag = if is_left_alone { old_tag } else { new_tag }
+  slot.trip = if is_left_alone | (old_tag == tag(key) | confirmed) { old_trip } else { trip }
 }
 
 // No two keys have the same hash, and a key's position and tag hold all of that between them.

@@ -5,7 +5,7 @@ test "keys that share a slot are told apart" (key: u32, low_bits: u32) {
 
   var trips = TripTable.new()
   for _ in 0..2 { trips.learn(key, 7, false) }
-  expect trips.guess(other) == if other == key { some(7) } else { none }
+  expect trips.guess_or(other, 9) == if other == key { 7 } else { 9 }
 }
 
 test "only the key 0 starts out with a trip" {
@@ -13,5 +13,5 @@ test "only the key 0 starts out with a trip" {
   key = hashed *% 0x0e8b_2f51
   var trips = TripTable.new()
   trips.learn(key, 0, true)
-  expect trips.guess(key) == if key == 0 { some(0) } else { none }
+  expect trips.guess_or(key, 9) == if key == 0 { 0 } else { 9 }
 }
