@@ -45,6 +45,13 @@ test "so is a loop that's never guessed wrong, though it has no lap" {
   expect expect_same_as_stepping(CodeMap.new(regular.blocks), path, 1000) > path.size / 2
 }
 
+test "a rehearsal gives up in a circle that has no choices" {
+  // With no calls made, a return is guessed to go to block 0.
+  map = CodeMap.new([:return_to([]), :jump([1, 2]), :jump([])])
+  path = List.filled(5000, BlockId(1)) + List.filled(3000, BlockId(0))
+  expect expect_same_as_stepping(map, path, 7000) == 0
+}
+
 test "the short ways through a made-up program change nothing" {
   var program = Program.new(Recipe { functions: 4, luck: each(0.0, 0.3) }, each(0..4))
   var path = List.filled(100_000, BlockId(0))

@@ -17,6 +17,9 @@ import ./walk { Glide, Walk }
 // A round with more steps than this is walked as usual, to save memory.
 const max_steps = 1 << 20
 
+// A rehearsal gives up after this many, since guesses can lead round a circle that has no choices.
+const junctions_per_choice = 16
+
 // A short round's steps are kept several times over, so that they're copied in long pieces.
 const min_steps = 2048
 
@@ -108,8 +111,9 @@ fn Rehearsal.walk_round(edit self, edit walk: Walk, plan: Plan) -> Bool {
   (start, depth, log_start) = (walk.graph.links[block], walk.returns.top, walk.predictor.laps.end)
   lead_in = @steps.size
   var glide = Glide { junction: start, kind, at: lead_in, guesses: max_steps }
-  while glide.at <= max_steps and walk.predictor.laps.end - log_start < plan.max_choices {
-    if glide.kind is :dead_end { return false }
+  for _ in 0..junctions_per_choice * plan.max_choices {
+    is_too_long = glide.at >= max_steps or walk.predictor.laps.end - log_start >= plan.max_choices
+    if is_too_long or glide.kind is :dead_end { return false }
     @prepare(walk, glide.junction, glide.kind)
     walk.glide(edit glide, glide.at + 1, true, (at, row, size) => {
       @steps.extend(row)
