@@ -30,7 +30,7 @@ type Script {
 // Rounds that the walk has skipped, whose steps have yet to be given out.
 type Echo { repeat: Repeat, steps: Int, steps_done: Int = 0 }
 
-// It has room for a whole row of steps to be copied to its last place.
+// It has room for a whole stretch to be copied to its last place.
 type Batch = [BlockId; batch_size + max_stretch]
 
 pub type Decoder {
@@ -159,7 +159,7 @@ fn Script.follow(edit self, edit walk: Walk, edit batch: Batch, from: Size, to: 
   @right_guesses = glide.guesses
 }
 
-// Skips as many rounds of the lap as come before the next surprise, if that's worth a rehearsal.
+// Skips as many rounds of a repeat as come before the next surprise, if that's worth a rehearsal.
 fn Script.skip_rounds(edit self, edit walk: Walk, step: Size) {
   calm_steps = min(@next_detour?.at else @steps, @steps) - step
   if min(@right_guesses, calm_steps) < min_rounds * walk.predictor.laps.lap { return }
@@ -186,6 +186,7 @@ fn Script.play_echo(edit self, edit steps: [BlockId]) -> Size {
   count
 }
 
+// Each copy of the inner loop is a function of its own, which leaves it the most registers.
 simd fn glide_on_lap(edit walk: Walk, edit glide: Glide, edit batch: Batch, to: Size) {
   require to <= batch_size
 
@@ -198,7 +199,7 @@ simd fn glide_off_lap(edit walk: Walk, edit glide: Glide, edit batch: Batch, to:
   walk.glide(edit glide, to, false, (at, row, _) => copy_row(edit batch, at, row))
 }
 
-// Copying more than `size` steps is quicker than stopping there, and the rest are overwritten.
+// Copying a whole row is quicker than stopping where its stretch does, and the rest is overwritten.
 inline fn copy_row(edit batch: Batch, at: Size, row: Row) -> Bool {
   batch[at..at + row_size].copy_from(row)
   true

@@ -11,7 +11,7 @@ import ./walk { Glide, Walk }
 // A frame ends once its surprises take this many bytes, however many steps that is.
 const frame_size = 32 * 1024
 
-// After each piece of this many steps, it looks for a lap that can be skipped.
+// After each piece of this many steps, it looks for a repeat that can be skipped.
 const piece_size = 8192
 
 // What has been noted for the frame that's being written.
@@ -130,7 +130,7 @@ inline fn Encoder.glide(edit self, steps: [BlockId], at: Size) -> Size {
   glide.at
 }
 
-// A glide reads a whole row of steps, so it has to stop short of the end.
+// A glide reads whole rows of steps, so it has to stop short of the end.
 inline fn glide_limit(steps: [BlockId]) -> Size { max(steps.size - max_stretch, 0) }
 
 simd fn glide_on_lap(edit walk: Walk, edit glide: Glide, steps: [BlockId]) {
@@ -151,7 +151,7 @@ simd fn glide_off_lap(edit walk: Walk, edit glide: Glide, steps: [BlockId]) {
   )
 }
 
-// Whether the steps at this place are the first `size` of the row.
+// Whether the steps at this place are those of the row, or at least its first `size`.
 inline fn has_steps(steps: [BlockId], at: Size, row: Row, size: Size) -> Bool {
   real = steps[at..at + row_size]
   var differences = u32(0)

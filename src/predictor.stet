@@ -100,6 +100,7 @@ inline fn Predictor.settle<E>(
   }
 }
 
+// Returns the truth, given the guess.
 inline fn takes_exit<E>(
   fork: Junction,
   guesses_exit: Bool,
@@ -111,7 +112,7 @@ inline fn takes_exit<E>(
 // Whether it's sure of a loop that has no other junction, unless a lap overrules it.
 pub inline fn Junction.can_spin(self) -> Bool { @first.stride != 0 and @counter.is_certain() }
 
-// Learns that up to that many of those guesses were right.
+// Does what `take_usual` does, several times over.
 pub inline fn Predictor.take_passes(edit self, edit fork: Junction, passes: Int) {
   require 0 <= passes <= max_run
 
@@ -129,6 +130,8 @@ pub inline fn Predictor.is_easy(self, fork: Junction, has_lap: Bool) -> Bool {
       or @history.weigh(fork.number, fork.record).is_sure_of(fork.first.is_high))
 }
 
+// This and the next learn which way a fork has gone, and return that stretch. They leave the
+// history tables' weights as they are.
 pub inline fn Predictor.take_usual(edit self, edit fork: Junction) -> Stretch {
   @note_fork(edit fork.record, fork.first.is_high)
   fork.counter.add_passes(1)

@@ -17,13 +17,13 @@ import ./walk { Glide, Walk }
 // A round with more steps than this is walked as usual, to save memory.
 const max_steps = 1 << 20
 
-// A rehearsal gives up after this many, since guesses can lead round a circle that has no choices.
+// Guesses can lead round a circle that has no choices, so a rehearsal counts its junctions too.
 const junctions_per_choice = 16
 
 // A short round's steps are kept several times over, so that they're copied in long pieces.
 const min_steps = 2048
 
-// Whole laps that bring the walk back to where it was.
+// A round is a part of the path that brings the walk back to where it was.
 pub type Repeat {
   // The steps of one or more rounds.
   steps: List<BlockId>,

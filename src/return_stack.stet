@@ -1,4 +1,4 @@
-// Guesses where a return goes.
+// Guesses which call a return goes back to.
 
 must not panic
 
@@ -13,11 +13,11 @@ pub fn ReturnStack.new() -> ReturnStack { ReturnStack {} }
 
 pub inline fn ReturnStack.guess(self) -> u32 { @entries[@top] }
 
-pub inline fn ReturnStack.push(edit self, resume: u32) {
-  claim @guess() == resume
+pub inline fn ReturnStack.push(edit self, call: u32) {
+  claim @guess() == call
 
   @top = (@top + 1) & (depth - 1)
-  @entries[@top] = resume
+  @entries[@top] = call
 }
 
 pub inline fn ReturnStack.pop(edit self) { @top = (@top + depth - 1) & (depth - 1) }

@@ -44,12 +44,13 @@ pub inline fn Walk.return_guess(self) -> Stretch { @junctions[@returns.guess()].
 // many more guesses it may make.
 pub data Glide { junction: JunctionId, kind: Kind, at: Size, guesses: Int }
 
+// Leaves the inner loop from wherever a guess turns out not to be wanted.
 type Stop {}
 
 // Goes from junction to junction by its own guesses, as long as they're right. This is the inner
 // loop of both ends. `has_lap` says whether a lap is being followed, and should be a constant.
 //
-// `lay` is given a place, a row, and how many steps are left in the row's stretch. If it returns
+// `lay` is given a place, a row, and how many steps there are from that row on. If it returns
 // false, the glide stops at the junction before that stretch. It also stops at a dead end, when it
 // needs a guess and has none left, or once it has come to `limit`.
 pub inline fn Walk.glide(
