@@ -20,4 +20,4 @@ None.
 - A stream is the same however its path was split between calls.
 - Only the latest interruption is bookmarked. Coming back from an outer one is still exact, but costs a few bytes more.
 - Once a decoder has failed, it always fails. Finishing one with steps unread is a failure too.
-- The encoder panics after 2^51 right guesses in a row, which would take it months.
+- The encoder panics after 2^51 right guesses in a row, which would take it days.
