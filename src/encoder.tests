@@ -1,9 +1,12 @@
 // The encoder's short ways have to leave it just as it would be after a step at a time.
 
-import surprises
+import random
+import surprises { Block }
 import /bench/made_up { Program, Recipe }
 import /bench/regular
-import /tests/samples { laps_of, mixed_map }
+import /tests/samples { Shapes, blocks_of, laps_of, mixed_map, wander }
+import ./candidates
+import ./history
 
 // Returns how many of the steps it only compared with a repeat.
 fn expect_same_as_stepping(map: CodeMap, path: [BlockId], steps_at_a_time: Int) -> Int {
@@ -16,10 +19,7 @@ fn expect_same_as_stepping(map: CodeMap, path: [BlockId], steps_at_a_time: Int) 
   }
 
   quick.end_echo()
-  expect quick.walk.junctions == slow.walk.junctions and quick.walk.returns == slow.walk.returns
-  expect quick.walk.predictor.switches == slow.walk.predictor.switches
-  expect quick.walk.predictor.history == slow.walk.predictor.history
-  expect quick.walk.predictor.trips == slow.walk.predictor.trips
+  expect walk.are_alike(quick.walk, slow.walk)
 
   stream = slow.finish()
   expect quick.finish() == stream
@@ -57,4 +57,127 @@ test "the short ways through a made-up program change nothing" {
   var path = List.filled(100_000, BlockId(0))
   program.run(edit path)
   _ = expect_same_as_stepping(CodeMap.new(program.blocks()), path, 4000)
+}
+
+fn after(blocks: [Block], path: [BlockId]) -> Encoder {
+  var encoder = Encoder.new(CodeMap.new(blocks))
+  encoder.push(path)
+  encoder.end_echo()
+  encoder
+}
+
+// Rehearses from wherever it is, and says whether that found a repeat. If it did, its steps have to
+// be guessed right, and skipping them has to leave the walk just as taking them does.
+fn Encoder.finds_repeat(self) -> Bool {
+  var skipped = copy @walk, slow = copy self
+  found = repeats.rehearse(edit skipped)
+  expect walk.are_alike(skipped, @walk)
+
+  repeat = found else return false
+  rounds = min(repeat.max_rounds, 3)
+  repeat.skip(edit skipped, rounds)
+  for _ in 0..rounds {
+    for piece in repeat.steps_after(0, repeat.size).chunks(piece_size) {
+      slow.walk.predictor.laps.make_room(piece.size)
+      for next in piece { expect not slow.step(next) }
+    }
+  }
+
+  expect walk.are_alike(skipped, slow.walk)
+  expect slow.draft.right_guesses == @draft.right_guesses + rounds * repeat.guesses
+  true
+}
+
+test "a round isn't repeated if its return would go elsewhere the next time" {
+  // The loop calls block 3 from block 0. Block 5 calls it too, and then joins the loop.
+  blocks: List<Block> = [
+    :call([3], 1),
+    :jump([0, 2]),
+    :jump([]),
+    :jump([4]),
+    :return_to([]),
+    :call([3], 6),
+    :jump([1]),
+  ]
+  calm = [BlockId(0), 3, 4, 1].repeat(100)
+  expect after(blocks, calm + [0, 3]).finds_repeat()
+  expect not after(blocks, calm + [5, 3]).finds_repeat()
+}
+
+test "nor if it starts on a side road, which the next round wouldn't take" {
+  // Block 3 leads into the loop, but isn't a part of it.
+  blocks: List<Block> = [:jump([1]), :jump([0, 2]), :jump([]), :jump([1])]
+  calm = [BlockId(0), 1].repeat(100)
+  expect after(blocks, calm + [0]).finds_repeat()
+  expect not after(blocks, calm + [3]).finds_repeat()
+}
+
+test "nor if an interruption has just cleared the latest outcomes" {
+  calm = regular.run(100, i => i < 30).repeat(40)
+  expect after(regular.blocks, calm + [0]).finds_repeat()
+  expect not after(regular.blocks, calm + [0, 0]).finds_repeat()
+}
+
+test "nor if it has confirmed a trip, though its loop counter is as it was" {
+  blocks: List<Block> = [:jump([0, 1]), :jump([0])]
+  lap = [2, 100, 3, 3, 2, 100, 3, 2].flat_map(trip => List.filled(trip, BlockId(0)) + [1])
+  expect not after(blocks, lap.repeat(4)).finds_repeat()
+  expect after(blocks, lap.repeat(10)).finds_repeat()
+}
+
+test "nor if it has moved the weights, though its forks' own biases are as they were" {
+  lap: List<BlockId> = [0, 1, 1, 1, 1, 1, 0, 0, 0, 0, 1, 0, 1]
+  var encoder = after([:jump([0, 1]), :jump([0, 1])], lap.repeat(300))
+  expect encoder.finds_repeat()
+
+  // Other forks that shared their slots could do this.
+  for edit weight in encoder.walk.predictor.history.weights { weight -= weight.sign() }
+  expect not encoder.finds_repeat()
+}
+
+test "nor if it has made a switch's candidates surer" {
+  var encoder = after([:jump([0, 1, 2]), :jump([]), :jump([])], List.filled(100, BlockId(0)))
+  expect encoder.finds_repeat()
+
+  if each(true, false) {
+    encoder.walk.predictor.history.candidates = candidates.Candidates.new(3)
+  } else {
+    encoder.walk.predictor.switches[0].candidate = candidates.Candidate {}
+  }
+
+  expect not encoder.finds_repeat()
+}
+
+// Returns an encoder that's this many passes from the end of a loop whose count it's certain of.
+// The loop is too long to be a lap.
+fn near_loop_end(passes: Int) -> Encoder {
+  trip = List.filled(110_000, BlockId(1)) + [0]
+  after([:jump([1]), :jump([0, 1])], trip.repeat(7) + trip[..110_000 - passes])
+}
+
+test "nor if it has changed a fork's own outcomes, with no lap to overrule them" {
+  var encoder = near_loop_end(100)
+  expect encoder.finds_repeat()
+
+  encoder.walk.junctions[1].record = history.Record.new()
+  expect not encoder.finds_repeat()
+}
+
+test "a round stops repeating where a loop counter expects the loop to end" {
+  expect near_loop_end(each(1..=3)).finds_repeat()
+}
+
+test "whatever a rehearsal finds is so, at any step of any path" (shapes: Shapes, seed: Int) {
+  set_time_limit(120s)
+  blocks = blocks_of(shapes)
+  lap = wander(blocks, seed, 200)
+  var rng = random.new(seed), encoder = after(blocks, [])
+  for _ in 0..6 {
+    encoder.push(
+      if rng.chance(0.5) { lap.repeat(rng.below(12)) } else { wander(blocks, seed, 3000) }
+    )
+    encoder.push(wander(blocks, rng.below(100), rng.below(5)))
+    encoder.end_echo()
+    _ = encoder.finds_repeat()
+  }
 }

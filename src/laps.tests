@@ -59,3 +59,31 @@ test "skipping laps is the same as noting their choices" {
     expect max(skipped.due[i] - skipped.end, 0) == max(noted.due[i] - noted.end, 0)
   }
 }
+
+test "skipped choices count toward the next rehearsal, though the log doesn't keep them" {
+  // Rehearsals that come to nothing make it wait for more choices than are skipped.
+  var laps = Laps.new(2)
+  while laps.patience < 4 * max_depth { _ = laps.plan_rehearsal() }
+
+  wait = laps.rehearsal_due - laps.end
+  laps.skip(1, 3 * max_depth)
+  expect laps.rehearsal_due - laps.end == wait - 3 * max_depth
+}
+
+test "choices have only repeated if they're the same in full, even those that don't fit in a byte" {
+  last = each(u32(0), 255, 256, 300)
+  var laps = Laps.new(301)
+  for choice in [u32(1), 256, 1, last] { laps.note(choice) }
+  expect laps.has_repeated(2, 2) == (last == 256)
+}
+
+// Whether they'd make the same guesses, and the same searches.
+pub fn are_alike(a: Laps, b: Laps) -> Bool {
+  a.lap == b.lap
+    and a.log[..a.end].last_items(max_depth) == b.log[..b.end].last_items(max_depth)
+    and (a.wide.is_empty() or a.latest() == b.latest())
+    and a.waits() == b.waits()
+}
+
+// Returns how many more choices each search is waiting for.
+fn Laps.waits(self) -> List<Int> { @due.map(due => max(due - @end, 0)) }
