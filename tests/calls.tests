@@ -1,6 +1,7 @@
 import random
-import surprises { BlockId, CodeMap }
+import surprises { Block, BlockId, CodeMap }
 import /src/return_stack
+import ./plain
 import ./samples { round_trip }
 
 // Block 0 calls the function at block 2. That calls itself from block 3 or 5, or returns at once.
@@ -29,6 +30,59 @@ test "calls nested deeper than the return stack come back" {
   limit = return_stack.depth
   (down, up) = dive(each(limit - 2, limit - 1, limit, limit + 1, 10 * limit))
   _ = round_trip(recursive_map(each(true, false)), (down + up).repeat(2))
+}
+
+// Each function has four blocks: a switch, two calls that resume at the switch or at the return,
+// and the return. That lists all of the blocks that calls resume at, or else any few of them.
+fn functions(lists_all: Bool, edit rng: random.Rng) -> List<Block> {
+  count = rng.between(1, 5)
+  resumes = List.filled_by(2 * count, n => BlockId(n / 2 * 4 + n % 2 * 3))
+  var blocks = List<Block>()
+  for entry in List.filled_by(count, n => BlockId(4 * n)) {
+    blocks.push(:jump([entry + 1, entry + 2, entry + 3]))
+    for _ in 0..2 {
+      callees = List.filled_by(rng.between(1, 3), _ => BlockId(4 * rng.below(count)))
+      blocks.push(:call(callees, if rng.chance(0.5) { entry } else { entry + 3 }))
+    }
+
+    blocks.push(:return_to(resumes.filter(_ => lists_all or rng.chance(0.3))))
+  }
+
+  blocks
+}
+
+// Returns a run that calls until it's this deep, and then mostly returns until it's back.
+fn plunge(blocks: [Block], depth: Int, edit rng: random.Rng) -> List<BlockId> {
+  var path: List<BlockId> = [0], stack = List<BlockId>(), block = BlockId(0), is_rising = false
+  while not (is_rising and stack.is_empty()) {
+    is_rising = is_rising or stack.size == depth
+    block = match blocks[block] {
+      :jump(ways) => ways[if is_rising and rng.chance(0.9) { 2 } else { rng.below(2) }]
+      :call(callees, resume) => {
+        stack.push(resume)
+        callees[rng.below(callees.size)]
+      }
+      :return_to(_) => stack.pop() else panic("it stops once it's back")
+    }
+
+    path.push(block)
+  }
+
+  path
+}
+
+test "so do those of any functions, as the plain version has them" (seed: Int, lists_all: Bool) {
+  set_time_limit(120s)
+  var rng = random.new(seed)
+  blocks = functions(lists_all, edit rng)
+  path = plunge(blocks, return_stack.depth + rng.below(1 << rng.below(12)), edit rng)
+  map = CodeMap.new(blocks)
+  stream = surprises.encode(map, path)
+  expect surprises.decode(map, stream) == path
+  expect stream == plain.encode(blocks, path)
+
+  // A return that the stack has forgotten is no detour, if it's listed. The only one is the start.
+  if lists_all { expect stream.load_le16(15) == 2 }
 }
 
 test "returns cost next to nothing while the stack holds them" {

@@ -1,3 +1,4 @@
+import random
 import surprises { Block, BlockId, CodeMap }
 import ./samples { Shapes, blocks_of, mixed_blocks, mixed_map, round_trip, wander }
 
@@ -69,6 +70,78 @@ test "blocks with one successor add nothing to a stream" (turns: List<Bool>, cas
   longer = path.flat_map(id => List.filled_by(length, i => id * length + u32(i)))
   expect round_trip(CodeMap.new(stretched(blocks, length)), longer)
     == round_trip(CodeMap.new(blocks), path)
+}
+
+// Returns a path that stays on the map. It ends early if it has nowhere to go.
+fn stroll(blocks: [Block], edit rng: random.Rng) -> List<BlockId> {
+  var path: List<BlockId> = [0], stack = List<BlockId>(), block = BlockId(0)
+  for _ in 0..500 {
+    if blocks[block] is :call(_, resume) { stack.push(resume) }
+    successors: List<BlockId> = match blocks[block] {
+      :jump(targets) | :call(targets, _) => targets
+      :return_to(targets) => if stack.pop() is some(top) and Set.of(targets).size != 1 {
+        targets + [top]
+      } else {
+        targets
+      }
+    }
+
+    block = rng.choice(successors) else break
+    path.push(block)
+  }
+
+  path
+}
+
+// Leads up to each block from its place in `starts`, by blocks that have one successor each.
+fn with_lead_ins(blocks: [Block], starts: [BlockId], edit rng: random.Rng) -> List<Block> {
+  var longer = List<Block>()
+  for id, block in blocks {
+    while longer.size < starts[id + 1] - 1 {
+      (next, after) = (BlockId(longer.size + 1), BlockId(longer.size + 2))
+      if after < starts[id + 1] and rng.chance(0.2) {
+        longer.extend([Block.call([next], after), :return_to([after, after])])
+      } else {
+        longer.push(:jump(List.filled(rng.between(1, 2), next)))
+      }
+    }
+
+    longer.push(match block {
+      :jump(targets) => :jump(targets.map(target => starts[target]))
+      :call(targets, resume) => :call(targets.map(target => starts[target]), starts[resume])
+      :return_to(targets) => :return_to(targets.map(target => starts[target]))
+    })
+  }
+
+  longer
+}
+
+// Returns the turns and the detours of a path that fits in one frame.
+fn surprises_of(blocks: [Block], path: [BlockId]) -> List<u8> {
+  map = CodeMap.new(blocks)
+  stream = surprises.encode(map, path)
+  expect surprises.decode(map, stream) == path
+  stream[25..stream.size - 4]
+}
+
+test "nor do such jumps, calls and returns on any map" (shapes: Shapes, seed: Int) {
+  var rng = random.new(seed), starts: List<BlockId> = [0]
+
+  // With no dead ends, paths are longer.
+  blocks = blocks_of(shapes).map(block => if block is :jump([]) {
+    Block.jump(List.filled_by(3, _ => BlockId(rng.below(shapes.size))))
+  } else {
+    block
+  })
+
+  for id in 0..blocks.size {
+    starts.push(starts[id] + 1 + u32(rng.below(1 << rng.below(7))))
+  }
+
+  path = stroll(blocks, edit rng)
+  longer =
+    path.flat_map(id => List.filled_by(starts[id + 1] - starts[id], i => starts[id] + u32(i)))
+  expect surprises_of(with_lead_ins(blocks, starts, edit rng), longer) == surprises_of(blocks, path)
 }
 
 test "a path with no choices costs the same however long it is" {
