@@ -3,6 +3,8 @@
 // They're kept apart from wrong guesses because they can follow any block. So the distance between
 // two detours counts steps, while the distance between two wrong guesses only counts guesses.
 
+part proofs/detours
+
 import leb128
 import ./bad_stream { BadStream }
 
@@ -14,6 +16,22 @@ pub type Route = go_to(u32) | resume
 // `at` is the number of steps in the frame before this one.
 pub data Detour { at: Size, route: Route }
 
+// The block that the next detour's is counted from.
+spec fn Detour.target_or(self, last_target: u32) -> u32 {
+  if @route is :go_to(target) { target } else { last_target }
+}
+
+// A detour's bytes, as FORMAT.md has them.
+spec fn Detour.code(self, last_at: Int, last_target: u32) -> [u8] {
+  require last_at <= @at
+
+  match @route {
+    :resume => leb128.encoding(2 * (@at - last_at) + 1)
+    :go_to(target) =>
+      leb128.encoding(2 * (@at - last_at)) + leb128.encoding(leb128.zigzag(target - last_target))
+  }
+}
+
 pub type DetourWriter { bytes: List<u8> = [], pub readonly last_at: Size = 0, last_target: u32 = 0 }
 
 pub fn DetourWriter.new() -> DetourWriter { DetourWriter {} }
@@ -22,6 +40,8 @@ pub fn DetourWriter.size(self) -> Size { @bytes.size }
 
 pub fn DetourWriter.put(edit self, detour: Detour) {
   require detour.at >= @last_at
+  claim @bytes == old @bytes + detour.code(old @last_at, old @last_target)
+  claim @last_at == detour.at and @last_target == detour.target_or(old @last_target)
 
   leb128.put(edit @bytes, u64(2 * (detour.at - @last_at) + Int(detour.route is :resume)))
   @last_at = detour.at
@@ -44,6 +64,19 @@ pub fn DetourReader.new(take bytes: List<u8>) -> DetourReader { DetourReader { b
 
 // Returns the next detour, or none after the last.
 pub fn DetourReader.next(edit self) -> Detour? fails BadStream {
+  claim @bytes == old @bytes
+  claim (succeeds and result is none) == (old @position == @bytes.size)
+  claim every detour: Detour {
+    if detour.at >= old @last_at
+        and appears_at(@bytes, detour.code(old @last_at, old @last_target), old @position) {
+      succeeds
+        and result == detour
+        and @position == old @position + detour.code(old @last_at, old @last_target).size
+        and @last_at == detour.at
+        and @last_target == detour.target_or(old @last_target)
+    }
+  }
+
   if @position == @bytes.size { return none }
   code = @number()
   @last_at = Size.of(i128(@last_at) + code / 2) else fail :damaged
@@ -54,5 +87,14 @@ pub fn DetourReader.next(edit self) -> Detour? fails BadStream {
 }
 
 fn DetourReader.number(edit self) -> u64 fails BadStream {
+  claim identical(self, DetourReader { ..old self, position: @position })
+  claim every n: u64 {
+    if appears_at(@bytes, leb128.encoding(n), old @position) {
+      succeeds and result == n and @position == old @position + leb128.encoding(n).size
+    }
+  } by {
+    leb128.reads_back(@bytes[old @position..], n)
+  }
+
   leb128.read(@bytes, edit @position) else fail :damaged
 }
