@@ -1,6 +1,8 @@
 // Wraps a stream in checksummed frames, so that it can be written and read a piece at a time.
 // FORMAT.md has the layout.
 
+part proofs/frames
+
 import crc
 import ./bad_stream { BadStream }
 
@@ -16,15 +18,38 @@ pub type Section = List<u8> where it.size < 1 << 16
 // The surprises in one stretch of a path.
 pub data Frame { steps: Size, turns: Section, detours: Section, is_last: Bool }
 
+// These are the bytes of a stream's header and its frames, as FORMAT.md has them.
+spec fn header_of(fingerprint: u64) -> [u8] { ['S', 'R', 'P', 2] + fingerprint.le_bytes() }
+
+spec fn Frame.body(self) -> [u8] {
+  claim result.size == 13 + @turns.size + @detours.size
+
+  [u8(@is_last)]
+    + u16(@turns.size).le_bytes()
+    + u16(@detours.size).le_bytes()
+    + u64(@steps).le_bytes()
+    + @turns
+    + @detours
+}
+
+spec fn Frame.checksum(self, before: u32) -> u32 { crc.crc32_of(before, @body()) }
+spec fn Frame.code(self, before: u32) -> [u8] { @body() + @checksum(before).le_bytes() }
+
 pub type FrameWriter { output: List<u8>, checksum: u32 }
 
 pub fn FrameWriter.new(fingerprint: u64) -> FrameWriter {
+  claim result.output == header_of(fingerprint)
+  claim result.checksum == crc.crc32_of(0, header_of(fingerprint))
+
   output = concat([signature, fingerprint.le_bytes()])
   FrameWriter { checksum: crc.crc32(0, output), output }
 }
 
 // Each checksum carries on from the one before, so a frame only fits in its own place.
 pub fn FrameWriter.put(edit self, frame: Frame) {
+  claim @output == old @output + frame.code(old @checksum)
+  claim @checksum == frame.checksum(old @checksum)
+
   start = @output.size
   @output.push(u8(frame.is_last))
   @output.put_le16(u16(frame.turns.size))
@@ -32,6 +57,7 @@ pub fn FrameWriter.put(edit self, frame: Frame) {
   @output.put_le64(u64(frame.steps))
   @output.extend(frame.turns)
   @output.extend(frame.detours)
+  prove @output[start..] == frame.body()
   @checksum = crc.crc32(@checksum, @output[start..])
   @output.put_le32(@checksum)
 }
@@ -48,10 +74,16 @@ pub type FrameReader {
   stage: Stage = :header,
   checksum: u32 = 0,
 } where start <= input.size
+  claim if @stage is :header { @start == 0 }
+
+pub spec fn FrameReader.unread(self) -> [u8] { @input[@start..] }
 
 pub fn FrameReader.new(fingerprint: u64) -> FrameReader { FrameReader { fingerprint } }
 
 pub fn FrameReader.push(edit self, bytes: [u8]) {
+  claim @unread() == (old self).unread() + bytes
+  claim identical(self, FrameReader { ..old self, input: @input, start: @start })
+
   // Waiting until half has been read means that a byte is only moved once, on average.
   if @start >= @input.size / 2 {
     used = replace(edit @start, 0)
@@ -63,6 +95,8 @@ pub fn FrameReader.push(edit self, bytes: [u8]) {
 
 // Returns the next frame, or none if it hasn't all arrived or the last one has been read.
 pub fn FrameReader.next(edit self) -> Frame? fails BadStream {
+  claim if succeeds and result is not none { @unread().size < (old self).unread().size }
+
   if @stage is :header { @read_header() }
   match @stage {
     :header => none
@@ -74,6 +108,21 @@ pub fn FrameReader.next(edit self) -> Frame? fails BadStream {
 pub fn FrameReader.has_ended(self) -> Bool { @stage is :ended }
 
 fn FrameReader.read_header(edit self) fails BadStream {
+  proved require @stage is :header
+
+  // It goes on to the frames exactly when it has the header for its own map.
+  claim (@stage is :frames) == header_of(@fingerprint).is_prefix_of((old self).unread())
+  claim if @stage is :frames {
+    succeeds
+      and @unread() == (old self).unread()[header_size..]
+      and @checksum == crc.crc32_of(0, header_of(@fingerprint))
+  } else {
+    identical(self, old self)
+  }
+
+  claim if (old self).unread().is_prefix_of(header_of(@fingerprint)) { succeeds }
+  claim @fingerprint == old @fingerprint
+
   if not signature.starts_with(@input.first_items(signature.size)) { fail :not_a_stream }
   header = @input.slice(0, header_size) else return
   if header.load_le64(signature.size) != @fingerprint { fail :wrong_map }
@@ -83,6 +132,28 @@ fn FrameReader.read_header(edit self) fails BadStream {
 }
 
 fn FrameReader.read_frame(edit self) -> Frame? fails BadStream {
+  proved require @stage is :frames
+
+  // A frame is only returned if the bytes are just those that it's written as, checksum and all.
+  claim if succeeds and result is some(frame) {
+    (old self).unread() == frame.code(old @checksum) + @unread()
+      and @checksum == frame.checksum(old @checksum)
+      and @stage == if frame.is_last { Stage.ended } else { :frames }
+  } else {
+    identical(self, old self)
+  }
+
+  // It's returned once it has all arrived, and until then it's waited for.
+  claim every frame: Frame {
+    if frame.code(old @checksum).is_prefix_of((old self).unread()) {
+      succeeds and result == frame
+    } else if (old self).unread().is_prefix_of(frame.code(old @checksum)) {
+      succeeds and result is none
+    } else {
+      true
+    }
+  }
+
   rest = @input[@start..]
   if rest.size < frame_head_size { return none }
   turns_end = frame_head_size + Int(rest.load_le16(1))
