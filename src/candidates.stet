@@ -23,6 +23,7 @@ const low_bits = 12
 // A slot's low 12 bits are its choice, unless a switch in the map has more successors than that
 // allows. Then the rest of the bits are at the same place in `high`, which is otherwise empty.
 pub type Candidates { slots: Box<[u16; slot_count]>, high: List<u32> }
+  claim @high.is_empty() or (@high.size == slot_count and every bits in @high { bits < 1 << 20 })
 
 // `most_choices` is the largest number of successors that a switch has.
 pub fn Candidates.new(most_choices: Int) -> Candidates {

@@ -26,10 +26,11 @@ BadMap is Shown {
 
 // It has no Frozen, so that a caller can make one a constant.
 pub type CodeMap {
-  internal graph: Graph,
+  internal readonly graph: Graph,
   // Tells maps apart, so that a stream isn't decoded with the wrong one.
   internal readonly fingerprint: u64,
 }
+  claim @graph.is_valid() and @graph.has_exits(@graph.sites.size)
 
 // The last number is kept out of every map, and stands for where a path is before its first step.
 pub const nowhere: BlockId = u32.max_value()
@@ -64,8 +65,21 @@ pub fn CodeMap.new(blocks: [Block]) -> CodeMap fails BadMap {
 // Returns the number of blocks.
 pub fn CodeMap.size(self) -> Size { @graph.kinds.size }
 
+pub spec fn listed_by(block: Block) -> [BlockId] {
+  match block {
+    :jump(listed) | :call(listed, _) | :return_to(listed) => listed
+  }
+}
+
+pub spec fn has_several(block: Block) -> Bool {
+  any id in listed_by(block) { id != listed_by(block)[0] }
+}
+
 // Replaces what's in `successors` with those of the block, sorted and without repeats.
 pub fn list_successors(block: Block, edit successors: List<BlockId>) {
+  claim successors.is_empty() == listed_by(block).is_empty()
+  claim (successors.size > 1) == has_several(block)
+
   successors.clear()
   match block {
     :jump(listed) | :call(listed, _) | :return_to(listed) => for id in listed {

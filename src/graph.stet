@@ -3,6 +3,8 @@
 // A block that does more than go on to the next is a junction. The steps from one junction to the
 // next are a stretch, which the decoder copies and the encoder compares all at once.
 
+part proofs/graph
+
 import ./code_map { Block, BlockId, list_successors, nowhere }
 
 // Steps are kept in rows, which are each one vector. A stretch takes one or two.
@@ -55,6 +57,9 @@ pub data Exit {
   number: u32 = 0,
 }
 
+// What the map says of a junction. Only a call has a block to resume at.
+pub spec data Site { kind: Kind, resume: BlockId }
+
 pub type Graph {
   pub readonly kinds: List<Kind>,
   // A straight block's successor, or a junction's number.
@@ -68,32 +73,133 @@ pub type Graph {
   pub readonly arms: List<Stretch> = [],
   // The largest number of successors that a switch or an indirect call has.
   pub readonly most_choices: Size = 0,
+  pub readonly sites: ProofOnly<List<Site>> = proof_only([]),
+}
+
+// Whether a walk can get from any block to its junction, and from any list to its stretches.
+pub spec fn Graph.is_valid(self) -> Bool { @has_links() and @has_lists() }
+
+spec fn Graph.has_links(self) -> Bool {
+  @links.size == @kinds.size and @sites.size > 0 and every block in 0..@kinds.size {
+    @kinds[block] is :straight or @has_junction(@links[block], @kinds[block])
+  }
+}
+
+spec fn Graph.has_lists(self) -> Bool {
+  @list_starts.size > 0
+    and @list_starts[@list_starts.size - 1] == @targets.size
+    and @arms.size == @targets.size
+    and (every n in 1..@list_starts.size { @list_starts[n - 1] <= @list_starts[n] <= @arms.size })
+    and every arm in @arms { @has_stretch(arm) }
+}
+
+pub spec fn Graph.has_junction(self, id: Int, kind: Kind) -> Bool {
+  0 < id < @sites.size and @sites[id].kind == kind and kind is not :straight
+}
+
+// Whether it takes at least one step, has its rows, and ends at a junction.
+pub spec fn Graph.has_stretch(self, stretch: Stretch) -> Bool {
+  stretch.size > 0
+    and (stretch.stride == 0 or stretch.stride > row_size)
+    and stretch.row + Int(stretch.size > row_size or stretch.stride > 0) < @rows.size
+    and @has_junction(stretch.end, stretch.end_kind)
+}
+
+pub spec fn Graph.is_call(self, id: Int) -> Bool {
+  id == 0 or @has_junction(id, :direct_call) or @has_junction(id, :indirect_call)
+}
+
+// Returns -1 if there's no such list.
+pub spec fn Graph.list_size(self, number: Int) -> Int {
+  if 0 <= number < @list_starts.size - 1 {
+    @list_starts[number + 1] - @list_starts[number]
+  } else {
+    -1
+  }
+}
+
+// Whether these are all the ways out that a junction of its kind needs.
+pub spec fn Graph.fits(self, id: Int, first: Stretch, second: Stretch, number: u32) -> Bool {
+  if not 0 <= id < @sites.size { return false }
+  Site { kind, resume } = @sites[id]
+  resumes = @has_stretch(second) and @rows[second.row][0] == resume
+  chooses = 2 <= @list_size(number) <= @most_choices
+  if id == 0 { return @sites.size == 1 or resumes }
+  match kind {
+    :straight | :dead_end => true
+    :waypoint | :fixed_return => @has_stretch(first)
+    :fork | :loop_fork => @has_stretch(first) and @has_stretch(second)
+    :direct_call => @has_stretch(first) and resumes
+    :switch => chooses
+    :indirect_call => chooses and resumes
+    :open_return => @list_size(number) >= 0
+  }
+}
+
+// Whether it has an exit for each of its first so many junctions.
+pub spec fn Graph.has_exits(self, count: Int) -> Bool {
+  @exits.size == count and every id in 0..count {
+    @fits(id, @exits[id].first, @exits[id].second, @exits[id].number)
+  }
+}
+
+// The block that a call resumes at.
+pub spec fn Graph.resume_of(self, block: Int) -> BlockId? {
+  if 0 <= block < @links.size and @kinds.get(block) is some(:direct_call | :indirect_call) {
+    @sites.get(@links[block])?.resume
+  } else {
+    none
+  }
 }
 
 // The blocks mustn't lead past their own end.
 pub fn Graph.new(blocks: [Block]) -> Graph {
+  claim result.is_valid() and result.has_exits(result.sites.size)
+
+  // Each call resumes where the map says that it does.
+  claim every id, block in blocks {
+    if block is :call(callees, resume) and not callees.is_empty() { result.resume_of(id) == resume }
+  }
+
   var graph = Graph { kinds: [], links: [] }, successors = List<BlockId>()
   graph.kinds.reserve(blocks.size)
   graph.links.reserve(blocks.size)
-  for block in blocks {
+  for id, block in blocks {
+    invariant graph.links.size == id and are_kinds_of(graph.kinds, blocks[..id])
+
     list_successors(block, edit successors)
     graph.kinds.push(kind_of(block, successors.size))
     graph.links.push(successors.first() else 0)
   }
 
   graph.place_waypoints()
+  graph.number_junctions(blocks)
+  graph.add_exits(blocks)
+  graph
+}
+
+fn Graph.number_junctions(edit self, blocks: [Block]) {
+  proved require @links.size == blocks.size, are_kinds_of(@kinds, blocks)
+  claim @links.size == blocks.size and are_kinds_of(@kinds, blocks)
+  claim @is_numbered(blocks, blocks.size)
+
   var junctions = 1
+  @sites = proof_only([Site { kind: :dead_end, resume: 0 }])
   for id in 0..blocks.size {
-    kind = graph.kinds[id]
+    invariant @links.size == blocks.size and are_kinds_of(@kinds, blocks)
+    invariant junctions == @sites.size and @is_numbered(blocks, id)
+
+    kind = @kinds[id]
     if kind is :straight { continue }
-    if kind is :fork and graph.leads_back(id, blocks[id]) { graph.kinds[id] = :loop_fork }
-    graph.links[id] = JunctionId(junctions)
+    spec kinds = @kinds
+    if kind is :fork and @leads_back(id, blocks[id]) { @kinds[id] = :loop_fork }
+    prove every n in 0..=blocks.size { junctions_before(@kinds, n) == junctions_before(kinds, n) }
+    @links[id] = JunctionId(junctions)
+    @sites = proof_only(@sites + [site_of(blocks[id], @kinds[id])])
     junctions += 1
   }
 
-  graph.exits.reserve(junctions)
-  graph.add_exits(blocks)
-  graph
+  @exits.reserve(junctions)
 }
 
 // Hands over each junction's exit, to a walk that keeps them beside what it learns.
@@ -135,12 +241,19 @@ table kind_of(block: Block, successors: Size) -> Kind {
 
 // Turns enough straight blocks into waypoints that a stretch from any block comes to a junction.
 fn Graph.place_waypoints(edit self) {
+  claim only_adds_waypoints(old @kinds, @kinds)
+
   // The size of the stretch from each straight block, once that's known.
   (unknown, pending) = (u8(0), u8.max_value())
   var sizes = List.filled(@kinds.size, unknown), chain = List<BlockId>()
   for start in 0..@kinds.size {
+    invariant only_adds_waypoints(old @kinds, @kinds)
+    invariant every id in chain { (old @kinds).get(id) is some(:straight) }
+
     var block = BlockId(start)
     while @kinds[block] is :straight and sizes[block] == unknown {
+      invariant every id in chain { (old @kinds).get(id) is some(:straight) }
+
       sizes[block] = pending
       chain.push(block)
       block = @links[block]
@@ -149,6 +262,9 @@ fn Graph.place_waypoints(edit self) {
     // A chain that runs into itself has no end, so its last block is made one.
     var size = if @kinds[block] is :straight { min(sizes[block], max_stretch) } else { 1 }
     while chain.pop() is some(before) {
+      invariant only_adds_waypoints(old @kinds, @kinds)
+      invariant every id in chain { (old @kinds).get(id) is some(:straight) }
+
       size = size % max_stretch + 1
       sizes[before] = size
       if size == 1 { @kinds[before] = :waypoint }
@@ -167,40 +283,78 @@ fn Graph.leads_back(self, id: Int, fork: Block) -> Bool {
 }
 
 fn Graph.add_exits(edit self, blocks: [Block]) {
+  proved require @links.size == blocks.size, are_kinds_of(@kinds, blocks)
+  proved require @is_numbered(blocks, blocks.size), @has_lists(), @exits.is_empty()
+  claim @is_valid() and @has_exits(@sites.size)
+
   @exits.push(Exit { second: if blocks.is_empty() { Stretch {} } else { @add_stretch(0) } })
   var successors = List<BlockId>(), forks = 0, arms = Map<BlockId, Stretch>()
   for id, block in blocks {
+    invariant @is_valid() and @has_exits(junctions_before(@kinds, id)) and @has_arms(arms)
+
     if @kinds[id] is :straight { continue }
     list_successors(block, edit successors)
-    var exit = Exit {}
-    match @kinds[id] {
-      :straight | :dead_end => {}
-      :direct_call | :fixed_return => exit.first = @add_stretch(successors[0])
-      :waypoint => {
-        exit.first = @add_stretch(successors[0], from: BlockId(id))
-        exit.first.size = max(exit.first.size, exit.first.stride)
-      }
-      :fork | :loop_fork => {
-        exit.first = @add_stretch(successors[0], from: BlockId(id))
-        exit.second = Stretch { ..@add_stretch(successors[1], from: BlockId(id)), is_high: true }
-        exit.number = u32(forks)
-        forks += 1
-      }
-      :switch | :indirect_call => {
-        @most_choices = max(@most_choices, successors.size)
-        exit.number = @add_list(successors, edit arms)
-      }
-      :open_return => exit.number = @add_list(successors, edit arms)
+    spec before = self
+    var exit = @add_ways_out(BlockId(id), successors, edit arms)
+    if @kinds[id] is :fork | :loop_fork {
+      exit.number = u32(forks)
+      forks += 1
     }
 
     if block is :call(_, resume) { exit.second = @add_stretch(resume) }
+    prove @extends(before)
+    proof exits_still_fit(before, self)
+    prove @fits(@exits.size, exit.first, exit.second, exit.number)
     @exits.push(exit)
+  }
+}
+
+// Adds the stretches that start at a junction's successors.
+fn Graph.add_ways_out(
+  edit self,
+  id: BlockId,
+  successors: [BlockId],
+  edit arms: Map<BlockId, Stretch>,
+) -> Exit {
+  proved require @is_valid(), @has_arms(arms)
+  claim @is_valid() and @has_arms(arms) and @extends(old self)
+  claim match @kind(id) {
+    :straight | :dead_end => true
+    :direct_call | :fixed_return | :waypoint => @has_stretch(result.first)
+    :fork | :loop_fork => @has_stretch(result.first) and @has_stretch(result.second)
+    :switch | :indirect_call => successors.size == @list_size(result.number) <= @most_choices
+    :open_return => @list_size(result.number) >= 0
+  }
+
+  match @kinds[id] {
+    :straight | :dead_end => Exit {}
+    :direct_call | :fixed_return => Exit { first: @add_stretch(successors[0]) }
+    :waypoint => {
+      first = @add_stretch(successors[0], from: id)
+      Exit { first: Stretch { ..first, size: max(first.size, first.stride) } }
+    }
+    :fork | :loop_fork => Exit {
+      first: @add_stretch(successors[0], from: id),
+      second: Stretch { ..@add_stretch(successors[1], from: id), is_high: true },
+    }
+    :switch | :indirect_call => {
+      @most_choices = max(@most_choices, successors.size)
+      Exit { number: @add_list(successors, edit arms) }
+    }
+    :open_return => Exit { number: @add_list(successors, edit arms) }
   }
 }
 
 // Lists that have the same block share its stretch, by `arms`.
 fn Graph.add_list(edit self, successors: [BlockId], edit arms: Map<BlockId, Stretch>) -> u32 {
-  for target in successors {
+  proved require @is_valid(), @has_arms(arms)
+  claim @is_valid() and @has_arms(arms) and @extends(old self)
+  claim @list_size(result) == successors.size
+
+  for done, target in successors {
+    invariant @has_links() and @has_arms(arms) and @extends(old self)
+    invariant @arms.size == old @arms.size + done and every arm in @arms { @has_stretch(arm) }
+
     arm = arms.get_or_insert_by(target, () => @add_stretch(target))
     @arms.push(arm)
   }
@@ -213,6 +367,10 @@ fn Graph.add_list(edit self, successors: [BlockId], edit arms: Map<BlockId, Stre
 // Adds the stretch that starts at `first`. It's repeated if it ends at the junction that it's
 // `from`.
 fn Graph.add_stretch(edit self, first: BlockId, from: BlockId = nowhere) -> Stretch {
+  proved require @has_links()
+  claim identical(self, Graph { ..old self, rows: @rows }) and (old @rows).is_prefix_of(@rows)
+  claim @has_stretch(result) and @first_step(result) == first
+
   var steps = [first; max_stretch], size = 1
   while @kinds[steps[size - 1]] is :straight {
     steps[size] = @links[steps[size - 1]]

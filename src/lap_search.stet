@@ -12,6 +12,8 @@ const max_stride = 320
 
 // A search finds laps of up to its stride squared, which is its reach.
 pub type Search { stride: Int } where 20 <= stride <= max_stride
+  // All that it reads is in the part of the log that's kept.
+  claim @reach() + @span() <= max_depth
 
 // The short ones find a short lap without waiting for it to fill the longest one's reach. The
 // longest goes first, so that something that repeats inside a lap can't hide the lap itself.
@@ -23,8 +25,9 @@ pub const searches = [
   Search { stride: 20 },
 ]
 
-// How far back in the log any search reads.
-pub const max_depth = 2 * max_stride * max_stride + max_stride
+// The longest lap that can be found, and how far back in the log any search reads.
+pub const max_lap = max_stride * max_stride
+pub const max_depth = 2 * max_lap + max_stride
 
 const multiplier: u32 = 0x2c92_77b5
 
@@ -53,6 +56,10 @@ pub fn Search.rest(self) -> Int { 2 * @reach() }
 // an `escape`, the choice is at the same place in `wide`, which is empty if there are none.
 pub fn Search.shortest_lap(self, log: [u8], wide: [u32]) -> Size? {
   require log.size >= max_depth
+  proved require wide.is_empty() or wide.size >= log.size
+  claim never panics
+  claim terminates
+  claim if result is some(lap) { 1 <= lap <= max_lap }
 
   if not may_have_lap(log, @reach(), @span()) { return none }
 
@@ -69,6 +76,9 @@ pub fn Search.shortest_lap(self, log: [u8], wide: [u32]) -> Size? {
 // matches the windows whose ages are those multiples against those whose ages are the remainders.
 // FORMAT.md defines their hashes.
 simd fn Search.match_windows<T: Plain + Equal>(self, choices: [T], value: fn(T) -> u32) -> Size? {
+  proved require choices.size == @reach() + @span()
+  claim if result is some(lap) { 1 <= lap <= max_lap }
+
   (stride, reach, size) = (@stride, @reach(), choices.size)
   (stride_shift, reach_shift) = (power(stride), power(reach))
   weights = powers[max_stride - stride..]
@@ -113,6 +123,10 @@ const lanes = 64
 // It only compares a lap in full if it fits four probes. Those are the places of the newest choice,
 // and of the last three that ruled a lap out.
 simd fn may_have_lap(log: [u8], reach: Int, span: Int) -> Bool {
+  proved require 400 <= reach <= span <= reach + max_stride, reach <= max_lap, log.size >= max_depth
+  claim never panics
+  claim terminates
+
   // Runs of one choice are common, so the first probes are where those end.
   var probes = [log.size - 1; 4]
   for k in 1..4 {

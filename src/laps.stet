@@ -5,7 +5,7 @@
 // It keeps the latest choices of all forks and switches, and after a wrong guess it looks for a
 // distance at which they repeat. That lap is followed until the next wrong guess.
 
-import ./lap_search { escape, max_depth, searches }
+import ./lap_search { escape, max_depth, max_lap, searches }
 
 // The most choices that can be noted between two calls of `make_room`.
 pub const max_room = 120_000
@@ -23,6 +23,9 @@ pub const last_end = log_size - run_size
 const lap_patience = 512
 const calm_patience = 4096
 
+// No frame has as many steps as this, so there's no use in waiting longer.
+const max_patience = 1 << 57
+
 pub type Laps {
   // The latest choices, up to `end`. A path is taken to come after endless choices of 0.
   log: Box<[u8; log_size]> = Box.of([u8(0); log_size]),
@@ -39,8 +42,18 @@ pub type Laps {
   rehearsal_due: Int = max_depth + calm_patience,
   patience: Int = calm_patience,
 }
+  claim max_depth <= @end <= last_end and @lap <= max_lap
+  claim @wide.size == log_size or (@wide.is_empty() and every byte in @log { byte != escape })
+  claim 0 <= @patience <= max_patience and 0 <= @rehearsal_due <= last_end + max_patience
+  claim @first_due >= 0 and every due in @due { due >= 0 }
+  claim every method { @wide.size == old @wide.size }
+
+// Whether it can note any choice of a branch that has this many successors.
+pub spec fn Laps.takes(self, choices: Int) -> Bool { choices <= escape or not @wide.is_empty() }
 
 pub fn Laps.new(most_choices: Int) -> Laps {
+  claim result.takes(most_choices)
+
   var laps = Laps { wide: List.filled(if most_choices > escape { log_size } else { 0 }, u32(0)) }
   for i, search in searches { laps.due[i] = laps.end + search.rest() }
   laps
@@ -49,6 +62,7 @@ pub fn Laps.new(most_choices: Int) -> Laps {
 // Drops the choices that are too old to be searched, if that's needed to fit this many more.
 pub inline fn Laps.make_room(edit self, choices: Size) {
   require choices <= max_room
+  claim @end + choices <= last_end and @lap == old @lap
 
   if @end > last_end - choices { @drop_oldest() }
 }
@@ -63,6 +77,8 @@ fn Laps.drop_oldest(edit self) {
 
 // Counts these choices toward what's due, though `end` doesn't include them.
 fn Laps.bring_forward(edit self, choices: Int) {
+  proved require choices >= 0
+
   for edit due in @due { due -= min(choices, due) }
   @first_due -= min(choices, @first_due)
   @rehearsal_due -= min(choices, @rehearsal_due)
@@ -84,6 +100,9 @@ pub inline fn Laps.guess(self, choices: Int) -> u32? {
 
 // Notes the choice of a fork or a switch, whoever guessed it.
 pub inline fn Laps.note(edit self, choice: u32) {
+  proved require @end < last_end, @takes(choice + 1)
+  claim @end == old @end + 1 and @lap == old @lap
+
   @log[@end] = u8(min(choice, escape))
   if choice >= escape { @wide[@end] = choice }
   @end += 1
@@ -92,6 +111,8 @@ pub inline fn Laps.note(edit self, choice: u32) {
 // Notes several choices of a fork that are all the same.
 pub inline fn Laps.note_run(edit self, is_high: Bool, size: Int) {
   require 0 <= size <= max_run
+  proved require @end + size <= last_end
+  claim @end == old @end + size and @lap == old @lap
 
   @log[@end..@end + run_size].copy_from([u8(is_high); run_size])
   @end += size
@@ -99,11 +120,18 @@ pub inline fn Laps.note_run(edit self, is_high: Bool, size: Int) {
 
 // Call this after noting a choice that was guessed wrong.
 pub inline fn Laps.note_miss(edit self) {
+  claim never panics
+  claim terminates
+  claim @end == old @end
+
   @lap = if @end < @first_due { 0 } else { @find_lap() else 0 }
   @expect_repeat()
 }
 
 fn Laps.find_lap(edit self) -> Size? {
+  claim @end == old @end
+  claim if result is some(lap) { lap <= max_lap }
+
   var lap: Size? = none
   for i, search in searches {
     if lap is none and @end >= @due[i] {
@@ -123,14 +151,19 @@ inline fn Laps.expect_repeat(edit self) {
 
 // What a rehearsal is to try: choices that repeat with this period, up to this many of them.
 pub data Plan { period: Size, max_choices: Size }
+  where 0 < period <= max_lap, max_choices <= max_room
 
 pub inline fn Laps.is_rehearsal_due(self) -> Bool { @end >= @rehearsal_due }
 
 // Returns none if the latest choices don't repeat. Each rehearsal waits longer than the last, so
 // those that come to nothing take little of the time.
 pub fn Laps.plan_rehearsal(edit self) -> Plan? {
+  claim never panics
+  claim terminates
+  claim @end == old @end
+
   waited = @patience
-  @patience *= 3
+  @patience = min(3 * waited, max_patience)
   @rehearsal_due = @end + @patience
 
   // A path that's never guessed wrong has no lap, but may repeat all the same.
@@ -142,6 +175,10 @@ pub fn Laps.plan_rehearsal(edit self) -> Plan? {
 
 // Whether each of the latest `size` choices is the one from a period before it.
 pub fn Laps.has_repeated(self, period: Size, size: Size) -> Bool {
+  proved require period + size <= @end
+  claim never panics
+  claim terminates
+
   start = @end - size
   for at in start..@end {
     if @log[at] != @log[at - period] { return false }
@@ -152,11 +189,17 @@ pub fn Laps.has_repeated(self, period: Size, size: Size) -> Bool {
 }
 
 // Forgets the choices since the log had this end, which has to be since room was last made.
-pub fn Laps.rewind(edit self, end: Size) { @end = end }
+pub fn Laps.rewind(edit self, end: Size) {
+  proved require max_depth <= end <= @end
+
+  @end = end
+}
 
 // Notes that the latest `period` choices have been made again and again, for this many in all.
 pub fn Laps.skip(edit self, period: Size, choices: Int) {
-  require 0 < period <= max_room, choices % period == 0
+  require 0 < period <= max_room, choices >= 0, choices % period == 0
+  claim never panics
+  claim terminates
 
   // Only the latest of them can ever be searched.
   kept = min(choices, max_depth.round_up(period))
@@ -165,6 +208,8 @@ pub fn Laps.skip(edit self, period: Size, choices: Int) {
   // Each copy is of whole periods, so the next can be twice as long.
   var done = 0
   while done < kept {
+    decreases kept - done
+
     size = min(kept - done, min(done + period, max_room / period * period))
     @make_room(size)
     @log.copy_items(@end - size, @end, size)
