@@ -5,6 +5,7 @@ import ./code_map { BlockId, CodeMap }
 import ./detours { Detour, DetourReader }
 import ./frames { Frame, FrameReader }
 import ./graph { Row, Stretch, max_stretch, row_size }
+import ./laps { last_end }
 import ./repeats { Repeat }
 import ./turns { Distance, TurnReader }
 import ./walk { Glide, Walk }
@@ -40,6 +41,7 @@ pub type Decoder {
   script: Script? = none,
   failure: BadStream? = none,
 }
+  claim @walk.is_sound()
 
 // Starts to read a stream that was made with `map`.
 pub fn Decoder.new(take map: CodeMap) -> Decoder {
@@ -71,7 +73,11 @@ pub fn Decoder.finish(take self) fails BadStream {
 // Returns how many steps it put in the batch. They all come from one frame, so a damaged frame
 // doesn't take the steps before it with it.
 fn Decoder.fill_batch(edit self) -> Size fails BadStream {
+  claim terminates
+
   loop {
+    decreases @input.unread().size
+
     if edit @script is some(script) {
       count = min(script.steps - script.steps_done, batch_size)
       script.play(edit @walk, edit @batch, count)
@@ -85,8 +91,15 @@ fn Decoder.fill_batch(edit self) -> Size fails BadStream {
 
 // Puts the next `count` steps in the batch.
 fn Script.play(edit self, edit walk: Walk, edit batch: Batch, count: Size) fails BadStream {
+  proved require walk.is_sound()
+  claim terminates
+  claim walk.is_sound() and walk.graph == old walk.graph
+
   var filled = 0
   while @next_detour is some(detour) and detour.at < @steps_done + count {
+    invariant walk.is_sound() and walk.graph == old walk.graph
+    decreases @detours.bytes_left() + Int(@next_detour is not none)
+
     at = detour.at - @steps_done
     if at < filled { fail :damaged }
     if at > filled { @follow(edit walk, edit batch, filled, at) }
@@ -113,6 +126,10 @@ fn Script.play(edit self, edit walk: Walk, edit batch: Batch, count: Size) fails
 fn Script.follow(edit self, edit walk: Walk, edit batch: Batch, from: Size, to: Size)
     fails BadStream {
   require to <= batch_size
+  proved require walk.is_sound()
+  claim terminates
+  claim walk.is_sound() and walk.graph == old walk.graph
+  claim identical(@detours, old @detours)
 
   if @echo is none and walk.predictor.laps.is_rehearsal_due() {
     @skip_rounds(edit walk, @steps_done + from)
@@ -132,6 +149,10 @@ fn Script.follow(edit self, edit walk: Walk, edit batch: Batch, from: Size, to: 
 
   var glide = Glide { junction: walk.graph.links[walk.block], kind, at, guesses: @right_guesses }
   while glide.at < to {
+    invariant walk.can_glide(glide) and walk.graph == old walk.graph
+    invariant glide.at >= to or walk.predictor.laps.end + to - glide.at <= last_end
+    decreases to + max_stretch - glide.at
+
     if walk.predictor.laps.is_following() {
       glide_on_lap(edit walk, edit glide, edit batch, to)
     } else {
@@ -161,6 +182,10 @@ fn Script.follow(edit self, edit walk: Walk, edit batch: Batch, from: Size, to: 
 
 // Skips as many rounds of a repeat as come before the next surprise, if that's worth a rehearsal.
 fn Script.skip_rounds(edit self, edit walk: Walk, step: Size) {
+  proved require walk.is_sound()
+  claim terminates
+  claim walk.is_sound() and walk.graph == old walk.graph
+
   calm_steps = min(@next_detour?.at else @steps, @steps) - step
   if min(@right_guesses, calm_steps) < min_rounds * walk.predictor.laps.lap { return }
   repeat = repeats.rehearse(edit walk) else return
@@ -189,12 +214,20 @@ fn Script.play_echo(edit self, edit steps: [BlockId]) -> Size {
 // Each copy of the inner loop is a function of its own, which leaves it the most registers.
 simd fn glide_on_lap(edit walk: Walk, edit glide: Glide, edit batch: Batch, to: Size) {
   require to <= batch_size
+  proved require walk.can_glide(glide)
+  claim terminates
+  claim walk.has_glided(old walk, glide, old glide, to)
+  claim glide.at >= to or glide.kind.needs_guess() or glide.kind is :dead_end
 
   walk.glide(edit glide, to, true, (at, row, _) => copy_row(edit batch, at, row))
 }
 
 simd fn glide_off_lap(edit walk: Walk, edit glide: Glide, edit batch: Batch, to: Size) {
   require to <= batch_size
+  proved require walk.can_glide(glide)
+  claim terminates
+  claim walk.has_glided(old walk, glide, old glide, to)
+  claim glide.at >= to or glide.kind.needs_guess() or glide.kind is :dead_end
 
   walk.glide(edit glide, to, false, (at, row, _) => copy_row(edit batch, at, row))
 }
@@ -207,6 +240,13 @@ inline fn copy_row(edit batch: Batch, at: Size, row: Row) -> Bool {
 
 // Leaves the junction that a glide has stopped at, by another way than the one that's guessed.
 inline fn Script.correct(edit self, edit walk: Walk, glide: Glide) -> Stretch fails BadStream {
+  proved require walk.can_glide(glide), walk.predictor.laps.end < last_end
+  proved require glide.kind.needs_guess() or glide.kind is :dead_end
+  claim terminates
+  claim walk.is_sound() and walk.graph == old walk.graph
+  claim walk.predictor.laps.end <= old walk.predictor.laps.end + 1
+  claim if succeeds { walk.graph.has_stretch(result) }
+
   edit junction = walk.junctions[glide.junction]
   number = junction.number
   if glide.kind is :fork | :loop_fork {
@@ -226,8 +266,9 @@ inline fn Script.correct(edit self, edit walk: Walk, glide: Glide) -> Stretch fa
 
   // The wrong guess is left out of the choices.
   other = @turns.choice(choices - 1)
-  choice =
-    walk.predictor.switch(edit junction, true, (_, guess) => u32(other + Int(other >= guess)))
+  guess = walk.predictor.guess_switch(junction, true)
+  choice = u32(other + Int(other >= guess.choice))
+  walk.predictor.learn_switch(edit junction, guess, choice)
   walk.predictor.laps.note_miss()
   if glide.kind is :indirect_call { walk.returns.push(glide.junction) }
   walk.graph.arm(number, choice)

@@ -59,12 +59,16 @@ pub type DetourReader {
   last_at: Size = 0,
   last_target: u32 = 0,
 }
+  claim 0 <= @position <= @bytes.size
+
+pub spec fn DetourReader.bytes_left(self) -> Int { @bytes.size - @position }
 
 pub fn DetourReader.new(take bytes: List<u8>) -> DetourReader { DetourReader { bytes } }
 
 // Returns the next detour, or none after the last.
 pub fn DetourReader.next(edit self) -> Detour? fails BadStream {
   claim @bytes == old @bytes
+  claim @bytes_left() <= (old self).bytes_left() - Int(succeeds and result is not none)
   claim (succeeds and result is none) == (old @position == @bytes.size)
   claim every detour: Detour {
     if detour.at >= old @last_at
@@ -88,6 +92,7 @@ pub fn DetourReader.next(edit self) -> Detour? fails BadStream {
 
 fn DetourReader.number(edit self) -> u64 fails BadStream {
   claim identical(self, DetourReader { ..old self, position: @position })
+  claim @position >= old @position + Int(succeeds)
   claim every n: u64 {
     if appears_at(@bytes, leb128.encoding(n), old @position) {
       succeeds and result == n and @position == old @position + leb128.encoding(n).size

@@ -4,6 +4,7 @@ import ./code_map { BlockId, CodeMap }
 import ./detours { Detour, DetourWriter, Route }
 import ./frames { Frame, FrameWriter }
 import ./graph { JunctionId, Row, max_stretch, row_size }
+import ./laps { last_end }
 import ./repeats { Repeat }
 import ./turns { Distance, TurnWriter }
 import ./walk { Glide, Walk }
@@ -27,6 +28,10 @@ type Draft {
 type Echo { repeat: Repeat, steps: Int = 0 }
 
 pub type Encoder { walk: Walk, draft: Draft = Draft {}, echo: Echo? = none, output: FrameWriter }
+  claim @walk.is_sound()
+
+// How many more choices its log has room for.
+spec fn Encoder.room(self) -> Int { last_end - @walk.predictor.laps.end }
 
 // Starts a stream for one path through `map`.
 pub fn Encoder.new(take map: CodeMap) -> Encoder {
@@ -35,8 +40,12 @@ pub fn Encoder.new(take map: CodeMap) -> Encoder {
 
 // Adds the path's next steps. The stream doesn't depend on how the path is split between calls.
 pub fn Encoder.push(edit self, steps: [BlockId]) {
+  claim terminates
+
   var rest = steps
   while not rest.is_empty() {
+    decreases 2 * rest.size + Int(@echo is not none)
+
     if edit @echo is some(echo) {
       rest = rest[echo.hear(rest)..]
       if not rest.is_empty() { @end_echo() }
@@ -56,6 +65,8 @@ pub fn Encoder.take_bytes(edit self) -> List<u8> { @output.take_bytes() }
 
 // Ends the stream, and returns all of its bytes that haven't been taken.
 pub fn Encoder.finish(take self) -> List<u8> {
+  claim terminates
+
   @end_echo()
   @end_frame(true)
   @output.take_bytes()
@@ -82,6 +93,9 @@ simd fn Echo.hear(edit self, steps: [BlockId]) -> Size {
 
 // Brings the walk up to date, by skipping the whole rounds and then walking the rest.
 fn Encoder.end_echo(edit self) {
+  claim terminates
+  claim @echo is none
+
   Echo { repeat, steps } = @echo.take() else return
   rounds = steps / repeat.size
   repeat.skip(edit @walk, rounds)
@@ -92,11 +106,17 @@ fn Encoder.end_echo(edit self) {
 
 // Glides over the steps that are as it guesses, and takes the rest one at a time.
 inline fn Encoder.push_piece(edit self, steps: [BlockId]) {
+  claim terminates
+  claim identical(@echo, old @echo)
+
   @walk.predictor.laps.make_room(steps.size)
 
   // Where one surprise follows another, it doesn't pay to start a glide until there's a gap.
   var at: Size = 0, is_rough = false
   while at < steps.size {
+    invariant @room() >= steps.size - at
+    decreases steps.size - at
+
     if at < glide_limit(steps) and not is_rough {
       end = @glide(steps, at)
       (at, is_rough) = (end, end == at)
@@ -114,6 +134,10 @@ inline fn Encoder.push_piece(edit self, steps: [BlockId]) {
 // Takes the steps from `at` that are as it guesses, if it's at a junction. Returns where it
 // stopped.
 inline fn Encoder.glide(edit self, steps: [BlockId], at: Size) -> Size {
+  proved require at < glide_limit(steps)
+  claim terminates
+  claim at <= result < steps.size and @room() >= (old self).room() - (result - at)
+
   kind = @walk.graph.kind(@walk.block)
   if kind is :straight | :dead_end { return at }
 
@@ -134,6 +158,10 @@ inline fn Encoder.glide(edit self, steps: [BlockId], at: Size) -> Size {
 inline fn glide_limit(steps: [BlockId]) -> Size { max(steps.size - max_stretch, 0) }
 
 simd fn glide_on_lap(edit walk: Walk, edit glide: Glide, steps: [BlockId]) {
+  proved require walk.can_glide(glide)
+  claim terminates
+  claim walk.has_glided(old walk, glide, old glide, glide_limit(steps))
+
   walk.glide(
     edit glide,
     glide_limit(steps),
@@ -143,6 +171,10 @@ simd fn glide_on_lap(edit walk: Walk, edit glide: Glide, steps: [BlockId]) {
 }
 
 simd fn glide_off_lap(edit walk: Walk, edit glide: Glide, steps: [BlockId]) {
+  proved require walk.can_glide(glide)
+  claim terminates
+  claim walk.has_glided(old walk, glide, old glide, glide_limit(steps))
+
   walk.glide(
     edit glide,
     glide_limit(steps),
@@ -178,6 +210,10 @@ inline fn Encoder.go_straight_on(edit self, steps: [BlockId]) -> Size {
 
 // Takes any step, and says whether it was a surprise.
 inline fn Encoder.step(edit self, next: BlockId) -> Bool {
+  proved require @room() > 0
+  claim terminates
+  claim @room() >= (old self).room() - 1
+
   bits = @draft.turns.bit_count()
   is_on_map = @follow(next)
   if not is_on_map { @leave_map(next) }
@@ -192,6 +228,9 @@ inline fn Encoder.step(edit self, next: BlockId) -> Bool {
 // If the step carries on from where the path was last interrupted, it's guessed from there as
 // usual. That way, the loop counters and the return stack don't miss it.
 inline fn Encoder.leave_map(edit self, next: BlockId) {
+  proved require @room() > 0
+  claim @room() >= (old self).room() - 1
+
   @walk.resume()
   var route = Route.resume
   if not @follow(next) {
@@ -205,6 +244,11 @@ inline fn Encoder.leave_map(edit self, next: BlockId) {
 
 // Takes one step along the map. It returns false, and changes nothing, if the map has no such step.
 inline fn Encoder.follow(edit self, next: BlockId) -> Bool {
+  proved require @room() > 0
+  claim terminates
+  claim if result { @room() >= (old self).room() - 1 } else { identical(self, old self) }
+  claim @walk.graph == old @walk.graph and @walk.block == old @walk.block
+
   link = @walk.graph.links.get(@walk.block) else return false
   kind = @walk.graph.kind(@walk.block)
   is_allowed = match kind {
@@ -223,6 +267,12 @@ inline fn Encoder.follow(edit self, next: BlockId) -> Bool {
 }
 
 fn Encoder.follow_fork(edit self, id: JunctionId, next: BlockId) -> Bool {
+  proved require @room() > 0
+  proved require @walk.graph.is_fork(id)
+  claim terminates
+  claim if result { @room() >= (old self).room() - 1 } else { identical(self, old self) }
+  claim @walk.graph == old @walk.graph and @walk.block == old @walk.block
+
   edit fork = @walk.junctions[id]
   if next != @walk.graph.first_step(fork.first) and next != @walk.graph.first_step(fork.second) {
     return false
@@ -241,19 +291,21 @@ fn Encoder.follow_fork(edit self, id: JunctionId, next: BlockId) -> Bool {
 }
 
 fn Encoder.follow_switch(edit self, id: JunctionId, next: BlockId) -> Bool {
+  proved require @room() > 0
+  proved require @walk.graph.is_switch(id)
+  claim terminates
+  claim if result { @room() >= (old self).room() - 1 } else { identical(self, old self) }
+  claim @walk.graph == old @walk.graph and @walk.block == old @walk.block
+
   edit junction = @walk.junctions[id]
   choice = @walk.graph.find_target(junction.number, next) else return false
   choices = @walk.graph.list(junction.number).size
-  var guessed = 0
-  _ = @walk.predictor.switch(edit junction, true, (_, guess) => {
-    guessed = guess
-    u32(choice)
-  })
-
-  @draft.note_guess(guessed == choice)
-  if guessed != choice {
+  guess = @walk.predictor.guess_switch(junction, true)
+  @walk.predictor.learn_switch(edit junction, guess, u32(choice))
+  @draft.note_guess(guess.choice == choice)
+  if guess.choice != choice {
     // The wrong guess is left out of the choices.
-    @draft.turns.put_choice(choice - Int(choice > guessed), choices - 1)
+    @draft.turns.put_choice(choice - Int(choice > guess.choice), choices - 1)
     @walk.predictor.laps.note_miss()
   }
 

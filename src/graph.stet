@@ -28,6 +28,10 @@ pub type Kind =
   | fixed_return
   | open_return
 
+pub spec fn Kind.needs_guess(self) -> Bool {
+  self is :fork | :loop_fork | :switch | :indirect_call | :open_return
+}
+
 // Junctions are numbered from 1, in the order of their blocks. Number 0 is made up, and is a call
 // that resumes at block 0, which is what an empty return stack guesses.
 pub type JunctionId = u32
@@ -107,6 +111,14 @@ pub spec fn Graph.has_stretch(self, stretch: Stretch) -> Bool {
 
 pub spec fn Graph.is_call(self, id: Int) -> Bool {
   id == 0 or @has_junction(id, :direct_call) or @has_junction(id, :indirect_call)
+}
+
+pub spec fn Graph.is_fork(self, id: Int) -> Bool {
+  @has_junction(id, :fork) or @has_junction(id, :loop_fork)
+}
+
+pub spec fn Graph.is_switch(self, id: Int) -> Bool {
+  @has_junction(id, :switch) or @has_junction(id, :indirect_call)
 }
 
 // Returns -1 if there's no such list.

@@ -125,6 +125,8 @@ pub inline fn History.vote(
   own: Candidate,
   choices: Int,
 ) -> Vote {
+  claim result.choice < choices or result.choice == own.choice
+
   slots = @slots(number, record)
   if @candidates.unanimous(slots) is some(choice) and choice < choices {
     return Vote { slots, choice, is_unanimous: true }

@@ -49,7 +49,8 @@ pub type Laps {
   claim every method { @wide.size == old @wide.size }
 
 // Whether it can note any choice of a branch that has this many successors.
-pub spec fn Laps.takes(self, choices: Int) -> Bool { choices <= escape or not @wide.is_empty() }
+pub spec fn Laps.takes(self, choices: Int) -> Bool { choices <= escape or @is_wide() }
+pub spec fn Laps.is_wide(self) -> Bool { not @wide.is_empty() }
 
 pub fn Laps.new(most_choices: Int) -> Laps {
   claim result.takes(most_choices)

@@ -3,8 +3,8 @@
 
 import ./candidates { Candidate }
 import ./graph { Exit, Graph, Stretch }
-import ./history { History, Record }
-import ./laps { Laps, max_run }
+import ./history { History, Record, Vote }
+import ./laps { Laps, last_end, max_run }
 import ./loop_counter { LoopCounter }
 import ./trip_table { TripTable }
 
@@ -22,6 +22,17 @@ pub fn Junction.new(exit: Exit) -> Junction {
   Junction { first: exit.first, second: exit.second, number: exit.number }
 }
 
+pub spec fn Junction.fits(self, graph: Graph, id: Int) -> Bool {
+  graph.fits(id, @first, @second, @number)
+}
+
+// Whether it has the same ways out as it had before, in either order.
+pub spec fn Junction.has_ways_of(self, before: Junction) -> Bool {
+  @number == before.number
+    and ((@first == before.first and @second == before.second)
+      or (@first == before.second and @second == before.first))
+}
+
 // Sets its loop counter apart from all others.
 pub inline fn Junction.owner(self, is_switch: Bool) -> u32 { @number *% 2 +% u32(is_switch) }
 
@@ -35,9 +46,36 @@ pub data Switch {
   candidate: Candidate = Candidate {},
 }
 
+// Whether it's that of this list, and can only guess a block that's in it.
+pub spec fn Switch.fits(self, graph: Graph, number: Int) -> Bool {
+  graph.list_starts.get(number) == @first_arm
+    and @choices == graph.list_size(number)
+    and @is_sound()
+}
+
+spec fn Switch.is_sound(self) -> Bool {
+  max(@usual, max(@exit, @candidate.choice)) < max(@choices, 1)
+}
+
 pub data Predictor { history: History, trips: TripTable, laps: Laps, switches: List<Switch> }
 
+pub spec fn Predictor.fits(self, graph: Graph) -> Bool {
+  @laps.takes(graph.most_choices)
+    and @switches.size == graph.list_starts.size - 1
+    and every number, switch in @switches { switch.fits(graph, number) }
+}
+
+// Whether it has noted this many more choices, on the same lap.
+pub spec fn Predictor.has_noted(self, choices: Int, before: Predictor) -> Bool {
+  @laps.end == before.laps.end + choices
+    and @laps.lap == before.laps.lap
+    and @laps.is_wide() == before.laps.is_wide()
+}
+
 pub fn Predictor.new(graph: Graph) -> Predictor {
+  proved require graph.is_valid()
+  claim result.fits(graph)
+
   Predictor {
     history: History.new(graph.most_choices),
     trips: TripTable.new(),
@@ -60,6 +98,16 @@ pub inline fn Predictor.fork<E>(
   has_lap: Bool,
   is_right: fn(Stretch) -> Bool fails E,
 ) -> Stretch fails E {
+  proved require @laps.end < last_end
+  claim if succeeds {
+    @has_noted(1, old self)
+      and @switches == old @switches
+      and fork.has_ways_of(old fork)
+      and (result == old fork.first or result == old fork.second)
+  } else {
+    identical(self, old self) and fork == old fork
+  }
+
   if has_lap and @laps.guess(2) is some(by_lap) {
     return @settle(edit fork, by_lap != u32(fork.first.is_high), is_right)
   }
@@ -93,6 +141,8 @@ inline fn Predictor.settle<E>(
   guesses_exit: Bool,
   is_right: fn(Stretch) -> Bool fails E,
 ) -> Stretch fails E {
+  proved require @laps.end < last_end
+
   if takes_exit(fork, guesses_exit, is_right) {
     @take_exit(edit fork)
   } else {
@@ -115,6 +165,8 @@ pub inline fn Junction.can_spin(self) -> Bool { @first.stride != 0 and @counter.
 // Does what `take_usual` does, several times over.
 pub inline fn Predictor.take_passes(edit self, edit fork: Junction, passes: Int) {
   require 0 <= passes <= max_run
+  proved require @laps.end + passes <= last_end
+  claim @has_noted(passes, old self) and @switches == old @switches and fork.has_ways_of(old fork)
 
   @history.note_run(edit fork.record, fork.first.is_high, passes)
   @laps.note_run(fork.first.is_high, passes)
@@ -133,12 +185,22 @@ pub inline fn Predictor.is_easy(self, fork: Junction, has_lap: Bool) -> Bool {
 // This and the next learn which way a fork has gone, and return that stretch. They leave the
 // history tables' weights as they are.
 pub inline fn Predictor.take_usual(edit self, edit fork: Junction) -> Stretch {
+  proved require @laps.end < last_end
+  claim never panics
+  claim @has_noted(1, old self) and @switches == old @switches and fork.has_ways_of(old fork)
+  claim result == old fork.first
+
   @note_fork(edit fork.record, fork.first.is_high)
   fork.counter.add_passes(1)
   fork.first
 }
 
 pub inline fn Predictor.take_exit(edit self, edit fork: Junction) -> Stretch {
+  proved require @laps.end < last_end
+  claim never panics
+  claim @has_noted(1, old self) and @switches == old @switches and fork.has_ways_of(old fork)
+  claim result == old fork.second
+
   @note_fork(edit fork.record, fork.second.is_high)
   if fork.counter.repeats_trip(fork.owner(false), @trips) { return fork.second }
   if fork.counter.turns_around() {
@@ -152,26 +214,56 @@ pub inline fn Predictor.take_exit(edit self, edit fork: Junction) -> Stretch {
 }
 
 inline fn Predictor.note_fork(edit self, edit record: Record, is_high: Bool) {
+  proved require @laps.end < last_end
+
   @history.note_fork(edit record, is_high)
   @laps.note(u32(is_high))
 }
 
-// Does what `fork` does for a switch. `correct` is given the place of its first successor in
-// `Graph.arms` and the guess, which is counted from there. It returns the truth.
-pub inline fn Predictor.switch<E>(
-  edit self,
-  edit junction: Junction,
-  has_lap: Bool,
-  correct: fn(Size, u32) -> u32 fails E,
-) -> u32 fails E {
-  edit switch = @switches[junction.number]
+// A guess of a switch, and what its loop counter and the history tables each said. The choices are
+// counted from `first_arm` in `Graph.arms`.
+pub type SwitchGuess {
+  pub readonly choice: u32,
+  pub readonly first_arm: Size,
+  vote: Vote,
+  by_counter: u32,
+  is_disputed: Bool,
+}
+
+// This and the next do what `fork` does, for a switch.
+pub inline fn Predictor.guess_switch(self, junction: Junction, has_lap: Bool) -> SwitchGuess {
+  proved require junction.number < @switches.size, @switches[junction.number].is_sound()
+  proved require @laps.takes(@switches[junction.number].choices)
+  claim never panics
+  claim result.first_arm == @switches[junction.number].first_arm
+  claim result.choice < max(@switches[junction.number].choices, 1)
+
+  switch = @switches[junction.number]
   vote = @history.vote(junction.number, junction.record, switch.candidate, switch.choices)
   by_counter = if junction.counter.expects_exit() { switch.exit } else { switch.usual }
   is_disputed = junction.counter.is_trusted() and by_counter != vote.choice
   guess = if is_disputed and not junction.record.is_ahead() { by_counter } else { vote.choice }
-  choice =
-    correct(switch.first_arm, if has_lap { @laps.guess(switch.choices) else guess } else { guess })
+  choice = if has_lap { @laps.guess(switch.choices) else guess } else { guess }
+  SwitchGuess { choice, first_arm: switch.first_arm, vote, by_counter, is_disputed }
+}
 
+pub inline fn Predictor.learn_switch(
+  edit self,
+  edit junction: Junction,
+  guess: SwitchGuess,
+  choice: u32,
+) {
+  proved require junction.number < @switches.size, choice < @switches[junction.number].choices
+  proved require @laps.end < last_end, @laps.takes(choice + 1)
+  claim never panics
+  claim @has_noted(1, old self) and junction.has_ways_of(old junction)
+  claim junction.second == old junction.second
+  claim every graph: Graph {
+    if (old self).fits(graph) { @fits(graph) }
+  }
+
+  SwitchGuess { vote, by_counter, is_disputed, .. } = guess
+  edit switch = @switches[junction.number]
   if is_disputed and choice == vote.choice { junction.record.win() }
   if is_disputed and choice == by_counter { junction.record.lose() }
   switch.candidate = switch.candidate.after(choice)
@@ -185,6 +277,4 @@ pub inline fn Predictor.switch<E>(
     junction.counter.end_trip(junction.owner(true), choice == switch.exit, edit @trips)
     switch.exit = choice
   }
-
-  choice
 }

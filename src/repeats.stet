@@ -7,7 +7,7 @@
 
 import ./candidates { Candidate }
 import ./code_map { BlockId }
-import ./graph { JunctionId, Kind }
+import ./graph { Graph, JunctionId, Kind, max_stretch }
 import ./history { Record, Weight }
 import ./laps { Plan }
 import ./predictor { Junction, Predictor, Switch }
@@ -50,8 +50,13 @@ pub fn Repeat.steps_after(self, done: Int, most: Int) -> [BlockId] {
 // Moves a walk on by whole rounds, from where the repeat was found.
 pub fn Repeat.skip(self, edit walk: Walk, rounds: Int) {
   require 0 <= rounds <= @max_rounds
+  proved require walk.is_sound()
+  claim terminates
+  claim walk.is_sound() and walk.graph == old walk.graph
 
   for branch in @branches {
+    invariant walk.is_sound() and walk.graph == old walk.graph
+
     edit junction = walk.junctions[branch.id]
     junction.counter.add_passes(branch.passes *% u32.wrap(rounds))
     if branch.record_after is some(after) { junction.record.repeat(after, branch.visits, rounds) }
@@ -63,6 +68,10 @@ pub fn Repeat.skip(self, edit walk: Walk, rounds: Int) {
 // Returns the round that the walk would keep repeating if all its guesses were right, and leaves
 // the walk as it was. Call it when `Laps.is_rehearsal_due`.
 pub fn rehearse(edit walk: Walk) -> Repeat? {
+  proved require walk.is_sound()
+  claim terminates
+  claim walk.is_sound() and walk.graph == old walk.graph
+
   plan = try walk.predictor.laps.plan_rehearsal()
   walk.predictor.laps.make_room(plan.max_choices)
   var rehearsal = Rehearsal { places: List.filled(walk.junctions.size, u32(0)) }
@@ -97,21 +106,42 @@ type Rehearsal {
 
 type Visited { id: JunctionId, junction: Junction, switch: Switch?, visits: Int = 0 }
 
+// Whether it's safe to put back all that has been saved.
+spec fn Rehearsal.fits(self, graph: Graph) -> Bool {
+  every visited in @branches {
+    visited.junction.fits(graph, visited.id)
+      and if visited.switch is some(switch) {
+        switch.fits(graph, visited.junction.number) and graph.is_switch(visited.id)
+      } else {
+        true
+      }
+  }
+}
+
 // Follows its guesses until it's back where it started after whole periods, and says whether it got
 // there.
 fn Rehearsal.walk_round(edit self, edit walk: Walk, plan: Plan) -> Bool {
+  proved require walk.is_sound(), @branches.is_empty()
+  claim terminates
+  claim walk.is_sound() and walk.graph == old walk.graph and @fits(walk.graph)
+  claim walk.predictor.laps.end >= old walk.predictor.laps.end
+
   var block = walk.block
-  while walk.graph.kind(block) is :straight {
+  for _ in 0..max_stretch {
+    if walk.graph.kind(block) is not :straight { break }
     block = walk.graph.links[block]
     @steps.push(block)
   }
 
   kind = walk.graph.kind(block)
-  if kind is :dead_end { return false }
+  if kind is :dead_end | :straight { return false }
   (start, depth, log_start) = (walk.graph.links[block], walk.returns.top, walk.predictor.laps.end)
   lead_in = @steps.size
   var glide = Glide { junction: start, kind, at: lead_in, guesses: max_steps }
   for _ in 0..junctions_per_choice * plan.max_choices {
+    invariant walk.can_glide(glide) and walk.graph == old walk.graph and @fits(walk.graph)
+    invariant walk.predictor.laps.end >= log_start
+
     is_too_long = glide.at >= max_steps or walk.predictor.laps.end - log_start >= plan.max_choices
     if is_too_long or glide.kind is :dead_end { return false }
     @prepare(walk, glide.junction, glide.kind)
@@ -138,6 +168,10 @@ fn Rehearsal.walk_round(edit self, edit walk: Walk, plan: Plan) -> Bool {
 
 // Saves all that leaving a junction may change.
 inline fn Rehearsal.prepare(edit self, walk: Walk, id: JunctionId, kind: Kind) {
+  proved require walk.is_sound(), walk.graph.has_junction(id, kind), @fits(walk.graph)
+  claim terminates
+  claim @fits(walk.graph)
+
   (junction, predictor) = (walk.junctions[id], walk.predictor)
   if kind is :fork | :loop_fork {
     if @places[id] == 0 { @save_branch(id, junction, none) }
@@ -219,7 +253,14 @@ fn Rehearsal.repeat(edit self, walk: Walk, period: Size, choices: Int) -> Repeat
 }
 
 fn Rehearsal.restore(self, edit walk: Walk) {
+  proved require walk.is_sound(), @fits(walk.graph)
+  claim terminates
+  claim walk.is_sound() and walk.graph == old walk.graph
+  claim walk.predictor.laps.end == old walk.predictor.laps.end
+
   for visited in @branches {
+    invariant walk.is_sound() and walk.graph == old walk.graph
+
     walk.junctions[visited.id] = visited.junction
     if visited.switch is some(switch) { walk.predictor.switches[visited.junction.number] = switch }
   }

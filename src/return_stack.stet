@@ -11,6 +11,9 @@ pub type ReturnStack { entries: [u32; depth] = [0; depth], pub readonly top: Int
 
 pub fn ReturnStack.new() -> ReturnStack { ReturnStack {} }
 
+// Every call that it could come to guess.
+pub spec fn ReturnStack.calls(self) -> [u32] { @entries }
+
 pub inline fn ReturnStack.guess(self) -> u32 { @entries[@top] }
 
 pub inline fn ReturnStack.push(edit self, call: u32) {

@@ -1,7 +1,7 @@
 // A walk along the map, with all that has been learned on it.
 
 import ./code_map { BlockId, nowhere }
-import ./graph { Graph, JunctionId, Kind, Row, Stretch, row_size }
+import ./graph { Graph, JunctionId, Kind, Row, Stretch, max_stretch, row_size }
 import ./laps { last_end, max_run }
 import ./predictor { Junction, Predictor }
 import ./return_stack { ReturnStack }
@@ -18,8 +18,26 @@ pub type Walk {
   pub returns: ReturnStack = ReturnStack.new(),
   bookmark: Bookmark = Bookmark {},
 }
+  claim @graph.is_valid()
+
+// Whether every guess that it could make is a stretch of its graph. Its block can be any at all.
+pub spec fn Walk.is_sound(self) -> Bool {
+  are_sound(@junctions, @graph) and @predictor.fits(@graph) and has_calls(@returns, @graph)
+}
+
+spec fn are_sound(junctions: [Junction], graph: Graph) -> Bool {
+  junctions.size == graph.sites.size
+    and every id, junction in junctions { junction.fits(graph, id) }
+}
+
+pub spec fn has_calls(returns: ReturnStack, graph: Graph) -> Bool {
+  every call in returns.calls() { graph.is_call(call) }
+}
 
 pub fn Walk.new(take graph: Graph) -> Walk {
+  proved require graph.is_valid(), graph.has_exits(graph.sites.size)
+  claim result.is_sound()
+
   junctions = graph.take_exits().map(exit => Junction.new(exit))
   Walk { junctions, predictor: Predictor.new(graph), graph }
 }
@@ -44,6 +62,27 @@ pub inline fn Walk.return_guess(self) -> Stretch { @junctions[@returns.guess()].
 // many more guesses it may make.
 pub data Glide { junction: JunctionId, kind: Kind, at: Size, guesses: Int }
 
+// Whether it has come from `start` to a junction, and has noted no more choices than it has made
+// guesses or taken steps.
+pub spec fn Glide.is_after(self, start: Glide, graph: Graph, choices: Int) -> Bool {
+  graph.has_junction(@junction, @kind)
+    and 0 <= choices <= min(@at - start.at, start.guesses - @guesses)
+    and @guesses >= 0
+}
+
+pub spec fn Walk.can_glide(self, glide: Glide) -> Bool {
+  @is_sound() and @graph.has_junction(glide.junction, glide.kind) and 0 <= glide.guesses <= 1 << 56
+}
+
+// Whether it's still sound, and a glide from `start` has brought it from `before`.
+pub spec fn Walk.has_glided(self, before: Walk, glide: Glide, start: Glide, limit: Int) -> Bool {
+  @is_sound()
+    and @block == before.block
+    and @graph == before.graph
+    and glide.is_after(start, @graph, @predictor.laps.end - before.predictor.laps.end)
+    and (glide.at == start.at or glide.at < limit + max_stretch)
+}
+
 // Leaves the inner loop from wherever a guess turns out not to be wanted.
 type Stop {}
 
@@ -60,17 +99,40 @@ pub inline fn Walk.glide(
   has_lap: Bool,
   lay: fn(Size, Row, Size) -> Bool,
 ) {
+  proved require @can_glide(glide)
+  claim terminates
+  claim @has_glided(old self, glide, old glide, limit)
+
   // The log of choices counts the guesses, apart from those of returns.
   var stop = min(@predictor.laps.end + glide.guesses, last_end)
   spare = glide.guesses - (stop - @predictor.laps.end)
+  spec (first_end, first_stop) = (@predictor.laps.end, stop)
   var id = glide.junction, kind = glide.kind, at = glide.at
   rows = @graph.rows[..]
   arms = @graph.arms[..]
   edit junctions = @junctions[..]
   _ = {
     while at < limit {
+      invariant are_sound(junctions, @graph)
+        and @predictor.fits(@graph)
+        and has_calls(@returns, @graph)
+      invariant @graph.has_junction(id, kind) and (at == glide.at or at < limit + max_stretch)
+      invariant 0 <= @predictor.laps.end - first_end <= at - glide.at
+      invariant @predictor.laps.end <= stop <= first_stop
+      decreases limit + max_stretch - at
+
+      spec from = at
+
       // Most junctions are easy forks, which keep to registers in a loop of their own.
       while kind is :fork {
+        invariant are_sound(junctions, @graph)
+          and @predictor.fits(@graph)
+          and has_calls(@returns, @graph)
+        invariant @graph.has_junction(id, kind) and from <= at < limit
+        invariant 0 <= @predictor.laps.end - first_end <= at - glide.at
+        invariant @predictor.laps.end <= stop <= first_stop
+        decreases limit - at
+
         edit fork = junctions[id]
         if @predictor.laps.end >= stop { fail Stop {} }
         if not @predictor.is_easy(fork, has_lap) { break }
@@ -98,12 +160,10 @@ pub inline fn Walk.glide(
         stretch = @predictor.fork(edit junction, has_lap, guess => confirm(rows, guess, at, lay))
       } else if kind is :switch | :indirect_call {
         if @predictor.laps.end >= stop { fail Stop {} }
-        _ = @predictor.switch(edit junction, has_lap, (first_arm, guess) => {
-          stretch = arms[first_arm + guess]
-          _ = confirm(rows, stretch, at, lay)
-          guess
-        })
-
+        guess = @predictor.guess_switch(junction, has_lap)
+        stretch = arms[guess.first_arm + guess.choice]
+        _ = confirm(rows, stretch, at, lay)
+        @predictor.learn_switch(edit junction, guess, guess.choice)
         if kind is :indirect_call { @returns.push(id) }
       } else if kind is :open_return {
         if @predictor.laps.end >= stop { fail Stop {} }
@@ -148,6 +208,14 @@ inline fn spin(
   stop: Int,
   lay: fn(Size, Row, Size) -> Bool,
 ) -> Size {
+  proved require from < limit, predictor.laps.end <= stop <= last_end
+  proved require fork.first.size > 0, fork.first.stride > 0, fork.first.row + 1 < rows.size
+  claim terminates
+  claim predictor.has_noted(predictor.laps.end - old predictor.laps.end, old predictor)
+  claim old predictor.laps.end <= predictor.laps.end <= stop and result <= limit
+  claim predictor.laps.end - old predictor.laps.end <= result - from
+  claim predictor.switches == old predictor.switches and fork.has_ways_of(old fork)
+
   Stretch { row, size, stride, .. } = fork.first
   front = rows[row]
   back = rows[row + 1]
