@@ -47,9 +47,15 @@ pub fn decode(
   stream: [u8],
   max_steps: Size = system.default_decode_limit,
 ) -> List<BlockId> fails BadStream | TooManySteps {
+  claim never panics
+  claim terminates
+  claim if succeeds { result.size <= max_steps }
+
   var reader = Decoder.new(map), path = List<BlockId>()
   reader.push(stream)
   while reader.next() is some(steps) {
+    decreases max_steps - path.size
+
     if steps.size > max_steps - path.size { fail TooManySteps { max_steps } }
     path.extend(steps)
   }

@@ -1,5 +1,7 @@
 // Walks the map by its own guesses, apart from where the stream says that they're wrong.
 
+part proofs/decoder
+
 import ./bad_stream { BadStream }
 import ./code_map { BlockId, CodeMap }
 import ./detours { Detour, DetourReader }
@@ -27,9 +29,11 @@ type Script {
   detours: DetourReader,
   echo: Echo? = none,
 }
+  claim @steps_done <= @steps
 
 // Rounds that the walk has skipped, whose steps have yet to be given out.
 type Echo { repeat: Repeat, steps: Int, steps_done: Int = 0 }
+  claim 0 <= @steps_done <= @steps
 
 // It has room for a whole stretch to be copied to its last place.
 type Batch = [BlockId; batch_size + max_stretch]
@@ -49,7 +53,12 @@ pub fn Decoder.new(take map: CodeMap) -> Decoder {
 }
 
 // Adds the stream's next bytes, which may be any number of them.
-pub fn Decoder.push(edit self, bytes: [u8]) { @input.push(bytes) }
+pub fn Decoder.push(edit self, bytes: [u8]) {
+  claim never panics
+  claim terminates
+
+  @input.push(bytes)
+}
 
 // Returns the path's next steps, or none if the bytes so far have no more. Once it has failed, it
 // always fails.
@@ -66,6 +75,9 @@ pub fn Decoder.next(edit self) -> edit [BlockId]? fails BadStream {
 // Fails unless the whole path has been read. Call it when the bytes run out, since nothing else
 // tells a stream that was cut short from one that's still arriving.
 pub fn Decoder.finish(take self) fails BadStream {
+  claim never panics
+  claim terminates
+
   if @next() is not none { fail :unread_steps }
   if not @input.has_ended() { fail :cut_short }
 }
@@ -73,7 +85,9 @@ pub fn Decoder.finish(take self) fails BadStream {
 // Returns how many steps it put in the batch. They all come from one frame, so a damaged frame
 // doesn't take the steps before it with it.
 fn Decoder.fill_batch(edit self) -> Size fails BadStream {
+  claim never panics
   claim terminates
+  claim if succeeds { result <= batch_size }
 
   loop {
     decreases @input.unread().size
@@ -92,13 +106,16 @@ fn Decoder.fill_batch(edit self) -> Size fails BadStream {
 // Puts the next `count` steps in the batch.
 fn Script.play(edit self, edit walk: Walk, edit batch: Batch, count: Size) fails BadStream {
   proved require walk.is_sound()
+  claim never panics
   claim terminates
   claim walk.is_sound() and walk.graph == old walk.graph
+  proved require count <= batch_size, @steps_done + count <= @steps
 
   var filled = 0
   while @next_detour is some(detour) and detour.at < @steps_done + count {
     invariant walk.is_sound() and walk.graph == old walk.graph
     decreases @detours.bytes_left() + Int(@next_detour is not none)
+    invariant 0 <= filled <= count and @steps_done == old @steps_done and @steps == old @steps
 
     at = detour.at - @steps_done
     if at < filled { fail :damaged }
@@ -127,9 +144,12 @@ fn Script.follow(edit self, edit walk: Walk, edit batch: Batch, from: Size, to: 
     fails BadStream {
   require to <= batch_size
   proved require walk.is_sound()
+  claim never panics
   claim terminates
   claim walk.is_sound() and walk.graph == old walk.graph
   claim identical(@detours, old @detours)
+  proved require from <= to, @steps_done + to <= min(@next_detour?.at else @steps, @steps)
+  claim @steps_done == old @steps_done and @steps == old @steps and @next_detour == old @next_detour
 
   if @echo is none and walk.predictor.laps.is_rehearsal_due() {
     @skip_rounds(edit walk, @steps_done + from)
@@ -183,8 +203,10 @@ fn Script.follow(edit self, edit walk: Walk, edit batch: Batch, from: Size, to: 
 // Skips as many rounds of a repeat as come before the next surprise, if that's worth a rehearsal.
 fn Script.skip_rounds(edit self, edit walk: Walk, step: Size) {
   proved require walk.is_sound()
+  claim never panics
   claim terminates
   claim walk.is_sound() and walk.graph == old walk.graph
+  proved require step <= min(@next_detour?.at else @steps, @steps)
 
   calm_steps = min(@next_detour?.at else @steps, @steps) - step
   if min(@right_guesses, calm_steps) < min_rounds * walk.predictor.laps.lap { return }
@@ -197,6 +219,10 @@ fn Script.skip_rounds(edit self, edit walk: Walk, step: Size) {
 
 // Returns how many steps it has put at the start of `steps`.
 fn Script.play_echo(edit self, edit steps: [BlockId]) -> Size {
+  claim never panics
+  claim terminates
+  claim result <= steps.size
+
   edit echo = @echo else return 0
   count = min(steps.size, echo.steps - echo.steps_done)
   var at = 0
@@ -215,6 +241,7 @@ fn Script.play_echo(edit self, edit steps: [BlockId]) -> Size {
 simd fn glide_on_lap(edit walk: Walk, edit glide: Glide, edit batch: Batch, to: Size) {
   require to <= batch_size
   proved require walk.can_glide(glide)
+  claim never panics
   claim terminates
   claim walk.has_glided(old walk, glide, old glide, to)
   claim glide.at >= to or glide.kind.needs_guess() or glide.kind is :dead_end
@@ -225,6 +252,7 @@ simd fn glide_on_lap(edit walk: Walk, edit glide: Glide, edit batch: Batch, to: 
 simd fn glide_off_lap(edit walk: Walk, edit glide: Glide, edit batch: Batch, to: Size) {
   require to <= batch_size
   proved require walk.can_glide(glide)
+  claim never panics
   claim terminates
   claim walk.has_glided(old walk, glide, old glide, to)
   claim glide.at >= to or glide.kind.needs_guess() or glide.kind is :dead_end
@@ -242,6 +270,7 @@ inline fn copy_row(edit batch: Batch, at: Size, row: Row) -> Bool {
 inline fn Script.correct(edit self, edit walk: Walk, glide: Glide) -> Stretch fails BadStream {
   proved require walk.can_glide(glide), walk.predictor.laps.end < last_end
   proved require glide.kind.needs_guess() or glide.kind is :dead_end
+  claim never panics
   claim terminates
   claim walk.is_sound() and walk.graph == old walk.graph
   claim walk.predictor.laps.end <= old walk.predictor.laps.end + 1

@@ -29,6 +29,7 @@ type Echo { repeat: Repeat, steps: Int = 0 }
 
 pub type Encoder { walk: Walk, draft: Draft = Draft {}, echo: Echo? = none, output: FrameWriter }
   claim @walk.is_sound()
+  claim if @echo is some(echo) { echo.repeat.fits(@walk.graph) }
 
 // How many more choices its log has room for.
 spec fn Encoder.room(self) -> Int { last_end - @walk.predictor.laps.end }

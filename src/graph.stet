@@ -90,10 +90,11 @@ spec fn Graph.has_links(self) -> Bool {
 }
 
 spec fn Graph.has_lists(self) -> Bool {
-  @list_starts.size > 0
+  0 < @list_starts.size <= (1 << 32) + 1
     and @list_starts[@list_starts.size - 1] == @targets.size
     and @arms.size == @targets.size
     and (every n in 1..@list_starts.size { @list_starts[n - 1] <= @list_starts[n] <= @arms.size })
+    and (every n in 1..@list_starts.size { @list_starts[n] - @list_starts[n - 1] <= nowhere })
     and every arm in @arms { @has_stretch(arm) }
 }
 
@@ -359,6 +360,7 @@ fn Graph.add_ways_out(
 
 // Lists that have the same block share its stretch, by `arms`.
 fn Graph.add_list(edit self, successors: [BlockId], edit arms: Map<BlockId, Stretch>) -> u32 {
+  require successors.size <= nowhere
   proved require @is_valid(), @has_arms(arms)
   claim @is_valid() and @has_arms(arms) and @extends(old self)
   claim @list_size(result) == successors.size

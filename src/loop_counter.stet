@@ -91,6 +91,9 @@ pub inline fn LoopCounter.key(self, owner: u32) -> u32 { (owner *% 0x85eb_ca6b) 
 // Compares it with what it was so many visits ago. Returns the passes that have been added, which
 // are all of those visits or none, or returns none if it has changed in any other way.
 pub fn LoopCounter.passes_since(self, before: LoopCounter, visits: Int) -> u32? {
+  require 0 <= visits <= u32.max_value()
+  claim never panics
+
   if self == before { return 0 }
   passes = try u32.of(before.passes + visits)
   if self == (LoopCounter { ..before, passes }) { u32(visits) } else { none }

@@ -9,6 +9,7 @@ import ./candidates { Candidate }
 import ./code_map { BlockId }
 import ./graph { Graph, JunctionId, Kind, max_stretch }
 import ./history { Record, Weight }
+import ./lap_search { max_lap }
 import ./laps { Plan }
 import ./predictor { Junction, Predictor, Switch }
 import ./trip_table
@@ -37,6 +38,14 @@ pub type Repeat {
   // A loop counter may change its mind after this many.
   pub readonly max_rounds: Int,
 } where size > 0, guesses > 0
+  claim @steps.size > 0 and @max_rounds >= 0
+  claim 0 < @period <= max_lap and 0 < @choices <= @guesses and @choices % @period == 0
+  claim every branch in @branches { branch.visits >= 0 }
+
+// Whether its branches are all in a graph.
+pub spec fn Repeat.fits(self, graph: Graph) -> Bool {
+  every branch in @branches { branch.id < graph.sites.size }
+}
 
 // The little that a round does to a branch. It adds to the count of a loop that's still running,
 // and to a fork's own outcomes, which aren't asked while there's a lap.
@@ -49,8 +58,10 @@ pub fn Repeat.steps_after(self, done: Int, most: Int) -> [BlockId] {
 
 // Moves a walk on by whole rounds, from where the repeat was found.
 pub fn Repeat.skip(self, edit walk: Walk, rounds: Int) {
-  require 0 <= rounds <= @max_rounds
+  require 0 <= rounds <= @max_rounds, rounds * @guesses <= Int.max_value()
+  proved require @fits(walk.graph)
   proved require walk.is_sound()
+  claim never panics
   claim terminates
   claim walk.is_sound() and walk.graph == old walk.graph
 
@@ -69,8 +80,10 @@ pub fn Repeat.skip(self, edit walk: Walk, rounds: Int) {
 // the walk as it was. Call it when `Laps.is_rehearsal_due`.
 pub fn rehearse(edit walk: Walk) -> Repeat? {
   proved require walk.is_sound()
+  claim never panics
   claim terminates
   claim walk.is_sound() and walk.graph == old walk.graph
+  claim if result is some(repeat) { repeat.fits(walk.graph) }
 
   plan = try walk.predictor.laps.plan_rehearsal()
   walk.predictor.laps.make_room(plan.max_choices)
@@ -106,6 +119,14 @@ type Rehearsal {
 
 type Visited { id: JunctionId, junction: Junction, switch: Switch?, visits: Int = 0 }
 
+// Whether its records are in order, after it has left at most this many junctions.
+spec fn Rehearsal.is_tidy(self, graph: Graph, visits: Int) -> Bool {
+  @places.size == graph.sites.size
+    and (every place in @places { place <= @branches.size })
+    and @branches.size <= visits
+    and every visited in @branches { 0 <= visited.visits <= visits }
+}
+
 // Whether it's safe to put back all that has been saved.
 spec fn Rehearsal.fits(self, graph: Graph) -> Bool {
   every visited in @branches {
@@ -118,13 +139,26 @@ spec fn Rehearsal.fits(self, graph: Graph) -> Bool {
   }
 }
 
+// Whether it has walked a round that had this many choices.
+spec fn Rehearsal.is_round(self, period: Size, choices: Int) -> Bool {
+  @steps.size > 0
+    and 0 < period <= max_lap
+    and 0 < choices <= @guesses
+    and choices % period == 0
+    and every visited in @branches { 0 <= visited.visits <= u32.max_value() }
+}
+
 // Follows its guesses until it's back where it started after whole periods, and says whether it got
 // there.
 fn Rehearsal.walk_round(edit self, edit walk: Walk, plan: Plan) -> Bool {
-  proved require walk.is_sound(), @branches.is_empty()
+  proved require walk.is_sound(), @is_tidy(walk.graph, 0)
+  claim never panics
   claim terminates
   claim walk.is_sound() and walk.graph == old walk.graph and @fits(walk.graph)
   claim walk.predictor.laps.end >= old walk.predictor.laps.end
+  claim if result {
+    @is_round(plan.period, walk.predictor.laps.end - old walk.predictor.laps.end)
+  }
 
   var block = walk.block
   for _ in 0..max_stretch {
@@ -138,9 +172,11 @@ fn Rehearsal.walk_round(edit self, edit walk: Walk, plan: Plan) -> Bool {
   (start, depth, log_start) = (walk.graph.links[block], walk.returns.top, walk.predictor.laps.end)
   lead_in = @steps.size
   var glide = Glide { junction: start, kind, at: lead_in, guesses: max_steps }
-  for _ in 0..junctions_per_choice * plan.max_choices {
+  for _done in 0..junctions_per_choice * plan.max_choices {
     invariant walk.can_glide(glide) and walk.graph == old walk.graph and @fits(walk.graph)
     invariant walk.predictor.laps.end >= log_start
+    invariant @is_tidy(walk.graph, _done) and glide.at >= lead_in
+    invariant walk.predictor.laps.end - log_start <= max_steps - glide.guesses
 
     is_too_long = glide.at >= max_steps or walk.predictor.laps.end - log_start >= plan.max_choices
     if is_too_long or glide.kind is :dead_end { return false }
@@ -169,8 +205,13 @@ fn Rehearsal.walk_round(edit self, edit walk: Walk, plan: Plan) -> Bool {
 // Saves all that leaving a junction may change.
 inline fn Rehearsal.prepare(edit self, walk: Walk, id: JunctionId, kind: Kind) {
   proved require walk.is_sound(), walk.graph.has_junction(id, kind), @fits(walk.graph)
+  proved require any visits in 0..1 << 31 { @is_tidy(walk.graph, visits) }
+  claim never panics
   claim terminates
   claim @fits(walk.graph)
+  claim every visits in 0..1 << 31 {
+    if (old self).is_tidy(walk.graph, visits) { @is_tidy(walk.graph, visits + 1) }
+  }
 
   (junction, predictor) = (walk.junctions[id], walk.predictor)
   if kind is :fork | :loop_fork {
@@ -226,9 +267,18 @@ fn Rehearsal.tables_are_same(self, walk: Walk) -> Bool {
 
 // Returns none if the round has changed a branch by more than a Branch can say.
 fn Rehearsal.repeat(edit self, walk: Walk, period: Size, choices: Int) -> Repeat? {
+  proved require walk.is_sound(), @fits(walk.graph), @is_round(period, choices)
+  claim never panics
+  claim terminates
+  claim @branches == old @branches
+  claim if result is some(repeat) { repeat.fits(walk.graph) }
+
   size = @steps.size
   var branches = List<Branch>(), max_rounds = Int.max_value() / size
   for visited in @branches {
+    invariant max_rounds >= 0
+    invariant every branch in branches { branch.id < walk.graph.sites.size and branch.visits >= 0 }
+
     (before, after) = (visited.junction, walk.junctions[visited.id])
     passes = try after.counter.passes_since(before.counter, visited.visits)
     if before.first != after.first { return none }
@@ -248,12 +298,13 @@ fn Rehearsal.repeat(edit self, walk: Walk, period: Size, choices: Int) -> Repeat
   }
 
   var steps = @steps.take()
-  if size < min_steps { steps = steps.repeat(min_steps.ceil_div(size)) }
+  while steps.size < min_steps { steps.append(copy steps) }
   Repeat { steps, size, guesses: @guesses, choices, period, branches, max_rounds }
 }
 
 fn Rehearsal.restore(self, edit walk: Walk) {
   proved require walk.is_sound(), @fits(walk.graph)
+  claim never panics
   claim terminates
   claim walk.is_sound() and walk.graph == old walk.graph
   claim walk.predictor.laps.end == old walk.predictor.laps.end
