@@ -38,6 +38,7 @@ pub const nowhere: BlockId = u32.max_value()
 // Makes a map in which block n is `blocks[n]`. It fails if one leads to a block that isn't there.
 pub fn CodeMap.new(blocks: [Block]) -> CodeMap fails BadMap {
   require blocks.size <= nowhere
+  claim if succeeds { result.graph.has_calls_of(blocks) }
 
   var hash = xxh.Xxh64.new(), named = List<BlockId>(), unhashed = List<u8>()
   for id, block in blocks {

@@ -250,6 +250,11 @@ inline fn Encoder.follow(edit self, next: BlockId) -> Bool {
   claim if result { @room() >= (old self).room() - 1 } else { identical(self, old self) }
   claim @walk.graph == old @walk.graph and @walk.block == old @walk.block
 
+  // Once a call has been taken, the block that it resumes at is the guess for the next return.
+  claim if result and @walk.graph.resume_of(@walk.block) is some(resume) {
+    @walk.graph.first_step(@walk.return_guess()) == resume
+  }
+
   link = @walk.graph.links.get(@walk.block) else return false
   kind = @walk.graph.kind(@walk.block)
   is_allowed = match kind {

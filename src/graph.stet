@@ -165,14 +165,17 @@ pub spec fn Graph.resume_of(self, block: Int) -> BlockId? {
   }
 }
 
+// Whether each call resumes where the map says that it does.
+pub spec fn Graph.has_calls_of(self, blocks: [Block]) -> Bool {
+  every id, block in blocks {
+    if block is :call(callees, resume) and not callees.is_empty() { @resume_of(id) == resume }
+  }
+}
+
 // The blocks mustn't lead past their own end.
 pub fn Graph.new(blocks: [Block]) -> Graph {
   claim result.is_valid() and result.has_exits(result.sites.size)
-
-  // Each call resumes where the map says that it does.
-  claim every id, block in blocks {
-    if block is :call(callees, resume) and not callees.is_empty() { result.resume_of(id) == resume }
-  }
+  claim result.has_calls_of(blocks)
 
   var graph = Graph { kinds: [], links: [] }, successors = List<BlockId>()
   graph.kinds.reserve(blocks.size)

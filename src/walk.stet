@@ -37,6 +37,7 @@ pub spec fn has_calls(returns: ReturnStack, graph: Graph) -> Bool {
 pub fn Walk.new(take graph: Graph) -> Walk {
   proved require graph.is_valid(), graph.has_exits(graph.sites.size)
   claim result.is_sound()
+  claim every block: BlockId { result.graph.resume_of(block) == graph.resume_of(block) }
 
   junctions = graph.take_exits().map(exit => Junction.new(exit))
   Walk { junctions, predictor: Predictor.new(graph), graph }
