@@ -76,10 +76,17 @@ pub spec fn has_several(block: Block) -> Bool {
   any id in listed_by(block) { id != listed_by(block)[0] }
 }
 
+pub spec fn is_rising(ids: [BlockId]) -> Bool {
+  every j in 0..ids.size {
+    every i in 0..j { ids[i] < ids[j] }
+  }
+}
+
 // Replaces what's in `successors` with those of the block, sorted and without repeats.
 pub fn list_successors(block: Block, edit successors: List<BlockId>) {
   claim successors.is_empty() == listed_by(block).is_empty()
   claim (successors.size > 1) == has_several(block)
+  claim is_rising(successors)
 
   successors.clear()
   match block {

@@ -319,6 +319,8 @@ fn Encoder.follow_switch(edit self, id: JunctionId, next: BlockId) -> Bool {
 }
 
 fn Encoder.follow_return(edit self, id: JunctionId, next: BlockId) -> Bool {
+  proved require @walk.graph.has_junction(id, :open_return)
+
   if next == @walk.graph.first_step(@walk.return_guess()) {
     @draft.note_guess(true)
   } else {

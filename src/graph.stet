@@ -5,7 +5,7 @@
 
 part proofs/graph
 
-import ./code_map { Block, BlockId, list_successors, nowhere }
+import ./code_map { Block, BlockId, is_rising, list_successors, nowhere }
 
 // Steps are kept in rows, which are each one vector. A stretch takes one or two.
 pub const row_size = 8
@@ -95,7 +95,10 @@ spec fn Graph.has_lists(self) -> Bool {
     and @arms.size == @targets.size
     and (every n in 1..@list_starts.size { @list_starts[n - 1] <= @list_starts[n] <= @arms.size })
     and (every n in 1..@list_starts.size { @list_starts[n] - @list_starts[n - 1] <= nowhere })
-    and every arm in @arms { @has_stretch(arm) }
+    and (every n in 1..@list_starts.size {
+      is_rising(@targets[@list_starts[n - 1]..@list_starts[n]])
+    })
+    and every at, arm in @arms { @starts_at(arm, @targets[at]) }
 }
 
 pub spec fn Graph.has_junction(self, id: Int, kind: Kind) -> Bool {
@@ -108,6 +111,15 @@ pub spec fn Graph.has_stretch(self, stretch: Stretch) -> Bool {
     and (stretch.stride == 0 or stretch.stride > row_size)
     and stretch.row + Int(stretch.size > row_size or stretch.stride > 0) < @rows.size
     and @has_junction(stretch.end, stretch.end_kind)
+}
+
+pub spec fn Graph.starts_at(self, stretch: Stretch, block: BlockId) -> Bool {
+  @has_stretch(stretch) and @rows[stretch.row][0] == block
+}
+
+// Whether they're two stretches that start at different blocks.
+spec fn Graph.are_apart(self, a: Stretch, b: Stretch) -> Bool {
+  @has_stretch(a) and @has_stretch(b) and @rows[a.row][0] != @rows[b.row][0]
 }
 
 pub spec fn Graph.is_call(self, id: Int) -> Bool {
@@ -135,13 +147,13 @@ pub spec fn Graph.list_size(self, number: Int) -> Int {
 pub spec fn Graph.fits(self, id: Int, first: Stretch, second: Stretch, number: u32) -> Bool {
   if not 0 <= id < @sites.size { return false }
   Site { kind, resume } = @sites[id]
-  resumes = @has_stretch(second) and @rows[second.row][0] == resume
+  resumes = @starts_at(second, resume)
   chooses = 2 <= @list_size(number) <= @most_choices
   if id == 0 { return @sites.size == 1 or resumes }
   match kind {
     :straight | :dead_end => true
     :waypoint | :fixed_return => @has_stretch(first)
-    :fork | :loop_fork => @has_stretch(first) and @has_stretch(second)
+    :fork | :loop_fork => @are_apart(first, second)
     :direct_call => @has_stretch(first) and resumes
     :switch => chooses
     :indirect_call => chooses and resumes
@@ -239,6 +251,9 @@ pub inline fn Graph.arm(self, number: u32, choice: Int) -> Stretch {
 
 // Returns the position of a block in one of the lists.
 pub fn Graph.find_target(self, number: u32, block: BlockId) -> Int? {
+  proved require @is_valid(), @list_size(number) >= 0
+  claim result == @list(number).find(block)
+
   targets = @list(number)
   at = targets.partition_point(target => target < block)
   if targets.get(at) == block { at } else { none }
@@ -332,12 +347,12 @@ fn Graph.add_ways_out(
   successors: [BlockId],
   edit arms: Map<BlockId, Stretch>,
 ) -> Exit {
-  proved require @is_valid(), @has_arms(arms)
+  proved require @is_valid(), @has_arms(arms), is_rising(successors)
   claim @is_valid() and @has_arms(arms) and @extends(old self)
   claim match @kind(id) {
     :straight | :dead_end => true
     :direct_call | :fixed_return | :waypoint => @has_stretch(result.first)
-    :fork | :loop_fork => @has_stretch(result.first) and @has_stretch(result.second)
+    :fork | :loop_fork => @are_apart(result.first, result.second)
     :switch | :indirect_call => successors.size == @list_size(result.number) <= @most_choices
     :open_return => @list_size(result.number) >= 0
   }
@@ -364,13 +379,14 @@ fn Graph.add_ways_out(
 // Lists that have the same block share its stretch, by `arms`.
 fn Graph.add_list(edit self, successors: [BlockId], edit arms: Map<BlockId, Stretch>) -> u32 {
   require successors.size <= nowhere
-  proved require @is_valid(), @has_arms(arms)
+  proved require @is_valid(), @has_arms(arms), is_rising(successors)
   claim @is_valid() and @has_arms(arms) and @extends(old self)
   claim @list_size(result) == successors.size
 
   for done, target in successors {
     invariant @has_links() and @has_arms(arms) and @extends(old self)
-    invariant @arms.size == old @arms.size + done and every arm in @arms { @has_stretch(arm) }
+    invariant @arms.size == old @arms.size + done
+    invariant every at, arm in @arms { @starts_at(arm, (@targets + successors)[at]) }
 
     arm = arms.get_or_insert_by(target, () => @add_stretch(target))
     @arms.push(arm)
@@ -386,7 +402,7 @@ fn Graph.add_list(edit self, successors: [BlockId], edit arms: Map<BlockId, Stre
 fn Graph.add_stretch(edit self, first: BlockId, from: BlockId = nowhere) -> Stretch {
   proved require @has_links()
   claim identical(self, Graph { ..old self, rows: @rows }) and (old @rows).is_prefix_of(@rows)
-  claim @has_stretch(result) and @first_step(result) == first
+  claim @starts_at(result, first)
 
   var steps = [first; max_stretch], size = 1
   while @kinds[steps[size - 1]] is :straight {

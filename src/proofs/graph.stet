@@ -43,7 +43,7 @@ spec fn Graph.is_numbered(self, blocks: [Block], count: Int) -> Bool {
 }
 
 spec fn Graph.has_arms(self, arms: Map<BlockId, Stretch>) -> Bool {
-  every _, arm in arms { @has_stretch(arm) }
+  every block, arm in arms { @starts_at(arm, block) }
 }
 
 // Whether it has only had rows and lists added.
