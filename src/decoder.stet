@@ -275,6 +275,9 @@ inline fn Script.correct(edit self, edit walk: Walk, glide: Glide) -> Stretch fa
   claim walk.is_sound() and walk.graph == old walk.graph
   claim walk.predictor.laps.end <= old walk.predictor.laps.end + 1
   claim if succeeds { walk.graph.has_stretch(result) }
+  claim if succeeds {
+    walk.has_learned(old walk, glide.junction, walk.graph.first_step(result))
+  }
 
   edit junction = walk.junctions[glide.junction]
   number = junction.number

@@ -3,7 +3,7 @@
 import ./code_map { BlockId, CodeMap }
 import ./detours { Detour, DetourWriter, Route }
 import ./frames { Frame, FrameWriter }
-import ./graph { JunctionId, Row, max_stretch, row_size }
+import ./graph { JunctionId, Kind, Row, max_stretch, row_size }
 import ./laps { last_end }
 import ./repeats { Repeat }
 import ./turns { Distance, TurnWriter }
@@ -255,6 +255,11 @@ inline fn Encoder.follow(edit self, next: BlockId) -> Bool {
     @walk.graph.first_step(@walk.return_guess()) == resume
   }
 
+  // It learns what the decoder does.
+  claim if result and @walk.graph.kind(@walk.block) is not :straight {
+    @walk.has_learned(old @walk, @walk.graph.links[@walk.block], next)
+  }
+
   link = @walk.graph.links.get(@walk.block) else return false
   kind = @walk.graph.kind(@walk.block)
   is_allowed = match kind {
@@ -263,11 +268,11 @@ inline fn Encoder.follow(edit self, next: BlockId) -> Bool {
     :waypoint | :direct_call | :fixed_return =>
       next == @walk.graph.first_step(@walk.junctions[link].first)
     :fork | :loop_fork => @follow_fork(link, next)
-    :switch | :indirect_call => @follow_switch(link, next)
+    :switch | :indirect_call => @follow_switch(link, kind, next)
     :open_return => @follow_return(link, next)
   }
 
-  if is_allowed and kind is :direct_call | :indirect_call { @walk.returns.push(link) }
+  if is_allowed and kind is :direct_call { @walk.returns.push(link) }
   if is_allowed and kind is :fixed_return | :open_return { @walk.returns.pop() }
   is_allowed
 }
@@ -278,6 +283,7 @@ fn Encoder.follow_fork(edit self, id: JunctionId, next: BlockId) -> Bool {
   claim terminates
   claim if result { @room() >= (old self).room() - 1 } else { identical(self, old self) }
   claim @walk.graph == old @walk.graph and @walk.block == old @walk.block
+  claim if result { @walk.has_learned(old @walk, id, next) }
 
   edit fork = @walk.junctions[id]
   if next != @walk.graph.first_step(fork.first) and next != @walk.graph.first_step(fork.second) {
@@ -296,12 +302,13 @@ fn Encoder.follow_fork(edit self, id: JunctionId, next: BlockId) -> Bool {
   true
 }
 
-fn Encoder.follow_switch(edit self, id: JunctionId, next: BlockId) -> Bool {
+fn Encoder.follow_switch(edit self, id: JunctionId, kind: Kind, next: BlockId) -> Bool {
   proved require @room() > 0
-  proved require @walk.graph.is_switch(id)
+  proved require @walk.graph.has_junction(id, kind), kind is :switch | :indirect_call
   claim terminates
   claim if result { @room() >= (old self).room() - 1 } else { identical(self, old self) }
   claim @walk.graph == old @walk.graph and @walk.block == old @walk.block
+  claim if result { @walk.has_learned(old @walk, id, next) }
 
   edit junction = @walk.junctions[id]
   choice = @walk.graph.find_target(junction.number, next) else return false
@@ -315,6 +322,7 @@ fn Encoder.follow_switch(edit self, id: JunctionId, next: BlockId) -> Bool {
     @walk.predictor.laps.note_miss()
   }
 
+  if kind is :indirect_call { @walk.returns.push(id) }
   true
 }
 

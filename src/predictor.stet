@@ -87,6 +87,35 @@ pub fn Predictor.new(graph: Graph) -> Predictor {
   }
 }
 
+// These say what `fork` guesses and learns, without its short ways.
+pub spec fn Predictor.guesses_exit(self, fork: Junction) -> Bool {
+  if @laps.guess(2) is some(by_lap) { return by_lap != u32(fork.first.is_high) }
+  if fork.counter.is_certain() or (fork.counter.is_trusted() and not fork.record.is_ahead()) {
+    return fork.counter.expects_exit()
+  }
+
+  (@history.weigh(fork.number, fork.record).sum > 0) != fork.first.is_high
+}
+
+pub spec fn Predictor.after_fork(self, before: Junction, is_exit: Bool) -> (Predictor, Junction) {
+  require @laps.end < last_end
+
+  var predictor = self, fork = before
+  if @laps.guess(2) is none and not fork.counter.is_certain() {
+    weighing = @history.weigh(fork.number, fork.record)
+    by_history = (weighing.sum > 0) != fork.first.is_high
+    if fork.counter.is_trusted() and fork.counter.expects_exit() != by_history {
+      if is_exit == by_history { fork.record.win() } else { fork.record.lose() }
+    }
+
+    is_high = if is_exit { fork.second.is_high } else { fork.first.is_high }
+    predictor.history.learn_fork(weighing, edit fork.record, is_high)
+  }
+
+  if is_exit { _ = predictor.take_exit(edit fork) } else { _ = predictor.take_usual(edit fork) }
+  (predictor, fork)
+}
+
 // Guesses which way a fork goes. `is_right` is given the guess and says whether it is, which the
 // encoder knows from the path and the decoder from the stream. The truth is learned and returned.
 // If `is_right` fails, nothing has changed. After a wrong guess, call `laps.note_miss`.
@@ -106,6 +135,12 @@ pub inline fn Predictor.fork<E>(
       and (result == old fork.first or result == old fork.second)
   } else {
     identical(self, old self) and fork == old fork
+  }
+
+  claim if succeeds
+      and (has_lap or not (old @laps).is_following())
+      and old fork.first != old fork.second {
+    identical((self, fork), (old self).after_fork(old fork, result == old fork.second))
   }
 
   if has_lap and @laps.guess(2) is some(by_lap) {

@@ -3,6 +3,7 @@
 import ./code_map { BlockId, nowhere }
 import ./graph { Graph, JunctionId, Kind, Row, Stretch, max_stretch, row_size }
 import ./laps { last_end, max_run }
+import ./lessons { Knowledge }
 import ./predictor { Junction, Predictor }
 import ./return_stack { ReturnStack }
 
@@ -20,18 +21,19 @@ pub type Walk {
 }
   claim @graph.is_valid()
 
-// Whether every guess that it could make is a stretch of its graph. Its block can be any at all.
-pub spec fn Walk.is_sound(self) -> Bool {
-  are_sound(@junctions, @graph) and @predictor.fits(@graph) and has_calls(@returns, @graph)
+pub spec fn Walk.knowledge(self) -> Knowledge {
+  Knowledge { predictor: @predictor, junctions: @junctions, returns: @returns }
 }
 
-spec fn are_sound(junctions: [Junction], graph: Graph) -> Bool {
-  junctions.size == graph.sites.size
-    and every id, junction in junctions { junction.fits(graph, id) }
-}
+// A walk is sound wherever it is, even outside the map.
+pub spec fn Walk.is_sound(self) -> Bool { @knowledge().fits(@graph) }
 
-pub spec fn has_calls(returns: ReturnStack, graph: Graph) -> Bool {
-  every call in returns.calls() { graph.is_call(call) }
+// Whether it has learned from this step just what it should have, and is otherwise as it was.
+pub spec fn Walk.has_learned(self, before: Walk, id: JunctionId, next: BlockId) -> Bool {
+  require before.is_sound(), 0 < id < before.junctions.size, before.predictor.laps.end < last_end
+
+  identical(@knowledge(), before.knowledge().after(before.graph, id, next))
+    and @bookmark == before.bookmark
 }
 
 pub fn Walk.new(take graph: Graph) -> Walk {
@@ -114,9 +116,7 @@ pub inline fn Walk.glide(
   edit junctions = @junctions[..]
   _ = {
     while at < limit {
-      invariant are_sound(junctions, @graph)
-        and @predictor.fits(@graph)
-        and has_calls(@returns, @graph)
+      invariant Knowledge { predictor: @predictor, junctions, returns: @returns }.fits(@graph)
       invariant @graph.has_junction(id, kind) and (at == glide.at or at < limit + max_stretch)
       invariant 0 <= @predictor.laps.end - first_end <= at - glide.at
       invariant @predictor.laps.end <= stop <= first_stop
@@ -126,9 +126,7 @@ pub inline fn Walk.glide(
 
       // Most junctions are easy forks, which keep to registers in a loop of their own.
       while kind is :fork {
-        invariant are_sound(junctions, @graph)
-          and @predictor.fits(@graph)
-          and has_calls(@returns, @graph)
+        invariant Knowledge { predictor: @predictor, junctions, returns: @returns }.fits(@graph)
         invariant @graph.has_junction(id, kind) and from <= at < limit
         invariant 0 <= @predictor.laps.end - first_end <= at - glide.at
         invariant @predictor.laps.end <= stop <= first_stop

@@ -1,0 +1,66 @@
+// Says plainly what's guessed at a junction, and what's learned from the step that leaves it. Both
+// ends claim to do just this, by whichever short way they take.
+
+import ./code_map { BlockId }
+import ./graph { Graph, JunctionId }
+import ./laps { last_end }
+import ./predictor { Junction, Predictor }
+import ./return_stack { ReturnStack }
+
+// All that a walk has learned.
+pub spec data Knowledge { predictor: Predictor, junctions: List<Junction>, returns: ReturnStack }
+
+// Whether every guess that it could make is a stretch of this graph.
+pub spec fn Knowledge.fits(self, graph: Graph) -> Bool {
+  @junctions.size == graph.sites.size
+    and (every id, junction in @junctions { junction.fits(graph, id) })
+    and @predictor.fits(graph)
+    and every call in @returns.calls() { graph.is_call(call) }
+}
+
+spec fn Knowledge.can_leave(self, graph: Graph, id: JunctionId) -> Bool {
+  graph.is_valid() and @fits(graph) and 0 < id < graph.sites.size
+}
+
+// The block that's guessed to come after a junction, or none at a dead end.
+pub spec fn Knowledge.guess(self, graph: Graph, id: JunctionId) -> BlockId? {
+  require @can_leave(graph, id)
+
+  junction = @junctions[id]
+  match graph.sites[id].kind {
+    :straight | :dead_end => none
+    :waypoint | :direct_call | :fixed_return => graph.first_step(junction.first)
+    :open_return => graph.first_step(@junctions[@returns.guess()].second)
+    :fork | :loop_fork => graph.first_step(
+      if @predictor.guesses_exit(junction) { junction.second } else { junction.first }
+    )
+    :switch | :indirect_call =>
+      graph.list(junction.number)[@predictor.guess_switch(junction, true).choice]
+  }
+}
+
+// What's known once the path has gone from a junction to `next`.
+pub spec fn Knowledge.after(self, graph: Graph, id: JunctionId, next: BlockId) -> Knowledge {
+  require @can_leave(graph, id), @predictor.laps.end < last_end
+
+  kind = graph.sites[id].kind
+  var predictor = @predictor, junction = @junctions[id], returns = @returns
+  if kind is :fork | :loop_fork {
+    (predictor, junction) =
+      predictor.after_fork(junction, next == graph.first_step(junction.second))
+  }
+
+  if kind is :switch | :indirect_call {
+    guess = predictor.guess_switch(junction, true)
+    choice = graph.list(junction.number).find(next) else 0
+    predictor.learn_switch(edit junction, guess, u32(choice))
+  }
+
+  if kind is :fork | :loop_fork | :switch | :indirect_call and next != @guess(graph, id) {
+    predictor.laps.note_miss()
+  }
+
+  if kind is :direct_call | :indirect_call { returns.push(id) }
+  if kind is :fixed_return | :open_return { returns.pop() }
+  Knowledge { predictor, junctions: @junctions.with_item_at(id, junction), returns }
+}
