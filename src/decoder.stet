@@ -246,17 +246,21 @@ simd fn glide_on_lap(edit walk: Walk, edit glide: Glide, edit batch: Batch, to: 
   claim walk.has_glided(old walk, glide, old glide, to)
   claim glide.at >= to or glide.kind.needs_guess() or glide.kind is :dead_end
 
+  // Where it stops, and which places it writes, depend on the closure.
+  proof unfold Walk.glide
   walk.glide(edit glide, to, true, (at, row, _) => copy_row(edit batch, at, row))
 }
 
 simd fn glide_off_lap(edit walk: Walk, edit glide: Glide, edit batch: Batch, to: Size) {
   require to <= batch_size
-  proved require walk.can_glide(glide)
+  proved require walk.can_glide(glide), walk.predictor.laps.lap == 0
   claim never panics
   claim terminates
   claim walk.has_glided(old walk, glide, old glide, to)
   claim glide.at >= to or glide.kind.needs_guess() or glide.kind is :dead_end
 
+  // Where it stops, and which places it writes, depend on the closure.
+  proof unfold Walk.glide
   walk.glide(edit glide, to, false, (at, row, _) => copy_row(edit batch, at, row))
 }
 
@@ -277,6 +281,10 @@ inline fn Script.correct(edit self, edit walk: Walk, glide: Glide) -> Stretch fa
   claim if succeeds { walk.graph.has_stretch(result) }
   claim if succeeds {
     walk.has_learned(old walk, glide.junction, walk.graph.first_step(result))
+  }
+
+  claim if succeeds and glide.kind is not :open_return {
+    (old walk).knowledge().guess(walk.graph, glide.junction) != walk.graph.first_step(result)
   }
 
   edit junction = walk.junctions[glide.junction]

@@ -24,6 +24,17 @@ type Draft {
   detours: DetourWriter = DetourWriter.new(),
 }
 
+// Whether it has counted the guess at a junction if that was `next`, and otherwise ended the count.
+spec fn Draft.has_noted(self, before: Draft, walk: Walk, id: JunctionId, next: BlockId) -> Bool {
+  require walk.is_sound(), 0 < id < walk.junctions.size
+
+  if walk.knowledge().guess(walk.graph, id) == next {
+    @right_guesses == before.right_guesses + 1 and identical(@turns, before.turns)
+  } else {
+    @right_guesses == 0 and @turns.bit_count() > before.turns.bit_count()
+  }
+}
+
 // Steps that have only been compared with a repeat so far. The walk is still where they started.
 type Echo { repeat: Repeat, steps: Int = 0 }
 
@@ -172,7 +183,7 @@ simd fn glide_on_lap(edit walk: Walk, edit glide: Glide, steps: [BlockId]) {
 }
 
 simd fn glide_off_lap(edit walk: Walk, edit glide: Glide, steps: [BlockId]) {
-  proved require walk.can_glide(glide)
+  proved require walk.can_glide(glide), walk.predictor.laps.lap == 0
   claim terminates
   claim walk.has_glided(old walk, glide, old glide, glide_limit(steps))
 
@@ -260,6 +271,11 @@ inline fn Encoder.follow(edit self, next: BlockId) -> Bool {
     @walk.has_learned(old @walk, @walk.graph.links[@walk.block], next)
   }
 
+  // It guesses what the decoder does, and only writes anything if that's wrong.
+  claim if result and @walk.graph.kind(@walk.block).needs_guess() {
+    @draft.has_noted(old @draft, old @walk, @walk.graph.links[@walk.block], next)
+  }
+
   link = @walk.graph.links.get(@walk.block) else return false
   kind = @walk.graph.kind(@walk.block)
   is_allowed = match kind {
@@ -284,6 +300,7 @@ fn Encoder.follow_fork(edit self, id: JunctionId, next: BlockId) -> Bool {
   claim if result { @room() >= (old self).room() - 1 } else { identical(self, old self) }
   claim @walk.graph == old @walk.graph and @walk.block == old @walk.block
   claim if result { @walk.has_learned(old @walk, id, next) }
+  claim if result { @draft.has_noted(old @draft, old @walk, id, next) }
 
   edit fork = @walk.junctions[id]
   if next != @walk.graph.first_step(fork.first) and next != @walk.graph.first_step(fork.second) {
@@ -309,6 +326,7 @@ fn Encoder.follow_switch(edit self, id: JunctionId, kind: Kind, next: BlockId) -
   claim if result { @room() >= (old self).room() - 1 } else { identical(self, old self) }
   claim @walk.graph == old @walk.graph and @walk.block == old @walk.block
   claim if result { @walk.has_learned(old @walk, id, next) }
+  claim if result { @draft.has_noted(old @draft, old @walk, id, next) }
 
   edit junction = @walk.junctions[id]
   choice = @walk.graph.find_target(junction.number, next) else return false
@@ -328,6 +346,7 @@ fn Encoder.follow_switch(edit self, id: JunctionId, kind: Kind, next: BlockId) -
 
 fn Encoder.follow_return(edit self, id: JunctionId, next: BlockId) -> Bool {
   proved require @walk.graph.has_junction(id, :open_return)
+  claim if result { @draft.has_noted(old @draft, old @walk, id, next) }
 
   if next == @walk.graph.first_step(@walk.return_guess()) {
     @draft.note_guess(true)

@@ -67,6 +67,7 @@ pub fn History.new(most_choices: Int) -> History {
 
 // The tables' opinion of a fork, which is for its higher successor if `sum` is positive.
 pub type Weighing { slots: Slots, pub readonly sum: Int }
+  claim -5 * 64 <= @sum <= 5 * 63
 
 pub inline fn History.weigh(self, number: u32, record: Record) -> Weighing {
   slots = @slots(number, record)
@@ -102,10 +103,37 @@ pub inline fn History.note_fork(edit self, edit record: Record, is_high: Bool) {
 // Does that for several outcomes that are all the same.
 pub inline fn History.note_run(edit self, edit record: Record, is_high: Bool, size: Int) {
   require 0 <= size < 64
+  claim identical(self, History { ..old self, outcomes: with_run(old @outcomes, is_high, size) })
+  claim record
+    == Record { ..old record, outcomes: u16.wrap(with_run(old record.outcomes, is_high, size)) }
 
+  proof run_is_ored(@outcomes, is_high, size)
+  proof run_is_ored(record.outcomes, is_high, size)
   run = (u64(is_high) <<% size) -% u64(is_high)
   record.outcomes = u16.wrap((u64(record.outcomes) <<% size) | run)
   @outcomes = (@outcomes <<% size) | run
+}
+
+spec fn with_run(outcomes: u64, is_high: Bool, size: Int) -> u64 {
+  if size <= 0 {
+    outcomes
+  } else {
+    (with_run(outcomes, is_high, size - 1) <<% 1) +% u64(is_high)
+  }
+}
+
+proof fn run_is_ored(outcomes: u64, is_high: Bool, size: Int) {
+  spec bit = u64(is_high)
+
+  require 0 <= size < 64
+
+  claim with_run(outcomes, is_high, size) == (outcomes <<% size) | ((bit <<% size) -% bit)
+
+  if size > 0 {
+    run_is_ored(outcomes, is_high, size - 1)
+    prove (((outcomes <<% (size - 1)) | ((bit <<% (size - 1)) -% bit)) <<% 1) +% bit
+      == (outcomes <<% size) | ((bit <<% size) -% bit) by bits
+  }
 }
 
 // The tables' opinion of a switch.

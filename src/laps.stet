@@ -48,6 +48,14 @@ pub type Laps {
   claim @first_due >= 0 and every due in @due { due >= 0 }
   claim every method { @wide.size == old @wide.size }
 
+// Whether they're the same, apart from what's in their logs past the end.
+pub spec fn Laps.is_like(self, other: Laps) -> Bool {
+  @end == other.end
+    and @log[..@end] == other.log[..@end]
+    and (@wide, @due, @first_due, @lap) == (other.wide, other.due, other.first_due, other.lap)
+    and (@rehearsal_due, @patience) == (other.rehearsal_due, other.patience)
+}
+
 // Whether it can note any choice of a branch that has this many successors.
 pub spec fn Laps.takes(self, choices: Int) -> Bool { choices <= escape or @is_wide() }
 pub spec fn Laps.is_wide(self) -> Bool { not @wide.is_empty() }
@@ -103,6 +111,7 @@ pub inline fn Laps.guess(self, choices: Int) -> u32? {
 pub inline fn Laps.note(edit self, choice: u32) {
   proved require @end < last_end, @takes(choice + 1)
   claim @end == old @end + 1 and @lap == old @lap
+  claim @log[..@end] == (old @log)[..old @end] + [u8(min(choice, escape))]
 
   @log[@end] = u8(min(choice, escape))
   if choice >= escape { @wide[@end] = choice }
@@ -114,6 +123,7 @@ pub inline fn Laps.note_run(edit self, is_high: Bool, size: Int) {
   require 0 <= size <= max_run
   proved require @end + size <= last_end
   claim @end == old @end + size and @lap == old @lap
+  claim @log[..@end] == (old @log)[..old @end] + repeated_byte(u8(is_high), size)
 
   @log[@end..@end + run_size].copy_from([u8(is_high); run_size])
   @end += size

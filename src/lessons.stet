@@ -2,7 +2,7 @@
 // ends claim to do just this, by whichever short way they take.
 
 import ./code_map { BlockId }
-import ./graph { Graph, JunctionId }
+import ./graph { Graph, JunctionId, Stretch }
 import ./laps { last_end }
 import ./predictor { Junction, Predictor }
 import ./return_stack { ReturnStack }
@@ -20,6 +20,10 @@ pub spec fn Knowledge.fits(self, graph: Graph) -> Bool {
 
 spec fn Knowledge.can_leave(self, graph: Graph, id: JunctionId) -> Bool {
   graph.is_valid() and @fits(graph) and 0 < id < graph.sites.size
+}
+
+spec fn Knowledge.has_room(self, graph: Graph, id: JunctionId) -> Bool {
+  @predictor.laps.end < last_end or not (graph.is_fork(id) or graph.is_switch(id))
 }
 
 // The block that's guessed to come after a junction, or none at a dead end.
@@ -41,7 +45,7 @@ pub spec fn Knowledge.guess(self, graph: Graph, id: JunctionId) -> BlockId? {
 
 // What's known once the path has gone from a junction to `next`.
 pub spec fn Knowledge.after(self, graph: Graph, id: JunctionId, next: BlockId) -> Knowledge {
-  require @can_leave(graph, id), @predictor.laps.end < last_end
+  require @can_leave(graph, id), @has_room(graph, id)
 
   kind = graph.sites[id].kind
   var predictor = @predictor, junction = @junctions[id], returns = @returns
@@ -63,4 +67,20 @@ pub spec fn Knowledge.after(self, graph: Graph, id: JunctionId, next: BlockId) -
   if kind is :direct_call | :indirect_call { returns.push(id) }
   if kind is :fixed_return | :open_return { returns.pop() }
   Knowledge { predictor, junctions: @junctions.with_item_at(id, junction), returns }
+}
+
+// Whether it comes from taking the stretch that was guessed, and learning from that.
+pub spec fn Knowledge.has_guessed(
+  self,
+  before: Knowledge,
+  graph: Graph,
+  id: JunctionId,
+  stretch: Stretch,
+) -> Bool {
+  opaque
+  before.can_leave(graph, id)
+    and before.has_room(graph, id)
+    and graph.has_stretch(stretch)
+    and before.guess(graph, id) == graph.first_step(stretch)
+    and identical(self, before.after(graph, id, graph.first_step(stretch)))
 }

@@ -1,6 +1,8 @@
 // Guesses forks and switches. Both ends call the same methods here in the same order, which is what
 // keeps their guesses alike.
 
+part proofs/predictor
+
 import ./candidates { Candidate }
 import ./graph { Exit, Graph, Stretch }
 import ./history { History, Record, Vote }
@@ -98,6 +100,8 @@ pub spec fn Predictor.guesses_exit(self, fork: Junction) -> Bool {
 }
 
 pub spec fn Predictor.after_fork(self, before: Junction, is_exit: Bool) -> (Predictor, Junction) {
+  opaque
+
   require @laps.end < last_end
 
   var predictor = self, fork = before
@@ -113,6 +117,16 @@ pub spec fn Predictor.after_fork(self, before: Junction, is_exit: Bool) -> (Pred
   }
 
   if is_exit { _ = predictor.take_exit(edit fork) } else { _ = predictor.take_usual(edit fork) }
+  (predictor, fork)
+}
+
+pub spec fn Predictor.after_passes(self, before: Junction, passes: Int) -> (Predictor, Junction) {
+  opaque
+
+  require 0 <= passes <= max_run, @laps.end + passes <= last_end
+
+  var predictor = self, fork = before
+  predictor.take_passes(edit fork, passes)
   (predictor, fork)
 }
 

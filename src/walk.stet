@@ -21,8 +21,10 @@ pub type Walk {
 }
   claim @graph.is_valid()
 
-pub spec fn Walk.knowledge(self) -> Knowledge {
-  Knowledge { predictor: @predictor, junctions: @junctions, returns: @returns }
+pub spec fn Walk.knowledge(self) -> Knowledge { knows(@predictor, @junctions, @returns) }
+
+spec fn knows(predictor: Predictor, junctions: [Junction], returns: ReturnStack) -> Knowledge {
+  Knowledge { predictor, junctions, returns }
 }
 
 // A walk is sound wherever it is, even outside the map.
@@ -102,7 +104,7 @@ pub inline fn Walk.glide(
   has_lap: Bool,
   lay: fn(Size, Row, Size) -> Bool,
 ) {
-  proved require @can_glide(glide)
+  proved require @can_glide(glide), has_lap or @predictor.laps.lap == 0
   claim terminates
   claim @has_glided(old self, glide, old glide, limit)
 
@@ -116,38 +118,49 @@ pub inline fn Walk.glide(
   edit junctions = @junctions[..]
   _ = {
     while at < limit {
-      invariant Knowledge { predictor: @predictor, junctions, returns: @returns }.fits(@graph)
+      invariant knows(@predictor, junctions, @returns).fits(@graph)
       invariant @graph.has_junction(id, kind) and (at == glide.at or at < limit + max_stretch)
       invariant 0 <= @predictor.laps.end - first_end <= at - glide.at
       invariant @predictor.laps.end <= stop <= first_stop
+        and @predictor.laps.lap == old @predictor.laps.lap
       decreases limit + max_stretch - at
 
       spec from = at
 
       // Most junctions are easy forks, which keep to registers in a loop of their own.
       while kind is :fork {
-        invariant Knowledge { predictor: @predictor, junctions, returns: @returns }.fits(@graph)
+        invariant knows(@predictor, junctions, @returns).fits(@graph)
         invariant @graph.has_junction(id, kind) and from <= at < limit
         invariant 0 <= @predictor.laps.end - first_end <= at - glide.at
         invariant @predictor.laps.end <= stop <= first_stop
+          and @predictor.laps.lap == old @predictor.laps.lap
         decreases limit - at
 
+        spec before = knows(@predictor, junctions, @returns)
         edit fork = junctions[id]
         if @predictor.laps.end >= stop { fail Stop {} }
         if not @predictor.is_easy(fork, has_lap) { break }
         _ = confirm(rows, fork.first, at, lay)
         stretch = @predictor.take_usual(edit fork)
+
+        // This short way is the one that lessons.stet has.
+        prove knows(@predictor, junctions, @returns).has_guessed(before, @graph, id, stretch)
         (id, kind, at) = (stretch.end, stretch.end_kind, at + stretch.size)
         if at >= limit { fail Stop {} }
       }
 
+      spec var before = knows(@predictor, junctions, @returns)
       edit junction = junctions[id]
       if not has_lap and kind is :loop_fork and junction.can_spin() {
         at = spin(edit @predictor, edit junction, rows, at, limit, stop, lay)
+        spec before = knows(@predictor, junctions, @returns)
         if at >= limit or @predictor.laps.end >= stop { fail Stop {} }
         if junction.counter.expects_exit() {
           _ = confirm(rows, junction.second, at, lay)
           stretch = @predictor.take_exit(edit junction)
+
+          // So is this.
+          prove knows(@predictor, junctions, @returns).has_guessed(before, @graph, id, stretch)
           (id, kind, at) = (stretch.end, stretch.end_kind, at + stretch.size)
           continue
         }
@@ -178,6 +191,8 @@ pub inline fn Walk.glide(
         if kind is :fixed_return { @returns.pop() }
       }
 
+      // And so is each of those.
+      prove knows(@predictor, junctions, @returns).has_guessed(before, @graph, id, stretch)
       (id, kind, at) = (stretch.end, stretch.end_kind, at + stretch.size)
     }
   } catch _ {}
@@ -214,6 +229,14 @@ inline fn spin(
   claim old predictor.laps.end <= predictor.laps.end <= stop and result <= limit
   claim predictor.laps.end - old predictor.laps.end <= result - from
   claim predictor.switches == old predictor.switches and fork.has_ways_of(old fork)
+
+  // It only makes passes that the loop counter expects.
+  claim predictor.laps.end - old predictor.laps.end
+    <= min(max_run, (old fork).counter.passes_left())
+  claim identical(
+    (predictor, fork),
+    (old predictor).after_passes(old fork, predictor.laps.end - old predictor.laps.end),
+  )
 
   Stretch { row, size, stride, .. } = fork.first
   front = rows[row]
