@@ -1,4 +1,4 @@
-// The encoder's short ways have to leave it just as it would be after a step at a time.
+// Each end's short ways have to leave it just as the encoder would be after a step at a time.
 
 import random
 import surprises { Block }
@@ -6,6 +6,7 @@ import /bench/made_up { Program, Recipe }
 import /bench/regular
 import /tests/samples { Shapes, blocks_of, laps_of, mixed_map, wander }
 import ./candidates
+import ./decoder
 import ./history
 
 // Returns how many of the steps it only compared with a repeat.
@@ -21,9 +22,12 @@ fn expect_same_as_stepping(map: CodeMap, path: [BlockId], steps_at_a_time: Int) 
   quick.end_echo()
   expect walk.are_alike(quick.walk, slow.walk)
 
-  stream = slow.finish()
+  (learned, stream) = (copy slow.walk, slow.finish())
   expect quick.finish() == stream
-  expect surprises.decode(map, stream) == path
+
+  var decoded = List<BlockId>()
+  expect walk.are_alike(decoder.walk_after(map, stream, edit decoded), learned)
+  expect decoded == path
   echoed
 }
 
@@ -32,7 +36,14 @@ test "skipping laps changes nothing" (seed: Int, size: u8) {
   _ = expect_same_as_stepping(mixed_map(), laps_of(seed, 30_000), 1 + 5 * Int(size))
 }
 
-test "most of such a path is skipped" {
+test "nor do the short ways on any map" (shapes: Shapes, seed: Int, size: u8) {
+  set_time_limit(120s)
+  blocks = blocks_of(shapes)
+  path = wander(blocks, seed, 10_000) + wander(blocks, seed, 1 + Int(size)).repeat(30)
+  _ = expect_same_as_stepping(CodeMap.new(blocks), path, 1 + 5 * Int(size))
+}
+
+test "most of a path that repeats is skipped" {
   set_time_limit(120s)
   paths = List.filled_by(6, seed => laps_of(seed, 200_000))
   echoed = paths.sum(path => expect_same_as_stepping(mixed_map(), path, 1000))
