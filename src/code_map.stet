@@ -38,7 +38,7 @@ pub const nowhere: BlockId = u32.max_value()
 // Makes a map in which block n is `blocks[n]`. It fails if one leads to a block that isn't there.
 pub fn CodeMap.new(blocks: [Block]) -> CodeMap fails BadMap {
   require blocks.size <= nowhere
-  claim if succeeds { result.graph.has_calls_of(blocks) }
+  claim if succeeds { result.graph.agrees_with(blocks) }
 
   var hash = xxh.Xxh64.new(), named = List<BlockId>(), unhashed = List<u8>()
   for id, block in blocks {
@@ -76,6 +76,10 @@ pub spec fn has_several(block: Block) -> Bool {
   any id in listed_by(block) { id != listed_by(block)[0] }
 }
 
+pub spec fn only_successor(block: Block) -> BlockId? {
+  if has_several(block) { none } else { listed_by(block).first() }
+}
+
 pub spec fn is_rising(ids: [BlockId]) -> Bool {
   every j in 0..ids.size {
     every i in 0..j { ids[i] < ids[j] }
@@ -87,6 +91,7 @@ pub fn list_successors(block: Block, edit successors: List<BlockId>) {
   claim successors.is_empty() == listed_by(block).is_empty()
   claim (successors.size > 1) == has_several(block)
   claim is_rising(successors)
+  claim if only_successor(block) is some(next) { successors == [next] }
 
   successors.clear()
   match block {

@@ -226,6 +226,12 @@ inline fn Encoder.step(edit self, next: BlockId) -> Bool {
   claim terminates
   claim @room() >= (old self).room() - 1
 
+  // Going on from a block with one successor only adds to the count of steps.
+  claim if (old @walk).graph.next_of(old @walk.block) == next {
+    identical(@draft, Draft { ..old @draft, steps: @draft.steps })
+      and identical(@output, old @output)
+  }
+
   bits = @draft.turns.bit_count()
   is_on_map = @follow(next)
   if not is_on_map { @leave_map(next) }
@@ -264,6 +270,10 @@ inline fn Encoder.follow(edit self, next: BlockId) -> Bool {
   // Once a call has been taken, the block that it resumes at is the guess for the next return.
   claim if result and @walk.graph.resume_of(@walk.block) is some(resume) {
     @walk.graph.first_step(@walk.return_guess()) == resume
+  }
+
+  claim if @walk.graph.next_of(@walk.block) == next {
+    result and identical((@draft, @output), (old @draft, old @output))
   }
 
   // It learns what the decoder does.

@@ -5,7 +5,7 @@
 
 part proofs/graph
 
-import ./code_map { Block, BlockId, is_rising, list_successors, nowhere }
+import ./code_map { Block, BlockId, is_rising, list_successors, nowhere, only_successor }
 
 // Steps are kept in rows, which are each one vector. A stretch takes one or two.
 pub const row_size = 8
@@ -61,8 +61,9 @@ pub data Exit {
   number: u32 = 0,
 }
 
-// What the map says of a junction. Only a call has a block to resume at.
-pub spec data Site { kind: Kind, resume: BlockId }
+// What the map says of a junction. Only a call has a block to resume at, and `next` is for a block
+// with one successor.
+pub spec data Site { kind: Kind, resume: BlockId = 0, next: BlockId = 0 }
 
 pub type Graph {
   pub readonly kinds: List<Kind>,
@@ -146,15 +147,15 @@ pub spec fn Graph.list_size(self, number: Int) -> Int {
 // Whether these are all the ways out that a junction of its kind needs.
 pub spec fn Graph.fits(self, id: Int, first: Stretch, second: Stretch, number: u32) -> Bool {
   if not 0 <= id < @sites.size { return false }
-  Site { kind, resume } = @sites[id]
+  Site { kind, resume, next } = @sites[id]
   resumes = @starts_at(second, resume)
   chooses = 2 <= @list_size(number) <= @most_choices
   if id == 0 { return @sites.size == 1 or resumes }
   match kind {
     :straight | :dead_end => true
-    :waypoint | :fixed_return => @has_stretch(first)
+    :waypoint | :fixed_return => @starts_at(first, next)
     :fork | :loop_fork => @are_apart(first, second)
-    :direct_call => @has_stretch(first) and resumes
+    :direct_call => @starts_at(first, next) and resumes
     :switch => chooses
     :indirect_call => chooses and resumes
     :open_return => @list_size(number) >= 0
@@ -177,23 +178,35 @@ pub spec fn Graph.resume_of(self, block: Int) -> BlockId? {
   }
 }
 
-// Whether each call resumes where the map says that it does.
-pub spec fn Graph.has_calls_of(self, blocks: [Block]) -> Bool {
+// The block that comes next, after one that has no other successor.
+pub spec fn Graph.next_of(self, block: Int) -> BlockId? {
+  link = try @links.get(block)
+  match try @kinds.get(block) {
+    :straight => link
+    :waypoint | :direct_call | :fixed_return => @sites.get(link)?.next
+    else => none
+  }
+}
+
+// Whether each call resumes where the map says, and each block with one successor leads to that.
+pub spec fn Graph.agrees_with(self, blocks: [Block]) -> Bool {
   every id, block in blocks {
-    if block is :call(callees, resume) and not callees.is_empty() { @resume_of(id) == resume }
+    @next_of(id) == only_successor(block)
+      and if block is :call(callees, resume) and not callees.is_empty() { @resume_of(id) == resume }
   }
 }
 
 // The blocks mustn't lead past their own end.
 pub fn Graph.new(blocks: [Block]) -> Graph {
   claim result.is_valid() and result.has_exits(result.sites.size)
-  claim result.has_calls_of(blocks)
+  claim result.agrees_with(blocks)
 
   var graph = Graph { kinds: [], links: [] }, successors = List<BlockId>()
   graph.kinds.reserve(blocks.size)
   graph.links.reserve(blocks.size)
   for id, block in blocks {
     invariant graph.links.size == id and are_kinds_of(graph.kinds, blocks[..id])
+    invariant graph.links_straight(blocks[..id])
 
     list_successors(block, edit successors)
     graph.kinds.push(kind_of(block, successors.size))
@@ -207,15 +220,15 @@ pub fn Graph.new(blocks: [Block]) -> Graph {
 }
 
 fn Graph.number_junctions(edit self, blocks: [Block]) {
-  proved require @links.size == blocks.size, are_kinds_of(@kinds, blocks)
-  claim @links.size == blocks.size and are_kinds_of(@kinds, blocks)
+  proved require @links.size == blocks.size, are_kinds_of(@kinds, blocks), @links_straight(blocks)
+  claim @links.size == blocks.size and are_kinds_of(@kinds, blocks) and @links_straight(blocks)
   claim @is_numbered(blocks, blocks.size)
 
   var junctions = 1
-  @sites = proof_only([Site { kind: :dead_end, resume: 0 }])
+  @sites = proof_only([Site { kind: :dead_end }])
   for id in 0..blocks.size {
     invariant @links.size == blocks.size and are_kinds_of(@kinds, blocks)
-    invariant junctions == @sites.size and @is_numbered(blocks, id)
+    invariant junctions == @sites.size and @is_numbered(blocks, id) and @links_straight(blocks)
 
     kind = @kinds[id]
     if kind is :straight { continue }
@@ -351,7 +364,8 @@ fn Graph.add_ways_out(
   claim @is_valid() and @has_arms(arms) and @extends(old self)
   claim match @kind(id) {
     :straight | :dead_end => true
-    :direct_call | :fixed_return | :waypoint => @has_stretch(result.first)
+    :direct_call | :fixed_return | :waypoint =>
+      successors.first() is some(next) and @starts_at(result.first, next)
     :fork | :loop_fork => @are_apart(result.first, result.second)
     :switch | :indirect_call => successors.size == @list_size(result.number) <= @most_choices
     :open_return => @list_size(result.number) >= 0

@@ -42,6 +42,7 @@ pub fn Walk.new(take graph: Graph) -> Walk {
   proved require graph.is_valid(), graph.has_exits(graph.sites.size)
   claim result.is_sound()
   claim every block: BlockId { result.graph.resume_of(block) == graph.resume_of(block) }
+  claim every block: BlockId { result.graph.next_of(block) == graph.next_of(block) }
 
   junctions = graph.take_exits().map(exit => Junction.new(exit))
   Walk { junctions, predictor: Predictor.new(graph), graph }

@@ -7,6 +7,8 @@ spec fn are_kinds_of(kinds: [Kind], blocks: [Block]) -> Bool {
 
 spec fn is_kind_of(kind: Kind, block: Block) -> Bool {
   (kind is not :switch | :indirect_call or code_map.has_several(block))
+    and (kind is :straight | :waypoint | :direct_call | :fixed_return)
+      == (only_successor(block) is not none)
     and (kind is :direct_call | :indirect_call)
       == (block is :call(callees, _) and not callees.is_empty())
     and (block is not :call(_, _) or kind is :direct_call | :indirect_call | :dead_end)
@@ -19,7 +21,18 @@ spec fn only_adds_waypoints(before: [Kind], after: [Kind]) -> Bool {
 }
 
 spec fn site_of(block: Block, kind: Kind) -> Site {
-  Site { kind, resume: if block is :call(_, resume) { resume } else { 0 } }
+  Site {
+    kind,
+    resume: if block is :call(_, resume) { resume } else { 0 },
+    next: only_successor(block) else 0,
+  }
+}
+
+// Whether each straight block is linked to its successor.
+spec fn Graph.links_straight(self, blocks: [Block]) -> Bool {
+  every id, block in blocks {
+    if @kinds.get(id) is some(:straight) { @links.get(id) == only_successor(block) }
+  }
 }
 
 // This counts the made-up one.
