@@ -115,7 +115,6 @@ fn Script.play(edit self, edit walk: Walk, edit batch: Batch, count: Size) fails
   while @next_detour is some(detour) and detour.at < @steps_done + count {
     invariant walk.is_sound() and walk.graph == old walk.graph
     decreases @detours.bytes_left() + Int(@next_detour is not none)
-    invariant 0 <= filled <= count and @steps_done == old @steps_done and @steps == old @steps
 
     at = detour.at - @steps_done
     if at < filled { fail :damaged }

@@ -97,8 +97,6 @@ fn DetourReader.number(edit self) -> u64 fails BadStream {
     if appears_at(@bytes, leb128.encoding(n), old @position) {
       succeeds and result == n and @position == old @position + leb128.encoding(n).size
     }
-  } by {
-    leb128.reads_back(@bytes[old @position..], n)
   }
 
   leb128.read(@bytes, edit @position) else fail :damaged

@@ -126,6 +126,7 @@ inline fn Encoder.push_piece(edit self, steps: [BlockId]) {
   // Where one surprise follows another, it doesn't pay to start a glide until there's a gap.
   var at: Size = 0, is_rough = false
   while at < steps.size {
+    // A step makes at most one choice, so the room that was made lasts.
     invariant @room() >= steps.size - at
     decreases steps.size - at
 

@@ -57,7 +57,6 @@ pub fn FrameWriter.put(edit self, frame: Frame) {
   @output.put_le64(u64(frame.steps))
   @output.extend(frame.turns)
   @output.extend(frame.detours)
-  prove @output[start..] == frame.body()
   @checksum = crc.crc32(@checksum, @output[start..])
   @output.put_le32(@checksum)
 }

@@ -204,10 +204,7 @@ pub fn Graph.new(blocks: [Block]) -> Graph {
   var graph = Graph { kinds: [], links: [] }, successors = List<BlockId>()
   graph.kinds.reserve(blocks.size)
   graph.links.reserve(blocks.size)
-  for id, block in blocks {
-    invariant graph.links.size == id and are_kinds_of(graph.kinds, blocks[..id])
-    invariant graph.links_straight(blocks[..id])
-
+  for block in blocks {
     list_successors(block, edit successors)
     graph.kinds.push(kind_of(block, successors.size))
     graph.links.push(successors.first() else 0)
@@ -227,14 +224,11 @@ fn Graph.number_junctions(edit self, blocks: [Block]) {
   var junctions = 1
   @sites = proof_only([Site { kind: :dead_end }])
   for id in 0..blocks.size {
-    invariant @links.size == blocks.size and are_kinds_of(@kinds, blocks)
     invariant junctions == @sites.size and @is_numbered(blocks, id) and @links_straight(blocks)
 
     kind = @kinds[id]
     if kind is :straight { continue }
-    spec kinds = @kinds
     if kind is :fork and @leads_back(id, blocks[id]) { @kinds[id] = :loop_fork }
-    prove every n in 0..=blocks.size { junctions_before(@kinds, n) == junctions_before(kinds, n) }
     @links[id] = JunctionId(junctions)
     @sites = proof_only(@sites + [site_of(blocks[id], @kinds[id])])
     junctions += 1
@@ -291,13 +285,10 @@ fn Graph.place_waypoints(edit self) {
   (unknown, pending) = (u8(0), u8.max_value())
   var sizes = List.filled(@kinds.size, unknown), chain = List<BlockId>()
   for start in 0..@kinds.size {
-    invariant only_adds_waypoints(old @kinds, @kinds)
     invariant every id in chain { (old @kinds).get(id) is some(:straight) }
 
     var block = BlockId(start)
     while @kinds[block] is :straight and sizes[block] == unknown {
-      invariant every id in chain { (old @kinds).get(id) is some(:straight) }
-
       sizes[block] = pending
       chain.push(block)
       block = @links[block]
@@ -307,7 +298,6 @@ fn Graph.place_waypoints(edit self) {
     var size = if @kinds[block] is :straight { min(sizes[block], max_stretch) } else { 1 }
     while chain.pop() is some(before) {
       invariant only_adds_waypoints(old @kinds, @kinds)
-      invariant every id in chain { (old @kinds).get(id) is some(:straight) }
 
       size = size % max_stretch + 1
       sizes[before] = size
@@ -346,7 +336,6 @@ fn Graph.add_exits(edit self, blocks: [Block]) {
     }
 
     if block is :call(_, resume) { exit.second = @add_stretch(resume) }
-    prove @extends(before)
     proof exits_still_fit(before, self)
     prove @fits(@exits.size, exit.first, exit.second, exit.number)
     @exits.push(exit)

@@ -108,7 +108,6 @@ pub inline fn History.note_run(edit self, edit record: Record, is_high: Bool, si
     == Record { ..old record, outcomes: u16.wrap(with_run(old record.outcomes, is_high, size)) }
 
   proof run_is_ored(@outcomes, is_high, size)
-  proof run_is_ored(record.outcomes, is_high, size)
   run = (u64(is_high) <<% size) -% u64(is_high)
   record.outcomes = u16.wrap((u64(record.outcomes) <<% size) | run)
   @outcomes = (@outcomes <<% size) | run
@@ -129,11 +128,7 @@ proof fn run_is_ored(outcomes: u64, is_high: Bool, size: Int) {
 
   claim with_run(outcomes, is_high, size) == (outcomes <<% size) | ((bit <<% size) -% bit)
 
-  if size > 0 {
-    run_is_ored(outcomes, is_high, size - 1)
-    prove (((outcomes <<% (size - 1)) | ((bit <<% (size - 1)) -% bit)) <<% 1) +% bit
-      == (outcomes <<% size) | ((bit <<% size) -% bit) by bits
-  }
+  if size > 0 { run_is_ored(outcomes, is_high, size - 1) }
 }
 
 // The tables' opinion of a switch.

@@ -66,8 +66,6 @@ pub fn Repeat.skip(self, edit walk: Walk, rounds: Int) {
   claim walk.is_sound() and walk.graph == old walk.graph
 
   for branch in @branches {
-    invariant walk.is_sound() and walk.graph == old walk.graph
-
     edit junction = walk.junctions[branch.id]
     junction.counter.add_passes(branch.passes *% u32.wrap(rounds))
     if branch.record_after is some(after) { junction.record.repeat(after, branch.visits, rounds) }
@@ -276,9 +274,6 @@ fn Rehearsal.repeat(edit self, walk: Walk, period: Size, choices: Int) -> Repeat
   size = @steps.size
   var branches = List<Branch>(), max_rounds = Int.max_value() / size
   for visited in @branches {
-    invariant max_rounds >= 0
-    invariant every branch in branches { branch.id < walk.graph.sites.size and branch.visits >= 0 }
-
     (before, after) = (visited.junction, walk.junctions[visited.id])
     passes = try after.counter.passes_since(before.counter, visited.visits)
     if before.first != after.first { return none }
@@ -310,8 +305,6 @@ fn Rehearsal.restore(self, edit walk: Walk) {
   claim walk.predictor.laps.end == old walk.predictor.laps.end
 
   for visited in @branches {
-    invariant walk.is_sound() and walk.graph == old walk.graph
-
     walk.junctions[visited.id] = visited.junction
     if visited.switch is some(switch) { walk.predictor.switches[visited.junction.number] = switch }
   }

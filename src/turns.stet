@@ -177,7 +177,6 @@ fn TurnWriter.put_bits(edit self, value: Int, width: Int) {
   } by {
     if width > 32 {
       low_bits.number_splits(data, (old @bits).position(), 32, width - 32)
-      remainder_splits(value, width)
     }
   }
 

@@ -18,7 +18,6 @@ pub fn detours_read_back(detours: [Detour]) -> Bool {
   for i, detour in detours {
     invariant reader.last_at == at_before(detours, i)
     invariant reader.last_target == target_before(detours, i)
-    invariant reader.bytes == codes_before(detours, detours.size)
     invariant reader.position == codes_before(detours, i).size
 
     proof earlier_codes_stay(detours, i + 1, detours.size)

@@ -66,7 +66,6 @@ pub proof fn damage_shows(
   damaged = frame.code(checksum).with_item_at(at, byte)
   if other.code(checksum).is_prefix_of(damaged + rest) {
     prove every i in 1..5 { other.body()[i] == frame.body()[i] }
-    prove other.turns.size == frame.turns.size and other.detours.size == frame.detours.size
     prove other.code(checksum) == damaged
     if at < frame.body().size {
       prove other.body() == frame.body().with_item_at(at, byte)

@@ -17,14 +17,10 @@ pub proof fn each_pass_is_guessed(predictor: Predictor, fork: Junction, passes: 
   claim not fewer.0.guesses_exit(fewer.1)
   claim at_once.0.is_like(stepped.0) and at_once.1 == stepped.1
 
-  unfold predictor.after_passes(fork, passes)
   unfold predictor.after_passes(fork, passes + 1)
   unfold fewer.0.after_fork(fewer.1, false)
   prove fewer.1.counter.is_certain() and fewer.0.laps.lap == 0
-  prove at_once.1.counter == stepped.1.counter
   prove at_once.1.record == stepped.1.record
-  prove identical(at_once.0.history, stepped.0.history)
-  prove at_once.0.laps.is_like(stepped.0.laps)
 }
 
 spec fn Predictor.is_like(self, other: Predictor) -> Bool {

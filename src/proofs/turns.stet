@@ -24,12 +24,9 @@ pub fn turns_read_back(turns: [Turn]) -> Bool {
   }
 
   var reader = TurnReader.new(writer.finish())
-  spec data = reader.bytes
   for i, turn in turns {
     invariant reader.scale == scale_before(turns, i) and reader.position == bits_before(turns, i)
-    invariant reader.bytes == data
 
-    prove has_turn(data, turns, i)
     is_same = match turn {
       :distance(distance) => reader.distance() == distance
       :correction(Correction { choice, choices }) => reader.choice(choices) == choice
@@ -79,15 +76,6 @@ proof fn long_choice_splits(data: [u8], at: Int, choice: Int, choices: Choices) 
 
   low_bits.number_splits(data, at, width, 1)
   pow2_is_shift(width)
-  cases code % 2 == 0
-}
-
-proof fn remainder_splits(value: Int, width: Int) {
-  require value >= 0, 32 < width <= 57
-  claim value % (1 << width)
-      == value % (1 << 32) + pow2(32) * ((value >> 32) % (1 << (width - 32))) by {
-    cases width
-  }
 }
 
 proof fn short_distance_splits(data: [u8], at: Int, high: Int, low: Int, low_width: Int) {
@@ -97,10 +85,8 @@ proof fn short_distance_splits(data: [u8], at: Int, high: Int, low: Int, low_wid
   claim number_at(data, at, high + 1) == 1 << high
   claim number_at(data, at + high + 1, low_width) == low
 
-  low_bits.number_splits(data, at, high + 1, low_width)
   pow2_is_shift(high + 1)
-  prove (2 * low + 1) << high < 1 << (high + 1 + low_width) by { cases high }
-  cases high
+  prove (2 * low + 1) << high < 1 << (high + 1 + low_width)
 }
 
 proof fn field_is_in_word(data: [u8], at: Int, word: u64, start: Int, width: Int) {
