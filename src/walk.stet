@@ -144,7 +144,7 @@ pub inline fn Walk.glide(
         _ = confirm(rows, fork.first, at, lay)
         stretch = @predictor.take_usual(edit fork)
 
-        // This short way is the one that lessons.stet has.
+        // README.md relies on this step and the two like it, though no other proof does.
         prove knows(@predictor, junctions, @returns).has_guessed(before, @graph, id, stretch)
         (id, kind, at) = (stretch.end, stretch.end_kind, at + stretch.size)
         if at >= limit { fail Stop {} }
@@ -160,7 +160,7 @@ pub inline fn Walk.glide(
           _ = confirm(rows, junction.second, at, lay)
           stretch = @predictor.take_exit(edit junction)
 
-          // So is this.
+          // The loop's exit is guessed and learned as it would be with no spin.
           prove knows(@predictor, junctions, @returns).has_guessed(before, @graph, id, stretch)
           (id, kind, at) = (stretch.end, stretch.end_kind, at + stretch.size)
           continue
@@ -192,7 +192,7 @@ pub inline fn Walk.glide(
         if kind is :fixed_return { @returns.pop() }
       }
 
-      // And so is each of those.
+      // Whatever the junction was, it has guessed and learned as lessons.stet says.
       prove knows(@predictor, junctions, @returns).has_guessed(before, @graph, id, stretch)
       (id, kind, at) = (stretch.end, stretch.end_kind, at + stretch.size)
     }
@@ -223,6 +223,7 @@ inline fn spin(
   stop: Int,
   lay: fn(Size, Row, Size) -> Bool,
 ) -> Size {
+  proved require predictor.laps.lap == 0, fork.counter.is_certain()
   proved require from < limit, predictor.laps.end <= stop <= last_end
   proved require fork.first.size > 0, fork.first.stride > 0, fork.first.row + 1 < rows.size
   claim terminates
