@@ -84,3 +84,16 @@ pub spec fn Knowledge.has_guessed(
     and before.guess(graph, id) == graph.first_step(stretch)
     and identical(self, before.after(graph, id, graph.first_step(stretch)))
 }
+
+// At either end, the block that a call resumes at is then the guess for the next return.
+pub proof fn a_call_is_expected_back(
+  known: Knowledge,
+  graph: Graph,
+  id: JunctionId,
+  next: BlockId,
+) {
+  require known.can_leave(graph, id), known.has_room(graph, id), graph.is_call(id)
+
+  spec after = known.after(graph, id, next)
+  claim graph.first_step(after.junctions[after.returns.guess()].second) == graph.sites[id].resume
+}
