@@ -63,6 +63,13 @@ test "so is an `if` on the parity of the counter's bits" {
   expect Sample { blocks: regular.blocks, lap }.growth(30) <= 32
 }
 
+// Such a burst has the same hash as the middle arm does, taken as many times.
+test "so is a switch that goes by that parity for a while, and otherwise takes its middle arm" {
+  set_time_limit(120s)
+  lap = List.filled_by(25_620, i => BlockId(if i < 64 { 2 * (u64(i).count_ones() % 2) } else { 1 }))
+  expect Sample { blocks: List.filled(3, Block.jump([0, 1, 2])), lap }.growth(30) <= 32
+}
+
 test "so is a loop that makes calls" {
   // The `if`'s body calls one of two functions, which return to block 3.
   blocks: List<Block> = [
