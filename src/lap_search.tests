@@ -1,4 +1,5 @@
 import random
+import /tests/samples { balanced_lap }
 
 fn try_every_lap(search: Search, choices: [u32]) -> Size? {
   latest = choices.last_items(search.span())
@@ -7,6 +8,13 @@ fn try_every_lap(search: Search, choices: [u32]) -> Size? {
   }
 
   none
+}
+
+fn expect_shortest(search: Search, choices: [u32]) {
+  var log = List.filled(max_depth, u8(0)), wide = List.filled(max_depth, u32(0))
+  log.extend(choices.map(choice => u8(min(choice, escape))))
+  if choices.all(choice => choice < escape) { wide.clear() } else { wide.extend(choices) }
+  expect search.shortest_lap(log, wide) == try_every_lap(search, choices)
 }
 
 test "a search finds the lap that trying them all does, in logs that nearly repeat" (seed: Int) {
@@ -21,9 +29,15 @@ test "a search finds the lap that trying them all does, in logs that nearly repe
 
   var choices = lap.repeat(3 * search.span() / lap.size + 1)
   for _ in 0..rng.below(3) { choices[rng.below(choices.size)] = u32(odd) }
+  expect_shortest(search, choices)
+}
 
-  var log = List.filled(max_depth, u8(0)), wide = List.filled(max_depth, u32(0))
-  log.extend(choices.map(choice => u8(min(choice, escape))))
-  if max(usual, odd) < escape { wide.clear() } else { wide.extend(choices) }
-  expect search.shortest_lap(log, wide) == try_every_lap(search, choices)
+test "and in logs whose windows have the same hash, though they differ" (seed: Int) {
+  var rng = random.new(seed)
+  search = searches[rng.between(3, 4)]
+  (lowest, gap) = [(0, 1), (254, 1), (255, 1 << 7), (300, 1 << 16), (0, 1 << 28)][rng.below(5)]
+  lap = balanced_lap(rng.between(1, search.reach() + 60), edit rng)
+  var choices = lap.repeat(3 * search.span() / lap.size + 1) + lap[..rng.below(lap.size)]
+  if rng.chance(0.3) { choices[rng.below(choices.size)] = 0 }
+  expect_shortest(search, choices.map(choice => u32(lowest + gap * choice)))
 }

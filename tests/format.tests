@@ -6,7 +6,7 @@ import surprises { BadStream, Block, BlockId, CodeMap, Encoder }
 import /bench/made_up { Program, Recipe }
 import /bench/regular { Kind, draw }
 import ./plain
-import ./samples { Shapes, blocks_of, laps_of, mixed_blocks, wander }
+import ./samples { Shapes, balanced_lap, blocks_of, laps_of, mixed_blocks, wander }
 
 fn expect_plain(blocks: [Block], path: [BlockId]) {
   map = CodeMap.new(blocks)
@@ -101,6 +101,13 @@ test "so does a lap for each length of search" {
   set_time_limit(120s)
   sample = draw(:triangle, each(300, 1500, 6000, 25_000, 100_000), 1)
   expect_plain(sample.blocks, sample.lap.repeat(3))
+}
+
+test "so do laps that have parts with the same hash" (seed: Int) {
+  set_time_limit(120s)
+  var rng = random.new(seed)
+  lap = balanced_lap(rng.between(100, 700), edit rng)
+  expect_plain(List.filled(3, Block.jump([0, 1, 2])), lap.repeat(7))
 }
 
 test "so does a lap that's interrupted by a branch with fewer successors than it expects" {

@@ -112,3 +112,18 @@ pub fn laps_of(seed: Int, size: Int) -> List<BlockId> {
 
   path
 }
+
+// Returns a lap of choices from 0 to 2, with bursts that a hash can't tell from the 1s around them.
+// A burst is doubled by adding its opposite, until it cancels out whatever the multiplier is.
+pub fn balanced_lap(size: Int, edit rng: random.Rng) -> List<u32> {
+  var lap = List.filled(size, u32(1))
+  for _ in 0..rng.between(1, 2) {
+    var burst = List.filled_by(rng.between(1, 2), _ => u32(rng.below(3)))
+    for _ in 0..rng.between(5, 7) { burst.append(burst.map(choice => 2 - choice)) }
+
+    start = rng.below(size)
+    for i, choice in burst { lap[(start + i) % size] = choice }
+  }
+
+  lap
+}
