@@ -1,10 +1,10 @@
-# The stream format, version 2
+# The stream format, version 3
 Numbers are little-endian. The guesses are part of the format, so a change to any table's size, hash or rule needs a new version. tests/plain.tests spells them all out in one place.
 
 ## Layout
 | Bytes | The header |
 |-|-|
-| 4 | `SRP` and the version, 2 |
+| 4 | `SRP` and the version, 3 |
 | 8 | The map's fingerprint |
 
 | Bytes | Each frame |
@@ -42,4 +42,7 @@ A detour is a step that the map doesn't allow. The first step of a path is alway
 ## Finding a lap
 A choice is a position among a fork's or a switch's sorted successors, and a path is taken to come after endless choices of 0. Each wrong guess of one drops the lap, and starts a search with each stride of 320, 160, 80, 40 and 20 in turn, until one finds a lap. A search's reach is its stride squared. It's skipped unless there have been twice that many choices since it was last made, or since the start.
 
-A search looks for the shortest lap within its reach that would have guessed the last `reach + stride` choices, including the one that was just missed. For each multiple `m` of the stride up to the reach, it tries the lap `m - r`, where `r` is the largest number below the stride whose window has the same hash as that of `m`. The window of `a` is the `reach` choices before the last `a`. Its hash starts at 0, and for each choice from the oldest becomes `hash * 0x2c9277b5 + choice`, modulo 2^32.
+A search looks for the shortest lap within its reach that would have guessed the last `reach + stride` choices, including the one that was just missed.
+
+## Version 2
+It's still read, and differs only in that a search can miss a lap. For each multiple `m` of the stride up to the reach, that search only tries the lap `m - r`, where `r` is the largest number below the stride whose window has the same hash as that of `m`. The window of `a` is the `reach` choices before the last `a`. Its hash starts at 0, and for each choice from the oldest becomes `hash * 0x2c9277b5 + choice`, modulo 2^32.

@@ -14,7 +14,7 @@ None.
 8. The map says whether each block is a jump, a call or a return, and a call names the block that it resumes at.
 
 ## Other rules
-- A stream in another version of the format, such as version 1, is refused as `not_a_stream`.
+- Streams are written in version 3 of the format, and version 2 is read too. Any other, such as version 1, is refused as `not_a_stream`.
 - A map that leads to a block past its own end is refused, and a map has fewer than 2^32 blocks.
 - The order of a block's successors, and any repeats among them, make no difference.
 - A stream is the same however its path was split between calls.

@@ -99,6 +99,7 @@ fn Decoder.fill_batch(edit self) -> Size fails BadStream {
     }
 
     frame = @input.next() else return 0
+    @walk.predictor.laps.follow_version(@input.version)
     @script = Script.new(frame)
   }
 }

@@ -8,7 +8,12 @@ import ./bad_stream { BadStream }
 
 must not panic
 
-const signature: [u8; 4] = ['S', 'R', 'P', 2]
+// The versions that can be read. Only the latest is written.
+pub type Version = u8 where 2 <= it <= latest_version
+
+const latest_version: u8 = 3
+
+const signature: [u8; 3] = ['S', 'R', 'P']
 const header_size = 12
 const frame_head_size = 13
 const checksum_size = 4
@@ -19,7 +24,9 @@ pub type Section = List<u8> where it.size < 1 << 16
 pub data Frame { steps: Size, turns: Section, detours: Section, is_last: Bool }
 
 // These are the bytes of a stream's header and its frames, as FORMAT.md has them.
-spec fn header_of(fingerprint: u64) -> [u8] { ['S', 'R', 'P', 2] + fingerprint.le_bytes() }
+spec fn header_of(fingerprint: u64, version: Version) -> [u8] {
+  ['S', 'R', 'P', version] + fingerprint.le_bytes()
+}
 
 spec fn Frame.body(self) -> [u8] {
   claim result.size == 13 + @turns.size + @detours.size
@@ -38,10 +45,10 @@ spec fn Frame.code(self, before: u32) -> [u8] { @body() + @checksum(before).le_b
 pub type FrameWriter { output: List<u8>, checksum: u32 }
 
 pub fn FrameWriter.new(fingerprint: u64) -> FrameWriter {
-  claim result.output == header_of(fingerprint)
-  claim result.checksum == crc.crc32_of(0, header_of(fingerprint))
+  claim result.output == header_of(fingerprint, latest_version)
+  claim result.checksum == crc.crc32_of(0, header_of(fingerprint, latest_version))
 
-  output = concat([signature, fingerprint.le_bytes()])
+  output = concat([signature, [latest_version], fingerprint.le_bytes()])
   FrameWriter { checksum: crc.crc32(0, output), output }
 }
 
@@ -71,6 +78,7 @@ pub type FrameReader {
   input: List<u8> = [],
   start: Size = 0,
   stage: Stage = :header,
+  pub readonly version: Version = latest_version,
   checksum: u32 = 0,
 } where start <= input.size
   claim if @stage is :header { @start == 0 }
@@ -110,21 +118,28 @@ fn FrameReader.read_header(edit self) fails BadStream {
   proved require @stage is :header
 
   // It goes on to the frames exactly when it has the header for its own map.
-  claim (@stage is :frames) == header_of(@fingerprint).is_prefix_of((old self).unread())
+  claim (@stage is :frames)
+    == (header_of(@fingerprint, 2).is_prefix_of((old self).unread())
+      or header_of(@fingerprint, 3).is_prefix_of((old self).unread()))
   claim if @stage is :frames {
     succeeds
-      and @unread() == (old self).unread()[header_size..]
-      and @checksum == crc.crc32_of(0, header_of(@fingerprint))
+      and (old self).unread() == header_of(@fingerprint, @version) + @unread()
+      and @checksum == crc.crc32_of(0, header_of(@fingerprint, @version))
   } else {
     identical(self, old self)
   }
 
-  claim if (old self).unread().is_prefix_of(header_of(@fingerprint)) { succeeds }
+  claim every version: Version {
+    if (old self).unread().is_prefix_of(header_of(@fingerprint, version)) { succeeds }
+  }
+
   claim @fingerprint == old @fingerprint
 
   if not signature.starts_with(@input.first_items(signature.size)) { fail :not_a_stream }
+  version = Version.of(@input.get(signature.size) else return) else fail :not_a_stream
   header = @input.slice(0, header_size) else return
-  if header.load_le64(signature.size) != @fingerprint { fail :wrong_map }
+  if header.load_le64(signature.size + 1) != @fingerprint { fail :wrong_map }
+  @version = version
   @checksum = crc.crc32(0, header)
   @start = header_size
   @stage = :frames

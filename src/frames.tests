@@ -31,7 +31,7 @@ fn frames_of(stream: [u8], piece_size: Int = 1000) -> List<Frame> {
 
 test "the layout, worked by hand" {
   stream = written([Frame { steps: 258, turns: [9, 8], detours: [7], is_last: true }])
-  expect stream[..12] == ['S', 'R', 'P', 2, 1, 2, 3, 4, 5, 6, 7, 8]
+  expect stream[..12] == ['S', 'R', 'P', 3, 1, 2, 3, 4, 5, 6, 7, 8]
   expect stream[12..28] == [1, 2, 0, 1, 0, 2, 1, 0, 0, 0, 0, 0, 0, 9, 8, 7]
   expect stream[28..] == crc.crc32(0, stream[..28]).le_bytes()
 }
@@ -66,6 +66,7 @@ test "frames that are lost, repeated or swapped are refused" {
 
 test "other files, other maps and extra bytes are told apart" {
   expect frames_of("GIF") fails :not_a_stream
-  expect frames_of(concat([signature, "12345678"])) fails :wrong_map
+  expect frames_of(concat([signature, [each(u8(1), 4)]])) fails :not_a_stream
+  expect frames_of(concat([signature, [each(u8(2), 3)], "12345678"])) fails :wrong_map
   expect frames_of(written(samples) + [0]) fails :trailing_bytes
 }

@@ -54,7 +54,9 @@ pub fn Search.rest(self) -> Int { 2 * @reach() }
 
 // Returns the shortest lap within reach that would have guessed the whole span. Where the log has
 // an `escape`, the choice is at the same place in `wide`, which is empty if there are none.
-pub fn Search.shortest_lap(self, log: [u8], wide: [u32]) -> Size? {
+//
+// `may_miss` is for reading version 2 of the format, in which a false match can hide a lap.
+pub fn Search.shortest_lap(self, log: [u8], wide: [u32], may_miss: Bool = false) -> Size? {
   require log.size >= max_depth
   proved require wide.is_empty() or wide.size >= log.size
   claim never panics
@@ -64,18 +66,26 @@ pub fn Search.shortest_lap(self, log: [u8], wide: [u32]) -> Size? {
   if not may_have_lap(log, @reach(), @span()) { return none }
 
   start = log.size - @reach() - @span()
-  if wide.is_empty() { return @match_windows(log[start..], byte => u32(byte)) }
+  if wide.is_empty() {
+    return @match_windows(log[start..], may_miss, byte => u32(byte))
+  }
+
   choices = List.filled_by(log.size - start, i => {
     if log[start + i] == escape { wide[start + i] } else { u32(log[start + i]) }
   })
 
-  @match_windows(choices, choice => choice)
+  @match_windows(choices, may_miss, choice => choice)
 }
 
 // Every lap is a multiple of the stride, less a remainder. So in place of trying each one, this
 // matches the windows whose ages are those multiples against those whose ages are the remainders.
-// FORMAT.md defines their hashes.
-simd fn Search.match_windows<T: Plain + Equal>(self, choices: [T], value: fn(T) -> u32) -> Size? {
+// The hashes are part of version 2, so FORMAT.md defines them.
+simd fn Search.match_windows<T: Plain + Equal>(
+  self,
+  choices: [T],
+  may_miss: Bool,
+  value: fn(T) -> u32,
+) -> Size? {
   proved require choices.size == @reach() + @span()
   claim if result is some(lap) { 1 <= lap <= max_lap }
 
@@ -110,9 +120,30 @@ simd fn Search.match_windows<T: Plain + Equal>(self, choices: [T], value: fn(T) 
     remainder = remainders[..stride].find_last(window) else panic("it was counted")
     lap = n * stride - remainder
     if latest == choices[reach - lap..size - lap] { return lap }
+
+    // The true lap may be another remainder's, and checking them all could take too long.
+    if not may_miss { return @match_exactly(choices, value) }
   }
 
   none
+}
+
+// A choice is spelled in this many bytes, of which only the first has its top bit set. So a search
+// of those can't match from the middle of one.
+const spelling_size = 5
+
+// Finds the same lap with no hashes. It's slower, but still takes linear time.
+fn Search.match_exactly<T: Plain>(self, choices: [T], value: fn(T) -> u32) -> Size? {
+  proved require choices.size == @reach() + @span()
+  claim if result is some(lap) { 1 <= lap <= max_lap }
+
+  newest_first = List.filled_by(spelling_size * choices.size, at => {
+    (age, place) = (at / spelling_size, at % spelling_size)
+    u8((value(choices[choices.size - 1 - age]) >> (7 * place)) % 128) + 128 * u8(place == 0)
+  })
+
+  latest = newest_first[..spelling_size * @span()]
+  1 + (try newest_first[spelling_size..].find_bytes(latest)) / spelling_size
 }
 
 const lanes = 64

@@ -5,6 +5,7 @@
 // It keeps the latest choices of all forks and switches, and after a wrong guess it looks for a
 // distance at which they repeat. That lap is followed until the next wrong guess.
 
+import ./frames { Version }
 import ./lap_search { escape, max_depth, max_lap, searches }
 
 // The most choices that can be noted between two calls of `make_room`.
@@ -41,6 +42,8 @@ pub type Laps {
   // What `end` has to reach before the next rehearsal, and how many choices that waited for.
   rehearsal_due: Int = max_depth + calm_patience,
   patience: Int = calm_patience,
+  // Whether its searches miss the laps that version 2 of the format did.
+  may_miss: Bool = false,
 }
   claim max_depth <= @end <= last_end and @lap <= max_lap
   claim @wide.size == log_size or (@wide.is_empty() and every byte in @log { byte != escape })
@@ -53,7 +56,8 @@ pub spec fn Laps.is_like(self, other: Laps) -> Bool {
   @end == other.end
     and @log[..@end] == other.log[..@end]
     and (@wide, @due, @first_due, @lap) == (other.wide, other.due, other.first_due, other.lap)
-    and (@rehearsal_due, @patience) == (other.rehearsal_due, other.patience)
+    and (@rehearsal_due, @patience, @may_miss)
+      == (other.rehearsal_due, other.patience, other.may_miss)
 }
 
 // Whether it can note any choice of a branch that has this many successors.
@@ -67,6 +71,9 @@ pub fn Laps.new(most_choices: Int) -> Laps {
   for i, search in searches { laps.due[i] = laps.end + search.rest() }
   laps
 }
+
+// Makes it find just the laps that the writer of a stream in this version did.
+pub fn Laps.follow_version(edit self, version: Version) { @may_miss = version == 2 }
 
 // Drops the choices that are too old to be searched, if that's needed to fit this many more.
 pub inline fn Laps.make_room(edit self, choices: Size) {
@@ -147,7 +154,7 @@ fn Laps.find_lap(edit self) -> Size? {
   for i, search in searches {
     if lap is none and @end >= @due[i] {
       @due[i] = @end + search.rest()
-      lap = search.shortest_lap(@log[..@end], @wide)
+      lap = search.shortest_lap(@log[..@end], @wide, @may_miss)
     }
   }
 

@@ -19,6 +19,8 @@ fn expect_plain(blocks: [Block], path: [BlockId]) {
   expect encoder.finish() == stream
 }
 
+fn from_hex(digits: Str) -> List<u8> { codec.from_hex(digits) else panic("it's hex") }
+
 test "a stream, worked by hand" {
   // The first guess is the lower successor, and so are the next two, of which the last is wrong.
   // That's the distances 2 and 0, each a one and three low bits. The only detour is the start.
@@ -28,10 +30,30 @@ test "a stream, worked by hand" {
 }
 
 test "that stream in version 1 is refused as another version" {
-  stream = codec.from_hex("5352500160dec149963583b80101000200050000000000000015000016b5fbc1")
-    else panic("it's hex")
+  stream = from_hex("5352500160dec149963583b80101000200050000000000000015000016b5fbc1")
   map = CodeMap.new([:jump([1]), :jump([1, 2]), :jump([])])
   expect surprises.decode(map, stream) fails BadStream.not_a_stream
+}
+
+test "a stream in version 2 is still read" {
+  stream = from_hex(
+    "53525002bf122099ef75974b0119000200a05a00000000000080380340366603100d804d6c006200b60168009c03"
+      + "0038950100000e506e0c"
+  )
+  expect surprises.decode(CodeMap.new(regular.blocks), stream)
+    == regular.run(100, i => i < 30).repeat(100)
+}
+
+test "so is one whose writer missed a lap, as that version could" {
+  stream = from_hex(
+    "53525002aea16ca6a41a45a3014a000200020800000000000031773227d39aeff6f96efe7dfe040002dc0cdb77fb"
+      + "d8d9bf8f03c0803583ed1c63cbfe8703d07d985b8cfbf70074c31ccefd7b001c38debbf7037838debbf70378"
+      + "38debbf7037800c0550000ad752695"
+  )
+  map = CodeMap.new(List.filled(3, Block.jump([0, 1, 2])))
+  lap = List.filled_by(205, i => BlockId(if i < 64 { 2 * (u64(i).count_ones() % 2) } else { 1 }))
+  expect surprises.decode(map, stream) == lap.repeat(10)
+  expect surprises.encode(map, lap.repeat(10)).size < stream.size
 }
 
 test "generated paths have the plain version's streams" (shapes: Shapes, seed: Int) {

@@ -66,7 +66,7 @@ pub fn encode(blocks: [Block], path: [BlockId]) -> List<u8> {
   }
 
   frames.push(plain.frame.bytes(1))
-  var checked = concat(["SRP", [2], fingerprint(blocks).le_bytes()]), stream = copy checked
+  var checked = concat(["SRP", [3], fingerprint(blocks).le_bytes()]), stream = copy checked
   for frame in frames {
     checked.extend(frame)
     stream.extend(frame)

@@ -10,7 +10,7 @@ pub fn frames_read_back(fingerprint: u64, frames: [Frame]) -> Bool {
   for i, frame in frames {
     invariant writer.checksum == checksum_before(fingerprint, frames, i)
     invariant writer.output + codes_from(fingerprint, frames, i)
-      == header_of(fingerprint) + codes_from(fingerprint, frames, 0)
+      == header_of(fingerprint, latest_version) + codes_from(fingerprint, frames, 0)
 
     writer.put(frame)
   }
@@ -21,7 +21,8 @@ pub fn frames_read_back(fingerprint: u64, frames: [Frame]) -> Bool {
     invariant if i == 0 {
       reader.stage is :header
         and reader.fingerprint == fingerprint
-        and reader.unread() == header_of(fingerprint) + codes_from(fingerprint, frames, 0)
+        and reader.unread()
+          == header_of(fingerprint, latest_version) + codes_from(fingerprint, frames, 0)
     } else {
       reader.stage == (if i == frames.size { Stage.ended } else { :frames })
         and reader.checksum == checksum_before(fingerprint, frames, i)
@@ -38,7 +39,7 @@ spec fn checksum_before(fingerprint: u64, frames: [Frame], n: Int) -> u32 {
   if 0 < n <= frames.size {
     frames[n - 1].checksum(checksum_before(fingerprint, frames, n - 1))
   } else {
-    crc.crc32_of(0, header_of(fingerprint))
+    crc.crc32_of(0, header_of(fingerprint, latest_version))
   }
 }
 
