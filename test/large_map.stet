@@ -2,6 +2,9 @@
 
 import random
 import surprises { Block, BlockId, CodeMap, Decoder, Encoder }
+import /bench/branchy
+import /bench/made_up { Recipe }
+import /bench/regular
 
 const unvisited = 2_000_000
 const path_size = 5_000_000
@@ -26,7 +29,10 @@ fn time(map: CodeMap, path: [BlockId]) -> (Duration, Duration) {
 
 fn keeps_its_speed(name: Str, blocks: [Block], path: [BlockId]) -> Bool {
   small = CodeMap.new(blocks)
-  large = CodeMap.new(blocks + List.filled(unvisited, Block.jump([])))
+
+  // A dead end is only a junction, and an indirect call has a place in the map's other lists too.
+  padding: List<Block> = List.filled(7, Block.jump([])) + [:call([0, 1], 0)]
+  large = CodeMap.new(blocks + padding.repeat(unvisited / padding.size))
   for _ in 0..tries {
     (before, after) = (time(small, path), time(large, path))
     if after.0 <= before.0 * max_slowdown and after.1 <= before.1 * max_slowdown { return true }
@@ -36,11 +42,37 @@ fn keeps_its_speed(name: Str, blocks: [Block], path: [BlockId]) -> Bool {
   false
 }
 
+fn path_of(next_piece: fn() -> List<BlockId>) -> List<BlockId> {
+  var path = List<BlockId>()
+  while path.size < path_size { path.extend(next_piece()) }
+  path
+}
+
 fn main() -> u8 {
-  var rng = random.new(1), path = List<BlockId>()
-  while path.size < path_size {
-    path.extend(List.filled(rng.between(9000, 12_000), BlockId(0)) + [1])
+  var rng = random.new(1), failures = 0
+  for passes in [100, 1000, 10_000, 100_000] {
+    path = path_of(() => List.filled(rng.between(passes, 2 * passes), BlockId(0)) + [1])
+    failures += Int(not keeps_its_speed("loops of {passes}", [:jump([0, 1]), :jump([0])], path))
   }
 
-  if keeps_its_speed("long loops", [:jump([0, 1]), :jump([0])], path) { 0 } else { 1 }
+  for laps in [10, 100, 1000] {
+    (usual, odd) = (regular.run(100, i => i < 30), regular.run(100, i => i < 31))
+    path = path_of(() => usual.repeat(rng.between(laps, 2 * laps)) + odd)
+    failures += Int(not keeps_its_speed("broken after {laps} laps", regular.blocks, path))
+  }
+
+  var path = List.filled(path_size, BlockId(0))
+  for luck in [0.0, 1.0] {
+    var program = made_up.Program.new(Recipe { functions: 50, luck, interrupt_gap: 1000 }, 1)
+    program.run(edit path)
+    failures += Int(not keeps_its_speed("luck of {luck}", program.blocks(), path))
+  }
+
+  for style in branchy.Style.all {
+    var program = branchy.Program.new(style, 4, 1)
+    program.run(edit path)
+    failures += Int(not keeps_its_speed(style.name, program.blocks(), path))
+  }
+
+  if failures == 0 { 0 } else { 1 }
 }
