@@ -85,7 +85,7 @@ pub fn rehearse(edit walk: Walk) -> Repeat? {
 
   plan = try walk.predictor.laps.plan_rehearsal()
   walk.predictor.laps.make_room(plan.max_choices)
-  var rehearsal = Rehearsal { places: List.filled(walk.junctions.size, u32(0)) }
+  var rehearsal = Rehearsal {}
   (outcomes, returns, log_end) =
     (walk.predictor.history.outcomes, copy walk.returns, walk.predictor.laps.end)
 
@@ -103,34 +103,30 @@ pub fn rehearse(edit walk: Walk) -> Repeat? {
   repeat
 }
 
-// What a rehearsal has done, and what it may have changed as that was before.
+// What a rehearsal has done, and what it may have changed as that was before. One may be made every
+// few thousand choices, so nothing here can be as large as the map.
 type Rehearsal {
   steps: List<BlockId> = [],
   guesses: Int = 0,
-  branches: List<Visited> = [],
-  // For each junction that's in `branches`, one more than its place there.
-  places: List<u32>,
+  branches: Map<JunctionId, Visited> = Map(),
   trips: Map<trip_table.Position, trip_table.Slot> = Map(),
   weights: Map<history.Slot, Weight> = Map(),
   candidates: Map<history.Slot, Candidate> = Map(),
 }
 
-type Visited { id: JunctionId, junction: Junction, switch: Switch?, visits: Int = 0 }
+type Visited { junction: Junction, switch: Switch?, visits: Int = 0 }
 
-// Whether its records are in order, after it has left at most this many junctions.
-spec fn Rehearsal.is_tidy(self, graph: Graph, visits: Int) -> Bool {
-  @places.size == graph.sites.size
-    and (every place in @places { place <= @branches.size })
-    and @branches.size <= visits
-    and every visited in @branches { 0 <= visited.visits <= visits }
+// Whether its counts are in order, after it has left at most this many junctions.
+spec fn Rehearsal.is_tidy(self, visits: Int) -> Bool {
+  every _, visited in @branches { 0 <= visited.visits <= visits }
 }
 
 // Whether it's safe to put back all that has been saved.
 spec fn Rehearsal.fits(self, graph: Graph) -> Bool {
-  every visited in @branches {
-    visited.junction.fits(graph, visited.id)
+  every id, visited in @branches {
+    visited.junction.fits(graph, id)
       and if visited.switch is some(switch) {
-        switch.fits(graph, visited.junction.number) and graph.is_switch(visited.id)
+        switch.fits(graph, visited.junction.number) and graph.is_switch(id)
       } else {
         true
       }
@@ -143,13 +139,13 @@ spec fn Rehearsal.is_round(self, period: Size, choices: Int) -> Bool {
     and 0 < period <= max_lap
     and 0 < choices <= @guesses
     and choices % period == 0
-    and every visited in @branches { 0 <= visited.visits <= u32.max_value() }
+    and every _, visited in @branches { 0 <= visited.visits <= u32.max_value() }
 }
 
 // Follows its guesses until it's back where it started after whole periods, and says whether it got
 // there.
 fn Rehearsal.walk_round(edit self, edit walk: Walk, plan: Plan) -> Bool {
-  proved require walk.is_sound(), @is_tidy(walk.graph, 0)
+  proved require walk.is_sound(), @branches.is_empty()
   claim never panics
   claim terminates
   claim walk.is_sound() and walk.graph == old walk.graph and @fits(walk.graph)
@@ -173,7 +169,7 @@ fn Rehearsal.walk_round(edit self, edit walk: Walk, plan: Plan) -> Bool {
   for _done in 0..junctions_per_choice * plan.max_choices {
     invariant walk.can_glide(glide) and walk.graph == old walk.graph and @fits(walk.graph)
     invariant walk.predictor.laps.end >= log_start
-    invariant @is_tidy(walk.graph, _done) and glide.at >= lead_in
+    invariant @is_tidy(_done) and glide.at >= lead_in
     invariant walk.predictor.laps.end - log_start <= max_steps - glide.guesses
 
     is_too_long = glide.at >= max_steps or walk.predictor.laps.end - log_start >= plan.max_choices
@@ -203,31 +199,25 @@ fn Rehearsal.walk_round(edit self, edit walk: Walk, plan: Plan) -> Bool {
 // Saves all that leaving a junction may change.
 inline fn Rehearsal.prepare(edit self, walk: Walk, id: JunctionId, kind: Kind) {
   proved require walk.is_sound(), walk.graph.has_junction(id, kind), @fits(walk.graph)
-  proved require any visits in 0..1 << 31 { @is_tidy(walk.graph, visits) }
+  proved require any visits in 0..1 << 31 { @is_tidy(visits) }
   claim never panics
   claim terminates
   claim @fits(walk.graph)
   claim every visits in 0..1 << 31 {
-    if (old self).is_tidy(walk.graph, visits) { @is_tidy(walk.graph, visits + 1) }
+    if (old self).is_tidy(visits) { @is_tidy(visits + 1) }
   }
 
   (junction, predictor) = (walk.junctions[id], walk.predictor)
   if kind is :fork | :loop_fork {
-    if @places[id] == 0 { @save_branch(id, junction, none) }
+    @branches.get_or_insert(id, Visited { junction, switch: none }).visits += 1
     if not predictor.is_easy(junction, predictor.laps.is_following()) {
       @save_fork(predictor, junction)
     }
   } else if kind is :switch | :indirect_call {
-    if @places[id] == 0 {
-      @save_branch(id, junction, predictor.switches[junction.number])
-    }
-
+    switch = predictor.switches[junction.number]
+    @branches.get_or_insert(id, Visited { junction, switch }).visits += 1
     @save_switch(predictor, junction)
-  } else {
-    return
   }
-
-  @branches[@places[id] - 1].visits += 1
 }
 
 fn Rehearsal.save_fork(edit self, predictor: Predictor, fork: Junction) {
@@ -243,11 +233,6 @@ fn Rehearsal.save_switch(edit self, predictor: Predictor, switch: Junction) {
   for slot in predictor.history.slots(switch.number, switch.record) {
     _ = @candidates.get_or_insert(slot, predictor.history.candidates.get(slot))
   }
-}
-
-fn Rehearsal.save_branch(edit self, id: JunctionId, junction: Junction, switch: Switch?) {
-  @branches.push(Visited { id, junction, switch })
-  @places[id] = u32(@branches.size)
 }
 
 fn Rehearsal.save_trip(edit self, predictor: Predictor, junction: Junction, is_switch: Bool) {
@@ -273,8 +258,8 @@ fn Rehearsal.repeat(edit self, walk: Walk, period: Size, choices: Int) -> Repeat
 
   size = @steps.size
   var branches = List<Branch>(), max_rounds = Int.max_value() / size
-  for visited in @branches {
-    (before, after) = (visited.junction, walk.junctions[visited.id])
+  for id, visited in @branches {
+    (before, after) = (visited.junction, walk.junctions[id])
     passes = try after.counter.passes_since(before.counter, visited.visits)
     if before.first != after.first { return none }
     if visited.switch is some(switch) and switch != walk.predictor.switches[after.number] {
@@ -289,7 +274,7 @@ fn Rehearsal.repeat(edit self, walk: Walk, period: Size, choices: Int) -> Repeat
     }
 
     record_after = if is_asked { none } else { some(after.record) }
-    branches.push(Branch { id: visited.id, visits: visited.visits, passes, record_after })
+    branches.push(Branch { id, visits: visited.visits, passes, record_after })
   }
 
   var steps = @steps.take()
@@ -304,8 +289,8 @@ fn Rehearsal.restore(self, edit walk: Walk) {
   claim walk.is_sound() and walk.graph == old walk.graph
   claim walk.predictor.laps.end == old walk.predictor.laps.end
 
-  for visited in @branches {
-    walk.junctions[visited.id] = visited.junction
+  for id, visited in @branches {
+    walk.junctions[id] = visited.junction
     if visited.switch is some(switch) { walk.predictor.switches[visited.junction.number] = switch }
   }
 
