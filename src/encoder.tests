@@ -159,6 +159,14 @@ test "nor if it has made a switch's candidates surer" {
   expect not encoder.finds_repeat()
 }
 
+test "nor if it has changed which way a fork usually goes, though its count has only gone up" {
+  // Block 3's wrong guess finds a lap of high choices, which then guesses block 4's first one.
+  blocks: List<Block> = [:jump([]), :jump([0, 2]), :return_to([1, 3]), :jump([0, 4]), :jump([0, 4])]
+  calm = [BlockId(1), 2].repeat(1000) + [3, 4]
+  expect not after(blocks, calm).finds_repeat()
+  expect after(blocks, calm + [4]).finds_repeat()
+}
+
 // Returns an encoder that's this many passes from the end of a loop whose count it's certain of.
 // The loop is too long to be a lap.
 fn near_loop_end(passes: Int) -> Encoder {
