@@ -60,6 +60,21 @@ test "a stream with any bit flipped is refused" {
   }
 }
 
+// No proof covers these bytes, since they say where the checksum is.
+test "a frame whose sizes have a byte changed to any other is refused, and gives no steps" {
+  set_time_limit(120s)
+  stream = encode(mixed_map(), long_path())
+  at = each(13..17)
+  var decoded = List<BlockId>()
+  for change in 1..256 {
+    var damaged = copy stream
+    damaged[at] ^= u8(change)
+    expect decode_into(edit decoded, damaged, damaged.size) fails BadStream(_)
+  }
+
+  expect decoded.is_empty()
+}
+
 test "the frames before the damage are still decoded" {
   path = long_path()
   var stream = encode(mixed_map(), path), decoded = List<BlockId>()
