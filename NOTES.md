@@ -1,7 +1,13 @@
 # Notes
 
 ## Open questions about the spec
-None.
+1. Which loops count as regular? It's built for those in rule 4, and these still cost bytes on every lap. Each would take more memory or a new version of the format to mend.
+   - A lap with over 102,400 branches. Two nested loops with an `if` on `i < j` are free at 220 by 220, but cost 288 bytes a lap at 230 by 230.
+   - Calls that are over 1,024 deep. A lap that goes 5,000 deep cost from 2 to 4,000 bytes.
+   - A regular loop with a coin toss between its runs, which cost 1.6 bytes a run where the toss is one bit.
+   - A step that leaves the map on every lap, which costs about 4 bytes each time.
+2. Should `decode` have a limit on steps by default? It has none, so a stream of under 50 bytes can ask for more memory than there is. A limit would refuse some true streams unless the caller raised it.
+3. Have any streams in version 2 been kept? It's assumed so. If not, the code that reads them can go.
 
 ## Rules that must always hold
 1. I get back the path that I put in, block for block, even where it was interrupted or left the map.
@@ -16,6 +22,7 @@ None.
 ## Other rules
 - Streams are written in version 3 of the format, and version 2 is read too. Any other, such as version 1, is refused as `not_a_stream`.
 - A map that leads to a block past its own end is refused, and a map has fewer than 2^32 blocks.
+- A call with no callees is a dead end, so every step out of it leaves the map.
 - The order of a block's successors, and any repeats among them, make no difference.
 - A stream is the same however its path was split between calls.
 - Only the latest interruption is bookmarked. Coming back from an outer one is still exact, but costs a few bytes more.
