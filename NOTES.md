@@ -1,13 +1,7 @@
 # Notes
 
 ## Open questions about the spec
-1. Which loops count as regular? It's built for those in rule 4, and these still cost bytes on every lap. Each would take more memory or a new version of the format to mend.
-   - A lap with over 102,400 branches. Two nested loops with an `if` on `i < j` are free at 220 by 220, but cost 288 bytes a lap at 230 by 230.
-   - Calls that are over 1,024 deep. A lap that goes 5,000 deep cost from 2 to 4,000 bytes.
-   - A regular loop with a coin toss between its runs, which cost 1.6 bytes a run where the toss is one bit.
-   - A step that leaves the map on every lap, which costs about 4 bytes each time.
-2. Should `decode` have a limit on steps by default? It has none, so a stream of under 50 bytes can ask for more memory than there is. A limit would refuse some true streams unless the caller raised it.
-3. Have any streams in version 2 been kept? It's assumed so. If not, the code that reads them can go.
+1. What counts toward a range's 256 KB? It's taken to be the bytes outside the sections that the range touches, where a section runs up to the start of the next. So it includes any pages of the index that follow it, which come out of the 100 bytes that each section may cost.
 
 ## Rules that must always hold
 1. I get back the path that I put in, block for block, even where it was interrupted or left the map.
@@ -18,13 +12,22 @@
 6. I can write and read billions of steps a piece at a time, in memory that doesn't grow with the path, and decode many millions of them a second.
 7. A path leaves the map by an edge that the map lacks, or by a block that it lacks, so any list of 32-bit block numbers is a path.
 8. The map says whether each block is a jump, a call or a return, and a call names the block that it resumes at.
+9. If I give a spacing, a section starts at each step whose number is a multiple of it. A section costs up to 100 bytes, plus setting up and learning the path afresh, and rules 3 and 4 apply within each. With no spacing, my stream is byte for byte as it was in version 3.
+10. A range gives exactly those steps of my path, or fails. Damage never gives me a wrong step, or a true one at the wrong number, and no bytes crash or hang my program.
+11. A range costs me only the sections that it touches, however long the run. With a spacing, opening and reading it fetch those and at most 256 KB more, and decode no other.
+12. Damage to one section's steps spoils only the ranges that touch it. Decoding from the start refuses damage anywhere.
+13. A stream that's cut short, has bytes added at its end or was made with another map is refused on opening.
+14. Memory doesn't grow with the path or its number of sections, in writing or in reading.
 
 ## Other rules
-- Streams are written in version 3 of the format, and version 2 is read too. Any other, such as version 1, is refused as `not_a_stream`.
+- Streams are written in version 3 of the format, or in version 4 if they have a spacing, and version 2 is read too. Any other, such as version 1, is refused as `not_a_stream`.
+- Decoding has no limit on steps unless I give one.
 - A map that leads to a block past its own end is refused, and a map has fewer than 2^32 blocks.
 - A call with no callees is a dead end, so every step out of it leaves the map.
 - The order of a block's successors, and any repeats among them, make no difference.
-- A stream is the same however its path was split between calls.
+- A stream is the same however its path was split between calls, and bytes that I've taken are never rewritten.
 - Only the latest interruption is bookmarked. Coming back from an outer one is still exact, but costs a few bytes more.
 - Once a decoder has failed, it always fails. Finishing one with steps unread is a failure too.
 - The encoder panics after 2^51 right guesses in a row, which would take it days.
+- A range that runs past the end stops there. A first step beyond the length is refused, even with a count of 0, and the failure gives the length.
+- A stream with no spacing is read as one section, and opening it checks all of its bytes.
