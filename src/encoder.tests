@@ -77,6 +77,13 @@ fn after(blocks: [Block], path: [BlockId]) -> Encoder {
   encoder
 }
 
+test "a walk that's restarted is just like a new one" (shapes: Shapes, seed: Int) {
+  blocks = blocks_of(shapes)
+  var used = after(blocks, wander(blocks, seed, 2000) + wander(blocks, seed, 50).repeat(40))
+  used.walk.restart()
+  expect walk.are_alike(used.walk, after(blocks, []).walk)
+}
+
 // Rehearses from wherever it is, and says whether that found a repeat. If it did, its steps have to
 // be guessed right, and skipping them has to leave the walk just as taking them does.
 fn Encoder.finds_repeat(self) -> Bool {

@@ -48,6 +48,28 @@ pub fn Walk.new(take graph: Graph) -> Walk {
   Walk { junctions, predictor: Predictor.new(graph), graph }
 }
 
+// Forgets where it is and all that it has learned, which leaves it as a new walk would be.
+pub fn Walk.restart(edit self) {
+  proved require @is_sound()
+  claim never panics
+  claim terminates
+  claim @is_sound() and @graph == old @graph
+
+  for block, kind in @graph.kinds {
+    if kind is not :fork | :loop_fork | :switch | :indirect_call { continue }
+    edit junction = @junctions[@graph.links[block]]
+    junction = Junction { first: junction.first, second: junction.second, number: junction.number }
+    if kind is :fork | :loop_fork and junction.first.is_high {
+      swap(edit junction.first, edit junction.second)
+    }
+  }
+
+  @predictor = Predictor.new(@graph)
+  @returns = ReturnStack.new()
+  @block = nowhere
+  @bookmark = Bookmark {}
+}
+
 // Notes that the path is leaving the map from its block, before that block's exit has been taken.
 // There's nothing to come back to at a dead end, so that leaves the last bookmark as it is.
 pub fn Walk.interrupt(edit self) {
