@@ -1,10 +1,10 @@
-# The stream format, version 3
-Numbers are little-endian. The guesses are part of the format, so a change to any table's size, hash or rule needs a new version. tests/plain.tests spells them all out in one place.
+# The stream format
+A stream is in version 3, or in version 4 if it has a spacing. Numbers are little-endian. The guesses are part of the format, so a change to any table's size, hash or rule needs a new version. tests/plain.tests spells them all out in one place.
 
 ## Layout
 | Bytes | The header |
 |-|-|
-| 4 | `SRP` and the version, 3 |
+| 4 | `SRP` and the version |
 | 8 | The map's fingerprint |
 
 | Bytes | Each frame |
@@ -43,6 +43,27 @@ A detour is a step that the map doesn't allow. The first step of a path is alway
 A choice is a position among a fork's or a switch's sorted successors, and a path is taken to come after endless choices of 0. Each wrong guess of one drops the lap, and starts a search with each stride of 320, 160, 80, 40 and 20 in turn, until one finds a lap. A search's reach is its stride squared. It's skipped unless there have been twice that many choices since it was last made, or since the start.
 
 A search looks for the shortest lap within its reach that would have guessed the last `reach + stride` choices, including the one that was just missed.
+
+## Sections, in version 4
+The path is cut into sections of as many steps as the spacing, and the last may be shorter. An empty path has one, with no steps. Each is written as the frames of a path of its own would be, from nothing learned and no open calls, except that the checksums carry on and no frame is marked as the last.
+
+The rest is in frames that have no steps and no detours, and keep their contents where turns would be. A decoder starts afresh after any frame with no steps. After each section come the pages that it completes, from the lowest level up, and then an empty frame, or after the last section the trailer.
+
+| Bytes | The place of a section or a page |
+|-|-|
+| 8 | Where its first frame starts in the stream |
+| 8 | The size of its frames |
+| 4 | The CRC-32 of the stream before it, which its first checksum carries on from |
+| 4 | Its digest, which is the CRC-32 of its frames' checksums |
+
+**A page** is one frame, which lists the places of 256 sections in order, or of 256 pages of the level below. The last page of a level may have fewer. Levels are added until one has a single page, which is the *root*. If there's only one section, that's the root.
+
+| Bytes | The trailer, which is the last frame |
+|-|-|
+| 8 | The map's fingerprint again |
+| 8 | The spacing |
+| 8 | The number of steps in the path |
+| 24 | The place of the root, which ends where the trailer starts |
 
 ## Version 2
 It's still read, and differs only in that a search can miss a lap. For each multiple `m` of the stride up to the reach, that search only tries the lap `m - r`, where `r` is the largest number below the stride whose window has the same hash as that of `m`. The window of `a` is the `reach` choices before the last `a`. Its hash starts at 0, and for each choice from the oldest becomes `hash * 0x2c9277b5 + choice`, modulo 2^32.

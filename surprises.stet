@@ -16,11 +16,13 @@ import ./src/bad_stream
 import ./src/code_map
 import ./src/decoder
 import ./src/encoder
+import ./src/index
 
 pub type BlockId = code_map.BlockId
 pub type Block = code_map.Block
 pub type CodeMap = code_map.CodeMap
 pub type BadMap = code_map.BadMap
+pub type Spacing = index.Spacing
 pub type Encoder = encoder.Encoder
 pub type Decoder = decoder.Decoder
 pub type BadStream = bad_stream.BadStream
@@ -34,8 +36,8 @@ TooManySteps is Shown {
 }
 
 // Compresses a whole path. It may start anywhere, and may take steps that the map doesn't allow.
-pub fn encode(map: CodeMap, path: [BlockId]) -> List<u8> {
-  var writer = Encoder.new(map)
+pub fn encode(map: CodeMap, path: [BlockId], spacing: Spacing? = none) -> List<u8> {
+  var writer = Encoder.new(map, spacing)
   writer.push(path)
   writer.finish()
 }

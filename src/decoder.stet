@@ -5,7 +5,7 @@ part proofs/decoder
 import ./bad_stream { BadStream }
 import ./code_map { BlockId, CodeMap }
 import ./detours { Detour, DetourReader }
-import ./frames { Frame, FrameReader }
+import ./frames { Frame, FrameReader, spaced_version }
 import ./graph { Row, Stretch, max_stretch, row_size }
 import ./laps { last_end }
 import ./repeats { Repeat }
@@ -99,8 +99,13 @@ fn Decoder.fill_batch(edit self) -> Size fails BadStream {
     }
 
     frame = @input.next() else return 0
-    @walk.predictor.laps.follow_version(@input.version)
-    @script = Script.new(frame)
+    if frame.steps == 0 and @input.version == spaced_version {
+      // One or more of these come after each section.
+      if @script.take() is not none { @walk.restart() }
+    } else {
+      @walk.predictor.laps.follow_version(@input.version)
+      @script = Script.new(frame)
+    }
   }
 }
 

@@ -2,8 +2,9 @@
 
 import ./code_map { BlockId, CodeMap }
 import ./detours { Detour, DetourWriter, Route }
-import ./frames { Frame, FrameWriter }
+import ./frames { Frame, FrameWriter, spaced_version, unspaced_version }
 import ./graph { JunctionId, Kind, Row, max_stretch, row_size }
+import ./index { IndexWriter, Spacing }
 import ./laps { last_end }
 import ./repeats { Repeat }
 import ./turns { Distance, TurnWriter }
@@ -38,20 +39,55 @@ spec fn Draft.has_noted(self, before: Draft, walk: Walk, id: JunctionId, next: B
 // Steps that have only been compared with a repeat so far. The walk is still where they started.
 type Echo { repeat: Repeat, steps: Int = 0 }
 
-pub type Encoder { walk: Walk, draft: Draft = Draft {}, echo: Echo? = none, output: FrameWriter }
+pub type Encoder {
+  walk: Walk,
+  draft: Draft = Draft {},
+  echo: Echo? = none,
+  output: FrameWriter,
+  // Only a stream with a spacing has one.
+  index: IndexWriter?,
+}
   claim @walk.is_sound()
   claim if @echo is some(echo) { echo.repeat.fits(@walk.graph) }
 
 // How many more choices its log has room for.
 spec fn Encoder.room(self) -> Int { last_end - @walk.predictor.laps.end }
 
-// Starts a stream for one path through `map`.
-pub fn Encoder.new(take map: CodeMap) -> Encoder {
-  Encoder { output: FrameWriter.new(map.fingerprint), walk: Walk.new(map.graph) }
+// Starts a stream for one path through `map`. With a spacing, a section starts at each step whose
+// number is a multiple of it, and can be read without those before it.
+pub fn Encoder.new(take map: CodeMap, spacing: Spacing? = none) -> Encoder {
+  version = if spacing is none { unspaced_version } else { spaced_version }
+  output = FrameWriter.new(map.fingerprint, version)
+  index = spacing.map(steps => IndexWriter.new(map.fingerprint, steps, output))
+  Encoder { output, index, walk: Walk.new(map.graph) }
 }
 
 // Adds the path's next steps. The stream doesn't depend on how the path is split between calls.
 pub fn Encoder.push(edit self, steps: [BlockId]) {
+  claim terminates
+
+  var rest = steps
+  while not rest.is_empty() {
+    decreases rest.size
+
+    // A full section is left open until another step comes, so the path never ends in an empty one.
+    if @index?.room == 0 { @start_section() }
+    count = if edit @index is some(index) { index.admit(rest.size) } else { rest.size }
+    @push_in_section(rest[..count])
+    rest = rest[count..]
+  }
+}
+
+fn Encoder.start_section(edit self) {
+  claim terminates
+
+  @end_echo()
+  @end_frame(false)
+  @walk.restart()
+  if edit @index is some(index) { index.start_section(edit @output) }
+}
+
+fn Encoder.push_in_section(edit self, steps: [BlockId]) {
   claim terminates
 
   var rest = steps
@@ -80,7 +116,8 @@ pub fn Encoder.finish(take self) -> List<u8> {
   claim terminates
 
   @end_echo()
-  @end_frame(true)
+  @end_frame(@index is none)
+  if @index.take() is some(index) { index.finish(edit @output) }
   @output.take_bytes()
 }
 
@@ -374,12 +411,14 @@ fn Encoder.follow_return(edit self, id: JunctionId, next: BlockId) -> Bool {
 fn Encoder.end_frame(edit self, is_last: Bool) {
   var draft = replace(edit @draft, Draft {})
   draft.turns.put_distance(draft.right_guesses)
-  @output.put(Frame {
+  frame = Frame {
     steps: draft.steps,
     turns: draft.turns.finish(),
     detours: draft.detours.finish(),
     is_last,
-  })
+  }
+
+  if edit @index is some(index) { index.put(frame, edit @output) } else { @output.put(frame) }
 }
 
 inline fn Draft.note_guess(edit self, is_right: Bool) {

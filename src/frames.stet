@@ -8,13 +8,14 @@ import ./bad_stream { BadStream }
 
 must not panic
 
-// The versions that can be read. Only the latest is written.
-pub type Version = u8 where 2 <= it <= latest_version
+// The versions that can be read. A stream is written in one of the last two.
+pub type Version = u8 where 2 <= it <= spaced_version
 
-const latest_version: u8 = 3
+pub const unspaced_version: u8 = 3
+pub const spaced_version: u8 = 4
 
 const signature: [u8; 3] = ['S', 'R', 'P']
-const header_size = 12
+pub const header_size = 12
 const frame_head_size = 13
 const checksum_size = 4
 
@@ -22,6 +23,11 @@ pub type Section = List<u8> where it.size < 1 << 16
 
 // The surprises in one stretch of a path.
 pub data Frame { steps: Size, turns: Section, detours: Section, is_last: Bool }
+
+// Returns the number of bytes that it's written as.
+pub fn Frame.size(self) -> Size {
+  frame_head_size + @turns.size + @detours.size + checksum_size
+}
 
 // These are the bytes of a stream's header and its frames, as FORMAT.md has them.
 spec fn header_of(fingerprint: u64, version: Version) -> [u8] {
@@ -42,13 +48,13 @@ spec fn Frame.body(self) -> [u8] {
 spec fn Frame.checksum(self, before: u32) -> u32 { crc.crc32_of(before, @body()) }
 spec fn Frame.code(self, before: u32) -> [u8] { @body() + @checksum(before).le_bytes() }
 
-pub type FrameWriter { output: List<u8>, checksum: u32 }
+pub type FrameWriter { output: List<u8>, pub readonly checksum: u32 }
 
-pub fn FrameWriter.new(fingerprint: u64) -> FrameWriter {
-  claim result.output == header_of(fingerprint, latest_version)
-  claim result.checksum == crc.crc32_of(0, header_of(fingerprint, latest_version))
+pub fn FrameWriter.new(fingerprint: u64, version: Version = unspaced_version) -> FrameWriter {
+  claim result.output == header_of(fingerprint, version)
+  claim result.checksum == crc.crc32_of(0, header_of(fingerprint, version))
 
-  output = concat([signature, [latest_version], fingerprint.le_bytes()])
+  output = concat([signature, [version], fingerprint.le_bytes()])
   FrameWriter { checksum: crc.crc32(0, output), output }
 }
 
@@ -78,7 +84,7 @@ pub type FrameReader {
   input: List<u8> = [],
   start: Size = 0,
   stage: Stage = :header,
-  pub readonly version: Version = latest_version,
+  pub readonly version: Version = unspaced_version,
   checksum: u32 = 0,
 } where start <= input.size
   claim if @stage is :header { @start == 0 }
@@ -120,7 +126,8 @@ fn FrameReader.read_header(edit self) fails BadStream {
   // It goes on to the frames exactly when it has the header for its own map.
   claim (@stage is :frames)
     == (header_of(@fingerprint, 2).is_prefix_of((old self).unread())
-      or header_of(@fingerprint, 3).is_prefix_of((old self).unread()))
+      or header_of(@fingerprint, 3).is_prefix_of((old self).unread())
+      or header_of(@fingerprint, 4).is_prefix_of((old self).unread()))
   claim if @stage is :frames {
     succeeds
       and (old self).unread() == header_of(@fingerprint, @version) + @unread()

@@ -66,7 +66,7 @@ test "frames that are lost, repeated or swapped are refused" {
 
 test "other files, other maps and extra bytes are told apart" {
   expect frames_of("GIF") fails :not_a_stream
-  expect frames_of(concat([signature, [each(u8(1), 4)]])) fails :not_a_stream
-  expect frames_of(concat([signature, [each(u8(2), 3)], "12345678"])) fails :wrong_map
+  expect frames_of(concat([signature, [each(u8(1), 5)]])) fails :not_a_stream
+  expect frames_of(concat([signature, [each(u8(2), 3, 4)], "12345678"])) fails :wrong_map
   expect frames_of(written(samples) + [0]) fails :trailing_bytes
 }

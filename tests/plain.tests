@@ -56,7 +56,66 @@ type Frame {
   target: Int = 0,
 }
 
+// `checked` is its bytes without their checksums.
+type Stream { bytes: List<u8>, checked: List<u8> }
+
+fn Stream.new(blocks: [Block], version: u8) -> Stream {
+  header = concat(["SRP", [version], fingerprint(blocks).le_bytes()])
+  Stream { bytes: header, checked: header }
+}
+
+// Returns the place of these frames.
+fn Stream.add(edit self, frames: [List<u8>]) -> List<u8> {
+  (start, before) = (@bytes.size, crc.crc32(0, @checked))
+  var checksums = List<u8>()
+  for frame in frames {
+    @checked.extend(frame)
+    @bytes.extend(frame)
+    @bytes.put_le32(crc.crc32(0, @checked))
+    checksums.extend(@bytes.last_items(4))
+  }
+
+  concat([
+    u64(start).le_bytes(),
+    u64(@bytes.size - start).le_bytes(),
+    before.le_bytes(),
+    crc.crc32(0, checksums).le_bytes(),
+  ])
+}
+
 pub fn encode(blocks: [Block], path: [BlockId]) -> List<u8> {
+  var stream = Stream.new(blocks, 3)
+  _ = stream.add(frames_of(blocks, path, 1))
+  stream.bytes
+}
+
+pub fn encode_spaced(blocks: [Block], path: [BlockId], spacing: Int) -> List<u8> {
+  count = max(path.size.ceil_div(spacing), 1)
+  var stream = Stream.new(blocks, 4), levels: List<List<List<u8>>> = [[]]
+  while 256.pow(levels.size - 1) < count { levels.push([]) }
+
+  for number in 0..count {
+    if number > 0 { _ = stream.add([stepless(0, [])]) }
+    levels[0].push(stream.add(frames_of(blocks, path[number * spacing..].first_items(spacing), 0)))
+    for level in 1..levels.size {
+      if (number + 1) % 256.pow(level) == 0 or number + 1 == count {
+        places = levels[level - 1][256 * levels[level].size..].flatten()
+        levels[level].push(stream.add([stepless(0, places)]))
+      }
+    }
+  }
+
+  numbers = [fingerprint(blocks), u64(spacing), u64(path.size)].flat_map(n => n.le_bytes().list())
+  _ = stream.add([stepless(1, numbers + levels[levels.size - 1][0])])
+  stream.bytes
+}
+
+fn stepless(last: u8, contents: [u8]) -> List<u8> {
+  concat([[last], u16(contents.size).le_bytes(), [0; 10], contents])
+}
+
+// `last` is the first byte of the last frame.
+fn frames_of(blocks: [Block], path: [BlockId], last: u8) -> List<List<u8>> {
   var plain = Plain { blocks }, frames = List<List<u8>>()
   for next in path {
     plain.step(next)
@@ -65,15 +124,8 @@ pub fn encode(blocks: [Block], path: [BlockId]) -> List<u8> {
     }
   }
 
-  frames.push(plain.frame.bytes(1))
-  var checked = concat(["SRP", [3], fingerprint(blocks).le_bytes()]), stream = copy checked
-  for frame in frames {
-    checked.extend(frame)
-    stream.extend(frame)
-    stream.put_le32(crc.crc32(0, checked))
-  }
-
-  stream
+  frames.push(plain.frame.bytes(last))
+  frames
 }
 
 fn fingerprint(blocks: [Block]) -> u64 {

@@ -2,15 +2,15 @@ part of frames
 
 // A stream's frames are read back as they were written, and it ends with the one that's marked
 // last.
-pub fn frames_read_back(fingerprint: u64, frames: [Frame]) -> Bool {
+pub fn frames_read_back(fingerprint: u64, version: Version, frames: [Frame]) -> Bool {
   require frames.size > 0, every i in 0..frames.size { frames[i].is_last == (i == frames.size - 1) }
   claim succeeds and result
 
-  var writer = FrameWriter.new(fingerprint)
+  var writer = FrameWriter.new(fingerprint, version)
   for i, frame in frames {
-    invariant writer.checksum == checksum_before(fingerprint, frames, i)
-    invariant writer.output + codes_from(fingerprint, frames, i)
-      == header_of(fingerprint, latest_version) + codes_from(fingerprint, frames, 0)
+    invariant writer.checksum == checksum_before(fingerprint, version, frames, i)
+    invariant writer.output + codes_from(fingerprint, version, frames, i)
+      == header_of(fingerprint, version) + codes_from(fingerprint, version, frames, 0)
 
     writer.put(frame)
   }
@@ -22,11 +22,11 @@ pub fn frames_read_back(fingerprint: u64, frames: [Frame]) -> Bool {
       reader.stage is :header
         and reader.fingerprint == fingerprint
         and reader.unread()
-          == header_of(fingerprint, latest_version) + codes_from(fingerprint, frames, 0)
+          == header_of(fingerprint, version) + codes_from(fingerprint, version, frames, 0)
     } else {
       reader.stage == (if i == frames.size { Stage.ended } else { :frames })
-        and reader.checksum == checksum_before(fingerprint, frames, i)
-        and reader.unread() == codes_from(fingerprint, frames, i)
+        and reader.checksum == checksum_before(fingerprint, version, frames, i)
+        and reader.unread() == codes_from(fingerprint, version, frames, i)
     }
 
     if reader.next() != frame { return false }
@@ -35,20 +35,21 @@ pub fn frames_read_back(fingerprint: u64, frames: [Frame]) -> Bool {
   reader.next() is none and reader.has_ended()
 }
 
-spec fn checksum_before(fingerprint: u64, frames: [Frame], n: Int) -> u32 {
+spec fn checksum_before(fingerprint: u64, version: Version, frames: [Frame], n: Int) -> u32 {
   if 0 < n <= frames.size {
-    frames[n - 1].checksum(checksum_before(fingerprint, frames, n - 1))
+    frames[n - 1].checksum(checksum_before(fingerprint, version, frames, n - 1))
   } else {
-    crc.crc32_of(0, header_of(fingerprint, latest_version))
+    crc.crc32_of(0, header_of(fingerprint, version))
   }
 }
 
 // The bytes of all but the first `n`.
-spec fn codes_from(fingerprint: u64, frames: [Frame], n: Int) -> [u8] {
+spec fn codes_from(fingerprint: u64, version: Version, frames: [Frame], n: Int) -> [u8] {
   decreases frames.size - n
 
   if not 0 <= n < frames.size { return [] }
-  frames[n].code(checksum_before(fingerprint, frames, n)) + codes_from(fingerprint, frames, n + 1)
+  frames[n].code(checksum_before(fingerprint, version, frames, n))
+    + codes_from(fingerprint, version, frames, n + 1)
 }
 
 // If one byte of a frame is changed, and it's not in the sizes of its sections, no frame is read
