@@ -17,6 +17,8 @@ import ./src/code_map
 import ./src/decoder
 import ./src/encoder
 import ./src/index
+import ./src/reader
+import ./src/supply
 
 pub type BlockId = code_map.BlockId
 pub type Block = code_map.Block
@@ -25,7 +27,9 @@ pub type BadMap = code_map.BadMap
 pub type Spacing = index.Spacing
 pub type Encoder = encoder.Encoder
 pub type Decoder = decoder.Decoder
+pub type Reader = reader.Reader
 pub type BadStream = bad_stream.BadStream
+pub type NotSupplied = supply.NotSupplied
 
 pub data TooManySteps { max_steps: Size }
 

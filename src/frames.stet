@@ -16,8 +16,8 @@ pub const spaced_version: u8 = 4
 
 const signature: [u8; 3] = ['S', 'R', 'P']
 pub const header_size = 12
-const frame_head_size = 13
-const checksum_size = 4
+pub const frame_head_size = 13
+pub const checksum_size = 4
 
 pub type Section = List<u8> where it.size < 1 << 16
 
@@ -85,13 +85,18 @@ pub type FrameReader {
   start: Size = 0,
   stage: Stage = :header,
   pub readonly version: Version = unspaced_version,
-  checksum: u32 = 0,
+  pub readonly checksum: u32 = 0,
 } where start <= input.size
   claim if @stage is :header { @start == 0 }
 
 pub spec fn FrameReader.unread(self) -> [u8] { @input[@start..] }
 
 pub fn FrameReader.new(fingerprint: u64) -> FrameReader { FrameReader { fingerprint } }
+
+// Starts at a frame inside a stream, given the checksum before it. That needs no fingerprint.
+pub fn FrameReader.inside(version: Version, checksum: u32) -> FrameReader {
+  FrameReader { fingerprint: 0, stage: :frames, version, checksum }
+}
 
 pub fn FrameReader.push(edit self, bytes: [u8]) {
   claim @unread() == (old self).unread() + bytes

@@ -4,7 +4,10 @@
 // one for each level, and the stream ends with the place of the root. FORMAT.md has the layout.
 
 import crc
-import ./frames { Frame, FrameWriter, Section, header_size }
+import ./bad_stream { BadStream }
+import ./frames { Frame, FrameReader, FrameWriter, Section }
+import ./frames { checksum_size, frame_head_size, header_size, spaced_version }
+import ./supply { NotSupplied, max_fetch }
 
 // How many steps each section has, apart from the last.
 pub type Spacing = Int where it >= 1
@@ -12,6 +15,7 @@ pub type Spacing = Int where it >= 1
 const page_bits = 8
 const places_per_page = 1 << page_bits
 const place_size = 24
+const trailer_size = frame_head_size + 24 + place_size + checksum_size
 
 // Where a section or a page is, and what tells its frames from any others. The digest is the CRC-32
 // of their checksums.
@@ -33,9 +37,32 @@ fn Place.bytes(self) -> List<u8> {
   ])
 }
 
+// Fails unless there's a place at `at`, which ends by `limit`.
+fn Place.read(bytes: [u8], at: Size, limit: Size) -> Place fails BadStream {
+  claim if succeeds { result.size > 0 and result.end() <= limit }
+
+  fields = bytes.slice(at, at + place_size) else fail :damaged
+  (start, size) = (fields.load_le64(0), fields.load_le64(8))
+  if size == 0 or i128(start) + size > limit { fail :damaged }
+  Place {
+    start: Size(start),
+    size: Size(size),
+    checksum_before: fields.load_le32(16),
+    digest: fields.load_le32(20),
+  }
+}
+
 // The index is kept in frames that have no steps.
 fn note(take contents: Section, is_last: Bool = false) -> Frame {
   Frame { steps: 0, turns: contents, detours: [], is_last }
+}
+
+// Returns the contents of the frame that these bytes start with, if its checksum is right.
+fn read_note(bytes: [u8], checksum_before: u32) -> Section fails BadStream {
+  var input = FrameReader.inside(spaced_version, checksum_before)
+  input.push(bytes)
+  frame = input.next() else fail :damaged
+  frame.turns
 }
 
 pub type IndexWriter {
@@ -116,4 +143,48 @@ fn IndexWriter.list_latest(edit self, level: Size, output: FrameWriter) {
 fn IndexWriter.take_latest(edit self, output: FrameWriter) -> Place {
   next = Place { start: @latest.end(), checksum_before: output.checksum }
   replace(edit @latest, next)
+}
+
+// What's known of a stream once it's open.
+pub type Index { pub readonly spacing: Spacing, pub readonly length: Size, root: Place }
+
+// Opens a stream that has a spacing.
+pub fn Index.from_trailer<E>(
+  fingerprint: u64,
+  size: Size,
+  fetch: fn(Size, Size) -> List<u8>? fails E,
+) -> Index fails E | BadStream | NotSupplied {
+  start = size - trailer_size
+  if start < header_size { fail BadStream.cut_short }
+  bytes = supply.exactly(start - checksum_size, checksum_size + trailer_size, fetch)
+  trailer = read_note(bytes[checksum_size..], bytes.load_le32(0))
+  root = Place.read(trailer, 24, start)
+
+  // A true trailer may have been moved, or may be that of another stream.
+  if root.end() != start or trailer.load_le64(0) != fingerprint { fail BadStream.damaged }
+  Index {
+    spacing: Spacing.of(trailer.load_le64(8)) else fail BadStream.damaged,
+    length: Size.of(trailer.load_le64(16)) else fail BadStream.damaged,
+    root,
+  }
+}
+
+// Opens a stream that has no spacing, as one section. It checks every frame, but decodes none.
+// `input` has read just the header.
+pub fn Index.from_frames<E>(
+  take input: FrameReader,
+  size: Size,
+  fetch: fn(Size, Size) -> List<u8>? fails E,
+) -> Index fails E | BadStream | NotSupplied {
+  var root = Place { start: header_size, checksum_before: input.checksum }, length: Size = 0
+  for at in header_size..size by max_fetch {
+    input.push(supply.exactly(at, min(size - at, max_fetch), fetch))
+    while input.next() is some(frame) {
+      root.add(frame, input.checksum)
+      length = Size.of(length + frame.steps) else fail BadStream.damaged
+    }
+  }
+
+  if not input.has_ended() { fail BadStream.cut_short }
+  Index { spacing: Int.max_value(), length, root }
 }

@@ -1,7 +1,8 @@
 // Maps and paths for the other tests.
 
 import random
-import surprises { Block, BlockId, CodeMap }
+import surprises { Block, BlockId, CodeMap, Reader }
+import /bench/regular
 
 // With few blocks, generated maps are full of loops, and their paths come back to the same
 // branches.
@@ -126,4 +127,16 @@ pub fn balanced_lap(size: Int, edit rng: random.Rng) -> List<u32> {
   }
 
   lap
+}
+
+pub fn loop_map() -> CodeMap { CodeMap.new(regular.blocks) }
+
+// Each lap of the loop map has 232 steps.
+pub fn loop_laps(count: Size) -> List<BlockId> { regular.run(100, i => i < 30).repeat(count) }
+
+// A reader never has a reason to ask for bytes outside the stream, so that panics.
+pub fn supplied(stream: [u8], at: Size, size: Size) -> List<u8>? { copy stream[at..at + size] }
+
+pub fn open(map: CodeMap, stream: [u8]) -> Reader {
+  Reader.open(map, stream.size, (at, size) => supplied(stream, at, size))
 }

@@ -2,9 +2,10 @@
 
 import random
 import surprises { Block, BlockId, CodeMap, Encoder, decode, encode }
-import /bench/regular
 import ./plain
-import ./samples { Shapes, blocks_of, laps_of, mixed_blocks, mixed_map, wander }
+import ./samples {
+  Shapes, blocks_of, laps_of, loop_laps, loop_map, mixed_blocks, mixed_map, wander,
+}
 
 fn in_pieces(map: CodeMap, path: [BlockId], spacing: Int, piece_size: Int) -> List<u8> {
   var encoder = Encoder.new(map, spacing), stream = List<u8>()
@@ -59,7 +60,7 @@ test "so do sections with several frames, even if one is filled by the section's
 
 test "10,000 laps in three sections take under 600 bytes, however they're split" {
   set_time_limit(120s)
-  (map, path) = (CodeMap.new(regular.blocks), regular.run(100, i => i < 30).repeat(10_000))
+  (map, path) = (loop_map(), loop_laps(10_000))
   stream = encode(map, path, spacing: 1_000_000)
   expect stream.size < 600
   expect in_pieces(map, path, 1_000_000, each(1, 7, 100_000)) == stream

@@ -1,0 +1,73 @@
+// What an open stream knows, and which streams can't be opened.
+
+import random
+import surprises { BadStream, BlockId, CodeMap, NotSupplied, Reader, encode }
+import /bench/regular
+import /src/frames { Frame, FrameWriter }
+import ./samples { loop_laps, loop_map, mixed_map, open, supplied }
+
+// It has 2,320,000 steps.
+fn stream_of_laps(spacing: Int?) -> List<u8> { encode(loop_map(), loop_laps(10_000), spacing) }
+
+test "an open stream knows its length" {
+  spacing = each(none, some(1_000_000))
+  expect open(loop_map(), stream_of_laps(spacing)).length() == 2_320_000
+}
+
+test "an empty path has a length of 0" {
+  expect open(loop_map(), encode(loop_map(), [], each(none, some(5)))).length() == 0
+}
+
+test "with no spacing, the length is that of all the frames" {
+  var rng = random.new(1)
+  path = List.filled_by(50_000, _ => BlockId.wrap(rng.next()))
+  expect open(mixed_map(), encode(mixed_map(), path)).length() == 50_000
+}
+
+test "a stream that's cut to any shorter size is refused" {
+  (map, stream) = (loop_map(), stream_of_laps(each(none, some(1_000_000))))
+  for size in 0..stream.size { expect open(map, stream[..size]) fails BadStream(_) }
+}
+
+test "so is one with any byte added, or a second copy of itself" {
+  (map, stream) = (loop_map(), stream_of_laps(each(none, some(1_000_000))))
+  for byte in 0..256 { expect open(map, stream + [u8(byte)]) fails BadStream(_) }
+  expect open(map, stream + stream) fails BadStream(_)
+}
+
+test "so is one that was made with another map, even if it's given that map's header" {
+  other = CodeMap.new(regular.blocks + [:jump([])])
+  spacing = each(none, some(1_000_000))
+  stream = stream_of_laps(spacing)
+  expect open(other, stream) fails BadStream.wrong_map
+  expect open(other, encode(other, [], spacing)[..12] + stream[12..]) fails BadStream.damaged
+}
+
+test "so is a file that isn't a stream" {
+  expect open(loop_map(), "It's long enough for a header.") fails BadStream.not_a_stream
+}
+
+test "so are forged frames with more steps between them than a length can have" {
+  var writer = FrameWriter.new(encode(loop_map(), []).load_le64(4))
+  for i in 0..200 {
+    writer.put(Frame { steps: 1 << 56, turns: [], detours: [], is_last: i == 199 })
+  }
+
+  expect open(loop_map(), writer.take_bytes()) fails BadStream.damaged
+}
+
+type Unplugged {}
+
+test "opening fails if its bytes aren't supplied" {
+  (map, stream) = (loop_map(), encode(loop_map(), loop_laps(3), each(none, some(100))))
+  expect Reader.open(map, stream.size, (_, _) => none) fails NotSupplied { at: 0, size: 12 }
+  expect Reader.open(
+    map,
+    stream.size,
+    (_, size) => List.filled(size + each(-1, 1), u8(0)),
+  ) fails NotSupplied(_)
+  expect Reader.open(map, stream.size, (at, size) => {
+    if at > 0 { fail Unplugged {} }
+    supplied(stream, at, size)
+  }) fails Unplugged(_)
+}
