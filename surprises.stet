@@ -7,7 +7,8 @@
 //     stream = surprises.encode(map, [0, 1, 1, 1, 2])
 //     path = surprises.decode(map, stream)
 //
-// For a path that doesn't fit in memory, use an Encoder and a Decoder.
+// For a path that doesn't fit in memory, use an Encoder and a Decoder. To look at a few steps from
+// deep inside it, give the Encoder a spacing and use a Reader.
 
 pub module
 
@@ -20,6 +21,8 @@ import ./src/index
 import ./src/reader
 import ./src/supply
 
+pub type Steps = reader.Steps
+
 pub type BlockId = code_map.BlockId
 pub type Block = code_map.Block
 pub type CodeMap = code_map.CodeMap
@@ -30,6 +33,7 @@ pub type Decoder = decoder.Decoder
 pub type Reader = reader.Reader
 pub type BadStream = bad_stream.BadStream
 pub type NotSupplied = supply.NotSupplied
+pub type PastTheEnd = reader.PastTheEnd
 
 pub data TooManySteps { max_steps: Size }
 

@@ -5,7 +5,7 @@ part proofs/decoder
 import ./bad_stream { BadStream }
 import ./code_map { BlockId, CodeMap }
 import ./detours { Detour, DetourReader }
-import ./frames { Frame, FrameReader, spaced_version }
+import ./frames { Frame, FrameReader, Version, spaced_version }
 import ./graph { Row, Stretch, max_stretch, row_size }
 import ./laps { last_end }
 import ./repeats { Repeat }
@@ -41,7 +41,7 @@ type Batch = [BlockId; batch_size + max_stretch]
 pub type Decoder {
   input: FrameReader,
   walk: Walk,
-  batch: Batch = [0; batch_size + max_stretch],
+  internal batch: Batch = [0; batch_size + max_stretch],
   script: Script? = none,
   failure: BadStream? = none,
 }
@@ -50,6 +50,14 @@ pub type Decoder {
 // Starts to read a stream that was made with `map`.
 pub fn Decoder.new(take map: CodeMap) -> Decoder {
   Decoder { input: FrameReader.new(map.fingerprint), walk: Walk.new(map.graph) }
+}
+
+// Forgets all that it has read, and waits for the first frame of a section.
+internal fn Decoder.restart(edit self, version: Version, checksum_before: u32) {
+  @input = FrameReader.inside(version, checksum_before)
+  @walk.restart()
+  @script = none
+  @failure = none
 }
 
 // Adds the stream's next bytes, which may be any number of them.
@@ -84,7 +92,7 @@ pub fn Decoder.finish(take self) fails BadStream {
 
 // Returns how many steps it put in the batch. They all come from one frame, so a damaged frame
 // doesn't take the steps before it with it.
-fn Decoder.fill_batch(edit self) -> Size fails BadStream {
+internal fn Decoder.fill_batch(edit self) -> Size fails BadStream {
   claim never panics
   claim terminates
   claim if succeeds { result <= batch_size }

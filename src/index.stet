@@ -15,6 +15,7 @@ pub type Spacing = Int where it >= 1
 const page_bits = 8
 const places_per_page = 1 << page_bits
 const place_size = 24
+const max_page_size = frame_head_size + places_per_page * place_size + checksum_size
 const trailer_size = frame_head_size + 24 + place_size + checksum_size
 
 // Where a section or a page is, and what tells its frames from any others. The digest is the CRC-32
@@ -146,7 +147,15 @@ fn IndexWriter.take_latest(edit self, output: FrameWriter) -> Place {
 }
 
 // What's known of a stream once it's open.
-pub type Index { pub readonly spacing: Spacing, pub readonly length: Size, root: Place }
+pub type Index {
+  pub readonly spacing: Spacing,
+  pub readonly length: Size,
+  root: Place,
+  // The pages that were used last, from the root down.
+  pages: List<Page> = [],
+}
+
+type Page { place: Place, contents: Section }
 
 // Opens a stream that has a spacing.
 pub fn Index.from_trailer<E>(
@@ -187,4 +196,32 @@ pub fn Index.from_frames<E>(
 
   if not input.has_ended() { fail BadStream.cut_short }
   Index { spacing: Int.max_value(), length, root }
+}
+
+// Returns the place of the section that has this step.
+pub fn Index.find<E>(edit self, step: Size, fetch: fn(Size, Size) -> List<u8>? fails E) -> Place
+    fails E | BadStream | NotSupplied {
+  proved require step < @length
+
+  (number, last) = (step / @spacing, (@length - 1) / @spacing)
+  levels = u64(last).bit_width().ceil_div(page_bits)
+  var place = @root
+  for depth in 0..levels {
+    if @pages.get(depth)?.place != place {
+      @pages.truncate(depth)
+      @pages.push(Page.read(place, fetch))
+    }
+
+    position = (number >> (page_bits * (levels - 1 - depth))) % places_per_page
+    place = Place.read(@pages[depth].contents, position * place_size, place.start)
+  }
+
+  place
+}
+
+fn Page.read<E>(place: Place, fetch: fn(Size, Size) -> List<u8>? fails E) -> Page
+    fails E | BadStream | NotSupplied {
+  if place.size > max_page_size { fail BadStream.damaged }
+  bytes = supply.exactly(place.start, place.size, fetch)
+  Page { place, contents: read_note(bytes, place.checksum_before) }
 }

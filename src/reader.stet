@@ -1,12 +1,37 @@
 // Reads ranges of a path, from a stream whose bytes are fetched as they're needed.
 
 import ./bad_stream { BadStream }
-import ./code_map { CodeMap }
-import ./frames { FrameReader, header_size, spaced_version }
+import ./code_map { BlockId, CodeMap }
+import ./decoder { Decoder }
+import ./frames { FrameReader, Version, header_size, spaced_version }
 import ./index { Index }
-import ./supply { NotSupplied }
+import ./supply { NotSupplied, max_fetch }
 
-pub type Reader { index: Index }
+// A range may be asked for with any numbers that aren't negative, however large.
+pub type Steps = Int where it >= 0
+
+pub data PastTheEnd { length: Size }
+
+PastTheEnd is Shown {
+  fn text(self) -> Text {
+    "the range starts past the end of the path, which has {@length} steps"
+  }
+}
+
+// How far the decoder has got through a section. Those of its steps and bytes that are left go from
+// `step` and `byte` up to their ends.
+type Cursor { step: Size, step_end: Size, byte: Size, byte_end: Size }
+
+pub type Reader {
+  index: Index,
+  version: Version,
+  decoder: Decoder,
+  // The steps that the range has yet to give.
+  step: Size = 0,
+  end: Size = 0,
+  cursor: Cursor? = none,
+}
+  claim @step <= @end <= @index.length
 
 // Opens a stream of `size` bytes that was made with `map`. `fetch(at, size)` has to return just
 // that many of its bytes from that place, as `io.File.read_exact` does, or else none or a failure.
@@ -28,8 +53,61 @@ pub fn Reader.open<E>(
     Index.from_frames(input, size, fetch)
   }
 
-  Reader { index }
+  Reader { index, version: input.version, decoder: Decoder.new(map) }
 }
 
 // Returns the number of steps in the path.
 pub fn Reader.length(self) -> Size { @index.length }
+
+// Starts a range of `count` steps from `first`, or of as many as the path has left. The range
+// before it is abandoned, even if this fails.
+pub fn Reader.start_range(edit self, first: Steps, count: Steps) fails PastTheEnd {
+  (@step, @end, @cursor) = (0, 0, none)
+  if first > @length() { fail PastTheEnd { length: @length() } }
+  (@step, @end) = (first, first + min(count, @length() - first))
+}
+
+// Returns the range's next steps, or none once it has given them all. `fetch` is as for `open`.
+// After a failure, the next call tries the same steps again.
+pub fn Reader.next<E>(edit self, fetch: fn(Size, Size) -> List<u8>? fails E) -> edit [BlockId]?
+    fails E | BadStream | NotSupplied {
+  if @step == @end { return none }
+  (from, to) = @fill_batch(fetch)
+  @decoder.batch[from..to]
+}
+
+// Decodes until the decoder's batch has the range's next steps, and returns where they are in it.
+fn Reader.fill_batch<E>(edit self, fetch: fn(Size, Size) -> List<u8>? fails E) -> (Size, Size)
+    fails E | BadStream | NotSupplied {
+  // The cursor is only put back if all goes well, so after a failure the section is started again.
+  var cursor = @cursor.take() else @enter_section(fetch), count: Size = 0
+  while cursor.step <= @step {
+    count = @decoder.fill_batch()
+    if count > cursor.step_end - cursor.step { fail BadStream.damaged }
+    cursor.step += count
+    if count == 0 { @decoder.push(cursor.next_bytes(fetch)) }
+  }
+
+  (batch_start, first) = (cursor.step - count, @step)
+  @step = min(cursor.step, @end)
+  if cursor.step < cursor.step_end { @cursor = cursor }
+  (first - batch_start, @step - batch_start)
+}
+
+// Takes the decoder to the start of the section that has the range's next step.
+fn Reader.enter_section<E>(edit self, fetch: fn(Size, Size) -> List<u8>? fails E) -> Cursor
+    fails E | BadStream | NotSupplied {
+  place = @index.find(@step, fetch)
+  @decoder.restart(@version, place.checksum_before)
+  step = @step - @step % @index.spacing
+  step_end = step + min(@index.spacing, @length() - step)
+  Cursor { step, step_end, byte: place.start, byte_end: place.end() }
+}
+
+fn Cursor.next_bytes<E>(edit self, fetch: fn(Size, Size) -> List<u8>? fails E) -> List<u8>
+    fails E | BadStream | NotSupplied {
+  if @byte >= @byte_end { fail BadStream.damaged }
+  bytes = supply.exactly(@byte, min(@byte_end - @byte, max_fetch), fetch)
+  @byte += bytes.size
+  bytes
+}

@@ -6,7 +6,7 @@ import surprises { BadStream, Block, BlockId, CodeMap, Encoder }
 import /bench/made_up { Program, Recipe }
 import /bench/regular { Kind, draw }
 import ./plain
-import ./samples { Shapes, balanced_lap, blocks_of, laps_of, mixed_blocks, wander }
+import ./samples { Shapes, balanced_lap, blocks_of, laps_of, mixed_blocks, open, range, wander }
 
 fn expect_plain(blocks: [Block], path: [BlockId]) {
   map = CodeMap.new(blocks)
@@ -20,6 +20,14 @@ fn expect_plain(blocks: [Block], path: [BlockId]) {
 }
 
 fn from_hex(digits: Str) -> List<u8> { codec.from_hex(digits) else panic("it's hex") }
+
+fn expect_ranges(map: CodeMap, stream: [u8], path: [BlockId]) {
+  var reader = open(map, stream)
+  expect reader.length() == path.size
+  for first in [path.size - 3, 0, path.size / 2] {
+    expect range(edit reader, stream, first, 1000) == path[first..].first_items(1000)
+  }
+}
 
 test "a stream, worked by hand" {
   // The first guess is the lower successor, and so are the next two, of which the last is wrong.
@@ -42,6 +50,7 @@ test "a stream in version 2 is still read" {
   )
   expect surprises.decode(CodeMap.new(regular.blocks), stream)
     == regular.run(100, i => i < 30).repeat(100)
+  expect_ranges(CodeMap.new(regular.blocks), stream, regular.run(100, i => i < 30).repeat(100))
 }
 
 test "so is one whose writer missed a lap, as that version could" {
@@ -54,6 +63,7 @@ test "so is one whose writer missed a lap, as that version could" {
   lap = List.filled_by(205, i => BlockId(if i < 64 { 2 * (u64(i).count_ones() % 2) } else { 1 }))
   expect surprises.decode(map, stream) == lap.repeat(10)
   expect surprises.encode(map, lap.repeat(10)).size < stream.size
+  expect_ranges(map, stream, lap.repeat(10))
 }
 
 test "generated paths have the plain version's streams" (shapes: Shapes, seed: Int) {

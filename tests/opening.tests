@@ -1,10 +1,9 @@
 // What an open stream knows, and which streams can't be opened.
 
-import random
-import surprises { BadStream, BlockId, CodeMap, NotSupplied, Reader, encode }
+import surprises { BadStream, CodeMap, NotSupplied, Reader, encode }
 import /bench/regular
 import /src/frames { Frame, FrameWriter }
-import ./samples { loop_laps, loop_map, mixed_map, open, supplied }
+import ./samples { loop_laps, loop_map, mixed_map, noise, open, supplied }
 
 // It has 2,320,000 steps.
 fn stream_of_laps(spacing: Int?) -> List<u8> { encode(loop_map(), loop_laps(10_000), spacing) }
@@ -19,9 +18,7 @@ test "an empty path has a length of 0" {
 }
 
 test "with no spacing, the length is that of all the frames" {
-  var rng = random.new(1)
-  path = List.filled_by(50_000, _ => BlockId.wrap(rng.next()))
-  expect open(mixed_map(), encode(mixed_map(), path)).length() == 50_000
+  expect open(mixed_map(), encode(mixed_map(), noise(50_000, 1))).length() == 50_000
 }
 
 test "a stream that's cut to any shorter size is refused" {

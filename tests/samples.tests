@@ -140,3 +140,30 @@ pub fn supplied(stream: [u8], at: Size, size: Size) -> List<u8>? { copy stream[a
 pub fn open(map: CodeMap, stream: [u8]) -> Reader {
   Reader.open(map, stream.size, (at, size) => supplied(stream, at, size))
 }
+
+// Adds a range's steps to `steps` as they come, so that a test can see those before a failure.
+pub fn read_into(
+  edit steps: List<BlockId>,
+  edit reader: Reader,
+  stream: [u8],
+  first: Int,
+  count: Int,
+) {
+  reader.start_range(first, count)
+  while reader.next((at, size) => supplied(stream, at, size)) is some(piece) {
+    expect not piece.is_empty()
+    steps.extend(piece)
+  }
+}
+
+pub fn range(edit reader: Reader, stream: [u8], first: Int, count: Int) -> List<BlockId> {
+  var steps = List<BlockId>()
+  read_into(edit steps, edit reader, stream, first, count)
+  steps
+}
+
+// Every step is off the map, so a frame only holds about 5,500.
+pub fn noise(size: Size, seed: Int) -> List<BlockId> {
+  var rng = random.new(seed)
+  List.filled_by(size, _ => BlockId.wrap(rng.next()))
+}

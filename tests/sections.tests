@@ -1,10 +1,9 @@
 // Streams that have a spacing, as they're written and then decoded from the start.
 
-import random
 import surprises { Block, BlockId, CodeMap, Encoder, decode, encode }
 import ./plain
 import ./samples {
-  Shapes, blocks_of, laps_of, loop_laps, loop_map, mixed_blocks, mixed_map, wander,
+  Shapes, blocks_of, laps_of, loop_laps, loop_map, mixed_blocks, mixed_map, noise, wander,
 }
 
 fn in_pieces(map: CodeMap, path: [BlockId], spacing: Int, piece_size: Int) -> List<u8> {
@@ -52,8 +51,7 @@ test "so do sections that end while laps are being skipped" {
 
 test "so do sections with several frames, even if one is filled by the section's last step" {
   set_time_limit(120s)
-  var rng = random.new(1)
-  path = List.filled_by(15_000, _ => BlockId.wrap(rng.next()))
+  path = noise(15_000, 1)
   first_frame_steps = Int(encode(mixed_map(), path).load_le64(17))
   expect_plain(mixed_blocks, path, first_frame_steps + each(-1..=1))
 }
