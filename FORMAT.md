@@ -56,6 +56,8 @@ The rest is in frames that have no steps and no detours, and keep their contents
 | 4 | The CRC-32 of the stream before it, which its first checksum carries on from |
 | 4 | Its digest, which is the CRC-32 of its frames' checksums |
 
+A frame's checksum only ties it to what comes before. The digests tie it to the trailer, so a reader checks a place's digest before it uses any of its frames.
+
 **A page** is one frame, which lists the places of 256 sections in order, or of 256 pages of the level below. The last page of a level may have fewer. Levels are added until one has a single page, which is the *root*. If there's only one section, that's the root.
 
 | Bytes | The trailer, which is the last frame |

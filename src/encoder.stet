@@ -2,16 +2,13 @@
 
 import ./code_map { BlockId, CodeMap }
 import ./detours { Detour, DetourWriter, Route }
-import ./frames { Frame, FrameWriter, spaced_version, unspaced_version }
+import ./frames { Frame, FrameWriter, frame_size, spaced_version, unspaced_version }
 import ./graph { JunctionId, Kind, Row, max_stretch, row_size }
 import ./index { IndexWriter, Spacing }
 import ./laps { last_end }
 import ./repeats { Repeat }
 import ./turns { Distance, TurnWriter }
 import ./walk { Glide, Walk }
-
-// A frame ends once its surprises take this many bytes, however many steps that is.
-const frame_size = 32 * 1024
 
 // After each piece of this many steps, it looks for a repeat that can be skipped.
 const piece_size = 8192

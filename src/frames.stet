@@ -19,6 +19,9 @@ pub const header_size = 12
 pub const frame_head_size = 13
 pub const checksum_size = 4
 
+// A frame ends once its surprises take this many bytes, however many steps that is.
+pub const frame_size = 32 * 1024
+
 pub type Section = List<u8> where it.size < 1 << 16
 
 // The surprises in one stretch of a path.

@@ -6,7 +6,7 @@
 import crc
 import ./bad_stream { BadStream }
 import ./frames { Frame, FrameReader, FrameWriter, Section }
-import ./frames { checksum_size, frame_head_size, header_size, spaced_version }
+import ./frames { checksum_size, frame_head_size, frame_size, header_size, spaced_version }
 import ./supply { NotSupplied, max_fetch }
 
 // How many steps each section has, apart from the last.
@@ -15,7 +15,6 @@ pub type Spacing = Int where it >= 1
 const page_bits = 8
 const places_per_page = 1 << page_bits
 const place_size = 24
-const max_page_size = frame_head_size + places_per_page * place_size + checksum_size
 const trailer_size = frame_head_size + 24 + place_size + checksum_size
 
 // Where a section or a page is, and what tells its frames from any others. The digest is the CRC-32
@@ -51,6 +50,37 @@ fn Place.read(bytes: [u8], at: Size, limit: Size) -> Place fails BadStream {
     checksum_before: fields.load_le32(16),
     digest: fields.load_le32(20),
   }
+}
+
+// Returns its first bytes, once it has found that its frames' checksums have its digest. Without
+// that, frames from another run of the same program could pass for these. It only looks at each
+// frame's sizes and checksum, and the rest is checked against those when the frame is read.
+pub fn Place.open<E>(self, fetch: fn(Size, Size) -> List<u8>? fails E) -> List<u8>
+    fails E | BadStream | NotSupplied {
+  first_bytes = supply.exactly(@start, min(@size, max_fetch), fetch)
+  var at = 0, digest = u32(0)
+  while at < @size {
+    sizes = @four_bytes(at + 1, first_bytes, fetch)
+    surprises = Int(sizes.load_le16(0)) + sizes.load_le16(2)
+    at += frame_head_size + surprises + checksum_size
+
+    // This keeps a long run of zeros from being fetched a few bytes at a time.
+    if at < @size and surprises < frame_size { fail BadStream.damaged }
+    digest = crc.crc32(digest, @four_bytes(at - checksum_size, first_bytes, fetch))
+  }
+
+  if digest != @digest { fail BadStream.damaged }
+  first_bytes
+}
+
+fn Place.four_bytes<E>(
+  self,
+  at: Int,
+  first_bytes: [u8],
+  fetch: fn(Size, Size) -> List<u8>? fails E,
+) -> List<u8> fails E | BadStream | NotSupplied {
+  if at + 4 > @size { fail BadStream.damaged }
+  first_bytes.slice(at, at + 4) else supply.exactly(@start + at, 4, fetch)
 }
 
 // The index is kept in frames that have no steps.
@@ -221,7 +251,5 @@ pub fn Index.find<E>(edit self, step: Size, fetch: fn(Size, Size) -> List<u8>? f
 
 fn Page.read<E>(place: Place, fetch: fn(Size, Size) -> List<u8>? fails E) -> Page
     fails E | BadStream | NotSupplied {
-  if place.size > max_page_size { fail BadStream.damaged }
-  bytes = supply.exactly(place.start, place.size, fetch)
-  Page { place, contents: read_note(bytes, place.checksum_before) }
+  Page { place, contents: read_note(place.open(fetch), place.checksum_before) }
 }

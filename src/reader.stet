@@ -98,10 +98,12 @@ fn Reader.fill_batch<E>(edit self, fetch: fn(Size, Size) -> List<u8>? fails E) -
 fn Reader.enter_section<E>(edit self, fetch: fn(Size, Size) -> List<u8>? fails E) -> Cursor
     fails E | BadStream | NotSupplied {
   place = @index.find(@step, fetch)
+  first_bytes = place.open(fetch)
   @decoder.restart(@version, place.checksum_before)
+  @decoder.push(first_bytes)
   step = @step - @step % @index.spacing
   step_end = step + min(@index.spacing, @length() - step)
-  Cursor { step, step_end, byte: place.start, byte_end: place.end() }
+  Cursor { step, step_end, byte: place.start + first_bytes.size, byte_end: place.end() }
 }
 
 fn Cursor.next_bytes<E>(edit self, fetch: fn(Size, Size) -> List<u8>? fails E) -> List<u8>
