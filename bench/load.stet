@@ -12,7 +12,7 @@ import ./trial { Mismatch, Report }
 const steps_at_a_time = 4000
 const bytes_at_a_time = 64 * 1024
 
-const branchy_programs: List<(Text, branchy.Style, Int)> = [
+pub const branchy_programs: List<(Text, branchy.Style, Int)> = [
   ("laps", :laps, 4),
   ("shuffled", :shuffled, 40),
   ("recursive", :recursive, 120),

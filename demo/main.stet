@@ -1,8 +1,8 @@
-// Saves ten million steps of a small program's run in the file that you name, and reads them back.
-// Neither end ever has more than a piece of the path in memory.
+// Saves ten million steps of a small program's run in the file that you name, and reads them back,
+// first all of them and then just a few. Nothing ever has more than a piece of the path in memory.
 
 import io
-import surprises { BlockId, CodeMap, Decoder, Encoder }
+import surprises { BlockId, CodeMap, Decoder, Encoder, Reader }
 
 fn program_map() -> CodeMap {
   CodeMap.new([
@@ -31,7 +31,7 @@ fn run_lap(lap: Int) -> List<BlockId> {
 
 fn save(file: Path, laps: Int) {
   io.save_with(file, write => {
-    var encoder = Encoder.new(program_map())
+    var encoder = Encoder.new(program_map(), spacing: 1_000_000)
     for lap in 0..laps {
       encoder.push(run_lap(lap))
       write(encoder.take_bytes())
@@ -57,6 +57,16 @@ fn count_visits(file: Path) -> List<Int> {
   visits
 }
 
+// Only the sections that have these steps are read from the file.
+fn read_range(file: Path, first: Size, count: Size) -> List<BlockId> {
+  saved = io.open(file)
+  var reader = Reader.open(program_map(), saved.size(), (at, size) => saved.read_exact(at, size))
+  var range = List<BlockId>()
+  reader.start_range(first, count)
+  while reader.next((at, size) => saved.read_exact(at, size)) is some(steps) { range.extend(steps) }
+  range
+}
+
 fn main() -> u8 {
   [name] = Env.args() else {
     Log.line("usage: demo FILE")
@@ -68,5 +78,6 @@ fn main() -> u8 {
   visits = count_visits(file)
   Console.print("{visits.sum().with_commas()} steps took {io.open(file).size()} bytes")
   Console.print("visits to each block: {visits}")
+  Console.print("ten steps from 7,654,321: {read_range(file, 7_654_321, 10)}")
   0
 }

@@ -7,6 +7,11 @@ test "a saved run is read back" {
   expect count_visits("run.path") == [3, 3000, 3000, 3, 3000, 60, 3000, 0]
 }
 
+test "so is a range of it" {
+  save("run.path", 300)
+  expect read_range("run.path", 299 * run_lap(0).size - 1, 4) == [3, 0, 1, 4]
+}
+
 test "a file that was cut short is refused" {
   save("run.path", 1)
   io.save("short.path", io.read("run.path")[..20])

@@ -1,8 +1,9 @@
-// Checks that neither end needs more memory for a path that's 20 times as long.
+// Checks that neither end needs more memory for a path that's 20 times as long, whether that
+// makes its sections longer or gives it more of them.
 
 import io
 import random
-import surprises { BlockId, CodeMap, Decoder, Encoder }
+import surprises { BlockId, CodeMap, Decoder, Encoder, Reader }
 import /bench/made_up { Program, Recipe }
 import /bench/regular
 
@@ -37,7 +38,39 @@ fn read(edit decoder: Decoder, bytes: [u8]) -> Int {
   count
 }
 
+// Saves a path that's all off the map in a file, and reads it as one range and from the start.
+fn save_and_read(file: Path, length: Int, spacing: Int?) {
+  map = CodeMap.new(regular.blocks)
+  io.save_with(file, durable: false, write => {
+    var encoder = Encoder.new(map, spacing), rng = random.new(1)
+    for _ in 0..length by piece_size {
+      encoder.push(List.filled_by(piece_size, _ => BlockId.wrap(rng.next())))
+      write(encoder.take_bytes())
+    }
+
+    write(encoder.finish())
+  })
+
+  saved = io.open(file)
+  var reader = Reader.open(map, saved.size(), (at, size) => saved.read_exact(at, size))
+  var decoder = Decoder.new(map), ranged = 0, decoded = 0
+  reader.start_range(0, length)
+  while reader.next((at, size) => saved.read_exact(at, size)) is some(steps) {
+    ranged += steps.size
+  }
+
+  saved.read_with(f: bytes => { decoded += read(edit decoder, bytes) })
+  decoder.finish()
+  if ranged != length or decoded != length { panic("some steps didn't come back") }
+}
+
 fn send_each_kind(count: Int) {
+  io.with_temp_folder(folder => {
+    for spacing in [none, some(25), some(4_000_000)] {
+      save_and_read("{folder}/run.path", 100 * count, spacing)
+    }
+  })
+
   var program = Program.new(Recipe { functions: 50, luck: 1.0, interrupt_gap: 1000 }, 1)
   send(CodeMap.new(program.blocks()), count, (edit steps) => {
     steps.grow_to(piece_size, 0)
