@@ -63,16 +63,25 @@ pub fn Encoder.new(take map: CodeMap, spacing: Spacing? = none) -> Encoder {
 pub fn Encoder.push(edit self, steps: [BlockId]) {
   claim terminates
 
+  if @index is none { @push_in_section(steps) } else { @push_across_sections(steps) }
+}
+
+fn Encoder.push_across_sections(edit self, steps: [BlockId]) {
+  claim terminates
+
   var rest = steps
-  while not rest.is_empty() {
-    decreases rest.size
+  while edit @index is some(index) {
+    decreases 2 * rest.size + Int(@index?.room == 0)
 
     // A full section is left open until another step comes, so the path never ends in an empty one.
-    if @index?.room == 0 { @start_section() }
-    count = if edit @index is some(index) { index.admit(rest.size) } else { rest.size }
+    count = index.admit(rest.size)
+    if count == rest.size { break }
     @push_in_section(rest[..count])
+    @start_section()
     rest = rest[count..]
   }
+
+  @push_in_section(rest)
 }
 
 fn Encoder.start_section(edit self) {
