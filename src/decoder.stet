@@ -13,7 +13,7 @@ import ./turns { Distance, TurnReader }
 import ./walk { Glide, Walk }
 
 // The most steps that are returned at once. They fit in a processor's first cache.
-const batch_size = 4096
+pub const batch_size = 4096
 
 // A rehearsal and the wait for it take about as long as walking this many laps.
 const min_rounds = 5

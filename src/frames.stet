@@ -116,7 +116,11 @@ pub fn FrameReader.push(edit self, bytes: [u8]) {
 
 // Returns the next frame, or none if it hasn't all arrived or the last one has been read.
 pub fn FrameReader.next(edit self) -> Frame? fails BadStream {
-  claim if succeeds and result is not none { @unread().size < (old self).unread().size }
+  claim if succeeds and result is some(frame) {
+    @unread().size <= (old self).unread().size - frame.size()
+  } else {
+    @unread().size <= (old self).unread().size and @has_ended() == (old self).has_ended()
+  }
 
   if @stage is :header { @read_header() }
   match @stage {

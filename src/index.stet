@@ -23,6 +23,9 @@ pub data Place { start: Size, size: Size = 0, checksum_before: u32, digest: u32 
 
 pub fn Place.end(self) -> Int { @start + @size }
 
+// Whether it has some bytes, and could be inside a stream.
+pub spec fn Place.is_sound(self) -> Bool { @size > 0 and @start + @size <= 1 << 56 }
+
 fn Place.add(edit self, frame: Frame, checksum: u32) {
   @size += frame.size()
   @digest = crc.crc32(@digest, checksum.le_bytes())
@@ -184,6 +187,7 @@ pub type Index {
   // The pages that were used last, from the root down.
   pages: List<Page> = [],
 }
+  claim @root.is_sound()
 
 type Page { place: Place, contents: Section }
 
@@ -215,10 +219,23 @@ pub fn Index.from_frames<E>(
   size: Size,
   fetch: fn(Size, Size) -> List<u8>? fails E,
 ) -> Index fails E | BadStream | NotSupplied {
+  require size >= header_size
+  proved require input.unread().is_empty(), not input.has_ended()
+
   var root = Place { start: header_size, checksum_before: input.checksum }, length: Size = 0
-  for at in header_size..size by max_fetch {
-    input.push(supply.exactly(at, min(size - at, max_fetch), fetch))
+  var at = header_size
+  while at < size {
+    invariant root.start == header_size and root.end() + input.unread().size <= at <= size
+    invariant root.size > 0 or not input.has_ended()
+
+    bytes = supply.exactly(at, min(size - at, max_fetch), fetch)
+    input.push(bytes)
+    at += bytes.size
     while input.next() is some(frame) {
+      invariant root.start == header_size and root.end() + input.unread().size <= at
+      invariant root.size > 0 or not input.has_ended()
+      decreases input.unread().size
+
       root.add(frame, input.checksum)
       length = Size.of(length + frame.steps) else fail BadStream.damaged
     }
@@ -231,12 +248,16 @@ pub fn Index.from_frames<E>(
 // Returns the place of the section that has this step.
 pub fn Index.find<E>(edit self, step: Size, fetch: fn(Size, Size) -> List<u8>? fails E) -> Place
     fails E | BadStream | NotSupplied {
-  proved require step < @length
+  require step < @length
+  claim @spacing == old @spacing and @length == old @length
+  claim if succeeds { result.is_sound() }
 
   (number, last) = (step / @spacing, (@length - 1) / @spacing)
   levels = u64(last).bit_width().ceil_div(page_bits)
   var place = @root
   for depth in 0..levels {
+    invariant place.is_sound() and depth <= @pages.size
+
     if @pages.get(depth)?.place != place {
       @pages.truncate(depth)
       @pages.push(Page.read(place, fetch))

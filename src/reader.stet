@@ -1,8 +1,10 @@
 // Reads ranges of a path, from a stream whose bytes are fetched as they're needed.
 
+part proofs/reader
+
 import ./bad_stream { BadStream }
 import ./code_map { BlockId, CodeMap }
-import ./decoder { Decoder }
+import ./decoder { Decoder, batch_size }
 import ./frames { FrameReader, Version, header_size, spaced_version }
 import ./index { Index }
 import ./supply { NotSupplied, max_fetch }
@@ -32,6 +34,9 @@ pub type Reader {
   cursor: Cursor? = none,
 }
   claim @step <= @end <= @index.length
+  claim if @cursor is some(cursor) and @step < @end {
+    cursor.step == @step and @step < cursor.step_end
+  }
 
 // Opens a stream of `size` bytes that was made with `map`. `fetch(at, size)` has to return just
 // that many of its bytes from that place, as `io.File.read_exact` does, or else none or a failure.
@@ -62,6 +67,15 @@ pub fn Reader.length(self) -> Size { @index.length }
 // Starts a range of `count` steps from `first`, or of as many as the path has left. The range
 // before it is abandoned, even if this fails.
 pub fn Reader.start_range(edit self, first: Steps, count: Steps) fails PastTheEnd {
+  claim never panics
+  claim terminates
+  claim @length() == (old self).length()
+  claim if first > @length() {
+    fails PastTheEnd and @step == @end
+  } else {
+    succeeds and @step == first and @end == min(first + count, @length())
+  }
+
   (@step, @end, @cursor) = (0, 0, none)
   if first > @length() { fail PastTheEnd { length: @length() } }
   (@step, @end) = (first, first + min(count, @length() - first))
@@ -79,9 +93,14 @@ pub fn Reader.next<E>(edit self, fetch: fn(Size, Size) -> List<u8>? fails E) -> 
 // Decodes until the decoder's batch has the range's next steps, and returns where they are in it.
 fn Reader.fill_batch<E>(edit self, fetch: fn(Size, Size) -> List<u8>? fails E) -> (Size, Size)
     fails E | BadStream | NotSupplied {
+  require @step < @end
+
   // The cursor is only put back if all goes well, so after a failure the section is started again.
   var cursor = @cursor.take() else @enter_section(fetch), count: Size = 0
   while cursor.step <= @step {
+    invariant cursor.step - count <= @step and count <= batch_size
+    decreases (cursor.step_end - cursor.step, max(cursor.byte_end - cursor.byte, 0))
+
     count = @decoder.fill_batch()
     if count > cursor.step_end - cursor.step { fail BadStream.damaged }
     cursor.step += count
@@ -97,6 +116,14 @@ fn Reader.fill_batch<E>(edit self, fetch: fn(Size, Size) -> List<u8>? fails E) -
 // Takes the decoder to the start of the section that has the range's next step.
 fn Reader.enter_section<E>(edit self, fetch: fn(Size, Size) -> List<u8>? fails E) -> Cursor
     fails E | BadStream | NotSupplied {
+  require @step < @end
+
+  // It's the section that has this step, so no other is decoded.
+  claim if succeeds {
+    result.step == @step / @index.spacing * @index.spacing
+      and result.step <= @step < result.step_end <= result.step + @index.spacing
+  }
+
   place = @index.find(@step, fetch)
   first_bytes = place.open(fetch)
   @decoder.restart(@version, place.checksum_before)

@@ -12,7 +12,7 @@ NotSupplied is Shown {
 
 pub fn exactly<E>(at: Size, size: Size, fetch: fn(Size, Size) -> List<u8>? fails E) -> List<u8>
     fails E | NotSupplied {
-  proved require 0 < size <= max_fetch
+  require 0 < size <= max_fetch
   claim if succeeds { result.size == size }
 
   bytes = fetch(at, size) else fail NotSupplied { at, size }
