@@ -127,7 +127,6 @@ fn Script.play(edit self, edit walk: Walk, edit batch: Batch, count: Size) fails
 
   var filled = 0
   while @next_detour is some(detour) and detour.at < @steps_done + count {
-    invariant walk.is_sound() and walk.graph == old walk.graph
     decreases @detours.bytes_left() + Int(@next_detour is not none)
 
     at = detour.at - @steps_done

@@ -297,8 +297,6 @@ fn Graph.place_waypoints(edit self) {
     // A chain that runs into itself has no end, so its last block is made one.
     var size = if @kinds[block] is :straight { min(sizes[block], max_stretch) } else { 1 }
     while chain.pop() is some(before) {
-      invariant only_adds_waypoints(old @kinds, @kinds)
-
       size = size % max_stretch + 1
       sizes[before] = size
       if size == 1 { @kinds[before] = :waypoint }

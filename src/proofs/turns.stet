@@ -85,7 +85,6 @@ proof fn short_distance_splits(data: [u8], at: Int, high: Int, low: Int, low_wid
   claim number_at(data, at, high + 1) == 1 << high
   claim number_at(data, at + high + 1, low_width) == low
 
-  pow2_is_shift(high + 1)
   prove (2 * low + 1) << high < 1 << (high + 1 + low_width)
 }
 
