@@ -1,7 +1,7 @@
 # Notes
 
 ## Open questions about the spec
-1. What counts toward a range's 256 KB? It's taken to be the bytes outside the sections that the range touches, where a section runs up to the start of the next. So it includes any pages of the index that follow it, which come out of the 100 bytes that each section may cost.
+1. What counts toward a range's 256 KB? It's taken to be the bytes outside the sections that the range touches, where a section runs up to the start of the next. So it includes any pages of the index that follow it, which come out of the 100 bytes that each section may cost. Bytes that are fetched twice aren't counted twice: past a section's first 64 KB, 8 bytes in every 32 KB are fetched ahead, so that no step is given from another run's frames. Counted twice, those would pass 256 KB in a range that covers about 900 MB of stream.
 
 ## Rules that must always hold
 1. I get back the path that I put in, block for block, even where it was interrupted or left the map.
@@ -31,3 +31,7 @@
 - The encoder panics after 2^51 right guesses in a row, which would take it days.
 - A range that runs past the end stops there. A first step beyond the length is refused, even with a count of 0, and the failure gives the length.
 - A stream with no spacing is read as one section, and opening it checks all of its bytes.
+- A spacing below 1, or a first step or a count below 0, is my own mistake, and panics.
+- A stream with a spacing that's cut short or has bytes added is usually refused on opening as `damaged`, since its end doesn't show which happened.
+- After a range has failed, `next` tries the same steps again, from the start of their section. So it carries on if the bytes can now be supplied.
+- Starting a range abandons the one before, even if the new one is refused.
