@@ -1,7 +1,7 @@
 # Notes
 
 ## Open questions about the spec
-1. What counts toward a range's 256 KB? It's taken to be the bytes outside the sections that the range touches, where a section runs up to the start of the next. So it includes any pages of the index that follow it, which come out of the 100 bytes that each section may cost. Bytes that are fetched twice aren't counted twice: past a section's first 64 KB, 8 bytes in every 32 KB are fetched ahead, so that no step is given from another run's frames. Counted twice, those would pass 256 KB in a range that covers about 900 MB of stream.
+1. How much should an open stream remember? Paging asks that every step it has given comes back with no fetching or decoding. That would take memory that grows with the path, which rules 6 and 14 forbid, so those win. It remembers up to 262,144 steps, which is 1 MB or about 250 pages of 1,000, and forgets nothing until that's full. Steps that it has forgotten are decoded again, and are still right. Is that enough? The number is `max_seen` in src/reader.stet, and test/flat_memory.stet would have to allow for a larger one.
 
 ## Rules that must always hold
 1. I get back the path that I put in, block for block, even where it was interrupted or left the map.
@@ -14,10 +14,12 @@
 8. The map says whether each block is a jump, a call or a return, and a call names the block that it resumes at.
 9. If I give a spacing, a section starts at each step whose number is a multiple of it. A section costs up to 100 bytes, plus setting up and learning the path afresh, and rules 3 and 4 apply within each. With no spacing, my stream is byte for byte as it was in version 3.
 10. A range gives exactly those steps of my path, or fails. Damage never gives me a wrong step, or a true one at the wrong number, and no bytes crash or hang my program.
-11. A range costs me only the sections that it touches, however long the run. With a spacing, opening and reading it fetch those and at most 256 KB more, and decode no other.
+11. A range costs me only the sections that it touches, however long the run. With a spacing, opening and reading it fetch those and at most 256 KB more, and decode no other. A section runs up to the start of the next, and bytes that are fetched twice count once.
 12. Damage to one section's steps spoils only the ranges that touch it. Decoding from the start refuses damage anywhere.
 13. A stream that's cut short, has bytes added at its end or was made with another map is refused on opening.
 14. Memory doesn't grow with the path or its number of sections, in writing or in reading.
+15. A range gives the same steps whatever I read before it.
+16. Paging forward through a run costs about what reading it as one range does.
 
 ## Other rules
 - Streams are written in version 3 of the format, or in version 4 if they have a spacing, and version 2 is read too. Any other, such as version 1, is refused as `not_a_stream`.
@@ -33,5 +35,8 @@
 - A stream with no spacing is read as one section, and opening it checks all of its bytes.
 - A spacing below 1, or a first step or a count below 0, is my own mistake, and panics.
 - A stream with a spacing that's cut short or has bytes added is usually refused on opening as `damaged`, since its end doesn't show which happened.
+- A range that starts where the stream last stopped decoding, or later in that section, carries on from there. Abandoning a range, turning back to steps that are remembered, asking for no steps and being refused a first step all leave that place as it is. Turning back to steps that were forgotten moves it, since they're decoded.
+- Steps that an open stream remembers come back with no fetching or decoding, in any range. It remembers them in excerpts of up to 4,096 in a row, each of which takes the room of 32 steps more. When it's full, it forgets the excerpt that it gave from longest ago.
+- If a stream's bytes change while it's open, a range still gives the steps that it had on opening, or fails.
 - After a range has failed, `next` tries the same steps again, from the start of their section. So it carries on if the bytes can now be supplied.
 - Starting a range abandons the one before, even if the new one is refused.
