@@ -60,6 +60,9 @@ internal fn Decoder.restart(edit self, version: Version, checksum_before: u32) {
   @failure = none
 }
 
+// Returns the checksum of the frame that the batch's steps came from.
+internal fn Decoder.checksum(self) -> u32 { @input.checksum }
+
 // Adds the stream's next bytes, which may be any number of them.
 pub fn Decoder.push(edit self, bytes: [u8]) {
   claim never panics

@@ -17,6 +17,9 @@ const places_per_page = 1 << page_bits
 const place_size = 24
 const trailer_size = frame_head_size + 24 + place_size + checksum_size
 
+// The most checksums that are kept of one section, which is enough for 2 GB of it at a time.
+const max_checksums = 1 << 16
+
 // Where a section or a page is, and what tells its frames from any others. The digest is the CRC-32
 // of their checksums.
 pub data Place { start: Size, size: Size = 0, checksum_before: u32, digest: u32 = 0 }
@@ -55,25 +58,61 @@ fn Place.read(bytes: [u8], at: Size, limit: Size) -> Place fails BadStream {
   }
 }
 
-// Returns its first bytes, once it has found that its frames' checksums have its digest. Without
-// that, frames from another run of the same program could pass for these. It only looks at each
-// frame's sizes and checksum, and the rest is checked against those when the frame is read.
-pub fn Place.open<E>(self, fetch: fn(Size, Size) -> List<u8>? fails E) -> List<u8>
-    fails E | BadStream | NotSupplied {
+// Returns its first bytes and its frames' checksums, once it has found that those have its digest.
+// Without that, frames from another run of the same program could pass for these.
+pub fn Place.open<E>(
+  self,
+  fetch: fn(Size, Size) -> List<u8>? fails E,
+  max_ahead: Size = max_checksums,
+) -> (List<u8>, Checksums) fails E | BadStream | NotSupplied {
   first_bytes = supply.exactly(@start, min(@size, max_fetch), fetch)
-  var at = 0, digest = u32(0)
-  while at < @size {
-    sizes = @four_bytes(at + 1, first_bytes, fetch)
+  var checksums = Checksums { place: self, max_ahead }
+  checksums.look_ahead(first_bytes, fetch)
+  (first_bytes, checksums)
+}
+
+// What a place's frames have to end with. They may be fetched long after it was opened, and the
+// file may have been overwritten by then.
+pub type Checksums {
+  place: Place,
+  max_ahead: Size,
+  // Those of the frame that's being read, and of the ones after it.
+  ahead: Deque<u32> = Deque(),
+  // How many of the place's bytes there are up to the last of those, and their digest.
+  at: Size = 0,
+  digest: u32 = 0,
+}
+
+// Fails unless this is the checksum of the frame that was confirmed last, or of a later one.
+pub fn Checksums.confirm<E>(edit self, checksum: u32, fetch: fn(Size, Size) -> List<u8>? fails E)
+    fails E | BadStream | NotSupplied {
+  while @ahead.first() != checksum {
+    if @ahead.pop_front() is none { fail BadStream.damaged }
+    if @ahead.is_empty() { @look_ahead([], fetch) }
+  }
+}
+
+// Finds the next checksums, and follows the rest to the digest. It only looks at each frame's sizes
+// and checksum, and the rest is checked against those when the frame is read.
+fn Checksums.look_ahead<E>(edit self, first_bytes: [u8], fetch: fn(Size, Size) -> List<u8>? fails E)
+    fails E | BadStream | NotSupplied {
+  var at: Int = @at, digest = @digest
+  while at < @place.size {
+    sizes = @place.four_bytes(at + 1, first_bytes, fetch)
     surprises = Int(sizes.load_le16(0)) + sizes.load_le16(2)
     at += frame_head_size + surprises + checksum_size
 
     // This keeps a long run of zeros from being fetched a few bytes at a time.
-    if at < @size and surprises < frame_size { fail BadStream.damaged }
-    digest = crc.crc32(digest, @four_bytes(at - checksum_size, first_bytes, fetch))
+    if at < @place.size and surprises < frame_size { fail BadStream.damaged }
+    checksum = @place.four_bytes(at - checksum_size, first_bytes, fetch)
+    digest = crc.crc32(digest, checksum)
+    if @ahead.size < @max_ahead {
+      @ahead.push_back(checksum.load_le32(0))
+      (@at, @digest) = (at, digest)
+    }
   }
 
-  if digest != @digest { fail BadStream.damaged }
-  first_bytes
+  if digest != @place.digest { fail BadStream.damaged }
 }
 
 fn Place.four_bytes<E>(
@@ -272,5 +311,5 @@ pub fn Index.find<E>(edit self, step: Size, fetch: fn(Size, Size) -> List<u8>? f
 
 fn Page.read<E>(place: Place, fetch: fn(Size, Size) -> List<u8>? fails E) -> Page
     fails E | BadStream | NotSupplied {
-  Page { place, contents: read_note(place.open(fetch), place.checksum_before) }
+  Page { place, contents: read_note(place.open(fetch).0, place.checksum_before) }
 }

@@ -6,7 +6,7 @@ import ./bad_stream { BadStream }
 import ./code_map { BlockId, CodeMap }
 import ./decoder { Decoder, batch_size }
 import ./frames { FrameReader, Version, header_size, spaced_version }
-import ./index { Index }
+import ./index { Checksums, Index }
 import ./supply { NotSupplied, max_fetch }
 
 // A range may be asked for with any numbers that aren't negative, however large.
@@ -22,7 +22,7 @@ PastTheEnd is Shown {
 
 // How far the decoder has got through a section. Those of its steps and bytes that are left go from
 // `step` and `byte` up to their ends.
-type Cursor { step: Size, step_end: Size, byte: Size, byte_end: Size }
+type Cursor { step: Size, step_end: Size, byte: Size, byte_end: Size, checksums: Checksums }
 
 pub type Reader {
   index: Index,
@@ -107,6 +107,7 @@ fn Reader.fill_batch<E>(edit self, fetch: fn(Size, Size) -> List<u8>? fails E) -
     if count == 0 { @decoder.push(cursor.next_bytes(fetch)) }
   }
 
+  cursor.checksums.confirm(@decoder.checksum(), fetch)
   (batch_start, first) = (cursor.step - count, @step)
   @step = min(cursor.step, @end)
   if cursor.step < cursor.step_end { @cursor = cursor }
@@ -125,12 +126,12 @@ fn Reader.enter_section<E>(edit self, fetch: fn(Size, Size) -> List<u8>? fails E
   }
 
   place = @index.find(@step, fetch)
-  first_bytes = place.open(fetch)
+  (first_bytes, checksums) = place.open(fetch)
   @decoder.restart(@version, place.checksum_before)
   @decoder.push(first_bytes)
   step = @step - @step % @index.spacing
   step_end = step + min(@index.spacing, @length() - step)
-  Cursor { step, step_end, byte: place.start + first_bytes.size, byte_end: place.end() }
+  Cursor { step, step_end, byte: place.start + first_bytes.size, byte_end: place.end(), checksums }
 }
 
 fn Cursor.next_bytes<E>(edit self, fetch: fn(Size, Size) -> List<u8>? fails E) -> List<u8>

@@ -113,6 +113,23 @@ test "a stream that's partly overwritten by another run gives none of that run's
   }
 }
 
+test "nor does one that's overwritten in the middle of a range" {
+  (path, spacing) = (noise(50_000, 1), each(none, some(50_000)))
+  var other_path = copy path
+  other_path[30_000] ^= 1
+  (stream, other) = (encode(mixed_map(), path, spacing), encode(mixed_map(), other_path, spacing))
+  var reader = open(mixed_map(), stream), steps = List<BlockId>()
+  reader.start_range(0, path.size)
+  steps.extend(reader.next((at, size) => supplied(stream, at, size)) else panic("it has steps"))
+  _ = {
+    while reader.next((at, size) => supplied(other, at, size)) is some(piece) {
+      steps.extend(piece)
+    }
+  } catch BadStream(:damaged) {}
+
+  expect 20_000 < steps.size <= 30_000 and path.starts_with(steps)
+}
+
 test "nor does one that has another run's sections and pages, under its own root" {
   (path, other_path) = (List.filled(300, BlockId(20)), List.filled(300, BlockId(21)))
   (stream, other) = (encode(mixed_map(), path, 1), encode(mixed_map(), other_path, 1))
