@@ -22,7 +22,18 @@ PastTheEnd is Shown {
 
 // How far the decoder has got through a section. Those of its steps and bytes that are left go from
 // `step` and `byte` up to their ends.
-type Cursor { step: Size, step_end: Size, byte: Size, byte_end: Size, checksums: Checksums }
+type Cursor {
+  // The decoder's batch has the steps from `batch_start` up to `batch_end`. Those before `step` may
+  // have been lent to the caller, who's free to change them, so they're never used again.
+  batch_start: Size,
+  step: Size,
+  batch_end: Size,
+  step_end: Size,
+  byte: Size,
+  byte_end: Size,
+  checksums: Checksums,
+}
+  claim @batch_start <= @step <= @batch_end <= min(@step_end, @batch_start + batch_size)
 
 pub type Reader {
   index: Index,
@@ -31,12 +42,10 @@ pub type Reader {
   // The steps that the range has yet to give.
   step: Size = 0,
   end: Size = 0,
+  // It's kept from one range to the next.
   cursor: Cursor? = none,
 }
   claim @step <= @end <= @index.length
-  claim if @cursor is some(cursor) and @step < @end {
-    cursor.step == @step and @step < cursor.step_end
-  }
 
 // Opens a stream of `size` bytes that was made with `map`. `fetch(at, size)` has to return just
 // that many of its bytes from that place, as `io.File.read_exact` does, or else none or a failure.
@@ -76,7 +85,7 @@ pub fn Reader.start_range(edit self, first: Steps, count: Steps) fails PastTheEn
     succeeds and @step == first and @end == min(first + count, @length())
   }
 
-  (@step, @end, @cursor) = (0, 0, none)
+  (@step, @end) = (0, 0)
   if first > @length() { fail PastTheEnd { length: @length() } }
   (@step, @end) = (first, first + min(count, @length() - first))
 }
@@ -96,21 +105,22 @@ fn Reader.fill_batch<E>(edit self, fetch: fn(Size, Size) -> List<u8>? fails E) -
   require @step < @end
 
   // The cursor is only put back if all goes well, so after a failure the section is started again.
-  var cursor = @cursor.take() else @enter_section(fetch), count: Size = 0
-  while cursor.step <= @step {
-    invariant cursor.step - count <= @step and count <= batch_size
-    decreases (cursor.step_end - cursor.step, max(cursor.byte_end - cursor.byte, 0))
-
-    count = @decoder.fill_batch()
-    if count > cursor.step_end - cursor.step { fail BadStream.damaged }
-    cursor.step += count
-    if count == 0 { @decoder.push(cursor.next_bytes(fetch)) }
+  var cursor = match @cursor.take() {
+    some(last) if last.step <= @step < last.step_end => last
+    else => @enter_section(fetch)
   }
 
-  cursor.checksums.confirm(@decoder.checksum(), fetch)
-  (batch_start, first) = (cursor.step - count, @step)
-  @step = min(cursor.step, @end)
-  if cursor.step < cursor.step_end { @cursor = cursor }
+  while cursor.batch_end <= @step {
+    invariant cursor.step <= @step < cursor.step_end
+    decreases (cursor.step_end - cursor.batch_end, max(cursor.byte_end - cursor.byte, 0))
+
+    cursor.advance(edit @decoder, fetch)
+  }
+
+  (batch_start, first) = (cursor.batch_start, @step)
+  @step = min(cursor.batch_end, @end)
+  cursor.step = @step
+  @cursor = cursor
   (first - batch_start, @step - batch_start)
 }
 
@@ -131,7 +141,21 @@ fn Reader.enter_section<E>(edit self, fetch: fn(Size, Size) -> List<u8>? fails E
   @decoder.push(first_bytes)
   step = @step - @step % @index.spacing
   step_end = step + min(@index.spacing, @length() - step)
-  Cursor { step, step_end, byte: place.start + first_bytes.size, byte_end: place.end(), checksums }
+  (byte, byte_end) = (place.start + first_bytes.size, place.end())
+  Cursor { batch_start: step, step, batch_end: step, step_end, byte, byte_end, checksums }
+}
+
+// Decodes the section's next batch, or else gives the decoder more of its bytes.
+fn Cursor.advance<E>(edit self, edit decoder: Decoder, fetch: fn(Size, Size) -> List<u8>? fails E)
+    fails E | BadStream | NotSupplied {
+  count = decoder.fill_batch()
+  if count > @step_end - @batch_end { fail BadStream.damaged }
+  (@batch_start, @step, @batch_end) = (@batch_end, @batch_end, @batch_end + count)
+  if count == 0 {
+    decoder.push(@next_bytes(fetch))
+  } else {
+    @checksums.confirm(decoder.checksum(), fetch)
+  }
 }
 
 fn Cursor.next_bytes<E>(edit self, fetch: fn(Size, Size) -> List<u8>? fails E) -> List<u8>

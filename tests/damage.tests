@@ -130,6 +130,16 @@ test "nor does one that's overwritten in the middle of a range" {
   expect 20_000 < steps.size <= 30_000 and path.starts_with(steps)
 }
 
+test "nor does one that's overwritten between two pages" {
+  (path, spacing) = (noise(50_000, 1), each(none, some(50_000)))
+  var other_path = copy path
+  other_path[30_000] ^= 1
+  (stream, other) = (encode(mixed_map(), path, spacing), encode(mixed_map(), other_path, spacing))
+  var reader = open(mixed_map(), stream)
+  expect is_read(edit reader, stream, path, 0, 1000)
+  expect not is_read(edit reader, other, path, 29_500, 1000)
+}
+
 test "nor does one that has another run's sections and pages, under its own root" {
   (path, other_path) = (List.filled(300, BlockId(20)), List.filled(300, BlockId(21)))
   (stream, other) = (encode(mixed_map(), path, 1), encode(mixed_map(), other_path, 1))

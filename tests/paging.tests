@@ -1,0 +1,76 @@
+// Ranges that are read one after another from the same open stream.
+
+import surprises { BlockId, PastTheEnd, Reader, encode }
+import ./samples { loop_laps, loop_map, mixed_map, noise, open, range, supplied }
+
+// Returns where each fetch for this range started, once it has checked the range's steps.
+fn fetches(
+  edit reader: Reader,
+  stream: [u8],
+  path: [BlockId],
+  first: Int,
+  count: Int,
+) -> List<Int> {
+  var steps = List<BlockId>(), places = List<Int>()
+  reader.start_range(first, count)
+  while reader.next((at, size) => {
+    places.push(at)
+    supplied(stream, at, size)
+  }) is some(piece) {
+    steps.extend(piece)
+  }
+
+  expect steps == path[first..].first_items(count)
+  places
+}
+
+test "paging forward fetches just what one range does" {
+  set_time_limit(120s)
+  path = noise(40_000, 1)
+  stream = encode(mixed_map(), path, each(none, some(150), some(25_000)))
+  page_size = each(7, 1000, 4096, 15_000)
+  var whole = open(mixed_map(), stream), paged = open(mixed_map(), stream), places = List<Int>()
+  for first in 100..path.size by page_size {
+    places.append(fetches(edit paged, stream, path, first, page_size))
+  }
+
+  expect places == fetches(edit whole, stream, path, 100, path.size)
+}
+
+test "a later range goes on from an abandoned one, even after an empty one and a refusal" {
+  path = noise(40_000, 1)
+  stream = encode(mixed_map(), path, each(none, some(40_000)))
+  var reader = open(mixed_map(), stream)
+  reader.start_range(15_000, 20_000)
+  stop = 15_000 + (reader.next((at, size) => supplied(stream, at, size))?.size else 0)
+  expect range(edit reader, stream, 40_001, 1) fails PastTheEnd { length: 40_000 }
+  expect range(edit reader, stream, 7, 0).is_empty()
+
+  // The steps up to there took two fetches of 64 KB.
+  places = fetches(edit reader, stream, path, each(stop, stop + 1, 39_000), 1000)
+  expect places.all(at => at >= 2 * 64 * 1024)
+}
+
+test "a range may start a little before the last, and the next goes on from it" {
+  stream = encode(loop_map(), loop_laps(10_000), 1_000_000)
+  var reader = open(loop_map(), stream)
+  expect range(edit reader, stream, 88, 4) == [1, 2, 3, 1]
+  expect range(edit reader, stream, 86, 10) == [2, 3, 1, 2, 3, 1, 3, 1, 3, 1]
+  expect range(edit reader, stream, 94, 4) == [3, 1, 3, 1]
+}
+
+test "changing the steps that were lent spoils no later range" {
+  path = loop_laps(3)
+  stream = encode(loop_map(), path)
+  var reader = open(loop_map(), stream)
+  for _ in 0..3 {
+    reader.start_range(100, 50)
+    while edit reader.next((at, size) => supplied(stream, at, size)) is some(piece) {
+      expect piece == path[100..150]
+      piece.fill(99)
+    }
+  }
+
+  expect range(edit reader, stream, 120, 100) == path[120..220]
+  expect range(edit reader, stream, 0, path.size) == path
+}
