@@ -7,7 +7,12 @@ import ./code_map { BlockId, CodeMap }
 import ./decoder { Decoder, batch_size }
 import ./frames { FrameReader, Version, header_size, spaced_version }
 import ./index { Checksums, Index }
+import ./seen { Seen }
 import ./supply { NotSupplied, max_fetch }
+
+// How many of the steps that it has given a reader remembers. Keeping them all would take memory
+// that grows with the path, and these take 1 MB.
+const max_seen = 1 << 18
 
 // A range may be asked for with any numbers that aren't negative, however large.
 pub type Steps = Int where it >= 0
@@ -44,6 +49,9 @@ pub type Reader {
   end: Size = 0,
   // It's kept from one range to the next.
   cursor: Cursor? = none,
+  seen: Seen = Seen.new(max_seen),
+  // The caller is lent this copy of the steps that are remembered, so as not to change those.
+  recalled: List<BlockId> = [],
 }
   claim @step <= @end <= @index.length
 
@@ -95,11 +103,18 @@ pub fn Reader.start_range(edit self, first: Steps, count: Steps) fails PastTheEn
 pub fn Reader.next<E>(edit self, fetch: fn(Size, Size) -> List<u8>? fails E) -> edit [BlockId]?
     fails E | BadStream | NotSupplied {
   if @step == @end { return none }
+  if @seen.recall(@step, @end) is some(steps) {
+    @step += steps.size
+    @recalled = steps
+    return @recalled[..]
+  }
+
   (from, to) = @fill_batch(fetch)
   @decoder.batch[from..to]
 }
 
 // Decodes until the decoder's batch has the range's next steps, and returns where they are in it.
+// They stop short of any that are remembered, and are remembered from now on.
 fn Reader.fill_batch<E>(edit self, fetch: fn(Size, Size) -> List<u8>? fails E) -> (Size, Size)
     fails E | BadStream | NotSupplied {
   require @step < @end
@@ -117,11 +132,12 @@ fn Reader.fill_batch<E>(edit self, fetch: fn(Size, Size) -> List<u8>? fails E) -
     cursor.advance(edit @decoder, fetch)
   }
 
-  (batch_start, first) = (cursor.batch_start, @step)
-  @step = min(cursor.batch_end, @end)
-  cursor.step = @step
+  stop = min(min(cursor.batch_end, @end), @seen.gap_end)
+  (from, to) = (@step - cursor.batch_start, stop - cursor.batch_start)
+  @seen.add(@step, @decoder.batch[from..to])
+  (@step, cursor.step) = (stop, stop)
   @cursor = cursor
-  (first - batch_start, @step - batch_start)
+  (from, to)
 }
 
 // Takes the decoder to the start of the section that has the range's next step.

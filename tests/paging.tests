@@ -1,6 +1,6 @@
 // Ranges that are read one after another from the same open stream.
 
-import surprises { BlockId, PastTheEnd, Reader, encode }
+import surprises { BlockId, NotSupplied, PastTheEnd, Reader, encode }
 import ./samples { loop_laps, loop_map, mixed_map, noise, open, range, supplied }
 
 // Returns where each fetch for this range started, once it has checked the range's steps.
@@ -51,7 +51,66 @@ test "a later range goes on from an abandoned one, even after an empty one and a
   expect places.all(at => at >= 2 * 64 * 1024)
 }
 
-test "a range may start a little before the last, and the next goes on from it" {
+// Returns a range, and fails if that needs any bytes.
+fn recalled(edit reader: Reader, first: Int, count: Int) -> List<BlockId> {
+  var steps = List<BlockId>()
+  reader.start_range(first, count)
+  while reader.next((_, _) => none) is some(piece) { steps.extend(piece) }
+  steps
+}
+
+test "steps that have been given come back with no bytes, from any section" {
+  stream = encode(loop_map(), loop_laps(10_000), 1_000_000)
+  var reader = open(loop_map(), stream)
+  expect range(edit reader, stream, 999_998, 6) == [3, 1, 2, 3, 1, 2]
+  expect range(edit reader, stream, 2_319_997, 10) == [1, 3, 4]
+  expect range(edit reader, stream, 0, 6) == [0, 1, 2, 3, 1, 2]
+  expect recalled(edit reader, 999_999, 3) == [1, 2, 3]
+  expect recalled(edit reader, 2_319_998, 10) == [3, 4]
+  expect recalled(edit reader, 1, 2) == [1, 2]
+}
+
+test "turning back doesn't lose the place to go on from" {
+  path = noise(40_000, 1)
+  stream = encode(mixed_map(), path, each(none, some(20_000)))
+  var reader = open(mixed_map(), stream)
+  for first in [0, 21_000, 38_000] { _ = range(edit reader, stream, first, 1000) }
+  for first in [21_000, 0] {
+    expect recalled(edit reader, first, 1000) == path[first..][..1000]
+  }
+
+  expect recalled(edit reader, 39_000, 1000) == path[39_000..]
+}
+
+test "250 pages are remembered wherever they are, and the one read longest ago is forgotten" {
+  path = loop_laps(3000)
+  stream = encode(loop_map(), path, 100_000)
+  var reader = open(loop_map(), stream)
+  gap = each(1000, 2000)
+  for page in 0..250 { _ = range(edit reader, stream, page * gap, 1000) }
+  for page in reverse 0..250 {
+    expect recalled(edit reader, page * gap, 1000) == path[page * gap..][..1000]
+  }
+
+  _ = range(edit reader, stream, 600_000, 20_000)
+  expect recalled(edit reader, 0, 1000) == path[..1000]
+  expect recalled(edit reader, 249 * gap, 1000) fails NotSupplied(_)
+  expect range(edit reader, stream, 249 * gap, 1000) == path[249 * gap..][..1000]
+}
+
+test "the last steps of a range that's too long to remember come back, even if it's abandoned" {
+  path = loop_laps(10_000)
+  stream = encode(loop_map(), path)
+  var reader = open(loop_map(), stream), stop = 0
+  reader.start_range(0, path.size)
+  while stop < 1_000_000 and reader.next((at, size) => supplied(stream, at, size)) is some(piece) {
+    stop += piece.size
+  }
+
+  expect recalled(edit reader, stop - 250_000, 250_000) == path[stop - 250_000..stop]
+}
+
+test "a range with both seen and unseen steps gives them all, in order" {
   stream = encode(loop_map(), loop_laps(10_000), 1_000_000)
   var reader = open(loop_map(), stream)
   expect range(edit reader, stream, 88, 4) == [1, 2, 3, 1]
