@@ -1,12 +1,16 @@
-// Checks what ranges of ten million coin tosses fetch, and which of them are spoiled by damage.
+// Checks what ranges and pages of ten million coin tosses fetch, and which of them are spoiled by
+// damage.
 
 import random
-import surprises { BadStream, BlockId, CodeMap, Reader }
+import surprises { BadStream, BlockId, CodeMap, PastTheEnd, Reader }
 
 const length = 10_000_000
 
 // What a range may fetch besides its sections.
 const allowance = 256_000
+
+// What going on for up to 100,000 steps may fetch.
+const paging_allowance = 150_000
 
 fn toss_map() -> CodeMap { CodeMap.new([:jump([0, 1]), :jump([0, 1])]) }
 
@@ -15,9 +19,10 @@ fn check(is_true: Bool, rule: Str) {
 }
 
 // A stream, and how many of its bytes have been fetched.
-type Source { stream: List<u8>, fetched: Int = 0 }
+type Source { stream: List<u8>, fetched: Int = 0, is_supplied: Bool = true }
 
 fn Source.fetch(edit self, at: Size, size: Size) -> List<u8>? {
+  if not @is_supplied { return none }
   @fetched += size
   @stream[at..at + size]
 }
@@ -101,9 +106,74 @@ fn check_damage(path: [BlockId]) {
   }
 }
 
+fn check_paging(path: [BlockId], spacing: Int?) {
+  var source = Source { stream: surprises.encode(toss_map(), path, spacing) }
+  var reader = source.open(), began = Clock.monotonic()
+  check(source.reads(edit reader, path, 9_000_000, 1000), "the first page is read")
+  first_time = Clock.monotonic() - began
+
+  (source.fetched, began) = (0, Clock.monotonic())
+  for first in 9_001_000..9_100_000 by 1000 {
+    check(source.reads(edit reader, path, first, 1000), "each page is read")
+  }
+
+  later_time = Clock.monotonic() - began
+  Console.print("a page took {first_time}, and 99 more {later_time} and {source.fetched} bytes")
+  check(source.fetched < paging_allowance and later_time < first_time, "later pages are cheap")
+
+  source.is_supplied = false
+  for (first, count) in [(9_050_000, 1000), (9_000_000, 1000), (9_010_500, 2500)] {
+    check(source.reads(edit reader, path, first, count), "turning back needs no bytes")
+  }
+
+  (source.fetched, source.is_supplied) = (0, true)
+  check(source.reads(edit reader, path, 9_100_000, 1000), "the next page is read")
+  check(source.fetched < paging_allowance, "it goes on after turning back")
+}
+
+fn check_abandoning(path: [BlockId]) {
+  var source = Source { stream: surprises.encode(toss_map(), path) }, reader = source.open()
+  reader.start_range(5_000_000, 1_000_000)
+  piece = reader.next((at, size) => source.fetch(at, size)) else panic("it has steps")
+  check(path[5_000_000..].starts_with(piece), "the first piece is true")
+
+  var refusal: PastTheEnd? = none
+  reader.start_range(10_000_001, 1000) catch failure { refusal = failure }
+  check(refusal?.length == length, "a range past the end is refused with the length")
+  check(source.reads(edit reader, path, 7, 0), "a count of 0 gives no steps")
+
+  source.fetched = 0
+  check(source.reads(edit reader, path, 5_020_000, 1000), "a later page is read")
+  check(source.fetched < paging_allowance, "it goes on from the abandoned range")
+}
+
+fn check_paging_into_damage(path: [BlockId]) {
+  var source = Source { stream: surprises.encode(toss_map(), path, 100_000) }
+  source.stream[section_starts(source.stream, 100_000)[3] + 5000] ^= 4
+  var reader = source.open()
+  check(source.reads(edit reader, path, 299_000, 1000), "the page before the damage is read")
+  for _ in 0..2 {
+    var steps = List<BlockId>(), has_failed = false
+    reader.start_range(299_000, 2000)
+    _ = {
+      while reader.next((at, size) => source.fetch(at, size)) is some(piece) { steps.extend(piece) }
+    } catch BadStream(_) {
+      has_failed = true
+    }
+
+    check(has_failed and steps == path[299_000..300_000], "a range stops at the damage, and fails")
+  }
+
+  check(source.reads(edit reader, path, 400_000, 1000), "a page after the damage is read")
+  check(source.reads(edit reader, path, 299_500, 500), "so is one before it")
+}
+
 fn main() {
   var rng = random.new(1)
   path = List.filled_by(length, _ => BlockId(rng.below(2)))
   for spacing in [100, 100_000, 3_000_000] { check_fetches(path, spacing) }
   check_damage(path)
+  for spacing in [none, some(10_000_000)] { check_paging(path, spacing) }
+  check_abandoning(path)
+  check_paging_into_damage(path)
 }

@@ -38,7 +38,8 @@ fn read(edit decoder: Decoder, bytes: [u8]) -> Int {
   count
 }
 
-// Saves a path that's all off the map in a file, and reads it as one range and from the start.
+// Saves a path that's all off the map in a file, and reads it as one range, in pages with gaps
+// between them, and from the start.
 fn save_and_read(file: Path, length: Int, spacing: Int?) {
   map = CodeMap.new(regular.blocks)
   io.save_with(file, durable: false, write => {
@@ -57,6 +58,13 @@ fn save_and_read(file: Path, length: Int, spacing: Int?) {
   reader.start_range(0, length)
   while reader.next((at, size) => saved.read_exact(at, size)) is some(steps) {
     ranged += steps.size
+  }
+
+  for page_size in [1000, 10] {
+    for first in 0..length by page_size + 100 {
+      reader.start_range(first, page_size)
+      while reader.next((at, size) => saved.read_exact(at, size)) is not none {}
+    }
   }
 
   saved.read_with(f: bytes => { decoded += read(edit decoder, bytes) })
