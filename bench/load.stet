@@ -71,7 +71,7 @@ fn time(name: Str, blocks: [Block], steps: Size, run: fn(edit [BlockId])) {
 }
 
 // Returns the number of steps, and their sum.
-fn decoded_sum(map: CodeMap, stream: [u8]) -> (Int, u32) {
+pub fn decoded_sum(map: CodeMap, stream: [u8]) -> (Int, u32) {
   var decoder = Decoder.new(map), count = 0, total = u32(0)
   for piece in stream.chunks(bytes_at_a_time) {
     decoder.push(piece)
@@ -85,7 +85,7 @@ fn decoded_sum(map: CodeMap, stream: [u8]) -> (Int, u32) {
   (count, total)
 }
 
-fn sum(steps: [BlockId]) -> u32 {
+pub fn sum(steps: [BlockId]) -> u32 {
   var total = u32(0)
   for step in steps { total = total +% step }
   total
