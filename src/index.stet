@@ -65,6 +65,8 @@ pub fn Place.open<E>(
   fetch: fn(Size, Size) -> List<u8>? fails E,
   max_ahead: Size = max_checksums,
 ) -> (List<u8>, Checksums) fails E | BadStream | NotSupplied {
+  proved require @is_sound()
+
   first_bytes = supply.exactly(@start, min(@size, max_fetch), fetch)
   var checksums = Checksums { place: self, max_ahead }
   checksums.look_ahead(first_bytes, fetch)
@@ -82,11 +84,14 @@ pub type Checksums {
   at: Size = 0,
   digest: u32 = 0,
 }
+  claim @place.is_sound() and @at <= @place.size and @ahead.size <= @max_ahead
 
 // Fails unless this is the checksum of the frame that was confirmed last, or of a later one.
 pub fn Checksums.confirm<E>(edit self, checksum: u32, fetch: fn(Size, Size) -> List<u8>? fails E)
     fails E | BadStream | NotSupplied {
   while @ahead.first() != checksum {
+    decreases (@place.size - @at, @ahead.size)
+
     if @ahead.pop_front() is none { fail BadStream.damaged }
     if @ahead.is_empty() { @look_ahead([], fetch) }
   }
@@ -96,6 +101,9 @@ pub fn Checksums.confirm<E>(edit self, checksum: u32, fetch: fn(Size, Size) -> L
 // and checksum, and the rest is checked against those when the frame is read.
 fn Checksums.look_ahead<E>(edit self, first_bytes: [u8], fetch: fn(Size, Size) -> List<u8>? fails E)
     fails E | BadStream | NotSupplied {
+  claim @place == old @place
+  claim @at > old @at or (@at == old @at and @ahead.size == old @ahead.size)
+
   var at: Int = @at, digest = @digest
   while at < @place.size {
     sizes = @place.four_bytes(at + 1, first_bytes, fetch)
@@ -311,5 +319,7 @@ pub fn Index.find<E>(edit self, step: Size, fetch: fn(Size, Size) -> List<u8>? f
 
 fn Page.read<E>(place: Place, fetch: fn(Size, Size) -> List<u8>? fails E) -> Page
     fails E | BadStream | NotSupplied {
+  proved require place.is_sound()
+
   Page { place, contents: read_note(place.open(fetch).0, place.checksum_before) }
 }

@@ -86,6 +86,7 @@ pub fn Reader.length(self) -> Size { @index.length }
 pub fn Reader.start_range(edit self, first: Steps, count: Steps) fails PastTheEnd {
   claim never panics
   claim terminates
+  claim identical(self, Reader { ..old self, step: @step, end: @end })
   claim @length() == (old self).length()
   claim if first > @length() {
     fails PastTheEnd and @step == @end
@@ -118,6 +119,7 @@ pub fn Reader.next<E>(edit self, fetch: fn(Size, Size) -> List<u8>? fails E) -> 
 fn Reader.fill_batch<E>(edit self, fetch: fn(Size, Size) -> List<u8>? fails E) -> (Size, Size)
     fails E | BadStream | NotSupplied {
   require @step < @end
+  proved require @seen.gap_start <= @step < @seen.gap_end
 
   // The cursor is only put back if all goes well, so after a failure the section is started again.
   var cursor = match @cursor.take() {

@@ -13,6 +13,10 @@ type Excerpt { first: Size, steps: List<BlockId> }
 fn Excerpt.end(self) -> Int { @first + @steps.size }
 fn Excerpt.cost(self) -> Int { @steps.size + overhead }
 
+spec fn Excerpt.is_part_of(self, path: [BlockId]) -> Bool {
+  @first + @steps.size <= path.size and @steps == path[@first..@first + @steps.size]
+}
+
 pub type Seen {
   // How many steps there's room for, and how much of that is taken.
   capacity: Size,
@@ -20,8 +24,20 @@ pub type Seen {
   // The one that was used last comes last.
   excerpts: Deque<Excerpt> = Deque(),
   // It has none of the steps between these, which saves a search for each piece of a long read.
-  gap_start: Size = 0,
+  pub readonly gap_start: Size = 0,
   pub readonly gap_end: Size = 0,
+}
+  claim @used == @excerpts.map(excerpt => excerpt.cost()).sum() and 0 <= @used <= @capacity
+  claim every excerpt in @excerpts { excerpt.end() <= @gap_start or @gap_end <= excerpt.first }
+  claim every method { @capacity == old @capacity }
+
+pub spec fn Seen.has(self, step: Int) -> Bool {
+  any excerpt in @excerpts { excerpt.first <= step < excerpt.end() }
+}
+
+// Whether every step that it has is the one that this path has at that number.
+pub spec fn Seen.agrees_with(self, path: [BlockId]) -> Bool {
+  every excerpt in @excerpts { excerpt.is_part_of(path) }
 }
 
 pub fn Seen.new(capacity: Size) -> Seen { Seen { capacity } }
@@ -30,10 +46,34 @@ pub fn Seen.new(capacity: Size) -> Seen { Seen { capacity } }
 // returns none, and has no others before `gap_end`.
 pub fn Seen.recall(edit self, first: Size, end: Size) -> List<BlockId>? {
   require first < end
+  claim never panics
+  claim terminates
+  claim (result is not none) == (old self).has(first)
+  claim every step: Int { @has(step) == (old self).has(step) }
+  claim match result {
+    some(steps) => 0 < steps.size <= end - first
+    none => @gap_start <= first < @gap_end
+  }
+
+  claim every path: [BlockId] {
+    if (old self).agrees_with(path) {
+      @agrees_with(path)
+        and if result is some(steps) {
+          first + steps.size <= path.size and steps == path[first..first + steps.size]
+        } else {
+          true
+        }
+    }
+  }
 
   if @gap_start <= first < @gap_end { return none }
   var gap_end: Size = 1 << 56
   for position in reverse 0..@excerpts.size {
+    invariant first < gap_end
+    invariant every i in position..@excerpts.size {
+      @excerpts[i].end() <= first or gap_end <= @excerpts[i].first
+    }
+
     if first < @excerpts[position].first {
       gap_end = min(gap_end, @excerpts[position].first)
     } else if first < @excerpts[position].end() {
@@ -52,6 +92,22 @@ pub fn Seen.recall(edit self, first: Size, end: Size) -> List<BlockId>? {
 // used longest ago.
 pub fn Seen.add(edit self, first: Size, steps: [BlockId]) {
   require @gap_start <= first, first + steps.size <= @gap_end
+  claim never panics
+  claim terminates
+  claim every path: [BlockId] {
+    if (old self).agrees_with(path)
+        and first + steps.size <= path.size
+        and steps == path[first..first + steps.size] {
+      @agrees_with(path)
+    }
+  }
+
+  // Nothing is forgotten while there's room.
+  claim every step: Int {
+    if old @used + steps.size + overhead <= @capacity {
+      @has(step) == ((old self).has(step) or first <= step < first + steps.size)
+    }
+  }
 
   @gap_start = first + steps.size
   if edit @excerpts.last() is some(last)
@@ -64,5 +120,9 @@ pub fn Seen.add(edit self, first: Size, steps: [BlockId]) {
     @used += steps.size + overhead
   }
 
-  while @used > @capacity { @used -= @excerpts.remove(0).cost() }
+  while @used > @capacity {
+    decreases @excerpts.size
+
+    @used -= @excerpts.remove(0).cost()
+  }
 }

@@ -25,5 +25,12 @@ pub fn next_is_safe(edit reader: Reader, fetch: fn(Size, Size) -> List<u8>?) -> 
     reader.step == old reader.step
   }
 
+  // A step that's remembered is given with no fetching or decoding.
+  claim if (old reader).seen.has(old reader.step) {
+    succeeds
+      and supply.exactly never called
+      and identical((reader.decoder, reader.cursor), (old reader.decoder, old reader.cursor))
+  }
+
   reader.next(fetch)?.size
 }
