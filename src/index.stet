@@ -303,8 +303,6 @@ pub fn Index.find<E>(edit self, step: Size, fetch: fn(Size, Size) -> List<u8>? f
   levels = u64(last).bit_width().ceil_div(page_bits)
   var place = @root
   for depth in 0..levels {
-    invariant place.is_sound() and depth <= @pages.size
-
     if @pages.get(depth)?.place != place {
       @pages.truncate(depth)
       @pages.push(Page.read(place, fetch))

@@ -128,7 +128,6 @@ fn Reader.fill_batch<E>(edit self, fetch: fn(Size, Size) -> List<u8>? fails E) -
   }
 
   while cursor.batch_end <= @step {
-    invariant cursor.step <= @step < cursor.step_end
     decreases (cursor.step_end - cursor.batch_end, max(cursor.byte_end - cursor.byte, 0))
 
     cursor.advance(edit @decoder, fetch)

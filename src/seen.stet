@@ -69,6 +69,7 @@ pub fn Seen.recall(edit self, first: Size, end: Size) -> List<BlockId>? {
   if @gap_start <= first < @gap_end { return none }
   var gap_end: Size = 1 << 56
   for position in reverse 0..@excerpts.size {
+    // None of the excerpts so far has a step from `first` up to `gap_end`.
     invariant first < gap_end
     invariant every i in position..@excerpts.size {
       @excerpts[i].end() <= first or gap_end <= @excerpts[i].first
