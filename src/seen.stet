@@ -11,7 +11,6 @@ const max_joined = 1024
 type Excerpt { first: Size, steps: List<BlockId> }
 
 fn Excerpt.end(self) -> Int { @first + @steps.size }
-fn Excerpt.cost(self) -> Int { @steps.size + overhead }
 
 spec fn Excerpt.is_part_of(self, path: [BlockId]) -> Bool {
   @first + @steps.size <= path.size and @steps == path[@first..@first + @steps.size]
@@ -27,12 +26,13 @@ pub type Seen {
   pub readonly gap_start: Size = 0,
   pub readonly gap_end: Size = 0,
 }
-  claim @used == @excerpts.map(excerpt => excerpt.cost()).sum() and 0 <= @used <= @capacity
+  claim @used == @excerpts.map(excerpt => excerpt.steps.size + overhead).sum()
+  claim 0 <= @used <= @capacity
   claim every excerpt in @excerpts { excerpt.end() <= @gap_start or @gap_end <= excerpt.first }
   claim every method { @capacity == old @capacity }
 
 pub spec fn Seen.has(self, step: Int) -> Bool {
-  any excerpt in @excerpts { excerpt.first <= step < excerpt.end() }
+  any excerpt in @excerpts { excerpt.first <= step < excerpt.first + excerpt.steps.size }
 }
 
 // Whether every step that it has is the one that this path has at that number.
@@ -124,6 +124,6 @@ pub fn Seen.add(edit self, first: Size, steps: [BlockId]) {
   while @used > @capacity {
     decreases @excerpts.size
 
-    @used -= @excerpts.remove(0).cost()
+    @used -= @excerpts.remove(0).steps.size + overhead
   }
 }
