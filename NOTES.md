@@ -1,7 +1,7 @@
 # Notes
 
 ## Open questions about the spec
-1. How much should an open stream remember? Paging asks that every step it has given comes back with no fetching or decoding. That would take memory that grows with the path, which rules 6 and 14 forbid, so those win. It remembers up to 262,144 steps, which is 1 MB or about 250 pages of 1,000, and forgets nothing until that's full. Steps that it has forgotten are decoded again, and are still right. Is that enough? The number is `max_seen` in src/reader.stet, and test/flat_memory.stet would have to allow for a larger one.
+1. How much should an open stream remember? Paging asks that every step it has given comes back with no fetching or decoding. That would take memory that grows with the path, which rules 6 and 14 forbid, so those win. It remembers up to 262,144 steps, which is 1 MB or about 250 pages of 1,000, and forgets nothing until that's full. Steps that it has forgotten are decoded again, and are still right. Is that enough? The number is `max_seen` in src/reader.stet, and test/flat_memory.stet would have to allow for a much larger one.
 
 ## Rules that must always hold
 1. I get back the path that I put in, block for block, even where it was interrupted or left the map.
