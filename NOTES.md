@@ -1,7 +1,7 @@
 # Notes
 
 ## Open questions about the spec
-1. How much should an open stream remember? Paging asks that every step it has given comes back with no fetching or decoding. That would take memory that grows with the path, which rules 6 and 14 forbid, so those win. It remembers up to 262,144 steps, which is 1 MB or about 250 pages of 1,000, and forgets nothing until that's full. Steps that it has forgotten are decoded again, and are still right. Is that enough? The number is `max_seen` in src/reader.stet, and test/flat_memory.stet would have to allow for a much larger one.
+1. How much should an open stream remember? Paging asks that every step it has given comes back with no fetching or decoding. That would take memory that grows with the path, which rules 6 and 14 forbid, so those win. It remembers up to 262,144 steps, which is 1 MB or about 250 pages of 1,000, and forgets nothing until that's full. Steps that it has forgotten are decoded again, and are still right. Is that enough? It's set by `max_excerpts` in src/reader.stet, and test/flat_memory.stet would have to allow for more.
 
 ## Rules that must always hold
 1. I get back the path that I put in, block for block, even where it was interrupted or left the map.
@@ -36,7 +36,7 @@
 - A spacing below 1, or a first step or a count below 0, is my own mistake, and panics.
 - A stream with a spacing that's cut short or has bytes added is usually refused on opening as `damaged`, since its end doesn't show which happened.
 - A range that starts where the stream last stopped decoding, or later in that section, carries on from there. Abandoning a range, turning back to steps that are remembered, asking for no steps and being refused a first step all leave that place as it is. Turning back to steps that were forgotten moves it, since they're decoded.
-- Steps that an open stream remembers come back with no fetching or decoding, in any range. It remembers them in excerpts of up to 4,096 in a row, each of which takes the room of 32 steps more. When it's full, it forgets the excerpt that it gave from longest ago.
+- Steps that an open stream remembers come back with no fetching or decoding, in any range. It remembers 1,024 excerpts, each of up to 256 steps in a row, so scattered short ranges fill it sooner. When it's full, it forgets the excerpt that it gave from longest ago.
 - If a stream's bytes change while it's open, a range still gives the steps that it had on opening, or fails.
 - After a range has failed, `next` tries the same steps again, from the start of their section. So it carries on if the bytes can now be supplied.
 - Starting a range abandons the one before, even if the new one is refused.

@@ -10,9 +10,9 @@ import ./index { Checksums, Index }
 import ./seen { Seen }
 import ./supply { NotSupplied, max_fetch }
 
-// How many of the steps that it has given a reader remembers. Keeping them all would take memory
-// that grows with the path, and these take 1 MB.
-const max_seen = 1 << 18
+// How many excerpts a reader remembers of the steps that it has given, which take 1 MB. Keeping
+// them all would take memory that grows with the path.
+const max_excerpts = 1024
 
 // A range may be asked for with any numbers that aren't negative, however large.
 pub type Steps = Int where it >= 0
@@ -49,7 +49,7 @@ pub type Reader {
   end: Size = 0,
   // It's kept from one range to the next.
   cursor: Cursor? = none,
-  seen: Seen = Seen.new(max_seen),
+  seen: Seen = Seen.new(max_excerpts),
   // The caller is lent this copy of the steps that are remembered, so as not to change those.
   recalled: List<BlockId> = [],
 }

@@ -22,7 +22,7 @@ test "a range gives the same steps whatever was read before it" (seed: Int, extr
   stream = encoder.finish()
 
   var reader = Reader.open(mixed_map(), stream.size, (at, size) => supplied(stream, at, size))
-  reader.seen = Seen.new(10_000)
+  reader.seen = Seen.new(40)
   for _ in 0..40 {
     near = reader.step + rng.between(-1, 1) * rng.below(1 << rng.below(16))
     (first, count) = (near.clamp(0, path.size), rng.below(1 << rng.below(15)))

@@ -2,45 +2,51 @@
 
 import ./code_map { BlockId }
 
-// An excerpt's own record is charged as this many steps, which also keeps their list short.
-const overhead = 32
+// The steps are kept in one list, which is divided into slots of this size. With a list for each
+// excerpt, the allocator would hold on to several times as much memory.
+const slot_size = 256
 
-// Small pieces that are added in a row share an excerpt, up to this many steps.
-const max_joined = 1024
+// How many slots there are.
+pub type Capacity = Size where 0 < it <= 1 << 32
 
-type Excerpt { first: Size, steps: List<BlockId> }
+// Some steps in a row, which are at the start of a slot.
+type Excerpt { first: Size, size: Size, slot: Size }
 
-fn Excerpt.end(self) -> Int { @first + @steps.size }
-
-spec fn Excerpt.is_part_of(self, path: [BlockId]) -> Bool {
-  @first + @steps.size <= path.size and @steps == path[@first..@first + @steps.size]
-}
+fn Excerpt.end(self) -> Int { @first + @size }
+fn Excerpt.start(self) -> Int { @slot * slot_size }
 
 pub type Seen {
-  // How many steps there's room for, and how much of that is taken.
-  capacity: Size,
-  used: Int = 0,
+  capacity: Capacity,
+  slots: List<BlockId> = [],
   // The one that was used last comes last.
   excerpts: Deque<Excerpt> = Deque(),
   // It has none of the steps between these, which saves a search for each piece of a long read.
   pub readonly gap_start: Size = 0,
   pub readonly gap_end: Size = 0,
 }
-  claim @used == @excerpts.map(excerpt => excerpt.steps.size + overhead).sum()
-  claim 0 <= @used <= @capacity
+  claim @excerpts.size <= @capacity and @slots.size == @excerpts.size * slot_size
+  claim every excerpt in @excerpts { excerpt.size <= slot_size and excerpt.slot < @excerpts.size }
+  claim every slot: Size { @excerpts.count(excerpt => excerpt.slot == slot) <= 1 }
   claim every excerpt in @excerpts { excerpt.end() <= @gap_start or @gap_end <= excerpt.first }
   claim every method { @capacity == old @capacity }
 
 pub spec fn Seen.has(self, step: Int) -> Bool {
-  any excerpt in @excerpts { excerpt.first <= step < excerpt.first + excerpt.steps.size }
+  any excerpt in @excerpts { excerpt.first <= step < excerpt.first + excerpt.size }
+}
+
+pub spec fn is_at(steps: [BlockId], first: Size, path: [BlockId]) -> Bool {
+  first + steps.size <= path.size and every i in 0..steps.size { steps[i] == path[first + i] }
 }
 
 // Whether every step that it has is the one that this path has at that number.
 pub spec fn Seen.agrees_with(self, path: [BlockId]) -> Bool {
-  every excerpt in @excerpts { excerpt.is_part_of(path) }
+  every excerpt in @excerpts {
+    excerpt.end() <= path.size
+      and every i in 0..excerpt.size { @slots[excerpt.start() + i] == path[excerpt.first + i] }
+  }
 }
 
-pub fn Seen.new(capacity: Size) -> Seen { Seen { capacity } }
+pub fn Seen.new(capacity: Capacity) -> Seen { Seen { capacity } }
 
 // Returns a copy of some of the steps from `first` up to `end`. If it lacks the first of them, it
 // returns none, and has no others before `gap_end`.
@@ -57,12 +63,7 @@ pub fn Seen.recall(edit self, first: Size, end: Size) -> List<BlockId>? {
 
   claim every path: [BlockId] {
     if (old self).agrees_with(path) {
-      @agrees_with(path)
-        and if result is some(steps) {
-          first + steps.size <= path.size and steps == path[first..first + steps.size]
-        } else {
-          true
-        }
+      @agrees_with(path) and if result is some(steps) { is_at(steps, first, path) } else { true }
     }
   }
 
@@ -79,9 +80,9 @@ pub fn Seen.recall(edit self, first: Size, end: Size) -> List<BlockId>? {
       gap_end = min(gap_end, @excerpts[position].first)
     } else if first < @excerpts[position].end() {
       excerpt = @excerpts.remove(position)
-      steps = copy excerpt.steps[first - excerpt.first..].first_items(end - first)
       @excerpts.push_back(excerpt)
-      return steps
+      from = excerpt.start() + first - excerpt.first
+      return copy @slots[from..from + min(excerpt.end(), end) - first]
     }
   }
 
@@ -91,39 +92,86 @@ pub fn Seen.recall(edit self, first: Size, end: Size) -> List<BlockId>? {
 
 // Adds steps that `recall` has just found to be missing. To make room, it forgets those that were
 // used longest ago.
-pub fn Seen.add(edit self, first: Size, steps: [BlockId]) {
+pub simd fn Seen.add(edit self, first: Size, steps: [BlockId]) {
   require @gap_start <= first, first + steps.size <= @gap_end
   claim never panics
   claim terminates
   claim every path: [BlockId] {
-    if (old self).agrees_with(path)
-        and first + steps.size <= path.size
-        and steps == path[first..first + steps.size] {
-      @agrees_with(path)
-    }
+    if (old self).agrees_with(path) and is_at(steps, first, path) { @agrees_with(path) }
   }
 
   // Nothing is forgotten while there's room.
   claim every step: Int {
-    if old @used + steps.size + overhead <= @capacity {
+    if @excerpts.size < @capacity {
       @has(step) == ((old self).has(step) or first <= step < first + steps.size)
     }
   }
 
-  @gap_start = first + steps.size
-  if edit @excerpts.last() is some(last)
-      and last.end() == first
-      and last.steps.size + steps.size <= max_joined {
-    last.steps.extend(steps)
-    @used += steps.size
+  var done = 0
+  while done < steps.size {
+    invariant 0 <= done <= steps.size and @gap_start <= first + done and @gap_end == old @gap_end
+    invariant @capacity == old @capacity
+    invariant every path: [BlockId] {
+      if (old self).agrees_with(path) and is_at(steps, first, path) { @agrees_with(path) }
+    }
+
+    invariant every step: Int {
+      if @excerpts.size < @capacity {
+        @has(step) == ((old self).has(step) or first <= step < first + done)
+      }
+    }
+
+    decreases steps.size - done
+
+    done += @add_some(first + done, steps[done..])
+  }
+}
+
+// Adds as many of these as fit in one excerpt, and returns how many that is.
+inline fn Seen.add_some(edit self, first: Size, steps: [BlockId]) -> Size {
+  proved require steps.size > 0, @gap_start <= first, first + steps.size <= @gap_end
+  claim never panics
+  claim terminates
+  claim 0 < result <= steps.size and @gap_start == first + result and @gap_end == old @gap_end
+  claim @excerpts.size >= old @excerpts.size
+  claim every path: [BlockId] {
+    if (old self).agrees_with(path) and is_at(steps, first, path) { @agrees_with(path) }
+  }
+
+  claim every step: Int {
+    if @excerpts.size < @capacity {
+      @has(step) == ((old self).has(step) or first <= step < first + result)
+    }
+  }
+
+  var excerpt = Excerpt { first, size: 0, slot: @excerpts.size }
+  if @excerpts.last() is some(last) and last.end() == first and last.size < slot_size {
+    excerpt = last
+    @excerpts.pop_back()
+  } else if @excerpts.size < @capacity {
+    @slots.reserve_exact(@capacity * slot_size - @slots.size)
+    @slots.grow_by(slot_size, 0)
   } else {
-    @excerpts.push_back(Excerpt { first, steps })
-    @used += steps.size + overhead
+    excerpt.slot = @excerpts[0].slot
+    @excerpts.pop_front()
   }
 
-  while @used > @capacity {
-    decreases @excerpts.size
+  prove every other in @excerpts { other.slot != excerpt.slot }
+  (to, count) = (excerpt.start() + excerpt.size, min(steps.size, slot_size - excerpt.size))
 
-    @used -= @excerpts.remove(0).steps.size + overhead
+  // For so few steps, a loop is quicker than `copy_from`.
+  spec before = @slots
+  for i in 0..count {
+    invariant @slots.size == before.size
+    invariant every at in 0..@slots.size {
+      @slots[at] == if to <= at < to + i { steps[at - to] } else { before[at] }
+    }
+
+    @slots[to + i] = steps[i]
   }
+
+  excerpt.size += count
+  @excerpts.push_back(excerpt)
+  @gap_start = first + count
+  count
 }
