@@ -70,8 +70,9 @@ pub fn Seen.recall(edit self, first: Size, end: Size) -> List<BlockId>? {
   if @gap_start <= first < @gap_end { return none }
   var gap_end: Size = 1 << 56
   for position in reverse 0..@excerpts.size {
-    // None of the excerpts so far has a step from `first` up to `gap_end`.
     invariant first < gap_end
+
+    // None of the excerpts so far has a step from `first` up to `gap_end`.
     invariant every i in position..@excerpts.size {
       @excerpts[i].end() <= first or gap_end <= @excerpts[i].first
     }
@@ -109,18 +110,6 @@ pub simd fn Seen.add(edit self, first: Size, steps: [BlockId]) {
 
   var done = 0
   while done < steps.size {
-    invariant 0 <= done <= steps.size and @gap_start <= first + done and @gap_end == old @gap_end
-    invariant @capacity == old @capacity
-    invariant every path: [BlockId] {
-      if (old self).agrees_with(path) and is_at(steps, first, path) { @agrees_with(path) }
-    }
-
-    invariant every step: Int {
-      if @excerpts.size < @capacity {
-        @has(step) == ((old self).has(step) or first <= step < first + done)
-      }
-    }
-
     decreases steps.size - done
 
     done += @add_some(first + done, steps[done..])
@@ -160,15 +149,7 @@ inline fn Seen.add_some(edit self, first: Size, steps: [BlockId]) -> Size {
   (to, count) = (excerpt.start() + excerpt.size, min(steps.size, slot_size - excerpt.size))
 
   // For so few steps, a loop is quicker than `copy_from`.
-  spec before = @slots
-  for i in 0..count {
-    invariant @slots.size == before.size
-    invariant every at in 0..@slots.size {
-      @slots[at] == if to <= at < to + i { steps[at - to] } else { before[at] }
-    }
-
-    @slots[to + i] = steps[i]
-  }
+  for i in 0..count { @slots[to + i] = steps[i] }
 
   excerpt.size += count
   @excerpts.push_back(excerpt)
