@@ -31,7 +31,7 @@ I found no wrong step, lost step or panic on a stream as it was written. There a
 **3. A long range of a regular loop that's read once takes three times as long as before paging.**
 - Input: 4,310,000 laps of the loop map, which is a billion steps. Open the stream and read it all as one range, adding up every step.
 - Right answer: about 50 ms, as at commit 0b6efe9. The ticket says "Ranges that I read only once stay about as fast", and README.md gives "nearly 60%" more than a `Decoder` as the worst case.
-- It did: took 156 ms, where a `Decoder` took 52 ms. With a spacing of ten million it went from 58 to 187 ms. Each is the best of 45 runs. README.md's other figure, 0.1 s more for a billion steps, is right.
+- It did: took 156 ms, where a `Decoder` took 51 ms. With a spacing of ten million it went from 58 to 178 ms. Each is the best of 45 runs. README.md's other figure, 0.1 s more for a billion steps, is right.
 
 ### For the owner to decide
 **1. Should opening notice a short run that was saved over a longer one, without the file being cut?** Encode 10,000 laps of the loop map with a spacing of 100,000, which takes 2,162 bytes. Write a run of 185,000 steps with the same spacing, which takes 243, over its start. `Reader.open` accepts the file and gives the old length of 2,320,000. Ranges from step 400,000 on give the old run's steps with no warning, and earlier ones fail. Rule 13 says that a stream with bytes added at its end is refused on opening, and `decode` does refuse this one for that reason. But the file is also the old stream with damage at its start, which the rules let a reader open, so I don't count it as a bug.
