@@ -1,6 +1,8 @@
-// Checks that blocks which a path never visits slow no job on a stream that has a spacing.
+// Checks that blocks which a path never visits slow no job, whatever their kind and the spacing.
 
+import random
 import surprises { Block, BlockId, CodeMap }
+import /bench/made_up { Program, Recipe }
 import /bench/regular
 import /bench/stopwatch { Job, Run }
 
@@ -29,6 +31,61 @@ fn loop_map_keeps_up() -> Bool {
     and large.keeps_up(loop_run([], 1000), "short ranges", [looks])
 }
 
+// Returns some blocks of each kind, to go after the first `start` of a map. One wide switch is
+// enough to give the map choices that don't fit in a byte, or in a slot of the history tables.
+fn paddings(start: Int) -> List<(Text, List<Block>)> {
+  many = 200_000
+  ids = List.filled_by(many, n => BlockId(start + n))
+  dead_ends = List.filled(many, Block.jump([]))
+  [
+    ("dead ends", dead_ends),
+    ("straight blocks", ids.map(id => Block.jump([id - 1]))),
+    ("forks", List.filled(many, Block.jump([0, 1]))),
+    ("loops", ids.map(id => Block.jump([0, id]))),
+    ("switches", ids.map(id => Block.jump([0, 1, id]))),
+    ("direct calls", ids.map(id => Block.call([0], id))),
+    ("indirect calls", ids.map(id => Block.call([0, 1], id))),
+    ("fixed returns", List.filled(many, Block.return_to([0]))),
+    ("open returns", List.filled(many, Block.return_to([]))),
+    ("a switch of 300", dead_ends[..300] + [:jump(ids[..300])]),
+    ("a switch of 200,000", dead_ends + [:jump(ids)]),
+  ]
+}
+
+fn every_kind_keeps_up(path_name: Str, blocks: [Block], lap: [BlockId]) -> Bool {
+  var failures = 0
+  for (kind, padding) in paddings(blocks.size) {
+    map = CodeMap.new(blocks + padding)
+    for (spacing, length) in [
+      (some(1), 50),
+      (some(1000), 50_000),
+      (some(100_000), 2_000_000),
+      (none, 2_000_000),
+    ] {
+      small = Run.new(CodeMap.new(blocks), lap, length, spacing)
+      looks = Job.reading(10, List.filled_by(10, n => length / 10 * n))
+      name = "{path_name} with {kind}, spacing {spacing else 0}"
+      large = Run.new(copy map, lap, length, spacing)
+      failures += Int(not large.keeps_up(small, name, [:pushing, :decoding, looks]))
+    }
+  }
+
+  failures == 0
+}
+
 fn main() -> u8 {
-  if loop_map_keeps_up() { 0 } else { 1 }
+  var program = Program.new(Recipe { functions: 10, luck: 0.3, interrupt_gap: 1000 }, 1)
+  var path = List.filled(200_000, BlockId(0)), rng = random.new(1)
+  program.run(edit path)
+
+  // These laps keep being broken off, so there's often a search for one.
+  (usual, odd) = (regular.run(100, i => i < 30), regular.run(100, i => i < 31))
+  broken = List.filled_by(5, _ => usual.repeat(rng.between(100, 200)) + odd).flatten()
+  results = [
+    loop_map_keeps_up(),
+    every_kind_keeps_up("a made-up program", program.blocks(), path),
+    every_kind_keeps_up("broken laps", regular.blocks, broken),
+  ]
+
+  if results.has(false) { 1 } else { 0 }
 }
