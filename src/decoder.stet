@@ -305,6 +305,8 @@ inline fn Script.correct(edit self, edit walk: Walk, glide: Glide) -> Stretch fa
   edit junction = walk.junctions[glide.junction]
   number = junction.number
   if glide.kind is :fork | :loop_fork {
+    walk.visits.note_fork(glide.junction)
+
     // There's only one other way to go, so it needs no correction.
     stretch = walk.predictor.fork(edit junction, true, _ => false)
     walk.predictor.laps.note_miss()
@@ -323,6 +325,7 @@ inline fn Script.correct(edit self, edit walk: Walk, glide: Glide) -> Stretch fa
   other = @turns.choice(choices - 1)
   guess = walk.predictor.guess_switch(junction, true)
   choice = u32(other + Int(other >= guess.choice))
+  walk.visits.note_switch(glide.junction)
   walk.predictor.learn_switch(edit junction, guess, choice)
   walk.predictor.laps.note_miss()
   if glide.kind is :indirect_call { walk.returns.push(glide.junction) }

@@ -361,6 +361,7 @@ fn Encoder.follow_fork(edit self, id: JunctionId, next: BlockId) -> Bool {
     return false
   }
 
+  @walk.visits.note_fork(id)
   var is_right = true
   _ = @walk.predictor.fork(edit fork, true, guess => {
     is_right = @walk.graph.first_step(guess) == next
@@ -386,6 +387,7 @@ fn Encoder.follow_switch(edit self, id: JunctionId, kind: Kind, next: BlockId) -
   choice = @walk.graph.find_target(junction.number, next) else return false
   choices = @walk.graph.list(junction.number).size
   guess = @walk.predictor.guess_switch(junction, true)
+  @walk.visits.note_switch(id)
   @walk.predictor.learn_switch(edit junction, guess, u32(choice))
   @draft.note_guess(guess.choice == choice)
   if guess.choice != choice {

@@ -77,11 +77,28 @@ fn after(blocks: [Block], path: [BlockId]) -> Encoder {
   encoder
 }
 
+// Checks both ends' walks, since each has its own ways to take a step.
+fn expect_restart_forgets(blocks: [Block], path: [BlockId]) {
+  (used, unused) = (after(blocks, path), after(blocks, []))
+  var decoded = List<BlockId>(), written = copy used.walk
+  var read = decoder.walk_after(CodeMap.new(blocks), used.finish(), edit decoded)
+  written.restart()
+  read.restart()
+  expect walk.are_alike(written, unused.walk) and written.visits == unused.walk.visits
+  expect walk.are_alike(read, unused.walk) and read.visits == unused.walk.visits
+}
+
 test "a walk that's restarted is just like a new one" (shapes: Shapes, seed: Int) {
   blocks = blocks_of(shapes)
-  var used = after(blocks, wander(blocks, seed, 2000) + wander(blocks, seed, 50).repeat(40))
-  used.walk.restart()
-  expect walk.are_alike(used.walk, after(blocks, []).walk)
+  expect_restart_forgets(blocks, wander(blocks, seed, 2000) + wander(blocks, seed, 50).repeat(40))
+}
+
+test "so is one that has left each branch only once, whether a lap guessed it or not" {
+  // Each block leads to the next two or three, and the path goes on by one and by two in turn.
+  (ways, size) = (each(2, 3), each(5, 100, 1500))
+  blocks = List.filled_by(2500, id => Block.jump(List.filled_by(ways, n => BlockId(id + 1 + n))))
+  path = List.filled_by(size, n => BlockId(3 * n / 2))
+  expect_restart_forgets(blocks + List.filled(3, Block.jump([])), path)
 }
 
 // Rehearses from wherever it is, and says whether that found a repeat. If it did, its steps have to

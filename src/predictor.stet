@@ -24,6 +24,10 @@ pub fn Junction.new(exit: Exit) -> Junction {
   Junction { first: exit.first, second: exit.second, number: exit.number }
 }
 
+pub fn Junction.forget(edit self) {
+  self = Junction { first: @first, second: @second, number: @number }
+}
+
 pub spec fn Junction.fits(self, graph: Graph, id: Int) -> Bool {
   graph.fits(id, @first, @second, @number)
 }
@@ -47,6 +51,8 @@ pub data Switch {
   exit: u32 = 0,
   candidate: Candidate = Candidate {},
 }
+
+pub fn Switch.forget(edit self) { self = Switch { first_arm: @first_arm, choices: @choices } }
 
 // Whether it's that of this list, and can only guess a block that's in it.
 pub spec fn Switch.fits(self, graph: Graph, number: Int) -> Bool {
@@ -87,6 +93,13 @@ pub fn Predictor.new(graph: Graph) -> Predictor {
       choices: u32(graph.list(u32(n)).size),
     }),
   }
+}
+
+// Forgets all that it has learned, apart from what's in `switches`.
+pub fn Predictor.forget_tables(edit self, graph: Graph) {
+  @history = History.new(graph.most_choices)
+  @trips = TripTable.new()
+  @laps = Laps.new(graph.most_choices)
 }
 
 // These say what `fork` guesses and learns, without its short ways.

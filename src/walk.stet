@@ -6,6 +6,7 @@ import ./laps { last_end, max_run }
 import ./lessons { Knowledge }
 import ./predictor { Junction, Predictor }
 import ./return_stack { ReturnStack }
+import ./visits { Visits }
 
 // Where a path was when it left the map, and what its branches had just done.
 type Bookmark { block: BlockId = nowhere, outcomes: u64 = 0 }
@@ -18,6 +19,8 @@ pub type Walk {
   // It holds the junctions that made the calls.
   pub returns: ReturnStack = ReturnStack.new(),
   bookmark: Bookmark = Bookmark {},
+  // Whatever learns from a fork or a switch has to note it here, or `restart` won't forget that.
+  pub visits: Visits,
 }
   claim @graph.is_valid()
 
@@ -28,7 +31,7 @@ spec fn knows(predictor: Predictor, junctions: [Junction], returns: ReturnStack)
 }
 
 // A walk is sound wherever it is, even outside the map.
-pub spec fn Walk.is_sound(self) -> Bool { @knowledge().fits(@graph) }
+pub spec fn Walk.is_sound(self) -> Bool { @knowledge().fits(@graph) and @visits.fits(@graph) }
 
 // Whether it has learned from this step just what it should have, and is otherwise as it was.
 pub spec fn Walk.has_learned(self, before: Walk, id: JunctionId, next: BlockId) -> Bool {
@@ -45,7 +48,7 @@ pub fn Walk.new(take graph: Graph) -> Walk {
   claim every block: BlockId { result.graph.next_of(block) == graph.next_of(block) }
 
   junctions = graph.take_exits().map(exit => Junction.new(exit))
-  Walk { junctions, predictor: Predictor.new(graph), graph }
+  Walk { visits: Visits.new(junctions.size), junctions, predictor: Predictor.new(graph), graph }
 }
 
 // Forgets where it is and all that it has learned, which leaves it as a new walk would be.
@@ -55,16 +58,19 @@ pub fn Walk.restart(edit self) {
   claim terminates
   claim @is_sound() and @graph == old @graph
 
-  for block, kind in @graph.kinds {
-    if kind is not :fork | :loop_fork | :switch | :indirect_call { continue }
-    edit junction = @junctions[@graph.links[block]]
-    junction = Junction { first: junction.first, second: junction.second, number: junction.number }
-    if kind is :fork | :loop_fork and junction.first.is_high {
-      swap(edit junction.first, edit junction.second)
-    }
+  for id in @visits.forks {
+    edit fork = @junctions[id]
+    fork.forget()
+    if fork.first.is_high { swap(edit fork.first, edit fork.second) }
   }
 
-  @predictor = Predictor.new(@graph)
+  for id in @visits.switches {
+    @junctions[id].forget()
+    @predictor.switches[@junctions[id].number].forget()
+  }
+
+  @visits.clear()
+  @predictor.forget_tables(@graph)
   @returns = ReturnStack.new()
   @block = nowhere
   @bookmark = Bookmark {}
@@ -164,6 +170,9 @@ pub inline fn Walk.glide(
         if @predictor.laps.end >= stop { fail Stop {} }
         if not @predictor.is_easy(fork, has_lap) { break }
         _ = confirm(rows, fork.first, at, lay)
+
+        // Only a lap can make a fork easy on its first visit.
+        if has_lap { @visits.note_fork(id) }
         stretch = @predictor.take_usual(edit fork)
 
         // README.md relies on this step and the two like it, though no other proof does.
@@ -192,12 +201,14 @@ pub inline fn Walk.glide(
       var stretch = Stretch {}
       if kind is :fork | :loop_fork {
         if @predictor.laps.end >= stop { fail Stop {} }
+        @visits.note_fork(id)
         stretch = @predictor.fork(edit junction, has_lap, guess => confirm(rows, guess, at, lay))
       } else if kind is :switch | :indirect_call {
         if @predictor.laps.end >= stop { fail Stop {} }
         guess = @predictor.guess_switch(junction, has_lap)
         stretch = arms[guess.first_arm + guess.choice]
         _ = confirm(rows, stretch, at, lay)
+        @visits.note_switch(id)
         @predictor.learn_switch(edit junction, guess, guess.choice)
         if kind is :indirect_call { @returns.push(id) }
       } else if kind is :open_return {

@@ -1,0 +1,49 @@
+// The forks and switches that a walk has left since it started. Nothing has been learned about any
+// other, so starting afresh takes no longer on a map that's mostly unvisited.
+
+import hint
+import ./graph { Graph, JunctionId }
+
+pub type Visits {
+  // Whether each junction is in one of the lists.
+  is_listed: List<Bool>,
+  pub readonly forks: List<JunctionId> = [],
+  pub readonly switches: List<JunctionId> = [],
+}
+  claim every id in @forks { id < @is_listed.size }
+  claim every id in @switches { id < @is_listed.size }
+
+pub spec fn Visits.fits(self, graph: Graph) -> Bool {
+  @is_listed.size == graph.sites.size
+    and (every id in @forks { graph.is_fork(id) })
+    and every id in @switches { graph.is_switch(id) }
+}
+
+pub fn Visits.new(junctions: Size) -> Visits { Visits { is_listed: List.filled(junctions, false) } }
+
+pub inline fn Visits.note_fork(edit self, id: JunctionId) {
+  if not @is_listed[id] { @list_fork(id) }
+}
+
+pub inline fn Visits.note_switch(edit self, id: JunctionId) {
+  if not @is_listed[id] { @list_switch(id) }
+}
+
+fn Visits.list_fork(edit self, id: JunctionId) {
+  hint.no_inline()
+  hint.cold_path()
+  @is_listed[id] = true
+  @forks.push(id)
+}
+
+fn Visits.list_switch(edit self, id: JunctionId) {
+  hint.no_inline()
+  hint.cold_path()
+  @is_listed[id] = true
+  @switches.push(id)
+}
+
+pub fn Visits.clear(edit self) {
+  while @forks.pop() is some(id) { @is_listed[id] = false }
+  while @switches.pop() is some(id) { @is_listed[id] = false }
+}
