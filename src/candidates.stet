@@ -1,6 +1,7 @@
 // The history tables' guesses for switches. Each slot has the choice that it expects, and how
 // steadily that has been right.
 
+import hint
 import ./history { Slot, Slots, slot_count }
 
 pub data Candidate { choice: u32 = 0, confidence: Confidence = 0 }
@@ -20,17 +21,13 @@ pub inline fn Candidate.after(self, choice: u32) -> Candidate {
 
 const low_bits = 12
 
-// A slot's low 12 bits are its choice, unless a switch in the map has more successors than that
-// allows. Then the rest of the bits are at the same place in `high`, which is otherwise empty.
+// A slot has the low 12 bits of its choice. The rest are at the same place in `high`, which is
+// empty until a choice has needed them.
 pub type Candidates { slots: Box<[u16; slot_count]>, high: List<u32> }
   claim @high.is_empty() or (@high.size == slot_count and every bits in @high { bits < 1 << 20 })
 
-// `most_choices` is the largest number of successors that a switch has.
-pub fn Candidates.new(most_choices: Int) -> Candidates {
-  Candidates {
-    slots: Box.of([u16(0); slot_count]),
-    high: List.filled(if most_choices > 1 << low_bits { slot_count } else { 0 }, u32(0)),
-  }
+pub fn Candidates.new() -> Candidates {
+  Candidates { slots: Box.of([u16(0); slot_count]), high: [] }
 }
 
 pub inline fn Candidates.get(self, slot: Slot) -> Candidate {
@@ -41,7 +38,14 @@ pub inline fn Candidates.get(self, slot: Slot) -> Candidate {
 
 pub inline fn Candidates.set(edit self, slot: Slot, candidate: Candidate) {
   @slots[slot] = (u16(candidate.confidence) << low_bits) | u16(candidate.choice % (1 << low_bits))
-  if not @high.is_empty() { @high[slot] = candidate.choice >> low_bits }
+  if candidate.choice >= 1 << low_bits or not @high.is_empty() { @set_high(slot, candidate.choice) }
+}
+
+fn Candidates.set_high(edit self, slot: Slot, choice: u32) {
+  hint.no_inline()
+  hint.cold_path()
+  @high.grow_to(slot_count, 0)
+  @high[slot] = choice >> low_bits
 }
 
 // Returns the choice that these slots all have with full confidence, if choices fit in a slot.

@@ -3,7 +3,7 @@ test "a slot gives back any choice that the map's switches have" (
   confidence: Confidence,
 ) {
   most_choices = each(2, 4096, 4097, 1 << 32)
-  var candidates = Candidates.new(most_choices)
+  var candidates = Candidates.new()
   for kept in [u32(Int(choice) % most_choices), u32(most_choices - 1), 0] {
     candidates.set(1, Candidate { choice: kept, confidence })
     expect candidates.get(1) == Candidate { choice: kept, confidence }

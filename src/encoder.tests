@@ -175,7 +175,7 @@ test "nor if it has made a switch's candidates surer" {
   expect encoder.finds_repeat()
 
   if each(true, false) {
-    encoder.walk.predictor.history.candidates = candidates.Candidates.new(3)
+    encoder.walk.predictor.history.candidates = candidates.Candidates.new()
   } else {
     encoder.walk.predictor.switches[0].candidate = candidates.Candidate {}
   }

@@ -76,8 +76,6 @@ pub type Graph {
   pub readonly list_starts: List<Size> = [0],
   // The stretch that starts at each of the targets.
   pub readonly arms: List<Stretch> = [],
-  // The largest number of successors that a switch or an indirect call has.
-  pub readonly most_choices: Size = 0,
   pub readonly sites: ProofOnly<List<Site>> = proof_only([]),
 }
 
@@ -149,7 +147,7 @@ pub spec fn Graph.fits(self, id: Int, first: Stretch, second: Stretch, number: u
   if not 0 <= id < @sites.size { return false }
   Site { kind, resume, next } = @sites[id]
   resumes = @starts_at(second, resume)
-  chooses = 2 <= @list_size(number) <= @most_choices
+  chooses = @list_size(number) >= 2
   if id == 0 { return @sites.size == 1 or resumes }
   match kind {
     :straight | :dead_end => true
@@ -354,7 +352,7 @@ fn Graph.add_ways_out(
     :direct_call | :fixed_return | :waypoint =>
       successors.first() is some(next) and @starts_at(result.first, next)
     :fork | :loop_fork => @are_apart(result.first, result.second)
-    :switch | :indirect_call => successors.size == @list_size(result.number) <= @most_choices
+    :switch | :indirect_call => successors.size == @list_size(result.number)
     :open_return => @list_size(result.number) >= 0
   }
 
@@ -369,11 +367,7 @@ fn Graph.add_ways_out(
       first: @add_stretch(successors[0], from: id),
       second: Stretch { ..@add_stretch(successors[1], from: id), is_high: true },
     }
-    :switch | :indirect_call => {
-      @most_choices = max(@most_choices, successors.size)
-      Exit { number: @add_list(successors, edit arms) }
-    }
-    :open_return => Exit { number: @add_list(successors, edit arms) }
+    :switch | :indirect_call | :open_return => Exit { number: @add_list(successors, edit arms) }
   }
 }
 

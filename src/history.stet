@@ -56,13 +56,8 @@ pub type History {
   pub candidates: Candidates,
 }
 
-// `most_choices` is the largest number of successors that a switch has.
-pub fn History.new(most_choices: Int) -> History {
-  History {
-    outcomes: 0,
-    weights: Box.of([Weight(0); slot_count]),
-    candidates: Candidates.new(most_choices),
-  }
+pub fn History.new() -> History {
+  History { outcomes: 0, weights: Box.of([Weight(0); slot_count]), candidates: Candidates.new() }
 }
 
 // The tables' opinion of a fork, which is for its higher successor if `sum` is positive.

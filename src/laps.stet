@@ -5,6 +5,7 @@
 // It keeps the latest choices of all forks and switches, and after a wrong guess it looks for a
 // distance at which they repeat. That lap is followed until the next wrong guess.
 
+import hint
 import ./frames { Version }
 import ./lap_search { escape, max_depth, max_lap, searches }
 
@@ -31,9 +32,9 @@ pub type Laps {
   // The latest choices, up to `end`. A path is taken to come after endless choices of 0.
   log: Box<[u8; log_size]> = Box.of([u8(0); log_size]),
   pub readonly end: Size = max_depth,
-  // Where the log has an `escape`, the choice is at the same place here. It's empty if no switch
-  // needs it.
-  wide: List<u32>,
+  // Where the log has an `escape`, the choice is at the same place here. It's empty until a
+  // choice has needed it.
+  wide: List<u32> = [],
   // What `end` has to reach before each search is made again, and the least of those.
   due: [Int; searches.size] = [0; searches.size],
   first_due: Int = 0,
@@ -49,7 +50,6 @@ pub type Laps {
   claim @wide.size == log_size or (@wide.is_empty() and every byte in @log { byte != escape })
   claim 0 <= @patience <= max_patience and 0 <= @rehearsal_due <= last_end + max_patience
   claim @first_due >= 0 and every due in @due { due >= 0 }
-  claim every method { @wide.size == old @wide.size }
 
 // Whether they're the same, apart from what's in their logs past the end.
 pub spec fn Laps.is_like(self, other: Laps) -> Bool {
@@ -60,14 +60,8 @@ pub spec fn Laps.is_like(self, other: Laps) -> Bool {
       == (other.rehearsal_due, other.patience, other.may_miss)
 }
 
-// Whether it can note any choice of a branch that has this many successors.
-pub spec fn Laps.takes(self, choices: Int) -> Bool { choices <= escape or @is_wide() }
-pub spec fn Laps.is_wide(self) -> Bool { not @wide.is_empty() }
-
-pub fn Laps.new(most_choices: Int) -> Laps {
-  claim result.takes(most_choices)
-
-  var laps = Laps { wide: List.filled(if most_choices > escape { log_size } else { 0 }, u32(0)) }
+pub fn Laps.new() -> Laps {
+  var laps = Laps {}
   for i, search in searches { laps.due[i] = laps.end + search.rest() }
   laps
 }
@@ -116,13 +110,20 @@ pub inline fn Laps.guess(self, choices: Int) -> u32? {
 
 // Notes the choice of a fork or a switch, whoever guessed it.
 pub inline fn Laps.note(edit self, choice: u32) {
-  proved require @end < last_end, @takes(choice + 1)
+  proved require @end < last_end
   claim @end == old @end + 1 and @lap == old @lap
   claim @log[..@end] == (old @log)[..old @end] + [u8(min(choice, escape))]
 
+  if choice >= escape { @note_wide(choice) }
   @log[@end] = u8(min(choice, escape))
-  if choice >= escape { @wide[@end] = choice }
   @end += 1
+}
+
+fn Laps.note_wide(edit self, choice: u32) {
+  hint.no_inline()
+  hint.cold_path()
+  @wide.grow_to(log_size, 0)
+  @wide[@end] = choice
 }
 
 // Notes several choices of a fork that are all the same.

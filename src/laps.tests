@@ -2,7 +2,7 @@ import random
 
 // Returns what has been learned from these choices. Only the last is guessed wrong.
 fn after(choices: [u32]) -> Laps {
-  var laps = Laps.new(3)
+  var laps = Laps.new()
   for choice in choices {
     laps.make_room(1)
     laps.note(choice)
@@ -43,7 +43,7 @@ fn Laps.latest(self) -> List<u32> {
 test "skipping laps is the same as noting their choices" {
   (size, laps) = each((1, 5), (7, 100), (400, 600), (102_400, 3))
   lap = coin_tosses(size).map(toss => 300 * toss)
-  var skipped = Laps.new(301)
+  var skipped = Laps.new()
   skipped.make_room(size)
   for choice in lap { skipped.note(choice) }
 
@@ -62,7 +62,7 @@ test "skipping laps is the same as noting their choices" {
 
 test "skipped choices count toward the next rehearsal, though the log doesn't keep them" {
   // Rehearsals that come to nothing make it wait for more choices than are skipped.
-  var laps = Laps.new(2)
+  var laps = Laps.new()
   while laps.patience < 4 * max_depth { _ = laps.plan_rehearsal() }
 
   wait = laps.rehearsal_due - laps.end
@@ -72,7 +72,7 @@ test "skipped choices count toward the next rehearsal, though the log doesn't ke
 
 test "choices have only repeated if they're the same in full, even those that don't fit in a byte" {
   last = each(u32(0), 255, 256, 300)
-  var laps = Laps.new(301)
+  var laps = Laps.new()
   for choice in [u32(1), 256, 1, last] { laps.note(choice) }
   expect laps.has_repeated(2, 2) == (last == 256)
 }

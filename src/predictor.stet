@@ -68,16 +68,13 @@ spec fn Switch.is_sound(self) -> Bool {
 pub data Predictor { history: History, trips: TripTable, laps: Laps, switches: List<Switch> }
 
 pub spec fn Predictor.fits(self, graph: Graph) -> Bool {
-  @laps.takes(graph.most_choices)
-    and @switches.size == graph.list_starts.size - 1
+  @switches.size == graph.list_starts.size - 1
     and every number, switch in @switches { switch.fits(graph, number) }
 }
 
 // Whether it has noted this many more choices, on the same lap.
 pub spec fn Predictor.has_noted(self, choices: Int, before: Predictor) -> Bool {
-  @laps.end == before.laps.end + choices
-    and @laps.lap == before.laps.lap
-    and @laps.is_wide() == before.laps.is_wide()
+  @laps.end == before.laps.end + choices and @laps.lap == before.laps.lap
 }
 
 pub fn Predictor.new(graph: Graph) -> Predictor {
@@ -85,9 +82,9 @@ pub fn Predictor.new(graph: Graph) -> Predictor {
   claim result.fits(graph)
 
   Predictor {
-    history: History.new(graph.most_choices),
+    history: History.new(),
     trips: TripTable.new(),
-    laps: Laps.new(graph.most_choices),
+    laps: Laps.new(),
     switches: List.filled_by(graph.list_count(), n => Switch {
       first_arm: graph.list_starts[n],
       choices: u32(graph.list(u32(n)).size),
@@ -96,10 +93,10 @@ pub fn Predictor.new(graph: Graph) -> Predictor {
 }
 
 // Forgets all that it has learned, apart from what's in `switches`.
-pub fn Predictor.forget_tables(edit self, graph: Graph) {
-  @history = History.new(graph.most_choices)
+pub fn Predictor.forget_tables(edit self) {
+  @history = History.new()
   @trips = TripTable.new()
-  @laps = Laps.new(graph.most_choices)
+  @laps = Laps.new()
 }
 
 // These say what `fork` guesses and learns, without its short ways.
@@ -295,7 +292,6 @@ pub type SwitchGuess {
 // This and the next do what `fork` does, for a switch.
 pub inline fn Predictor.guess_switch(self, junction: Junction, has_lap: Bool) -> SwitchGuess {
   proved require junction.number < @switches.size, @switches[junction.number].is_sound()
-  proved require @laps.takes(@switches[junction.number].choices)
   claim never panics
   claim result.first_arm == @switches[junction.number].first_arm
   claim result.choice < max(@switches[junction.number].choices, 1)
@@ -316,7 +312,7 @@ pub inline fn Predictor.learn_switch(
   choice: u32,
 ) {
   proved require junction.number < @switches.size, choice < @switches[junction.number].choices
-  proved require @laps.end < last_end, @laps.takes(choice + 1)
+  proved require @laps.end < last_end
   claim never panics
   claim @has_noted(1, old self) and junction.has_ways_of(old junction)
   claim junction.second == old junction.second

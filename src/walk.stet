@@ -70,7 +70,7 @@ pub fn Walk.restart(edit self) {
   }
 
   @visits.clear()
-  @predictor.forget_tables(@graph)
+  @predictor.forget_tables()
   @returns = ReturnStack.new()
   @block = nowhere
   @bookmark = Bookmark {}

@@ -67,7 +67,6 @@ spec fn Graph.extends(self, before: Graph) -> Bool {
     and @exits == before.exits
     and before.rows.is_prefix_of(@rows)
     and before.list_starts.is_prefix_of(@list_starts)
-    and before.most_choices <= @most_choices
 }
 
 proof fn exits_still_fit(before: Graph, after: Graph) {
