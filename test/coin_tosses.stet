@@ -168,6 +168,39 @@ fn check_paging_into_damage(path: [BlockId]) {
   check(source.reads(edit reader, path, 299_500, 500), "so is one before it")
 }
 
+// Reads each page, and then all of each row of steps with no more bytes.
+fn check_remembering(stream: [u8], path: [BlockId], pages: [(Int, Int)], rows: [(Int, Int)]) {
+  var source = Source { stream }, reader = source.open()
+  for (first, count) in pages {
+    check(source.reads(edit reader, path, first, count), "it's read")
+  }
+
+  source.is_supplied = false
+  for (first, count) in rows {
+    check(source.reads(edit reader, path, first, count), "short pages are remembered")
+  }
+}
+
+fn check_short_pages(path: [BlockId]) {
+  unspaced = surprises.encode(toss_map(), path)
+  for (size, count) in [(20, 10_000), (1, 5000), (300, 660)] {
+    var pages = List<(Int, Int)>()
+    for page in 0..count {
+      pages.push((9_000_000 + size * page, size))
+      if page > 0 { pages.push((9_000_000 + size * (page - 1), size)) }
+    }
+
+    check_remembering(unspaced, path, pages, [(9_000_000, size * count)])
+  }
+
+  spaced = surprises.encode(toss_map(), path, 1000)
+  backward = List.filled_by(10_000, page => (9_000_000 - 20 * page, 20))
+  check_remembering(spaced, path, backward, [(8_800_020, 200_000)])
+
+  by_turns = List.filled_by(10_000, n => ([1_000_000, 9_000_000][n % 2] + 20 * (n / 2), 20))
+  check_remembering(spaced, path, by_turns, [(1_000_000, 100_000), (9_000_000, 100_000)])
+}
+
 fn main() {
   var rng = random.new(1)
   path = List.filled_by(length, _ => BlockId(rng.below(2)))
@@ -176,4 +209,5 @@ fn main() {
   for spacing in [none, some(10_000_000)] { check_paging(path, spacing) }
   check_abandoning(path)
   check_paging_into_damage(path)
+  check_short_pages(path)
 }
