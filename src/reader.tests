@@ -44,3 +44,49 @@ test "a range gives the same steps whatever was read before it" (seed: Int, extr
     }
   }
 }
+
+// How the caller pages through one part of the path. Each page takes in the last `overlap` steps
+// before it, and may be read in two halves.
+type Habit { is_backward: Bool, looks_back: Bool, is_halved: Bool, overlap: u8 }
+
+fn read_page(edit reader: Reader, bytes: [u8]?, path: [BlockId], first: Int, end: Int) {
+  reader.start_range(first, end - first)
+  take_pieces(edit reader, bytes, path, end - first)
+  expect reader.step == end
+}
+
+test "steps in a row are remembered as one range's would be, however they're paged" (
+  seed: Int,
+  habit: Habit,
+  second: Habit?,
+) {
+  set_time_limit(120s)
+  path = laps_of(seed, 20_000)
+  var rng = random.new(seed), encoder = Encoder.new(mixed_map(), rng.between(100, 2000))
+  encoder.push(path)
+  stream = encoder.finish()
+  var reader = Reader.open(mixed_map(), stream.size, (at, size) => supplied(stream, at, size))
+  reader.seen = Seen.new(20)
+
+  // One range would fill all 20 slots. Each row of steps is allowed to waste two.
+  habits = if second is some(other) { [habit, other].list() } else { [habit].list() }
+  row_size = (20 / habits.size - 2) * 256
+  starts = List.filled_by(habits.size, n => 10_000 * n + rng.below(5000))
+  page_size = rng.between(1, 2 << rng.below(11))
+  for done in 0..row_size by page_size {
+    for n, how in habits {
+      // These are counted from where the paging started.
+      (near, far) = (max(done - how.overlap, 0), min(done + page_size, row_size))
+      middle = if how.is_halved { (near + far) / 2 } else { far }
+      var parts: List<(Int, Int)> = [(near, middle), (middle, far)]
+      if how.is_backward { parts.reverse() }
+      if how.looks_back { parts.push((max(done - page_size, 0), done)) }
+      for (from, to) in parts {
+        first = starts[n] + if how.is_backward { row_size - to } else { from }
+        read_page(edit reader, stream[..], path, first, first + to - from)
+      }
+    }
+  }
+
+  for start in starts { read_page(edit reader, none, path, start, start + row_size) }
+}
