@@ -20,13 +20,21 @@ pub type Seen {
   slots: List<BlockId> = [],
   // The one that was used last comes last.
   excerpts: Deque<Excerpt> = Deque(),
+  // The slots that have been emptied.
+  spare: List<Size> = [],
   // It has none of the steps between these, which saves a search for each piece of a long read.
   pub readonly gap_start: Size = 0,
   pub readonly gap_end: Size = 0,
 }
-  claim @excerpts.size <= @capacity and @slots.size == @excerpts.size * slot_size
-  claim every excerpt in @excerpts { excerpt.size <= slot_size and excerpt.slot < @excerpts.size }
-  claim every slot: Size { @excerpts.count(excerpt => excerpt.slot == slot) <= 1 }
+  claim @excerpts.size + @spare.size <= @capacity
+  claim @slots.size == (@excerpts.size + @spare.size) * slot_size
+  claim every excerpt in @excerpts {
+    excerpt.size <= slot_size and excerpt.slot < @excerpts.size + @spare.size
+  }
+  claim every slot in @spare { slot < @excerpts.size + @spare.size }
+  claim every slot: Size {
+    @excerpts.count(excerpt => excerpt.slot == slot) + @spare.count(other => other == slot) <= 1
+  }
   claim every excerpt in @excerpts { excerpt.end() <= @gap_start or @gap_end <= excerpt.first }
   claim every method { @capacity == old @capacity }
 
@@ -103,16 +111,59 @@ pub simd fn Seen.add(edit self, first: Size, steps: [BlockId]) {
 
   // Nothing is forgotten while there's room.
   claim every step: Int {
-    if @excerpts.size < @capacity {
+    if old @excerpts.size + steps.size.ceil_div(slot_size) <= @capacity {
       @has(step) == ((old self).has(step) or first <= step < first + steps.size)
     }
   }
 
+  // Steps in a row share slots, whichever of them were given first.
+  if first == @gap_start { _ = @bring_last(excerpt => excerpt.end() == first) }
   var done = 0
   while done < steps.size {
     decreases steps.size - done
 
     done += @add_some(first + done, steps[done..])
+  }
+
+  end = first + steps.size
+  if end == @gap_end and @bring_last(excerpt => excerpt.first == end) { @close_up() }
+}
+
+// Counts the excerpt that's wanted as the one used last, and says whether there is one.
+inline fn Seen.bring_last(edit self, is_wanted: fn(Excerpt) -> Bool) -> Bool {
+  for position in reverse 0..@excerpts.size {
+    if is_wanted(@excerpts[position]) {
+      excerpt = @excerpts.remove(position)
+      @excerpts.push_back(excerpt)
+      return true
+    }
+  }
+
+  false
+}
+
+// Packs the latest excerpts toward their end, for as long as they're in a row. That leaves any room
+// in the first of them, which is where paging backward will add more.
+fn Seen.close_up(edit self) {
+  (@gap_start, @gap_end) = (0, 0)
+  for position in reverse 1..@excerpts.size {
+    if @excerpts[position - 1].end() != @excerpts[position].first { return }
+    @top_up(position)
+  }
+}
+
+// Fills an excerpt from the end of the one before it, and drops that one if it's left empty.
+fn Seen.top_up(edit self, position: Size) {
+  (earlier, later) = (@excerpts[position - 1], @excerpts[position])
+  count = min(earlier.size, slot_size - later.size)
+  @slots.copy_items(later.start(), later.start() + count, later.size)
+  @slots.copy_items(earlier.start() + earlier.size - count, later.start(), count)
+  @excerpts[position] = Excerpt { ..later, first: later.first - count, size: later.size + count }
+  if count < earlier.size {
+    @excerpts[position - 1].size -= count
+  } else {
+    @excerpts.remove(position - 1)
+    @spare.push(earlier.slot)
   }
 }
 
@@ -137,6 +188,8 @@ inline fn Seen.add_some(edit self, first: Size, steps: [BlockId]) -> Size {
   if @excerpts.last() is some(last) and last.end() == first and last.size < slot_size {
     excerpt = last
     @excerpts.pop_back()
+  } else if @spare.pop() is some(slot) {
+    excerpt.slot = slot
   } else if @excerpts.size < @capacity {
     @slots.reserve_exact(@capacity * slot_size - @slots.size)
     @slots.grow_by(slot_size, 0)

@@ -20,6 +20,15 @@ test "steps in a row take the same room however they're split" {
   expect seen.excerpts.map(excerpt => excerpt.size) == [256, 256, 88]
 }
 
+test "steps that are added backward only leave room at the ends of their row" {
+  var seen = Seen.new(7)
+  (size, sizes) = each((1, [176, 256, 256, 256, 256].list()), (300, [132, 256, 256, 256, 256, 44]))
+  for done in 0..1200 by size { add_page(edit seen, 1200 - done - size, size) }
+  in_order = seen.excerpts.map(excerpt => (excerpt.first, excerpt.size)).sorted()
+  expect in_order.map(((_, count)) => count) == sizes
+  for step in 0..1200 { expect seen.recall(step, step + 1) == [BlockId(step)] }
+}
+
 test "a gap ends at the nearest excerpt after it" {
   var seen = Seen.new(10)
   for first in [6000, 0, 4000, 8000] { add_page(edit seen, first) }

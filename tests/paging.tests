@@ -98,6 +98,15 @@ test "250 pages are remembered wherever they are, and the one read longest ago i
   expect range(edit reader, stream, 249 * gap, 1000) == path[249 * gap..][..1000]
 }
 
+test "long pages are remembered backward too, even across sections" {
+  path = loop_laps(3000)
+  stream = encode(loop_map(), path, each(700, 100_000))
+  size = each(257, 1100, 5000, 130_000)
+  var reader = open(loop_map(), stream)
+  for done in 0..260_000 by size { _ = range(edit reader, stream, 600_000 - done - size, size) }
+  expect recalled(edit reader, 340_000, 260_000) == path[340_000..600_000]
+}
+
 test "the last steps of a range that's too long to remember come back, even if it's abandoned" {
   path = loop_laps(10_000)
   stream = encode(loop_map(), path)
