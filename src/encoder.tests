@@ -50,6 +50,27 @@ test "most of a path that repeats is skipped" {
   expect echoed > paths.sum(path => path.size) / 2
 }
 
+// Returns a map on which every block can lead to any, and a lap that favors none of them.
+fn any_lap(ways: Int, size: Int, edit rng: random.Rng) -> (List<Block>, List<BlockId>) {
+  blocks = List.filled(ways, Block.jump(List.filled_by(ways, id => BlockId(id))))
+  (blocks, List.filled_by(size, _ => BlockId(rng.below(ways))))
+}
+
+test "so is most of any lap, whatever its branches choose" (seed: Int, has_hub: Bool) {
+  set_time_limit(120s)
+  var rng = random.new(seed)
+  var (blocks, lap) = any_lap(rng.between(2, 2 << rng.below(6)), rng.between(1, 40), edit rng)
+  if has_hub {
+    // One switch makes all the choices.
+    hub = BlockId(blocks.size)
+    blocks = List.filled(hub, Block.jump([hub])) + [blocks[0]]
+    lap = lap.flat_map(arm => [hub, arm].list())
+  }
+
+  path = lap.repeat(rng.between(40_000, 50_000) / lap.size)
+  expect expect_same_as_stepping(CodeMap.new(blocks), path, 1000) > path.size / 2
+}
+
 test "so is a loop that's never guessed wrong, though it has no lap" {
   passes = each(6, 60_000)
   path = regular.run(passes, i => i % 3 == 0).repeat(120_000 / passes)
