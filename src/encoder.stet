@@ -156,7 +156,12 @@ fn Encoder.end_echo(edit self) {
   repeat.skip(edit @walk, rounds)
   @draft.right_guesses += rounds * repeat.guesses
   @draft.steps += rounds * repeat.size
-  for piece in repeat.steps_after(0, steps % repeat.size).chunks(piece_size) { @push_piece(piece) }
+  var done = rounds * repeat.size
+  while done < steps {
+    piece = repeat.steps_after(done, min(steps - done, piece_size))
+    @push_piece(piece)
+    done += piece.size
+  }
 }
 
 // Glides over the steps that are as it guesses, and takes the rest one at a time.

@@ -132,11 +132,9 @@ fn Encoder.finds_repeat(self) -> Bool {
   repeat = found else return false
   rounds = min(repeat.max_rounds, 3)
   repeat.skip(edit skipped, rounds)
-  for _ in 0..rounds {
-    for piece in repeat.steps_after(0, repeat.size).chunks(piece_size) {
-      slow.walk.predictor.laps.make_room(piece.size)
-      for next in piece { expect not slow.step(next) }
-    }
+  for done in 0..rounds * repeat.size {
+    slow.walk.predictor.laps.make_room(1)
+    expect not slow.step(repeat.steps_after(done, 1)[0])
   }
 
   expect walk.are_alike(skipped, slow.walk)
@@ -210,6 +208,15 @@ test "nor if it has changed which way a fork usually goes, though its count has 
   calm = [BlockId(1), 2].repeat(1000) + [3, 4]
   expect not after(blocks, calm).finds_repeat()
   expect after(blocks, calm + [4]).finds_repeat()
+}
+
+test "a round has as many laps as it takes for a switch's tables to repeat" {
+  hub: List<Block> = [:jump([1, 2, 3, 4])] + List.filled(4, Block.jump([0]))
+  (arms, laps) = each(([1, 2, 3].list(), 1), ([1, 1, 2, 2, 3, 3], 2), ([1, 2, 3, 4], 3))
+  lap = arms.flat_map(arm => [0, BlockId(arm)].list())
+  var encoder = after(hub, lap.repeat(1000))
+  expect encoder.finds_repeat()
+  expect repeats.rehearse(edit encoder.walk)?.size == laps * lap.size
 }
 
 // Returns an encoder that's this many passes from the end of a loop whose count it's certain of.

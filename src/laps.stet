@@ -168,8 +168,9 @@ inline fn Laps.expect_repeat(edit self) {
   @rehearsal_due = @end + @patience
 }
 
-// What a rehearsal is to try: choices that repeat with this period, up to this many of them.
-pub data Plan { period: Size, max_choices: Size }
+// What a rehearsal is to try: choices that repeat with this period, with up to `max_choices` in a
+// circuit and `budget` in all.
+pub data Plan { period: Size, max_choices: Size, budget: Int }
   where 0 < period <= max_lap, max_choices <= max_room
 
 pub inline fn Laps.is_rehearsal_due(self) -> Bool { @end >= @rehearsal_due }
@@ -189,7 +190,8 @@ pub fn Laps.plan_rehearsal(edit self) -> Plan? {
   search = searches.first_where(search => search.rest() <= max(waited, calm_patience))
     else panic("the shortest search rests for less than that")
   period = if @lap != 0 { @lap } else { try search.shortest_lap(@log[..@end], @wide) }
-  Plan { period, max_choices: min(period + waited / 8, max_room) }
+  budget = period + waited / 8
+  Plan { period, max_choices: min(budget, max_room), budget }
 }
 
 // Whether each of the latest `size` choices is the one from a period before it.

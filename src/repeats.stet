@@ -1,9 +1,10 @@
 // Skips over laps that teach the predictor nothing new.
 //
-// Once a path has been repeating for a while, each round of it usually leaves the tables as it
-// found them. A rehearsal finds that out by walking one round ahead and putting everything back.
-// The ends then only copy or compare that round's steps, and the walk is moved on by many rounds at
-// once. None of this shows in the stream.
+// Once a path has been going round a circuit for a while, the tables repeat too. That usually takes
+// one circuit, but a switch's guesses can go through a cycle of several, which is a round. A
+// rehearsal finds that out by walking one round ahead and putting everything back. The ends then
+// only copy or compare the circuit's steps, and the walk is moved on by many rounds at once. None
+// of this shows in the stream.
 
 import ./candidates { Candidate }
 import ./code_map { BlockId }
@@ -15,18 +16,21 @@ import ./predictor { Junction, Predictor, Switch }
 import ./trip_table
 import ./walk { Glide, Walk }
 
-// A round with more steps than this is walked as usual, to save memory.
+// A circuit with more steps than this is walked as usual, to save memory.
 const max_steps = 1 << 20
+
+// This keeps a branch's visits in a round within 32 bits. Rounds seldom have more than six.
+const max_circuits = 1000
 
 // Guesses can lead round a circle that has no choices, so a rehearsal counts its junctions too.
 const junctions_per_choice = 16
 
-// A short round's steps are kept several times over, so that they're copied in long pieces.
+// A short circuit's steps are kept several times over, so that they're copied in long pieces.
 const min_steps = 2048
 
-// A round is a part of the path that brings the walk back to where it was.
+// A round is a part of the path that brings the walk back to where it was, tables and all.
 pub type Repeat {
-  // The steps of one or more rounds.
+  // The steps of one or more circuits.
   steps: List<BlockId>,
   // What one round has. Its guesses are its choices and those of its returns.
   pub readonly size: Int,
@@ -90,11 +94,21 @@ pub fn rehearse(edit walk: Walk) -> Repeat? {
     (walk.predictor.history.outcomes, copy walk.returns, walk.predictor.laps.end)
 
   var repeat: Repeat? = none
-  if rehearsal.walk_round(edit walk, plan)
+  for circuits in 1..=max_circuits {
+    // From the same place and the same calls, the same choices take the same steps.
+    is_back = rehearsal.walk_circuit(edit walk, plan)
       and walk.predictor.history.outcomes == outcomes
       and walk.returns == returns
-      and rehearsal.tables_are_same(walk) {
-    repeat = rehearsal.repeat(walk, plan.period, walk.predictor.laps.end - log_end)
+    if not is_back { break }
+
+    // The log ends with the same period as it did, so the next circuit can use the same room.
+    choices = walk.predictor.laps.end - log_end
+    walk.predictor.laps.rewind(log_end)
+    if rehearsal.tables_are_same(walk) {
+      repeat = rehearsal.repeat(walk, plan.period, choices, circuits)
+    }
+
+    if repeat is not none or (circuits + 1) * choices > plan.budget { break }
   }
 
   rehearsal.restore(edit walk)
@@ -106,6 +120,7 @@ pub fn rehearse(edit walk: Walk) -> Repeat? {
 // What a rehearsal has done, and what it may have changed as that was before. One may be made every
 // few thousand choices, so nothing here can be as large as the map.
 type Rehearsal {
+  // Those of the latest circuit.
   steps: List<BlockId> = [],
   guesses: Int = 0,
   branches: Map<JunctionId, Visited> = Map(),
@@ -133,8 +148,8 @@ spec fn Rehearsal.fits(self, graph: Graph) -> Bool {
   }
 }
 
-// Whether it has walked a round that had this many choices.
-spec fn Rehearsal.is_round(self, period: Size, choices: Int) -> Bool {
+// Whether it has walked a circuit that had this many choices.
+spec fn Rehearsal.is_circuit(self, period: Size, choices: Int) -> Bool {
   @steps.size > 0
     and 0 < period <= max_lap
     and 0 < choices <= @guesses
@@ -144,16 +159,17 @@ spec fn Rehearsal.is_round(self, period: Size, choices: Int) -> Bool {
 
 // Follows its guesses until it's back where it started after whole periods, and says whether it got
 // there.
-fn Rehearsal.walk_round(edit self, edit walk: Walk, plan: Plan) -> Bool {
-  proved require walk.is_sound(), @branches.is_empty()
+fn Rehearsal.walk_circuit(edit self, edit walk: Walk, plan: Plan) -> Bool {
+  proved require walk.is_sound(), @fits(walk.graph)
   claim never panics
   claim terminates
   claim walk.is_sound() and walk.graph == old walk.graph and @fits(walk.graph)
   claim walk.predictor.laps.end >= old walk.predictor.laps.end
   claim if result {
-    @is_round(plan.period, walk.predictor.laps.end - old walk.predictor.laps.end)
+    @is_circuit(plan.period, walk.predictor.laps.end - old walk.predictor.laps.end)
   }
 
+  @steps.clear()
   var block = walk.block
   for _ in 0..max_stretch {
     if walk.graph.kind(block) is not :straight { break }
@@ -186,7 +202,7 @@ fn Rehearsal.walk_round(edit self, edit walk: Walk, plan: Plan) -> Bool {
         and walk.returns.top == depth
         and choices > 0
         and choices % plan.period == 0 {
-      // The round has to end at the walk's block, which may be short of that junction.
+      // The circuit has to end at the walk's block, which may be short of that junction.
       @steps.truncate(glide.at - lead_in)
       @guesses = max_steps - glide.guesses
       return @steps.last() == walk.block and walk.predictor.laps.has_repeated(plan.period, choices)
@@ -249,14 +265,14 @@ fn Rehearsal.tables_are_same(self, walk: Walk) -> Bool {
 }
 
 // Returns none if the round has changed a branch by more than a Branch can say.
-fn Rehearsal.repeat(edit self, walk: Walk, period: Size, choices: Int) -> Repeat? {
-  proved require walk.is_sound(), @fits(walk.graph), @is_round(period, choices)
+fn Rehearsal.repeat(edit self, walk: Walk, period: Size, choices: Int, circuits: Int) -> Repeat? {
+  proved require walk.is_sound(), @fits(walk.graph), @is_circuit(period, choices)
   claim never panics
   claim terminates
   claim @branches == old @branches
   claim if result is some(repeat) { repeat.fits(walk.graph) }
 
-  size = @steps.size
+  size = circuits * @steps.size
   var branches = List<Branch>(), max_rounds = Int.max_value() / size
   for id, visited in @branches {
     (before, after) = (visited.junction, walk.junctions[id])
@@ -279,7 +295,15 @@ fn Rehearsal.repeat(edit self, walk: Walk, period: Size, choices: Int) -> Repeat
 
   var steps = @steps.take()
   while steps.size < min_steps { steps.append(copy steps) }
-  Repeat { steps, size, guesses: @guesses, choices, period, branches, max_rounds }
+  Repeat {
+    steps,
+    size,
+    guesses: circuits * @guesses,
+    choices: circuits * choices,
+    period,
+    branches,
+    max_rounds,
+  }
 }
 
 fn Rehearsal.restore(self, edit walk: Walk) {
