@@ -1,0 +1,48 @@
+// Checks that a long range of laps is nearly as quick as decoding them, and is still remembered.
+
+import surprises { BlockId, CodeMap, Reader }
+import /bench/regular
+import /bench/stopwatch { Run, is_within }
+
+// README.md gives this for laps.
+const max_percent = 160
+
+fn is_nearly_as_quick(run: Run, name: Str, length: Size) -> Bool {
+  is_within(max_percent, name, () => run.time(:reading(length, [0])), () => run.time(:decoding))
+}
+
+// Reads from the start until it has at least this many steps, and returns how many it has.
+fn read_up_to(edit reader: Reader, run: Run, count: Size) -> Int {
+  var given = 0
+  reader.start_range(0, reader.length())
+  while given < count and reader.next((at, size) => run.stream[at..at + size]) is some(steps) {
+    given += steps.size
+  }
+
+  given
+}
+
+// Returns a range, and fails if that needs any bytes.
+fn recalled(edit reader: Reader, first: Int, count: Int) -> List<BlockId> {
+  var steps = List<BlockId>()
+  reader.start_range(first, count)
+  while reader.next((_, _) => none) is some(piece) { steps.extend(piece) }
+  steps
+}
+
+fn loop_map_is_quick(spacing: Int?) -> Bool {
+  length = 999_920_000
+  run = Run.new(CodeMap.new(regular.blocks), regular.run(100, i => i < 30), length, spacing)
+  var finished = run.open(), abandoned = run.open()
+  _ = read_up_to(edit finished, run, length)
+  stop = read_up_to(edit abandoned, run, 1_000_000)
+  last = recalled(edit abandoned, stop - 200_000, 200_000)
+  run.check(stop - 200_000, last)
+  last.size == 200_000
+    and recalled(edit finished, 999_919_997, 10) == [1, 3, 4]
+    and is_nearly_as_quick(run, "the loop map, spacing {spacing else 0}", length)
+}
+
+fn main() -> u8 {
+  if loop_map_is_quick(none) and loop_map_is_quick(10_000_000) { 0 } else { 1 }
+}
