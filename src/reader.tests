@@ -90,3 +90,26 @@ test "steps in a row are remembered as one range's would be, however they're pag
 
   for start in starts { read_page(edit reader, none, path, start, start + row_size) }
 }
+
+// With little room, most of these ranges go round more laps than can be remembered.
+test "the last steps that were given are remembered, wherever a long range stops" (seed: Int) {
+  set_time_limit(120s)
+  path = laps_of(seed, 100_000)
+  var rng = random.new(seed), encoder = Encoder.new(mixed_map(), 20_000 << rng.below(4))
+  encoder.push(path)
+  stream = encoder.finish()
+  var reader = Reader.open(mixed_map(), stream.size, (at, size) => supplied(stream, at, size))
+  reader.seen = Seen.new(20)
+  for _ in 0..6 {
+    first = rng.below(path.size)
+    reader.start_range(first, rng.below(2 * path.size))
+    take_pieces(edit reader, stream[..], path, 1 << rng.below(6))
+    (stop, decoded) = (reader.step, reader.cursor?.step)
+    if rng.chance(0.3) {
+      expect reader.start_range(path.size + 1, 1) fails PastTheEnd(_)
+    }
+
+    read_page(edit reader, none, path, max(first, stop - 16 * 256), stop)
+    expect reader.cursor?.step == decoded
+  }
+}

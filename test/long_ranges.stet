@@ -1,7 +1,7 @@
 // Checks that a long range of laps is nearly as quick as decoding them, and is still remembered.
 
 import surprises { BlockId, CodeMap, Reader }
-import /bench/regular
+import /bench/regular { Kind, draw }
 import /bench/stopwatch { Run, is_within }
 
 // README.md gives this for laps.
@@ -43,6 +43,23 @@ fn loop_map_is_quick(spacing: Int?) -> Bool {
     and is_nearly_as_quick(run, "the loop map, spacing {spacing else 0}", length)
 }
 
+fn every_lap_is_quick() -> Bool {
+  var failures = 0
+  for kind in Kind.all {
+    for seed, branches in [2, 100, 5000, 100_000] {
+      sample = draw(kind, branches, seed)
+      for spacing in [none, some(50_000_000)] {
+        run = Run.new(CodeMap.new(sample.blocks), sample.lap, 100_000_000, spacing)
+        name = "{kind.name}, {branches} branches, spacing {spacing else 0}"
+        failures += Int(not is_nearly_as_quick(run, name, 100_000_000))
+      }
+    }
+  }
+
+  failures == 0
+}
+
 fn main() -> u8 {
-  if loop_map_is_quick(none) and loop_map_is_quick(10_000_000) { 0 } else { 1 }
+  results = [loop_map_is_quick(none), loop_map_is_quick(10_000_000), every_lap_is_quick()]
+  if results.has(false) { 1 } else { 0 }
 }
