@@ -63,6 +63,18 @@ internal fn Decoder.restart(edit self, version: Version, checksum_before: u32) {
 // Returns the checksum of the frame that the batch's steps came from.
 internal fn Decoder.checksum(self) -> u32 { @input.checksum }
 
+// Returns how many of the steps after the batch are sure to go round a lap.
+internal fn Decoder.lap_steps_ahead(self) -> Int {
+  echo = @script?.echo else return 0
+  echo.steps - echo.steps_done
+}
+
+// Returns a copy of that lap from its next step on, if that takes at most this many steps.
+internal fn Decoder.lap_ahead(self, most: Int) -> List<BlockId>? {
+  echo = try @script?.echo
+  echo.repeat.lap_after(echo.steps_done, most)
+}
+
 // Adds the stream's next bytes, which may be any number of them.
 pub fn Decoder.push(edit self, bytes: [u8]) {
   claim never panics

@@ -2,6 +2,7 @@
 
 part proofs/reader
 
+import ./backlog { Backlog }
 import ./bad_stream { BadStream }
 import ./code_map { BlockId, CodeMap }
 import ./decoder { Decoder, batch_size }
@@ -50,10 +51,22 @@ pub type Reader {
   // It's kept from one range to the next.
   cursor: Cursor? = none,
   seen: Seen = Seen.new(max_excerpts),
+  // Its steps before `step` have been given, and are remembered before anything else is.
+  backlog: Backlog? = none,
   // The caller is lent this copy of the steps that are remembered, so as not to change those.
   recalled: List<BlockId> = [],
 }
   claim @step <= @end <= @index.length
+  claim if @backlog is some(backlog) {
+    @seen.gap_start <= backlog.first <= @step < backlog.end <= min(@end, @seen.gap_end)
+  }
+
+// All that it remembers, counting the backlog.
+spec fn Reader.remembered(self) -> Seen {
+  var seen = @seen
+  if @backlog is some(backlog) { backlog.store(@step, edit seen) }
+  seen
+}
 
 // Opens a stream of `size` bytes that was made with `map`. `fetch(at, size)` has to return just
 // that many of its bytes from that place, as `io.File.read_exact` does, or else none or a failure.
@@ -86,7 +99,8 @@ pub fn Reader.length(self) -> Size { @index.length }
 pub fn Reader.start_range(edit self, first: Steps, count: Steps) fails PastTheEnd {
   claim never panics
   claim terminates
-  claim identical(self, Reader { ..old self, step: @step, end: @end })
+  claim identical(self, Reader { ..old self, step: @step, end: @end, seen: @seen, backlog: none })
+  claim identical(@seen, (old self).remembered())
   claim @length() == (old self).length()
   claim if first > @length() {
     fails PastTheEnd and @step == @end
@@ -94,6 +108,7 @@ pub fn Reader.start_range(edit self, first: Steps, count: Steps) fails PastTheEn
     succeeds and @step == first and @end == min(first + count, @length())
   }
 
+  @clear_backlog()
   (@step, @end) = (0, 0)
   if first > @length() { fail PastTheEnd { length: @length() } }
   (@step, @end) = (first, first + min(count, @length() - first))
@@ -135,10 +150,30 @@ fn Reader.fill_batch<E>(edit self, fetch: fn(Size, Size) -> List<u8>? fails E) -
 
   stop = min(min(cursor.batch_end, @end), @seen.gap_end)
   (from, to) = (@step - cursor.batch_start, stop - cursor.batch_start)
-  @seen.add(@step, @decoder.batch[from..to])
-  (@step, cursor.step) = (stop, stop)
+  if stop < (@backlog?.end else 0) {
+    @step = stop
+  } else {
+    @clear_backlog()
+    @seen.add(@step, @decoder.batch[from..to])
+    @step = stop
+    @backlog = @backlog_ahead()
+  }
+
+  cursor.step = stop
   @cursor = cursor
   (from, to)
+}
+
+fn Reader.clear_backlog(edit self) {
+  if @backlog.take() is some(backlog) { backlog.store(@step, edit @seen) }
+}
+
+// Returns the range's next steps if they only go round a lap, and for long enough that putting them
+// off saves more than it takes to copy that lap. The decoder's batch is used up if there are any.
+fn Reader.backlog_ahead(self) -> Backlog? {
+  size = min(min(@end, @seen.gap_end) - @step, @decoder.lap_steps_ahead())
+  lap = try @decoder.lap_ahead(size - @seen.room())
+  Backlog { first: @step, end: @step + size, lap }
 }
 
 // Takes the decoder to the start of the section that has the range's next step.

@@ -60,6 +60,12 @@ pub fn Repeat.steps_after(self, done: Int, most: Int) -> [BlockId] {
   @steps[done % @steps.size..].first_items(most)
 }
 
+// Returns the steps that come round and round after the first `done`, unless that's over `most`.
+pub fn Repeat.lap_after(self, done: Int, most: Int) -> List<BlockId>? {
+  if @steps.size > most { return none }
+  @steps[done % @steps.size..] + @steps[..done % @steps.size]
+}
+
 // Moves a walk on by whole rounds, from where the repeat was found.
 pub fn Repeat.skip(self, edit walk: Walk, rounds: Int) {
   require 0 <= rounds <= @max_rounds, rounds * @guesses <= Int.max_value()

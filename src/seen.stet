@@ -56,6 +56,9 @@ pub spec fn Seen.agrees_with(self, path: [BlockId]) -> Bool {
 
 pub fn Seen.new(capacity: Capacity) -> Seen { Seen { capacity } }
 
+// Returns the most steps that it can have.
+pub fn Seen.room(self) -> Size { @capacity * slot_size }
+
 // Returns a copy of some of the steps from `first` up to `end`. If it lacks the first of them, it
 // returns none, and has no others before `gap_end`.
 pub fn Seen.recall(edit self, first: Size, end: Size) -> List<BlockId>? {

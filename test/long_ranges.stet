@@ -1,14 +1,15 @@
 // Checks that a long range of laps is nearly as quick as decoding them, and is still remembered.
 
-import surprises { BlockId, CodeMap, Reader }
+import surprises { Block, BlockId, CodeMap, Reader }
 import /bench/regular { Kind, draw }
 import /bench/stopwatch { Run, is_within }
 
-// README.md gives this for laps.
-const max_percent = 160
+// README.md gives these for a long run of laps, and for the worst case.
+const laps_percent = 160
+const worst_percent = 300
 
-fn is_nearly_as_quick(run: Run, name: Str, length: Size) -> Bool {
-  is_within(max_percent, name, () => run.time(:reading(length, [0])), () => run.time(:decoding))
+fn is_nearly_as_quick(run: Run, name: Str, length: Size, percent: Int = laps_percent) -> Bool {
+  is_within(percent, name, () => run.time(:reading(length, [0])), () => run.time(:decoding))
 }
 
 // Reads from the start until it has at least this many steps, and returns how many it has.
@@ -59,7 +60,20 @@ fn every_lap_is_quick() -> Bool {
   failures == 0
 }
 
+// Each run of this loop is copied on its own, and is too short for a reader to skip remembering it.
+fn worst_case_holds() -> Bool {
+  blocks = List.filled_by(15, id => Block.jump([BlockId(id + 1)])) + [:jump([0, 16]), :jump([0])]
+  lap = List.filled_by(16, id => BlockId(id)).repeat(20_000) + [16]
+  run = Run.new(CodeMap.new(blocks), lap, 100_000_000)
+  is_nearly_as_quick(run, "a loop of 20,000 passes", 100_000_000, worst_percent)
+}
+
 fn main() -> u8 {
-  results = [loop_map_is_quick(none), loop_map_is_quick(10_000_000), every_lap_is_quick()]
+  results = [
+    loop_map_is_quick(none),
+    loop_map_is_quick(10_000_000),
+    every_lap_is_quick(),
+    worst_case_holds(),
+  ]
   if results.has(false) { 1 } else { 0 }
 }
