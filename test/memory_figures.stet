@@ -1,10 +1,60 @@
-// Checks that each end takes no more memory than README.md says, and at least half of that.
+// Checks that each end takes no more memory than README.md says, and at least half of that, for
+// every kind of block and number of successors. Each map gets a process of its own, so that it
+// can't reuse what another has freed.
 
+import exec
 import io
 import surprises { Block, BlockId, CodeMap, Decoder, Encoder }
 
-// The allocator may reuse memory that's resident already, so the growth is shared among this many.
-const copies = 8
+const copies = 6
+
+type Kind = jump | call | return_to
+
+// Each block is of this kind, and lists this many of those that follow it. If they're `padded`,
+// each of those comes after 15 blocks with one successor, which makes the longest stretches.
+type Shape { kind: Kind, count: Size, successors: Size, is_padded: Bool = false }
+
+fn shapes() -> List<Shape> {
+  var all: List<Shape> = [
+    Shape { kind: :jump, count: 100_000, successors: 200 },
+    Shape { kind: :return_to, count: 100_000, successors: 20 },
+    Shape { kind: :jump, count: 1_000_000, successors: 0 },
+    Shape { kind: :jump, count: 1_000_000, successors: 1 },
+    Shape { kind: :jump, count: 5, successors: 2 },
+  ]
+
+  for kind in Kind.all {
+    for is_padded in [false, true] {
+      for successors in [0, 1, 2, 3, 16] {
+        all.push(Shape { kind, count: 100_000, successors, is_padded })
+      }
+    }
+
+    for successors in [300, 5000] { all.push(Shape { kind, count: successors, successors }) }
+  }
+
+  all
+}
+
+fn Shape.blocks(self) -> List<Block> {
+  stride = if @is_padded { 16 } else { 1 }
+  List.filled_by(stride * @count, id => {
+    listed = List.filled_by(@successors, n => BlockId((id / stride + 1 + n) % @count * stride))
+    match @kind {
+      _ if id % stride < stride - 1 => Block.jump([BlockId(id + 1)])
+      :jump => :jump(listed)
+      :call => :call(listed, 0)
+      :return_to => :return_to(listed)
+    }
+  })
+}
+
+// These are README.md's figures.
+fn Shape.figure(self) -> Int {
+  padding = if @is_padded { 15 * 15 } else { 0 }
+  wide = if @successors > 255 { 2_000_000 } else { 0 }
+  1_000_000 + wide + @count * (padding + if @successors > 1 { 130 } else { 15 })
+}
 
 // Returns this process's resident memory in bytes, if the system says.
 fn resident() -> Int? {
@@ -13,28 +63,18 @@ fn resident() -> Int? {
   1024 * (try (try line.words().get(1)).to_int())
 }
 
-// These are README.md's figures.
-fn figure(blocks: [Block]) -> Int {
-  1_000_000 + blocks.sum(block => match block {
-    :jump(listed) | :call(listed, _) | :return_to(listed) => if listed.size > 1 { 130 } else { 15 }
-  })
-}
+// Whether none of them adds more than the figure as it's made, and they add at least half of it.
+fn fits_figure<T: Owned>(name: Str, figure: Int, make: fn() -> T) -> Bool {
+  var kept = List<T>(), sizes = List<Int>()
+  for _ in 0..copies {
+    before = resident() else panic("the system said before")
+    kept.push(make())
+    sizes.push((resident() else panic("the system said before")) - before)
+  }
 
-// Returns the blocks that follow this one, going round at the end.
-fn following(id: Int, count: Int, size: Int) -> List<BlockId> {
-  List.filled_by(count, n => BlockId((id + 1 + n) % size))
-}
-
-fn fits_figure(name: Str, blocks: [Block]) -> Bool {
-  (map, most) = (CodeMap.new(blocks), figure(blocks))
-  start = resident() else 0
-  encoders = List.filled_by(copies, _ => Encoder.new(copy map))
-  middle = resident() else 0
-  decoders = List.filled_by(copies, _ => Decoder.new(copy map))
-  end = resident() else 0
-  sizes = [(middle - start) / encoders.size, (end - middle) / decoders.size]
-  Console.print("{name}: the ends take {sizes} bytes, and the README says {most}")
-  sizes.all(size => most / 2 <= size <= most)
+  if sizes.all(size => size <= figure) and sizes.sum() >= kept.size * figure / 2 { return true }
+  Console.print("{name} took {sizes} bytes, and the README says {figure}")
+  false
 }
 
 fn main() -> u8 {
@@ -44,13 +84,25 @@ fn main() -> u8 {
     return 0
   }
 
-  size = 100_000
-  results = [
-    fits_figure("16 successors", List.filled_by(size, id => Block.jump(following(id, 16, size)))),
-    fits_figure("200 successors", List.filled_by(size, id => Block.jump(following(id, 200, size)))),
-    fits_figure("returns", List.filled_by(size, id => Block.return_to(following(id, 20, size)))),
-    fits_figure("dead ends", List.filled(1_000_000, Block.jump([]))),
-  ]
+  if Env.args().first()?.to_int() is some(number) {
+    shape = shapes()[number / 2]
+    blocks = shape.blocks()
+    map = CodeMap.new(blocks)
+    name = "{shape.count} of {shape.kind} to {shape.successors} in {blocks.size} blocks"
+    fits = if number % 2 == 0 {
+      fits_figure("{name}: encoders", shape.figure(), () => Encoder.new(copy map))
+    } else {
+      fits_figure("{name}: decoders", shape.figure(), () => Decoder.new(copy map))
+    }
 
-  if results.has(false) { 1 } else { 0 }
+    return u8(not fits)
+  }
+
+  var failures = 0
+  for number in 0..2 * shapes().size {
+    run = exec.run("/proc/self/exe {number}", exec.Start { output: :inherit, error: :inherit })
+    failures += Int(run.code() != 0)
+  }
+
+  if failures == 0 { 0 } else { 1 }
 }
