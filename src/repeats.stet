@@ -63,7 +63,11 @@ pub fn Repeat.steps_after(self, done: Int, most: Int) -> [BlockId] {
 // Returns the steps that come round and round after the first `done`, unless that's over `most`.
 pub fn Repeat.lap_after(self, done: Int, most: Int) -> List<BlockId>? {
   if @steps.size > most { return none }
-  @steps[done % @steps.size..] + @steps[..done % @steps.size]
+  var lap = List<BlockId>()
+  lap.reserve_exact(@steps.size)
+  lap.extend(@steps[done % @steps.size..])
+  lap.extend(@steps[..done % @steps.size])
+  lap
 }
 
 // Moves a walk on by whole rounds, from where the repeat was found.
