@@ -2,24 +2,48 @@
 // does, and all but the last would be forgotten again before anyone could ask for them.
 
 import ./code_map { BlockId }
-import ./seen { Seen }
+import ./seen { Seen, is_at }
 
 // The steps from `first` up to `end`, which go round and round `lap`.
 pub data Backlog { first: Size, end: Size, lap: List<BlockId> } where lap.size > 0
 
+spec fn Backlog.is_in(self, path: [BlockId]) -> Bool {
+  @end <= path.size
+    and every step in @first..@end { path[step] == @lap[(step - @first) % @lap.size] }
+}
+
 // Remembers its steps before `stop`, or as many of the last as there's room for.
 pub fn Backlog.store(self, stop: Size, edit seen: Seen) {
-  proved require seen.gap_start <= @first <= stop < seen.gap_end
+  proved require seen.gap_start <= @first <= stop < seen.gap_end, stop <= @end
   claim never panics
   claim terminates
   claim seen.gap_start <= stop and seen.gap_end == old seen.gap_end
 
+  // Each is stored under its own number.
+  claim every path: [BlockId] {
+    if (old seen).agrees_with(path) and @is_in(path) { seen.agrees_with(path) }
+  }
+
   var step = max(@first, stop - seen.room())
   while step < stop {
     invariant seen.gap_start <= step <= stop and seen.gap_end == old seen.gap_end
+    invariant every path: [BlockId] {
+      if (old seen).agrees_with(path) and @is_in(path) { seen.agrees_with(path) }
+    }
+
     decreases stop - step
 
     steps = @lap[(step - @first) % @lap.size..].first_items(stop - step)
+    prove every i in 0..steps.size {
+      (step + i - @first) % @lap.size == (step - @first) % @lap.size + i
+    }
+
+    prove every path: [BlockId] {
+      if @is_in(path) { is_at(steps, step, path) }
+    } by {
+      prove every i in 0..steps.size { path[step + i] == @lap[(step + i - @first) % @lap.size] }
+    }
+
     seen.add(step, steps)
     step += steps.size
   }

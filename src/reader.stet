@@ -165,12 +165,22 @@ fn Reader.fill_batch<E>(edit self, fetch: fn(Size, Size) -> List<u8>? fails E) -
 }
 
 fn Reader.clear_backlog(edit self) {
+  claim identical(self, Reader { ..old self, seen: (old self).remembered(), backlog: none })
+  claim if old @seen.gap_start <= @step < old @seen.gap_end {
+    @seen.gap_start <= @step and @seen.gap_end == old @seen.gap_end
+  }
+
   if @backlog.take() is some(backlog) { backlog.store(@step, edit @seen) }
 }
 
 // Returns the range's next steps if they only go round a lap, and for long enough that putting them
 // off saves more than it takes to copy that lap. The decoder's batch is used up if there are any.
 fn Reader.backlog_ahead(self) -> Backlog? {
+  claim never panics
+  claim if result is some(backlog) {
+    backlog.first == @step < backlog.end <= min(@end, @seen.gap_end)
+  }
+
   size = min(min(@end, @seen.gap_end) - @step, @decoder.lap_steps_ahead())
   lap = try @decoder.lap_ahead(size - @seen.room())
   Backlog { first: @step, end: @step + size, lap }

@@ -11,7 +11,7 @@ import ./code_map { BlockId }
 import ./graph { Graph, JunctionId, Kind, max_stretch }
 import ./history { Record, Weight }
 import ./lap_search { max_lap }
-import ./laps { Plan }
+import ./laps { Plan, max_room }
 import ./predictor { Junction, Predictor, Switch }
 import ./trip_table
 import ./walk { Glide, Walk }
@@ -24,6 +24,7 @@ const max_circuits = 1000
 
 // Guesses can lead round a circle that has no choices, so a rehearsal counts its junctions too.
 const junctions_per_choice = 16
+const max_junctions = junctions_per_choice * max_room
 
 // A short circuit's steps are kept several times over, so that they're copied in long pieces.
 const min_steps = 2048
@@ -62,6 +63,8 @@ pub fn Repeat.steps_after(self, done: Int, most: Int) -> [BlockId] {
 
 // Returns the steps that come round and round after the first `done`, unless that's over `most`.
 pub fn Repeat.lap_after(self, done: Int, most: Int) -> List<BlockId>? {
+  claim if result is some(lap) { 0 < lap.size <= most }
+
   if @steps.size > most { return none }
   var lap = List<BlockId>()
   lap.reserve_exact(@steps.size)
@@ -104,15 +107,19 @@ pub fn rehearse(edit walk: Walk) -> Repeat? {
     (walk.predictor.history.outcomes, copy walk.returns, walk.predictor.laps.end)
 
   var repeat: Repeat? = none
-  for circuits in 1..=max_circuits {
+  for done in 0..max_circuits {
+    invariant walk.is_sound() and walk.graph == old walk.graph and rehearsal.fits(walk.graph)
+    invariant rehearsal.is_tidy(done * max_junctions) and repeat is none
+    invariant walk.predictor.laps.end == log_end
+
     // From the same place and the same calls, the same choices take the same steps.
-    is_back = rehearsal.walk_circuit(edit walk, plan)
+    is_back = rehearsal.walk_circuit(edit walk, plan, proof_only(done * max_junctions))
       and walk.predictor.history.outcomes == outcomes
       and walk.returns == returns
     if not is_back { break }
 
     // The log ends with the same period as it did, so the next circuit can use the same room.
-    choices = walk.predictor.laps.end - log_end
+    (circuits, choices) = (done + 1, walk.predictor.laps.end - log_end)
     walk.predictor.laps.rewind(log_end)
     if rehearsal.tables_are_same(walk) {
       repeat = rehearsal.repeat(walk, plan.period, choices, circuits)
@@ -160,23 +167,25 @@ spec fn Rehearsal.fits(self, graph: Graph) -> Bool {
 
 // Whether it has walked a circuit that had this many choices.
 spec fn Rehearsal.is_circuit(self, period: Size, choices: Int) -> Bool {
-  @steps.size > 0
+  0 < @steps.size <= max_steps + max_stretch
     and 0 < period <= max_lap
-    and 0 < choices <= @guesses
+    and 0 < choices <= @guesses <= max_steps
     and choices % period == 0
     and every _, visited in @branches { 0 <= visited.visits <= u32.max_value() }
 }
 
 // Follows its guesses until it's back where it started after whole periods, and says whether it got
 // there.
-fn Rehearsal.walk_circuit(edit self, edit walk: Walk, plan: Plan) -> Bool {
+fn Rehearsal.walk_circuit(edit self, edit walk: Walk, plan: Plan, visits: ProofOnly<Int>) -> Bool {
   proved require walk.is_sound(), @fits(walk.graph)
+  proved require 0 <= visits <= max_circuits * max_junctions, @is_tidy(visits)
   claim never panics
   claim terminates
   claim walk.is_sound() and walk.graph == old walk.graph and @fits(walk.graph)
   claim walk.predictor.laps.end >= old walk.predictor.laps.end
   claim if result {
     @is_circuit(plan.period, walk.predictor.laps.end - old walk.predictor.laps.end)
+      and @is_tidy(visits + max_junctions)
   }
 
   @steps.clear()
@@ -195,7 +204,7 @@ fn Rehearsal.walk_circuit(edit self, edit walk: Walk, plan: Plan) -> Bool {
   for _done in 0..junctions_per_choice * plan.max_choices {
     invariant walk.can_glide(glide) and walk.graph == old walk.graph and @fits(walk.graph)
     invariant walk.predictor.laps.end >= log_start
-    invariant @is_tidy(_done) and glide.at >= lead_in
+    invariant @is_tidy(visits + _done) and glide.at >= lead_in
     invariant walk.predictor.laps.end - log_start <= max_steps - glide.guesses
 
     is_too_long = glide.at >= max_steps or walk.predictor.laps.end - log_start >= plan.max_choices
@@ -277,6 +286,7 @@ fn Rehearsal.tables_are_same(self, walk: Walk) -> Bool {
 // Returns none if the round has changed a branch by more than a Branch can say.
 fn Rehearsal.repeat(edit self, walk: Walk, period: Size, choices: Int, circuits: Int) -> Repeat? {
   proved require walk.is_sound(), @fits(walk.graph), @is_circuit(period, choices)
+  proved require 1 <= circuits <= max_circuits
   claim never panics
   claim terminates
   claim @branches == old @branches

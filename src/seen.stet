@@ -46,6 +46,13 @@ pub spec fn is_at(steps: [BlockId], first: Size, path: [BlockId]) -> Bool {
   first + steps.size <= path.size and every i in 0..steps.size { steps[i] == path[first + i] }
 }
 
+// Whether it has just the steps that it had before, at the same numbers.
+spec fn Seen.has_same_steps(self, before: Seen) -> Bool {
+  (every step: Int { @has(step) == before.has(step) }) and every path: [BlockId] {
+    if before.agrees_with(path) { @agrees_with(path) }
+  }
+}
+
 // Whether every step that it has is the one that this path has at that number.
 pub spec fn Seen.agrees_with(self, path: [BlockId]) -> Bool {
   every excerpt in @excerpts {
@@ -77,6 +84,8 @@ pub fn Seen.recall(edit self, first: Size, end: Size) -> List<BlockId>? {
       @agrees_with(path) and if result is some(steps) { is_at(steps, first, path) } else { true }
     }
   }
+
+  claim if old @gap_start <= first < old @gap_end { identical(self, old self) }
 
   if @gap_start <= first < @gap_end { return none }
   var gap_end: Size = 1 << 56
@@ -119,10 +128,26 @@ pub simd fn Seen.add(edit self, first: Size, steps: [BlockId]) {
     }
   }
 
+  claim @gap_start <= first + steps.size
+  claim @gap_end == old @gap_end or first + steps.size == old @gap_end
+
   // Steps in a row share slots, whichever of them were given first.
   if first == @gap_start { _ = @bring_last(excerpt => excerpt.end() == first) }
   var done = 0
   while done < steps.size {
+    invariant done <= steps.size and @gap_start <= first + done and @gap_end == old @gap_end
+    invariant @excerpts.size + (steps.size - done).ceil_div(slot_size)
+      <= old @excerpts.size + steps.size.ceil_div(slot_size)
+    invariant every step: Int {
+      if old @excerpts.size + steps.size.ceil_div(slot_size) <= @capacity {
+        @has(step) == ((old self).has(step) or first <= step < first + done)
+      }
+    }
+
+    invariant every path: [BlockId] {
+      if (old self).agrees_with(path) and is_at(steps, first, path) { @agrees_with(path) }
+    }
+
     decreases steps.size - done
 
     done += @add_some(first + done, steps[done..])
@@ -134,6 +159,9 @@ pub simd fn Seen.add(edit self, first: Size, steps: [BlockId]) {
 
 // Counts the excerpt that's wanted as the one used last, and says whether there is one.
 inline fn Seen.bring_last(edit self, is_wanted: fn(Excerpt) -> Bool) -> Bool {
+  claim @has_same_steps(old self) and @excerpts.size == old @excerpts.size
+  claim @gap_start == old @gap_start and @gap_end == old @gap_end
+
   for position in reverse 0..@excerpts.size {
     if is_wanted(@excerpts[position]) {
       excerpt = @excerpts.remove(position)
@@ -148,8 +176,15 @@ inline fn Seen.bring_last(edit self, is_wanted: fn(Excerpt) -> Bool) -> Bool {
 // Packs the latest excerpts toward their end, for as long as they're in a row. That leaves any room
 // in the first of them, which is where paging backward will add more.
 fn Seen.close_up(edit self) {
+  claim never panics
+  claim terminates
+  claim @has_same_steps(old self) and @gap_start == 0
+
   (@gap_start, @gap_end) = (0, 0)
   for position in reverse 1..@excerpts.size {
+    invariant position <= @excerpts.size or old @excerpts.size == 0
+    invariant @gap_start == 0 and @gap_end == 0 and @has_same_steps(old self)
+
     if @excerpts[position - 1].end() != @excerpts[position].first { return }
     @top_up(position)
   }
@@ -157,10 +192,32 @@ fn Seen.close_up(edit self) {
 
 // Fills an excerpt from the end of the one before it, and drops that one if it's left empty.
 fn Seen.top_up(edit self, position: Size) {
+  proved require 0 < position < @excerpts.size, @gap_end == 0
+  proved require @excerpts[position - 1].end() == @excerpts[position].first
+  claim never panics
+  claim terminates
+  claim @has_same_steps(old self) and @gap_end == 0 and @excerpts.size >= old @excerpts.size - 1
+
   (earlier, later) = (@excerpts[position - 1], @excerpts[position])
+  prove every at, other in @excerpts { other.slot != later.slot or at == position }
   count = min(earlier.size, slot_size - later.size)
   @slots.copy_items(later.start(), later.start() + count, later.size)
   @slots.copy_items(earlier.start() + earlier.size - count, later.start(), count)
+  prove every i in 0..count + later.size {
+    @slots[later.start() + i]
+      == (old @slots)[
+        if i < count {
+          earlier.start() + earlier.size - count + i
+        } else {
+          later.start() + i - count
+        }
+      ]
+  }
+
+  prove every at in 0..@slots.size {
+    at / slot_size == later.slot or @slots[at] == (old @slots)[at]
+  }
+
   @excerpts[position] = Excerpt { ..later, first: later.first - count, size: later.size + count }
   if count < earlier.size {
     @excerpts[position - 1].size -= count
@@ -176,13 +233,14 @@ inline fn Seen.add_some(edit self, first: Size, steps: [BlockId]) -> Size {
   claim never panics
   claim terminates
   claim 0 < result <= steps.size and @gap_start == first + result and @gap_end == old @gap_end
-  claim @excerpts.size >= old @excerpts.size
+  claim @excerpts.size + (steps.size - result).ceil_div(slot_size)
+    <= old @excerpts.size + steps.size.ceil_div(slot_size)
   claim every path: [BlockId] {
     if (old self).agrees_with(path) and is_at(steps, first, path) { @agrees_with(path) }
   }
 
   claim every step: Int {
-    if @excerpts.size < @capacity {
+    if old @excerpts.size < @capacity {
       @has(step) == ((old self).has(step) or first <= step < first + result)
     }
   }

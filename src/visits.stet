@@ -30,6 +30,9 @@ pub inline fn Visits.note_switch(edit self, id: JunctionId) {
 }
 
 fn Visits.list_fork(edit self, id: JunctionId) {
+  proved require id < @is_listed.size
+  claim never panics
+
   hint.no_inline()
   hint.cold_path()
   @is_listed[id] = true
@@ -37,6 +40,9 @@ fn Visits.list_fork(edit self, id: JunctionId) {
 }
 
 fn Visits.list_switch(edit self, id: JunctionId) {
+  proved require id < @is_listed.size
+  claim never panics
+
   hint.no_inline()
   hint.cold_path()
   @is_listed[id] = true
@@ -44,6 +50,10 @@ fn Visits.list_switch(edit self, id: JunctionId) {
 }
 
 pub fn Visits.clear(edit self) {
-  while @forks.pop() is some(id) { @is_listed[id] = false }
-  while @switches.pop() is some(id) { @is_listed[id] = false }
+  claim @forks.is_empty() and @switches.is_empty() and @is_listed.size == old @is_listed.size
+
+  for id in @forks { @is_listed[id] = false }
+  for id in @switches { @is_listed[id] = false }
+  @forks.clear()
+  @switches.clear()
 }

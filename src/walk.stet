@@ -147,7 +147,7 @@ pub inline fn Walk.glide(
   edit junctions = @junctions[..]
   _ = {
     while at < limit {
-      invariant knows(@predictor, junctions, @returns).fits(@graph)
+      invariant knows(@predictor, junctions, @returns).fits(@graph) and @visits.fits(@graph)
       invariant @graph.has_junction(id, kind) and (at == glide.at or at < limit + max_stretch)
       invariant 0 <= @predictor.laps.end - first_end <= at - glide.at
       invariant @predictor.laps.end <= stop <= first_stop
@@ -158,7 +158,7 @@ pub inline fn Walk.glide(
 
       // Most junctions are easy forks, which keep to registers in a loop of their own.
       while kind is :fork {
-        invariant knows(@predictor, junctions, @returns).fits(@graph)
+        invariant knows(@predictor, junctions, @returns).fits(@graph) and @visits.fits(@graph)
         invariant @graph.has_junction(id, kind) and from <= at < limit
         invariant 0 <= @predictor.laps.end - first_end <= at - glide.at
         invariant @predictor.laps.end <= stop <= first_stop
