@@ -20,6 +20,10 @@
 14. Memory doesn't grow with the path or its number of sections, in writing or in reading.
 15. A range gives the same steps whatever I read before it.
 16. Paging forward through a run costs about what reading it as one range does.
+17. Steps in a row are remembered about as long as if I'd read them as one range, however I page through them. That matters more than the speed of a long range, also in one that I abandon.
+18. Blocks that I never visit only cost me memory and the time to set up once. After that, they make writing, decoding and ranges at most three times as slow, at any spacing.
+19. A settled lap is quick whatever the order of its arms, within the limits that README.md gives.
+20. README.md's figures for memory and for a long range's time hold for every map and path.
 
 ## Other rules
 - Streams are written in version 3 of the format, or in version 4 if they have a spacing, and version 2 is read too. Any other, such as version 1, is refused as `not_a_stream`.
@@ -36,7 +40,7 @@
 - A spacing below 1, or a first step or a count below 0, is my own mistake, and panics.
 - A stream with a spacing that's cut short or has bytes added is usually refused on opening as `damaged`, since its end doesn't show which happened.
 - A range that starts where the stream last stopped decoding, or later in that section, carries on from there. Abandoning a range, turning back to steps that are remembered, asking for no steps and being refused a first step all leave that place as it is. Turning back to steps that were forgotten moves it, since they're decoded.
-- Steps that an open stream remembers come back with no fetching or decoding, in any range. It remembers 1,024 excerpts, each of up to 256 steps in a row, so scattered short ranges fill it sooner. When it's full, it forgets the excerpt that it gave from longest ago.
+- Steps that an open stream remembers come back with no fetching or decoding, in any range. When it's full, it forgets the slot of up to 256 steps that it used longest ago.
 - If a stream's bytes change while it's open, a range still gives the steps that it had on opening, or fails.
 - After a range has failed, `next` tries the same steps again, from the start of their section. So it carries on if the bytes can now be supplied.
 - Starting a range abandons the one before, even if the new one is refused.
