@@ -34,7 +34,7 @@ A detour is a step that the map doesn't allow. The first step of a path is alway
 - **1, resume.** The current block changes places with the bookmark, and the step is then taken from there as usual.
 
 ## Guesses
-- **A return** is guessed from a ring of the last 1,024 calls. Going where it says counts as on the map, even if the return doesn't list that block.
+- **A return** is guessed from a ring of the last 1,024 calls. Going where it says counts as on the map, even if the return doesn't list that block. The exception is a return that lists exactly one block. That isn't guessed, and leaves the map by going to any other.
 - **History tables** are looked up by three contexts: the branch's own last 16 bits of outcomes, and the last 12 and 48 bits of everyone's. A two-way branch adds up their weights, and a wider one takes the candidate with the most confidence.
 - **A loop counter** on each branch counts the runs of its usual successor. It expects the same count again, a steady stride, or whatever followed the last three counts before. It overrules the tables once it has been right often enough, unless they've been doing better.
 - **A lap** overrules them all. While one of `n` choices is followed, a fork or a switch is guessed to make the choice that any of them made `n` choices ago, if it has that many successors. A fork that's guessed this way leaves the history tables' weights as they are.

@@ -1,19 +1,19 @@
 # Notes
 
 ## Open questions about the spec
-1. How much should an open stream remember? Paging asks that every step it has given comes back with no fetching or decoding. That would take memory that grows with the path, which rules 6 and 14 forbid, so those win. It remembers up to 262,144 steps, which is 1 MB or about 250 pages of 1,000, and forgets nothing until that's full. Steps that it has forgotten are decoded again, and are still right. Is that enough? It's set by `max_excerpts` in src/reader.stet, and test/flat_memory.stet would have to allow for more.
+None.
 
 ## Rules that must always hold
 1. I get back the path that I put in, block for block, even where it was interrupted or left the map.
 2. Calls nested deeper than the return stack still come back right.
 3. A block with one successor costs me nothing, unless the path leaves the map.
-4. A regular loop costs me almost nothing, however long it runs and however many times it's run. If its whole lap repeats exactly, stays on the map, fits the return stack and has up to 100,000 steps, going from 1,000 laps to 10,000 adds at most 32 bytes.
+4. A regular loop costs me almost nothing, however long it runs and however many times it's run. If its whole lap repeats exactly, stays on the map, fits the return stack and has up to 100,000 steps, going from 1,000 laps to 10,000 adds at most 32 bytes. A lap only fits the stack if each return goes where the stack says.
 5. A stream that's damaged, cut short or read with the wrong map is refused. It never gives me a wrong step, and never crashes my program.
 6. I can write and read billions of steps a piece at a time, in memory that doesn't grow with the path, and decode many millions of them a second.
 7. A path leaves the map by an edge that the map lacks, or by a block that it lacks, so any list of 32-bit block numbers is a path.
 8. The map says whether each block is a jump, a call or a return, and a call names the block that it resumes at.
 9. If I give a spacing, a section starts at each step whose number is a multiple of it. A section costs up to 100 bytes, plus setting up and learning the path afresh, and rules 3 and 4 apply within each. With no spacing, my stream is byte for byte as it was in version 3.
-10. A range gives exactly those steps of my path, or fails. Damage never gives me a wrong step, or a true one at the wrong number, and no bytes crash or hang my program.
+10. A range gives exactly those steps of my path, or fails. Damage never gives me a wrong step, or a true one at the wrong number, and no bytes crash or hang my program. A call may take as long as the stream's length implies.
 11. A range costs me only the sections that it touches, however long the run. With a spacing, opening and reading it fetch those and at most 256 KB more, and decode no other. A section runs up to the start of the next, and bytes that are fetched twice count once.
 12. Damage to one section's steps spoils only the ranges that touch it. Decoding from the start refuses damage anywhere.
 13. A stream that's cut short, has bytes added at its end or was made with another map is refused on opening.
@@ -39,8 +39,7 @@
 - A stream with no spacing is read as one section, and opening it checks all of its bytes.
 - A spacing below 1, or a first step or a count below 0, is my own mistake, and panics.
 - A stream with a spacing that's cut short or has bytes added is usually refused on opening as `damaged`, since its end doesn't show which happened.
-- A range that starts where the stream last stopped decoding, or later in that section, carries on from there. Abandoning a range, turning back to steps that are remembered, asking for no steps and being refused a first step all leave that place as it is. Turning back to steps that were forgotten moves it, since they're decoded.
+- A range that starts where the stream last stopped decoding, or later in that section, carries on from there. Abandoning a range, turning back to steps that are remembered, asking for no steps and being refused a first step all leave that place as it is.
 - Steps that an open stream remembers come back with no fetching or decoding, in any range. When it's full, it forgets the slot of up to 256 steps that it used longest ago.
 - If a stream's bytes change while it's open, a range still gives the steps that it had on opening, or fails.
-- After a range has failed, `next` tries the same steps again, from the start of their section. So it carries on if the bytes can now be supplied.
 - Starting a range abandons the one before, even if the new one is refused.
