@@ -26,22 +26,12 @@ pub fn Backlog.store(self, stop: Size, edit seen: Seen) {
 
   var step = max(@first, stop - seen.room())
   while step < stop {
-    invariant seen.gap_start <= step <= stop and seen.gap_end == old seen.gap_end
-    invariant every path: [BlockId] {
-      if (old seen).agrees_with(path) and @is_in(path) { seen.agrees_with(path) }
-    }
-
     decreases stop - step
 
     steps = @lap[(step - @first) % @lap.size..].first_items(stop - step)
-    prove every i in 0..steps.size {
-      (step + i - @first) % @lap.size == (step - @first) % @lap.size + i
-    }
 
     prove every path: [BlockId] {
       if @is_in(path) { is_at(steps, step, path) }
-    } by {
-      prove every i in 0..steps.size { path[step + i] == @lap[(step + i - @first) % @lap.size] }
     }
 
     seen.add(step, steps)

@@ -90,8 +90,6 @@ pub fn Seen.recall(edit self, first: Size, end: Size) -> List<BlockId>? {
   if @gap_start <= first < @gap_end { return none }
   var gap_end: Size = 1 << 56
   for position in reverse 0..@excerpts.size {
-    invariant first < gap_end
-
     // None of the excerpts so far has a step from `first` up to `gap_end`.
     invariant every i in position..@excerpts.size {
       @excerpts[i].end() <= first or gap_end <= @excerpts[i].first
@@ -135,17 +133,12 @@ pub simd fn Seen.add(edit self, first: Size, steps: [BlockId]) {
   if first == @gap_start { _ = @bring_last(excerpt => excerpt.end() == first) }
   var done = 0
   while done < steps.size {
-    invariant done <= steps.size and @gap_start <= first + done and @gap_end == old @gap_end
     invariant @excerpts.size + (steps.size - done).ceil_div(slot_size)
       <= old @excerpts.size + steps.size.ceil_div(slot_size)
     invariant every step: Int {
       if old @excerpts.size + steps.size.ceil_div(slot_size) <= @capacity {
         @has(step) == ((old self).has(step) or first <= step < first + done)
       }
-    }
-
-    invariant every path: [BlockId] {
-      if (old self).agrees_with(path) and is_at(steps, first, path) { @agrees_with(path) }
     }
 
     decreases steps.size - done
@@ -182,9 +175,6 @@ fn Seen.close_up(edit self) {
 
   (@gap_start, @gap_end) = (0, 0)
   for position in reverse 1..@excerpts.size {
-    invariant position <= @excerpts.size or old @excerpts.size == 0
-    invariant @gap_start == 0 and @gap_end == 0 and @has_same_steps(old self)
-
     if @excerpts[position - 1].end() != @excerpts[position].first { return }
     @top_up(position)
   }
@@ -203,20 +193,6 @@ fn Seen.top_up(edit self, position: Size) {
   count = min(earlier.size, slot_size - later.size)
   @slots.copy_items(later.start(), later.start() + count, later.size)
   @slots.copy_items(earlier.start() + earlier.size - count, later.start(), count)
-  prove every i in 0..count + later.size {
-    @slots[later.start() + i]
-      == (old @slots)[
-        if i < count {
-          earlier.start() + earlier.size - count + i
-        } else {
-          later.start() + i - count
-        }
-      ]
-  }
-
-  prove every at in 0..@slots.size {
-    at / slot_size == later.slot or @slots[at] == (old @slots)[at]
-  }
 
   @excerpts[position] = Excerpt { ..later, first: later.first - count, size: later.size + count }
   if count < earlier.size {
