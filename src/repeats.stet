@@ -175,7 +175,7 @@ spec fn Rehearsal.is_circuit(self, period: Size, choices: Int) -> Bool {
 }
 
 // Follows its guesses until it's back where it started after whole periods, and says whether it got
-// there.
+// there. No branch has had more than `visits` in the circuits before this one.
 fn Rehearsal.walk_circuit(edit self, edit walk: Walk, plan: Plan, visits: ProofOnly<Int>) -> Bool {
   proved require walk.is_sound(), @fits(walk.graph)
   proved require 0 <= visits <= max_circuits * max_junctions, @is_tidy(visits)

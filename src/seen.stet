@@ -126,6 +126,7 @@ pub simd fn Seen.add(edit self, first: Size, steps: [BlockId]) {
     }
   }
 
+  // The rest of the gap is still known.
   claim @gap_start <= first + steps.size
   claim @gap_end == old @gap_end or first + steps.size == old @gap_end
 
@@ -173,6 +174,7 @@ fn Seen.close_up(edit self) {
   claim terminates
   claim @has_same_steps(old self) and @gap_start == 0
 
+  // An excerpt may come to lie across the gap that has just been filled.
   (@gap_start, @gap_end) = (0, 0)
   for position in reverse 1..@excerpts.size {
     if @excerpts[position - 1].end() != @excerpts[position].first { return }
@@ -193,7 +195,6 @@ fn Seen.top_up(edit self, position: Size) {
   count = min(earlier.size, slot_size - later.size)
   @slots.copy_items(later.start(), later.start() + count, later.size)
   @slots.copy_items(earlier.start() + earlier.size - count, later.start(), count)
-
   @excerpts[position] = Excerpt { ..later, first: later.first - count, size: later.size + count }
   if count < earlier.size {
     @excerpts[position - 1].size -= count

@@ -107,6 +107,24 @@ test "long pages are remembered backward too, even across sections" {
   expect recalled(edit reader, 340_000, 260_000) == path[340_000..600_000]
 }
 
+test "once it's full, it's the latest pages that are remembered, in either direction" {
+  set_time_limit(120s)
+  path = loop_laps(3000)
+  stream = encode(loop_map(), path, 5000)
+  (size, is_backward) = (each(100, 300, 30_000), each(true, false))
+  var reader = open(loop_map(), stream)
+  for done in size..600_000 by size {
+    // The second of these is a look back at the page before.
+    for page in [done, done - size] {
+      _ = range(edit reader, stream, if is_backward { 600_000 - size - page } else { page }, size)
+    }
+  }
+
+  // Each page is given from its start, so going backward it's only whole pages that are the latest.
+  (first, count) = if is_backward { (0, 250_000 / size * size) } else { (350_000, 250_000) }
+  expect recalled(edit reader, first, count) == path[first..][..count]
+}
+
 test "the last steps of a range that's too long to remember come back, even if it's abandoned" {
   path = loop_laps(10_000)
   stream = encode(loop_map(), path)
