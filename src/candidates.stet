@@ -1,7 +1,6 @@
 // The history tables' guesses for switches. Each slot has the choice that it expects, and how
 // steadily that has been right.
 
-import hint
 import ./history { Slot, Slots, slot_count }
 
 pub data Candidate { choice: u32 = 0, confidence: Confidence = 0 }
@@ -42,8 +41,6 @@ pub inline fn Candidates.set(edit self, slot: Slot, candidate: Candidate) {
 }
 
 fn Candidates.set_high(edit self, slot: Slot, choice: u32) {
-  hint.no_inline()
-  hint.cold_path()
   @high.grow_to(slot_count, 0)
   @high[slot] = choice >> low_bits
 }

@@ -5,7 +5,6 @@
 // It keeps the latest choices of all forks and switches, and after a wrong guess it looks for a
 // distance at which they repeat. That lap is followed until the next wrong guess.
 
-import hint
 import ./frames { Version }
 import ./lap_search { escape, max_depth, max_lap, searches }
 
@@ -120,8 +119,6 @@ pub inline fn Laps.note(edit self, choice: u32) {
 }
 
 fn Laps.note_wide(edit self, choice: u32) {
-  hint.no_inline()
-  hint.cold_path()
   @wide.grow_to(log_size, 0)
   @wide[@end] = choice
 }

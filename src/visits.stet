@@ -1,7 +1,6 @@
 // The forks and switches that a walk has left since it started. Nothing has been learned about any
 // other, so starting afresh takes no longer on a map that's mostly unvisited.
 
-import hint
 import ./graph { Graph, JunctionId }
 
 pub type Visits {
@@ -33,8 +32,6 @@ fn Visits.list_fork(edit self, id: JunctionId) {
   proved require id < @is_listed.size
   claim never panics
 
-  hint.no_inline()
-  hint.cold_path()
   @is_listed[id] = true
   @forks.push(id)
 }
@@ -43,8 +40,6 @@ fn Visits.list_switch(edit self, id: JunctionId) {
   proved require id < @is_listed.size
   claim never panics
 
-  hint.no_inline()
-  hint.cold_path()
   @is_listed[id] = true
   @switches.push(id)
 }
