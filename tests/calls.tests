@@ -96,3 +96,22 @@ test "a path can return more often than it calls, or to the wrong caller" {
   returns: List<BlockId> = [7, 4, 7, 6]
   _ = round_trip(map, returns.repeat(return_stack.depth) + [7, 1, 0, 2, 3, 2, 7, 6, 7, 1])
 }
+
+test "a return that lists just one of its two callers costs more than one that lists neither" {
+  (callers, size) = each(([BlockId(1), 2].list(), 35), ([], 35), ([1], 20_032))
+  map = CodeMap.new([:call([3], 1), :call([3], 2), :jump([0]), :return_to(callers)])
+  expect round_trip(map, [BlockId(0), 3, 1, 3, 2].repeat(10_000)) == size
+}
+
+test "a lap that skips a return costs bytes each time, and more if its callers aren't listed" {
+  (callers, size) = each(([BlockId(1), 5].list(), 2535), ([], 20_032))
+  map = CodeMap.new([
+    :call([2], 1),
+    :jump([0]),
+    :call([4], 3),
+    :return_to(callers),
+    :jump([5]),
+    :jump([3]),
+  ])
+  expect round_trip(map, [BlockId(0), 2, 4, 5, 3, 1].repeat(10_000)) == size
+}

@@ -1,9 +1,12 @@
 // What an open stream knows, and which streams can't be opened.
 
-import surprises { BadStream, CodeMap, NotSupplied, Reader, encode }
+import crc
+import surprises {
+  BadStream, BlockId, CodeMap, Decoder, Encoder, NotSupplied, Reader, decode, encode,
+}
 import /bench/regular
 import /src/frames { Frame, FrameWriter }
-import ./samples { loop_laps, loop_map, mixed_map, noise, open, supplied }
+import ./samples { loop_laps, loop_map, mixed_map, noise, open, range, supplied }
 
 // It has 2,320,000 steps.
 fn stream_of_laps(spacing: Int?) -> List<u8> { encode(loop_map(), loop_laps(10_000), spacing) }
@@ -51,6 +54,56 @@ test "so are forged frames with more steps between them than a length can have" 
   }
 
   expect open(loop_map(), writer.take_bytes()) fails BadStream.damaged
+}
+
+test "a killed writer leaves its whole frames, which can be decoded but not opened" {
+  (spacing, size, steps, failure) = each<(Int?, Int, Int, BadStream)>(
+    (1_000_000, 136, 2_000_000, :damaged),
+    (none, 12, 0, :cut_short),
+  )
+  var encoder = Encoder.new(loop_map(), spacing), decoder = Decoder.new(loop_map())
+  encoder.push(loop_laps(10_000))
+  stream = encoder.take_bytes()
+  expect stream.size == size
+
+  var decoded = List<BlockId>()
+  decoder.push(stream)
+  while decoder.next() is some(piece) { decoded.extend(piece) }
+  expect decoded == loop_laps(10_000)[..steps]
+  expect decoder.finish() fails BadStream.cut_short
+  expect refusal(() => { _ = open(loop_map(), stream) }) == "{failure}"
+}
+
+test "a stream that's forged to have 2^56 steps opens, but max_steps refuses it" {
+  map = CodeMap.new([:jump([1]), :jump([0])])
+  var stream = encode(map, [0, 1, 0])
+  expect stream.size == 32
+  stream.store_le64(17, 1 << 56)
+  stream.store_le32(28, crc.crc32(0, stream[..28]))
+
+  var reader = open(map, stream)
+  expect reader.length() == 72_057_594_037_927_936
+  expect range(edit reader, stream, 0, 4) == [0, 1, 0, 1]
+  expect refusal(() => { _ = decode(map, stream, max_steps: 1000) })
+    == "the path has more steps than max_steps, which is 1000"
+}
+
+test "a bad map, a range past the end and missing bytes are each explained" {
+  expect refusal(() => { _ = CodeMap.new([:jump([]), :call([0], 2)]) })
+    == "block 1 leads to block 2, which isn't in the map"
+
+  stream = stream_of_laps(none)
+  var reader = open(loop_map(), stream)
+  expect refusal(() => reader.start_range(2_320_001, 1))
+    == "the range starts past the end of the path, which has 2320000 steps"
+  expect refusal(() => { _ = Reader.open(loop_map(), stream.size, (_, _) => none) })
+    == "the stream's 12 bytes from 0 weren't supplied"
+}
+
+// Returns the text of the failure.
+fn refusal<E: Shown>(attempt: fn() fails E) -> Text? {
+  attempt() catch failure { return "{failure}" }
+  none
 }
 
 type Unplugged {}

@@ -98,6 +98,19 @@ test "250 pages are remembered wherever they are, and the one read longest ago i
   expect range(edit reader, stream, 249 * gap, 1000) == path[249 * gap..][..1000]
 }
 
+test "1,024 separate short ranges are remembered, and one more pushes out the first" {
+  path = loop_laps(10_000)
+  stream = encode(loop_map(), path)
+  var reader = open(loop_map(), stream)
+  count = each(1024, 1025)
+  for page in 0..count { _ = range(edit reader, stream, 2000 * page, 5) }
+  for page in reverse count - 1024..count {
+    expect recalled(edit reader, 2000 * page, 5) == path[2000 * page..][..5]
+  }
+
+  if count == 1025 { expect recalled(edit reader, 0, 5) fails NotSupplied(_) }
+}
+
 test "long pages are remembered backward too, even across sections" {
   path = loop_laps(3000)
   stream = encode(loop_map(), path, each(700, 100_000))
