@@ -2,18 +2,13 @@
 
 part proofs/reader
 
-import ./backlog { Backlog }
 import ./bad_stream { BadStream }
 import ./code_map { BlockId, CodeMap }
 import ./decoder { Decoder, batch_size }
 import ./frames { FrameReader, Version, header_size, spaced_version }
 import ./index { Checksums, Index }
-import ./seen { Seen }
+import ./memory { Memory }
 import ./supply { NotSupplied, max_fetch }
-
-// How many excerpts a reader remembers of the steps that it has given, which take 1 MB. Keeping
-// them all would take memory that grows with the path.
-const max_excerpts = 1024
 
 // A range may be asked for with any numbers that aren't negative, however large.
 pub type Steps = Int where it >= 0
@@ -50,23 +45,12 @@ pub type Reader {
   end: Size = 0,
   // It's kept from one range to the next.
   cursor: Cursor? = none,
-  seen: Seen = Seen.new(max_excerpts),
-  // Its steps before `step` have been given, and are remembered before anything else is.
-  backlog: Backlog? = none,
+  memory: Memory = Memory.new(),
   // The caller is lent this copy of the steps that are remembered, so as not to change those.
   recalled: List<BlockId> = [],
 }
   claim @step <= @end <= @index.length
-  claim if @backlog is some(backlog) {
-    @seen.gap_start <= backlog.first <= @step < backlog.end <= min(@end, @seen.gap_end)
-  }
-
-// All that it remembers, counting the backlog.
-spec fn Reader.remembered(self) -> Seen {
-  var seen = @seen
-  if @backlog is some(backlog) { backlog.store(@step, edit seen) }
-  seen
-}
+  claim @memory.can_go_on(@step, @end)
 
 // Opens a stream of `size` bytes that was made with `map`. `fetch(at, size)` has to return just
 // that many of its bytes from that place, as `io.File.read_exact` does, or else none or a failure.
@@ -99,8 +83,8 @@ pub fn Reader.length(self) -> Size { @index.length }
 pub fn Reader.start_range(edit self, first: Steps, count: Steps) fails PastTheEnd {
   claim never panics
   claim terminates
-  claim identical(self, Reader { ..old self, step: @step, end: @end, seen: @seen, backlog: none })
-  claim identical(@seen, (old self).remembered())
+  claim identical(self, Reader { ..old self, step: @step, end: @end, memory: @memory })
+  claim identical(@memory, (old @memory).caught_up())
   claim @length() == (old self).length()
   claim if first > @length() {
     fails PastTheEnd and @step == @end
@@ -108,7 +92,7 @@ pub fn Reader.start_range(edit self, first: Steps, count: Steps) fails PastTheEn
     succeeds and @step == first and @end == min(first + count, @length())
   }
 
-  @clear_backlog()
+  @memory.catch_up()
   (@step, @end) = (0, 0)
   if first > @length() { fail PastTheEnd { length: @length() } }
   (@step, @end) = (first, first + min(count, @length() - first))
@@ -119,22 +103,29 @@ pub fn Reader.start_range(edit self, first: Steps, count: Steps) fails PastTheEn
 pub fn Reader.next<E>(edit self, fetch: fn(Size, Size) -> List<u8>? fails E) -> edit [BlockId]?
     fails E | BadStream | NotSupplied {
   if @step == @end { return none }
-  if @seen.recall(@step, @end) is some(steps) {
-    @step += steps.size
-    @recalled = steps
-    return @recalled[..]
+  match @memory.recall(@step, @end) {
+    :found(steps) => {
+      @step += steps.size
+      @recalled = steps
+      @recalled[..]
+    }
+    :missing(missing_end) => {
+      (from, to) = @decode_piece(missing_end, fetch)
+      @memory.add(@step, @decoder.batch[from..to], missing_end, @decoder)
+      @step += to - from
+      @decoder.batch[from..to]
+    }
   }
-
-  (from, to) = @fill_batch(fetch)
-  @decoder.batch[from..to]
 }
 
-// Decodes until the decoder's batch has the range's next steps, and returns where they are in it.
-// They stop short of any that are remembered, and are remembered from now on.
-fn Reader.fill_batch<E>(edit self, fetch: fn(Size, Size) -> List<u8>? fails E) -> (Size, Size)
-    fails E | BadStream | NotSupplied {
-  require @step < @end
-  proved require @seen.gap_start <= @step < @seen.gap_end
+// Decodes until the decoder's batch has the range's next step. Returns where that is in the batch,
+// and where the steps after it stop, which is by `end` in the path.
+fn Reader.decode_piece<E>(
+  edit self,
+  end: Size,
+  fetch: fn(Size, Size) -> List<u8>? fails E,
+) -> (Size, Size) fails E | BadStream | NotSupplied {
+  require @step < end <= @end
 
   // The cursor is only put back if all goes well, so after a failure the section is started again.
   var cursor = match @cursor.take() {
@@ -148,42 +139,10 @@ fn Reader.fill_batch<E>(edit self, fetch: fn(Size, Size) -> List<u8>? fails E) -
     cursor.advance(edit @decoder, fetch)
   }
 
-  stop = min(min(cursor.batch_end, @end), @seen.gap_end)
-  (from, to) = (@step - cursor.batch_start, stop - cursor.batch_start)
-  if stop < (@backlog?.end else 0) {
-    @step = stop
-  } else {
-    @clear_backlog()
-    @seen.add(@step, @decoder.batch[from..to])
-    @step = stop
-    @backlog = @backlog_ahead()
-  }
-
-  cursor.step = stop
+  cursor.step = min(cursor.batch_end, end)
+  piece = (@step - cursor.batch_start, cursor.step - cursor.batch_start)
   @cursor = cursor
-  (from, to)
-}
-
-fn Reader.clear_backlog(edit self) {
-  claim identical(self, Reader { ..old self, seen: (old self).remembered(), backlog: none })
-  claim if old @seen.gap_start <= @step < old @seen.gap_end {
-    @seen.gap_start <= @step and @seen.gap_end == old @seen.gap_end
-  }
-
-  if @backlog.take() is some(backlog) { backlog.store(@step, edit @seen) }
-}
-
-// Returns the range's next steps if they only go round a lap, and for long enough that putting them
-// off saves more than it takes to copy that lap. The decoder's batch is used up if there are any.
-fn Reader.backlog_ahead(self) -> Backlog? {
-  claim never panics
-  claim if result is some(backlog) {
-    backlog.first == @step < backlog.end <= min(@end, @seen.gap_end)
-  }
-
-  size = min(min(@end, @seen.gap_end) - @step, @decoder.lap_steps_ahead())
-  lap = try @decoder.lap_ahead(size - @seen.room())
-  Backlog { first: @step, end: @step + size, lap }
+  piece
 }
 
 // Takes the decoder to the start of the section that has the range's next step.

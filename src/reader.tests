@@ -22,7 +22,7 @@ test "a range gives the same steps whatever was read before it" (seed: Int, extr
   stream = encoder.finish()
 
   var reader = Reader.open(mixed_map(), stream.size, (at, size) => supplied(stream, at, size))
-  reader.seen = Seen.new(40)
+  reader.memory = Memory.new(40)
   for _ in 0..40 {
     near = reader.step + rng.between(-1, 1) * rng.below(1 << rng.below(16))
     (first, count) = (near.clamp(0, path.size), rng.below(1 << rng.below(15)))
@@ -66,7 +66,7 @@ test "steps in a row are remembered as one range's would be, however they're pag
   encoder.push(path)
   stream = encoder.finish()
   var reader = Reader.open(mixed_map(), stream.size, (at, size) => supplied(stream, at, size))
-  reader.seen = Seen.new(20)
+  reader.memory = Memory.new(20)
 
   // One range would fill all 20 slots. Each row of steps is allowed to waste two.
   habits = if second is some(other) { [habit, other].list() } else { [habit].list() }
@@ -99,7 +99,7 @@ test "the last steps that were given are remembered, wherever a long range stops
   encoder.push(path)
   stream = encoder.finish()
   var reader = Reader.open(mixed_map(), stream.size, (at, size) => supplied(stream, at, size))
-  reader.seen = Seen.new(20)
+  reader.memory = Memory.new(20)
   for _ in 0..6 {
     first = rng.below(path.size)
     reader.start_range(first, rng.below(2 * path.size))

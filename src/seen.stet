@@ -1,4 +1,4 @@
-// Remembers the steps that a reader has given lately, so that they needn't be decoded again.
+// The slots of a reader's memory. memory.stet says which steps are stored here, and when.
 
 import ./code_map { BlockId }
 
@@ -6,8 +6,7 @@ import ./code_map { BlockId }
 // excerpt, the allocator would hold on to several times as much memory.
 const slot_size = 256
 
-// How many slots there are.
-pub type Capacity = Size where 0 < it <= 1 << 32
+pub type SlotCount = Size where 0 < it <= 1 << 32
 
 // Some steps in a row, which are at the start of a slot.
 type Excerpt { first: Size, size: Size, slot: Size }
@@ -15,18 +14,26 @@ type Excerpt { first: Size, size: Size, slot: Size }
 fn Excerpt.end(self) -> Int { @first + @size }
 fn Excerpt.start(self) -> Int { @slot * slot_size }
 
+// Steps that no slot has. `recall` finds a gap whenever it lacks a step, and three things rely on
+// it.
+// - Steps can only be added inside it, so none is ever stored twice. Adding moves its start on.
+// - Its end is where a reader stops decoding, and goes back to steps that are remembered.
+// - Asking for a step inside it needs no search and changes nothing, so a backlog can wait there.
+pub data Gap { start: Size = 0, end: Size = 0 }
+
+// Some steps, or the number of the step that they're missing up to.
+pub type Recall = found(List<BlockId>) | missing(Size)
+
 pub type Seen {
-  capacity: Capacity,
+  max_slots: SlotCount,
   slots: List<BlockId> = [],
   // The one that was used last comes last.
   excerpts: Deque<Excerpt> = Deque(),
   // The slots that have been emptied.
   spare: List<Size> = [],
-  // It has none of the steps between these, which saves a search for each piece of a long read.
-  pub readonly gap_start: Size = 0,
-  pub readonly gap_end: Size = 0,
+  pub readonly gap: Gap = Gap {},
 }
-  claim @excerpts.size + @spare.size <= @capacity
+  claim @excerpts.size + @spare.size <= @max_slots
   claim @slots.size == (@excerpts.size + @spare.size) * slot_size
   claim every excerpt in @excerpts {
     excerpt.size <= slot_size and excerpt.slot < @excerpts.size + @spare.size
@@ -35,8 +42,8 @@ pub type Seen {
   claim every slot: Size {
     @excerpts.count(excerpt => excerpt.slot == slot) + @spare.count(other => other == slot) <= 1
   }
-  claim every excerpt in @excerpts { excerpt.end() <= @gap_start or @gap_end <= excerpt.first }
-  claim every method { @capacity == old @capacity }
+  claim every excerpt in @excerpts { excerpt.end() <= @gap.start or @gap.end <= excerpt.first }
+  claim every method { @max_slots == old @max_slots }
 
 pub spec fn Seen.has(self, step: Int) -> Bool {
   any excerpt in @excerpts { excerpt.first <= step < excerpt.first + excerpt.size }
@@ -61,58 +68,79 @@ pub spec fn Seen.agrees_with(self, path: [BlockId]) -> Bool {
   }
 }
 
-pub fn Seen.new(capacity: Capacity) -> Seen { Seen { capacity } }
+pub fn Seen.new(max_slots: SlotCount) -> Seen { Seen { max_slots } }
 
 // Returns the most steps that it can have.
-pub fn Seen.room(self) -> Size { @capacity * slot_size }
+pub fn Seen.capacity(self) -> Size { @max_slots * slot_size }
 
-// Returns a copy of some of the steps from `first` up to `end`. If it lacks the first of them, it
-// returns none, and has no others before `gap_end`.
-pub fn Seen.recall(edit self, first: Size, end: Size) -> List<BlockId>? {
+// Returns a copy of some of the steps from `first` up to `end`. If it lacks the first of them, that
+// starts its gap, and it says how many more are missing.
+pub fn Seen.recall(edit self, first: Size, end: Size) -> Recall {
   require first < end
   claim never panics
   claim terminates
-  claim (result is not none) == (old self).has(first)
+  claim (result is :found(_)) == (old self).has(first)
   claim every step: Int { @has(step) == (old self).has(step) }
   claim match result {
-    some(steps) => 0 < steps.size <= end - first
-    none => @gap_start <= first < @gap_end
+    :found(steps) => 0 < steps.size <= end - first
+    :missing(until) => @gap.start <= first < @gap.end and until == min(@gap.end, end)
   }
 
   claim every path: [BlockId] {
     if (old self).agrees_with(path) {
-      @agrees_with(path) and if result is some(steps) { is_at(steps, first, path) } else { true }
+      @agrees_with(path) and if result is :found(steps) { is_at(steps, first, path) } else { true }
     }
   }
 
-  claim if old @gap_start <= first < old @gap_end { identical(self, old self) }
+  claim if old @gap.start <= first < old @gap.end { identical(self, old self) }
 
-  if @gap_start <= first < @gap_end { return none }
-  var gap_end: Size = 1 << 56
+  if not @gap.start <= first < @gap.end {
+    match @find(first) {
+      :in_excerpt(position) => {
+        excerpt = @excerpts[position]
+        @bring_last(position)
+        from = excerpt.start() + first - excerpt.first
+        return :found(copy @slots[from..from + min(excerpt.end(), end) - first])
+      }
+      :in_gap(gap) => @gap = gap
+    }
+  }
+
+  :missing(min(@gap.end, end))
+}
+
+type Location = in_excerpt(Size) | in_gap(Gap)
+
+// Returns the position of the excerpt that has this step, or else the gap that starts with it.
+inline fn Seen.find(self, step: Size) -> Location {
+  claim match result {
+    :in_excerpt(at) => at < @excerpts.size and @excerpts[at].first <= step < @excerpts[at].end()
+    :in_gap(gap) => gap.start == step
+      and (step < gap.end or step == 1 << 56)
+      and every excerpt in @excerpts { excerpt.end() <= gap.start or gap.end <= excerpt.first }
+  }
+
+  var end: Size = 1 << 56
   for position in reverse 0..@excerpts.size {
-    // None of the excerpts so far has a step from `first` up to `gap_end`.
+    // None of the excerpts so far has a step from `step` up to `end`.
     invariant every i in position..@excerpts.size {
-      @excerpts[i].end() <= first or gap_end <= @excerpts[i].first
+      @excerpts[i].end() <= step or end <= @excerpts[i].first
     }
 
-    if first < @excerpts[position].first {
-      gap_end = min(gap_end, @excerpts[position].first)
-    } else if first < @excerpts[position].end() {
-      excerpt = @excerpts.remove(position)
-      @excerpts.push_back(excerpt)
-      from = excerpt.start() + first - excerpt.first
-      return copy @slots[from..from + min(excerpt.end(), end) - first]
+    if step < @excerpts[position].first {
+      end = min(end, @excerpts[position].first)
+    } else if step < @excerpts[position].end() {
+      return :in_excerpt(position)
     }
   }
 
-  (@gap_start, @gap_end) = (first, gap_end)
-  none
+  :in_gap(Gap { start: step, end })
 }
 
 // Adds steps that `recall` has just found to be missing. To make room, it forgets those that were
 // used longest ago.
 pub simd fn Seen.add(edit self, first: Size, steps: [BlockId]) {
-  require @gap_start <= first, first + steps.size <= @gap_end
+  require @gap.start <= first, first + steps.size <= @gap.end
   claim never panics
   claim terminates
   claim every path: [BlockId] {
@@ -121,23 +149,26 @@ pub simd fn Seen.add(edit self, first: Size, steps: [BlockId]) {
 
   // Nothing is forgotten while there's room.
   claim every step: Int {
-    if old @excerpts.size + steps.size.ceil_div(slot_size) <= @capacity {
+    if old @excerpts.size + steps.size.ceil_div(slot_size) <= @max_slots {
       @has(step) == ((old self).has(step) or first <= step < first + steps.size)
     }
   }
 
   // The rest of the gap is still known.
-  claim @gap_start <= first + steps.size
-  claim @gap_end == old @gap_end or first + steps.size == old @gap_end
+  claim @gap.start <= first + steps.size
+  claim @gap.end == old @gap.end or first + steps.size == old @gap.end
 
   // Steps in a row share slots, whichever of them were given first.
-  if first == @gap_start { _ = @bring_last(excerpt => excerpt.end() == first) }
+  if 0 < first and first == @gap.start and @find(first - 1) is :in_excerpt(before) {
+    @bring_last(before)
+  }
+
   var done = 0
   while done < steps.size {
     invariant @excerpts.size + (steps.size - done).ceil_div(slot_size)
       <= old @excerpts.size + steps.size.ceil_div(slot_size)
     invariant every step: Int {
-      if old @excerpts.size + steps.size.ceil_div(slot_size) <= @capacity {
+      if old @excerpts.size + steps.size.ceil_div(slot_size) <= @max_slots {
         @has(step) == ((old self).has(step) or first <= step < first + done)
       }
     }
@@ -148,23 +179,20 @@ pub simd fn Seen.add(edit self, first: Size, steps: [BlockId]) {
   }
 
   end = first + steps.size
-  if end == @gap_end and @bring_last(excerpt => excerpt.first == end) { @close_up() }
+  if end == @gap.end and @find(end) is :in_excerpt(after) {
+    @bring_last(after)
+    @close_up()
+  }
 }
 
-// Counts the excerpt that's wanted as the one used last, and says whether there is one.
-inline fn Seen.bring_last(edit self, is_wanted: fn(Excerpt) -> Bool) -> Bool {
+// Counts an excerpt as the one that was used last.
+inline fn Seen.bring_last(edit self, position: Size) {
+  proved require position < @excerpts.size
   claim @has_same_steps(old self) and @excerpts.size == old @excerpts.size
-  claim @gap_start == old @gap_start and @gap_end == old @gap_end
+  claim @gap == old @gap and @slots == old @slots
 
-  for position in reverse 0..@excerpts.size {
-    if is_wanted(@excerpts[position]) {
-      excerpt = @excerpts.remove(position)
-      @excerpts.push_back(excerpt)
-      return true
-    }
-  }
-
-  false
+  excerpt = @excerpts.remove(position)
+  @excerpts.push_back(excerpt)
 }
 
 // Packs the latest excerpts toward their end, for as long as they're in a row. That leaves any room
@@ -172,10 +200,10 @@ inline fn Seen.bring_last(edit self, is_wanted: fn(Excerpt) -> Bool) -> Bool {
 fn Seen.close_up(edit self) {
   claim never panics
   claim terminates
-  claim @has_same_steps(old self) and @gap_start == 0
+  claim @has_same_steps(old self) and @gap.start == 0
 
   // An excerpt may come to lie across the gap that has just been filled.
-  (@gap_start, @gap_end) = (0, 0)
+  @gap = Gap {}
   for position in reverse 1..@excerpts.size {
     if @excerpts[position - 1].end() != @excerpts[position].first { return }
     @top_up(position)
@@ -184,11 +212,11 @@ fn Seen.close_up(edit self) {
 
 // Fills an excerpt from the end of the one before it, and drops that one if it's left empty.
 fn Seen.top_up(edit self, position: Size) {
-  proved require 0 < position < @excerpts.size, @gap_end == 0
+  proved require 0 < position < @excerpts.size, @gap.end == 0
   proved require @excerpts[position - 1].end() == @excerpts[position].first
   claim never panics
   claim terminates
-  claim @has_same_steps(old self) and @gap_end == 0 and @excerpts.size >= old @excerpts.size - 1
+  claim @has_same_steps(old self) and @gap.end == 0 and @excerpts.size >= old @excerpts.size - 1
 
   (earlier, later) = (@excerpts[position - 1], @excerpts[position])
   prove every at, other in @excerpts { other.slot != later.slot or at == position }
@@ -206,10 +234,10 @@ fn Seen.top_up(edit self, position: Size) {
 
 // Adds as many of these as fit in one excerpt, and returns how many that is.
 inline fn Seen.add_some(edit self, first: Size, steps: [BlockId]) -> Size {
-  proved require steps.size > 0, @gap_start <= first, first + steps.size <= @gap_end
+  proved require steps.size > 0, @gap.start <= first, first + steps.size <= @gap.end
   claim never panics
   claim terminates
-  claim 0 < result <= steps.size and @gap_start == first + result and @gap_end == old @gap_end
+  claim 0 < result <= steps.size and @gap.start == first + result and @gap.end == old @gap.end
   claim @excerpts.size + (steps.size - result).ceil_div(slot_size)
     <= old @excerpts.size + steps.size.ceil_div(slot_size)
   claim every path: [BlockId] {
@@ -217,7 +245,7 @@ inline fn Seen.add_some(edit self, first: Size, steps: [BlockId]) -> Size {
   }
 
   claim every step: Int {
-    if old @excerpts.size < @capacity {
+    if old @excerpts.size < @max_slots {
       @has(step) == ((old self).has(step) or first <= step < first + result)
     }
   }
@@ -228,8 +256,8 @@ inline fn Seen.add_some(edit self, first: Size, steps: [BlockId]) -> Size {
     @excerpts.pop_back()
   } else if @spare.pop() is some(slot) {
     excerpt.slot = slot
-  } else if @excerpts.size < @capacity {
-    @slots.reserve_exact(@capacity * slot_size - @slots.size)
+  } else if @excerpts.size < @max_slots {
+    @slots.reserve_exact(@max_slots * slot_size - @slots.size)
     @slots.grow_by(slot_size, 0)
   } else {
     excerpt.slot = @excerpts[0].slot
@@ -244,6 +272,6 @@ inline fn Seen.add_some(edit self, first: Size, steps: [BlockId]) -> Size {
 
   excerpt.size += count
   @excerpts.push_back(excerpt)
-  @gap_start = first + count
+  @gap.start = first + count
   count
 }

@@ -26,7 +26,7 @@ pub fn next_is_safe(edit reader: Reader, fetch: fn(Size, Size) -> List<u8>?) -> 
   }
 
   // A step that's remembered is given with no fetching or decoding.
-  claim if (old reader).seen.has(old reader.step) {
+  claim if (old reader).memory.has_stored(old reader.step) {
     succeeds
       and supply.exactly never called
       and identical((reader.decoder, reader.cursor), (old reader.decoder, old reader.cursor))
