@@ -4,7 +4,8 @@ import ./code_map { BlockId, CodeMap }
 import ./detours { Detour, DetourWriter, Route }
 import ./frames { Frame, FrameWriter, frame_size, spaced_version, unspaced_version }
 import ./graph { JunctionId, Kind, Row, max_stretch, row_size }
-import ./index { IndexWriter, Spacing }
+import ./index { Spacing }
+import ./index_writer { IndexWriter }
 import ./laps { last_end }
 import ./repeats { Repeat }
 import ./turns { Distance, TurnWriter }

@@ -6,9 +6,10 @@ import ./bad_stream { BadStream }
 import ./code_map { BlockId, CodeMap }
 import ./decoder { Decoder, batch_size }
 import ./frames { FrameReader, Version, header_size, spaced_version }
-import ./index { Checksums, Index }
+import ./index { Index }
 import ./memory { Memory }
-import ./supply { NotSupplied, max_fetch }
+import ./place_reader { PlaceReader }
+import ./supply { NotSupplied }
 
 // A range may be asked for with any numbers that aren't negative, however large.
 pub type Steps = Int where it >= 0
@@ -21,8 +22,8 @@ PastTheEnd is Shown {
   }
 }
 
-// How far the decoder has got through a section. Those of its steps and bytes that are left go from
-// `step` and `byte` up to their ends.
+// How far the decoder has got through a section. Its steps that are left go from `step` up to
+// `step_end`.
 type Cursor {
   // The decoder's batch has the steps from `batch_start` up to `batch_end`. Those before `step` may
   // have been lent to the caller, who's free to change them, so they're never used again.
@@ -30,9 +31,7 @@ type Cursor {
   step: Size,
   batch_end: Size,
   step_end: Size,
-  byte: Size,
-  byte_end: Size,
-  checksums: Checksums,
+  input: PlaceReader,
 }
   claim @batch_start <= @step <= @batch_end <= min(@step_end, @batch_start + batch_size)
 
@@ -134,7 +133,7 @@ fn Reader.decode_piece<E>(
   }
 
   while cursor.batch_end <= @step {
-    decreases (cursor.step_end - cursor.batch_end, max(cursor.byte_end - cursor.byte, 0))
+    decreases (cursor.step_end - cursor.batch_end, cursor.input.bytes_left())
 
     cursor.advance(edit @decoder, fetch)
   }
@@ -157,13 +156,11 @@ fn Reader.enter_section<E>(edit self, fetch: fn(Size, Size) -> List<u8>? fails E
   }
 
   place = @index.find(@step, fetch)
-  (first_bytes, checksums) = place.open(fetch)
+  input = PlaceReader.open(place, fetch)
   @decoder.restart(@version, place.checksum_before)
-  @decoder.push(first_bytes)
   step = @step - @step % @index.spacing
   step_end = step + min(@index.spacing, @length() - step)
-  (byte, byte_end) = (place.start + first_bytes.size, place.end())
-  Cursor { batch_start: step, step, batch_end: step, step_end, byte, byte_end, checksums }
+  Cursor { batch_start: step, step, batch_end: step, step_end, input }
 }
 
 // Decodes the section's next batch, or else gives the decoder more of its bytes.
@@ -173,16 +170,8 @@ fn Cursor.advance<E>(edit self, edit decoder: Decoder, fetch: fn(Size, Size) -> 
   if count > @step_end - @batch_end { fail BadStream.damaged }
   (@batch_start, @step, @batch_end) = (@batch_end, @batch_end, @batch_end + count)
   if count == 0 {
-    decoder.push(@next_bytes(fetch))
+    decoder.push(@input.next_bytes(fetch))
   } else {
-    @checksums.confirm(decoder.checksum(), fetch)
+    @input.confirm(decoder.checksum(), fetch)
   }
-}
-
-fn Cursor.next_bytes<E>(edit self, fetch: fn(Size, Size) -> List<u8>? fails E) -> List<u8>
-    fails E | BadStream | NotSupplied {
-  if @byte >= @byte_end { fail BadStream.damaged }
-  bytes = supply.exactly(@byte, min(@byte_end - @byte, max_fetch), fetch)
-  @byte += bytes.size
-  bytes
 }
