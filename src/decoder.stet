@@ -314,18 +314,13 @@ inline fn Script.correct(edit self, edit walk: Walk, glide: Glide) -> Stretch fa
     (old walk).knowledge().guess(walk.graph, glide.junction) != walk.graph.first_step(result)
   }
 
-  edit junction = walk.junctions[glide.junction]
-  number = junction.number
   if glide.kind is :fork | :loop_fork {
-    walk.visits.note_fork(glide.junction)
-
     // There's only one other way to go, so it needs no correction.
-    stretch = walk.predictor.fork(edit junction, true, _ => false)
-    walk.predictor.laps.note_miss()
-    return stretch
+    return walk.miss_fork(glide.junction)
   }
 
   if glide.kind is :dead_end { fail :damaged }
+  number = walk.junctions[glide.junction].number
   choices = walk.graph.list(number).size
   if glide.kind is :open_return {
     if choices == 0 { fail :damaged }
@@ -335,11 +330,9 @@ inline fn Script.correct(edit self, edit walk: Walk, glide: Glide) -> Stretch fa
 
   // The wrong guess is left out of the choices.
   other = @turns.choice(choices - 1)
-  guess = walk.predictor.guess_switch(junction, true)
+  guess = walk.predictor.guess_switch(walk.junctions[glide.junction], true)
   choice = u32(other + Int(other >= guess.choice))
-  walk.visits.note_switch(glide.junction)
-  walk.predictor.learn_switch(edit junction, guess, choice)
-  walk.predictor.laps.note_miss()
+  walk.leave_switch(glide.junction, guess, choice)
   if glide.kind is :indirect_call { walk.returns.push(glide.junction) }
   walk.graph.arm(number, choice)
 }

@@ -362,21 +362,13 @@ fn Encoder.follow_fork(edit self, id: JunctionId, next: BlockId) -> Bool {
   claim if result { @walk.has_learned(old @walk, id, next) }
   claim if result { @draft.has_noted(old @draft, old @walk, id, next) }
 
-  edit fork = @walk.junctions[id]
+  fork = @walk.junctions[id]
   if next != @walk.graph.first_step(fork.first) and next != @walk.graph.first_step(fork.second) {
     return false
   }
 
-  @walk.visits.note_fork(id)
-  var is_right = true
-  _ = @walk.predictor.fork(edit fork, true, guess => {
-    is_right = @walk.graph.first_step(guess) == next
-    is_right
-  })
-
   // There's only one other way to go, so a wrong guess needs no correction.
-  @draft.note_guess(is_right)
-  if not is_right { @walk.predictor.laps.note_miss() }
+  @draft.note_guess(@walk.leave_fork(id, next))
   true
 }
 
@@ -389,17 +381,15 @@ fn Encoder.follow_switch(edit self, id: JunctionId, kind: Kind, next: BlockId) -
   claim if result { @walk.has_learned(old @walk, id, next) }
   claim if result { @draft.has_noted(old @draft, old @walk, id, next) }
 
-  edit junction = @walk.junctions[id]
-  choice = @walk.graph.find_target(junction.number, next) else return false
-  choices = @walk.graph.list(junction.number).size
-  guess = @walk.predictor.guess_switch(junction, true)
-  @walk.visits.note_switch(id)
-  @walk.predictor.learn_switch(edit junction, guess, u32(choice))
+  number = @walk.junctions[id].number
+  choice = @walk.graph.find_target(number, next) else return false
+  choices = @walk.graph.list(number).size
+  guess = @walk.predictor.guess_switch(@walk.junctions[id], true)
+  @walk.leave_switch(id, guess, u32(choice))
   @draft.note_guess(guess.choice == choice)
   if guess.choice != choice {
     // The wrong guess is left out of the choices.
     @draft.turns.put_choice(choice - Int(choice > guess.choice), choices - 1)
-    @walk.predictor.laps.note_miss()
   }
 
   if kind is :indirect_call { @walk.returns.push(id) }

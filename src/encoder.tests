@@ -230,7 +230,9 @@ test "nor if it has changed a fork's own outcomes, with no lap to overrule them"
   var encoder = near_loop_end(100)
   expect encoder.finds_repeat()
 
-  encoder.walk.junctions[1].record = history.Record.new()
+  var fork = copy encoder.walk.junctions[1]
+  fork.record = history.Record.new()
+  encoder.walk.revise(1, fork)
   expect not encoder.finds_repeat()
 }
 

@@ -142,7 +142,7 @@ pub spec fn Predictor.after_passes(self, before: Junction, passes: Int) -> (Pred
 
 // Guesses which way a fork goes. `is_right` is given the guess and says whether it is, which the
 // encoder knows from the path and the decoder from the stream. The truth is learned and returned.
-// If `is_right` fails, nothing has changed. After a wrong guess, call `laps.note_miss`.
+// If `is_right` fails, nothing has changed. leaving.stet does the rest of leaving a fork.
 //
 // Passing false for `has_lap` is quicker, if no lap is being followed.
 pub inline fn Predictor.fork<E>(

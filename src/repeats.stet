@@ -83,9 +83,10 @@ pub fn Repeat.skip(self, edit walk: Walk, rounds: Int) {
   claim walk.is_sound() and walk.graph == old walk.graph
 
   for branch in @branches {
-    edit junction = walk.junctions[branch.id]
+    var junction = copy walk.junctions[branch.id]
     junction.counter.add_passes(branch.passes *% u32.wrap(rounds))
     if branch.record_after is some(after) { junction.record.repeat(after, branch.visits, rounds) }
+    walk.revise(branch.id, junction)
   }
 
   walk.predictor.laps.skip(@period, rounds * @choices)
@@ -334,7 +335,7 @@ fn Rehearsal.restore(self, edit walk: Walk) {
   claim walk.predictor.laps.end == old walk.predictor.laps.end
 
   for id, visited in @branches {
-    walk.junctions[id] = visited.junction
+    walk.revise(id, visited.junction)
     if visited.switch is some(switch) { walk.predictor.switches[visited.junction.number] = switch }
   }
 

@@ -1,10 +1,12 @@
 // A walk along the map, with all that has been learned on it.
 
+part leaving
+
 import ./code_map { BlockId, nowhere }
 import ./graph { Graph, JunctionId, Kind, Row, Stretch, max_stretch, row_size }
 import ./laps { last_end, max_run }
 import ./lessons { Knowledge }
-import ./predictor { Junction, Predictor }
+import ./predictor { Junction, Predictor, SwitchGuess }
 import ./return_stack { ReturnStack }
 import ./visits { Visits }
 
@@ -14,13 +16,14 @@ type Bookmark { block: BlockId = nowhere, outcomes: u64 = 0 }
 pub type Walk {
   pub readonly graph: Graph,
   pub block: BlockId = nowhere,
-  pub junctions: List<Junction>,
+  // Nothing can be learned at a branch without changing its junction. So this is read-only, and
+  // other modules have to go through leaving.stet.
+  pub readonly junctions: List<Junction>,
   pub predictor: Predictor,
   // It holds the junctions that made the calls.
   pub returns: ReturnStack = ReturnStack.new(),
   bookmark: Bookmark = Bookmark {},
-  // Whatever learns from a fork or a switch has to note it here, or `restart` won't forget that.
-  pub visits: Visits,
+  pub readonly visits: Visits,
 }
   claim @graph.is_valid()
 
@@ -126,6 +129,10 @@ type Stop {}
 // `lay` is given a place, a row, and how many steps there are from that row on. If it returns
 // false, the glide stops at the junction before that stretch. It also stops at a dead end, when it
 // needs a guess and has none left, or once it has come to `limit`.
+//
+// It's one long function so that its place and its slices of the walk stay in registers. Calling
+// the walk's own methods instead took up to 8% more instructions. It leaves every branch through
+// leaving.stet, and only decides which way to do that.
 pub inline fn Walk.glide(
   edit self,
   edit glide: Glide,
@@ -170,10 +177,7 @@ pub inline fn Walk.glide(
         if @predictor.laps.end >= stop { fail Stop {} }
         if not @predictor.is_easy(fork, has_lap) { break }
         _ = confirm(rows, fork.first, at, lay)
-
-        // Only a lap can make a fork easy on its first visit.
-        if has_lap { @visits.note_fork(id) }
-        stretch = @predictor.take_usual(edit fork)
+        stretch = learn_easy_fork(edit @predictor, edit @visits, edit fork, id, has_lap)
 
         // README.md relies on this step and the two like it, though no other proof does.
         prove knows(@predictor, junctions, @returns).has_guessed(before, @graph, id, stretch)
@@ -189,7 +193,7 @@ pub inline fn Walk.glide(
         if at >= limit or @predictor.laps.end >= stop { fail Stop {} }
         if junction.counter.expects_exit() {
           _ = confirm(rows, junction.second, at, lay)
-          stretch = @predictor.take_exit(edit junction)
+          stretch = learn_loop_exit(edit @predictor, edit junction)
 
           // The loop's exit is guessed and learned as it would be with no spin.
           prove knows(@predictor, junctions, @returns).has_guessed(before, @graph, id, stretch)
@@ -201,15 +205,15 @@ pub inline fn Walk.glide(
       var stretch = Stretch {}
       if kind is :fork | :loop_fork {
         if @predictor.laps.end >= stop { fail Stop {} }
-        @visits.note_fork(id)
-        stretch = @predictor.fork(edit junction, has_lap, guess => confirm(rows, guess, at, lay))
+        stretch = learn_fork(edit @predictor, edit @visits, edit junction, id, has_lap, guess => {
+          confirm(rows, guess, at, lay)
+        })
       } else if kind is :switch | :indirect_call {
         if @predictor.laps.end >= stop { fail Stop {} }
         guess = @predictor.guess_switch(junction, has_lap)
         stretch = arms[guess.first_arm + guess.choice]
         _ = confirm(rows, stretch, at, lay)
-        @visits.note_switch(id)
-        @predictor.learn_switch(edit junction, guess, guess.choice)
+        learn_switch(edit @predictor, edit @visits, edit junction, id, guess, guess.choice)
         if kind is :indirect_call { @returns.push(id) }
       } else if kind is :open_return {
         if @predictor.laps.end >= stop { fail Stop {} }
@@ -243,55 +247,4 @@ inline fn confirm(rows: [Row], guess: Stretch, at: Size, lay: fn(Size, Row, Size
   }
 
   true
-}
-
-// Makes many passes at once of a loop whose only junction is its fork, and returns the place after
-// them.
-inline fn spin(
-  edit predictor: Predictor,
-  edit fork: Junction,
-  rows: [Row],
-  from: Size,
-  limit: Size,
-  stop: Int,
-  lay: fn(Size, Row, Size) -> Bool,
-) -> Size {
-  proved require predictor.laps.lap == 0, fork.counter.is_certain()
-  proved require from < limit, predictor.laps.end <= stop <= last_end
-  proved require fork.first.size > 0, fork.first.stride > 0, fork.first.row + 1 < rows.size
-  claim terminates
-  claim predictor.has_noted(predictor.laps.end - old predictor.laps.end, old predictor)
-  claim old predictor.laps.end <= predictor.laps.end <= stop and result <= limit
-  claim predictor.laps.end - old predictor.laps.end <= result - from
-  claim predictor.switches == old predictor.switches and fork.has_ways_of(old fork)
-
-  // It only makes passes that the loop counter expects.
-  claim predictor.laps.end - old predictor.laps.end
-    <= min(max_run, (old fork).counter.passes_left())
-  claim identical(
-    (predictor, fork),
-    (old predictor).after_passes(old fork, predictor.laps.end - old predictor.laps.end),
-  )
-
-  Stretch { row, size, stride, .. } = fork.first
-  front = rows[row]
-  back = rows[row + 1]
-  var passes = Int(fork.counter.passes_left()), end = from + passes * size
-  if passes > max_run or end > limit or predictor.laps.end + passes > stop {
-    passes = min(min(passes, max_run), min(stop - predictor.laps.end, (limit - from) / size))
-    end = from + passes * size
-  }
-
-  var at = from
-  while at < end {
-    if not (lay(at, front, end - at) and lay(at + row_size, back, max(end - at - row_size, 0))) {
-      (passes, end) = ((at - from) / size, at)
-      break
-    }
-
-    at += stride
-  }
-
-  predictor.take_passes(edit fork, passes)
-  end
 }

@@ -1,0 +1,143 @@
+// Every way to leave a fork or a switch. Besides teaching the predictor, each has two duties.
+// - It adds the branch to the walk's visits, or `Walk.restart` wouldn't forget what was learned.
+// - It tells the laps of a wrong guess, which is when they look for another lap.
+//
+// The encoder and the decoder call the methods. A glide has borrowed the junctions, so it calls the
+// functions behind those, which take just the fields that they change.
+
+part of walk
+
+// Leaves a fork for `next`, which is one of its successors, and says whether that was the guess.
+pub inline fn Walk.leave_fork(edit self, id: JunctionId, next: BlockId) -> Bool {
+  var is_right = true
+  _ = learn_fork(edit @predictor, edit @visits, edit @junctions[id], id, true, guess => {
+    is_right = @graph.first_step(guess) == next
+    is_right
+  })
+
+  is_right
+}
+
+// Leaves a fork by the way that isn't guessed, and returns that stretch.
+pub inline fn Walk.miss_fork(edit self, id: JunctionId) -> Stretch {
+  learn_fork(edit @predictor, edit @visits, edit @junctions[id], id, true, _ => false)
+}
+
+// Leaves a switch or an indirect call by this choice. `guess` is from `Predictor.guess_switch`.
+pub inline fn Walk.leave_switch(edit self, id: JunctionId, guess: SwitchGuess, choice: u32) {
+  learn_switch(edit @predictor, edit @visits, edit @junctions[id], id, guess, choice)
+}
+
+// Replaces what's known of a branch that a rehearsal has left, and so is already among the visits.
+pub inline fn Walk.revise(edit self, id: JunctionId, junction: Junction) {
+  @junctions[id] = junction
+}
+
+// `has_lap` and `is_right` are as for `Predictor.fork`.
+inline fn learn_fork<E>(
+  edit predictor: Predictor,
+  edit visits: Visits,
+  edit fork: Junction,
+  id: JunctionId,
+  has_lap: Bool,
+  is_right: fn(Stretch) -> Bool fails E,
+) -> Stretch fails E {
+  visits.note_fork(id)
+  var was_right = true
+  stretch = predictor.fork(edit fork, has_lap, guess => {
+    was_right = is_right(guess)
+    was_right
+  })
+
+  if not was_right { predictor.laps.note_miss() }
+  stretch
+}
+
+inline fn learn_switch(
+  edit predictor: Predictor,
+  edit visits: Visits,
+  edit switch: Junction,
+  id: JunctionId,
+  guess: SwitchGuess,
+  choice: u32,
+) {
+  visits.note_switch(id)
+  predictor.learn_switch(edit switch, guess, choice)
+  if choice != guess.choice { predictor.laps.note_miss() }
+}
+
+// The rest are a glide's short ways, for guesses that are right. For speed, they don't add a fork
+// to the visits if its loop counter shows that it's there. A new counter isn't certain and expects
+// the exit, and each of these requires one that's otherwise.
+
+// Takes the usual way out of a fork that `Predictor.is_easy`.
+inline fn learn_easy_fork(
+  edit predictor: Predictor,
+  edit visits: Visits,
+  edit fork: Junction,
+  id: JunctionId,
+  has_lap: Bool,
+) -> Stretch {
+  proved require has_lap or not fork.counter.expects_exit()
+
+  if has_lap { visits.note_fork(id) }
+  predictor.take_usual(edit fork)
+}
+
+// Takes the exit that a loop's counter expects, after a spin.
+inline fn learn_loop_exit(edit predictor: Predictor, edit fork: Junction) -> Stretch {
+  proved require fork.counter.is_certain()
+
+  predictor.take_exit(edit fork)
+}
+
+// Makes many passes at once of a loop whose only junction is its fork, and returns the place after
+// them.
+inline fn spin(
+  edit predictor: Predictor,
+  edit fork: Junction,
+  rows: [Row],
+  from: Size,
+  limit: Size,
+  stop: Int,
+  lay: fn(Size, Row, Size) -> Bool,
+) -> Size {
+  proved require predictor.laps.lap == 0, fork.counter.is_certain()
+  proved require from < limit, predictor.laps.end <= stop <= last_end
+  proved require fork.first.size > 0, fork.first.stride > 0, fork.first.row + 1 < rows.size
+  claim terminates
+  claim predictor.has_noted(predictor.laps.end - old predictor.laps.end, old predictor)
+  claim old predictor.laps.end <= predictor.laps.end <= stop and result <= limit
+  claim predictor.laps.end - old predictor.laps.end <= result - from
+  claim predictor.switches == old predictor.switches and fork.has_ways_of(old fork)
+
+  // It only makes passes that the loop counter expects.
+  claim predictor.laps.end - old predictor.laps.end
+    <= min(max_run, (old fork).counter.passes_left())
+  claim identical(
+    (predictor, fork),
+    (old predictor).after_passes(old fork, predictor.laps.end - old predictor.laps.end),
+  )
+
+  Stretch { row, size, stride, .. } = fork.first
+  front = rows[row]
+  back = rows[row + 1]
+  var passes = Int(fork.counter.passes_left()), end = from + passes * size
+  if passes > max_run or end > limit or predictor.laps.end + passes > stop {
+    passes = min(min(passes, max_run), min(stop - predictor.laps.end, (limit - from) / size))
+    end = from + passes * size
+  }
+
+  var at = from
+  while at < end {
+    if not (lay(at, front, end - at) and lay(at + row_size, back, max(end - at - row_size, 0))) {
+      (passes, end) = ((at - from) / size, at)
+      break
+    }
+
+    at += stride
+  }
+
+  predictor.take_passes(edit fork, passes)
+  end
+}
