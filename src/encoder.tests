@@ -5,12 +5,10 @@ import surprises { Block }
 import /bench/made_up { Program, Recipe }
 import /bench/regular
 import /tests/samples { Shapes, blocks_of, laps_of, mixed_map, wander }
-import ./candidates
 import ./decoder
-import ./history
 
 // Returns how many of the steps it only compared with a repeat.
-fn expect_same_as_stepping(map: CodeMap, path: [BlockId], steps_at_a_time: Int) -> Int {
+pub fn expect_same_as_stepping(map: CodeMap, path: [BlockId], steps_at_a_time: Int) -> Int {
   var quick = Encoder.new(map), slow = Encoder.new(map), echoed = 0
   for piece in path.chunks(steps_at_a_time) {
     quick.push(piece)
@@ -77,13 +75,6 @@ test "so is a loop that's never guessed wrong, though it has no lap" {
   expect expect_same_as_stepping(CodeMap.new(regular.blocks), path, 1000) > path.size / 2
 }
 
-test "a rehearsal gives up in a circle that has no choices" {
-  // With no calls made, a return is guessed to go to block 0.
-  map = CodeMap.new([:return_to([]), :jump([1, 2]), :jump([])])
-  path = List.filled(5000, BlockId(1)) + List.filled(3000, BlockId(0))
-  expect expect_same_as_stepping(map, path, 7000) == 0
-}
-
 test "the short ways through a made-up program change nothing" {
   var program = Program.new(Recipe { functions: 4, luck: each(0.0, 0.3) }, each(0..4))
   var path = List.filled(100_000, BlockId(0))
@@ -91,22 +82,40 @@ test "the short ways through a made-up program change nothing" {
   _ = expect_same_as_stepping(CodeMap.new(program.blocks()), path, 4000)
 }
 
-fn after(blocks: [Block], path: [BlockId]) -> Encoder {
+// Returns an encoder's walk, once that has caught up with the steps that it has been given.
+pub fn walk_of(edit encoder: Encoder) -> Walk {
+  encoder.end_echo()
+  encoder.walk
+}
+
+pub fn walk_along(blocks: [Block], path: [BlockId]) -> Walk {
   var encoder = Encoder.new(CodeMap.new(blocks))
   encoder.push(path)
-  encoder.end_echo()
-  encoder
+  walk_of(edit encoder)
+}
+
+// Takes these steps one at a time, expects none to be a surprise, and returns how many were
+// guessed.
+pub fn expect_guessed(edit walk: Walk, steps: [BlockId]) -> Int {
+  var encoder = Encoder { walk, output: FrameWriter.new(0), index: none }
+  for next in steps {
+    encoder.walk.predictor.laps.make_room(1)
+    expect not encoder.step(next)
+  }
+
+  walk = encoder.walk
+  encoder.draft.right_guesses
 }
 
 // Checks both ends' walks, since each has its own ways to take a step.
 fn expect_restart_forgets(blocks: [Block], path: [BlockId]) {
-  (used, unused) = (after(blocks, path), after(blocks, []))
-  var decoded = List<BlockId>(), written = copy used.walk
-  var read = decoder.walk_after(CodeMap.new(blocks), used.finish(), edit decoded)
+  (map, unused) = (CodeMap.new(blocks), walk_along(blocks, []))
+  var decoded = List<BlockId>(), written = walk_along(blocks, path)
+  var read = decoder.walk_after(map, surprises.encode(map, path), edit decoded)
   written.restart()
   read.restart()
-  expect walk.are_alike(written, unused.walk) and written.visits == unused.walk.visits
-  expect walk.are_alike(read, unused.walk) and read.visits == unused.walk.visits
+  expect walk.are_alike(written, unused) and written.visits == unused.visits
+  expect walk.are_alike(read, unused) and read.visits == unused.visits
 }
 
 test "a walk that's restarted is just like a new one" (shapes: Shapes, seed: Int) {
@@ -120,137 +129,4 @@ test "so is one that has left each branch only once, whether a lap guessed it or
   blocks = List.filled_by(2500, id => Block.jump(List.filled_by(ways, n => BlockId(id + 1 + n))))
   path = List.filled_by(size, n => BlockId(3 * n / 2))
   expect_restart_forgets(blocks + List.filled(3, Block.jump([])), path)
-}
-
-// Rehearses from wherever it is, and says whether that found a repeat. If it did, its steps have to
-// be guessed right, and skipping them has to leave the walk just as taking them does.
-fn Encoder.finds_repeat(self) -> Bool {
-  var skipped = copy @walk, slow = copy self
-  found = repeats.rehearse(edit skipped)
-  expect walk.are_alike(skipped, @walk)
-
-  repeat = found else return false
-  rounds = min(repeat.max_rounds, 3)
-  repeat.skip(edit skipped, rounds)
-  for done in 0..rounds * repeat.size {
-    slow.walk.predictor.laps.make_room(1)
-    expect not slow.step(repeat.steps_after(done, 1)[0])
-  }
-
-  expect walk.are_alike(skipped, slow.walk)
-  expect slow.draft.right_guesses == @draft.right_guesses + rounds * repeat.guesses
-  true
-}
-
-test "a round isn't repeated if its return would go elsewhere the next time" {
-  // The loop calls block 3 from block 0. Block 5 calls it too, and then joins the loop.
-  blocks: List<Block> = [
-    :call([3], 1),
-    :jump([0, 2]),
-    :jump([]),
-    :jump([4]),
-    :return_to([]),
-    :call([3], 6),
-    :jump([1]),
-  ]
-  calm = [BlockId(0), 3, 4, 1].repeat(100)
-  expect after(blocks, calm + [0, 3]).finds_repeat()
-  expect not after(blocks, calm + [5, 3]).finds_repeat()
-}
-
-test "nor if it starts on a side road, which the next round wouldn't take" {
-  // Block 3 leads into the loop, but isn't a part of it.
-  blocks: List<Block> = [:jump([1]), :jump([0, 2]), :jump([]), :jump([1])]
-  calm = [BlockId(0), 1].repeat(100)
-  expect after(blocks, calm + [0]).finds_repeat()
-  expect not after(blocks, calm + [3]).finds_repeat()
-}
-
-test "nor if an interruption has just cleared the latest outcomes" {
-  calm = regular.run(100, i => i < 30).repeat(40)
-  expect after(regular.blocks, calm + [0]).finds_repeat()
-  expect not after(regular.blocks, calm + [0, 0]).finds_repeat()
-}
-
-test "nor if it has confirmed a trip, though its loop counter is as it was" {
-  blocks: List<Block> = [:jump([0, 1]), :jump([0])]
-  lap = [2, 100, 3, 3, 2, 100, 3, 2].flat_map(trip => List.filled(trip, BlockId(0)) + [1])
-  expect not after(blocks, lap.repeat(4)).finds_repeat()
-  expect after(blocks, lap.repeat(10)).finds_repeat()
-}
-
-test "nor if it has moved the weights, though its forks' own biases are as they were" {
-  lap: List<BlockId> = [0, 1, 1, 1, 1, 1, 0, 0, 0, 0, 1, 0, 1]
-  var encoder = after([:jump([0, 1]), :jump([0, 1])], lap.repeat(300))
-  expect encoder.finds_repeat()
-
-  // Other forks that shared their slots could do this.
-  for edit weight in encoder.walk.predictor.history.weights { weight -= weight.sign() }
-  expect not encoder.finds_repeat()
-}
-
-test "nor if it has made a switch's candidates surer" {
-  var encoder = after([:jump([0, 1, 2]), :jump([]), :jump([])], List.filled(100, BlockId(0)))
-  expect encoder.finds_repeat()
-
-  if each(true, false) {
-    encoder.walk.predictor.history.candidates = candidates.Candidates.new()
-  } else {
-    encoder.walk.predictor.switches[0].candidate = candidates.Candidate {}
-  }
-
-  expect not encoder.finds_repeat()
-}
-
-test "nor if it has changed which way a fork usually goes, though its count has only gone up" {
-  // Block 3's wrong guess finds a lap of high choices, which then guesses block 4's first one.
-  blocks: List<Block> = [:jump([]), :jump([0, 2]), :return_to([1, 3]), :jump([0, 4]), :jump([0, 4])]
-  calm = [BlockId(1), 2].repeat(1000) + [3, 4]
-  expect not after(blocks, calm).finds_repeat()
-  expect after(blocks, calm + [4]).finds_repeat()
-}
-
-test "a round has as many laps as it takes for a switch's tables to repeat" {
-  hub: List<Block> = [:jump([1, 2, 3, 4])] + List.filled(4, Block.jump([0]))
-  (arms, laps) = each(([1, 2, 3].list(), 1), ([1, 1, 2, 2, 3, 3], 2), ([1, 2, 3, 4], 3))
-  lap = arms.flat_map(arm => [0, BlockId(arm)].list())
-  var encoder = after(hub, lap.repeat(1000))
-  expect encoder.finds_repeat()
-  expect repeats.rehearse(edit encoder.walk)?.size == laps * lap.size
-}
-
-// Returns an encoder that's this many passes from the end of a loop whose count it's certain of.
-// The loop is too long to be a lap.
-fn near_loop_end(passes: Int) -> Encoder {
-  trip = List.filled(110_000, BlockId(1)) + [0]
-  after([:jump([1]), :jump([0, 1])], trip.repeat(7) + trip[..110_000 - passes])
-}
-
-test "nor if it has changed a fork's own outcomes, with no lap to overrule them" {
-  var encoder = near_loop_end(100)
-  expect encoder.finds_repeat()
-
-  var fork = copy encoder.walk.junctions[1]
-  fork.record = history.Record.new()
-  encoder.walk.revise(1, fork)
-  expect not encoder.finds_repeat()
-}
-
-test "a round stops repeating where a loop counter expects the loop to end" {
-  expect near_loop_end(each(1..=3)).finds_repeat()
-}
-
-test "whatever a rehearsal finds is so, at any step of any path" (shapes: Shapes, seed: Int) {
-  set_time_limit(120s)
-  blocks = blocks_of(shapes)
-  lap = wander(blocks, seed, 200)
-  var rng = random.new(seed), encoder = after(blocks, [])
-  for _ in 0..6 {
-    encoder.push(
-      if rng.chance(0.5) { lap.repeat(rng.below(12)) } else { wander(blocks, seed, 3000) }
-    )
-    encoder.push(wander(blocks, rng.below(100), rng.below(5)))
-    encoder.end_echo()
-    _ = encoder.finds_repeat()
-  }
 }

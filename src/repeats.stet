@@ -10,9 +10,10 @@ import ./candidates { Candidate }
 import ./code_map { BlockId }
 import ./graph { Graph, JunctionId, Kind, max_stretch }
 import ./history { Record, Weight }
-import ./lap_search { max_lap }
+import ./lap_search { max_depth, max_lap }
 import ./laps { Plan, max_room }
 import ./predictor { Junction, Predictor, Switch }
+import ./return_stack { ReturnStack }
 import ./trip_table
 import ./walk { Glide, Walk }
 
@@ -103,25 +104,19 @@ pub fn rehearse(edit walk: Walk) -> Repeat? {
 
   plan = try walk.predictor.laps.plan_rehearsal()
   walk.predictor.laps.make_room(plan.max_choices)
-  var rehearsal = Rehearsal {}
-  (outcomes, returns, log_end) =
-    (walk.predictor.history.outcomes, copy walk.returns, walk.predictor.laps.end)
-
-  var repeat: Repeat? = none
+  var rehearsal = Rehearsal.new(walk), repeat: Repeat? = none
   for done in 0..max_circuits {
     invariant walk.is_sound() and walk.graph == old walk.graph and rehearsal.fits(walk.graph)
     invariant rehearsal.is_tidy(done * max_junctions) and repeat is none
-    invariant walk.predictor.laps.end == log_end
+    invariant walk.predictor.laps.end == rehearsal.log_end
 
-    // From the same place and the same calls, the same choices take the same steps.
     is_back = rehearsal.walk_circuit(edit walk, plan, proof_only(done * max_junctions))
-      and walk.predictor.history.outcomes == outcomes
-      and walk.returns == returns
+      and rehearsal.context_is_same(walk)
     if not is_back { break }
 
     // The log ends with the same period as it did, so the next circuit can use the same room.
-    (circuits, choices) = (done + 1, walk.predictor.laps.end - log_end)
-    walk.predictor.laps.rewind(log_end)
+    (circuits, choices) = (done + 1, walk.predictor.laps.end - rehearsal.log_end)
+    walk.predictor.laps.rewind(rehearsal.log_end)
     if rehearsal.tables_are_same(walk) {
       repeat = rehearsal.repeat(walk, plan.period, choices, circuits)
     }
@@ -130,8 +125,6 @@ pub fn rehearse(edit walk: Walk) -> Repeat? {
   }
 
   rehearsal.restore(edit walk)
-  (walk.predictor.history.outcomes, walk.returns) = (outcomes, returns)
-  walk.predictor.laps.rewind(log_end)
   repeat
 }
 
@@ -141,10 +134,24 @@ type Rehearsal {
   // Those of the latest circuit.
   steps: List<BlockId> = [],
   guesses: Int = 0,
+  // `restore` puts back all the rest. These are saved at the start.
+  outcomes: u64,
+  returns: ReturnStack,
+  log_end: Size,
+  // And these by `prepare`, just before they first change.
   branches: Map<JunctionId, Visited> = Map(),
   trips: Map<trip_table.Position, trip_table.Slot> = Map(),
   weights: Map<history.Slot, Weight> = Map(),
   candidates: Map<history.Slot, Candidate> = Map(),
+}
+  claim @log_end >= max_depth
+
+fn Rehearsal.new(walk: Walk) -> Rehearsal {
+  Rehearsal {
+    outcomes: walk.predictor.history.outcomes,
+    returns: walk.returns,
+    log_end: walk.predictor.laps.end,
+  }
 }
 
 type Visited { junction: Junction, switch: Switch?, visits: Int = 0 }
@@ -156,7 +163,7 @@ spec fn Rehearsal.is_tidy(self, visits: Int) -> Bool {
 
 // Whether it's safe to put back all that has been saved.
 spec fn Rehearsal.fits(self, graph: Graph) -> Bool {
-  every id, visited in @branches {
+  (every call in @returns.calls() { graph.is_call(call) }) and every id, visited in @branches {
     visited.junction.fits(graph, id)
       and if visited.switch is some(switch) {
         switch.fits(graph, visited.junction.number) and graph.is_switch(id)
@@ -276,6 +283,11 @@ fn Rehearsal.save_trip(edit self, predictor: Predictor, junction: Junction, is_s
   _ = @trips.get_or_insert(position, predictor.trips.slots[position])
 }
 
+// From the same place and the same calls, the same choices take the same steps.
+fn Rehearsal.context_is_same(self, walk: Walk) -> Bool {
+  walk.predictor.history.outcomes == @outcomes and walk.returns == @returns
+}
+
 fn Rehearsal.tables_are_same(self, walk: Walk) -> Bool {
   @trips.all((position, slot) => walk.predictor.trips.slots[position] == slot)
     and @weights.all((slot, weight) => walk.predictor.history.weights[slot] == weight)
@@ -327,13 +339,16 @@ fn Rehearsal.repeat(edit self, walk: Walk, period: Size, choices: Int, circuits:
   }
 }
 
+// Leaves the walk as it was when the rehearsal began.
 fn Rehearsal.restore(self, edit walk: Walk) {
-  proved require walk.is_sound(), @fits(walk.graph)
+  proved require walk.is_sound(), @fits(walk.graph), @log_end <= walk.predictor.laps.end
   claim never panics
   claim terminates
   claim walk.is_sound() and walk.graph == old walk.graph
-  claim walk.predictor.laps.end == old walk.predictor.laps.end
+  claim walk.predictor.laps.end == @log_end
 
+  (walk.predictor.history.outcomes, walk.returns) = (@outcomes, @returns)
+  walk.predictor.laps.rewind(@log_end)
   for id, visited in @branches {
     walk.revise(id, visited.junction)
     if visited.switch is some(switch) { walk.predictor.switches[visited.junction.number] = switch }
