@@ -37,12 +37,12 @@ A detour is a step that the map doesn't allow. The first step of a path is alway
 - **A return** is guessed from a ring of the last 1,024 calls. Going where it says counts as on the map, even if the return doesn't list that block. The exception is a return that lists exactly one block. That isn't guessed, and leaves the map by going to any other.
 - **History tables** are looked up by three contexts: the branch's own last 16 bits of outcomes, and the last 12 and 48 bits of everyone's. A two-way branch adds up their weights, and a wider one takes the candidate with the most confidence.
 - **A loop counter** on each branch counts the runs of its usual successor. It expects the same count again, a steady stride, or whatever followed the last three counts before. It overrules the tables once it has been right often enough, unless they've been doing better.
-- **A lap** overrules them all. While one of `n` choices is followed, a fork or a switch is guessed to make the choice that any of them made `n` choices ago, if it has that many successors. A fork that's guessed this way leaves the history tables' weights as they are.
+- **A lap** overrules them all. While one with a *period* of `n` choices is followed, a fork or a switch is guessed to make the choice that any of them made `n` choices ago, if it has that many successors. A fork that's guessed this way leaves the history tables' weights as they are.
 
 ## Finding a lap
-A choice is a position among a fork's or a switch's sorted successors, and a path is taken to come after endless choices of 0. Each wrong guess of one drops the lap, and starts a search with each stride of 320, 160, 80, 40 and 20 in turn, until one finds a lap. A search's reach is its stride squared. It's skipped unless there have been twice that many choices since it was last made, or since the start.
+A choice is a position among a fork's or a switch's sorted successors, and a path is taken to come after endless choices of 0. Each wrong guess of one drops the lap, and starts a search with each stride of 320, 160, 80, 40 and 20 in turn, until one finds a period. A search's reach is its stride squared. It's skipped unless there have been twice that many choices since it was last made, or since the start.
 
-A search looks for the shortest lap within its reach that would have guessed the last `reach + stride` choices, including the one that was just missed.
+A search looks for the shortest period within its reach that would have guessed the last `reach + stride` choices, including the one that was just missed.
 
 ## Sections, in version 4
 The path is cut into sections of as many steps as the spacing, and the last may be shorter. An empty path has one, with no steps. Each is written as the frames of a path of its own would be, from nothing learned and no open calls, except that the checksums carry on and no frame is marked as the last.
@@ -68,4 +68,4 @@ A frame's checksum only ties it to what comes before. The digests tie it to the 
 | 24 | The place of the root, which ends where the trailer starts |
 
 ## Version 2
-It's still read, and differs only in that a search can miss a lap. For each multiple `m` of the stride up to the reach, that search only tries the lap `m - r`, where `r` is the largest number below the stride whose window has the same hash as that of `m`. The window of `a` is the `reach` choices before the last `a`. Its hash starts at 0, and for each choice from the oldest becomes `hash * 0x2c9277b5 + choice`, modulo 2^32.
+It's still read, and differs only in that a search can miss a period. For each multiple `m` of the stride up to the reach, that search only tries the period `m - r`, where `r` is the largest number below the stride whose window has the same hash as that of `m`. The window of `a` is the `reach` choices before the last `a`. Its hash starts at 0, and for each choice from the oldest becomes `hash * 0x2c9277b5 + choice`, modulo 2^32.

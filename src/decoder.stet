@@ -8,15 +8,15 @@ import ./detours { Detour, DetourReader }
 import ./frames { Frame, FrameReader, Version, spaced_version }
 import ./graph { Row, Stretch, max_stretch, row_size }
 import ./laps { last_end }
-import ./repeats { Repeat }
+import ./rounds { Round, rehearse }
 import ./turns { Distance, TurnReader }
 import ./walk { Glide, Walk }
 
 // The most steps that are returned at once. They fit in a processor's first cache.
 pub const batch_size = 4096
 
-// A rehearsal and the wait for it take about as long as walking this many laps.
-const min_rounds = 5
+// A rehearsal and the wait for it take about as long as walking this many periods.
+const min_periods = 5
 
 // How far the decoder has got through a frame.
 type Script {
@@ -32,7 +32,7 @@ type Script {
   claim @steps_done <= @steps
 
 // Rounds that the walk has skipped, whose steps have yet to be given out.
-type Echo { repeat: Repeat, steps: Int, steps_done: Int = 0 }
+type Echo { round: Round, steps: Int, steps_done: Int = 0 }
   claim 0 <= @steps_done <= @steps
 
 // It has room for a whole stretch to be copied to its last place.
@@ -72,7 +72,7 @@ internal fn Decoder.lap_steps_ahead(self) -> Int {
 // Returns a copy of that lap from its next step on, if that takes at most this many steps.
 internal fn Decoder.lap_ahead(self, most: Int) -> List<BlockId>? {
   echo = try @script?.echo
-  echo.repeat.lap_after(echo.steps_done, most)
+  echo.round.lap_after(echo.steps_done, most)
 }
 
 // Adds the stream's next bytes, which may be any number of them.
@@ -227,7 +227,7 @@ fn Script.follow(edit self, edit walk: Walk, edit batch: Batch, from: Size, to: 
   @right_guesses = glide.guesses
 }
 
-// Skips as many rounds of a repeat as come before the next surprise, if that's worth a rehearsal.
+// Skips as many rounds as come before the next surprise, if that's worth a rehearsal.
 fn Script.skip_rounds(edit self, edit walk: Walk, step: Size) {
   proved require walk.is_sound()
   claim never panics
@@ -236,12 +236,12 @@ fn Script.skip_rounds(edit self, edit walk: Walk, step: Size) {
   proved require step <= min(@next_detour?.at else @steps, @steps)
 
   calm_steps = min(@next_detour?.at else @steps, @steps) - step
-  if min(@right_guesses, calm_steps) < min_rounds * walk.predictor.laps.lap { return }
-  repeat = repeats.rehearse(edit walk) else return
-  rounds = min(repeat.max_rounds, min(@right_guesses / repeat.guesses, calm_steps / repeat.size))
-  repeat.skip(edit walk, rounds)
-  @right_guesses -= rounds * repeat.guesses
-  @echo = Echo { steps: rounds * repeat.size, repeat }
+  if min(@right_guesses, calm_steps) < min_periods * walk.predictor.laps.period { return }
+  round = rehearse(edit walk) else return
+  rounds = min(round.max_rounds, min(@right_guesses / round.guesses, calm_steps / round.size))
+  round.skip(edit walk, rounds)
+  @right_guesses -= rounds * round.guesses
+  @echo = Echo { steps: rounds * round.size, round }
 }
 
 // Returns how many steps it has put at the start of `steps`.
@@ -254,7 +254,7 @@ fn Script.play_echo(edit self, edit steps: [BlockId]) -> Size {
   count = min(steps.size, echo.steps - echo.steps_done)
   var at = 0
   while at < count {
-    piece = echo.repeat.steps_after(echo.steps_done + at, count - at)
+    piece = echo.round.steps_after(echo.steps_done + at, count - at)
     steps[at..at + piece.size].copy_from(piece)
     at += piece.size
   }
@@ -280,7 +280,7 @@ simd fn glide_on_lap(edit walk: Walk, edit glide: Glide, edit batch: Batch, to: 
 
 simd fn glide_off_lap(edit walk: Walk, edit glide: Glide, edit batch: Batch, to: Size) {
   require to <= batch_size
-  proved require walk.can_glide(glide), walk.predictor.laps.lap == 0
+  proved require walk.can_glide(glide), walk.predictor.laps.period == 0
   claim never panics
   claim terminates
   claim walk.has_glided(old walk, glide, old glide, to)

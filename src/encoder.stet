@@ -7,11 +7,11 @@ import ./graph { JunctionId, Kind, Row, max_stretch, row_size }
 import ./index { Spacing }
 import ./index_writer { IndexWriter }
 import ./laps { last_end }
-import ./repeats { Repeat }
+import ./rounds { Round, rehearse }
 import ./turns { Distance, TurnWriter }
 import ./walk { Glide, Walk }
 
-// After each piece of this many steps, it looks for a repeat that can be skipped.
+// After each piece of this many steps, it looks for a round that can be skipped.
 const piece_size = 8192
 
 // What has been noted for the frame that's being written.
@@ -34,8 +34,8 @@ spec fn Draft.has_noted(self, before: Draft, walk: Walk, id: JunctionId, next: B
   }
 }
 
-// Steps that have only been compared with a repeat so far. The walk is still where they started.
-type Echo { repeat: Repeat, steps: Int = 0 }
+// Steps that have only been compared with a round so far. The walk is still where they started.
+type Echo { round: Round, steps: Int = 0 }
 
 pub type Encoder {
   walk: Walk,
@@ -46,7 +46,7 @@ pub type Encoder {
   index: IndexWriter?,
 }
   claim @walk.is_sound()
-  claim if @echo is some(echo) { echo.repeat.fits(@walk.graph) }
+  claim if @echo is some(echo) { echo.round.fits(@walk.graph) }
 
 // How many more choices its log has room for.
 spec fn Encoder.room(self) -> Int { last_end - @walk.predictor.laps.end }
@@ -108,8 +108,8 @@ fn Encoder.push_in_section(edit self, steps: [BlockId]) {
       piece = rest.first_items(piece_size)
       @push_piece(piece)
       rest = rest[piece.size..]
-      if @walk.predictor.laps.is_rehearsal_due() and repeats.rehearse(edit @walk) is some(repeat) {
-        @echo = Echo { repeat }
+      if @walk.predictor.laps.is_rehearsal_due() and rehearse(edit @walk) is some(round) {
+        @echo = Echo { round }
       }
     }
   }
@@ -128,12 +128,12 @@ pub fn Encoder.finish(take self) -> List<u8> {
   @output.take_bytes()
 }
 
-// Counts the first steps that go on with the repeat, and returns how many there are.
+// Counts the first steps that go on with the round, and returns how many there are.
 simd fn Echo.hear(edit self, steps: [BlockId]) -> Size {
-  most = min(steps.size, @repeat.max_rounds * @repeat.size - @steps)
+  most = min(steps.size, @round.max_rounds * @round.size - @steps)
   var at = 0
   while at < most {
-    expected = @repeat.steps_after(@steps + at, most - at)
+    expected = @round.steps_after(@steps + at, most - at)
     real = steps[at..at + expected.size]
     if real != expected {
       at += real.common_prefix(expected).size
@@ -152,14 +152,14 @@ fn Encoder.end_echo(edit self) {
   claim terminates
   claim @echo is none
 
-  Echo { repeat, steps } = @echo.take() else return
-  rounds = steps / repeat.size
-  repeat.skip(edit @walk, rounds)
-  @draft.right_guesses += rounds * repeat.guesses
-  @draft.steps += rounds * repeat.size
-  var done = rounds * repeat.size
+  Echo { round, steps } = @echo.take() else return
+  rounds = steps / round.size
+  round.skip(edit @walk, rounds)
+  @draft.right_guesses += rounds * round.guesses
+  @draft.steps += rounds * round.size
+  var done = rounds * round.size
   while done < steps {
-    piece = repeat.steps_after(done, min(steps - done, piece_size))
+    piece = round.steps_after(done, min(steps - done, piece_size))
     @push_piece(piece)
     done += piece.size
   }
@@ -233,7 +233,7 @@ simd fn glide_on_lap(edit walk: Walk, edit glide: Glide, steps: [BlockId]) {
 }
 
 simd fn glide_off_lap(edit walk: Walk, edit glide: Glide, steps: [BlockId]) {
-  proved require walk.can_glide(glide), walk.predictor.laps.lap == 0
+  proved require walk.can_glide(glide), walk.predictor.laps.period == 0
   claim terminates
   claim walk.has_glided(old walk, glide, old glide, glide_limit(steps))
 

@@ -7,7 +7,7 @@ import /bench/regular
 import /tests/samples { Shapes, blocks_of, laps_of, mixed_map, wander }
 import ./decoder
 
-// Returns how many of the steps it only compared with a repeat.
+// Returns how many of the steps it only compared with a round.
 pub fn expect_same_as_stepping(map: CodeMap, path: [BlockId], steps_at_a_time: Int) -> Int {
   var quick = Encoder.new(map), slow = Encoder.new(map), echoed = 0
   for piece in path.chunks(steps_at_a_time) {

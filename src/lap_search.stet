@@ -1,4 +1,4 @@
-// Looks for a distance at which the latest choices repeat.
+// Looks for a lap's period, which is a distance at which the latest choices repeat.
 //
 // The choices come as a log of bytes, with the newest last. A choice's age is the number that have
 // been made since.
@@ -10,13 +10,13 @@ pub const escape = 255
 
 const max_stride = 320
 
-// A search finds laps of up to its stride squared, which is its reach.
+// A search finds periods of up to its stride squared, which is its reach.
 pub type Search { stride: Int } where 20 <= stride <= max_stride
   // All that it reads is in the part of the log that's kept.
   claim @reach() + @span() <= max_depth
 
-// The short ones find a short lap without waiting for it to fill the longest one's reach. The
-// longest goes first, so that something that repeats inside a lap can't hide the lap itself.
+// The short ones find a short period without waiting for it to fill the longest one's reach. The
+// longest goes first, so that something that repeats inside a period can't hide the period itself.
 pub const searches = [
   Search { stride: max_stride },
   Search { stride: 160 },
@@ -25,9 +25,9 @@ pub const searches = [
   Search { stride: 20 },
 ]
 
-// The longest lap that can be found, and how far back in the log any search reads.
-pub const max_lap = max_stride * max_stride
-pub const max_depth = 2 * max_lap + max_stride
+// The longest period that can be found, and how far back in the log any search reads.
+pub const max_period = max_stride * max_stride
+pub const max_depth = 2 * max_period + max_stride
 
 const multiplier: u32 = 0x2c92_77b5
 
@@ -46,24 +46,24 @@ fn power(exponent: Int) -> u32 {
 
 fn Search.reach(self) -> Int { @stride * @stride }
 
-// A lap has to have guessed this many of the latest choices.
+// A period has to have guessed this many of the latest choices.
 fn Search.span(self) -> Int { @reach() + @stride }
 
 // The number of choices that it waits for, which keeps it cheap however often guesses are wrong.
 pub fn Search.rest(self) -> Int { 2 * @reach() }
 
-// Returns the shortest lap within reach that would have guessed the whole span. Where the log has
-// an `escape`, the choice is at the same place in `wide`, which is empty if there are none.
+// Returns the shortest period within reach that would have guessed the whole span. Where the log
+// has an `escape`, the choice is at the same place in `wide`, which is empty if there are none.
 //
-// `may_miss` is for reading version 2 of the format, in which a false match can hide a lap.
-pub fn Search.shortest_lap(self, log: [u8], wide: [u32], may_miss: Bool = false) -> Size? {
+// `may_miss` is for reading version 2 of the format, in which a false match can hide a period.
+pub fn Search.shortest_period(self, log: [u8], wide: [u32], may_miss: Bool = false) -> Size? {
   require log.size >= max_depth
   proved require wide.is_empty() or wide.size >= log.size
   claim never panics
   claim terminates
-  claim if result is some(lap) { 1 <= lap <= max_lap }
+  claim if result is some(period) { 1 <= period <= max_period }
 
-  if not may_have_lap(log, @reach(), @span()) { return none }
+  if not may_have_period(log, @reach(), @span()) { return none }
 
   start = log.size - @reach() - @span()
   if wide.is_empty() {
@@ -77,7 +77,7 @@ pub fn Search.shortest_lap(self, log: [u8], wide: [u32], may_miss: Bool = false)
   @match_windows(choices, may_miss, choice => choice)
 }
 
-// Every lap is a multiple of the stride, less a remainder. So in place of trying each one, this
+// Every period is a multiple of the stride, less a remainder. So in place of trying each one, this
 // matches the windows whose ages are those multiples against those whose ages are the remainders.
 // The hashes are part of version 2, so FORMAT.md defines them.
 simd fn Search.match_windows<T: Plain + Equal>(
@@ -87,7 +87,7 @@ simd fn Search.match_windows<T: Plain + Equal>(
   value: fn(T) -> u32,
 ) -> Size? {
   proved require choices.size == @reach() + @span()
-  claim if result is some(lap) { 1 <= lap <= max_lap }
+  claim if result is some(period) { 1 <= period <= max_period }
 
   (stride, reach, size) = (@stride, @reach(), choices.size)
   (stride_shift, reach_shift) = (power(stride), power(reach))
@@ -118,10 +118,10 @@ simd fn Search.match_windows<T: Plain + Equal>(
     window = running[2 * stride + 1 - n] -% running[stride + 1 - n] *% reach_shift
     if remainders[..stride].count(hash => hash == window) == 0 { continue }
     remainder = remainders[..stride].find_last(window) else panic("it was counted")
-    lap = n * stride - remainder
-    if latest == choices[reach - lap..size - lap] { return lap }
+    period = n * stride - remainder
+    if latest == choices[reach - period..size - period] { return period }
 
-    // The true lap may be another remainder's, and checking them all could take too long.
+    // The true period may be another remainder's, and checking them all could take too long.
     if not may_miss { return @match_exactly(choices, value) }
   }
 
@@ -132,10 +132,10 @@ simd fn Search.match_windows<T: Plain + Equal>(
 // of those can't match from the middle of one.
 const spelling_size = 5
 
-// Finds the same lap with no hashes. It's slower, but still takes linear time.
+// Finds the same period with no hashes. It's slower, but still takes linear time.
 fn Search.match_exactly<T: Plain>(self, choices: [T], value: fn(T) -> u32) -> Size? {
   proved require choices.size == @reach() + @span()
-  claim if result is some(lap) { 1 <= lap <= max_lap }
+  claim if result is some(period) { 1 <= period <= max_period }
 
   newest_first = List.filled_by(spelling_size * choices.size, at => {
     (age, place) = (at / spelling_size, at % spelling_size)
@@ -149,12 +149,14 @@ fn Search.match_exactly<T: Plain>(self, choices: [T], value: fn(T) -> u32) -> Si
 const lanes = 64
 
 // Most searches find nothing, and this says so sooner than the hashes can. It's only false if no
-// lap of up to `reach` fits the last `span` choices.
+// period of up to `reach` fits the last `span` choices.
 //
-// It only compares a lap in full if it fits four probes. Those are the places of the newest choice,
-// and of the last three that ruled a lap out.
-simd fn may_have_lap(log: [u8], reach: Int, span: Int) -> Bool {
-  proved require 400 <= reach <= span <= reach + max_stride, reach <= max_lap, log.size >= max_depth
+// It only compares a period in full if it fits four probes. Those are the places of the newest
+// choice, and of the last three that ruled a period out.
+simd fn may_have_period(log: [u8], reach: Int, span: Int) -> Bool {
+  proved require 400 <= reach <= span <= reach + max_stride,
+    reach <= max_period,
+    log.size >= max_depth
   claim never panics
   claim terminates
 
@@ -164,7 +166,7 @@ simd fn may_have_lap(log: [u8], reach: Int, span: Int) -> Bool {
     probes[k] = end_of_earlier_run(log, log.size - span, probes[k - 1])
   }
 
-  // Some logs nearly fit many laps. The hashes take the same time on those as on any.
+  // Some logs nearly fit many periods. The hashes take the same time on those as on any.
   var budget = 16 * span, longest = reach.round_up(lanes)
   while longest > 0 {
     var fits = u64(0)
@@ -185,7 +187,7 @@ simd fn may_have_lap(log: [u8], reach: Int, span: Int) -> Bool {
   false
 }
 
-// Goes down from the longest lap, a row at a time, until some fit all the probes. It returns the
+// Goes down from the longest period, a row at a time, until some fit all the probes. It returns the
 // longest in that row, and a bit for each that fits.
 inline fn next_fits(log: [u8], probes: [Int; 4], longest: Int) -> (Int, u64) {
   [a, b, c, d] = probes
@@ -214,11 +216,11 @@ inline fn end_of_earlier_run(log: [u8], start: Int, at: Int) -> Int {
   start + (log[start..at].find_last_where(other => other != choice) else at - start)
 }
 
-// Returns the place of the newest choice within `span` that isn't the one from a lap before it.
-inline fn last_difference(log: [u8], lap: Int, span: Int) -> Int? {
+// Returns the place of the newest choice within `span` that isn't the one from a period before it.
+inline fn last_difference(log: [u8], period: Int, span: Int) -> Int? {
   for age in 0..span by lanes {
     start = log.size - min(age + lanes, span)
-    (later, earlier) = (log[start..start + lanes], log[start - lap..start - lap + lanes])
+    (later, earlier) = (log[start..start + lanes], log[start - period..start - period + lanes])
     differs = masks.bitmask_x64(k => later[k] != earlier[k])
     if differs != 0 { return start + differs.bit_width() - 1 }
   }

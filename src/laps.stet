@@ -1,12 +1,12 @@
 // Notices when the path as a whole is going round in laps, and then guesses that each branch will
-// make the choice that was made one lap before.
+// make the choice that was made one period before.
 //
 // The history tables and the loop counters each know some shapes of loop, but this works for any.
 // It keeps the latest choices of all forks and switches, and after a wrong guess it looks for a
-// distance at which they repeat. That lap is followed until the next wrong guess.
+// period, which is a distance at which they repeat. That's followed until the next wrong guess.
 
 import ./frames { Version }
-import ./lap_search { escape, max_depth, max_lap, searches }
+import ./lap_search { escape, max_depth, max_period, searches }
 
 // The most choices that can be noted between two calls of `make_room`.
 pub const max_room = 120_000
@@ -37,15 +37,15 @@ pub type Laps {
   // What `end` has to reach before each search is made again, and the least of those.
   due: [Int; searches.size] = [0; searches.size],
   first_due: Int = 0,
-  // The number of choices in the lap that's being followed, or 0 if there's none.
-  pub readonly lap: Size = 0,
+  // The period of the lap that's being followed, or 0 if there's none.
+  pub readonly period: Size = 0,
   // What `end` has to reach before the next rehearsal, and how many choices that waited for.
   rehearsal_due: Int = max_depth + calm_patience,
   patience: Int = calm_patience,
-  // Whether its searches miss the laps that version 2 of the format did.
+  // Whether its searches miss the periods that version 2 of the format did.
   may_miss: Bool = false,
 }
-  claim max_depth <= @end <= last_end and @lap <= max_lap
+  claim max_depth <= @end <= last_end and @period <= max_period
   claim @wide.size == log_size or (@wide.is_empty() and every byte in @log { byte != escape })
   claim 0 <= @patience <= max_patience and 0 <= @rehearsal_due <= last_end + max_patience
   claim @first_due >= 0 and every due in @due { due >= 0 }
@@ -54,7 +54,7 @@ pub type Laps {
 pub spec fn Laps.is_like(self, other: Laps) -> Bool {
   @end == other.end
     and @log[..@end] == other.log[..@end]
-    and (@wide, @due, @first_due, @lap) == (other.wide, other.due, other.first_due, other.lap)
+    and (@wide, @due, @first_due, @period) == (other.wide, other.due, other.first_due, other.period)
     and (@rehearsal_due, @patience, @may_miss)
       == (other.rehearsal_due, other.patience, other.may_miss)
 }
@@ -65,13 +65,13 @@ pub fn Laps.new() -> Laps {
   laps
 }
 
-// Makes it find just the laps that the writer of a stream in this version did.
+// Makes it find just the periods that the writer of a stream in this version did.
 pub fn Laps.follow_version(edit self, version: Version) { @may_miss = version == 2 }
 
 // Drops the choices that are too old to be searched, if that's needed to fit this many more.
 pub inline fn Laps.make_room(edit self, choices: Size) {
   require choices <= max_room
-  claim @end + choices <= last_end and @lap == old @lap
+  claim @end + choices <= last_end and @period == old @period
 
   if @end > last_end - choices { @drop_oldest() }
 }
@@ -93,24 +93,24 @@ fn Laps.bring_forward(edit self, choices: Int) {
   @rehearsal_due -= min(choices, @rehearsal_due)
 }
 
-pub inline fn Laps.is_following(self) -> Bool { @lap != 0 }
+pub inline fn Laps.is_following(self) -> Bool { @period != 0 }
 
 // Returns the lap's guess for a branch whose successors are numbered from 0 up to `choices`.
 pub inline fn Laps.guess(self, choices: Int) -> u32? {
   claim if result is some(guess) { guess < choices }
 
-  if @lap == 0 { return none }
+  if @period == 0 { return none }
 
   // If the path has strayed, this may be the choice of a branch that has more successors.
-  byte = @log[@end - @lap]
-  before = if byte == escape and choices > escape { @wide[@end - @lap] } else { u32(byte) }
+  byte = @log[@end - @period]
+  before = if byte == escape and choices > escape { @wide[@end - @period] } else { u32(byte) }
   if before < choices { before } else { none }
 }
 
 // Notes the choice of a fork or a switch, whoever guessed it.
 pub inline fn Laps.note(edit self, choice: u32) {
   proved require @end < last_end
-  claim @end == old @end + 1 and @lap == old @lap
+  claim @end == old @end + 1 and @period == old @period
   claim @log[..@end] == (old @log)[..old @end] + [u8(min(choice, escape))]
 
   if choice >= escape { @note_wide(choice) }
@@ -127,7 +127,7 @@ fn Laps.note_wide(edit self, choice: u32) {
 pub inline fn Laps.note_run(edit self, is_high: Bool, size: Int) {
   require 0 <= size <= max_run
   proved require @end + size <= last_end
-  claim @end == old @end + size and @lap == old @lap
+  claim @end == old @end + size and @period == old @period
   claim @log[..@end] == (old @log)[..old @end] + repeated_byte(u8(is_high), size)
 
   @log[@end..@end + run_size].copy_from([u8(is_high); run_size])
@@ -140,35 +140,35 @@ pub inline fn Laps.note_miss(edit self) {
   claim terminates
   claim @end == old @end
 
-  @lap = if @end < @first_due { 0 } else { @find_lap() else 0 }
-  @expect_repeat()
+  @period = if @end < @first_due { 0 } else { @find_period() else 0 }
+  @schedule_rehearsal()
 }
 
-fn Laps.find_lap(edit self) -> Size? {
+fn Laps.find_period(edit self) -> Size? {
   claim @end == old @end
-  claim if result is some(lap) { lap <= max_lap }
+  claim if result is some(period) { period <= max_period }
 
-  var lap: Size? = none
+  var period: Size? = none
   for i, search in searches {
-    if lap is none and @end >= @due[i] {
+    if period is none and @end >= @due[i] {
       @due[i] = @end + search.rest()
-      lap = search.shortest_lap(@log[..@end], @wide, @may_miss)
+      period = search.shortest_period(@log[..@end], @wide, @may_miss)
     }
   }
 
   @first_due = @due.min() else panic("there are searches")
-  lap
+  period
 }
 
-inline fn Laps.expect_repeat(edit self) {
-  @patience = if @lap == 0 { calm_patience } else { max(@lap, lap_patience) }
+inline fn Laps.schedule_rehearsal(edit self) {
+  @patience = if @period == 0 { calm_patience } else { max(@period, lap_patience) }
   @rehearsal_due = @end + @patience
 }
 
 // What a rehearsal is to try: choices that repeat with this period, with up to `max_choices` in a
-// circuit and `budget` in all.
+// lap and `budget` in all.
 pub data Plan { period: Size, max_choices: Size, budget: Int }
-  where 0 < period <= max_lap, max_choices <= max_room
+  where 0 < period <= max_period, max_choices <= max_room
 
 pub inline fn Laps.is_rehearsal_due(self) -> Bool { @end >= @rehearsal_due }
 
@@ -183,10 +183,10 @@ pub fn Laps.plan_rehearsal(edit self) -> Plan? {
   @patience = min(3 * waited, max_patience)
   @rehearsal_due = @end + @patience
 
-  // A path that's never guessed wrong has no lap, but may repeat all the same.
+  // A path that's never guessed wrong has no lap to follow, but may repeat all the same.
   search = searches.first_where(search => search.rest() <= max(waited, calm_patience))
     else panic("the shortest search rests for less than that")
-  period = if @lap != 0 { @lap } else { try search.shortest_lap(@log[..@end], @wide) }
+  period = if @period != 0 { @period } else { try search.shortest_period(@log[..@end], @wide) }
   budget = period + waited / 8
   Plan { period, max_choices: min(budget, max_room), budget }
 }
@@ -237,5 +237,5 @@ pub fn Laps.skip(edit self, period: Size, choices: Int) {
   }
 
   // That was worth a rehearsal, so another may be.
-  if choices >= @patience { @expect_repeat() }
+  if choices >= @patience { @schedule_rehearsal() }
 }

@@ -17,17 +17,17 @@ fn coin_tosses(count: Size) -> List<u32> {
   List.filled_by(count, _ => u32(rng.below(2)))
 }
 
-test "a lap of any length up to 102,400 choices is found, and no longer one" {
+test "any period of up to 102,400 choices is found, and no longer one" {
   size = each(1, 19, 20, 21, 400, 401, 1600, 1601, 25_601, 102_399, 102_400, 102_401)
   laps = after(coin_tosses(size).repeat(300_000 / size + 1))
-  expect laps.lap == if size <= 102_400 { size } else { 0 }
+  expect laps.period == if size <= 102_400 { size } else { 0 }
 }
 
-test "the shortest search needs a lap to have guessed the last 420 choices" {
+test "the shortest search needs a period to have guessed the last 420 choices" {
   matched = each(419, 420)
   var choices = coin_tosses(100).repeat(10)
   choices[choices.size - matched - 101] = 2
-  expect after(choices).lap == if matched == 420 { 100 } else { 0 }
+  expect after(choices).period == if matched == 420 { 100 } else { 0 }
 }
 
 // Returns all the choices that a search may read.
@@ -41,15 +41,15 @@ fn Laps.latest(self) -> List<u32> {
 }
 
 test "skipping laps is the same as noting their choices" {
-  (size, laps) = each((1, 5), (7, 100), (400, 600), (102_400, 3))
-  lap = coin_tosses(size).map(toss => 300 * toss)
+  (period, times) = each((1, 5), (7, 100), (400, 600), (102_400, 3))
+  choices = coin_tosses(period).map(toss => 300 * toss)
   var skipped = Laps.new()
-  skipped.make_room(size)
-  for choice in lap { skipped.note(choice) }
+  skipped.make_room(period)
+  for choice in choices { skipped.note(choice) }
 
   var noted = copy skipped
-  skipped.skip(size, laps * size)
-  for choice in lap.repeat(laps) {
+  skipped.skip(period, times * period)
+  for choice in choices.repeat(times) {
     noted.make_room(1)
     noted.note(choice)
   }
@@ -79,7 +79,7 @@ test "choices have only repeated if they're the same in full, even those that do
 
 // Whether they'd make the same guesses, and the same searches.
 pub fn are_alike(a: Laps, b: Laps) -> Bool {
-  a.lap == b.lap
+  a.period == b.period
     and a.log[..a.end].last_items(max_depth) == b.log[..b.end].last_items(max_depth)
     and (a.wide.is_empty() or a.latest() == b.latest())
     and a.waits() == b.waits()

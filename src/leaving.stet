@@ -102,7 +102,7 @@ inline fn spin(
   stop: Int,
   lay: fn(Size, Row, Size) -> Bool,
 ) -> Size {
-  proved require predictor.laps.lap == 0, fork.counter.is_certain()
+  proved require predictor.laps.period == 0, fork.counter.is_certain()
   proved require from < limit, predictor.laps.end <= stop <= last_end
   proved require fork.first.size > 0, fork.first.stride > 0, fork.first.row + 1 < rows.size
   claim terminates

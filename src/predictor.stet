@@ -74,7 +74,7 @@ pub spec fn Predictor.fits(self, graph: Graph) -> Bool {
 
 // Whether it has noted this many more choices, on the same lap.
 pub spec fn Predictor.has_noted(self, choices: Int, before: Predictor) -> Bool {
-  @laps.end == before.laps.end + choices and @laps.lap == before.laps.lap
+  @laps.end == before.laps.end + choices and @laps.period == before.laps.period
 }
 
 pub fn Predictor.new(graph: Graph) -> Predictor {

@@ -140,7 +140,7 @@ pub inline fn Walk.glide(
   has_lap: Bool,
   lay: fn(Size, Row, Size) -> Bool,
 ) {
-  proved require @can_glide(glide), has_lap or @predictor.laps.lap == 0
+  proved require @can_glide(glide), has_lap or @predictor.laps.period == 0
   claim terminates
   claim @has_glided(old self, glide, old glide, limit)
 
@@ -158,7 +158,7 @@ pub inline fn Walk.glide(
       invariant @graph.has_junction(id, kind) and (at == glide.at or at < limit + max_stretch)
       invariant 0 <= @predictor.laps.end - first_end <= at - glide.at
       invariant @predictor.laps.end <= stop <= first_stop
-        and @predictor.laps.lap == old @predictor.laps.lap
+        and @predictor.laps.period == old @predictor.laps.period
       decreases limit + max_stretch - at
 
       spec from = at
@@ -169,7 +169,7 @@ pub inline fn Walk.glide(
         invariant @graph.has_junction(id, kind) and from <= at < limit
         invariant 0 <= @predictor.laps.end - first_end <= at - glide.at
         invariant @predictor.laps.end <= stop <= first_stop
-          and @predictor.laps.lap == old @predictor.laps.lap
+          and @predictor.laps.period == old @predictor.laps.period
         decreases limit - at
 
         spec before = knows(@predictor, junctions, @returns)

@@ -20,7 +20,7 @@ type Plain {
   trips: Map<u32, Trip> = Map(),
   choices: List<Int> = [],
   searched_at: Map<Int, Int> = Map(),
-  lap: Int? = none,
+  period: Int? = none,
   frame: Frame = Frame {},
 }
 
@@ -219,8 +219,8 @@ fn Plain.guess_and_learn(edit self, choice: Int, choices: Int) -> Int {
   counter = copy branch.counter
   by_counter = if counter.passes == counter.expected { counter.exit } else { counter.usual }
   var guess = by_counter
-  by_lap = if @lap is some(lap) and @choice_before(lap) < choices {
-    some(@choice_before(lap))
+  by_lap = if @period is some(period) and @choice_before(period) < choices {
+    some(@choice_before(period))
   } else {
     none
   }
@@ -246,25 +246,25 @@ fn Plain.guess_and_learn(edit self, choice: Int, choices: Int) -> Int {
   @branches[@block] = branch
   guess = by_lap else guess
   @choices.push(choice)
-  if guess != choice { @lap = @find_lap() }
+  if guess != choice { @period = @find_period() }
   guess
 }
 
 fn Plain.choice_before(self, distance: Int) -> Int { @choices.get(@choices.size - distance) else 0 }
 
-// This tries every lap, so it also checks that the real encoder's hashes don't miss one.
-fn Plain.find_lap(edit self) -> Int? {
+// This tries every period, so it also checks that the real encoder's hashes don't miss one.
+fn Plain.find_period(edit self) -> Int? {
   for stride in [320, 160, 80, 40, 20] {
     reach = stride * stride
     if @choices.size < (@searched_at.get(stride) else 0) + 2 * reach { continue }
     @searched_at[stride] = @choices.size
-    for lap in 1..=reach {
+    for period in 1..=reach {
       var back = 1
-      while back <= reach + stride and @choice_before(back) == @choice_before(back + lap) {
+      while back <= reach + stride and @choice_before(back) == @choice_before(back + period) {
         back += 1
       }
 
-      if back > reach + stride { return lap }
+      if back > reach + stride { return period }
     }
   }
 

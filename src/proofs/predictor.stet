@@ -7,7 +7,7 @@ pub proof fn no_passes_change_nothing(predictor: Predictor, fork: Junction) {
 }
 
 pub proof fn each_pass_is_guessed(predictor: Predictor, fork: Junction, passes: Int) {
-  require predictor.laps.lap == 0, fork.counter.is_certain()
+  require predictor.laps.period == 0, fork.counter.is_certain()
   require 0 <= passes < min(max_run, fork.counter.passes_left())
   require predictor.laps.end + passes < last_end
 
@@ -19,7 +19,7 @@ pub proof fn each_pass_is_guessed(predictor: Predictor, fork: Junction, passes: 
 
   unfold predictor.after_passes(fork, passes + 1)
   unfold fewer.0.after_fork(fewer.1, false)
-  prove fewer.1.counter.is_certain() and fewer.0.laps.lap == 0
+  prove fewer.1.counter.is_certain() and fewer.0.laps.period == 0
   prove at_once.1.record == stepped.1.record
 }
 

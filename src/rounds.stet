@@ -1,69 +1,69 @@
 // Skips over laps that teach the predictor nothing new.
 //
-// Once a path has been going round a circuit for a while, the tables repeat too. That usually takes
-// one circuit, but a switch's guesses can go through a cycle of several, which is a round. A
-// rehearsal finds that out by walking one round ahead and putting everything back. The ends then
-// only copy or compare the circuit's steps, and the walk is moved on by many rounds at once. None
-// of this shows in the stream.
+// Once a path has been going round a lap for a while, the tables repeat too. The laps that they
+// take to do that are a round. It's usually one, but a switch's guesses can go through a cycle of
+// several. A rehearsal finds a round by walking it ahead and putting everything back. The ends then
+// only copy or compare the lap's steps, and the walk is moved on by many rounds at once. None of
+// this shows in the stream.
 
 import ./candidates { Candidate }
 import ./code_map { BlockId }
 import ./graph { Graph, JunctionId, Kind, max_stretch }
 import ./history { Record, Weight }
-import ./lap_search { max_depth, max_lap }
+import ./lap_search { max_depth, max_period }
 import ./laps { Plan, max_room }
 import ./predictor { Junction, Predictor, Switch }
 import ./return_stack { ReturnStack }
 import ./trip_table
 import ./walk { Glide, Walk }
 
-// A circuit with more steps than this is walked as usual, to save memory.
+// A lap with more steps than this is walked as usual, to save memory.
 const max_steps = 1 << 20
 
 // This keeps a branch's visits in a round within 32 bits. Rounds seldom have more than six.
-const max_circuits = 1000
+const max_laps = 1000
 
 // Guesses can lead round a circle that has no choices, so a rehearsal counts its junctions too.
 const junctions_per_choice = 16
 const max_junctions = junctions_per_choice * max_room
 
-// A short circuit's steps are kept several times over, so that they're copied in long pieces.
+// A short lap's steps are kept several times over, so that they're copied in long pieces.
 const min_steps = 2048
 
-// A round is a part of the path that brings the walk back to where it was, tables and all.
-pub type Repeat {
-  // The steps of one or more circuits.
+// The laps that bring the walk back to where it was, tables and all.
+pub type Round {
+  // The steps of its lap, one or more times over.
   steps: List<BlockId>,
-  // What one round has. Its guesses are its choices and those of its returns.
+  // How many steps it has. Its guesses are its choices and those of its returns.
   pub readonly size: Int,
   pub readonly guesses: Int,
   choices: Int,
   // The distance at which its choices repeat.
   period: Size,
-  branches: List<Branch>,
-  // A loop counter may change its mind after this many.
+  changes: List<Change>,
+  // A loop counter may change its mind after this many rounds.
   pub readonly max_rounds: Int,
 } where size > 0, guesses > 0
   claim @steps.size > 0 and @max_rounds >= 0
-  claim 0 < @period <= max_lap and 0 < @choices <= @guesses and @choices % @period == 0
-  claim every branch in @branches { branch.visits >= 0 }
+  claim 0 < @period <= max_period and 0 < @choices <= @guesses and @choices % @period == 0
+  claim every change in @changes { change.visits >= 0 }
 
 // Whether its branches are all in a graph.
-pub spec fn Repeat.fits(self, graph: Graph) -> Bool {
-  every branch in @branches { branch.id < graph.sites.size }
+pub spec fn Round.fits(self, graph: Graph) -> Bool {
+  every change in @changes { change.id < graph.sites.size }
 }
 
 // The little that a round does to a branch. It adds to the count of a loop that's still running,
 // and to a fork's own outcomes, which aren't asked while there's a lap.
-type Branch { id: JunctionId, visits: Int, passes: u32, record_after: Record? }
+type Change { id: JunctionId, visits: Int, passes: u32, record_after: Record? }
 
 // Returns some of the steps that come after the first `done`, and at most `most` of them.
-pub fn Repeat.steps_after(self, done: Int, most: Int) -> [BlockId] {
+pub fn Round.steps_after(self, done: Int, most: Int) -> [BlockId] {
   @steps[done % @steps.size..].first_items(most)
 }
 
 // Returns the steps that come round and round after the first `done`, unless that's over `most`.
-pub fn Repeat.lap_after(self, done: Int, most: Int) -> List<BlockId>? {
+pub fn Round.lap_after(self, done: Int, most: Int) -> List<BlockId>? {
   claim if result is some(lap) { 0 < lap.size <= most }
 
   if @steps.size > most { return none }
@@ -74,8 +74,8 @@ pub fn Repeat.lap_after(self, done: Int, most: Int) -> List<BlockId>? {
   lap
 }
 
-// Moves a walk on by whole rounds, from where the repeat was found.
-pub fn Repeat.skip(self, edit walk: Walk, rounds: Int) {
+// Moves a walk on by whole rounds, from where this one was found.
+pub fn Round.skip(self, edit walk: Walk, rounds: Int) {
   require 0 <= rounds <= @max_rounds, rounds * @guesses <= Int.max_value()
   proved require @fits(walk.graph)
   proved require walk.is_sound()
@@ -83,11 +83,11 @@ pub fn Repeat.skip(self, edit walk: Walk, rounds: Int) {
   claim terminates
   claim walk.is_sound() and walk.graph == old walk.graph
 
-  for branch in @branches {
-    var junction = copy walk.junctions[branch.id]
-    junction.counter.add_passes(branch.passes *% u32.wrap(rounds))
-    if branch.record_after is some(after) { junction.record.repeat(after, branch.visits, rounds) }
-    walk.revise(branch.id, junction)
+  for change in @changes {
+    var junction = copy walk.junctions[change.id]
+    junction.counter.add_passes(change.passes *% u32.wrap(rounds))
+    if change.record_after is some(after) { junction.record.repeat(after, change.visits, rounds) }
+    walk.revise(change.id, junction)
   }
 
   walk.predictor.laps.skip(@period, rounds * @choices)
@@ -95,43 +95,41 @@ pub fn Repeat.skip(self, edit walk: Walk, rounds: Int) {
 
 // Returns the round that the walk would keep repeating if all its guesses were right, and leaves
 // the walk as it was. Call it when `Laps.is_rehearsal_due`.
-pub fn rehearse(edit walk: Walk) -> Repeat? {
+pub fn rehearse(edit walk: Walk) -> Round? {
   proved require walk.is_sound()
   claim never panics
   claim terminates
   claim walk.is_sound() and walk.graph == old walk.graph
-  claim if result is some(repeat) { repeat.fits(walk.graph) }
+  claim if result is some(round) { round.fits(walk.graph) }
 
   plan = try walk.predictor.laps.plan_rehearsal()
   walk.predictor.laps.make_room(plan.max_choices)
-  var rehearsal = Rehearsal.new(walk), repeat: Repeat? = none
-  for done in 0..max_circuits {
+  var rehearsal = Rehearsal.new(walk), round: Round? = none
+  for done in 0..max_laps {
     invariant walk.is_sound() and walk.graph == old walk.graph and rehearsal.fits(walk.graph)
-    invariant rehearsal.is_tidy(done * max_junctions) and repeat is none
+    invariant rehearsal.is_tidy(done * max_junctions) and round is none
     invariant walk.predictor.laps.end == rehearsal.log_end
 
-    is_back = rehearsal.walk_circuit(edit walk, plan, proof_only(done * max_junctions))
+    is_back = rehearsal.walk_lap(edit walk, plan, proof_only(done * max_junctions))
       and rehearsal.context_is_same(walk)
     if not is_back { break }
 
-    // The log ends with the same period as it did, so the next circuit can use the same room.
-    (circuits, choices) = (done + 1, walk.predictor.laps.end - rehearsal.log_end)
+    // The log ends with the same period as it did, so the next lap can use the same room.
+    (laps, choices) = (done + 1, walk.predictor.laps.end - rehearsal.log_end)
     walk.predictor.laps.rewind(rehearsal.log_end)
-    if rehearsal.tables_are_same(walk) {
-      repeat = rehearsal.repeat(walk, plan.period, choices, circuits)
-    }
+    if rehearsal.tables_are_same(walk) { round = rehearsal.round(walk, plan.period, choices, laps) }
 
-    if repeat is not none or (circuits + 1) * choices > plan.budget { break }
+    if round is not none or (laps + 1) * choices > plan.budget { break }
   }
 
   rehearsal.restore(edit walk)
-  repeat
+  round
 }
 
 // What a rehearsal has done, and what it may have changed as that was before. One may be made every
 // few thousand choices, so nothing here can be as large as the map.
 type Rehearsal {
-  // Those of the latest circuit.
+  // Those of the latest lap.
   steps: List<BlockId> = [],
   guesses: Int = 0,
   // `restore` puts back all the rest. These are saved at the start.
@@ -173,26 +171,26 @@ spec fn Rehearsal.fits(self, graph: Graph) -> Bool {
   }
 }
 
-// Whether it has walked a circuit that had this many choices.
-spec fn Rehearsal.is_circuit(self, period: Size, choices: Int) -> Bool {
+// Whether it has walked a lap that had this many choices.
+spec fn Rehearsal.is_lap(self, period: Size, choices: Int) -> Bool {
   0 < @steps.size <= max_steps + max_stretch
-    and 0 < period <= max_lap
+    and 0 < period <= max_period
     and 0 < choices <= @guesses <= max_steps
     and choices % period == 0
     and every _, visited in @branches { 0 <= visited.visits <= u32.max_value() }
 }
 
 // Follows its guesses until it's back where it started after whole periods, and says whether it got
-// there. No branch has had more than `visits` in the circuits before this one.
-fn Rehearsal.walk_circuit(edit self, edit walk: Walk, plan: Plan, visits: ProofOnly<Int>) -> Bool {
+// there. No branch has had more than `visits` in the laps before this one.
+fn Rehearsal.walk_lap(edit self, edit walk: Walk, plan: Plan, visits: ProofOnly<Int>) -> Bool {
   proved require walk.is_sound(), @fits(walk.graph)
-  proved require 0 <= visits <= max_circuits * max_junctions, @is_tidy(visits)
+  proved require 0 <= visits <= max_laps * max_junctions, @is_tidy(visits)
   claim never panics
   claim terminates
   claim walk.is_sound() and walk.graph == old walk.graph and @fits(walk.graph)
   claim walk.predictor.laps.end >= old walk.predictor.laps.end
   claim if result {
-    @is_circuit(plan.period, walk.predictor.laps.end - old walk.predictor.laps.end)
+    @is_lap(plan.period, walk.predictor.laps.end - old walk.predictor.laps.end)
       and @is_tidy(visits + max_junctions)
   }
 
@@ -229,7 +227,7 @@ fn Rehearsal.walk_circuit(edit self, edit walk: Walk, plan: Plan, visits: ProofO
         and walk.returns.top == depth
         and choices > 0
         and choices % plan.period == 0 {
-      // The circuit has to end at the walk's block, which may be short of that junction.
+      // The lap has to end at the walk's block, which may be short of that junction.
       @steps.truncate(glide.at - lead_in)
       @guesses = max_steps - glide.guesses
       return @steps.last() == walk.block and walk.predictor.laps.has_repeated(plan.period, choices)
@@ -296,17 +294,17 @@ fn Rehearsal.tables_are_same(self, walk: Walk) -> Bool {
     )
 }
 
-// Returns none if the round has changed a branch by more than a Branch can say.
-fn Rehearsal.repeat(edit self, walk: Walk, period: Size, choices: Int, circuits: Int) -> Repeat? {
-  proved require walk.is_sound(), @fits(walk.graph), @is_circuit(period, choices)
-  proved require 1 <= circuits <= max_circuits
+// Returns none if the round has changed a branch by more than a Change can say.
+fn Rehearsal.round(edit self, walk: Walk, period: Size, choices: Int, laps: Int) -> Round? {
+  proved require walk.is_sound(), @fits(walk.graph), @is_lap(period, choices)
+  proved require 1 <= laps <= max_laps
   claim never panics
   claim terminates
   claim @branches == old @branches
-  claim if result is some(repeat) { repeat.fits(walk.graph) }
+  claim if result is some(round) { round.fits(walk.graph) }
 
-  size = circuits * @steps.size
-  var branches = List<Branch>(), max_rounds = Int.max_value() / size
+  size = laps * @steps.size
+  var changes = List<Change>(), max_rounds = Int.max_value() / size
   for id, visited in @branches {
     (before, after) = (visited.junction, walk.junctions[id])
     passes = try after.counter.passes_since(before.counter, visited.visits)
@@ -323,18 +321,18 @@ fn Rehearsal.repeat(edit self, walk: Walk, period: Size, choices: Int, circuits:
     }
 
     record_after = if is_asked { none } else { some(after.record) }
-    branches.push(Branch { id, visits: visited.visits, passes, record_after })
+    changes.push(Change { id, visits: visited.visits, passes, record_after })
   }
 
   var steps = @steps.take()
   while steps.size < min_steps { steps.append(copy steps) }
-  Repeat {
+  Round {
     steps,
     size,
-    guesses: circuits * @guesses,
-    choices: circuits * choices,
+    guesses: laps * @guesses,
+    choices: laps * choices,
     period,
-    branches,
+    changes,
     max_rounds,
   }
 }

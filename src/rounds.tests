@@ -6,18 +6,18 @@ import /bench/regular
 import /tests/samples { Shapes, blocks_of, wander }
 import ./encoder { Encoder, expect_guessed, expect_same_as_stepping, walk_along, walk_of }
 
-// Rehearses from wherever the walk is, and says whether that found a repeat. If it did, its steps
+// Rehearses from wherever the walk is, and says whether that found a round. If it did, its steps
 // have to be guessed right, and skipping them has to leave the walk just as taking them does.
-fn finds_repeat(start: Walk) -> Bool {
+fn finds_round(start: Walk) -> Bool {
   var skipped = copy start, stepped = copy start
   found = rehearse(edit skipped)
   expect walk.are_alike(skipped, start)
 
-  repeat = found else return false
-  rounds = min(repeat.max_rounds, 3)
-  repeat.skip(edit skipped, rounds)
-  steps = List.filled_by(rounds * repeat.size, done => repeat.steps_after(done, 1)[0])
-  expect expect_guessed(edit stepped, steps) == rounds * repeat.guesses
+  round = found else return false
+  rounds = min(round.max_rounds, 3)
+  round.skip(edit skipped, rounds)
+  steps = List.filled_by(rounds * round.size, done => round.steps_after(done, 1)[0])
+  expect expect_guessed(edit stepped, steps) == rounds * round.guesses
   expect walk.are_alike(skipped, stepped)
   true
 }
@@ -41,44 +41,44 @@ test "a round isn't repeated if its return would go elsewhere the next time" {
     :jump([1]),
   ]
   calm = [BlockId(0), 3, 4, 1].repeat(100)
-  expect finds_repeat(walk_along(blocks, calm + [0, 3]))
-  expect not finds_repeat(walk_along(blocks, calm + [5, 3]))
+  expect finds_round(walk_along(blocks, calm + [0, 3]))
+  expect not finds_round(walk_along(blocks, calm + [5, 3]))
 }
 
 test "nor if it starts on a side road, which the next round wouldn't take" {
   // Block 3 leads into the loop, but isn't a part of it.
   blocks: List<Block> = [:jump([1]), :jump([0, 2]), :jump([]), :jump([1])]
   calm = [BlockId(0), 1].repeat(100)
-  expect finds_repeat(walk_along(blocks, calm + [0]))
-  expect not finds_repeat(walk_along(blocks, calm + [3]))
+  expect finds_round(walk_along(blocks, calm + [0]))
+  expect not finds_round(walk_along(blocks, calm + [3]))
 }
 
 test "nor if an interruption has just cleared the latest outcomes" {
   calm = regular.run(100, i => i < 30).repeat(40)
-  expect finds_repeat(walk_along(regular.blocks, calm + [0]))
-  expect not finds_repeat(walk_along(regular.blocks, calm + [0, 0]))
+  expect finds_round(walk_along(regular.blocks, calm + [0]))
+  expect not finds_round(walk_along(regular.blocks, calm + [0, 0]))
 }
 
 test "nor if it has confirmed a trip, though its loop counter is as it was" {
   blocks: List<Block> = [:jump([0, 1]), :jump([0])]
   lap = [2, 100, 3, 3, 2, 100, 3, 2].flat_map(trip => List.filled(trip, BlockId(0)) + [1])
-  expect not finds_repeat(walk_along(blocks, lap.repeat(4)))
-  expect finds_repeat(walk_along(blocks, lap.repeat(10)))
+  expect not finds_round(walk_along(blocks, lap.repeat(4)))
+  expect finds_round(walk_along(blocks, lap.repeat(10)))
 }
 
 test "nor if it has moved the weights, though its forks' own biases are as they were" {
   lap: List<BlockId> = [0, 1, 1, 1, 1, 1, 0, 0, 0, 0, 1, 0, 1]
   var walked = walk_along([:jump([0, 1]), :jump([0, 1])], lap.repeat(300))
-  expect finds_repeat(walked)
+  expect finds_round(walked)
 
   // Other forks that shared their slots could do this.
   for edit weight in walked.predictor.history.weights { weight -= weight.sign() }
-  expect not finds_repeat(walked)
+  expect not finds_round(walked)
 }
 
 test "nor if it has made a switch's candidates surer" {
   var walked = walk_along([:jump([0, 1, 2]), :jump([]), :jump([])], List.filled(100, BlockId(0)))
-  expect finds_repeat(walked)
+  expect finds_round(walked)
 
   if each(true, false) {
     walked.predictor.history.candidates = candidates.Candidates.new()
@@ -86,15 +86,15 @@ test "nor if it has made a switch's candidates surer" {
     walked.predictor.switches[0].candidate = candidates.Candidate {}
   }
 
-  expect not finds_repeat(walked)
+  expect not finds_round(walked)
 }
 
 test "nor if it has changed which way a fork usually goes, though its count has only gone up" {
   // Block 3's wrong guess finds a lap of high choices, which then guesses block 4's first one.
   blocks: List<Block> = [:jump([]), :jump([0, 2]), :return_to([1, 3]), :jump([0, 4]), :jump([0, 4])]
   calm = [BlockId(1), 2].repeat(1000) + [3, 4]
-  expect not finds_repeat(walk_along(blocks, calm))
-  expect finds_repeat(walk_along(blocks, calm + [4]))
+  expect not finds_round(walk_along(blocks, calm))
+  expect finds_round(walk_along(blocks, calm + [4]))
 }
 
 test "a round has as many laps as it takes for a switch's tables to repeat" {
@@ -102,7 +102,7 @@ test "a round has as many laps as it takes for a switch's tables to repeat" {
   (arms, laps) = each(([1, 2, 3].list(), 1), ([1, 1, 2, 2, 3, 3], 2), ([1, 2, 3, 4], 3))
   lap = arms.flat_map(arm => [0, BlockId(arm)].list())
   var walked = walk_along(hub, lap.repeat(1000))
-  expect finds_repeat(walked)
+  expect finds_round(walked)
   expect rehearse(edit walked)?.size == laps * lap.size
 }
 
@@ -115,16 +115,16 @@ fn near_loop_end(passes: Int) -> Walk {
 
 test "nor if it has changed a fork's own outcomes, with no lap to overrule them" {
   var walked = near_loop_end(100)
-  expect finds_repeat(walked)
+  expect finds_round(walked)
 
   var fork = copy walked.junctions[1]
   fork.record = history.Record.new()
   walked.revise(1, fork)
-  expect not finds_repeat(walked)
+  expect not finds_round(walked)
 }
 
 test "a round stops repeating where a loop counter expects the loop to end" {
-  expect finds_repeat(near_loop_end(each(1..=3)))
+  expect finds_round(near_loop_end(each(1..=3)))
 }
 
 test "whatever a rehearsal finds is so, at any step of any path" (shapes: Shapes, seed: Int) {
@@ -137,6 +137,6 @@ test "whatever a rehearsal finds is so, at any step of any path" (shapes: Shapes
       if rng.chance(0.5) { lap.repeat(rng.below(12)) } else { wander(blocks, seed, 3000) }
     )
     writing.push(wander(blocks, rng.below(100), rng.below(5)))
-    _ = finds_repeat(walk_of(edit writing))
+    _ = finds_round(walk_of(edit writing))
   }
 }
