@@ -47,9 +47,9 @@ A search looks for the shortest period within its reach that would have guessed 
 ## Sections, in version 4
 The path is cut into sections of as many steps as the spacing, and the last may be shorter. An empty path has one, with no steps. Each is written as the frames of a path of its own would be, from nothing learned and no open calls, except that the checksums carry on and no frame is marked as the last.
 
-The rest is in frames that have no steps and no detours, and keep their contents where turns would be. A decoder starts afresh after any frame with no steps. After each section come the pages that it completes, from the lowest level up, and then an empty frame, or after the last section the trailer.
+The rest is in frames that have no steps and no detours, and keep their contents where turns would be. A decoder starts afresh after any frame with no steps. After each section come the index pages that it completes, from the lowest level up, and then an empty frame, or after the last section the trailer.
 
-| Bytes | The place of a section or a page |
+| Bytes | The place of a section or an index page |
 |-|-|
 | 8 | Where its first frame starts in the stream |
 | 8 | The size of its frames |
@@ -58,7 +58,7 @@ The rest is in frames that have no steps and no detours, and keep their contents
 
 A frame's checksum only ties it to what comes before. The digests tie it to the trailer, so a reader checks a place's digest before it uses any of its frames.
 
-**A page** is one frame, which lists the places of 256 sections in order, or of 256 pages of the level below. The last page of a level may have fewer. Levels are added until one has a single page, which is the *root*. If there's only one section, that's the root.
+**An index page** is one frame, which lists the places of 256 sections in order, or of 256 pages of the level below. The last page of a level may have fewer. Levels are added until one has a single page, which is the *root*. If there's only one section, that's the root.
 
 | Bytes | The trailer, which is the last frame |
 |-|-|

@@ -45,9 +45,9 @@ TooManySteps is Shown {
 
 // Compresses a whole path. It may start anywhere, and may take steps that the map doesn't allow.
 pub fn encode(map: CodeMap, path: [BlockId], spacing: Spacing? = none) -> List<u8> {
-  var writer = Encoder.new(map, spacing)
-  writer.push(path)
-  writer.finish()
+  var encoder = Encoder.new(map, spacing)
+  encoder.push(path)
+  encoder.finish()
 }
 
 // Returns the whole path in a stream. A few bytes can stand for billions of steps, so give
@@ -61,15 +61,15 @@ pub fn decode(
   claim terminates
   claim if succeeds { result.size <= max_steps }
 
-  var reader = Decoder.new(map), path = List<BlockId>()
-  reader.push(stream)
-  while reader.next() is some(steps) {
+  var decoder = Decoder.new(map), path = List<BlockId>()
+  decoder.push(stream)
+  while decoder.next() is some(steps) {
     decreases max_steps - path.size
 
     if steps.size > max_steps - path.size { fail TooManySteps { max_steps } }
     path.extend(steps)
   }
 
-  reader.finish()
+  decoder.finish()
   path
 }

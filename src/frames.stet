@@ -22,10 +22,11 @@ pub const checksum_size = 4
 // A frame ends once its surprises take this many bytes, however many steps that is.
 pub const frame_size = 32 * 1024
 
-pub type Section = List<u8> where it.size < 1 << 16
+// A frame's turns or its detours. A frame of the index has its contents in place of turns.
+pub type Payload = List<u8> where it.size < 1 << 16
 
-// The surprises in one stretch of a path.
-pub data Frame { steps: Size, turns: Section, detours: Section, is_last: Bool }
+// The surprises in one part of a path.
+pub data Frame { steps: Size, turns: Payload, detours: Payload, is_last: Bool }
 
 // Returns the number of bytes that it's written as.
 pub fn Frame.size(self) -> Size {

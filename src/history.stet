@@ -90,13 +90,13 @@ pub inline fn History.learn_fork(
 }
 
 // Adds a fork's outcome to the contexts, whoever guessed it.
-pub inline fn History.note_fork(edit self, edit record: Record, is_high: Bool) {
+pub inline fn History.push_outcome(edit self, edit record: Record, is_high: Bool) {
   record.outcomes = (record.outcomes <<% 1) +% u16(is_high)
   @outcomes = (@outcomes <<% 1) +% u64(is_high)
 }
 
 // Does that for several outcomes that are all the same.
-pub inline fn History.note_run(edit self, edit record: Record, is_high: Bool, size: Int) {
+pub inline fn History.push_outcomes(edit self, edit record: Record, is_high: Bool, size: Int) {
   require 0 <= size < 64
   claim identical(self, History { ..old self, outcomes: with_run(old @outcomes, is_high, size) })
   claim record

@@ -5,7 +5,7 @@
 
 import ./bad_stream { BadStream }
 import ./frames {
-  FrameReader, Section, checksum_size, frame_head_size, header_size, spaced_version,
+  FrameReader, Payload, checksum_size, frame_head_size, header_size, spaced_version,
 }
 import ./place { Place, place_size }
 import ./place_reader { PlaceReader }
@@ -24,11 +24,11 @@ pub type Index {
   pub readonly length: Size,
   root: Place,
   // The pages that were used last, from the root down.
-  pages: List<Page> = [],
+  pages: List<IndexPage> = [],
 }
   claim @root.is_sound()
 
-type Page { place: Place, contents: Section }
+type IndexPage { place: Place, contents: Payload }
 
 // Opens a stream that has a spacing.
 pub fn Index.from_trailer<E>(
@@ -97,7 +97,7 @@ pub fn Index.find<E>(edit self, step: Size, fetch: fn(Size, Size) -> List<u8>? f
   for depth in 0..levels {
     if @pages.get(depth)?.place != place {
       @pages.truncate(depth)
-      @pages.push(Page.read(place, fetch))
+      @pages.push(IndexPage.read(place, fetch))
     }
 
     position = (number >> (page_bits * (levels - 1 - depth))) % places_per_page
@@ -107,17 +107,17 @@ pub fn Index.find<E>(edit self, step: Size, fetch: fn(Size, Size) -> List<u8>? f
   place
 }
 
-fn Page.read<E>(place: Place, fetch: fn(Size, Size) -> List<u8>? fails E) -> Page
+fn IndexPage.read<E>(place: Place, fetch: fn(Size, Size) -> List<u8>? fails E) -> IndexPage
     fails E | BadStream | NotSupplied {
   proved require place.is_sound()
 
   // A page is much shorter than one fetch.
   var input = PlaceReader.open(place, fetch)
-  Page { place, contents: read_index_frame(input.next_bytes(fetch), place.checksum_before) }
+  IndexPage { place, contents: read_index_frame(input.next_bytes(fetch), place.checksum_before) }
 }
 
 // Returns the contents of the frame that these bytes start with, if its checksum is right.
-fn read_index_frame(bytes: [u8], checksum_before: u32) -> Section fails BadStream {
+fn read_index_frame(bytes: [u8], checksum_before: u32) -> Payload fails BadStream {
   var input = FrameReader.inside(spaced_version, checksum_before)
   input.push(bytes)
   frame = input.next() else fail :damaged

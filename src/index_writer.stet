@@ -1,7 +1,7 @@
 // Writes the index that index.stet reads. Each page is written as soon as it's full, so only one is
 // kept for each level.
 
-import ./frames { Frame, FrameWriter, Section, header_size }
+import ./frames { Frame, FrameWriter, Payload, header_size }
 import ./index { Spacing, places_per_page }
 import ./place { Place, place_size }
 
@@ -86,6 +86,6 @@ fn IndexWriter.take_latest(edit self, output: FrameWriter) -> Place {
 }
 
 // The index is kept in frames that have no steps.
-fn index_frame(take contents: Section, is_last: Bool = false) -> Frame {
+fn index_frame(take contents: Payload, is_last: Bool = false) -> Frame {
   Frame { steps: 0, turns: contents, detours: [], is_last }
 }

@@ -42,7 +42,7 @@ inline fn learn_fork<E>(
   has_lap: Bool,
   is_right: fn(Stretch) -> Bool fails E,
 ) -> Stretch fails E {
-  visits.note_fork(id)
+  visits.add_fork(id)
   var was_right = true
   stretch = predictor.fork(edit fork, has_lap, guess => {
     was_right = is_right(guess)
@@ -61,7 +61,7 @@ inline fn learn_switch(
   guess: SwitchGuess,
   choice: u32,
 ) {
-  visits.note_switch(id)
+  visits.add_switch(id)
   predictor.learn_switch(edit switch, guess, choice)
   if choice != guess.choice { predictor.laps.note_miss() }
 }
@@ -80,7 +80,7 @@ inline fn learn_easy_fork(
 ) -> Stretch {
   proved require has_lap or not fork.counter.expects_exit()
 
-  if has_lap { visits.note_fork(id) }
+  if has_lap { visits.add_fork(id) }
   predictor.take_usual(edit fork)
 }
 

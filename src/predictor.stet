@@ -227,7 +227,7 @@ pub inline fn Predictor.take_passes(edit self, edit fork: Junction, passes: Int)
   proved require @laps.end + passes <= last_end
   claim @has_noted(passes, old self) and @switches == old @switches and fork.has_ways_of(old fork)
 
-  @history.note_run(edit fork.record, fork.first.is_high, passes)
+  @history.push_outcomes(edit fork.record, fork.first.is_high, passes)
   @laps.note_run(fork.first.is_high, passes)
   fork.counter.add_passes(u32(passes))
 }
@@ -249,7 +249,7 @@ pub inline fn Predictor.take_usual(edit self, edit fork: Junction) -> Stretch {
   claim @has_noted(1, old self) and @switches == old @switches and fork.has_ways_of(old fork)
   claim result == old fork.first
 
-  @note_fork(edit fork.record, fork.first.is_high)
+  @log_choice(edit fork.record, fork.first.is_high)
   fork.counter.add_passes(1)
   fork.first
 }
@@ -260,7 +260,7 @@ pub inline fn Predictor.take_exit(edit self, edit fork: Junction) -> Stretch {
   claim @has_noted(1, old self) and @switches == old @switches and fork.has_ways_of(old fork)
   claim result == old fork.second
 
-  @note_fork(edit fork.record, fork.second.is_high)
+  @log_choice(edit fork.record, fork.second.is_high)
   if fork.counter.repeats_trip(fork.owner(false), @trips) { return fork.second }
   if fork.counter.turns_around() {
     swap(edit fork.first, edit fork.second)
@@ -272,10 +272,11 @@ pub inline fn Predictor.take_exit(edit self, edit fork: Junction) -> Stretch {
   fork.second
 }
 
-inline fn Predictor.note_fork(edit self, edit record: Record, is_high: Bool) {
+// Adds a fork's choice to the history tables' contexts, and to the log that laps are found in.
+inline fn Predictor.log_choice(edit self, edit record: Record, is_high: Bool) {
   proved require @laps.end < last_end
 
-  @history.note_fork(edit record, is_high)
+  @history.push_outcome(edit record, is_high)
   @laps.note(u32(is_high))
 }
 

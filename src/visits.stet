@@ -20,11 +20,11 @@ pub spec fn Visits.fits(self, graph: Graph) -> Bool {
 
 pub fn Visits.new(junctions: Size) -> Visits { Visits { is_listed: List.filled(junctions, false) } }
 
-pub inline fn Visits.note_fork(edit self, id: JunctionId) {
+pub inline fn Visits.add_fork(edit self, id: JunctionId) {
   if not @is_listed[id] { @list_fork(id) }
 }
 
-pub inline fn Visits.note_switch(edit self, id: JunctionId) {
+pub inline fn Visits.add_switch(edit self, id: JunctionId) {
   if not @is_listed[id] { @list_switch(id) }
 }
 

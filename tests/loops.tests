@@ -39,7 +39,7 @@ test "so does a loop with an `if` on its counter" {
 
 test "so does a loop whose count grows or shrinks steadily" {
   (first, stride) = each((1, 1), (250, -1), (100, 7))
-  expect Loop {}.cost(List.filled_by(200, lap => first + stride * lap)) <= 30
+  expect Loop {}.cost(List.filled_by(200, run => first + stride * run)) <= 30
 }
 
 test "a loop whose counts go round in a cycle stops costing anything" {
@@ -55,7 +55,7 @@ test "a loop whose counts go round in a cycle stops costing anything" {
 
 test "a loop that now and then ends early doesn't have to be learned again" {
   var rng = random.new(1)
-  trips = List.filled_by(500, lap => if lap % 25 == 24 { rng.between(1, 99) } else { 100 })
+  trips = List.filled_by(500, run => if run % 25 == 24 { rng.between(1, 99) } else { 100 })
 
   // Each of the 20 early exits is one wrong guess, which is at most three bytes.
   expect Loop {}.cost(trips) <= Loop {}.cost(List.filled(500, 100)) + 20 * 3

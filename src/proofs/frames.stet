@@ -52,7 +52,7 @@ spec fn codes_from(fingerprint: u64, version: Version, frames: [Frame], n: Int) 
     + codes_from(fingerprint, version, frames, n + 1)
 }
 
-// If one byte of a frame is changed, and it's not in the sizes of its sections, no frame is read
+// If one byte of a frame is changed, and it's not in the sizes of its payloads, no frame is read
 // there, whatever comes after it.
 pub proof fn damage_shows(
   frame: Frame,
