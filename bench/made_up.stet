@@ -11,14 +11,6 @@ pub data Recipe {
   interrupt_gap: Int? = none,
 }
 
-pub const recipes: List<(Text, Recipe)> = [
-  ("regular", Recipe { functions: 50, luck: 0.0 }),
-  ("interrupted", Recipe { functions: 50, luck: 0.0, interrupt_gap: 10_000 }),
-  ("some luck", Recipe { functions: 50, luck: 0.3 }),
-  ("all luck", Recipe { functions: 50, luck: 1.0 }),
-  ("large", Recipe { functions: 10_000, luck: 0.3 }),
-]
-
 // How a block picks one of its successors.
 type Habit =
   | first

@@ -2,7 +2,7 @@
 
 import random
 import surprises { Block, BlockId, CodeMap, Decoder, Encoder }
-import ./trial { Mismatch }
+import ./caller { Mismatch }
 
 // Block 0 enters the loop, 1 is its `if`, 2 is that one's body, 3 goes around again, and 4 leaves.
 pub const blocks: List<Block> = [:jump([1]), :jump([2, 3]), :jump([3]), :jump([1, 4]), :jump([0])]

@@ -2,8 +2,7 @@
 // making an encoder or a decoder and opening a stream, and the caller adds up every step.
 
 import surprises { BlockId, CodeMap, Decoder, Encoder, Reader }
-import ./load { sum }
-import ./trial { Mismatch }
+import ./caller { Mismatch, WrongSum, sum }
 
 const steps_at_a_time = 4000
 
@@ -99,7 +98,7 @@ fn Run.time_decoding(self) -> Duration {
   decoder.push(@stream)
   while decoder.next() is some(steps) { total = total +% sum(steps) }
   time = Clock.monotonic() - began
-  if total != @total(@length) { fail Mismatch { step: 0 } }
+  if total != @total(@length) { fail WrongSum {} }
   decoder.finish()
   time
 }
@@ -114,7 +113,7 @@ fn Run.time_reading(self, count: Size, firsts: [Size]) -> Duration {
     }
 
     time += Clock.monotonic() - began
-    if total != @total(min(first + count, @length)) { fail Mismatch { step: first } }
+    if total != @total(min(first + count, @length)) { fail WrongSum {} }
   }
 
   time

@@ -1,69 +1,66 @@
-// Sends a made-up program's run through an encoder and a decoder, a piece at a time.
+// Sends a program's run through an encoder and a decoder, and times both.
 
-import surprises { BlockId, CodeMap, Decoder, Encoder }
-import ./made_up { Program, Recipe }
-
-const piece_size = 1 << 16
+import crc
+import surprises { BlockId, CodeMap, Encoder }
+import ./caller { Mismatch, WrongSum, decoded_sum, sum }
+import ./programs { Program }
 
 pub data Report {
+  // It's the stream's, so that a change to the guesses shows.
+  checksum: u32,
   blocks: Size,
-  steps: Size = 0,
-  bytes: Size = 0,
-  encoding: Duration = 0s,
-  decoding: Duration = 0s,
+  steps: Size,
+  bytes: Size,
+  encoding: Duration,
+  decoding: Duration,
 }
 
 pub fn Report.summary(self) -> Text {
   bits = (8.0 * F64(@bytes) / F64(@steps)).to_fixed(5)
-  "{@blocks} blocks, {@bytes} bytes, {bits} bits a step, encodes {@speed(@encoding)} and decodes {@speed(@decoding)} million steps a second"
+  "{Int(@checksum).hex(8)} {@blocks} blocks, {@bytes} bytes, {bits} bits a step, encodes {@speed(@encoding)} and decodes {@speed(@decoding)} million steps a second"
 }
 
 fn Report.speed(self, time: Duration) -> Int { @steps / max(time.micros(), 1) }
 
-// The decoded path isn't the one that was encoded, at or soon after this step.
-pub data Mismatch { step: Size }
-
-pub fn run(recipe: Recipe, steps: Size) -> Report {
-  var program = Program.new(recipe, 1), piece = List.filled(piece_size, BlockId(0))
+// The decoder's caller adds up every step. Neither running the program nor checking each step
+// afterward is timed.
+pub fn run(program: Program, steps: Size, steps_at_a_time: Size = 4000) -> Report {
   map = CodeMap.new(program.blocks())
-  var encoder = Encoder.new(map)
-  var check = Check {
-    decoder: Decoder.new(map),
-    twin: program,
-    report: Report { blocks: map.size() },
-  }
-
-  for start in 0..steps by piece_size {
-    piece.truncate(steps - start)
-    program.run(edit piece)
+  var stream = List<u8>(), total = u32(0), began = Clock.monotonic()
+  var encoder = Encoder.new(map), encoding = Clock.monotonic() - began
+  program.run(steps, steps_at_a_time, (_, piece) => {
+    total = total +% sum(piece)
     began = Clock.monotonic()
     encoder.push(piece)
-    check.report.encoding += Clock.monotonic() - began
-    check.read(encoder.take_bytes())
-  }
+    stream.append(encoder.take_bytes())
+    encoding += Clock.monotonic() - began
+  })
 
-  check.read(encoder.finish())
-  Check { decoder, report, .. } = take check
-  decoder.finish()
-  if report.steps != steps { fail Mismatch { step: report.steps } }
-  report
+  began = Clock.monotonic()
+  stream.append(encoder.finish())
+  encoding += Clock.monotonic() - began
+
+  began = Clock.monotonic()
+  decoded = decoded_sum(map, stream)
+  decoding = Clock.monotonic() - began
+
+  check_each_step(program, steps, map, stream)
+  if decoded != total { fail WrongSum {} }
+
+  // Leaving out the last checksum keeps this one from being the same for every stream.
+  checksum = crc.crc32(0, stream[..stream.size - 4])
+  Report { checksum, blocks: map.size(), steps, bytes: stream.size, encoding, decoding }
 }
 
 // The path isn't kept. A twin of the program runs it again, to be compared with what's decoded.
-type Check { decoder: Decoder, twin: Program, report: Report }
-
-fn Check.read(edit self, bytes: [u8]) {
-  @report.bytes += bytes.size
-  @decoder.push(bytes)
-  var expected = List<BlockId>()
-  loop {
-    began = Clock.monotonic()
-    decoded = @decoder.next() else return
-    @report.decoding += Clock.monotonic() - began
-
+fn check_each_step(take twin: Program, steps: Size, map: CodeMap, stream: [u8]) {
+  var expected = List<BlockId>(), step = 0
+  caller.decode(map, stream, decoded => {
     expected.grow_to(decoded.size, 0)
-    @twin.run(edit expected[..decoded.size])
-    if decoded != expected[..decoded.size] { fail Mismatch { step: @report.steps } }
-    @report.steps += decoded.size
-  }
+    twin.fill(edit expected[..decoded.size])
+    if decoded != expected[..decoded.size] { fail Mismatch { step } }
+    step += decoded.size
+  })
+
+  if step != steps { fail Mismatch { step } }
 }

@@ -1,10 +1,11 @@
 // Sends a billion steps of a made-up program through the package, and checks each one.
 
-import /bench/made_up { Recipe }
+import /bench/made_up { Program, Recipe }
 import /bench/trial
 
 fn main() -> u8 {
-  report = trial.run(Recipe { functions: 50, luck: 0.3, interrupt_gap: 100_000 }, 1_000_000_000)
+  program = Program.new(Recipe { functions: 50, luck: 0.3, interrupt_gap: 100_000 }, 1)
+  report = trial.run(:made_up(program), 1_000_000_000, steps_at_a_time: 1 << 16)
   Console.print(report.summary())
 
   // The limit on time is 20 million steps a second, which leaves plenty of room for a busy machine.
