@@ -1,7 +1,7 @@
 // Draws 100 laps of each kind, of 10 to 100,000 branches, and checks that going from 1,000 laps to
 // 10,000 adds at most 32 bytes.
 
-import /bench/regular { Kind, draw }
+import /test/support/regular { Kind, draw }
 
 // Most are short, and the last is 100,000.
 fn size(number: Int) -> Int { 10 + 99_990 * number.pow(6) / 99.pow(6) }

@@ -3,7 +3,7 @@
 import random
 import surprises { Block }
 import /bench/made_up { Program, Recipe }
-import /bench/regular
+import /test/support/loop_map
 import /tests/samples { Shapes, blocks_of, laps_of, mixed_map, wander }
 import ./decoder
 
@@ -71,8 +71,8 @@ test "so is most of any lap, whatever its branches choose" (seed: Int, has_hub: 
 
 test "so is a loop that's never guessed wrong, though it has no lap" {
   passes = each(6, 60_000)
-  path = regular.run(passes, i => i % 3 == 0).repeat(120_000 / passes)
-  expect expect_same_as_stepping(CodeMap.new(regular.blocks), path, 1000) > path.size / 2
+  path = loop_map.run(passes, i => i % 3 == 0).repeat(120_000 / passes)
+  expect expect_same_as_stepping(loop_map.map(), path, 1000) > path.size / 2
 }
 
 test "the short ways through a made-up program change nothing" {

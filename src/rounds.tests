@@ -2,7 +2,7 @@
 
 import random
 import surprises { Block, CodeMap }
-import /bench/regular
+import /test/support/loop_map
 import /tests/samples { Shapes, blocks_of, wander }
 import ./encoder { Encoder, expect_guessed, expect_same_as_stepping, walk_along, walk_of }
 
@@ -54,9 +54,9 @@ test "nor if it starts on a side road, which the next round wouldn't take" {
 }
 
 test "nor if an interruption has just cleared the latest outcomes" {
-  calm = regular.run(100, i => i < 30).repeat(40)
-  expect finds_round(walk_along(regular.blocks, calm + [0]))
-  expect not finds_round(walk_along(regular.blocks, calm + [0, 0]))
+  calm = loop_map.laps(40)
+  expect finds_round(walk_along(loop_map.blocks, calm + [0]))
+  expect not finds_round(walk_along(loop_map.blocks, calm + [0, 0]))
 }
 
 test "nor if it has confirmed a trip, though its loop counter is as it was" {

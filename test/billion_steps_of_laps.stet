@@ -1,9 +1,10 @@
 // Sends a billion steps of a regular loop through the package, and checks each one.
 
-import /bench/regular { Sample, run }
+import ./support/loop_map
+import ./support/regular { Sample }
 
 fn main() -> u8 {
-  bytes = Sample { blocks: regular.blocks, lap: run(100, i => i < 30) }.cost(4_310_344)
+  bytes = Sample { blocks: loop_map.blocks, lap: loop_map.lap() }.cost(4_310_344)
   Console.print("{bytes} bytes")
   if bytes < 2000 { 0 } else { 1 }
 }

@@ -5,17 +5,11 @@ import io
 import random
 import surprises { BlockId, CodeMap, Decoder, Encoder, Reader }
 import /bench/made_up { Program, Recipe }
-import /bench/regular
+import ./support/loop_map
+import ./support/process_memory { peak }
 
 const piece_size = 4000
 const pieces = 2000
-
-// Returns the most memory that this process has had, in KB, if the system says.
-fn peak() -> Int? {
-  status = io.read_text("/proc/self/status") catch io.Error { reason: :missing, .. } { return none }
-  line = try status.lines().first_where(line => line.starts_with("VmHWM:"))
-  (try line.words().get(1)).to_int()
-}
 
 // The decoder is given the bytes as they come, so nothing here keeps the path or its stream.
 fn send(map: CodeMap, count: Int, run: fn(edit List<BlockId>)) {
@@ -41,7 +35,7 @@ fn read(edit decoder: Decoder, bytes: [u8]) -> Int {
 // Saves a path that's all off the map in a file, and reads it as one range, in pages with gaps
 // between them, and from the start.
 fn save_and_read(file: Path, length: Int, spacing: Int?) {
-  map = CodeMap.new(regular.blocks)
+  map = loop_map.map()
   io.save_with(file, durable: false, write => {
     var encoder = Encoder.new(map, spacing), rng = random.new(1)
     for _ in 0..length by piece_size {
@@ -86,7 +80,7 @@ fn send_each_kind(count: Int) {
   })
 
   // Steps that are all off the map make the longest stream.
-  (map, lap) = (CodeMap.new(regular.blocks), regular.run(100, i => i < 30).repeat(17))
+  (map, lap) = (loop_map.map(), loop_map.laps(17))
   var rng = random.new(1)
   send(map, count, (edit steps) => {
     steps = List.filled_by(piece_size / 20, _ => BlockId.wrap(rng.next()))
@@ -95,21 +89,18 @@ fn send_each_kind(count: Int) {
   // One lap is repeated to the end, and then it's broken off again and again.
   for odds in [0.0, 0.1] {
     send(map, count, (edit steps) => {
-      steps = if rng.chance(odds) { regular.run(100, i => i < 31) } else { lap }
+      steps = if rng.chance(odds) { loop_map.odd_lap() } else { lap }
     })
   }
 }
 
 fn main() -> u8 {
-  send_each_kind(pieces)
-  short = peak() else {
-    skip_file = Env.get("SKIP_FILE") else return 1
-    io.save("{skip_file}", "this system doesn't say how much memory a process has had")
-    return 0
-  }
+  if not process_memory.is_known() { return process_memory.skip_script() }
 
+  send_each_kind(pieces)
+  short = peak()
   send_each_kind(20 * pieces)
-  long = peak() else return 1
-  Console.print("{short} KB at most, and {long} KB with paths 20 times as long")
-  if long - short <= 1024 and long <= 32 * 1024 { 0 } else { 1 }
+  long = peak()
+  Console.print("{short} bytes at most, and {long} with paths 20 times as long")
+  if long - short <= 1 << 20 and long <= 32 << 20 { 0 } else { 1 }
 }

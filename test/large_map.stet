@@ -1,31 +1,14 @@
 // Checks that blocks which a path never visits don't slow either end.
 
 import random
-import surprises { Block, BlockId, CodeMap, Decoder, Encoder }
+import surprises { Block, BlockId, CodeMap }
 import /bench/branchy
 import /bench/made_up { Recipe }
-import /bench/regular
+import ./support/loop_map
+import ./support/stopwatch { Run }
 
 const unvisited = 2_000_000
 const path_size = 5_000_000
-
-// A busy machine can slow any run, so one of these many has to be quick enough.
-const tries = 5
-const max_slowdown = 3
-
-// Returns how long each end takes, leaving out the time to set it up and to drop it.
-fn time(map: CodeMap, path: [BlockId]) -> (Duration, Duration) {
-  var encoder = Encoder.new(map), decoder = Decoder.new(map), began = Clock.monotonic()
-  for piece in path.chunks(4000) { encoder.push(piece) }
-  encoding = Clock.monotonic() - began
-
-  decoder.push(encoder.finish())
-  began = Clock.monotonic()
-  while decoder.next() is not none {}
-  decoding = Clock.monotonic() - began
-  decoder.finish()
-  (encoding, decoding)
-}
 
 fn keeps_its_speed(name: Str, blocks: [Block], path: [BlockId]) -> Bool {
   small = CodeMap.new(blocks)
@@ -33,13 +16,8 @@ fn keeps_its_speed(name: Str, blocks: [Block], path: [BlockId]) -> Bool {
   // A dead end is only a junction, and an indirect call has a place in the map's other lists too.
   padding: List<Block> = List.filled(7, Block.jump([])) + [:call([0, 1], 0)]
   large = CodeMap.new(blocks + padding.repeat(unvisited / padding.size))
-  for _ in 0..tries {
-    (before, after) = (time(small, path), time(large, path))
-    if after.0 <= before.0 * max_slowdown and after.1 <= before.1 * max_slowdown { return true }
-    Console.print("{name}: the ends took {before}, and {after} on the large map")
-  }
-
-  false
+  Run.new(large, path, path.size)
+    .keeps_up(Run.new(small, path, path.size), name, [:pushing, :decoding])
 }
 
 fn path_of(next_piece: fn() -> List<BlockId>) -> List<BlockId> {
@@ -56,9 +34,8 @@ fn main() -> u8 {
   }
 
   for laps in [10, 100, 1000] {
-    (usual, odd) = (regular.run(100, i => i < 30), regular.run(100, i => i < 31))
-    path = path_of(() => usual.repeat(rng.between(laps, 2 * laps)) + odd)
-    failures += Int(not keeps_its_speed("broken after {laps} laps", regular.blocks, path))
+    path = path_of(() => loop_map.broken_laps(laps, edit rng))
+    failures += Int(not keeps_its_speed("broken after {laps} laps", loop_map.blocks, path))
   }
 
   var path = List.filled(path_size, BlockId(0))

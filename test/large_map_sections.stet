@@ -3,16 +3,11 @@
 import random
 import surprises { Block, BlockId, CodeMap }
 import /bench/made_up { Program, Recipe }
-import /bench/regular
-import /bench/stopwatch { Job, Run }
+import ./support/loop_map
+import ./support/stopwatch { Job, Run }
 
 fn loop_run(unvisited: [Block], spacing: Int) -> Run {
-  Run.new(
-    CodeMap.new(regular.blocks + unvisited),
-    regular.run(100, i => i < 30),
-    5_011_200,
-    spacing,
-  )
+  Run.new(CodeMap.new(loop_map.blocks + unvisited), loop_map.lap(), 5_011_200, spacing)
 }
 
 fn loop_map_keeps_up() -> Bool {
@@ -79,12 +74,11 @@ fn main() -> u8 {
   program.run(edit path)
 
   // These laps keep being broken off, so there's often a search for one.
-  (usual, odd) = (regular.run(100, i => i < 30), regular.run(100, i => i < 31))
-  broken = List.filled_by(5, _ => usual.repeat(rng.between(100, 200)) + odd).flatten()
+  broken = List.filled_by(5, _ => loop_map.broken_laps(100, edit rng)).flatten()
   results = [
     loop_map_keeps_up(),
     every_kind_keeps_up("a made-up program", program.blocks(), path),
-    every_kind_keeps_up("broken laps", regular.blocks, broken),
+    every_kind_keeps_up("broken laps", loop_map.blocks, broken),
   ]
 
   if results.has(false) { 1 } else { 0 }

@@ -1,7 +1,7 @@
 // Checks that long laps of every kind have been paid for by the time that they've been run 30
 // times.
 
-import /bench/regular { Kind, draw }
+import ./support/regular { Kind, draw }
 
 fn main() -> u8 {
   var failures = 0

@@ -1,8 +1,9 @@
 // Checks that a long range of laps is nearly as quick as decoding them, and is still remembered.
 
 import surprises { Block, BlockId, CodeMap, Reader }
-import /bench/regular { Kind, draw }
-import /bench/stopwatch { Run, is_within }
+import ./support/loop_map
+import ./support/regular { Kind, draw }
+import ./support/stopwatch { Run, is_within }
 
 // README.md gives these for a long run of laps, and for the worst case.
 const laps_percent = 160
@@ -33,7 +34,7 @@ fn recalled(edit reader: Reader, first: Int, count: Int) -> List<BlockId> {
 
 fn loop_map_is_quick(spacing: Int?) -> Bool {
   length = 999_920_000
-  run = Run.new(CodeMap.new(regular.blocks), regular.run(100, i => i < 30), length, spacing)
+  run = Run.new(loop_map.map(), loop_map.lap(), length, spacing)
   var finished = run.open(), abandoned = run.open()
   _ = read_up_to(edit finished, run, length)
   stop = read_up_to(edit abandoned, run, 1_000_000)

@@ -3,9 +3,9 @@
 // can't reuse what another has freed.
 
 import exec
-import io
 import random
 import surprises { Block, BlockId, CodeMap, Decoder, Encoder, Reader }
+import ./support/process_memory { peak, resident }
 
 const copies = 8
 
@@ -73,16 +73,6 @@ fn Shape.figure(self) -> Int {
 
 fn Shape.lap_figure(self) -> Int { @figure() + 30_000_000 + 300 * @count }
 
-// Returns one of this process's figures for memory in bytes, if the system says.
-fn status(field: Str) -> Int? {
-  text = io.read_text("/proc/self/status") catch io.Error { reason: :missing, .. } { return none }
-  line = try text.lines().first_where(line => line.starts_with(field))
-  1024 * (try (try line.words().get(1)).to_int())
-}
-
-fn resident() -> Int { status("VmRSS:") else panic("the system says") }
-fn peak() -> Int { status("VmHWM:") else panic("the system says") }
-
 // Whether none adds more than the figure as it's made, and the last ones add at least half of it.
 // The first may fit in what was freed after making the map.
 fn fit_figure<T: Owned>(name: Str, figure: Int, make: fn() -> T) -> Bool {
@@ -149,11 +139,7 @@ fn Shape.runs_in_figure(self) -> Bool {
 }
 
 fn main() -> u8 {
-  if status("VmRSS:") is none {
-    skip_file = Env.get("SKIP_FILE") else return 1
-    io.save("{skip_file}", "this system doesn't say how much memory a process has")
-    return 0
-  }
+  if not process_memory.is_known() { return process_memory.skip_script() }
 
   var checks = shapes().flat_map(shape => [Check.encoders(shape), :decoders(shape)].list())
   for (count, successors) in [(3, 3), (300, 300), (60_000, 3)] {

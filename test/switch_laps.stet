@@ -2,7 +2,7 @@
 
 import random
 import surprises { BlockId, CodeMap }
-import /bench/stopwatch { Job, Run }
+import ./support/stopwatch { Job, Run }
 
 fn switch_run(arms: [Int], length: Size) -> Run {
   map = CodeMap.new([:jump([1, 2, 3]), :jump([0]), :jump([0]), :jump([0])])

@@ -2,7 +2,8 @@
 
 import crc
 import surprises { BadStream, BlockId, PastTheEnd, Reader, decode, encode }
-import ./samples { loop_laps, loop_map, mixed_blocks, mixed_map, noise, open, range, read_into }
+import /test/support/loop_map
+import ./samples { mixed_blocks, mixed_map, noise, open, range, read_into }
 import ./samples { supplied, wander }
 
 // Returns whether it was read to its end. The steps that it gave have to be true either way.
@@ -34,7 +35,7 @@ fn frames_of(stream: [u8]) -> List<Span> {
 
 test "with any bit flipped, decoding is refused, and each range is as before or fails" {
   set_time_limit(120s)
-  (map, path) = (loop_map(), loop_laps(10_000))
+  (map, path) = (loop_map.map(), loop_map.laps(10_000))
   var stream = encode(map, path, each(none, some(1_000_000)))
   mask = u8(1) << each(0..8)
   for at in 0..stream.size {

@@ -4,7 +4,8 @@ import codec
 import random
 import surprises { BadStream, Block, BlockId, CodeMap, Encoder }
 import /bench/made_up { Program, Recipe }
-import /bench/regular { Kind, draw }
+import /test/support/loop_map
+import /test/support/regular { Kind, draw }
 import ./plain
 import ./samples { Shapes, balanced_lap, blocks_of, laps_of, mixed_blocks, open, range, wander }
 
@@ -48,9 +49,8 @@ test "a stream in version 2 is still read" {
     "53525002bf122099ef75974b0119000200a05a00000000000080380340366603100d804d6c006200b60168009c03"
       + "0038950100000e506e0c"
   )
-  expect surprises.decode(CodeMap.new(regular.blocks), stream)
-    == regular.run(100, i => i < 30).repeat(100)
-  expect_ranges(CodeMap.new(regular.blocks), stream, regular.run(100, i => i < 30).repeat(100))
+  expect surprises.decode(loop_map.map(), stream) == loop_map.laps(100)
+  expect_ranges(loop_map.map(), stream, loop_map.laps(100))
 }
 
 test "so is one whose writer missed a lap, as that version could" {

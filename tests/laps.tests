@@ -1,15 +1,12 @@
 // What a path costs when a whole lap of it repeats. It should be paid for once.
 
 import surprises { Block, BlockId, CodeMap, Encoder }
-import /bench/regular { Kind, Sample, draw, run }
+import /test/support/loop_map { run }
+import /test/support/regular { Kind, Sample, draw }
 import ./samples { round_trip }
 
-fn loop_map() -> CodeMap { CodeMap.new(regular.blocks) }
-
-fn first_30_of_100() -> List<BlockId> { run(100, i => i < 30) }
-
 // Returns what it adds to the stream to go from 1,000 laps to 10,000.
-fn growth(lap: [BlockId]) -> Int { Sample { blocks: regular.blocks, lap }.growth(1000) }
+fn growth(lap: [BlockId]) -> Int { Sample { blocks: loop_map.blocks, lap }.growth(1000) }
 
 type Branches = Int where 1 <= it <= 500
 
@@ -23,7 +20,7 @@ test "any lap is paid for once, whatever came before it" (
 }
 
 test "so is an `if` on the first 30 of 100 passes" {
-  lap = first_30_of_100()
+  lap = loop_map.lap()
   expect lap.size == 232
   expect growth(lap) <= 32
 }
@@ -53,14 +50,14 @@ test "so is a count that's the same five times, and then different once" {
 }
 
 test "so is a lap that has shorter laps inside it" {
-  lap = first_30_of_100().repeat(each(3, 12, 50)) + run(73, i => i % 2 == 0).repeat(20)
-  expect Sample { blocks: regular.blocks, lap }.growth(30) <= 32
+  lap = loop_map.lap().repeat(each(3, 12, 50)) + run(73, i => i % 2 == 0).repeat(20)
+  expect Sample { blocks: loop_map.blocks, lap }.growth(30) <= 32
 }
 
 // Different stretches of this pattern have the same polynomial hash, whatever its multiplier is.
 test "so is an `if` on the parity of the counter's bits" {
   lap = run(each(1000, 2048, 4096), i => u64(i).count_ones() % 2 == 1)
-  expect Sample { blocks: regular.blocks, lap }.growth(30) <= 32
+  expect Sample { blocks: loop_map.blocks, lap }.growth(30) <= 32
 }
 
 // Such a burst has the same hash as the middle arm does, taken as many times.
@@ -87,12 +84,12 @@ test "so is a loop that makes calls" {
 }
 
 test "a lap that breaks the habit and one that's interrupted cost little, however they're split" {
-  (map, lap) = (loop_map(), first_30_of_100())
+  (map, lap) = (loop_map.map(), loop_map.lap())
   var interrupted = copy lap
   interrupted.insert(50, 900)
   path = [
     lap.repeat(4999),
-    run(100, i => i < 31),
+    loop_map.odd_lap(),
     lap.repeat(1999),
     interrupted,
     lap.repeat(3000),
@@ -108,7 +105,7 @@ test "a lap that breaks the habit and one that's interrupted cost little, howeve
 }
 
 test "a path can end at any step of a lap" {
-  (map, lap) = (loop_map(), first_30_of_100())
+  (map, lap) = (loop_map.map(), loop_map.lap())
   var path = lap.repeat(1000)
   for block in lap {
     _ = round_trip(map, path)

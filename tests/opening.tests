@@ -4,20 +4,22 @@ import crc
 import surprises {
   BadStream, BlockId, CodeMap, Decoder, Encoder, NotSupplied, Reader, decode, encode,
 }
-import /bench/regular
 import /src/frames { Frame, FrameWriter }
-import ./samples { loop_laps, loop_map, mixed_map, noise, open, range, supplied }
+import /test/support/loop_map
+import ./samples { mixed_map, noise, open, range, supplied }
 
 // It has 2,320,000 steps.
-fn stream_of_laps(spacing: Int?) -> List<u8> { encode(loop_map(), loop_laps(10_000), spacing) }
+fn stream_of_laps(spacing: Int?) -> List<u8> {
+  encode(loop_map.map(), loop_map.laps(10_000), spacing)
+}
 
 test "an open stream knows its length" {
   spacing = each(none, some(1_000_000))
-  expect open(loop_map(), stream_of_laps(spacing)).length() == 2_320_000
+  expect open(loop_map.map(), stream_of_laps(spacing)).length() == 2_320_000
 }
 
 test "an empty path has a length of 0" {
-  expect open(loop_map(), encode(loop_map(), [], each(none, some(5)))).length() == 0
+  expect open(loop_map.map(), encode(loop_map.map(), [], each(none, some(5)))).length() == 0
 }
 
 test "with no spacing, the length is that of all the frames" {
@@ -25,18 +27,18 @@ test "with no spacing, the length is that of all the frames" {
 }
 
 test "a stream that's cut to any shorter size is refused" {
-  (map, stream) = (loop_map(), stream_of_laps(each(none, some(1_000_000))))
+  (map, stream) = (loop_map.map(), stream_of_laps(each(none, some(1_000_000))))
   for size in 0..stream.size { expect open(map, stream[..size]) fails BadStream(_) }
 }
 
 test "so is one with any byte added, or a second copy of itself" {
-  (map, stream) = (loop_map(), stream_of_laps(each(none, some(1_000_000))))
+  (map, stream) = (loop_map.map(), stream_of_laps(each(none, some(1_000_000))))
   for byte in 0..256 { expect open(map, stream + [u8(byte)]) fails BadStream(_) }
   expect open(map, stream + stream) fails BadStream(_)
 }
 
 test "so is one that was made with another map, even if it's given that map's header" {
-  other = CodeMap.new(regular.blocks + [:jump([])])
+  other = CodeMap.new(loop_map.blocks + [:jump([])])
   spacing = each(none, some(1_000_000))
   stream = stream_of_laps(spacing)
   expect open(other, stream) fails BadStream.wrong_map
@@ -44,16 +46,16 @@ test "so is one that was made with another map, even if it's given that map's he
 }
 
 test "so is a file that isn't a stream" {
-  expect open(loop_map(), "It's long enough for a header.") fails BadStream.not_a_stream
+  expect open(loop_map.map(), "It's long enough for a header.") fails BadStream.not_a_stream
 }
 
 test "so are forged frames with more steps between them than a length can have" {
-  var writer = FrameWriter.new(encode(loop_map(), []).load_le64(4))
+  var writer = FrameWriter.new(encode(loop_map.map(), []).load_le64(4))
   for i in 0..200 {
     writer.put(Frame { steps: 1 << 56, turns: [], detours: [], is_last: i == 199 })
   }
 
-  expect open(loop_map(), writer.take_bytes()) fails BadStream.damaged
+  expect open(loop_map.map(), writer.take_bytes()) fails BadStream.damaged
 }
 
 test "a killed writer leaves its whole frames, which can be decoded but not opened" {
@@ -61,17 +63,17 @@ test "a killed writer leaves its whole frames, which can be decoded but not open
     (1_000_000, 136, 2_000_000, :damaged),
     (none, 12, 0, :cut_short),
   )
-  var encoder = Encoder.new(loop_map(), spacing), decoder = Decoder.new(loop_map())
-  encoder.push(loop_laps(10_000))
+  var encoder = Encoder.new(loop_map.map(), spacing), decoder = Decoder.new(loop_map.map())
+  encoder.push(loop_map.laps(10_000))
   stream = encoder.take_bytes()
   expect stream.size == size
 
   var decoded = List<BlockId>()
   decoder.push(stream)
   while decoder.next() is some(piece) { decoded.extend(piece) }
-  expect decoded == loop_laps(10_000)[..steps]
+  expect decoded == loop_map.laps(10_000)[..steps]
   expect decoder.finish() fails BadStream.cut_short
-  expect refusal(() => { _ = open(loop_map(), stream) }) == "{failure}"
+  expect refusal(() => { _ = open(loop_map.map(), stream) }) == "{failure}"
 }
 
 test "a stream that's forged to have 2^56 steps opens, but max_steps refuses it" {
@@ -93,10 +95,10 @@ test "a bad map, a range past the end and missing bytes are each explained" {
     == "block 1 leads to block 2, which isn't in the map"
 
   stream = stream_of_laps(none)
-  var reader = open(loop_map(), stream)
+  var reader = open(loop_map.map(), stream)
   expect refusal(() => reader.start_range(2_320_001, 1))
     == "the range starts past the end of the path, which has 2320000 steps"
-  expect refusal(() => { _ = Reader.open(loop_map(), stream.size, (_, _) => none) })
+  expect refusal(() => { _ = Reader.open(loop_map.map(), stream.size, (_, _) => none) })
     == "the stream's 12 bytes from 0 weren't supplied"
 }
 
@@ -109,7 +111,7 @@ fn refusal<E: Shown>(attempt: fn() fails E) -> Text? {
 type Unplugged {}
 
 test "opening fails if its bytes aren't supplied" {
-  (map, stream) = (loop_map(), encode(loop_map(), loop_laps(3), each(none, some(100))))
+  (map, stream) = (loop_map.map(), encode(loop_map.map(), loop_map.laps(3), each(none, some(100))))
   expect Reader.open(map, stream.size, (_, _) => none) fails NotSupplied { at: 0, size: 12 }
   expect Reader.open(
     map,

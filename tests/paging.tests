@@ -1,7 +1,8 @@
 // Ranges that are read one after another from the same open stream.
 
 import surprises { BlockId, NotSupplied, PastTheEnd, Reader, encode }
-import ./samples { loop_laps, loop_map, mixed_map, noise, open, range, supplied }
+import /test/support/loop_map
+import ./samples { mixed_map, noise, open, range, supplied }
 
 // Returns where each fetch for this range started, once it has checked the range's steps.
 fn fetches(
@@ -60,8 +61,8 @@ fn recalled(edit reader: Reader, first: Int, count: Int) -> List<BlockId> {
 }
 
 test "steps that have been given come back with no bytes, from any section" {
-  stream = encode(loop_map(), loop_laps(10_000), 1_000_000)
-  var reader = open(loop_map(), stream)
+  stream = encode(loop_map.map(), loop_map.laps(10_000), 1_000_000)
+  var reader = open(loop_map.map(), stream)
   expect range(edit reader, stream, 999_998, 6) == [3, 1, 2, 3, 1, 2]
   expect range(edit reader, stream, 2_319_997, 10) == [1, 3, 4]
   expect range(edit reader, stream, 0, 6) == [0, 1, 2, 3, 1, 2]
@@ -83,9 +84,9 @@ test "turning back doesn't lose the place to go on from" {
 }
 
 test "250 pages are remembered wherever they are, and the one read longest ago is forgotten" {
-  path = loop_laps(3000)
-  stream = encode(loop_map(), path, 100_000)
-  var reader = open(loop_map(), stream)
+  path = loop_map.laps(3000)
+  stream = encode(loop_map.map(), path, 100_000)
+  var reader = open(loop_map.map(), stream)
   gap = each(1000, 2000)
   for page in 0..250 { _ = range(edit reader, stream, page * gap, 1000) }
   for page in reverse 0..250 {
@@ -99,9 +100,9 @@ test "250 pages are remembered wherever they are, and the one read longest ago i
 }
 
 test "1,024 separate short ranges are remembered, and one more pushes out the first" {
-  path = loop_laps(10_000)
-  stream = encode(loop_map(), path)
-  var reader = open(loop_map(), stream)
+  path = loop_map.laps(10_000)
+  stream = encode(loop_map.map(), path)
+  var reader = open(loop_map.map(), stream)
   count = each(1024, 1025)
   for page in 0..count { _ = range(edit reader, stream, 2000 * page, 5) }
   for page in reverse count - 1024..count {
@@ -112,20 +113,20 @@ test "1,024 separate short ranges are remembered, and one more pushes out the fi
 }
 
 test "long pages are remembered backward too, even across sections" {
-  path = loop_laps(3000)
-  stream = encode(loop_map(), path, each(700, 100_000))
+  path = loop_map.laps(3000)
+  stream = encode(loop_map.map(), path, each(700, 100_000))
   size = each(257, 1100, 5000, 130_000)
-  var reader = open(loop_map(), stream)
+  var reader = open(loop_map.map(), stream)
   for done in 0..260_000 by size { _ = range(edit reader, stream, 600_000 - done - size, size) }
   expect recalled(edit reader, 340_000, 260_000) == path[340_000..600_000]
 }
 
 test "once it's full, it's the latest pages that are remembered, in either direction" {
   set_time_limit(120s)
-  path = loop_laps(3000)
-  stream = encode(loop_map(), path, 5000)
+  path = loop_map.laps(3000)
+  stream = encode(loop_map.map(), path, 5000)
   (size, is_backward) = (each(100, 300, 30_000), each(true, false))
-  var reader = open(loop_map(), stream)
+  var reader = open(loop_map.map(), stream)
   for done in size..600_000 by size {
     // The second of these is a look back at the page before.
     for page in [done, done - size] {
@@ -139,9 +140,9 @@ test "once it's full, it's the latest pages that are remembered, in either direc
 }
 
 test "the last steps of a range that's too long to remember come back, even if it's abandoned" {
-  path = loop_laps(10_000)
-  stream = encode(loop_map(), path)
-  var reader = open(loop_map(), stream), stop = 0
+  path = loop_map.laps(10_000)
+  stream = encode(loop_map.map(), path)
+  var reader = open(loop_map.map(), stream), stop = 0
   reader.start_range(0, path.size)
   while stop < 1_000_000 and reader.next((at, size) => supplied(stream, at, size)) is some(piece) {
     stop += piece.size
@@ -151,17 +152,17 @@ test "the last steps of a range that's too long to remember come back, even if i
 }
 
 test "a range with both seen and unseen steps gives them all, in order" {
-  stream = encode(loop_map(), loop_laps(10_000), 1_000_000)
-  var reader = open(loop_map(), stream)
+  stream = encode(loop_map.map(), loop_map.laps(10_000), 1_000_000)
+  var reader = open(loop_map.map(), stream)
   expect range(edit reader, stream, 88, 4) == [1, 2, 3, 1]
   expect range(edit reader, stream, 86, 10) == [2, 3, 1, 2, 3, 1, 3, 1, 3, 1]
   expect range(edit reader, stream, 94, 4) == [3, 1, 3, 1]
 }
 
 test "changing the steps that were lent spoils no later range" {
-  path = loop_laps(3)
-  stream = encode(loop_map(), path)
-  var reader = open(loop_map(), stream)
+  path = loop_map.laps(3)
+  stream = encode(loop_map.map(), path)
+  var reader = open(loop_map.map(), stream)
   for _ in 0..3 {
     reader.start_range(100, 50)
     while edit reader.next((at, size) => supplied(stream, at, size)) is some(piece) {

@@ -2,15 +2,16 @@
 
 import random
 import surprises { BlockId, CodeMap, NotSupplied, PastTheEnd, decode, encode }
-import ./samples { Shapes, blocks_of, laps_of, loop_laps, loop_map, mixed_blocks, mixed_map }
+import /test/support/loop_map
+import ./samples { Shapes, blocks_of, laps_of, mixed_blocks, mixed_map }
 import ./samples { noise, open, range, supplied, wander }
 
 test "ranges of 10,000 laps, in any order" {
   spacing = each(none, some(1_000_000))
-  stream = encode(loop_map(), loop_laps(10_000), spacing)
+  stream = encode(loop_map.map(), loop_map.laps(10_000), spacing)
   if spacing is none { expect stream.size == 57 }
 
-  var reader = open(loop_map(), stream)
+  var reader = open(loop_map.map(), stream)
   expect range(edit reader, stream, 2_319_997, 10) == [1, 3, 4]
   expect range(edit reader, stream, 999_998, 6) == [3, 1, 2, 3, 1, 2]
   expect range(edit reader, stream, 2_320_000, 10).is_empty()
@@ -20,10 +21,10 @@ test "ranges of 10,000 laps, in any order" {
 
 test "every range of a path that leaves the map, with every spacing" {
   path: List<BlockId> = [0, 1, 2, 900, 4_294_967_295, 3, 1, 3, 4]
-  stream = encode(loop_map(), path, each(1..=10))
-  expect decode(loop_map(), stream) == path
+  stream = encode(loop_map.map(), path, each(1..=10))
+  expect decode(loop_map.map(), stream) == path
 
-  var reader = open(loop_map(), stream)
+  var reader = open(loop_map.map(), stream)
   for first in 0..=9 {
     for count in 0..=10 {
       expect range(edit reader, stream, first, count) == path[first..].first_items(count)
@@ -36,8 +37,8 @@ test "every range of a path that leaves the map, with every spacing" {
 }
 
 test "an empty path has only an empty range" {
-  stream = encode(loop_map(), [], each(none, some(5)))
-  var reader = open(loop_map(), stream)
+  stream = encode(loop_map.map(), [], each(none, some(5)))
+  var reader = open(loop_map.map(), stream)
   expect range(edit reader, stream, 0, 10).is_empty()
   expect range(edit reader, stream, 1, 0) fails PastTheEnd { length: 0 }
 }
@@ -107,8 +108,8 @@ test "the last section is found, on either side of a page's edge" {
 }
 
 test "a range that's refused leaves nothing of the one before" {
-  stream = encode(loop_map(), loop_laps(1), 100)
-  var reader = open(loop_map(), stream)
+  stream = encode(loop_map.map(), loop_map.laps(1), 100)
+  var reader = open(loop_map.map(), stream)
   reader.start_range(0, 10)
   expect reader.start_range(233, 1) fails PastTheEnd { length: 232 }
   expect reader.next((at, size) => supplied(stream, at, size)) is none

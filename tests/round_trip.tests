@@ -1,6 +1,7 @@
 import random
 import surprises { Block, BlockId, CodeMap }
-import ./samples { Shapes, blocks_of, loop_laps, loop_map, mixed_blocks, mixed_map }
+import /test/support/loop_map
+import ./samples { Shapes, blocks_of, mixed_blocks, mixed_map }
 import ./samples { round_trip, wander }
 
 test "any list of numbers is a path" (shapes: Shapes, path: List<BlockId>) {
@@ -159,8 +160,8 @@ test "a map can be a constant" { _ = round_trip(constant_map, [0, 0, 1]) }
 
 test "the order of a block's successors, and repeats among them, make no difference to a stream" {
   jumbled = CodeMap.new([:jump([1]), :jump([3, 2, 3]), :jump([3, 3]), :jump([4, 1, 1]), :jump([0])])
-  path = loop_laps(10_000)
+  path = loop_map.laps(10_000)
   stream = surprises.encode(jumbled, path)
-  expect stream.size == 57 and stream == surprises.encode(loop_map(), path)
-  expect surprises.decode(each(jumbled, loop_map()), stream) == path
+  expect stream.size == 57 and stream == surprises.encode(loop_map.map(), path)
+  expect surprises.decode(each(jumbled, loop_map.map()), stream) == path
 }

@@ -2,7 +2,6 @@
 
 import random
 import surprises { Block, BlockId, CodeMap, Reader }
-import /bench/regular
 
 // With few blocks, generated maps are full of loops, and their paths come back to the same
 // branches.
@@ -128,11 +127,6 @@ pub fn balanced_lap(size: Int, edit rng: random.Rng) -> List<u32> {
 
   lap
 }
-
-pub fn loop_map() -> CodeMap { CodeMap.new(regular.blocks) }
-
-// Each lap of the loop map has 232 steps.
-pub fn loop_laps(count: Size) -> List<BlockId> { regular.run(100, i => i < 30).repeat(count) }
 
 // A reader never has a reason to ask for bytes outside the stream, so that panics.
 pub fn supplied(stream: [u8], at: Size, size: Size) -> List<u8>? { copy stream[at..at + size] }

@@ -1,10 +1,9 @@
 // Streams that have a spacing, as they're written and then decoded from the start.
 
 import surprises { Block, BlockId, CodeMap, Encoder, decode, encode }
+import /test/support/loop_map
 import ./plain
-import ./samples {
-  Shapes, blocks_of, laps_of, loop_laps, loop_map, mixed_blocks, mixed_map, noise, wander,
-}
+import ./samples { Shapes, blocks_of, laps_of, mixed_blocks, mixed_map, noise, wander }
 
 fn in_pieces(map: CodeMap, path: [BlockId], spacing: Int, piece_size: Int) -> List<u8> {
   var encoder = Encoder.new(map, spacing), stream = List<u8>()
@@ -58,7 +57,7 @@ test "so do sections with several frames, even if one is filled by the section's
 
 test "10,000 laps in three sections take under 600 bytes, however they're split" {
   set_time_limit(120s)
-  (map, path) = (loop_map(), loop_laps(10_000))
+  (map, path) = (loop_map.map(), loop_map.laps(10_000))
   stream = encode(map, path, spacing: 1_000_000)
   expect stream.size < 600
   expect in_pieces(map, path, 1_000_000, each(1, 7, 100_000)) == stream

@@ -2,7 +2,7 @@
 // making an encoder or a decoder and opening a stream, and the caller adds up every step.
 
 import surprises { BlockId, CodeMap, Decoder, Encoder, Reader }
-import ./caller { Mismatch, WrongSum, sum }
+import /bench/caller { Mismatch, WrongSum, sum }
 
 const steps_at_a_time = 4000
 

@@ -2,24 +2,11 @@
 
 import random
 import surprises { Block, BlockId, CodeMap, Decoder, Encoder }
-import ./caller { Mismatch }
+import /bench/caller { Mismatch }
+import ./loop_map { run }
 
-// Block 0 enters the loop, 1 is its `if`, 2 is that one's body, 3 goes around again, and 4 leaves.
-pub const blocks: List<Block> = [:jump([1]), :jump([2, 3]), :jump([3]), :jump([1, 4]), :jump([0])]
-
-// Returns one run of the loop. `is_taken` is given the number of each pass, counted from 0.
-pub fn run(passes: Int, is_taken: fn(Int) -> Bool) -> List<BlockId> {
-  var steps: List<BlockId> = [0]
-  for pass in 0..passes {
-    if is_taken(pass) { steps.extend([1, 2, 3]) } else { steps.extend([1, 3]) }
-  }
-
-  steps.push(4)
-  steps
-}
-
-// The first four are runs of that loop. The last is any walk at all, on a map where every step is a
-// branch.
+// The first four are runs of the loop map. The last is any walk at all, on a map where every step
+// is a branch.
 pub type Kind = below_limit | multiple | triangle | one_odd_count | anything
 
 // A lap, and what the path does before it starts to repeat that.
@@ -33,7 +20,7 @@ pub fn draw(kind: Kind, branches: Int, seed: Int, max_successors: Int = 300) -> 
   everywhere = Block.jump(List.filled_by(width, id => BlockId(id)))
   earlier = draw_lap(kind, rng.between(1, 20_000), width, edit rng)
   Sample {
-    blocks: if kind is :anything { List.filled(width, everywhere) } else { blocks },
+    blocks: if kind is :anything { List.filled(width, everywhere) } else { loop_map.blocks },
     before: earlier.repeat([0, 1, 20][rng.below(3)]),
     lap: draw_lap(kind, branches, width, edit rng),
   }
