@@ -1,6 +1,7 @@
 import random
+import /bench/caller { open, supplied }
+import /tests/samples { laps_of, mixed_map }
 import ./encoder { Encoder }
-import /tests/samples { laps_of, mixed_map, supplied }
 
 // Takes at most this many pieces of a range, and spoils each after it has been checked. With
 // `bytes` of none, nothing is supplied.
@@ -21,7 +22,7 @@ test "a range gives the same steps whatever was read before it" (seed: Int, extr
   encoder.push(path)
   stream = encoder.finish()
 
-  var reader = Reader.open(mixed_map(), stream.size, (at, size) => supplied(stream, at, size))
+  var reader = open(mixed_map(), stream)
   reader.memory = Memory.new(40)
   for _ in 0..40 {
     near = reader.step + rng.between(-1, 1) * rng.below(1 << rng.below(16))
@@ -65,7 +66,7 @@ test "steps in a row are remembered as one range's would be, however they're pag
   var rng = random.new(seed), encoder = Encoder.new(mixed_map(), rng.between(100, 2000))
   encoder.push(path)
   stream = encoder.finish()
-  var reader = Reader.open(mixed_map(), stream.size, (at, size) => supplied(stream, at, size))
+  var reader = open(mixed_map(), stream)
   reader.memory = Memory.new(20)
 
   // One range would fill all 20 slots. Each row of steps is allowed to waste two.
@@ -98,7 +99,7 @@ test "the last steps that were given are remembered, wherever a long range stops
   var rng = random.new(seed), encoder = Encoder.new(mixed_map(), 20_000 << rng.below(4))
   encoder.push(path)
   stream = encoder.finish()
-  var reader = Reader.open(mixed_map(), stream.size, (at, size) => supplied(stream, at, size))
+  var reader = open(mixed_map(), stream)
   reader.memory = Memory.new(20)
   for _ in 0..6 {
     first = rng.below(path.size)

@@ -2,7 +2,9 @@
 // damage.
 
 import random
-import surprises { BadStream, BlockId, CodeMap, PastTheEnd, Reader }
+import surprises { BadStream, BlockId, CodeMap, PastTheEnd }
+import ./support/layout { section_starts }
+import ./support/ranges { Source }
 
 const length = 10_000_000
 
@@ -18,54 +20,10 @@ fn check(is_true: Bool, rule: Str) {
   if not is_true { panic("it's not so that {rule}") }
 }
 
-// A stream, and how many of its bytes have been fetched.
-type Source { stream: List<u8>, fetched: Int = 0, is_supplied: Bool = true }
-
-fn Source.fetch(edit self, at: Size, size: Size) -> List<u8>? {
-  if not @is_supplied { return none }
-  @fetched += size
-  @stream[at..at + size]
-}
-
-fn Source.open(edit self) -> Reader {
-  @fetched = 0
-  Reader.open(toss_map(), @stream.size, (at, size) => @fetch(at, size))
-}
-
-// Returns false if the range fails. The steps that it gave have to be true either way.
-fn Source.reads(edit self, edit reader: Reader, path: [BlockId], first: Int, count: Int) -> Bool {
-  var left = path[first..first + count]
-  reader.start_range(first, count)
-  _ = {
-    while reader.next((at, size) => @fetch(at, size)) is some(steps) {
-      check(left.starts_with(steps), "a range gives true steps")
-      left = left[steps.size..]
-    }
-  } catch BadStream(_) {
-    return false
-  }
-
-  check(left.is_empty(), "a range gives all of its steps")
-  true
-}
-
 fn decodes(stream: [u8], path: [BlockId]) -> Bool {
   decoded = surprises.decode(toss_map(), stream) catch BadStream(_) { return false }
   check(decoded == path, "a stream decodes to its path")
   true
-}
-
-// Returns where each section starts, and then the stream's size.
-fn section_starts(stream: [u8], spacing: Int) -> List<Int> {
-  var starts = List<Int>(), at = 12, step = 0
-  while at < stream.size {
-    steps = Int(stream.load_le64(at + 5))
-    if steps > 0 and step % spacing == 0 { starts.push(at) }
-    step += steps
-    at += 17 + Int(stream.load_le16(at + 1)) + stream.load_le16(at + 3)
-  }
-
-  starts + [stream.size]
 }
 
 fn check_fetches(path: [BlockId], spacing: Int) {
@@ -75,12 +33,13 @@ fn check_fetches(path: [BlockId], spacing: Int) {
 
   // With a spacing of 100, the second of these crosses a page's edge at every level.
   for (first, count) in [(9_950_000, 1000), (6_553_599, 2), (1_234_567, 2_000_000)] {
-    var reader = source.open()
+    var reader = source.open(toss_map())
     check(source.reads(edit reader, path, first, count), "an undamaged range is read")
     touched = starts[(first + count - 1) / spacing + 1] - starts[first / spacing]
-    Console.print("spacing {spacing}: fetched {source.fetched} bytes for sections of {touched}")
-    check(source.fetched <= touched + allowance, "little is fetched besides the sections")
-    if count == 1000 and spacing <= 100_000 { check(source.fetched < 300_000, "a look is cheap") }
+    fetched = source.bytes_fetched()
+    Console.print("spacing {spacing}: fetched {fetched} bytes for sections of {touched}")
+    check(fetched <= touched + allowance, "little is fetched besides the sections")
+    if count == 1000 and spacing <= 100_000 { check(fetched < 300_000, "a look is cheap") }
   }
 }
 
@@ -90,7 +49,7 @@ fn check_damage(path: [BlockId]) {
 
   var flipped = Source { stream }
   flipped.stream[a + 5000] ^= 4
-  var reader = flipped.open()
+  var reader = flipped.open(toss_map())
   check(not flipped.reads(edit reader, path, 300_000, 100_000), "a damaged section fails")
   check(flipped.reads(edit reader, path, 200_000, 100_000), "the one before it is read")
   check(flipped.reads(edit reader, path, 400_000, 100_000), "the one after it is read")
@@ -101,38 +60,41 @@ fn check_damage(path: [BlockId]) {
   for damaged in [left_out, swapped] {
     check(not decodes(damaged, path), "a section that's out of place is refused")
     var source = Source { stream: damaged }
-    reader = source.open() catch BadStream(_) { continue }
+    reader = source.open(toss_map()) catch BadStream(_) { continue }
     for first in 0..length by 100_000 { _ = source.reads(edit reader, path, first, 100_000) }
   }
 }
 
 fn check_paging(path: [BlockId], spacing: Int?) {
   var source = Source { stream: surprises.encode(toss_map(), path, spacing) }
-  var reader = source.open(), began = Clock.monotonic()
+  var reader = source.open(toss_map()), began = Clock.monotonic()
   check(source.reads(edit reader, path, 9_000_000, 1000), "the first page is read")
   first_time = Clock.monotonic() - began
 
-  (source.fetched, began) = (0, Clock.monotonic())
+  source.fetches.clear()
+  began = Clock.monotonic()
   for first in 9_001_000..9_100_000 by 1000 {
     check(source.reads(edit reader, path, first, 1000), "each page is read")
   }
 
-  later_time = Clock.monotonic() - began
-  Console.print("a page took {first_time}, and 99 more {later_time} and {source.fetched} bytes")
-  check(source.fetched < paging_allowance and later_time < first_time, "later pages are cheap")
+  (later_time, fetched) = (Clock.monotonic() - began, source.bytes_fetched())
+  Console.print("a page took {first_time}, and 99 more {later_time} and {fetched} bytes")
+  check(fetched < paging_allowance and later_time < first_time, "later pages are cheap")
 
   source.is_supplied = false
   for (first, count) in [(9_050_000, 1000), (9_000_000, 1000), (9_010_500, 2500)] {
     check(source.reads(edit reader, path, first, count), "turning back needs no bytes")
   }
 
-  (source.fetched, source.is_supplied) = (0, true)
+  source.fetches.clear()
+  source.is_supplied = true
   check(source.reads(edit reader, path, 9_100_000, 1000), "the next page is read")
-  check(source.fetched < paging_allowance, "it goes on after turning back")
+  check(source.bytes_fetched() < paging_allowance, "it goes on after turning back")
 }
 
 fn check_abandoning(path: [BlockId]) {
-  var source = Source { stream: surprises.encode(toss_map(), path) }, reader = source.open()
+  var source = Source { stream: surprises.encode(toss_map(), path) }
+  var reader = source.open(toss_map())
   reader.start_range(5_000_000, 1_000_000)
   piece = reader.next((at, size) => source.fetch(at, size)) else panic("it has steps")
   check(path[5_000_000..].starts_with(piece), "the first piece is true")
@@ -142,26 +104,19 @@ fn check_abandoning(path: [BlockId]) {
   check(refusal?.length == length, "a range past the end is refused with the length")
   check(source.reads(edit reader, path, 7, 0), "a count of 0 gives no steps")
 
-  source.fetched = 0
+  source.fetches.clear()
   check(source.reads(edit reader, path, 5_020_000, 1000), "a later page is read")
-  check(source.fetched < paging_allowance, "it goes on from the abandoned range")
+  check(source.bytes_fetched() < paging_allowance, "it goes on from the abandoned range")
 }
 
 fn check_paging_into_damage(path: [BlockId]) {
   var source = Source { stream: surprises.encode(toss_map(), path, 100_000) }
   source.stream[section_starts(source.stream, 100_000)[3] + 5000] ^= 4
-  var reader = source.open()
+  var reader = source.open(toss_map())
   check(source.reads(edit reader, path, 299_000, 1000), "the page before the damage is read")
   for _ in 0..2 {
-    var steps = List<BlockId>(), has_failed = false
-    reader.start_range(299_000, 2000)
-    _ = {
-      while reader.next((at, size) => source.fetch(at, size)) is some(piece) { steps.extend(piece) }
-    } catch BadStream(_) {
-      has_failed = true
-    }
-
-    check(has_failed and steps == path[299_000..300_000], "a range stops at the damage, and fails")
+    given = source.steps_before_damage(edit reader, path, 299_000, 2000)
+    check(given == 1000, "a range stops at the damage, and fails")
   }
 
   check(source.reads(edit reader, path, 400_000, 1000), "a page after the damage is read")
@@ -170,7 +125,7 @@ fn check_paging_into_damage(path: [BlockId]) {
 
 // Reads each page, and then all of each row of steps with no more bytes.
 fn check_remembering(stream: [u8], path: [BlockId], pages: [(Int, Int)], rows: [(Int, Int)]) {
-  var source = Source { stream }, reader = source.open()
+  var source = Source { stream }, reader = source.open(toss_map())
   for (first, count) in pages {
     check(source.reads(edit reader, path, first, count), "it's read")
   }

@@ -1,6 +1,8 @@
 // Reads a range from past step 2^32, and then decodes the same stream from the start.
 
-import surprises { Block, BlockId, CodeMap, Decoder, Encoder, Reader }
+import surprises { Block, BlockId, CodeMap, Decoder, Encoder }
+import /bench/caller
+import ./support/ranges
 
 const ring_size = 1000
 const length = 5_000_000_000
@@ -12,10 +14,8 @@ fn main() -> u8 {
   for _ in 0..length by piece.size { encoder.push(piece) }
   stream = encoder.finish()
 
-  var reader = Reader.open(map, stream.size, (at, size) => stream[at..at + size])
-  var range = List<BlockId>()
-  reader.start_range(4_294_967_295, 3)
-  while reader.next((at, size) => stream[at..at + size]) is some(steps) { range.extend(steps) }
+  var reader = caller.open(map, stream)
+  range = ranges.range(edit reader, stream, 4_294_967_295, 3)
   Console.print("{reader.length()} steps in {stream.size} bytes, and the range is {range}")
 
   var decoder = Decoder.new(map), decoded = 0

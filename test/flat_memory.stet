@@ -4,6 +4,7 @@
 import io
 import random
 import surprises { BlockId, CodeMap, Decoder, Encoder, Reader }
+import /bench/caller
 import /bench/made_up { Program, Recipe }
 import ./support/loop_map
 import ./support/process_memory { peak }
@@ -49,15 +50,17 @@ fn save_and_read(file: Path, length: Int, spacing: Int?) {
   saved = io.open(file)
   var reader = Reader.open(map, saved.size(), (at, size) => saved.read_exact(at, size))
   var decoder = Decoder.new(map), ranged = 0, decoded = 0
-  reader.start_range(0, length)
-  while reader.next((at, size) => saved.read_exact(at, size)) is some(steps) {
-    ranged += steps.size
-  }
+  caller.read(
+    edit reader,
+    0,
+    length,
+    (at, size) => saved.read_exact(at, size),
+    piece => { ranged += piece.size },
+  )
 
   for page_size in [1000, 10] {
     for first in 0..length by page_size + 100 {
-      reader.start_range(first, page_size)
-      while reader.next((at, size) => saved.read_exact(at, size)) is not none {}
+      caller.read(edit reader, first, page_size, (at, size) => saved.read_exact(at, size), _ => {})
     }
   }
 

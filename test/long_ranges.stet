@@ -1,7 +1,8 @@
 // Checks that a long range of laps is nearly as quick as decoding them, and is still remembered.
 
-import surprises { Block, BlockId, CodeMap, Reader }
+import surprises { Block, BlockId, CodeMap }
 import ./support/loop_map
+import ./support/ranges { read_at_least, recalled }
 import ./support/regular { Kind, draw }
 import ./support/stopwatch { Run, is_within }
 
@@ -13,31 +14,12 @@ fn is_nearly_as_quick(run: Run, name: Str, length: Size, percent: Int = laps_per
   is_within(percent, name, () => run.time(:reading(length, [0])), () => run.time(:decoding))
 }
 
-// Reads from the start until it has at least this many steps, and returns how many it has.
-fn read_up_to(edit reader: Reader, run: Run, count: Size) -> Int {
-  var given = 0
-  reader.start_range(0, reader.length())
-  while given < count and reader.next((at, size) => run.stream[at..at + size]) is some(steps) {
-    given += steps.size
-  }
-
-  given
-}
-
-// Returns a range, and fails if that needs any bytes.
-fn recalled(edit reader: Reader, first: Int, count: Int) -> List<BlockId> {
-  var steps = List<BlockId>()
-  reader.start_range(first, count)
-  while reader.next((_, _) => none) is some(piece) { steps.extend(piece) }
-  steps
-}
-
 fn loop_map_is_quick(spacing: Int?) -> Bool {
   length = 999_920_000
   run = Run.new(loop_map.map(), loop_map.lap(), length, spacing)
   var finished = run.open(), abandoned = run.open()
-  _ = read_up_to(edit finished, run, length)
-  stop = read_up_to(edit abandoned, run, 1_000_000)
+  _ = read_at_least(edit finished, run.stream, length)
+  stop = read_at_least(edit abandoned, run.stream, 1_000_000)
   last = recalled(edit abandoned, stop - 200_000, 200_000)
   run.check(stop - 200_000, last)
   last.size == 200_000

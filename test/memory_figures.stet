@@ -4,7 +4,8 @@
 
 import exec
 import random
-import surprises { Block, BlockId, CodeMap, Decoder, Encoder, Reader }
+import surprises { Block, BlockId, CodeMap, Decoder, Encoder }
+import /bench/caller
 import ./support/process_memory { peak, resident }
 
 const copies = 8
@@ -132,9 +133,8 @@ fn Shape.runs_in_figure(self) -> Bool {
   decoder.finish()
   if not stays_under("{@name()}: a lap", @lap_figure(), before) { return false }
 
-  var reader = Reader.open(copy map, stream.size, (at, size) => stream[at..at + size])
-  reader.start_range(0, reader.length())
-  while reader.next((at, size) => stream[at..at + size]) is not none {}
+  var reader = caller.open(map, stream)
+  _ = caller.range_sum(edit reader, stream, 0, reader.length())
   stays_under("{@name()}: a reader", @lap_figure() + 6_000_000, before)
 }
 

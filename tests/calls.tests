@@ -1,6 +1,7 @@
 import random
 import surprises { Block, BlockId, CodeMap }
 import /src/return_stack
+import /test/support/layout { first_frame }
 import ./plain
 import ./samples { round_trip }
 
@@ -82,7 +83,7 @@ test "so do those of any functions, as the plain version has them" (seed: Int, l
   expect stream == plain.encode(blocks, path)
 
   // A return that the stack has forgotten is no detour, if it's listed. The only one is the start.
-  if lists_all { expect stream.load_le16(15) == 2 }
+  if lists_all { expect first_frame(stream).detours.size == 2 }
 }
 
 test "returns cost next to nothing while the stack holds them" {

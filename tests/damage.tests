@@ -1,36 +1,15 @@
 // Ranges of streams that are damaged.
 
 import crc
-import surprises { BadStream, BlockId, PastTheEnd, Reader, decode, encode }
+import surprises { BadStream, BlockId, PastTheEnd, decode, encode }
+import /bench/caller { open, supplied }
+import /test/support/layout { Span, spans_of }
 import /test/support/loop_map
-import ./samples { mixed_blocks, mixed_map, noise, open, range, read_into }
-import ./samples { supplied, wander }
+import /test/support/ranges { Source, range }
+import ./samples { mixed_blocks, mixed_map, noise, wander }
 
-// Returns whether it was read to its end. The steps that it gave have to be true either way.
-fn is_read(edit reader: Reader, stream: [u8], path: [BlockId], first: Int, count: Int) -> Bool {
-  expected = path[first..].first_items(count)
-  var steps = List<BlockId>()
-  read_into(edit steps, edit reader, stream, first, count) catch BadStream(_) {
-    expect expected.starts_with(steps)
-    return false
-  }
-
-  expect steps == expected
-  true
-}
-
-// Where a frame is in its stream, and how many steps it has.
-data Span { start: Int, end: Int, steps: Int }
-
-fn frames_of(stream: [u8]) -> List<Span> {
-  var frames = List<Span>(), start = 12
-  while start < stream.size {
-    end = start + 17 + stream.load_le16(start + 1) + stream.load_le16(start + 3)
-    frames.push(Span { start, end, steps: Int(stream.load_le64(start + 5)) })
-    start = end
-  }
-
-  frames
+fn spans_with_steps(stream: [u8]) -> List<Span> {
+  spans_of(stream).filter(span => span.frame.steps > 0)
 }
 
 test "with any bit flipped, decoding is refused, and each range is as before or fails" {
@@ -42,11 +21,11 @@ test "with any bit flipped, decoding is refused, and each range is as before or 
     stream[at] ^= mask
     expect decode(map, stream) fails BadStream(_)
     _ = {
-      var reader = open(map, stream)
+      var source = Source { stream }, reader = source.open(map)
       expect reader.length() == 2_320_000
       expect range(edit reader, stream, 2_320_001, 10) fails PastTheEnd { length: 2_320_000 }
       for (first, count) in [(2_319_997, 10), (999_998, 6), (2_320_000, 10), (0, 6)] {
-        _ = is_read(edit reader, stream, path, first, count)
+        _ = source.reads(edit reader, path, first, count)
       }
     } catch BadStream(_) {}
 
@@ -57,15 +36,15 @@ test "with any bit flipped, decoding is refused, and each range is as before or 
 test "damage to any byte of a section spoils that section, and no other" {
   path = wander(mixed_blocks, 2, 200)
   stream = encode(mixed_map(), path, 50)
-  for number, frame in frames_of(stream).filter(frame => frame.steps > 0) {
-    for at in frame.start..frame.end {
+  for number, span in spans_with_steps(stream) {
+    for at in span.start..span.end {
       var damaged = copy stream
       damaged[at] ^= 0x10
-      var reader = open(mixed_map(), damaged)
-      expect not is_read(edit reader, damaged, path, 0, 200)
+      var source = Source { stream: damaged }, reader = source.open(mixed_map())
+      expect not source.reads(edit reader, path, 0, 200)
       expect reader.next((from, size) => supplied(damaged, from, size)) fails BadStream.damaged
       for other in 0..4 {
-        expect is_read(edit reader, damaged, path, 50 * other, 50) == (other != number)
+        expect source.reads(edit reader, path, 50 * other, 50) == (other != number)
       }
     }
   }
@@ -75,7 +54,7 @@ test "a section that's left out, or swapped with the next, gives no step at the 
   // The sections are all the same size, so the swapped ones are just where the index says.
   path = List.filled_by(4, i => List.filled(10, BlockId(20 + i))).flatten()
   stream = encode(mixed_map(), path, 10)
-  [_, b, c, _] = frames_of(stream).filter(frame => frame.steps > 0) else panic("there are four")
+  [_, b, c, _] = spans_with_steps(stream) else panic("there are four")
   expect b.end - b.start == c.end - c.start
 
   left_out = stream[..b.start] + stream[c.start..]
@@ -91,9 +70,9 @@ test "a section that's left out, or swapped with the next, gives no step at the 
   ])
 
   expect decode(mixed_map(), swapped) fails BadStream.damaged
-  var reader = open(mixed_map(), swapped)
+  var source = Source { stream: swapped }, reader = source.open(mixed_map())
   for number in 0..4 {
-    expect is_read(edit reader, swapped, path, 10 * number, 10) == (number is 0 | 3)
+    expect source.reads(edit reader, path, 10 * number, 10) == (number is 0 | 3)
   }
 }
 
@@ -107,10 +86,10 @@ test "a stream that's partly overwritten by another run gives none of that run's
   (stream, other) = (encode(mixed_map(), path, spacing), encode(mixed_map(), other_path, spacing))
   expect stream.size == other.size
 
-  for frame in frames_of(other).filter(frame => frame.end < other.size - 100) {
-    torn = other[..frame.end] + stream[frame.end..]
-    var reader = open(mixed_map(), torn)
-    _ = is_read(edit reader, torn, path, 0, path.size)
+  for span in spans_of(other).filter(span => span.end < other.size - 100) {
+    torn = other[..span.end] + stream[span.end..]
+    var source = Source { stream: torn }, reader = source.open(mixed_map())
+    _ = source.reads(edit reader, path, 0, path.size)
   }
 }
 
@@ -136,45 +115,46 @@ test "nor does one that's overwritten between two pages" {
   var other_path = copy path
   other_path[30_000] ^= 1
   (stream, other) = (encode(mixed_map(), path, spacing), encode(mixed_map(), other_path, spacing))
-  var reader = open(mixed_map(), stream)
-  expect is_read(edit reader, stream, path, 0, 1000)
-  expect not is_read(edit reader, other, path, 29_500, 1000)
+  var source = Source { stream }, reader = source.open(mixed_map())
+  expect source.reads(edit reader, path, 0, 1000)
+  source.stream = other
+  expect not source.reads(edit reader, path, 29_500, 1000)
 }
 
 test "nor does one that has another run's sections and pages, under its own root" {
   (path, other_path) = (List.filled(300, BlockId(20)), List.filled(300, BlockId(21)))
   (stream, other) = (encode(mixed_map(), path, 1), encode(mixed_map(), other_path, 1))
-  root = frames_of(stream).last_items(2)[0]
+  root = spans_of(stream).last_items(2)[0]
   torn = other[..root.start] + stream[root.start..]
-  var reader = open(mixed_map(), torn)
-  for first in [0, 255, 299] { expect not is_read(edit reader, torn, path, first, 1) }
+  var source = Source { stream: torn }, reader = source.open(mixed_map())
+  for first in [0, 255, 299] { expect not source.reads(edit reader, path, first, 1) }
 }
 
 test "a long run of zeros in a section is refused after a few fetches" {
-  var stream = encode(mixed_map(), noise(60_000, 1), 60_000), fetches = 0
-  stream[frames_of(stream)[3].start..stream.size - 100].fill(0)
-  var reader = open(mixed_map(), stream)
+  var stream = encode(mixed_map(), noise(60_000, 1), 60_000)
+  stream[spans_of(stream)[3].start..stream.size - 100].fill(0)
+  var source = Source { stream }, reader = open(mixed_map(), stream)
   reader.start_range(59_000, 10)
-  expect reader.next((at, size) => {
-    fetches += 1
-    supplied(stream, at, size)
-  }) fails BadStream.damaged
-
-  expect fetches < 10
+  expect reader.next((at, size) => source.fetch(at, size)) fails BadStream.damaged
+  expect source.fetches.size < 10
 }
 
 // Changes the contents of the root page and the trailer, and then mends the checksums over them.
 fn forged(take stream: List<u8>, changes: [(u8, u8)]) -> List<u8> {
-  [page, trailer] = frames_of(stream).last_items(2) else panic("it has both")
+  [page, trailer] = spans_of(stream).last_items(2) else panic("it has both")
   contents = [page, trailer].flat_map(
-    frame => List.filled_by(frame.end - frame.start - 17, i => frame.start + 13 + i)
+    span => List.filled_by(span.frame.turns.size, i => span.payloads_start() + i)
   )
 
   for (at, byte) in changes { stream[contents[Int(at) % contents.size]] = byte }
-  checksum = crc.crc32(stream.load_le32(page.start - 4), stream[page.start..page.end - 4])
-  stream.store_le32(page.end - 4, checksum)
-  stream.store_le32(trailer.end - 8, crc.crc32(0, checksum.le_bytes()))
-  stream.store_le32(trailer.end - 4, crc.crc32(checksum, stream[trailer.start..trailer.end - 4]))
+
+  // The four bytes before a frame are the checksum that it carries on from, and the last four that
+  // the trailer holds are the root's digest.
+  (page_end, trailer_end) = (page.checksum_start(), trailer.checksum_start())
+  checksum = crc.crc32(stream.load_le32(page.start - 4), stream[page.start..page_end])
+  stream.store_le32(page_end, checksum)
+  stream.store_le32(trailer_end - 4, crc.crc32(0, checksum.le_bytes()))
+  stream.store_le32(trailer_end, crc.crc32(checksum, stream[trailer.start..trailer_end]))
   stream
 }
 

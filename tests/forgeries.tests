@@ -3,8 +3,9 @@
 import random
 import surprises { BadStream, Block, BlockId, CodeMap, Decoder }
 import /src/detours { Detour, DetourWriter, Route }
-import /src/frames { Frame, FrameReader, FrameWriter }
+import /src/frames { Frame, FrameWriter }
 import /src/turns { TurnWriter }
+import /test/support/layout { fingerprint_of, spans_of }
 import ./samples { Shapes, blocks_of, laps_of, mixed_blocks, round_trip, wander }
 
 // A frame may claim more steps than could ever be read.
@@ -37,10 +38,8 @@ fn forged_frame(steps: Size, block_count: Int, edit rng: random.Rng) -> Frame {
 fn expect_safe(blocks: [Block], before: [BlockId], steps: Size, seed: Int) {
   map = CodeMap.new(blocks)
   true_stream = surprises.encode(map, before)
-  fingerprint = true_stream.load_le64(4)
-  var reader = FrameReader.new(fingerprint), writer = FrameWriter.new(fingerprint)
-  reader.push(true_stream)
-  while reader.next() is some(frame) { writer.put(Frame { ..frame, is_last: false }) }
+  var writer = FrameWriter.new(fingerprint_of(true_stream))
+  for span in spans_of(true_stream) { writer.put(Frame { ..span.frame, is_last: false }) }
 
   var rng = random.new(seed), decoder = Decoder.new(map), path = List<BlockId>()
   writer.put(forged_frame(steps, blocks.size, edit rng))

@@ -3,11 +3,13 @@
 import codec
 import random
 import surprises { BadStream, Block, BlockId, CodeMap, Encoder }
+import /bench/caller { open }
 import /bench/made_up { Program, Recipe }
 import /test/support/loop_map
+import /test/support/ranges { range }
 import /test/support/regular { Kind, draw }
 import ./plain
-import ./samples { Shapes, balanced_lap, blocks_of, laps_of, mixed_blocks, open, range, wander }
+import ./samples { Shapes, balanced_lap, blocks_of, laps_of, mixed_blocks, wander }
 
 fn expect_plain(blocks: [Block], path: [BlockId]) {
   map = CodeMap.new(blocks)

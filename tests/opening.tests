@@ -1,12 +1,13 @@
 // What an open stream knows, and which streams can't be opened.
 
-import crc
-import surprises {
-  BadStream, BlockId, CodeMap, Decoder, Encoder, NotSupplied, Reader, decode, encode,
-}
+import surprises { BadStream, BlockId, CodeMap, Decoder, Encoder, NotSupplied, Reader }
+import surprises { decode, encode }
+import /bench/caller { open, supplied }
 import /src/frames { Frame, FrameWriter }
+import /test/support/layout { fingerprint_of, first_frame }
 import /test/support/loop_map
-import ./samples { mixed_map, noise, open, range, supplied }
+import /test/support/ranges { range }
+import ./samples { mixed_map, noise }
 
 // It has 2,320,000 steps.
 fn stream_of_laps(spacing: Int?) -> List<u8> {
@@ -50,7 +51,7 @@ test "so is a file that isn't a stream" {
 }
 
 test "so are forged frames with more steps between them than a length can have" {
-  var writer = FrameWriter.new(encode(loop_map.map(), []).load_le64(4))
+  var writer = FrameWriter.new(fingerprint_of(encode(loop_map.map(), [])))
   for i in 0..200 {
     writer.put(Frame { steps: 1 << 56, turns: [], detours: [], is_last: i == 199 })
   }
@@ -78,10 +79,11 @@ test "a killed writer leaves its whole frames, which can be decoded but not open
 
 test "a stream that's forged to have 2^56 steps opens, but max_steps refuses it" {
   map = CodeMap.new([:jump([1]), :jump([0])])
-  var stream = encode(map, [0, 1, 0])
-  expect stream.size == 32
-  stream.store_le64(17, 1 << 56)
-  stream.store_le32(28, crc.crc32(0, stream[..28]))
+  true_stream = encode(map, [0, 1, 0])
+  var writer = FrameWriter.new(fingerprint_of(true_stream))
+  writer.put(Frame { ..first_frame(true_stream), steps: 1 << 56 })
+  stream = writer.take_bytes()
+  expect true_stream.size == 32 and stream.size == 32
 
   var reader = open(map, stream)
   expect reader.length() == 72_057_594_037_927_936

@@ -1,41 +1,24 @@
 // Ranges that are read one after another from the same open stream.
 
-import surprises { BlockId, NotSupplied, PastTheEnd, Reader, encode }
+import surprises { NotSupplied, PastTheEnd, encode }
+import /bench/caller { open, supplied }
 import /test/support/loop_map
-import ./samples { mixed_map, noise, open, range, supplied }
-
-// Returns where each fetch for this range started, once it has checked the range's steps.
-fn fetches(
-  edit reader: Reader,
-  stream: [u8],
-  path: [BlockId],
-  first: Int,
-  count: Int,
-) -> List<Int> {
-  var steps = List<BlockId>(), places = List<Int>()
-  reader.start_range(first, count)
-  while reader.next((at, size) => {
-    places.push(at)
-    supplied(stream, at, size)
-  }) is some(piece) {
-    steps.extend(piece)
-  }
-
-  expect steps == path[first..].first_items(count)
-  places
-}
+import /test/support/ranges { Source, range, read_at_least, recalled }
+import ./samples { mixed_map, noise }
 
 test "paging forward fetches just what one range does" {
   set_time_limit(120s)
   path = noise(40_000, 1)
   stream = encode(mixed_map(), path, each(none, some(150), some(25_000)))
   page_size = each(7, 1000, 4096, 15_000)
-  var whole = open(mixed_map(), stream), paged = open(mixed_map(), stream), places = List<Int>()
+  var whole = Source { stream }, paged = Source { stream }, reader = paged.open(mixed_map())
   for first in 100..path.size by page_size {
-    places.append(fetches(edit paged, stream, path, first, page_size))
+    expect paged.reads(edit reader, path, first, page_size)
   }
 
-  expect places == fetches(edit whole, stream, path, 100, path.size)
+  reader = whole.open(mixed_map())
+  expect whole.reads(edit reader, path, 100, path.size)
+  expect paged.fetches == whole.fetches
 }
 
 test "a later range goes on from an abandoned one, even after an empty one and a refusal" {
@@ -48,16 +31,9 @@ test "a later range goes on from an abandoned one, even after an empty one and a
   expect range(edit reader, stream, 7, 0).is_empty()
 
   // The steps up to there took two fetches of 64 KB.
-  places = fetches(edit reader, stream, path, each(stop, stop + 1, 39_000), 1000)
-  expect places.all(at => at >= 2 * 64 * 1024)
-}
-
-// Returns a range, and fails if that needs any bytes.
-fn recalled(edit reader: Reader, first: Int, count: Int) -> List<BlockId> {
-  var steps = List<BlockId>()
-  reader.start_range(first, count)
-  while reader.next((_, _) => none) is some(piece) { steps.extend(piece) }
-  steps
+  var source = Source { stream }
+  expect source.reads(edit reader, path, each(stop, stop + 1, 39_000), 1000)
+  expect source.fetches.all(fetch => fetch.at >= 2 * 64 * 1024)
 }
 
 test "steps that have been given come back with no bytes, from any section" {
@@ -142,12 +118,8 @@ test "once it's full, it's the latest pages that are remembered, in either direc
 test "the last steps of a range that's too long to remember come back, even if it's abandoned" {
   path = loop_map.laps(10_000)
   stream = encode(loop_map.map(), path)
-  var reader = open(loop_map.map(), stream), stop = 0
-  reader.start_range(0, path.size)
-  while stop < 1_000_000 and reader.next((at, size) => supplied(stream, at, size)) is some(piece) {
-    stop += piece.size
-  }
-
+  var reader = open(loop_map.map(), stream)
+  stop = read_at_least(edit reader, stream, 1_000_000)
   expect recalled(edit reader, stop - 250_000, 250_000) == path[stop - 250_000..stop]
 }
 

@@ -2,9 +2,11 @@
 
 import random
 import surprises { BlockId, CodeMap, NotSupplied, PastTheEnd, decode, encode }
+import /bench/caller { open, supplied }
+import /test/support/layout { first_frame }
 import /test/support/loop_map
-import ./samples { Shapes, blocks_of, laps_of, mixed_blocks, mixed_map }
-import ./samples { noise, open, range, supplied, wander }
+import /test/support/ranges { range }
+import ./samples { Shapes, blocks_of, laps_of, mixed_blocks, mixed_map, noise, wander }
 
 test "ranges of 10,000 laps, in any order" {
   spacing = each(none, some(1_000_000))
@@ -95,7 +97,7 @@ test "so is one that starts among laps that are skipped" (seed: Int, extra: u16?
 test "so is one of sections with many frames, or of an index with many pages" {
   set_time_limit(120s)
   path = noise(60_000, 1)
-  first_frame_steps = Int(encode(mixed_map(), path).load_le64(17))
+  first_frame_steps = first_frame(encode(mixed_map(), path)).steps
   spacing = each(none, some(50), some(first_frame_steps), some(25_000))
   expect_any_range(mixed_map(), path, spacing, 1)
 }

@@ -1,7 +1,7 @@
 // Maps and paths for the other tests.
 
 import random
-import surprises { Block, BlockId, CodeMap, Reader }
+import surprises { Block, BlockId, CodeMap }
 
 // With few blocks, generated maps are full of loops, and their paths come back to the same
 // branches.
@@ -126,34 +126,6 @@ pub fn balanced_lap(size: Int, edit rng: random.Rng) -> List<u32> {
   }
 
   lap
-}
-
-// A reader never has a reason to ask for bytes outside the stream, so that panics.
-pub fn supplied(stream: [u8], at: Size, size: Size) -> List<u8>? { copy stream[at..at + size] }
-
-pub fn open(map: CodeMap, stream: [u8]) -> Reader {
-  Reader.open(map, stream.size, (at, size) => supplied(stream, at, size))
-}
-
-// Adds a range's steps to `steps` as they come, so that a test can see those before a failure.
-pub fn read_into(
-  edit steps: List<BlockId>,
-  edit reader: Reader,
-  stream: [u8],
-  first: Int,
-  count: Int,
-) {
-  reader.start_range(first, count)
-  while reader.next((at, size) => supplied(stream, at, size)) is some(piece) {
-    expect not piece.is_empty()
-    steps.extend(piece)
-  }
-}
-
-pub fn range(edit reader: Reader, stream: [u8], first: Int, count: Int) -> List<BlockId> {
-  var steps = List<BlockId>()
-  read_into(edit steps, edit reader, stream, first, count)
-  steps
 }
 
 // Every step is off the map, so a frame only holds about 5,500.

@@ -1,6 +1,7 @@
 // Streams that have a spacing, as they're written and then decoded from the start.
 
 import surprises { Block, BlockId, CodeMap, Encoder, decode, encode }
+import /test/support/layout { first_frame }
 import /test/support/loop_map
 import ./plain
 import ./samples { Shapes, blocks_of, laps_of, mixed_blocks, mixed_map, noise, wander }
@@ -51,7 +52,7 @@ test "so do sections that end while laps are being skipped" {
 test "so do sections with several frames, even if one is filled by the section's last step" {
   set_time_limit(120s)
   path = noise(15_000, 1)
-  first_frame_steps = Int(encode(mixed_map(), path).load_le64(17))
+  first_frame_steps = first_frame(encode(mixed_map(), path)).steps
   expect_plain(mixed_blocks, path, first_frame_steps + each(-1..=1))
 }
 

@@ -4,6 +4,7 @@ import crc
 import random
 import surprises { BadStream, BlockId, CodeMap, Decoder, Encoder, TooManySteps, decode, encode }
 import /src/frames { Frame, FrameWriter }
+import /test/support/layout { fingerprint_of, spans_of }
 import ./samples { mixed_blocks, mixed_map, wander }
 
 // Returns a path that's surprising enough to need several frames.
@@ -103,7 +104,7 @@ test "a decoder can't finish with steps unread" {
 
 // Returns a stream whose checksum is right, whatever is in its frame.
 fn forged(steps: Size, turns: [u8], detours: [u8]) -> List<u8> {
-  var writer = FrameWriter.new(encode(mixed_map(), []).load_le64(4))
+  var writer = FrameWriter.new(fingerprint_of(encode(mixed_map(), [])))
   writer.put(Frame { steps, turns, detours, is_last: true })
   writer.take_bytes()
 }
@@ -135,7 +136,8 @@ test "a decoder that has failed doesn't carry on" {
 
 fn expect_safe_forgery(original: [BlockId], changes: [(u16, u8)]) {
   var stream = encode(mixed_map(), original)
-  (start, end) = (25, stream.size - 4)  // These are the ends of its only frame's surprises.
+  [span] = spans_of(stream) else panic("it has one frame")
+  (start, end) = (span.payloads_start(), span.checksum_start())
   for (at, byte) in changes { stream[start + Int(at) % (end - start)] = byte }
   stream.store_le32(end, crc.crc32(0, stream[..end]))
 

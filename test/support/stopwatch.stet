@@ -2,7 +2,8 @@
 // making an encoder or a decoder and opening a stream, and the caller adds up every step.
 
 import surprises { BlockId, CodeMap, Decoder, Encoder, Reader }
-import /bench/caller { Mismatch, WrongSum, sum }
+import /bench/caller { Mismatch, WrongSum, range_sum, sum }
+import ./ranges
 
 const steps_at_a_time = 4000
 
@@ -67,15 +68,11 @@ fn Run.total(self, step: Size) -> u32 {
   sum(@piece) *% u32.wrap(step / @piece.size) +% sum(@piece[..step % @piece.size])
 }
 
-pub fn Run.open(self) -> Reader {
-  Reader.open(@map, @stream.size, (at, size) => @stream[at..at + size])
-}
+pub fn Run.open(self) -> Reader { caller.open(@map, @stream) }
 
 pub fn Run.range(self, first: Size, count: Size) -> List<BlockId> {
-  var reader = @open(), range = List<BlockId>()
-  reader.start_range(first, count)
-  while reader.next((at, size) => @stream[at..at + size]) is some(steps) { range.extend(steps) }
-  range
+  var reader = @open()
+  ranges.range(edit reader, @stream, first, count)
 }
 
 pub fn Run.time(self, job: Job) -> Duration {
@@ -106,14 +103,10 @@ fn Run.time_decoding(self) -> Duration {
 fn Run.time_reading(self, count: Size, firsts: [Size]) -> Duration {
   var reader = @open(), time = 0s
   for first in firsts {
-    var total = @total(first), began = Clock.monotonic()
-    reader.start_range(first, count)
-    while reader.next((at, size) => @stream[at..at + size]) is some(steps) {
-      total = total +% sum(steps)
-    }
-
+    began = Clock.monotonic()
+    total = range_sum(edit reader, @stream, first, count)
     time += Clock.monotonic() - began
-    if total != @total(min(first + count, @length)) { fail WrongSum {} }
+    if @total(first) +% total != @total(min(first + count, @length)) { fail WrongSum {} }
   }
 
   time
