@@ -7,7 +7,7 @@ test "a saved run is read back" {
   expect count_visits("run.path") == [3, 3000, 3000, 3, 3000, 60, 3000, 0]
 }
 
-test "so is a range of it" {
+test "a range of a saved run is read back" {
   save("run.path", 300)
   expect read_range("run.path", 299 * run_lap(0).size - 1, 4) == [3, 0, 1, 4]
 }

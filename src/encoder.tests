@@ -34,7 +34,7 @@ test "skipping laps changes nothing" (seed: Int, size: u8) {
   _ = expect_same_as_stepping(mixed_map(), laps_of(seed, 30_000), 1 + 5 * Int(size))
 }
 
-test "nor do the short ways on any map" (shapes: Shapes, seed: Int, size: u8) {
+test "gliding and skipping change nothing on any map" (shapes: Shapes, seed: Int, size: u8) {
   set_time_limit(120s)
   blocks = blocks_of(shapes)
   path = wander(blocks, seed, 10_000) + wander(blocks, seed, 1 + Int(size)).repeat(30)
@@ -54,7 +54,7 @@ fn any_lap(ways: Int, size: Int, edit rng: random.Rng) -> (List<Block>, List<Blo
   (blocks, List.filled_by(size, _ => BlockId(rng.below(ways))))
 }
 
-test "so is most of any lap, whatever its branches choose" (seed: Int, has_hub: Bool) {
+test "most of any lap is skipped, whatever its branches choose" (seed: Int, has_hub: Bool) {
   set_time_limit(120s)
   var rng = random.new(seed)
   var (blocks, lap) = any_lap(rng.between(2, 2 << rng.below(6)), rng.between(1, 40), edit rng)
@@ -69,7 +69,7 @@ test "so is most of any lap, whatever its branches choose" (seed: Int, has_hub: 
   expect expect_same_as_stepping(CodeMap.new(blocks), path, 1000) > path.size / 2
 }
 
-test "so is a loop that's never guessed wrong, though it has no lap" {
+test "most of a loop that's never guessed wrong is skipped, though no lap is followed" {
   passes = each(6, 60_000)
   path = loop_map.run(passes, i => i % 3 == 0).repeat(120_000 / passes)
   expect expect_same_as_stepping(loop_map.map(), path, 1000) > path.size / 2
@@ -123,7 +123,7 @@ test "a walk that's restarted is just like a new one" (shapes: Shapes, seed: Int
   expect_restart_forgets(blocks, wander(blocks, seed, 2000) + wander(blocks, seed, 50).repeat(40))
 }
 
-test "so is one that has left each branch only once, whether a lap guessed it or not" {
+test "a restart forgets a branch that was left only once, whether a lap guessed it or not" {
   // Each block leads to the next two or three, and the path goes on by one and by two in turn.
   (ways, size) = (each(2, 3), each(5, 100, 1500))
   blocks = List.filled_by(2500, id => Block.jump(List.filled_by(ways, n => BlockId(id + 1 + n))))

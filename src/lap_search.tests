@@ -32,7 +32,7 @@ test "a search finds the period that trying them all does, in logs that nearly r
   expect_shortest(search, choices)
 }
 
-test "and in logs whose windows have the same hash, though they differ" (seed: Int) {
+test "a search finds the shortest period among different windows with the same hash" (seed: Int) {
   var rng = random.new(seed)
   search = searches[rng.between(3, 4)]
   (lowest, gap) = [(0, 1), (254, 1), (255, 1 << 7), (300, 1 << 16), (0, 1 << 28)][rng.below(5)]

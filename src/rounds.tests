@@ -45,7 +45,7 @@ test "a round isn't repeated if its return would go elsewhere the next time" {
   expect not finds_round(walk_along(blocks, calm + [5, 3]))
 }
 
-test "nor if it starts on a side road, which the next round wouldn't take" {
+test "a round isn't repeated if it starts on a side road, which the next wouldn't take" {
   // Block 3 leads into the loop, but isn't a part of it.
   blocks: List<Block> = [:jump([1]), :jump([0, 2]), :jump([]), :jump([1])]
   calm = [BlockId(0), 1].repeat(100)
@@ -53,20 +53,20 @@ test "nor if it starts on a side road, which the next round wouldn't take" {
   expect not finds_round(walk_along(blocks, calm + [3]))
 }
 
-test "nor if an interruption has just cleared the latest outcomes" {
+test "a round isn't repeated if an interruption has just cleared the latest outcomes" {
   calm = loop_map.laps(40)
   expect finds_round(walk_along(loop_map.blocks, calm + [0]))
   expect not finds_round(walk_along(loop_map.blocks, calm + [0, 0]))
 }
 
-test "nor if it has confirmed a trip, though its loop counter is as it was" {
+test "a round isn't repeated if it has confirmed a trip, though its loop counter is as it was" {
   blocks: List<Block> = [:jump([0, 1]), :jump([0])]
   lap = [2, 100, 3, 3, 2, 100, 3, 2].flat_map(trip => List.filled(trip, BlockId(0)) + [1])
   expect not finds_round(walk_along(blocks, lap.repeat(4)))
   expect finds_round(walk_along(blocks, lap.repeat(10)))
 }
 
-test "nor if it has moved the weights, though its forks' own biases are as they were" {
+test "a round isn't repeated if it has moved the weights, though not its forks' own biases" {
   lap: List<BlockId> = [0, 1, 1, 1, 1, 1, 0, 0, 0, 0, 1, 0, 1]
   var walked = walk_along([:jump([0, 1]), :jump([0, 1])], lap.repeat(300))
   expect finds_round(walked)
@@ -76,7 +76,7 @@ test "nor if it has moved the weights, though its forks' own biases are as they 
   expect not finds_round(walked)
 }
 
-test "nor if it has made a switch's candidates surer" {
+test "a round isn't repeated if it has made a switch's candidates surer" {
   var walked = walk_along([:jump([0, 1, 2]), :jump([]), :jump([])], List.filled(100, BlockId(0)))
   expect finds_round(walked)
 
@@ -89,7 +89,7 @@ test "nor if it has made a switch's candidates surer" {
   expect not finds_round(walked)
 }
 
-test "nor if it has changed which way a fork usually goes, though its count has only gone up" {
+test "a round isn't repeated if it has changed a fork's usual way, though its count only went up" {
   // Block 3's wrong guess finds a lap of high choices, which then guesses block 4's first one.
   blocks: List<Block> = [:jump([]), :jump([0, 2]), :return_to([1, 3]), :jump([0, 4]), :jump([0, 4])]
   calm = [BlockId(1), 2].repeat(1000) + [3, 4]
@@ -113,7 +113,7 @@ fn near_loop_end(passes: Int) -> Walk {
   walk_along([:jump([1]), :jump([0, 1])], trip.repeat(7) + trip[..110_000 - passes])
 }
 
-test "nor if it has changed a fork's own outcomes, with no lap to overrule them" {
+test "a round isn't repeated if it has changed a fork's outcomes, with no lap to overrule them" {
   var walked = near_loop_end(100)
   expect finds_round(walked)
 

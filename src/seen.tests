@@ -3,7 +3,7 @@ fn add_page(edit seen: Seen, first: Size, size: Size = 200) {
   seen.add(first, List.filled_by(size, i => BlockId(first + i)))
 }
 
-test "it forgets nothing until it's full, and then what was used longest ago" {
+test "nothing is forgotten until the slots are full, and then what was used longest ago" {
   var seen = Seen.new(5)
   for page in 0..5 { add_page(edit seen, 2000 * page) }
   expect seen.recall(198, 2000) == :found([198, 199])

@@ -31,7 +31,7 @@ fn check_fetches(path: [BlockId], spacing: Int) {
   check(decodes(source.stream, path), "a whole stream is accepted")
   starts = section_starts(source.stream, spacing)
 
-  // With a spacing of 100, the second of these crosses a page's edge at every level.
+  // With a spacing of 100, the second of these crosses an index page's edge at every level.
   for (first, count) in [(9_950_000, 1000), (6_553_599, 2), (1_234_567, 2_000_000)] {
     var reader = source.open(toss_map())
     check(source.reads(edit reader, path, first, count), "an undamaged range is read")
@@ -51,8 +51,8 @@ fn check_damage(path: [BlockId]) {
   flipped.stream[a + 5000] ^= 4
   var reader = flipped.open(toss_map())
   check(not flipped.reads(edit reader, path, 300_000, 100_000), "a damaged section fails")
-  check(flipped.reads(edit reader, path, 200_000, 100_000), "the one before it is read")
-  check(flipped.reads(edit reader, path, 400_000, 100_000), "the one after it is read")
+  check(flipped.reads(edit reader, path, 200_000, 100_000), "the section before the damage is read")
+  check(flipped.reads(edit reader, path, 400_000, 100_000), "the section after the damage is read")
   check(not decodes(flipped.stream, path), "a flipped bit is refused")
 
   left_out = stream[..a] + stream[b..]
@@ -120,14 +120,14 @@ fn check_paging_into_damage(path: [BlockId]) {
   }
 
   check(source.reads(edit reader, path, 400_000, 1000), "a page after the damage is read")
-  check(source.reads(edit reader, path, 299_500, 500), "so is one before it")
+  check(source.reads(edit reader, path, 299_500, 500), "a page before the damage is read again")
 }
 
 // Reads each page, and then all of each row of steps with no more bytes.
 fn check_remembering(stream: [u8], path: [BlockId], pages: [(Int, Int)], rows: [(Int, Int)]) {
   var source = Source { stream }, reader = source.open(toss_map())
   for (first, count) in pages {
-    check(source.reads(edit reader, path, first, count), "it's read")
+    check(source.reads(edit reader, path, first, count), "each short page is read")
   }
 
   source.is_supplied = false

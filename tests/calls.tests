@@ -72,7 +72,10 @@ fn plunge(blocks: [Block], depth: Int, edit rng: random.Rng) -> List<BlockId> {
   path
 }
 
-test "so do those of any functions, as the plain version has them" (seed: Int, lists_all: Bool) {
+test "deep calls of any functions come back, and have the plain version's stream" (
+  seed: Int,
+  lists_all: Bool,
+) {
   set_time_limit(120s)
   var rng = random.new(seed)
   blocks = functions(lists_all, edit rng)

@@ -93,7 +93,7 @@ test "a stream that's partly overwritten by another run gives none of that run's
   }
 }
 
-test "nor does one that's overwritten in the middle of a range" {
+test "a stream that's overwritten in the middle of a range gives none of the other run's steps" {
   (path, spacing) = (noise(50_000, 1), each(none, some(50_000)))
   var other_path = copy path
   other_path[30_000] ^= 1
@@ -110,7 +110,7 @@ test "nor does one that's overwritten in the middle of a range" {
   expect 20_000 < steps.size <= 30_000 and path.starts_with(steps)
 }
 
-test "nor does one that's overwritten between two pages" {
+test "a stream that's overwritten between two pages gives none of the other run's steps" {
   (path, spacing) = (noise(50_000, 1), each(none, some(50_000)))
   var other_path = copy path
   other_path[30_000] ^= 1
@@ -121,7 +121,7 @@ test "nor does one that's overwritten between two pages" {
   expect not source.reads(edit reader, path, 29_500, 1000)
 }
 
-test "nor does one that has another run's sections and pages, under its own root" {
+test "another run's sections and index pages give no steps under a stream's own root" {
   (path, other_path) = (List.filled(300, BlockId(20)), List.filled(300, BlockId(21)))
   (stream, other) = (encode(mixed_map(), path, 1), encode(mixed_map(), other_path, 1))
   root = spans_of(stream).last_items(2)[0]

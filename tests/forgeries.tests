@@ -70,7 +70,10 @@ test "no forged frame crashes the decoder or hangs it, on any map" (
   expect_safe(blocks, wander(blocks, seed, 3000), steps, seed)
 }
 
-test "nor on a map with no dead ends, where it goes on for longer" (shapes: Shapes, seed: Int) {
+test "a forged frame is safe on a map with no dead ends, where it goes on for longer" (
+  shapes: Shapes,
+  seed: Int,
+) {
   set_time_limit(120s)
   var rng = random.new(seed)
   blocks = blocks_of(shapes).map(block => match block {
@@ -81,12 +84,12 @@ test "nor on a map with no dead ends, where it goes on for longer" (shapes: Shap
   expect_safe(blocks, wander(blocks, seed, 3000), 1 << rng.between(12, 56), seed)
 }
 
-test "nor after laps that were skipped" (steps: Size, seed: Int) {
+test "a forged frame is safe after laps that were skipped" (steps: Size, seed: Int) {
   set_time_limit(120s)
   expect_safe(mixed_blocks, laps_of(seed, 20_000), steps, seed)
 }
 
-test "nor on a switch whose choices don't fit in a byte, or in a candidate" (seed: Int) {
+test "a forged frame is safe on a switch whose choices overflow a byte or a candidate" (seed: Int) {
   set_time_limit(120s)
   width = each(255, 256, 4097)
   hub = Block.jump(List.filled_by(width, id => BlockId(id + 1)))

@@ -40,7 +40,7 @@ test "a stream, worked by hand" {
   expect stream[25..stream.size - 4] == [0b000_1_010_1, 0, 0]
 }
 
-test "that stream in version 1 is refused as another version" {
+test "a stream in version 1 is refused as another version" {
   stream = from_hex("5352500160dec149963583b80101000200050000000000000015000016b5fbc1")
   map = CodeMap.new([:jump([1]), :jump([1, 2]), :jump([])])
   expect surprises.decode(map, stream) fails BadStream.not_a_stream
@@ -55,7 +55,7 @@ test "a stream in version 2 is still read" {
   expect_ranges(loop_map.map(), stream, loop_map.laps(100))
 }
 
-test "so is one whose writer missed a lap, as that version could" {
+test "a stream in version 2 is read even if its writer missed a lap, as that version could" {
   stream = from_hex(
     "53525002aea16ca6a41a45a3014a000200020800000000000031773227d39aeff6f96efe7dfe040002dc0cdb77fb"
       + "d8d9bf8f03c0803583ed1c63cbfe8703d07d985b8cfbf70074c31ccefd7b001c38debbf7037838debbf70378"
@@ -73,21 +73,21 @@ test "generated paths have the plain version's streams" (shapes: Shapes, seed: I
   expect_plain(blocks, wander(blocks, seed, 400))
 }
 
-test "so do runs of made-up programs" {
+test "runs of made-up programs have the plain version's streams" {
   var program = Program.new(Recipe { functions: 3, luck: 0.3, interrupt_gap: 500 }, each(0..4))
   var path = List.filled(10_000, BlockId(0))
   program.run(edit path)
   expect_plain(program.blocks(), path)
 }
 
-test "so do loops of every kind" {
+test "loops of every kind have the plain version's stream" {
   trips =
     List.filled(30, 20) + List.filled_by(20, i => i) + [3, 40, 9].repeat(8) + [0, 0, 0, 5, 1, 1]
   path = trips.flat_map(trip => List.filled(trip, BlockId(0)) + [1])
   expect_plain([:jump([0, 1]), :jump([0, 1])], path)
 }
 
-test "so do loops with no other branch, of any length, that are left early or late" (seed: Int) {
+test "simple loops that are left early or late have the plain version's streams" (seed: Int) {
   set_time_limit(120s)
   var rng = random.new(seed)
   (length, trip) = (rng.between(1, 18), 1 + rng.below(1 << rng.between(2, 7)))
@@ -109,14 +109,14 @@ test "so do loops with no other branch, of any length, that are left early or la
   expect_plain(blocks, path)
 }
 
-test "so does a circle of blocks with one successor each" {
+test "a circle of blocks with one successor each has the plain version's stream" {
   length = each(1, 2, 5, 16, 17, 40)
   blocks = List.filled_by(length, id => Block.jump([BlockId((id + 1) % length)]))
   circling = List.filled_by(4200, step => BlockId(step % length))
   expect_plain(blocks, circling + circling[..77])
 }
 
-test "so do laps that are followed, broken off and interrupted" (kind: Kind, seed: Int) {
+test "broken and interrupted laps have the plain version's streams" (kind: Kind, seed: Int) {
   var rng = random.new(seed)
 
   // The plain version is slow on wide switches.
@@ -126,25 +126,25 @@ test "so do laps that are followed, broken off and interrupted" (kind: Kind, see
   expect_plain(sample.blocks, path)
 }
 
-test "so do laps with calls and switches, which go on for long enough to be skipped" {
+test "skipped laps with calls and switches have the plain version's streams" {
   set_time_limit(120s)
   expect_plain(mixed_blocks, laps_of(each(0..4), 30_000))
 }
 
-test "so does a lap for each length of search" {
+test "a lap for each length of search has the plain version's stream" {
   set_time_limit(120s)
   sample = draw(:triangle, each(300, 1500, 6000, 25_000, 100_000), 1)
   expect_plain(sample.blocks, sample.lap.repeat(3))
 }
 
-test "so do laps that have parts with the same hash" (seed: Int) {
+test "laps that have parts with the same hash have the plain version's streams" (seed: Int) {
   set_time_limit(120s)
   var rng = random.new(seed)
   lap = balanced_lap(rng.between(100, 700), edit rng)
   expect_plain(List.filled(3, Block.jump([0, 1, 2])), lap.repeat(7))
 }
 
-test "so does a lap that's interrupted by a branch with fewer successors than it expects" {
+test "a lap that's interrupted by a narrower branch than it expects has the plain version's stream" {
   handler = each(Block.jump([0, 1]), Block.jump([0, 1, 2]))
   blocks: List<Block> = [
     :jump([2, 3, 4, 5]),
@@ -159,7 +159,7 @@ test "so does a lap that's interrupted by a branch with fewer successors than it
   expect_plain(blocks, path + [1, 1, 1] + path)
 }
 
-test "so does a lap through a switch whose choices don't fit in a byte" {
+test "a lap through a switch whose choices don't fit in a byte has the plain version's stream" {
   set_time_limit(120s)
   hub = Block.jump(List.filled_by(300, id => BlockId(id + 1)))
   arms = [1, 255, 256, 300].flat_map(arm => List.filled(30, BlockId(arm)))
@@ -167,7 +167,7 @@ test "so does a lap through a switch whose choices don't fit in a byte" {
   expect_plain([hub] + List.filled(300, Block.jump([0])), path)
 }
 
-test "so does a path that takes several frames" {
+test "a path that takes several frames has the plain version's stream" {
   var rng = random.new(1)
   pieces = List.filled_by(
     4,

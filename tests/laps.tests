@@ -19,55 +19,55 @@ test "any lap is paid for once, whatever came before it" (
   expect draw(kind, branches, seed).growth(1000) <= 32
 }
 
-test "so is an `if` on the first 30 of 100 passes" {
+test "an `if` on the first 30 of 100 passes is paid for once" {
   lap = loop_map.lap()
   expect lap.size == 232
   expect growth(lap) <= 32
 }
 
-test "so is an `if` on every other pass of 73" {
+test "an `if` on every other pass of 73 is paid for once" {
   lap = run(73, i => i % 2 == 0)
   expect lap.size == 185
   expect growth(lap) <= 32
 }
 
-test "so is an `if` on every third pass of 1,000" {
+test "an `if` on every third pass of 1,000 is paid for once" {
   lap = run(1000, i => i % 3 == 0)
   expect lap.size == 2336
   expect growth(lap) <= 32
 }
 
-test "so is an `if` that compares the counters of two nested loops" {
+test "an `if` that compares the counters of two nested loops is paid for once" {
   lap = List.filled_by(25, j => run(25, i => i < j)).flatten()
   expect lap.size == 1600
   expect growth(lap) <= 32
 }
 
-test "so is a count that's the same five times, and then different once" {
+test "a count that's the same five times and then different once is paid for once" {
   lap = run(100, _ => true).repeat(5) + run(70, _ => true)
   expect lap.size == 1722
   expect growth(lap) <= 32
 }
 
-test "so is a lap that has shorter laps inside it" {
+test "a lap that has shorter laps inside it is paid for once" {
   lap = loop_map.lap().repeat(each(3, 12, 50)) + run(73, i => i % 2 == 0).repeat(20)
   expect Sample { blocks: loop_map.blocks, lap }.growth(30) <= 32
 }
 
 // Different stretches of this pattern have the same polynomial hash, whatever its multiplier is.
-test "so is an `if` on the parity of the counter's bits" {
+test "an `if` on the parity of the counter's bits is paid for once" {
   lap = run(each(1000, 2048, 4096), i => u64(i).count_ones() % 2 == 1)
   expect Sample { blocks: loop_map.blocks, lap }.growth(30) <= 32
 }
 
 // Such a burst has the same hash as the middle arm does, taken as many times.
-test "so is a switch that goes by that parity for a while, and otherwise takes its middle arm" {
+test "a switch that leaves its middle arm for a burst of parities is paid for once" {
   set_time_limit(120s)
   lap = List.filled_by(25_620, i => BlockId(if i < 64 { 2 * (u64(i).count_ones() % 2) } else { 1 }))
   expect Sample { blocks: List.filled(3, Block.jump([0, 1, 2])), lap }.growth(30) <= 32
 }
 
-test "so is a loop that makes calls" {
+test "a loop that makes calls is paid for once" {
   // The `if`'s body calls one of two functions, which return to block 3.
   blocks: List<Block> = [
     :jump([1]),

@@ -32,12 +32,12 @@ test "a loop with a fixed count costs a few bytes in all" {
 
 test "a loop that never ends costs a few bytes in all" { expect Loop {}.cost([100_000]) <= 8 }
 
-test "so does a loop with an `if` on its counter" {
+test "a loop with an `if` on its counter costs a few bytes in all" {
   (trip, if_period) = each((1000, 2), (1000, 100), (23, 4), (100, 3))
   expect Loop { if_period }.cost(List.filled(30_000 / trip, trip)) <= 30
 }
 
-test "so does a loop whose count grows or shrinks steadily" {
+test "a loop whose count grows or shrinks steadily costs a few bytes in all" {
   (first, stride) = each((1, 1), (250, -1), (100, 7))
   expect Loop {}.cost(List.filled_by(200, run => first + stride * run)) <= 30
 }

@@ -32,13 +32,13 @@ test "a stream that's cut to any shorter size is refused" {
   for size in 0..stream.size { expect open(map, stream[..size]) fails BadStream(_) }
 }
 
-test "so is one with any byte added, or a second copy of itself" {
+test "a stream with any byte added, or a second copy of itself, can't be opened" {
   (map, stream) = (loop_map.map(), stream_of_laps(each(none, some(1_000_000))))
   for byte in 0..256 { expect open(map, stream + [u8(byte)]) fails BadStream(_) }
   expect open(map, stream + stream) fails BadStream(_)
 }
 
-test "so is one that was made with another map, even if it's given that map's header" {
+test "a stream that was made with another map can't be opened, even with that map's header" {
   other = CodeMap.new(loop_map.blocks + [:jump([])])
   spacing = each(none, some(1_000_000))
   stream = stream_of_laps(spacing)
@@ -46,11 +46,11 @@ test "so is one that was made with another map, even if it's given that map's he
   expect open(other, encode(other, [], spacing)[..12] + stream[12..]) fails BadStream.damaged
 }
 
-test "so is a file that isn't a stream" {
+test "a file that isn't a stream can't be opened" {
   expect open(loop_map.map(), "It's long enough for a header.") fails BadStream.not_a_stream
 }
 
-test "so are forged frames with more steps between them than a length can have" {
+test "forged frames with more steps between them than a length can have can't be opened" {
   var writer = FrameWriter.new(fingerprint_of(encode(loop_map.map(), [])))
   for i in 0..200 {
     writer.put(Frame { steps: 1 << 56, turns: [], detours: [], is_last: i == 199 })

@@ -88,7 +88,7 @@ test "1,024 separate short ranges are remembered, and one more pushes out the fi
   if count == 1025 { expect recalled(edit reader, 0, 5) fails NotSupplied(_) }
 }
 
-test "long pages are remembered backward too, even across sections" {
+test "long pages are remembered when they're read backward, even across sections" {
   path = loop_map.laps(3000)
   stream = encode(loop_map.map(), path, each(700, 100_000))
   size = each(257, 1100, 5000, 130_000)
@@ -97,7 +97,7 @@ test "long pages are remembered backward too, even across sections" {
   expect recalled(edit reader, 340_000, 260_000) == path[340_000..600_000]
 }
 
-test "once it's full, it's the latest pages that are remembered, in either direction" {
+test "a reader that's full remembers the latest pages, in either direction" {
   set_time_limit(120s)
   path = loop_map.laps(3000)
   stream = encode(loop_map.map(), path, 5000)

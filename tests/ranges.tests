@@ -89,12 +89,12 @@ test "any range of a generated path is that part of it" (shapes: Shapes, seed: I
   )
 }
 
-test "so is one that starts among laps that are skipped" (seed: Int, extra: u16?) {
+test "a range that starts among skipped laps is that part of the path" (seed: Int, extra: u16?) {
   set_time_limit(120s)
   expect_any_range(mixed_map(), laps_of(seed, 60_000), extra.map(n => 10_000 + Int(n)), seed)
 }
 
-test "so is one of sections with many frames, or of an index with many pages" {
+test "a range is right in sections with many frames, and with an index of many pages" {
   set_time_limit(120s)
   path = noise(60_000, 1)
   first_frame_steps = first_frame(encode(mixed_map(), path)).steps
@@ -102,7 +102,7 @@ test "so is one of sections with many frames, or of an index with many pages" {
   expect_any_range(mixed_map(), path, spacing, 1)
 }
 
-test "the last section is found, on either side of a page's edge" {
+test "the last section is found, on either side of an index page's edge" {
   path = wander(mixed_blocks, 1, each(255, 256, 257, 512, 513))
   stream = encode(mixed_map(), path, 1)
   var reader = open(mixed_map(), stream)

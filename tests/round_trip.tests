@@ -126,7 +126,10 @@ fn surprises_of(blocks: [Block], path: [BlockId]) -> List<u8> {
   stream[25..stream.size - 4]
 }
 
-test "nor do such jumps, calls and returns on any map" (shapes: Shapes, seed: Int) {
+test "jumps, calls and returns with one successor add nothing on any map" (
+  shapes: Shapes,
+  seed: Int,
+) {
   var rng = random.new(seed), starts: List<BlockId> = [0]
 
   // With no dead ends, paths are longer.

@@ -30,26 +30,30 @@ fn expect_plain(blocks: [Block], path: [BlockId], spacing: Int) {
   expect stream.size - 12 <= alone.sum() + 100 * alone.size
 }
 
-test "generated paths have the plain version's streams" (shapes: Shapes, seed: Int, extra: u8) {
+test "generated paths with a spacing have the plain version's streams" (
+  shapes: Shapes,
+  seed: Int,
+  extra: u8,
+) {
   blocks = blocks_of(shapes)
   expect_plain(blocks, wander(blocks, seed, 400), 20 + 2 * Int(extra))
 }
 
-test "so does a path that ends at a page's edge, or on either side of it" {
+test "a path that ends at an index page's edge, or beside it, has the plain version's stream" {
   sections = each(0, 1, 2, 255, 256, 257, 512, 513)
   expect_plain(mixed_blocks, wander(mixed_blocks, 1, 2 * sections), 2)
 }
 
-test "so does one with the largest spacing" {
+test "a path with the largest spacing has the plain version's stream" {
   expect_plain(mixed_blocks, wander(mixed_blocks, 1, 100), Int.max_value())
 }
 
-test "so do sections that end while laps are being skipped" {
+test "sections that end while laps are being skipped have the plain version's stream" {
   set_time_limit(120s)
   expect_plain(mixed_blocks, laps_of(each(0..4), 60_000), 20_001)
 }
 
-test "so do sections with several frames, even if one is filled by the section's last step" {
+test "sections of several frames have the plain version's stream, even if a last step fills one" {
   set_time_limit(120s)
   path = noise(15_000, 1)
   first_frame_steps = first_frame(encode(mixed_map(), path)).steps

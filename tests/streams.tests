@@ -153,6 +153,9 @@ test "no forged frame crashes the decoder" (seed: Int, changes: List<(u16, u8)>)
   expect_safe_forgery(wander(mixed_blocks, seed, 200), changes)
 }
 
-test "nor does a forged frame that has laps in it" (seed: Int, changes: List<(u16, u8)>) {
+test "no forged frame that has laps in it crashes the decoder" (
+  seed: Int,
+  changes: List<(u16, u8)>,
+) {
   expect_safe_forgery(wander(mixed_blocks, seed, 700).repeat(12), changes)
 }
