@@ -316,7 +316,7 @@ inline fn Script.correct(edit self, edit walk: Walk, glide: Glide) -> Stretch fa
 
   if glide.kind is :fork | :loop_fork {
     // There's only one other way to go, so it needs no correction.
-    return walk.miss_fork(glide.junction)
+    return walk.leave_fork(glide.junction, _ => false)
   }
 
   if glide.kind is :dead_end { fail :damaged }

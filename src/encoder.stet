@@ -367,8 +367,14 @@ fn Encoder.follow_fork(edit self, id: JunctionId, next: BlockId) -> Bool {
     return false
   }
 
+  var is_right = true
+  _ = @walk.leave_fork(id, guess => {
+    is_right = guess == next
+    is_right
+  })
+
   // There's only one other way to go, so a wrong guess needs no correction.
-  @draft.note_guess(@walk.leave_fork(id, next))
+  @draft.note_guess(is_right)
   true
 }
 

@@ -1,31 +1,34 @@
-// Every way to leave a fork or a switch. Besides teaching the predictor, each has two duties.
-// - It adds the branch to the walk's visits, or `Walk.restart` wouldn't forget what was learned.
-// - It tells the laps of a wrong guess, which is when they look for another lap.
+// Every way to leave a fork or a switch. Besides teaching the predictor, there are two duties.
+// - The branch is added to the walk's visits, or `Walk.restart` wouldn't forget what was learned.
+// - The laps are told of a miss, which is when they look for another period.
 //
-// The encoder and the decoder call the methods. A glide has borrowed the junctions, so it calls the
-// functions behind those, which take just the fields that they change.
+// The encoder and the decoder call the methods, which do both. A glide never misses, and has
+// borrowed the junctions, so it calls the functions behind those with just the fields they change.
 
 part of walk
 
-// Leaves a fork for `next`, which is one of its successors, and says whether that was the guess.
-pub inline fn Walk.leave_fork(edit self, id: JunctionId, next: BlockId) -> Bool {
-  var is_right = true
-  _ = learn_fork(edit @predictor, edit @visits, edit @junctions[id], id, true, guess => {
-    is_right = @graph.first_step(guess) == next
-    is_right
+// Leaves a fork, and returns the stretch that it takes. `is_right` says whether a guess of this
+// block is.
+pub inline fn Walk.leave_fork(edit self, id: JunctionId, is_right: fn(BlockId) -> Bool) -> Stretch {
+  proved require @is_sound(), @graph.is_fork(id), @predictor.laps.end < last_end
+
+  var was_right = true
+  stretch = learn_fork(edit @predictor, edit @visits, edit @junctions[id], id, true, guess => {
+    was_right = is_right(@graph.first_step(guess))
+    was_right
   })
 
-  is_right
+  if not was_right { @predictor.laps.note_miss() }
+  stretch
 }
 
-// Leaves a fork by the way that isn't guessed, and returns that stretch.
-pub inline fn Walk.miss_fork(edit self, id: JunctionId) -> Stretch {
-  learn_fork(edit @predictor, edit @visits, edit @junctions[id], id, true, _ => false)
-}
-
-// Leaves a switch or an indirect call by this choice. `guess` is from `Predictor.guess_switch`.
+// Leaves a switch by this choice. `guess` is from `Predictor.guess_switch`.
 pub inline fn Walk.leave_switch(edit self, id: JunctionId, guess: SwitchGuess, choice: u32) {
+  proved require @is_sound(), @graph.is_switch(id), @predictor.laps.end < last_end
+  proved require choice < @graph.list_size(@junctions[id].number)
+
   learn_switch(edit @predictor, edit @visits, edit @junctions[id], id, guess, choice)
+  if choice != guess.choice { @predictor.laps.note_miss() }
 }
 
 // Replaces what's known of a branch that a rehearsal has left, and so is already among the visits.
@@ -43,14 +46,7 @@ inline fn learn_fork<E>(
   is_right: fn(Stretch) -> Bool fails E,
 ) -> Stretch fails E {
   visits.add_fork(id)
-  var was_right = true
-  stretch = predictor.fork(edit fork, has_lap, guess => {
-    was_right = is_right(guess)
-    was_right
-  })
-
-  if not was_right { predictor.laps.note_miss() }
-  stretch
+  predictor.fork(edit fork, has_lap, is_right)
 }
 
 inline fn learn_switch(
@@ -63,12 +59,11 @@ inline fn learn_switch(
 ) {
   visits.add_switch(id)
   predictor.learn_switch(edit switch, guess, choice)
-  if choice != guess.choice { predictor.laps.note_miss() }
 }
 
-// The rest are a glide's short ways, for guesses that are right. For speed, they don't add a fork
-// to the visits if its loop counter shows that it's there. A new counter isn't certain and expects
-// the exit, and each of these requires one that's otherwise.
+// The rest are a glide's short ways. For speed, they don't add a fork to the visits if its loop
+// counter shows that it's there. A new counter isn't certain and expects the exit, and each of
+// these requires one that's otherwise.
 
 // Takes the usual way out of a fork that `Predictor.is_easy`.
 inline fn learn_easy_fork(

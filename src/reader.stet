@@ -102,17 +102,32 @@ pub fn Reader.start_range(edit self, first: Steps, count: Steps) fails PastTheEn
 pub fn Reader.next<E>(edit self, fetch: fn(Size, Size) -> List<u8>? fails E) -> edit [BlockId]?
     fails E | BadStream | NotSupplied {
   if @step == @end { return none }
+  match @take_piece(fetch) {
+    :recalled => @recalled[..]
+    :decoded(from, to) => @decoder.batch[from..to]
+  }
+}
+
+// Where a piece of a range is, which is either all of `recalled` or a part of the decoder's batch.
+type Piece = recalled | decoded(Size, Size)
+
+// Recalls or decodes the range's next steps, and moves on past them. It's apart from `next` for the
+// proofs, which can't use the reader's claims in a method that lends its steps.
+fn Reader.take_piece<E>(edit self, fetch: fn(Size, Size) -> List<u8>? fails E) -> Piece
+    fails E | BadStream | NotSupplied {
+  require @step < @end
+
   match @memory.recall(@step, @end) {
     :found(steps) => {
       @step += steps.size
       @recalled = steps
-      @recalled[..]
+      :recalled
     }
     :missing(missing_end) => {
       (from, to) = @decode_piece(missing_end, fetch)
       @memory.add(@step, @decoder.batch[from..to], missing_end, @decoder)
       @step += to - from
-      @decoder.batch[from..to]
+      :decoded(from, to)
     }
   }
 }

@@ -176,6 +176,7 @@ pub inline fn Walk.glide(
         edit fork = junctions[id]
         if @predictor.laps.end >= stop { fail Stop {} }
         if not @predictor.is_easy(fork, has_lap) { break }
+        prove @graph.has_stretch(fork.first)
         _ = confirm(rows, fork.first, at, lay)
         stretch = learn_easy_fork(edit @predictor, edit @visits, edit fork, id, has_lap)
 
@@ -192,6 +193,7 @@ pub inline fn Walk.glide(
         spec before = knows(@predictor, junctions, @returns)
         if at >= limit or @predictor.laps.end >= stop { fail Stop {} }
         if junction.counter.expects_exit() {
+          prove @graph.has_stretch(junction.second)
           _ = confirm(rows, junction.second, at, lay)
           stretch = learn_loop_exit(edit @predictor, edit junction)
 
@@ -205,6 +207,7 @@ pub inline fn Walk.glide(
       var stretch = Stretch {}
       if kind is :fork | :loop_fork {
         if @predictor.laps.end >= stop { fail Stop {} }
+        prove @graph.has_stretch(junction.first) and @graph.has_stretch(junction.second)
         stretch = learn_fork(edit @predictor, edit @visits, edit junction, id, has_lap, guess => {
           confirm(rows, guess, at, lay)
         })
@@ -212,18 +215,21 @@ pub inline fn Walk.glide(
         if @predictor.laps.end >= stop { fail Stop {} }
         guess = @predictor.guess_switch(junction, has_lap)
         stretch = arms[guess.first_arm + guess.choice]
+        prove @graph.has_stretch(stretch)
         _ = confirm(rows, stretch, at, lay)
         learn_switch(edit @predictor, edit @visits, edit junction, id, guess, guess.choice)
         if kind is :indirect_call { @returns.push(id) }
       } else if kind is :open_return {
         if @predictor.laps.end >= stop { fail Stop {} }
         stretch = junctions[@returns.guess()].second
+        prove @graph.has_stretch(stretch)
         _ = confirm(rows, stretch, at, lay)
         stop -= 1
         @returns.pop()
       } else {
         if kind is :dead_end { fail Stop {} }
         stretch = junction.first
+        prove @graph.has_stretch(stretch)
         _ = confirm(rows, stretch, at, lay)
         if kind is :direct_call { @returns.push(id) }
         if kind is :fixed_return { @returns.pop() }
