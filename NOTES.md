@@ -7,10 +7,10 @@
 4. **A block with one successor costs me nothing,** unless the path leaves the map.
 5. **A regular loop costs me almost nothing,** however long it runs and however many times it's run. If its whole lap repeats exactly, stays on the map, has up to 100,000 steps and only has returns that go where the return stack says, going from 1,000 laps to 10,000 adds at most 32 bytes.
 6. **A section costs up to 100 bytes,** plus setting up and learning the path afresh. If I give a spacing, one starts at each step whose number is a multiple of it, and rules 4 and 5 apply within each.
-7. **Memory doesn't grow with the path** or its number of sections, so I can write and read billions of steps a piece at a time. README.md's figures for memory hold for every map and path.
-8. **Decoding gives many millions of steps a second.** A settled lap is quick whatever the order of its arms, within the limits that README.md gives.
+7. **Memory doesn't grow with the path** or its number of sections, so I can write and read billions of steps a piece at a time. docs/COSTS.md's figures for memory hold for every map and path.
+8. **Decoding gives many millions of steps a second.** A settled lap is quick whatever the order of its arms, within the limits that docs/COSTS.md gives.
 9. **Blocks that I never visit only cost me memory and the time to set up once.** After that, they make writing, decoding and ranges at most three times as slow, at any spacing.
-10. **A range costs me only the sections that it touches,** however long the run. With a spacing, opening and reading it fetch those and at most 256 KB more, and decode no other. A section runs up to the start of the next, and bytes that are fetched twice count once. README.md's figures for a long range's time hold for every map and path.
+10. **A range costs me only the sections that it touches,** however long the run. With a spacing, opening and reading it fetch those and at most 256 KB more, and decode no other. A section runs up to the start of the next, and bytes that are fetched twice count once. docs/COSTS.md's figures for a long range's time hold for every map and path.
 11. **Pages cost about what one range does.** Paging forward takes about as long, and steps in a row are remembered about as long however I page through them. Remembering matters more than the speed of a long range, also in one that I abandon.
 
 ## Other rules

@@ -6,7 +6,7 @@ import ./support/ranges { read_at_least, recalled }
 import ./support/regular { Kind, draw }
 import ./support/stopwatch { Run, is_within }
 
-// README.md gives these for a long run of laps, and for the worst case.
+// docs/COSTS.md gives these for a long run of laps, and for the worst case.
 const laps_percent = 160
 const worst_percent = 300
 

@@ -1,4 +1,4 @@
-// Checks that each end takes no more memory than README.md says, and at least half of that, for
+// Checks that each end takes no more memory than docs/COSTS.md says, and at least half of that, for
 // every kind of block and number of successors. Each map gets a process of its own, so that it
 // can't reuse what another has freed.
 
@@ -56,7 +56,7 @@ fn Shape.blocks(self) -> List<Block> {
   })
 }
 
-// This and the next are README.md's figures. Each block here is listed by others, if any are.
+// This and the next are docs/COSTS.md's figures. Each block here is listed by others, if any are.
 fn Shape.figure(self) -> Int {
   listing = 21 * @successors + if @successors > 0 { 64 } else { 0 }
   block = match (@kind, @successors) {
@@ -86,14 +86,14 @@ fn fit_figure<T: Owned>(name: Str, figure: Int, make: fn() -> T) -> Bool {
 
   last = sizes[kept.size - 2..]
   if sizes.all(size => size <= figure) and last.all(size => size >= figure / 2) { return true }
-  Console.print("{name} took {sizes} bytes, and the README says {figure}")
+  Console.print("{name} took {sizes} bytes, and docs/COSTS.md says {figure}")
   false
 }
 
 fn stays_under(name: Str, figure: Int, before: Int) -> Bool {
   most = peak() - before
   if most > figure {
-    Console.print("{name} took {most} bytes, and the README says {figure}")
+    Console.print("{name} took {most} bytes, and docs/COSTS.md says {figure}")
   }
 
   most <= figure
