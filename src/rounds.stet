@@ -107,6 +107,8 @@ pub fn rehearse(edit walk: Walk) -> Round? {
   var rehearsal = Rehearsal.new(walk), round: Round? = none
   for done in 0..max_laps {
     invariant walk.is_sound() and walk.graph == old walk.graph and rehearsal.fits(walk.graph)
+
+    // This is why a branch's visits fit in 32 bits.
     invariant rehearsal.is_tidy(done * max_junctions) and round is none
     invariant walk.predictor.laps.end == rehearsal.log_end
 

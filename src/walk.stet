@@ -176,6 +176,8 @@ pub inline fn Walk.glide(
         edit fork = junctions[id]
         if @predictor.laps.end >= stop { fail Stop {} }
         if not @predictor.is_easy(fork, has_lap) { break }
+
+        // The proof that `confirm` can't panic needs this step and those like it.
         prove @graph.has_stretch(fork.first)
         _ = confirm(rows, fork.first, at, lay)
         stretch = learn_easy_fork(edit @predictor, edit @visits, edit fork, id, has_lap)
