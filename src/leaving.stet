@@ -7,8 +7,8 @@
 
 part of walk
 
-// Leaves a fork, and returns the stretch that it takes. `is_right` says whether a guess of this
-// block is.
+// Leaves a fork, and returns the stretch that it takes. `is_right` is given the block that's
+// guessed, and says whether the path goes there.
 pub inline fn Walk.leave_fork(edit self, id: JunctionId, is_right: fn(BlockId) -> Bool) -> Stretch {
   proved require @is_sound(), @graph.is_fork(id), @predictor.laps.end < last_end
 
@@ -36,7 +36,7 @@ pub inline fn Walk.revise(edit self, id: JunctionId, junction: Junction) {
   @junctions[id] = junction
 }
 
-// `has_lap` and `is_right` are as for `Predictor.fork`.
+// This and the next are the general ways. `has_lap` and `is_right` are as for `Predictor.fork`.
 inline fn learn_fork<E>(
   edit predictor: Predictor,
   edit visits: Visits,

@@ -97,8 +97,7 @@ pub fn Seen.recall(edit self, first: Size, end: Size) -> Recall {
   if not @gap.start <= first < @gap.end {
     match @find(first) {
       :in_excerpt(position) => {
-        excerpt = @excerpts[position]
-        @bring_last(position)
+        excerpt = @bring_last(position)
         from = excerpt.start() + first - excerpt.first
         return :found(copy @slots[from..from + min(excerpt.end(), end) - first])
       }
@@ -185,14 +184,15 @@ pub simd fn Seen.add(edit self, first: Size, steps: [BlockId]) {
   }
 }
 
-// Counts an excerpt as the one that was used last.
-inline fn Seen.bring_last(edit self, position: Size) {
+// Counts an excerpt as the one that was used last, and returns it.
+inline fn Seen.bring_last(edit self, position: Size) -> ignorable Excerpt {
   proved require position < @excerpts.size
   claim @has_same_steps(old self) and @excerpts.size == old @excerpts.size
-  claim @gap == old @gap and @slots == old @slots
+  claim @gap == old @gap and @slots == old @slots and result == old @excerpts[position]
 
   excerpt = @excerpts.remove(position)
   @excerpts.push_back(excerpt)
+  excerpt
 }
 
 // Packs the latest excerpts toward their end, for as long as they're in a row. That leaves any room
