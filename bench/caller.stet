@@ -34,8 +34,11 @@ pub fn decoded_sum(map: CodeMap, stream: [u8]) -> u32 {
   total
 }
 
-// A reader never has a reason to ask for bytes outside the stream, so that panics.
-pub fn supplied(stream: [u8], at: Size, size: Size) -> List<u8>? { copy stream[at..at + size] }
+// A reader never has a reason to ask for bytes outside the stream. It gets none, so its call fails
+// with `NotSupplied`, and so does the test that made it.
+pub fn supplied(stream: [u8], at: Size, size: Size) -> List<u8>? {
+  copy (try stream.slice(at, at + size))
+}
 
 pub fn open(map: CodeMap, stream: [u8]) -> Reader {
   Reader.open(map, stream.size, (at, size) => supplied(stream, at, size))
