@@ -15,6 +15,7 @@
 
 ## Other rules
 - A stream in any version of the format but 2, 3 or 4 is refused as `not_a_stream`.
+- Decoding has no limit on steps unless I give one.
 - A map that leads to a block past its own end is refused, and a map has fewer than 2^32 blocks.
 - A call with no callees is a dead end, so every step out of it leaves the map.
 - The order of a block's successors, and any repeats among them, make no difference.
